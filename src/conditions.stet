@@ -1,0 +1,83 @@
+// Conditions on which boxes an applicant has ticked.
+
+// One choice of one question, by their positions from 0.
+pub data TickBox { question: Size, choice: Size }
+
+// Every box of a skipped question is blank. There's no case for "not": `negated` pushes it down to
+// the boxes, so that a condition can always be printed without a double negative.
+pub type Condition =
+  | constant(Bool)
+  | marked(box: TickBox, is_ticked: Bool)
+  | both(Condition, Condition)
+  | either(Condition, Condition)
+
+pub spec fn holds(condition: Condition, ticks: Set<TickBox>) -> Bool {
+  match condition {
+    :constant(value) => value
+    :marked(box, is_ticked) => ticks.has(box) == is_ticked
+    :both(left, right) => holds(left, ticks) and holds(right, ticks)
+    :either(left, right) => holds(left, ticks) or holds(right, ticks)
+  }
+}
+
+// Whether the condition only names questions that come before `position`.
+pub spec fn looks_before(condition: Condition, position: Int) -> Bool {
+  match condition {
+    :constant(_) => true
+    :marked(box, _) => box.question < position
+    :both(left, right) | :either(left, right) =>
+      looks_before(left, position) and looks_before(right, position)
+  }
+}
+
+// `both` and `either` fold constants away, so that none is left inside a larger condition.
+pub fn both(take left: Condition, take right: Condition) -> Condition {
+  claim every ticks: Set<TickBox> {
+    holds(result, ticks) == (holds(old left, ticks) and holds(old right, ticks))
+  }
+
+  claim every at: Int {
+    if looks_before(old left, at) and looks_before(old right, at) { looks_before(result, at) }
+  }
+
+  if left is :constant(value) {
+    return if value { right } else { left }
+  }
+
+  if right is :constant(value) {
+    return if value { left } else { right }
+  }
+
+  :both(left, right)
+}
+
+pub fn either(take left: Condition, take right: Condition) -> Condition {
+  claim every ticks: Set<TickBox> {
+    holds(result, ticks) == (holds(old left, ticks) or holds(old right, ticks))
+  }
+
+  claim every at: Int {
+    if looks_before(old left, at) and looks_before(old right, at) { looks_before(result, at) }
+  }
+
+  if left is :constant(value) {
+    return if value { left } else { right }
+  }
+
+  if right is :constant(value) {
+    return if value { right } else { left }
+  }
+
+  :either(left, right)
+}
+
+pub fn negated(condition: Condition) -> Condition {
+  claim every ticks: Set<TickBox> { holds(result, ticks) == not holds(condition, ticks) }
+
+  match condition {
+    :constant(value) => :constant(not value)
+    :marked(box, is_ticked) => :marked(box, not is_ticked)
+    :both(left, right) => :either(negated(left), negated(right))
+    :either(left, right) => :both(negated(left), negated(right))
+  }
+}

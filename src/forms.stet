@@ -1,0 +1,57 @@
+// An online form as its designer describes it, and what it means to fill it in online.
+import ./conditions { Condition, TickBox, holds }
+
+pub data Form {
+  title: Text,
+  introduction: List<Text>,
+  questions: List<Question>,
+  closing: List<Text>,
+}
+
+pub data Question {
+  id: Text,
+  line: Int,              // Where the designer's file declares it.
+  section: Text? = none,  // The heading of the section that it opens.
+  prompt: Text,
+  hint: Text? = none,
+  when: Condition = :constant(true),
+  answer: Answer,
+}
+
+pub type Answer = one_choice(List<Choice>) | many_choices(List<Choice>) | written(Writing)
+
+pub type Writing = text | long_text | number | date
+
+pub data Choice { id: Text, label: Text }
+
+pub fn Question.choices(self) -> [Choice] {
+  match @answer {
+    :one_choice(choices) | :many_choices(choices) => choices
+    :written(_) => []
+  }
+}
+
+// Whether somebody could finish the online form with just these boxes ticked.
+pub spec fn is_reply(questions: [Question], ticks: Set<TickBox>) -> Bool {
+  ticks_only_asked(questions, ticks)
+    and (every at in 0..questions.size {
+      if questions[at].answer is :one_choice(choices) and holds(questions[at].when, ticks) {
+        has_one_tick(at, choices.size, ticks)
+      }
+    })
+}
+
+pub spec fn ticks_only_asked(questions: [Question], ticks: Set<TickBox>) -> Bool {
+  every box in ticks {
+    box.question < questions.size and holds(questions[box.question].when, ticks)
+  }
+}
+
+pub spec fn has_one_tick(question: Size, choice_count: Size, ticks: Set<TickBox>) -> Bool {
+  (any choice in 0..choice_count { ticks.has(TickBox { question, choice }) })
+    and (every first in ticks {
+      every second in ticks {
+        if first.question == question and second.question == question { first == second }
+      }
+    })
+}
