@@ -5,13 +5,18 @@
 import ./conditions { Condition, TickBox, both, either, holds, negated }
 import ./forms { Question, is_reply }
 
-pub fn is_possible(questions: [Question], condition: Condition) -> Bool {
+// Only applicants who meet `among` count.
+pub fn is_possible(
+  questions: [Question],
+  condition: Condition,
+  among: Condition = :constant(true),
+) -> Bool {
   claim every ticks: Set<TickBox> {
-    if is_reply(questions, ticks) and holds(condition, ticks) { result }
+    if is_reply(questions, ticks) and holds(among, ticks) and holds(condition, ticks) { result }
   }
 
   var dead_ends = Map<TickBox, Int>()
-  can_complete(questions, Guesses(), condition, edit dead_ends)
+  can_complete(questions, Guesses(), both(condition, among), edit dead_ends)
 }
 
 // Whether each box that the search has tried so far is ticked.

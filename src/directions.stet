@@ -1,0 +1,236 @@
+// Works out the directions that take an applicant through a paper form.
+//
+// A destination is a question's position, or the number of questions for the end of the form.
+part proofs/directions
+
+import ./conditions { Condition, TickBox, both, either, holds, looks_before, negated }
+import ./forms { Question, is_reply }
+import ./search { is_possible }
+
+// What's printed before and after one question.
+pub data Directions { look_back: LookBack?, onward: Onward }
+
+// "Answer this question only if `condition`. Otherwise, go to `otherwise`."
+pub data LookBack { condition: Condition, otherwise: Size }
+
+pub type Onward = go_to(Size) | by_choice(List<Size>)
+
+// An applicant's progress on paper: the questions answered so far, and where they were last sent.
+pub spec data Progress { answered: List<Int>, next: Int }
+
+// Where an applicant ends up when no direction fits their answer.
+const lost = -1
+
+// Reads the form from front to back. Somebody who's sent backward never gets to the end.
+pub spec fn follow(form: [Directions], ticks: Set<TickBox>) -> Progress {
+  here = form.last() else return Progress { answered: [], next: 0 }
+  at = form.size - 1
+  progress = follow(form[..at], ticks)
+  if progress.next != at { return progress }
+  if here.look_back is some(look_back) and not holds(look_back.condition, ticks) {
+    return Progress { answered: progress.answered, next: look_back.otherwise }
+  }
+
+  Progress { answered: progress.answered + [at], next: destination(here.onward, at, ticks) }
+}
+
+pub spec fn destination(onward: Onward, question: Int, ticks: Set<TickBox>) -> Int {
+  match onward {
+    :go_to(next) => next
+    :by_choice(nexts) => beside_tick(nexts, question, ticks)
+  }
+}
+
+pub spec fn beside_tick(nexts: [Size], question: Int, ticks: Set<TickBox>) -> Int {
+  last = nexts.last() else return lost
+  choice = nexts.size - 1
+  is_ticked = any box in ticks { box.question == question and box.choice == choice }
+  if is_ticked { last } else { beside_tick(nexts[..choice], question, ticks) }
+}
+
+// Which of the first `count` questions the online form asks.
+pub spec fn asked_online(questions: [Question], count: Int, ticks: Set<TickBox>) -> [Int] {
+  if count <= 0 or count > questions.size { return [] }
+  earlier = asked_online(questions, count - 1, ticks)
+  if holds(questions[count - 1].when, ticks) { earlier + [count - 1] } else { earlier }
+}
+
+pub spec fn goes_forward(directions: Directions, at: Int, end: Int) -> Bool {
+  (if directions.look_back is some(look_back) { at < look_back.otherwise <= end } else { true })
+    and match directions.onward {
+      :go_to(next) => at < next <= end
+      :by_choice(nexts) => every next in nexts { at < next <= end }
+    }
+}
+
+pub fn plan(questions: [Question]) -> List<Directions> {
+  claim result.size == questions.size
+
+  // Every applicant answers just what the online form would ask them, and gets to the end.
+  claim every ticks: Set<TickBox> {
+    if is_reply(questions, ticks) {
+      follow(result, ticks).answered == asked_online(questions, questions.size, ticks)
+        and follow(result, ticks).next == questions.size
+    }
+  }
+
+  // Even somebody who makes a mistake is never sent backward, or to a question that isn't there.
+  claim every at in 0..result.size { goes_forward(result[at], at, questions.size) }
+
+  // Nobody has to look back at a question that's still ahead, unless the designer's condition does.
+  claim every at in 0..result.size { only_looks_back(questions[at], result[at], at) }
+
+  // For each destination, which applicants have been sent there.
+  var arrivals = List.filled(questions.size + 1, Condition.constant(false))
+  arrivals[0] = :constant(true)
+  var form = List<Directions>()
+  for at in 0..questions.size {
+    invariant form.size == at and arrivals.size == questions.size + 1
+    invariant every done in 0..at { goes_forward(form[done], done, questions.size) }
+    invariant every done in 0..at { only_looks_back(questions[done], form[done], done) }
+    invariant every ticks: Set<TickBox> {
+      if is_reply(questions, ticks) { is_on_track(questions, arrivals, form, ticks) }
+    }
+
+    spec before = arrivals
+    look_back = plan_look_back(questions, at, edit arrivals)
+    onward = plan_onward(questions, at, edit arrivals)
+    directions = Directions { look_back, onward }
+    prove every ticks: Set<TickBox> {
+      if is_reply(questions, ticks) { is_on_track(questions, arrivals, form + [directions], ticks) }
+    } by {
+      stays_on_track(questions, before, arrivals, form, directions, ticks)
+    }
+
+    form.push(directions)
+  }
+
+  form
+}
+
+pub spec fn only_looks_back(question: Question, directions: Directions, at: Int) -> Bool {
+  look_back = directions.look_back else return true
+  looks_before(look_back.condition, at) or not looks_before(question.when, at)
+}
+
+// A question needs a look-back only if it doesn't apply to some of those who are sent to it.
+fn plan_look_back(questions: [Question], at: Size, edit arrivals: List<Condition>) -> LookBack? {
+  require at < questions.size and arrivals.size == questions.size + 1
+  claim loses_nobody(old arrivals, arrivals)
+  claim if result is some(look_back) {
+    at < look_back.otherwise <= questions.size
+      and (looks_before(look_back.condition, at) or not looks_before(questions[at].when, at))
+  }
+
+  claim every ticks: Set<TickBox> {
+    if is_reply(questions, ticks) and holds((old arrivals)[at], ticks) {
+      sorts_correctly(questions, arrivals, at, result, ticks)
+    }
+  }
+
+  when = questions[at].when
+  skipping = both(negated(when), arrivals[at])
+  if not is_possible(questions, skipping) { return none }
+  condition = shortened(questions, when, arrivals[at])
+  LookBack { condition, otherwise: send_on(questions, at, skipping, edit arrivals) }
+}
+
+fn plan_onward(questions: [Question], at: Size, edit arrivals: List<Condition>) -> Onward {
+  require at < questions.size and arrivals.size == questions.size + 1
+  claim loses_nobody(old arrivals, arrivals)
+  claim goes_forward(Directions { look_back: none, onward: result }, at, questions.size)
+  claim every ticks: Set<TickBox> {
+    if is_reply(questions, ticks) and holds(questions[at].when, ticks) {
+      lands_safely(questions, arrivals, at, destination(result, at, ticks), ticks)
+    }
+  }
+
+  :one_choice(choices) = questions[at].answer
+    else return :go_to(send_on(questions, at, questions[at].when, edit arrivals))
+
+  var nexts = List<Size>()
+  for choice in 0..choices.size {
+    invariant nexts.size == choice and loses_nobody(old arrivals, arrivals)
+    invariant every next in nexts { at < next <= questions.size }
+    invariant every ticks: Set<TickBox> {
+      every done in 0..choice {
+        if is_reply(questions, ticks) and ticks.has(TickBox { question: at, choice: done }) {
+          lands_safely(questions, arrivals, at, nexts[done], ticks)
+        }
+      }
+    }
+
+    who: Condition = :marked(TickBox { question: at, choice }, true)
+    nexts.push(send_on(questions, at, who, edit arrivals))
+  }
+
+  prove every ticks: Set<TickBox> {
+    if is_reply(questions, ticks) and holds(questions[at].when, ticks) {
+      lands_safely(questions, arrivals, at, beside_tick(nexts, at, ticks), ticks)
+        and any next in nexts { next == beside_tick(nexts, at, ticks) }
+    }
+  } by {
+    finds_a_tick(nexts, at, ticks)
+  }
+
+  if nexts.first() is some(first) and nexts.all(next => next == first) { return :go_to(first) }
+  :by_choice(nexts)
+}
+
+// Sends the applicants who meet `who` to the first question after `from` that any of them is asked.
+fn send_on(
+  questions: [Question],
+  from: Size,
+  who: Condition,
+  edit arrivals: List<Condition>,
+) -> Size {
+  require from < questions.size and arrivals.size == questions.size + 1
+  claim from < result <= questions.size and loses_nobody(old arrivals, arrivals)
+  claim every ticks: Set<TickBox> {
+    if is_reply(questions, ticks) and holds(who, ticks) {
+      lands_safely(questions, arrivals, from, result, ticks)
+    }
+  }
+
+  var next: Size = from + 1
+  while next < questions.size and not is_possible(questions, questions[next].when, who) {
+    invariant from < next <= questions.size
+    invariant every ticks: Set<TickBox> {
+      if is_reply(questions, ticks) and holds(who, ticks) {
+        asked_online(questions, next, ticks) == asked_online(questions, from + 1, ticks)
+      }
+    }
+
+    next += 1
+  }
+
+  arrivals[next] = either(who, copy arrivals[next])
+  next
+}
+
+// Leaves out each part of a condition that makes no difference to the applicants who meet `known`.
+fn shortened(questions: [Question], condition: Condition, known: Condition) -> Condition {
+  claim every ticks: Set<TickBox> {
+    if is_reply(questions, ticks) and holds(known, ticks) {
+      holds(result, ticks) == holds(condition, ticks)
+    }
+  }
+
+  claim every at: Int {
+    if looks_before(condition, at) { looks_before(result, at) }
+  }
+
+  if not is_possible(questions, condition, known) { return :constant(false) }
+  if not is_possible(questions, negated(condition), known) { return :constant(true) }
+  match condition {
+    :constant(_) | :marked(_, _) => condition
+    :both(left, right) => {
+      first = shortened(questions, left, both(copy right, copy known))
+      both(first, shortened(questions, right, both(first, copy known)))
+    }
+    :either(left, right) => {
+      first = shortened(questions, left, both(negated(right), copy known))
+      either(first, shortened(questions, right, both(negated(first), copy known)))
+    }
+  }
+}

@@ -1,0 +1,89 @@
+// Why the planned directions are right: each question leaves every applicant on track.
+part of directions
+
+// The applicant has answered just what's asked before the place that they're heading for, and is
+// among those who are expected there.
+spec fn is_on_track(
+  questions: [Question],
+  arrivals: [Condition],
+  form: [Directions],
+  ticks: Set<TickBox>,
+) -> Bool {
+  progress = follow(form, ticks)
+  form.size <= progress.next < arrivals.size
+    and holds(arrivals[progress.next], ticks)
+    and progress.answered == asked_online(questions, progress.next, ticks)
+}
+
+// The jump passes nothing that the applicant is asked, and they're expected where it lands.
+spec fn lands_safely(
+  questions: [Question],
+  arrivals: [Condition],
+  from: Int,
+  to: Int,
+  ticks: Set<TickBox>,
+) -> Bool {
+  0 <= from < to < arrivals.size
+    and holds(arrivals[to], ticks)
+    and asked_online(questions, to, ticks) == asked_online(questions, from + 1, ticks)
+}
+
+// The applicant is let in if the question applies to them, and is otherwise sent on safely.
+spec fn sorts_correctly(
+  questions: [Question],
+  arrivals: [Condition],
+  at: Int,
+  look_back: LookBack?,
+  ticks: Set<TickBox>,
+) -> Bool {
+  question = questions.get(at) else return false
+  applies = holds(question.when, ticks)
+  printed = look_back else return applies
+  holds(printed.condition, ticks) == applies
+    and (applies or lands_safely(questions, arrivals, at, printed.otherwise, ticks))
+}
+
+spec fn loses_nobody(before: [Condition], after: [Condition]) -> Bool {
+  after.size == before.size and every ticks: Set<TickBox> {
+    every at in 0..before.size {
+      if holds(before[at], ticks) { holds(after[at], ticks) }
+    }
+  }
+}
+
+proof fn finds_a_tick(nexts: [Size], question: Size, ticks: Set<TickBox>) {
+  require any box in ticks { box.question == question and box.choice < nexts.size }
+  claim any box in ticks {
+    box.question == question
+      and box.choice < nexts.size
+      and beside_tick(nexts, question, ticks) == nexts[box.choice]
+  }
+
+  last = nexts.size - 1
+  if not any box in ticks { box.question == question and box.choice == last } {
+    finds_a_tick(nexts[..last], question, ticks)
+  }
+}
+
+proof fn stays_on_track(
+  questions: [Question],
+  before: [Condition],
+  after: [Condition],
+  form: [Directions],
+  here: Directions,
+  ticks: Set<TickBox>,
+) {
+  require form.size < questions.size
+  require is_on_track(questions, before, form, ticks) and loses_nobody(before, after)
+  require if holds(before[form.size], ticks) {
+    sorts_correctly(questions, after, form.size, here.look_back, ticks)
+  }
+
+  require if holds(questions[form.size].when, ticks) {
+    lands_safely(questions, after, form.size, destination(here.onward, form.size, ticks), ticks)
+  }
+
+  claim is_on_track(questions, after, form + [here], ticks)
+
+  prove (form + [here])[..form.size] == form
+}
