@@ -55,3 +55,8 @@ pub spec fn has_one_tick(question: Size, choice_count: Size, ticks: Set<TickBox>
       }
     })
 }
+
+// Something that the designer has to put right.
+pub data Mistake { line: Int, message: Text }
+
+pub fn mistake(line: Int, message: Str) -> Mistake { Mistake { line, message } }

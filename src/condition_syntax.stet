@@ -1,0 +1,104 @@
+// Reads a `when` line, such as `partner is yes and not (income includes wages, pension)`.
+import scan
+import ./conditions { Condition, TickBox, both, either, negated }
+import ./forms { Question, mistake }
+
+const id_bytes = ascii_set_where(c => c is 'a'..='z' | 'A'..='Z' | '0'..='9' | '_' | '-' | '.')
+
+pub fn is_id(text: Str) -> Bool { not text.is_empty() and text.bytes.all(c => id_bytes.has(c)) }
+
+// The condition can only name the questions in `earlier`.
+pub fn parse(text: Str, line: Int, earlier: [Question]) -> Condition {
+  var input = scan.new(text)
+  parse_whole(edit input, earlier) catch e {
+    match e {
+      scan.ParseError(error) => fail mistake(line, error.message)
+      TooDeep(_) => fail mistake(line, "the brackets are nested too deeply")
+    }
+  }
+}
+
+fn parse_whole(edit input: scan.Scanner, earlier: [Question]) -> Condition {
+  condition = parse_alternatives(edit input, earlier)
+  if input.skip_to_token() is not none {
+    fail input.error("expected 'and', 'or' or the end of the line")
+  }
+
+  condition
+}
+
+fn parse_alternatives(edit input: scan.Scanner, earlier: [Question]) -> Condition {
+  max_depth 200
+
+  var condition = parse_requirements(edit input, earlier)
+  while input.eat_keyword("or", id_bytes) {
+    condition = either(condition, parse_requirements(edit input, earlier))
+  }
+
+  condition
+}
+
+fn parse_requirements(edit input: scan.Scanner, earlier: [Question]) -> Condition {
+  var condition = parse_term(edit input, earlier)
+  while input.eat_keyword("and", id_bytes) {
+    condition = both(condition, parse_term(edit input, earlier))
+  }
+
+  condition
+}
+
+fn parse_term(edit input: scan.Scanner, earlier: [Question]) -> Condition {
+  is_negated = input.eat_keyword("not", id_bytes)
+  if not input.eat_token("(") {
+    if is_negated {
+      fail input.error("put brackets around what 'not' applies to")
+    }
+
+    return parse_comparison(edit input, earlier)
+  }
+
+  inner = parse_alternatives(edit input, earlier)
+  if not input.eat_token(")") { fail input.error("expected 'and', 'or' or ')'") }
+  if is_negated { negated(inner) } else { inner }
+}
+
+fn parse_comparison(edit input: scan.Scanner, earlier: [Question]) -> Condition {
+  id = input.eat_word(id_bytes)
+  if id.is_empty() { fail input.error("expected the id of an earlier question") }
+  question = earlier.find_where(each => each.id == id)
+    else fail input.error("'{id}' isn't an earlier question")
+
+  verb = match earlier[question].answer {
+    :one_choice(_) => "is"
+    :many_choices(_) => "includes"
+    :written(_) => fail input.error("'{id}' has no choices, so a condition can't test it")
+  }
+
+  if not input.eat_keyword(verb, id_bytes) { fail input.error("expected '{verb}' after '{id}'") }
+
+  // "is not" means that another box is ticked, so it's false of a question that was skipped.
+  wants_others = verb == "is" and input.eat_keyword("not", id_bytes)
+  named = parse_choices(edit input, earlier[question])
+  var condition = Condition.constant(false)
+  for choice in 0..earlier[question].choices().size {
+    if named.has(choice) != wants_others {
+      condition = either(condition, :marked(TickBox { question, choice }, true))
+    }
+  }
+
+  condition
+}
+
+fn parse_choices(edit input: scan.Scanner, question: Question) -> List<Int> {
+  var named = List<Int>()
+  loop {
+    id = input.eat_word(id_bytes)
+    choice = question.choices().find_where(each => each.id == id) else {
+      known = question.choices().map(each => each.id).join(", ")
+      fail input.error("expected one of the choices of '{question.id}': {known}")
+    }
+
+    named.push(choice)
+    if not input.eat_token(",") { return named }
+  }
+}
