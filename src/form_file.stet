@@ -1,0 +1,171 @@
+// Reads a designer's file, in which each line is `keyword: text` or `keyword id: text`.
+import unicode
+import ./condition_syntax
+import ./conditions { Condition }
+import ./forms { Answer, Choice, Form, Question, mistake }
+import ./search
+
+table Keyword | has_id: Bool | describes_question: Bool {
+  title       | false        | false
+  intro       | false        | false
+  closing     | false        | false
+  section     | false        | false
+  question    | true         | false
+  hint        | false        | true
+  when        | false        | true
+  answer      | false        | true
+  choice      | true         | true
+}
+
+data Entry { line: Int, keyword: Keyword, id: Text, text: Text }
+
+pub fn parse(source: Str) -> Form {
+  var entries = read_entries(source)
+  var form = Form { title: "", introduction: [], questions: [], closing: [] }
+  var section: Text? = none
+  while entries.pop_front() is some(entry) {
+    match entry.keyword {
+      :title => {
+        if not form.title.is_empty() { fail mistake(entry.line, "the form already has a title") }
+        form.title = entry.text
+      }
+      :intro => form.introduction.push(entry.text)
+      :closing => form.closing.push(entry.text)
+      :section => {
+        if entries.first()?.keyword != :question {
+          fail mistake(entry.line, "a section has to begin with a question")
+        }
+
+        section = entry.text
+      }
+      :question => {
+        question = read_question(entry, edit entries, form.questions)
+        form.questions.push(Question { ..question, section: section.take() })
+      }
+      :hint | :when | :answer | :choice =>
+        fail mistake(entry.line, "'{entry.keyword.name}' belongs under a question")
+    }
+  }
+
+  if form.title.is_empty() { fail mistake(1, "the form needs a 'title' line") }
+  if form.questions.is_empty() { fail mistake(1, "the form has no questions") }
+  form
+}
+
+fn read_entries(source: Str) -> Deque<Entry> {
+  var entries = Deque<Entry>()
+  for at, line in source.trim_prefix("\u{feff}").lines() {
+    text = unicode.nfc(line.words().list().join(" "))
+    if not text.is_empty() and not text.starts_with("#") {
+      entries.push_back(read_entry(text, at + 1))
+    }
+  }
+
+  entries
+}
+
+fn read_entry(source: Str, line: Int) -> Entry {
+  (head, some(tail)) = source.cut(':') else fail mistake(line, "expected 'keyword: text'")
+  (word, named) = head.trim().cut(' ')
+  keyword = Keyword.from_name(word) else {
+    known = Keyword.all.map(each => each.name).join(", ")
+    fail mistake(line, "'{word}' isn't one of the keywords: {known}")
+  }
+
+  if keyword.has_id != (named is not none) {
+    fail mistake(
+      line,
+      if keyword.has_id { "expected '{word} ID: text'" } else { "expected '{word}: text'" },
+    )
+  }
+
+  if named is some(id) and (not condition_syntax.is_id(id) or id == "not") {
+    fail mistake(line, "an id is made of letters, digits, '_', '-' and '.', and can't be 'not'")
+  }
+
+  text = unicode.trim(tail)
+  if text.is_empty() { fail mistake(line, "expected some text after the colon") }
+  Entry { line, keyword, id: named else "", text }
+}
+
+// Reads the lines below `head` that describe it.
+fn read_question(head: Entry, edit entries: Deque<Entry>, earlier: [Question]) -> Question {
+  if earlier.first_where(each => each.id == head.id) is some(other) {
+    fail mistake(head.line, "the id '{head.id}' is already used on line {other.line}")
+  }
+
+  var details = List<Entry>()
+  while take_if(edit entries, keyword => keyword.describes_question) is some(entry) {
+    details.push(entry)
+  }
+
+  when = read_condition(details, earlier)
+  hint = at_most_one(details, :hint).map(entry => copy entry.text)
+  answer = read_answer(head, details)
+  Question { id: head.id, line: head.line, prompt: head.text, hint, when, answer }
+}
+
+fn take_if(edit entries: Deque<Entry>, is_wanted: fn(Keyword) -> Bool) -> Entry? {
+  if is_wanted((try entries.first()).keyword) { entries.pop_front() } else { none }
+}
+
+fn at_most_one(details: [Entry], keyword: Keyword) -> Entry? {
+  var found = details.filter(entry => entry.keyword == keyword)
+  if found.size > 1 {
+    fail mistake(found[1].line, "a question can only have one '{keyword.name}'")
+  }
+
+  found.pop()
+}
+
+fn read_condition(details: [Entry], earlier: [Question]) -> Condition {
+  entry = at_most_one(details, :when) else return :constant(true)
+  when = condition_syntax.parse(entry.text, entry.line, earlier)
+  if not search.is_possible(earlier, when) {
+    fail mistake(entry.line, "no applicant can meet this condition")
+  }
+
+  when
+}
+
+fn read_answer(head: Entry, details: [Entry]) -> Answer {
+  kind =
+    at_most_one(details, :answer) else fail mistake(head.line, "'{head.id}' needs an 'answer' line")
+  if kind.text == "one choice" { return :one_choice(read_choices(kind, details)) }
+  if kind.text == "many choices" { return :many_choices(read_choices(kind, details)) }
+  if details.first_where(entry => entry.keyword == :choice) is some(stray) {
+    fail mistake(stray.line, "choices need 'answer: one choice' or 'answer: many choices'")
+  }
+
+  match kind.text {
+    "yes or no" =>
+      :one_choice([Choice { id: "yes", label: "Yes" }, Choice { id: "no", label: "No" }])
+    "text" => :written(:text)
+    "long text" => :written(:long_text)
+    "number" => :written(:number)
+    "date" => :written(:date)
+    else => fail mistake(kind.line, "an answer is one of: {answer_kinds}")
+  }
+}
+
+const answer_kinds = "yes or no, one choice, many choices, text, long text, number, date"
+
+fn read_choices(kind: Entry, details: [Entry]) -> List<Choice> {
+  var choices = List<Choice>()
+  for entry in details {
+    if entry.keyword != :choice { continue }
+
+    // A look-back names a choice by its label, so labels have to differ too.
+    if choices.any(other => other.id == entry.id or other.label == entry.text) {
+      fail mistake(entry.line, "another choice has the same id or the same label")
+    }
+
+    choices.push(Choice { id: entry.id, label: entry.text })
+  }
+
+  if choices.is_empty() {
+    fail mistake(kind.line, "this answer needs at least one 'choice' line")
+  }
+
+  choices
+}

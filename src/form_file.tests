@@ -1,0 +1,89 @@
+import ./conditions { TickBox }
+import ./forms { Mistake }
+
+const pets = """
+  # A comment.
+  title: Pets
+  intro: Read this.
+  section: Animals
+  question kind: Which: a cat or a dog?
+    hint: Just one.
+    answer: one choice
+    choice cat: A cat
+    choice dog: A dog
+  question born: When was it born?
+    when: kind is dog
+    answer: date
+  closing: Thank you.
+  """
+
+fn refusal(source: Str) -> Text {
+  _ = parse(source) catch Mistake(found) { return "{found.line}: {found.message}" }
+  "accepted"
+}
+
+test "every line ends up in the form" {
+  form = parse(pets)
+  expect form.title == "Pets"
+    and form.introduction == ["Read this."]
+    and form.closing == ["Thank you."]
+  expect form.questions[0] == Question {
+    id: "kind",
+    line: 5,
+    section: "Animals",
+    prompt: "Which: a cat or a dog?",
+    hint: "Just one.",
+    answer: :one_choice([
+      Choice { id: "cat", label: "A cat" },
+      Choice { id: "dog", label: "A dog" },
+    ]),
+  }
+
+  expect form.questions[1] == Question {
+    id: "born",
+    line: 10,
+    prompt: "When was it born?",
+    when: :marked(TickBox { question: 0, choice: 1 }, true),
+    answer: :written(:date),
+  }
+}
+
+test "a file from Windows reads the same" {
+  expect parse("\u{feff}" + pets.replace("\n", "\r\n").replace("  ", "\t")) == parse(pets)
+}
+
+test "a mistake in the form's outline is explained" {
+  expect refusal("") == "1: the form needs a 'title' line"
+  expect refusal("title: A") == "1: the form has no questions"
+  expect refusal("title: A\ntitle: B") == "2: the form already has a title"
+  expect refusal("title A") == "1: expected 'keyword: text'"
+  expect refusal("title x: A") == "1: expected 'title: text'"
+  expect refusal("title:") == "1: expected some text after the colon"
+  expect refusal("name: A").starts_with("1: 'name' isn't one of the keywords: title, ")
+  expect refusal("hint: A") == "1: 'hint' belongs under a question"
+  expect refusal("section: A\nsection: B") == "1: a section has to begin with a question"
+  expect refusal("question: A") == "1: expected 'question ID: text'"
+  expect refusal("question {each("a b", "not")}: A").starts_with("1: an id is made of")
+}
+
+test "a mistake in a question is explained" {
+  expect refusal(pets.replace("born:", "kind:")) == "10: the id 'kind' is already used on line 5"
+  expect refusal(pets.replace("answer: date", "")) == "10: 'born' needs an 'answer' line"
+  expect refusal(pets.replace("date", "day")).starts_with("12: an answer is one of: ")
+  expect refusal(pets.replace("hint", "answer")) == "7: a question can only have one 'answer'"
+  expect refusal(pets.replace("one choice", "text")).starts_with("8: choices need")
+  expect refusal(pets.replace("date", "one choice"))
+    == "12: this answer needs at least one 'choice' line"
+  expect refusal(pets.replace("dog: A dog", each("cat: A dog", "dog: A  cat")))
+    == "9: another choice has the same id or the same label"
+  expect refusal(pets.replace("kind is", "born is")) == "11: 'born' isn't an earlier question"
+  expect refusal(pets.replace("is dog", "is dog and kind is cat"))
+    == "11: no applicant can meet this condition"
+}
+
+test "a damaged file is read or refused, without a panic" (position: u16, new_byte: u8?) {
+  var damaged = copy pets.bytes
+  at = Int(position) % damaged.size
+  if new_byte is some(byte) { damaged[at] = byte } else { damaged.truncate(at) }
+  _ = refusal(damaged.utf8_lossy())
+}
