@@ -1,0 +1,66 @@
+// The master copy: a form with its numbers and its directions in words. Every document is set from
+// the one master, and none numbers or routes anything itself.
+import ./directions
+import ./forms { Form, Question }
+import ./wording { Clause, Series }
+
+pub data Master { title: Text, introduction: List<Text>, entries: List<Entry>, closing: List<Text> }
+
+pub data Entry { number: Text, question: Question, look_back: List<Clause>, exit: Exit }
+
+// What an applicant is told once they've answered.
+pub type Exit = carry_on | below(Text) | beside_choices(List<Text>)
+
+pub fn Master.new(take form: Form) -> Master {
+  entries = entries_of(Series { questions: form.questions })
+  Master { title: form.title, introduction: form.introduction, entries, closing: form.closing }
+}
+
+fn entries_of(series: Series) -> List<Entry> {
+  var entries = List<Entry>()
+  for at, planned in directions.plan(series.questions) {
+    entries.push(Entry {
+      number: series.number(at),
+      question: series.questions[at],
+      look_back: planned.look_back.map(look_back => series.look_back(look_back)) else [],
+      exit: exit_of(series, at, planned.onward),
+    })
+  }
+
+  entries
+}
+
+fn exit_of(series: Series, at: Int, onward: directions.Onward) -> Exit {
+  match onward {
+    :go_to(next) if next == at + 1 => :carry_on
+    :go_to(next) => :below("Now go to {series.place(next)}")
+    :by_choice(nexts) => :beside_choices(nexts.map(next => "Go to {series.place(next)}"))
+  }
+}
+
+pub fn Entry.direction_beside(self, choice: Int) -> Str? {
+  if @exit is :beside_choices(texts) { texts[choice] } else { none }
+}
+
+// The questions and directions as plain text, for proofreading.
+pub fn Master.outline(self) -> Text {
+  "{@title}\n" + @entries.map(entry => entry.outline()).join("")
+}
+
+fn Entry.outline(self) -> Text {
+  var text = ""
+  if @question.section is some(heading) { text += "\n== {heading} ==\n" }
+  text += "\n{@number}  {@question.prompt}\n"
+  for clause in @look_back {
+    bullet = if clause.depth > 0 { "- " } else { "" }
+    text += "    {"  ".repeat(clause.depth)}{bullet}{clause.text}\n"
+  }
+
+  for at, choice in @question.choices() {
+    direction = @direction_beside(at).map(words => " -> {words}") else ""
+    text += "    [ ] {choice.label}{direction}\n"
+  }
+
+  if @exit is :below(direction) { text += "    -> {direction}\n" }
+  text
+}
