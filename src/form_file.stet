@@ -2,6 +2,7 @@
 import unicode
 import ./condition_syntax
 import ./conditions { Condition }
+import ./fonts
 import ./forms { Answer, Choice, Form, Question, mistake }
 import ./search
 
@@ -85,6 +86,11 @@ fn read_entry(source: Str, line: Int) -> Entry {
 
   text = unicode.trim(tail)
   if text.is_empty() { fail mistake(line, "expected some text after the colon") }
+  if fonts.first_unprintable(text) is some(character) {
+    code = Int(character).hex(4).upper_ascii()
+    fail mistake(line, "the forms' typeface has no '{character}' (U+{code})")
+  }
+
   Entry { line, keyword, id: named else "", text }
 }
 

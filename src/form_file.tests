@@ -60,6 +60,7 @@ test "a mistake in the form's outline is explained" {
   expect refusal("title x: A") == "1: expected 'title: text'"
   expect refusal("title:") == "1: expected some text after the colon"
   expect refusal("name: A").starts_with("1: 'name' isn't one of the keywords: title, ")
+  expect refusal("title: Café ☕") == "1: the forms' typeface has no '☕' (U+2615)"
   expect refusal("hint: A") == "1: 'hint' belongs under a question"
   expect refusal("section: A\nsection: B") == "1: a section has to begin with a question"
   expect refusal("question: A") == "1: expected 'question ID: text'"

@@ -1,0 +1,23 @@
+fn sample() -> Text {
+  words = Mark { x: 10, y: 20, shape: :text(`£5 (a\b)`, Font { size: 12 }) }
+  render("É", :letter, [[words], [Mark { x: 10, y: 20, shape: :frame(30, 40) }]])
+}
+
+test "text is escaped, and positions are measured from the top" {
+  expect sample().contains(`BT /regular 12 Tf 10 772 Td (\2435 \050a\134b\051) Tj ET`)
+  expect sample().contains("/Length 21 >>\nstream\n0 G 10 732 30 40 re S\nendstream")
+  expect sample().contains("/Title <feff00c9>")
+}
+
+test "the index leads to each object, and the objects to each page" {
+  file = sample()
+  lines = file.lines()
+  start = lines[lines.size - 2].to_int() else panic("no startxref")
+  index = file[start..].lines()
+  expect index[0] == "xref" and index[1] == "0 10"
+  objects = index[3..12].map(row => file[(row[..10].to_int() else panic("no offset"))..])
+  for at, object in objects { expect object.starts_with("{at + 1} 0 obj\n") }
+  expect objects[1].lines()[1] == "<< /Type /Pages /Count 2 /Kids [6 0 R 8 0 R] >>"
+  expect objects[5].lines()[2].ends_with("/Contents 7 0 R >>")
+  expect objects[7].lines()[2].ends_with("/Contents 9 0 R >>")
+}
