@@ -1,0 +1,112 @@
+// The page design that all the documents share, and a pen to draw blocks with.
+import ./fonts { Font }
+import ./pages { Block }
+import ./pdf { Ink, Mark, PaperSize, Shape }
+
+const margin = 48
+
+// Most lengths are multiples of `em`, the size of the text. `gap` is the space between blocks.
+pub data Style { paper: PaperSize, em: Size, gap: Size }
+
+pub fn Style.font(self) -> Font { Font { size: @em } }
+pub fn Style.width(self) -> Int { @paper.width - 2 * margin }
+pub fn Style.page_height(self) -> Size { @paper.height - 2 * margin - @em }
+pub fn Style.pen(self) -> Pen { Pen { font: @font(), width: @width() } }
+
+pub fn Style.paginate(self, blocks: [Block]) -> List<List<Block>> {
+  pages.paginate(blocks, @page_height(), @gap)
+}
+
+// Each page's marks, with a footer that has `label` and the page's number.
+pub fn Style.print(self, paged: [List<Block>], label: Str) -> List<List<Mark>> {
+  font = @font()
+  y = @paper.height - margin + @em
+  List.filled_by(paged.size, at => {
+    folio = "Page {at + 1} of {paged.size}"
+    pages.stack(paged[at], margin, margin, @gap) + [
+      Mark { x: margin, y, shape: :text(label, font) },
+      Mark { x: margin + @width() - font.width(folio), y, shape: :text(folio, font) },
+    ]
+  })
+}
+
+// Joins blocks that read better on one page, unless no page has room for them all.
+pub fn Style.keep_together(self, take blocks: List<Block>) -> List<Block> {
+  require not blocks.is_empty()
+
+  height = blocks.sum(block => block.height + @gap) - @gap
+  if height > @page_height() { return blocks }
+  [Block { marks: pages.stack(blocks, 0, 0, @gap), height, line: blocks[0].line }]
+}
+
+pub fn Style.title(self, text: Str) -> List<Block> { @prose(text, Font { size: @em + 10 }.bold()) }
+
+pub fn Style.heading(self, text: Str, line: Int) -> Block {
+  var pen = @pen()
+  pen.skip(@em / 2)
+  pen.write(text, Font { size: @em + 4 }.bold())
+  pen.skip(2)
+  pen.draw(0, :solid(pen.width, 2))
+  pen.skip(2)
+  pen.finish(line)
+}
+
+// A paragraph, which is only split if it's longer than a page.
+pub fn Style.prose(self, text: Str, font: Font) -> List<Block> {
+  lines = font.wrap(text, @width())
+  lines.chunks(@page_height() / font.line_height()).map(chunk => {
+    var pen = @pen()
+    for line in chunk { pen.write(line, font) }
+    pen.finish(1)
+  })
+}
+
+// Draws down a column. `height` is how far it has got.
+pub data Pen { font: Font, width: Int, marks: List<Mark> = [], height: Size = 0 }
+
+// An empty pen for a column that's `by` narrower.
+pub fn Pen.narrower(self, by: Int) -> Pen { Pen { font: @font, width: @width - by } }
+
+pub fn Pen.skip(edit self, distance: Size) { @height += distance }
+
+// Draws a shape without moving down.
+pub fn Pen.draw(edit self, x: Int, take shape: Shape, ink: Ink = :black) {
+  @marks.push(Mark { x, y: @height, shape, ink })
+}
+
+pub fn Pen.write(edit self, text: Str, font: Font, indent: Int = 0, ink: Ink = :black) {
+  for line in take font.wrap(text, @width - indent) {
+    @marks.push(Mark { x: indent, y: @height + font.size, shape: :text(line, font), ink })
+    @skip(font.line_height())
+  }
+}
+
+// Puts columns side by side, each at its own x, and moves below the longest.
+pub fn Pen.place(edit self, columns: [(Int, Pen)]) {
+  top = @height
+  for (x, column) in columns {
+    for mark in column.marks { @marks.push(Mark { ..mark, x: x + mark.x, y: top + mark.y }) }
+    @height = max(@height, top + column.height)
+  }
+}
+
+// Writes `text` in a column `indent` from the left, with `label` hanging at `label_x` beside it.
+pub fn Pen.write_labeled(edit self, label_x: Int, label: Str, indent: Int, text: Str) {
+  var left = @narrower(@width - indent + label_x), right = @narrower(indent)
+  left.write(label, @font)
+  right.write(text, @font)
+  @place([(label_x, left), (indent, right)])
+}
+
+// Draws on a pale background.
+pub fn Pen.panel(edit self, fill: fn(edit Pen)) {
+  padding = @font.size / 2
+  var inside = @narrower(2 * padding)
+  inside.skip(padding)
+  fill(edit inside)
+  inside.skip(padding)
+  @draw(0, :solid(@width, inside.height), :pale)
+  @place([(padding, inside)])
+}
+
+pub fn Pen.finish(take self, line: Int) -> Block { Block { marks: @marks, height: @height, line } }

@@ -1,0 +1,154 @@
+// Draws a question, with its look-back, choices and directions, as a single block.
+import ./forms { Writing }
+import ./layout { Pen, Style }
+import ./master { Entry }
+import ./pages { Block }
+import ./wording { Clause }
+
+const max_columns = 3
+
+// One column of choices is the easiest to read, so there are only more if that's too long for a
+// page.
+pub fn block(entry: Entry, style: Style) -> Block {
+  for columns in 1..max_columns {
+    drawn = block_in_columns(entry, style, columns)
+    if drawn.height <= style.page_height() { return drawn }
+  }
+
+  block_in_columns(entry, style, max_columns)
+}
+
+fn block_in_columns(entry: Entry, style: Style, columns: Int) -> Block {
+  number = badge(entry.number, style)
+  indent = number.width + style.em
+  var pen = style.pen(), body = pen.narrower(indent)
+  draw_question(edit body, entry, columns)
+  pen.place([(0, number), (indent, body)])
+  pen.finish(entry.question.line)
+}
+
+fn badge(number: Str, style: Style) -> Pen {
+  font = style.font().bold()
+  var pen = Pen { font, width: max(2 * style.em, font.width(number) + style.em / 2) }
+  pen.draw(0, :solid(pen.width, font.line_height()))
+  pen.write(number, font, (pen.width - font.width(number)) / 2, :white)
+  pen
+}
+
+fn draw_question(edit pen: Pen, entry: Entry, columns: Int) {
+  font = pen.font
+  if not entry.look_back.is_empty() {
+    pen.panel(inside => {
+      for clause in entry.look_back { draw_clause(edit inside, clause) }
+    })
+
+    pen.skip(font.size / 2)
+  }
+
+  pen.write(entry.question.prompt, font.bold())
+  if entry.question.hint is some(hint) { pen.write(hint, font) }
+  match entry.question.answer {
+    :one_choice(_) => draw_choices(edit pen, entry, "Tick one box.", columns)
+    :many_choices(_) => draw_choices(edit pen, entry, "Tick all that apply.", columns)
+    :written(writing) => draw_writing_space(edit pen, writing)
+  }
+
+  if entry.exit is :below(direction) {
+    pen.skip(font.size / 2)
+    draw_direction(edit pen, direction)
+  }
+}
+
+// Indentation stops short of the right edge. Points that are deeper than that say their level.
+pub fn draw_clause(edit pen: Pen, clause: Clause) {
+  font = pen.font
+  if clause.depth == 0 { return pen.write(clause.text, font) }
+  deepest = pen.width / 2 / font.size
+  indent = min(clause.depth, deepest) * font.size
+  level = if clause.depth > deepest { "(level {clause.depth}) " } else { "" }
+  bullet = if clause.depth % 2 == 1 { "•" } else { "–" }
+  pen.write_labeled(indent, bullet, indent + font.size, level + clause.text)
+}
+
+pub fn draw_direction(edit pen: Pen, text: Str) {
+  font = pen.font
+  var arrow = pen.narrower(0), words = pen.narrower(font.size)
+  arrow.skip(font.size / 3)
+  arrow.draw(0, :arrow(font.size / 3 * 2))
+  words.write(text, font.bold())
+  pen.place([(0, arrow), (font.size, words)])
+}
+
+fn draw_choices(edit pen: Pen, entry: Entry, instruction: Str, column_count: Int) {
+  font = pen.font
+  pen.write(instruction, font)
+  choices = entry.question.choices()
+  rows = choices.size.ceil_div(column_count)
+  pitch = (pen.width + font.size) / column_count
+  var columns =
+    List.filled_by(column_count, at => (at * pitch, Pen { font, width: pitch - font.size }))
+  direction_x = direction_column(entry, columns[0].1)
+  for at, choice in choices {
+    draw_choice(edit columns[at / rows].1, choice.label, entry.direction_beside(at), direction_x)
+  }
+
+  pen.place(columns)
+}
+
+// Where the directions line up beside the labels, or none if they have to go below them.
+fn direction_column(entry: Entry, column: Pen) -> Int? {
+  :beside_choices(directions) = entry.exit else return none
+  font = column.font
+  widest_label = try entry.question.choices().map(choice => font.width(choice.label)).max()
+  widest_direction = try directions.map(direction => font.bold().width(direction)).max()
+  x = widest_label + 4 * font.size
+  if x + font.size + widest_direction <= column.width { x } else { none }
+}
+
+fn draw_choice(edit pen: Pen, text: Str, direction: Str?, direction_x: Int?) {
+  font = pen.font
+  label_x = 2 * font.size
+  pen.skip(font.size / 2)
+  pen.draw(0, :frame(font.line_height(), font.line_height()))
+  var label = pen.narrower(label_x)
+  label.write(text, font)
+  if direction is some(words) and direction_x is some(x) {
+    var beside = pen.narrower(x)
+    draw_direction(edit beside, words)
+    return pen.place([(label_x, label), (x, beside)])
+  }
+
+  if direction is some(words) { draw_direction(edit label, words) }
+  pen.place([(label_x, label)])
+}
+
+pub fn draw_writing_space(edit pen: Pen, writing: Writing) {
+  em = pen.font.size
+  width = pen.width
+  pen.skip(em / 2)
+  match writing {
+    :text => draw_frame(edit pen, width, 1)
+    :long_text => draw_frame(edit pen, width, 4)
+    :number => draw_frame(edit pen, 10 * em, 1)
+    :date => {
+      day = date_part(pen, "Day", 4 * em)
+      month = date_part(pen, "Month", 4 * em)
+      year = date_part(pen, "Year", 7 * em)
+      pen.place([(0, day), (5 * em, month), (10 * em, year)])
+    }
+  }
+}
+
+fn date_part(pen: Pen, label: Str, width: Int) -> Pen {
+  var column = Pen { font: pen.font, width }
+  column.write(label, pen.font)
+  draw_frame(edit column, width, 1)
+  column
+}
+
+// A box with room for that many lines of handwriting.
+fn draw_frame(edit pen: Pen, width: Int, lines: Int) {
+  height = lines * (2 * pen.font.size + 2)
+  pen.draw(0, :frame(width, height))
+  pen.skip(height)
+}
