@@ -2,21 +2,43 @@
 import cli
 import io
 import system
+import ./documents
 import ./form_file
 import ./forms { Mistake }
 import ./master { Master }
+import ./pdf { PaperSize }
 
 // Turns an online form's conditional questions into paper forms with go-to directions.
 data Options { command: Command }
 
 type Command =
-  | outline(form: cli.File)  // print the numbered questions and their directions
+  | build(form: cli.File, Build)  // write the paper forms as PDF files
+  | outline(form: cli.File)       // print the numbered questions and their directions
+
+data Build {
+  out: cli.File,           // the folder to write to
+  paper: PaperSize = :a4,  // the size of the pages
+}
 
 Options is cli.Cli { command as "COMMAND" }
+Build is cli.Cli { out as "-o --out FOLDER", paper as "--paper" }
 
 fn run(command: Command) {
   match command {
+    :build(form, options) => build(form.path(), options.out.path(), options.paper)
     :outline(form) => io.with_stdout(print => print(read_master(form.path()).outline()))
+  }
+}
+
+fn build(form: Path, folder: Path, paper: PaperSize) {
+  // A form that's refused in one edition doesn't replace any of the others.
+  claim before io.save(_, _, _) { documents.make_all returned _ }
+
+  made = documents.make_all(read_master(form), paper)
+  io.make_folders(folder)
+  for document in made { io.save("{folder}/{document.name}", document.pdf) }
+  for document in made {
+    Console.print("{document.name}: {document.page_count.with_noun("page", "pages")}")
   }
 }
 

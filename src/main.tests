@@ -1,5 +1,5 @@
 // These tests run the real main on a simulated machine.
-import server/scenarios { CommandResult, run_command }
+import server/scenarios { CommandResult, read_file, run_command, write_file }
 
 const permit = """
   title: Parking permit
@@ -41,5 +41,29 @@ test "a mistake in the form exits with 1, and any other trouble with 2" with sce
     expect run_command("outline x")
       == CommandResult { exit_code: 2, stderr: "paperform: \"x\": no such file or folder\n" }
     expect run_command("").exit_code == 2
+  })
+}
+
+fn saved(path: Str) -> Text { read_file(path) else panic("{path} wasn't written") }
+
+test "build writes both editions, on the chosen paper" with scenarios {
+  (option, size) = each(("", "595 842"), (" --paper letter", "612 792"))
+  with_tool(() => {
+    stdout = "form.pdf: 1 page\nform-large-print.pdf: 1 page\n"
+    expect run_command("build permit -o out{option}") == CommandResult { stdout }
+    expect saved("out/form.pdf").contains("/MediaBox [0 0 {size}]")
+    expect saved("out/form.pdf").contains("/bold 11 Tf")
+    expect saved("out/form-large-print.pdf").contains("/bold 18 Tf")
+  })
+}
+
+test "a question that's only too long in large print stops every edition" with scenarios {
+  choices = List.filled_by(80, at => "choice c{at}: Town {at}\n").join("")
+  stderr =
+    "paperform: line 2: this doesn't fit on one large-print page, so shorten it or split it\n"
+  with_tool(() => {
+    write_file("towns", "title: Towns\nquestion town: Where?\nanswer: one choice\n{choices}")
+    expect run_command("build towns -o out") == CommandResult { exit_code: 1, stderr }
+    expect read_file("out/form.pdf") is none
   })
 }

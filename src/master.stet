@@ -1,5 +1,6 @@
 // The master copy: a form with its numbers and its directions in words. Every document is set from
 // the one master, and none numbers or routes anything itself.
+import crc
 import ./directions
 import ./forms { Form, Question }
 import ./wording { Clause, Series }
@@ -41,6 +42,11 @@ fn exit_of(series: Series, at: Int, onward: directions.Onward) -> Exit {
 pub fn Entry.direction_beside(self, choice: Int) -> Str? {
   if @exit is :beside_choices(texts) { texts[choice] } else { none }
 }
+
+pub fn Entry.has_look_back(self) -> Bool { not @look_back.is_empty() }
+
+// A checksum of the questions and directions, by which staff can match a reply to its guide.
+pub fn Master.version(self) -> Text { crc.crc32(0, @outline()).hex(8).upper_ascii() }
 
 // The questions and directions as plain text, for proofreading.
 pub fn Master.outline(self) -> Text {

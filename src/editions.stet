@@ -1,0 +1,57 @@
+// Sets the form that applicants fill in.
+import ./layout { Style }
+import ./master { Entry, Master }
+import ./pages { Block }
+import ./pdf { PaperSize }
+import ./question_layout
+
+pub table Edition | text_size: Size | title: Str    | file_suffix: Str {
+  standard        | 11              | "standard"    | ""
+  large_print     | 18              | "large-print" | "-large-print"
+}
+
+pub fn Edition.style(self, paper: PaperSize) -> Style {
+  Style { paper, em: @text_size, gap: @text_size + 6 }
+}
+
+pub fn form_blocks(master: Master, style: Style) -> List<Block> {
+  var blocks = style.title(master.title) + paragraphs(master.introduction, style)
+  blocks.push(instructions(master, style))
+  for entry in master.entries { blocks.append(entry_blocks(entry, style)) }
+  blocks
+    + style.keep_together([style.heading("End of the form", 1)] + paragraphs(master.closing, style))
+}
+
+fn paragraphs(texts: [Text], style: Style) -> List<Block> {
+  texts.flat_map(text => style.prose(text, style.font()))
+}
+
+fn instructions(master: Master, style: Style) -> Block {
+  font = style.font()
+  var pen = style.pen()
+  pen.panel(inside => {
+    inside.write("How to fill in this form", font.bold())
+    inside.write(
+      "Start at question 1. Go on to the next question unless you are told to go elsewhere.",
+      font,
+    )
+    if master.entries.any(entry => entry.has_look_back()) {
+      inside.write(
+        "If you are asked to look back at a question that you skipped, you ticked nothing there.",
+        font,
+      )
+    }
+  })
+
+  pen.finish(1)
+}
+
+fn entry_blocks(entry: Entry, style: Style) -> List<Block> {
+  var blocks = List<Block>()
+  if entry.question.section is some(heading) {
+    blocks.push(style.heading(heading, entry.question.line))
+  }
+
+  blocks.push(question_layout.block(entry, style))
+  style.keep_together(blocks)
+}
