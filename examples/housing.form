@@ -27,6 +27,22 @@ section: Children
 question has_children: Do any children live with you?
   answer: yes or no
 
+question children: Tell us about each child who lives with you.
+  when: has_children is yes
+  answer: repeated
+  item: Child
+  room: 2
+  part child_name: What is the child’s full name?
+    answer: text
+  part at_school: Does the child go to school?
+    answer: yes or no
+  part school: What is the school’s name?
+    when: at_school is yes
+    answer: text
+  part partners_child: Is your partner the child’s parent?
+    when: partner is yes
+    answer: yes or no
+
 section: Your home
 
 question tenure: Which best describes your home?

@@ -71,7 +71,8 @@ fn parse_comparison(edit input: scan.Scanner, earlier: [Question]) -> Condition 
   verb = match earlier[question].answer {
     :one_choice(_) => "is"
     :many_choices(_) => "includes"
-    :written(_) => fail input.error("'{id}' has no choices, so a condition can't test it")
+    :written(_) | :repeated(_) =>
+      fail input.error("'{id}' has no choices, so a condition can't test it")
   }
 
   if not input.eat_keyword(verb, id_bytes) { fail input.error("expected '{verb}' after '{id}'") }

@@ -4,6 +4,7 @@ import ./master { Entry, Master }
 import ./pages { Block }
 import ./pdf { PaperSize }
 import ./question_layout
+import ./repeats
 
 pub table Edition | text_size: Size | title: Str    | file_suffix: Str {
   standard        | 11              | "standard"    | ""
@@ -53,5 +54,7 @@ fn entry_blocks(entry: Entry, style: Style) -> List<Block> {
   }
 
   blocks.push(question_layout.block(entry, style))
-  style.keep_together(blocks)
+  :repeated(repeat) = entry.question.answer else return style.keep_together(blocks)
+  items = repeats.items_on_form(entry, repeat, style)
+  style.keep_together(style.keep_together(blocks) + items[..1]) + items[1..]
 }

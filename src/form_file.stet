@@ -1,9 +1,9 @@
 // Reads a designer's file, in which each line is `keyword: text` or `keyword id: text`.
 import unicode
 import ./condition_syntax
-import ./conditions { Condition }
+import ./conditions { Condition, both }
 import ./fonts
-import ./forms { Answer, Choice, Form, Question, mistake }
+import ./forms { Answer, Choice, Form, Question, Repeat, Room, mistake }
 import ./search
 
 table Keyword | has_id: Bool | describes_question: Bool {
@@ -16,6 +16,9 @@ table Keyword | has_id: Bool | describes_question: Bool {
   when        | false        | true
   answer      | false        | true
   choice      | true         | true
+  item        | false        | true
+  room        | false        | true
+  part        | true         | false
 }
 
 data Entry { line: Int, keyword: Keyword, id: Text, text: Text }
@@ -40,10 +43,16 @@ pub fn parse(source: Str) -> Form {
         section = entry.text
       }
       :question => {
-        question = read_question(entry, edit entries, form.questions)
+        var question = read_question(entry, edit entries, form.questions, :constant(true))
+        if question.answer is :repeated(repeat) {
+          parts = read_parts(edit entries, form.questions, question)
+          question.answer = :repeated(Repeat { ..repeat, parts })
+        }
+
         form.questions.push(Question { ..question, section: section.take() })
       }
-      :hint | :when | :answer | :choice =>
+      :part => fail mistake(entry.line, "'part' belongs under a question with 'answer: repeated'")
+      :hint | :when | :answer | :choice | :item | :room =>
         fail mistake(entry.line, "'{entry.keyword.name}' belongs under a question")
     }
   }
@@ -94,8 +103,13 @@ fn read_entry(source: Str, line: Int) -> Entry {
   Entry { line, keyword, id: named else "", text }
 }
 
-// Reads the lines below `head` that describe it.
-fn read_question(head: Entry, edit entries: Deque<Entry>, earlier: [Question]) -> Question {
+// Reads the lines below `head` that describe it. It's only asked where `within` holds.
+fn read_question(
+  head: Entry,
+  edit entries: Deque<Entry>,
+  earlier: [Question],
+  within: Condition,
+) -> Question {
   if earlier.first_where(each => each.id == head.id) is some(other) {
     fail mistake(head.line, "the id '{head.id}' is already used on line {other.line}")
   }
@@ -105,10 +119,26 @@ fn read_question(head: Entry, edit entries: Deque<Entry>, earlier: [Question]) -
     details.push(entry)
   }
 
-  when = read_condition(details, earlier)
+  when = read_condition(details, earlier, within)
   hint = at_most_one(details, :hint).map(entry => copy entry.text)
   answer = read_answer(head, details)
   Question { id: head.id, line: head.line, prompt: head.text, hint, when, answer }
+}
+
+fn read_parts(edit entries: Deque<Entry>, earlier: [Question], parent: Question) -> List<Question> {
+  var series = earlier + [parent]
+  while take_if(edit entries, keyword => keyword == :part) is some(head) {
+    next = read_question(head, edit entries, series, parent.when)
+    if next.answer is :repeated(_) { fail mistake(head.line, "a part can't be repeated itself") }
+    series.push(next)
+  }
+
+  parts = series.split_off(earlier.size + 1)
+  if parts.is_empty() {
+    fail mistake(parent.line, "'{parent.id}' needs at least one 'part'")
+  }
+
+  parts
 }
 
 fn take_if(edit entries: Deque<Entry>, is_wanted: fn(Keyword) -> Bool) -> Entry? {
@@ -124,9 +154,9 @@ fn at_most_one(details: [Entry], keyword: Keyword) -> Entry? {
   found.pop()
 }
 
-fn read_condition(details: [Entry], earlier: [Question]) -> Condition {
-  entry = at_most_one(details, :when) else return :constant(true)
-  when = condition_syntax.parse(entry.text, entry.line, earlier)
+fn read_condition(details: [Entry], earlier: [Question], within: Condition) -> Condition {
+  entry = at_most_one(details, :when) else return within
+  when = both(within, condition_syntax.parse(entry.text, entry.line, earlier))
   if not search.is_possible(earlier, when) {
     fail mistake(entry.line, "no applicant can meet this condition")
   }
@@ -137,6 +167,11 @@ fn read_condition(details: [Entry], earlier: [Question]) -> Condition {
 fn read_answer(head: Entry, details: [Entry]) -> Answer {
   kind =
     at_most_one(details, :answer) else fail mistake(head.line, "'{head.id}' needs an 'answer' line")
+  if kind.text != "repeated"
+      and details.first_where(entry => entry.keyword is :item | :room) is some(stray) {
+    fail mistake(stray.line, "'{stray.keyword.name}' needs 'answer: repeated'")
+  }
+
   if kind.text == "one choice" { return :one_choice(read_choices(kind, details)) }
   if kind.text == "many choices" { return :many_choices(read_choices(kind, details)) }
   if details.first_where(entry => entry.keyword == :choice) is some(stray) {
@@ -150,11 +185,25 @@ fn read_answer(head: Entry, details: [Entry]) -> Answer {
     "long text" => :written(:long_text)
     "number" => :written(:number)
     "date" => :written(:date)
+    "repeated" => :repeated(read_repeat(kind, details))
     else => fail mistake(kind.line, "an answer is one of: {answer_kinds}")
   }
 }
 
-const answer_kinds = "yes or no, one choice, many choices, text, long text, number, date"
+const answer_kinds = "yes or no, one choice, many choices, text, long text, number, date, repeated"
+
+// The parts are read later, since their conditions depend on the finished question.
+fn read_repeat(kind: Entry, details: [Entry]) -> Repeat {
+  item = at_most_one(details, :item)
+    else fail mistake(kind.line, "this answer needs a line such as 'item: Child'")
+  var room: Room = 1
+  if at_most_one(details, :room) is some(entry) {
+    refusal = mistake(entry.line, "'room' is a number from 1 to 999")
+    room = Room.of(entry.text.to_int() else fail refusal) else fail refusal
+  }
+
+  Repeat { item_name: item.text, room, parts: [] }
+}
 
 fn read_choices(kind: Entry, details: [Entry]) -> List<Choice> {
   var choices = List<Choice>()

@@ -88,3 +88,20 @@ test "a damaged file is read or refused, without a panic" (position: u16, new_by
   if new_byte is some(byte) { damaged[at] = byte } else { damaged.truncate(at) }
   _ = refusal(damaged.utf8_lossy())
 }
+
+test "a mistake in a repeated question is explained" {
+  head = "title: Cars\nquestion cars: Cars?\nanswer: repeated\nitem: Car\n"
+  cars = head + "room: 2\npart red: Red?\nanswer: yes or no\n"
+  expect refusal(cars) == "accepted"
+  expect refusal(head) == "2: 'cars' needs at least one 'part'"
+  expect refusal(cars.replace("item", "hint"))
+    == "3: this answer needs a line such as 'item: Child'"
+  expect refusal(cars.replace("2", each("0", "1000", "two")))
+    == "5: 'room' is a number from 1 to 999"
+  expect refusal(cars.replace("repeated", "text")) == "4: 'item' needs 'answer: repeated'"
+  expect refusal(cars.replace("yes or no", "repeated\nitem: A"))
+    == "6: a part can't be repeated itself"
+  expect refusal(cars + "question why: Why?\nwhen: red is yes")
+    == "9: 'red' isn't an earlier question"
+  expect refusal("part a: A") == "1: 'part' belongs under a question with 'answer: repeated'"
+}

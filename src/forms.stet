@@ -18,16 +18,28 @@ pub data Question {
   answer: Answer,
 }
 
-pub type Answer = one_choice(List<Choice>) | many_choices(List<Choice>) | written(Writing)
+pub type Answer =
+  | one_choice(List<Choice>)
+  | many_choices(List<Choice>)
+  | written(Writing)
+  | repeated(Repeat)
 
 pub type Writing = text | long_text | number | date
 
 pub data Choice { id: Text, label: Text }
 
+// Questions that are asked about each of several items, such as children. Within one item, the
+// parts act as if they followed the repeated question directly: that's how their boxes are counted,
+// and each part's condition includes the question's own.
+pub data Repeat { item_name: Text, room: Room, parts: List<Question> }
+
+// How many items fit on the form itself.
+pub type Room = Int where 1 <= it <= 999
+
 pub fn Question.choices(self) -> [Choice] {
   match @answer {
     :one_choice(choices) | :many_choices(choices) => choices
-    :written(_) => []
+    :written(_) | :repeated(_) => []
   }
 }
 

@@ -7,10 +7,16 @@ import ./wording { Clause, Series }
 
 pub data Master { title: Text, introduction: List<Text>, entries: List<Entry>, closing: List<Text> }
 
-pub data Entry { number: Text, question: Question, look_back: List<Clause>, exit: Exit }
+pub data Entry {
+  number: Text,
+  question: Question,
+  look_back: List<Clause>,
+  exit: Exit,
+  parts: List<Entry>,
+}
 
 // What an applicant is told once they've answered.
-pub type Exit = carry_on | below(Text) | beside_choices(List<Text>)
+pub type Exit = carry_on | below(Text) | beside_choices(List<Text>) | after_items(place: Text)
 
 pub fn Master.new(take form: Form) -> Master {
   entries = entries_of(Series { questions: form.questions })
@@ -20,19 +26,27 @@ pub fn Master.new(take form: Form) -> Master {
 fn entries_of(series: Series) -> List<Entry> {
   var entries = List<Entry>()
   for at, planned in directions.plan(series.questions) {
+    if series.first_part is some(first) and at < first { continue }
     entries.push(Entry {
       number: series.number(at),
       question: series.questions[at],
       look_back: planned.look_back.map(look_back => series.look_back(look_back)) else [],
       exit: exit_of(series, at, planned.onward),
+      parts: parts_of(series.questions, at),
     })
   }
 
   entries
 }
 
+fn parts_of(questions: [Question], at: Size) -> List<Entry> {
+  :repeated(repeat) = questions[at].answer else return []
+  entries_of(Series { questions: questions[..at + 1] + repeat.parts, first_part: at + 1 })
+}
+
 fn exit_of(series: Series, at: Int, onward: directions.Onward) -> Exit {
   match onward {
+    :go_to(next) if series.questions[at].answer is :repeated(_) => :after_items(series.place(next))
     :go_to(next) if next == at + 1 => :carry_on
     :go_to(next) => :below("Now go to {series.place(next)}")
     :by_choice(nexts) => :beside_choices(nexts.map(next => "Go to {series.place(next)}"))
@@ -43,7 +57,14 @@ pub fn Entry.direction_beside(self, choice: Int) -> Str? {
   if @exit is :beside_choices(texts) { texts[choice] } else { none }
 }
 
-pub fn Entry.has_look_back(self) -> Bool { not @look_back.is_empty() }
+pub fn Entry.place_after_items(self) -> Str {
+  :after_items(place) = @exit else panic("only a repeated question has items")
+  place
+}
+
+pub fn Entry.has_look_back(self) -> Bool {
+  not @look_back.is_empty() or @parts.any(entry => entry.has_look_back())
+}
 
 // A checksum of the questions and directions, by which staff can match a reply to its guide.
 pub fn Master.version(self) -> Text { crc.crc32(0, @outline()).hex(8).upper_ascii() }
@@ -68,5 +89,7 @@ fn Entry.outline(self) -> Text {
   }
 
   if @exit is :below(direction) { text += "    -> {direction}\n" }
+  for entry in @parts { text += entry.outline() }
+  if @exit is :after_items(place) { text += "\n    -> After the last entry, go to {place}\n" }
   text
 }

@@ -51,6 +51,11 @@ fn draw_question(edit pen: Pen, entry: Entry, columns: Int) {
     :one_choice(_) => draw_choices(edit pen, entry, "Tick one box.", columns)
     :many_choices(_) => draw_choices(edit pen, entry, "Tick all that apply.", columns)
     :written(writing) => draw_writing_space(edit pen, writing)
+    :repeated(repeat) => {
+      pen.write("Fill in one entry for each. There is room for {repeat.room} on this form.", font)
+      pen.skip(font.size / 2)
+      draw_direction(edit pen, "If you have none to add, go to {entry.place_after_items()}")
+    }
   }
 
   if entry.exit is :below(direction) {

@@ -3,13 +3,17 @@ import ./conditions { Condition, TickBox }
 import ./directions { LookBack }
 import ./forms { Question }
 
-// Questions that are numbered and routed together.
-pub data Series { questions: [Question], end: Text = "the end of the form" }
+// Questions that are numbered and routed together: either the whole form, or the form as far as a
+// repeated question, and then that question's parts from `first_part` on.
+pub data Series { questions: [Question], first_part: Size? = none }
 
-pub fn Series.number(self, at: Int) -> Text { "{at + 1}" }
+pub fn Series.number(self, at: Int) -> Text {
+  if @first_part is some(first) and at >= first { "{first}.{at - first + 1}" } else { "{at + 1}" }
+}
 
 pub fn Series.place(self, at: Int) -> Text {
-  if at == @questions.size { @end } else { "question {@number(at)}" }
+  if at < @questions.size { return "question {@number(at)}" }
+  if @first_part is none { "the end of the form" } else { "the end of this entry" }
 }
 
 // A sentence at depth 0, and otherwise a point in a list below the last clause that's less deep.

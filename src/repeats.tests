@@ -1,0 +1,49 @@
+import ./printed { is_tidy, master_of, texts }
+
+const large = Style { paper: :a4, em: 18, gap: 24 }
+
+const cars = """
+  question shared: Do you share a home?
+    answer: yes or no
+  question cars: List your cars.
+    answer: repeated
+    item: Car
+    room: 2
+    part electric: Electric?
+      answer: yes or no
+    part charger: Is the charger shared?
+      when: electric is yes and shared is yes
+      answer: text
+  question name: Name?
+    answer: text
+  """
+
+test "parts are numbered and routed within their item, and can look back outside it" {
+  expect master_of(cars).outline().ends_with("""
+    2  List your cars.
+
+    2.1  Electric?
+        [ ] Yes -> Go to question 2.2
+        [ ] No -> Go to the end of this entry
+
+    2.2  Is the charger shared?
+        Look back: answer this question only if you ticked “Yes” at question 1.
+        Otherwise, go to the end of this entry.
+
+        -> After the last entry, go to question 3
+
+    3  Name?
+
+    """)
+}
+
+test "each item leads to the next, and the last to a continuation sheet" {
+  entry = master_of(cars).entries[1]
+  :repeated(repeat) = entry.question.answer else panic("not repeated")
+  blocks = items_on_form(entry, repeat, large)
+  words = blocks.flat_map(block => texts(block.marks)).join(" ")
+  expect words.starts_with("Car 1 2.1 Electric?")
+  expect words.contains("go to the next entry If not, go to question 3 Car 2 2.1 Electric?")
+  expect words.ends_with("use a continuation sheet for question 2 If not, go to question 3")
+  expect blocks.all(block => is_tidy(block.marks, large.width(), block.height))
+}
