@@ -1,33 +1,52 @@
 // Makes the whole set of files for a form.
 import ./editions { Edition }
-import ./forms { mistake }
-import ./layout { Style }
+import ./forms { Mistake, mistake }
 import ./master { Master }
-import ./pages { Block }
 import ./pdf { Mark, PaperSize }
+import ./repeats
 
 pub data Document { name: Text, page_count: Size, pdf: Text }
 
 pub fn make_all(master: Master, paper: PaperSize) -> List<Document> {
-  version = "Version {master.version()}"
   var documents = List<Document>()
   for edition in Edition.all {
-    style = edition.style(paper)
-    form = print(editions.form_blocks(master, style), style, edition.title, version)
-    documents.push(document("form{edition.file_suffix}.pdf", master.title, paper, form))
+    made = make_edition(master, edition, paper) catch e { fail too_tall(e.line, edition.title) }
+    documents.append(made)
   }
 
   documents
 }
 
-fn print(blocks: [Block], style: Style, edition: Str, footer: Str) -> List<List<Mark>> {
-  paged = style.paginate(blocks) catch too_tall {
-    fail mistake(too_tall.line, "this doesn't fit on one {edition} page, so shorten it or split it")
+pub fn sheets_name(edition: Edition) -> Text { "continuation-sheets{edition.file_suffix}.pdf" }
+
+fn make_edition(master: Master, edition: Edition, paper: PaperSize) -> List<Document> {
+  style = edition.style(paper)
+  footer = "Version {master.version()}"
+  form = style.print(editions.form_blocks(master, style), footer)
+  var documents: List<Document> = [
+    document("form{edition.file_suffix}.pdf", master.title, paper, form),
+  ]
+
+  var sheets = List<List<Mark>>()
+  for entry in master.entries {
+    :repeated(repeat) = entry.question.answer else continue
+    blocks = repeats.continuation_sheet(master.title, entry, repeat, style)
+    sheets.append(style.print(blocks, "{footer}, question {entry.number}"))
   }
 
-  style.print(paged, footer)
+  if not sheets.is_empty() {
+    documents.push(
+      document(sheets_name(edition), "{master.title}: continuation sheets", paper, sheets)
+    )
+  }
+
+  documents
 }
 
 fn document(name: Str, title: Str, paper: PaperSize, printed: [List<Mark>]) -> Document {
   Document { name, page_count: printed.size, pdf: pdf.render(title, paper, printed) }
+}
+
+fn too_tall(line: Int, kind: Str) -> Mistake {
+  mistake(line, "this doesn't fit on one {kind} page, so shorten it or split it")
 }

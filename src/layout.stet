@@ -18,7 +18,8 @@ pub fn Style.paginate(self, blocks: [Block]) -> List<List<Block>> {
 }
 
 // Each page's marks, with a footer that has `label` and the page's number.
-pub fn Style.print(self, paged: [List<Block>], label: Str) -> List<List<Mark>> {
+pub fn Style.print(self, blocks: [Block], label: Str) -> List<List<Mark>> {
+  paged = @paginate(blocks)
   font = @font()
   y = @paper.height - margin + @em
   List.filled_by(paged.size, at => {

@@ -3,6 +3,7 @@ import cli
 import io
 import system
 import ./documents
+import ./editions { Edition }
 import ./form_file
 import ./forms { Mistake }
 import ./master { Master }
@@ -33,10 +34,18 @@ fn run(command: Command) {
 fn build(form: Path, folder: Path, paper: PaperSize) {
   // A form that's refused in one edition doesn't replace any of the others.
   claim before io.save(_, _, _) { documents.make_all returned _ }
+  claim before io.remove(_, _) { documents.make_all returned _ }
 
   made = documents.make_all(read_master(form), paper)
   io.make_folders(folder)
   for document in made { io.save("{folder}/{document.name}", document.pdf) }
+
+  // Sheets from an earlier build would have numbers that no longer match the form's.
+  for edition in Edition.all {
+    name = documents.sheets_name(edition)
+    if not made.any(document => document.name == name) { io.remove("{folder}/{name}") }
+  }
+
   for document in made {
     Console.print("{document.name}: {document.page_count.with_noun("page", "pages")}")
   }

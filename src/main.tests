@@ -67,3 +67,20 @@ test "a question that's only too long in large print stops every edition" with s
     expect read_file("out/form.pdf") is none
   })
 }
+
+test "continuation sheets are removed once the form has no repeated question" with scenarios {
+  cars = "\nquestion cars: Cars?\nanswer: repeated\nitem: Car\npart make: Make?\nanswer: text"
+  sheets = ["out/continuation-sheets.pdf", "out/continuation-sheets-large-print.pdf"]
+  with_tool(() => {
+    write_file("cars", permit + cars)
+    expect run_command("build cars -o out").exit_code == 0
+    for path in sheets {
+      expect saved(path).contains("(Continuation sheet for question 3)")
+    }
+
+    write_file("out/other.pdf", "not ours")
+    expect run_command("build permit -o out").exit_code == 0
+    for path in sheets { expect read_file(path) is none }
+    expect saved("out/other.pdf") == "not ours"
+  })
+}

@@ -1,6 +1,6 @@
 // Sets the items of a repeated question. To the applicant, each one is an "entry".
 import ./forms { Repeat }
-import ./layout { Style }
+import ./layout { Pen, Style }
 import ./master { Entry }
 import ./pages { Block }
 import ./question_layout
@@ -21,6 +21,53 @@ pub fn items_on_form(entry: Entry, repeat: Repeat, style: Style) -> List<Block> 
   }
 
   blocks
+}
+
+// A sheet has as many items as fit on the pages that one item needs.
+pub fn continuation_sheet(title: Str, entry: Entry, repeat: Repeat, style: Style) -> List<Block> {
+  back = "return to the form and go to {entry.place_after_items()}"
+  heading = unnumbered_heading(entry, repeat, style)
+  item = item_blocks(entry, heading, item_ending(entry, "go to the next entry", back, style), style)
+  last = item_blocks(entry, heading, item_ending(entry, "use another sheet", back, style), style)
+  var blocks = sheet_top(title, entry, repeat, style)
+  page_count = style.paginate(blocks + last).size
+  while style.paginate(copy blocks + copy item + copy last).size == page_count {
+    blocks.extend(item)
+  }
+
+  blocks + last
+}
+
+fn sheet_top(title: Str, entry: Entry, repeat: Repeat, style: Style) -> List<Block> {
+  font = style.font()
+  line = entry.question.line
+  var pen = style.pen()
+  pen.write(entry.question.prompt, font.bold())
+  if entry.question.hint is some(hint) { pen.write(hint, font) }
+  pen.write("Send this sheet with your form “{title}”.", font)
+  pen.write("Number your extra entries in order, starting at {repeat.room + 1}.", font)
+  pen.skip(style.em / 2)
+  pen.write("Your name", font.bold())
+  question_layout.draw_writing_space(edit pen, :text)
+  [style.heading("Continuation sheet for question {entry.number}", line), pen.finish(line)]
+}
+
+// Sheets may be photocopied, so the applicant writes in each item's number.
+fn unnumbered_heading(entry: Entry, repeat: Repeat, style: Style) -> Block {
+  font = style.font().bold()
+  text = "{repeat.item_name} number"
+  var pen = style.pen()
+  pen.panel(inside => {
+    var label = inside.narrower(5 * style.em), box = Pen { font, width: 4 * style.em }
+    label.skip(style.em / 3)
+    label.write(text, font)
+    box.draw(0, :solid(box.width, 2 * style.em), :white)
+    box.draw(0, :frame(box.width, 2 * style.em))
+    box.skip(2 * style.em)
+    inside.place([(0, label), (min(font.width(text), label.width) + style.em, box)])
+  })
+
+  pen.finish(entry.question.line)
 }
 
 // An item may run over several pages, but its heading and its ending aren't left on their own.

@@ -47,3 +47,20 @@ test "each item leads to the next, and the last to a continuation sheet" {
   expect words.ends_with("use a continuation sheet for question 2 If not, go to question 3")
   expect blocks.all(block => is_tidy(block.marks, large.width(), block.height))
 }
+
+test "a continuation sheet fills its pages, and leads back to the form" {
+  (style, items, page_count) = each(
+    (Style { paper: :a4, em: 9, gap: 12 }, 2, 1),
+    (Style { paper: :a4, em: 11, gap: 17 }, 1, 1),
+    (large, 1, 2),
+  )
+  entry = master_of(cars).entries[1]
+  :repeated(repeat) = entry.question.answer else panic("not repeated")
+  blocks = continuation_sheet("Permit", entry, repeat, style)
+  words = blocks.flat_map(block => texts(block.marks)).join(" ")
+  expect words.starts_with("Continuation sheet for question 2") and words.contains("starting at 3.")
+  expect words.count("Car number 2.1 Electric?") == items
+  expect style.paginate(blocks).size == page_count
+  expect words.ends_with("use another sheet If not, return to the form and go to question 3")
+  expect blocks.all(block => is_tidy(block.marks, style.width(), block.height))
+}
