@@ -4,6 +4,7 @@ import ./forms { Mistake, mistake }
 import ./master { Master }
 import ./pdf { Mark, PaperSize }
 import ./repeats
+import ./staff_guide
 
 pub data Document { name: Text, page_count: Size, pdf: Text }
 
@@ -14,14 +15,15 @@ pub fn make_all(master: Master, paper: PaperSize) -> List<Document> {
     documents.append(made)
   }
 
-  documents
+  guide = make_guide(master, paper) catch e { fail too_tall(e.line, "staff-guide") }
+  documents + [guide]
 }
 
 pub fn sheets_name(edition: Edition) -> Text { "continuation-sheets{edition.file_suffix}.pdf" }
 
 fn make_edition(master: Master, edition: Edition, paper: PaperSize) -> List<Document> {
   style = edition.style(paper)
-  footer = "Version {master.version()}"
+  footer = version_label(master)
   form = style.print(editions.form_blocks(master, style), footer)
   var documents: List<Document> = [
     document("form{edition.file_suffix}.pdf", master.title, paper, form),
@@ -42,6 +44,14 @@ fn make_edition(master: Master, edition: Edition, paper: PaperSize) -> List<Docu
 
   documents
 }
+
+fn make_guide(master: Master, paper: PaperSize) -> Document {
+  style = staff_guide.page_style(paper)
+  printed = style.print(staff_guide.blocks(master, style), version_label(master))
+  document("staff-guide.pdf", "{master.title}: staff guide", paper, printed)
+}
+
+fn version_label(master: Master) -> Text { "Version {master.version()}" }
 
 fn document(name: Str, title: Str, paper: PaperSize, printed: [List<Mark>]) -> Document {
   Document { name, page_count: printed.size, pdf: pdf.render(title, paper, printed) }

@@ -49,7 +49,7 @@ fn saved(path: Str) -> Text { read_file(path) else panic("{path} wasn't written"
 test "build writes both editions, on the chosen paper" with scenarios {
   (option, size) = each(("", "595 842"), (" --paper letter", "612 792"))
   with_tool(() => {
-    stdout = "form.pdf: 1 page\nform-large-print.pdf: 1 page\n"
+    stdout = "form.pdf: 1 page\nform-large-print.pdf: 1 page\nstaff-guide.pdf: 1 page\n"
     expect run_command("build permit -o out{option}") == CommandResult { stdout }
     expect saved("out/form.pdf").contains("/MediaBox [0 0 {size}]")
     expect saved("out/form.pdf").contains("/bold 11 Tf")

@@ -1,0 +1,41 @@
+import ./printed { is_tidy, master_of, texts }
+
+const cars = """
+  question drives: Do you drive?
+    answer: yes or no
+  question born: Born?
+    answer: date
+  question cars: Cars?
+    when: drives is yes
+    answer: repeated
+    item: Car
+    part red: Red?
+      answer: yes or no
+    part why: Why?
+      when: red is yes
+      answer: text
+  """
+
+test "the guide gives each question's field, codes and directions" {
+  style = page_style(:a4)
+  guide = blocks(master_of(cars), style)
+  expect guide.all(block => is_tidy(block.marks, style.width(), block.height))
+
+  text = guide.flat_map(block => texts(block.marks)).join(" ")
+  expect text.contains("Question 1: Do you drive? Field drives Type in The code of the one box")
+  expect text.contains("“Yes” = yes “No” = no Question 2: Born? Field born Type in The date")
+  expect text.contains(
+    "Cars? Look back: answer this question only if you ticked “Yes” at question 1"
+  )
+  expect text.contains("Next After the last entry, go to the end of the form")
+  expect text.contains("Question 3.1: Red? Field cars[].red")
+  expect text.contains("“Yes” = yes (Go to question 3.2) “No” = no (Go to the end of this entry)")
+}
+
+test "a long list of codes stays on one page with its question" {
+  choices = List.filled_by(60, at => "choice c{at}: Town {at}\n").join("")
+  style = page_style(:letter)
+  master = master_of("question town: Where?\nanswer: one choice\n{choices}")
+  sheets = style.print(blocks(master, style), "").map(page => texts(page))
+  expect sheets.any(page => page.has("Question 1: Where?") and page.has("“Town 59” = c59"))
+}
