@@ -64,3 +64,10 @@ test "a continuation sheet fills its pages, and leads back to the form" {
   expect words.ends_with("use another sheet If not, return to the form and go to question 3")
   expect blocks.all(block => is_tidy(block.marks, style.width(), block.height))
 }
+
+test "a look-back at a part says which item is meant" {
+  more = "part range: Range?\nwhen: electric is yes\nanswer: number\npart fuel: Fuel?\nanswer: text"
+  last = "part tank: Tank?\nwhen: electric is no\nanswer: number"
+  outline = master_of(cars.replace("question name", "{more}\n{last}\nquestion name")).outline()
+  expect outline.contains("only if you ticked “No” at question 2.1 in this entry.")
+}

@@ -94,7 +94,10 @@ fn merge(edit points: List<Point>, box: TickBox, is_ticked: Bool) -> Bool {
 
 fn Series.statement(self, boxes: [TickBox], is_ticked: Bool) -> Text {
   labels = boxes.map(box => "“{@questions[box.question].choices()[box.choice].label}”")
-  place = @place(boxes[0].question)
+  var place = @place(boxes[0].question)
+
+  // Every item has a part with this number.
+  if @first_part is some(first) and boxes[0].question >= first { place += " in this entry" }
   if is_ticked { return "you ticked {labels.join(" or ")} at {place}" }
   if labels is [label] { return "you did not tick {label} at {place}" }
   "you ticked neither {labels.join(" nor ")} at {place}"
