@@ -81,3 +81,20 @@ pub fn negated(condition: Condition) -> Condition {
     :either(left, right) => :both(negated(left), negated(right))
   }
 }
+
+// What's left of a condition when nothing is ticked strictly between two questions.
+pub fn with_blanks(condition: Condition, after: Int, before: Int) -> Condition {
+  claim every ticks: Set<TickBox> {
+    if (every box in ticks { not (after < box.question < before) }) {
+      holds(result, ticks) == holds(condition, ticks)
+    }
+  }
+
+  match condition {
+    :marked(box, is_ticked) if after < box.question < before => :constant(not is_ticked)
+    :constant(_) | :marked(_, _) => condition
+    :both(left, right) => both(with_blanks(left, after, before), with_blanks(right, after, before))
+    :either(left, right) =>
+      either(with_blanks(left, after, before), with_blanks(right, after, before))
+  }
+}

@@ -193,14 +193,18 @@ fn send_on(
   }
 
   var next: Size = from + 1
-  while next < questions.size and not is_possible(questions, questions[next].when, who) {
+  while next < questions.size {
     invariant from < next <= questions.size
     invariant every ticks: Set<TickBox> {
       if is_reply(questions, ticks) and holds(who, ticks) {
         asked_online(questions, next, ticks) == asked_online(questions, from + 1, ticks)
+          and every box in ticks { not (from < box.question < next) }
       }
     }
 
+    // Without this, the search would find out again for each follow-up that its parent is skipped.
+    when = conditions.with_blanks(questions[next].when, from, next)
+    if is_possible(questions, when, who) { break }
     next += 1
   }
 

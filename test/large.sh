@@ -1,0 +1,31 @@
+#!/bin/sh
+# Builds forms with far too many possible replies to try one by one.
+set -eu
+
+ask() {
+  printf 'question %s: Is it so?\nanswer: yes or no\n' "$1"
+  if [ $# -gt 1 ]; then printf 'when: %s\n' "$2"; fi
+}
+
+# Each question is a follow-up to the one before, so every No leads to the end.
+{
+  echo 'title: Chain'
+  ask q1
+  for n in $(seq 2 1000); do ask "q$n" "q$((n - 1)) is yes"; done
+} > chain
+timeout 50 "$PROGRAM" build chain --out out > summary
+[ "$(grep -c 'Go to the end of the form' out/form.pdf)" = 999 ]
+
+# Each follow-up needs three answers from long before, so each needs a look-back. One more covers
+# all the questions about the partner.
+{
+  echo 'title: Screening'
+  ask partner
+  for n in $(seq 50); do ask "a$n"; done
+  for n in $(seq 50); do ask "b$n"; done
+  for n in $(seq 50); do ask "p$n" 'partner is yes'; done
+  for n in $(seq 50); do ask "f$n" "a$n is yes and b$n is yes and p$n is yes"; done
+  ask alone 'partner is no'
+} > screening
+timeout 50 "$PROGRAM" outline screening > outline
+[ "$(grep -c 'Look back' outline)" = 51 ]
