@@ -11,3 +11,14 @@
 3. I'm only asked to look back when one answer isn't enough to send me to the right place.
 4. A question is always on the same page as its choices, and nothing runs off a page.
 5. A question has the same number in the standard form, the large-print form, the continuation sheets and the staff guide.
+
+## Other rules
+- A form is refused if no applicant can meet one of its conditions, or if two choices of a question have the same label.
+- A look-back is printed at the head of the question that needs it, and leaves out whatever is already settled for everyone who gets there.
+- Only a question with one choice has directions beside its boxes. What depends on "Tick all that apply" gets a look-back.
+- "Tick all that apply" may be left blank, and a repeated question may have no items. Any other question that's asked has to be answered.
+- The parts of question 7 are numbered 7.1, 7.2 and so on in every item. A part can't be repeated itself, and questions outside the item can't depend on it. `room` is at most 999.
+- Choices that are too long for a page go into two or three columns. If a question still doesn't fit in some document, the form is refused and nothing is written.
+- A continuation sheet holds as many items as fit on the pages that one item needs.
+- Every page has a version code, which changes with the title, sections, questions, choices and directions. Files are replaced one at a time, so after a build that was cut short, the codes show which are out of date.
+- Building a form with no repeated question removes any continuation sheets that an earlier build left in the folder. Other files there are left alone.
