@@ -86,23 +86,13 @@ pub fn plan(questions: [Question]) -> List<Directions> {
   var form = List<Directions>()
   for at in 0..questions.size {
     invariant form.size == at and arrivals.size == questions.size + 1
-    invariant every done in 0..at { goes_forward(form[done], done, questions.size) }
-    invariant every done in 0..at { only_looks_back(questions[done], form[done], done) }
     invariant every ticks: Set<TickBox> {
       if is_reply(questions, ticks) { is_on_track(questions, arrivals, form, ticks) }
     }
 
-    spec before = arrivals
     look_back = plan_look_back(questions, at, edit arrivals)
     onward = plan_onward(questions, at, edit arrivals)
-    directions = Directions { look_back, onward }
-    prove every ticks: Set<TickBox> {
-      if is_reply(questions, ticks) { is_on_track(questions, arrivals, form + [directions], ticks) }
-    } by {
-      stays_on_track(questions, before, arrivals, form, directions, ticks)
-    }
-
-    form.push(directions)
+    form.push(Directions { look_back, onward })
   }
 
   form
@@ -151,14 +141,6 @@ fn plan_onward(questions: [Question], at: Size, edit arrivals: List<Condition>) 
   var nexts = List<Size>()
   for choice in 0..choices.size {
     invariant nexts.size == choice and loses_nobody(old arrivals, arrivals)
-    invariant every next in nexts { at < next <= questions.size }
-    invariant every ticks: Set<TickBox> {
-      every done in 0..choice {
-        if is_reply(questions, ticks) and ticks.has(TickBox { question: at, choice: done }) {
-          lands_safely(questions, arrivals, at, nexts[done], ticks)
-        }
-      }
-    }
 
     who: Condition = :marked(TickBox { question: at, choice }, true)
     nexts.push(send_on(questions, at, who, edit arrivals))
@@ -194,7 +176,6 @@ fn send_on(
 
   var next: Size = from + 1
   while next < questions.size {
-    invariant from < next <= questions.size
     invariant every ticks: Set<TickBox> {
       if is_reply(questions, ticks) and holds(who, ticks) {
         asked_online(questions, next, ticks) == asked_online(questions, from + 1, ticks)

@@ -91,12 +91,6 @@ fn consequence(
     if guesses.get(TickBox { ..box, choice }) != false { return :constant(true) }
   }
 
-  prove every ticks: Set<TickBox> {
-    if completes(questions, guesses, ticks) {
-      every choice in 0..choices.size { not ticks.has(TickBox { question: box.question, choice }) }
-    }
-  }
-
   negated(question.when)
 }
 

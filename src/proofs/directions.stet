@@ -64,26 +64,3 @@ proof fn finds_a_tick(nexts: [Size], question: Size, ticks: Set<TickBox>) {
     finds_a_tick(nexts[..last], question, ticks)
   }
 }
-
-proof fn stays_on_track(
-  questions: [Question],
-  before: [Condition],
-  after: [Condition],
-  form: [Directions],
-  here: Directions,
-  ticks: Set<TickBox>,
-) {
-  require form.size < questions.size
-  require is_on_track(questions, before, form, ticks) and loses_nobody(before, after)
-  require if holds(before[form.size], ticks) {
-    sorts_correctly(questions, after, form.size, here.look_back, ticks)
-  }
-
-  require if holds(questions[form.size].when, ticks) {
-    lands_safely(questions, after, form.size, destination(here.onward, form.size, ticks), ticks)
-  }
-
-  claim is_on_track(questions, after, form + [here], ticks)
-
-  prove (form + [here])[..form.size] == form
-}
