@@ -20,5 +20,5 @@
 - The parts of question 7 are numbered 7.1, 7.2 and so on in every item. A part can't be repeated itself, and questions outside the item can't depend on it. `room` is at most 999.
 - Choices that are too long for a page go into two or three columns. If a question still doesn't fit in some document, the form is refused and nothing is written.
 - A continuation sheet holds as many items as fit on the pages that one item needs.
-- Every page has a version code, which changes with the title, sections, questions, choices and directions. Files are replaced one at a time, so after a build that was cut short, the codes show which have old numbers.
+- Every page has a version code, which changes with the title, sections, questions, choices and directions, including a hint, the kind of answer, `item` and `room`. It doesn't change with `intro`, `closing` or an id, since old replies can still be typed in from the new guide. Files are replaced one at a time, so after a build that was cut short, the codes show which have old numbers.
 - Building a form with no repeated question removes any continuation sheets that an earlier build left in the folder. Other files there are left alone.

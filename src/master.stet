@@ -67,7 +67,22 @@ pub fn Entry.has_look_back(self) -> Bool {
 }
 
 // A checksum of the questions and directions, by which staff can match a reply to its guide.
-pub fn Master.version(self) -> Text { crc.crc32(0, @outline()).hex(8).upper_ascii() }
+pub fn Master.version(self) -> Text {
+  details = @entries.map(entry => entry.details()).join("")
+  crc.crc32(0, @outline() + details).hex(8).upper_ascii()
+}
+
+// What's printed about a question on the form, but left out of the outline.
+fn Entry.details(self) -> Text {
+  answer = match @question.answer {
+    :one_choice(_) => "one choice"
+    :many_choices(_) => "many choices"
+    :written(writing) => "{writing.name}"
+    :repeated(repeat) => "room for {repeat.room} of {repeat.item_name}"
+  }
+
+  "{answer}\n{@question.hint else ""}\n" + @parts.map(entry => entry.details()).join("")
+}
 
 // The questions and directions as plain text, for proofreading.
 pub fn Master.outline(self) -> Text {

@@ -1,0 +1,57 @@
+import ./form_file
+
+const permit = """
+  title: Permit
+  intro: Use ink.
+  section: You
+  question home: Where do you live?
+    hint: Most of the year.
+    answer: one choice
+    choice house: A house
+    choice flat: A flat
+  question born: When were you born?
+    answer: date
+  question cars: List your cars.
+    when: home is house
+    answer: repeated
+    item: Car
+    room: 2
+    part fuel: What does it run on?
+      hint: See its papers.
+      answer: many choices
+      choice petrol: Petrol
+  closing: Post it.
+  """
+
+fn version_of(source: Str) -> Text { Master(form_file.parse(source)).version() }
+
+test "the version changes with anything that an applicant reads in a question" {
+  (before, after) = each(
+    ("title: Permit", "title: Pass"),
+    ("section: You", "section: Home"),
+    ("you live", "you stay"),
+    ("Most of", "All of"),
+    ("A flat", "A boat"),
+    ("answer: date", "answer: number"),
+    ("home is house", "home is flat"),
+    ("item: Car", "item: Van"),
+    ("room: 2", "room: 4"),
+    ("run on", "burn"),
+    ("its papers", "its cap"),
+    ("many choices", "one choice"),
+  )
+  expect version_of(permit.replace(before, after)) != version_of(permit)
+}
+
+test "the version stays the same while old replies still match the guide" {
+  (before, after) = each(
+    ("section:", "# A comment.\n\nsection:"),
+    ("Use ink", "Use a pen"),
+    ("Post it", "Bring it"),
+    ("question born", "question birth"),
+    ("choice flat", "choice apartment"),
+    ("home is house", "home is not flat"),
+  )
+  expect permit.contains(before)
+  expect version_of(permit.replace(before, after)) == version_of(permit)
+}
