@@ -3,180 +3,158 @@
 
 Every possible applicant has to answer just the questions that the online conditions ask.
 """
-import itertools
 import os
 import random
 import re
 import subprocess
 from collections import namedtuple
 
-# `applies` is a function of the answers so far, which map a question's id to its set of ticks.
-Question = namedtuple("Question", "id kind choices when applies parts")
-Text = namedtuple("Text", "page is_number x y words")
-Printed = namedtuple("Printed", "number id words texts")
-PLACE = r"(question [\d.]*\d|the end of the form|the end of this entry)"
+import reading
+from random_forms import random_questions, source_of
+from reading import Asked, EntryEnd, EntryStart, FormEnd
+
+# `items` has a list of replies for each repeated question that's asked.
+Applicant = namedtuple("Applicant", "reply items")
 
 
-def random_condition(rng, earlier, depth):
-    if depth == 0:
-        question = rng.choice(earlier)
-        named = rng.sample(question.choices, rng.randint(1, 2))
-        verb = "includes" if question.kind == "many choices" else rng.choice(["is", "is not"])
-        wanted = set(question.choices) - set(named) if verb == "is not" else set(named)
-        text = f"{question.id} {verb} {', '.join(named)}"
-        return text, lambda answers: bool(answers.get(question.id, set()) & wanted)
-    left, first = random_condition(rng, earlier, depth - 1)
-    right, second = random_condition(rng, earlier, rng.randrange(depth))
-    return rng.choice([
-        (f"not ({left})", lambda answers: not first(answers)),
-        (f"({left} and {right})", lambda answers: first(answers) and second(answers)),
-        (f"({left} or {right})", lambda answers: first(answers) or second(answers)),
-    ])
+def is_part(id):
+    return "p" in id
 
 
-def answer_online(replies, question):
-    sizes = range(3) if question.kind == "many choices" else [min(1, len(question.choices))]
-    ways = [set(ticks) for size in sizes for ticks in itertools.combinations(question.choices, size)]
-    skipped = [reply for reply in replies if not question.applies(reply)]
-    asked = [reply for reply in replies if question.applies(reply)]
-    return skipped + [{**reply, question.id: way} for reply in asked for way in ways]
+def asked_online(applicant):
+    """Each question's id, with the number of its item, or 0 outside one."""
+    asked = []
+    for id in applicant.reply:
+        asked.append((id, 0))
+        for number, item in enumerate(applicant.items.get(id, []), 1):
+            asked += [(part, number) for part in item if is_part(part)]
+    return asked
 
 
-def random_questions(rng, prefix, count, outer, replies):
-    """Returns the questions, and every reply to them. `parts` holds another such pair."""
-    questions = []
-    kinds = ["one choice"] * 3 + ["many choices", "text"] + ["repeated"] * (prefix == "q")
-    for at in range(count):
-        earlier = [question for question in outer + questions if question.choices]
-        when, applies = None, lambda answers: True
-        if earlier and rng.random() < 0.8:
-            candidate = random_condition(rng, earlier, rng.choice([0, 0, 1, 2, 3]))
-            if any(map(candidate[1], replies)):
-                when, applies = candidate
-        kind, id, parts = rng.choice(kinds), f"{prefix}{at}", None
-        choices = {"one choice": ["a", "b", "c"][: rng.randint(2, 3)], "many choices": ["a", "b"]}
-        if kind == "repeated":
-            parts = random_questions(rng, f"{id}p", 3, questions, list(filter(applies, replies)))
-        questions.append(Question(id, kind, choices.get(kind, []), when, applies, parts))
-        replies = answer_online(replies, questions[-1])
-    return questions, replies
+def applicants(rng, questions, replies, most_items):
+    """Every reply, every number of items up to `most_items`, and every item in each position."""
+    repeated = {question.id: question for question in questions if question.parts}
+
+    def possible_items(id, whole):
+        earlier = list(whole.items())[: list(whole).index(id)]
+        items = repeated[id].parts[1]
+        return [item for item in items if [x for x in item.items() if not is_part(x[0])] == earlier]
+
+    tried = set()
+    for reply in replies:
+        possible = {id: possible_items(id, reply) for id in repeated if id in reply}
+        items = {id: rng.choices(possible[id], k=rng.randrange(5)) for id in possible}
+        yield Applicant(reply, items)
+        for id in possible:
+            if (id, repr(possible[id])) not in tried:
+                tried.add((id, repr(possible[id])))
+                lists = [rng.choices(possible[id], k=count) for count in range(most_items + 1)]
+                lists += [[item] * most_items for item in possible[id]]
+                yield from (Applicant(reply, {**items, id: each}) for each in lists)
 
 
-def source_of(question, keyword):
-    lines = [f"{keyword} {question.id}: <{question.id}>", f"answer: {question.kind}"]
-    lines += [f"choice {choice}: {choice.upper()}" for choice in question.choices]
-    if question.when:
-        lines.append(f"when: {question.when}")
-    if question.parts:
-        lines += ["item: Item"] + [source_of(part, "part") for part in question.parts[0]]
-    return "\n".join(lines)
+def go_to(place, paper, at):
+    """Searches forward only, so a direction that points backward is never found."""
+    kinds = {"the end of the form": FormEnd, "the end of this entry": EntryEnd, "the next entry": EntryStart}
+    for target in range(at + 1, len(paper)):
+        stop = paper[target]
+        if type(stop) is kinds.get(place) or type(stop) is Asked and place == f"question {stop.number}":
+            return target
+        assert not ("." in place and type(stop) is EntryEnd), f"{place} isn't in this entry"
+    raise AssertionError(f"{place} isn't ahead")
 
 
-def read_texts(name):
-    with open(f"out/{name}.pdf") as file:
-        pages = re.findall(r"\nstream\n(.*?)\nendstream", file.read(), re.S)
-    for page, contents in enumerate(pages):
-        drawn = re.findall(r"(\S+) g BT .* Tf (\S+) (\S+) Td \((.*)\) Tj", contents)
-        for gray, x, y, escaped in drawn[:-2]:  # The last two are the footer.
-            assert 48 < int(y) < 842 - 48, f"{escaped} is in the margin"
-            words = escaped.encode().decode("unicode_escape").encode("latin-1").decode("cp1252")
-            yield Text(page, gray == "1", int(x), int(y), words)
+def visit(question, answers, ticks):
+    """Returns whether the question is answered, and the place that it then names, if any."""
+    if question.look_back and not question.look_back.allows(ticks):
+        return False, question.look_back.otherwise
+    assert question.id in answers, f"question {question.number} isn't asked online"
+    ticks[question.number] = answers[question.id]
+    places = {question.beside[choice] for choice in answers[question.id]} | {question.below}
+    assert len(places - {None}) <= 1, f"question {question.number} points two ways"
+    return True, next(filter(None, places), None)
 
 
-def read_questions(name):
-    """Returns each question by its number, which is the only text that's printed in white."""
-    texts = list(read_texts(name))
-    starts = [at for at, text in enumerate(texts) if text.is_number]
-    printed = {}
-    for start, end in zip(starts, starts[1:] + [len(texts)]):
-        number, own = texts[start], texts[start + 1 : end]
-        own = list(itertools.takewhile(lambda text: "Continuation sheet" not in text.words, own))
-        words = " ".join(text.words for text in own)
-        assert {text.page for text in own if re.fullmatch("<.*>|[ABC]", text.words)} == {number.page}
-        printed[number.words] = Printed(number.words, re.search("<(.*?)>", words)[1], words, own)
-    return printed
-
-
-def look_back_allows(question, ticks):
-    points = [[0, ""]]  # Each point's indentation and words.
-    for text in itertools.takewhile(lambda text: "Otherwise" not in text.words, question.texts):
-        if text.words in "•–":
-            points.append([text.x, ""])
+def fill_in(form, sheets, applicant):
+    """Returns what `asked_online` should."""
+    answered, ticks, items, count = [], {}, [], 0
+    paper, at, left_form_at = form, 0, None
+    while type(stop := paper[at]) is not FormEnd:
+        place = None
+        if type(stop) is Asked:
+            item = count if "." in stop.number else 0
+            is_answered, place = visit(stop, items[item - 1] if item else applicant.reply, ticks)
+            answered += [(stop.id, item)] * is_answered
+            if is_answered and stop.if_none:
+                items, count, onward = applicant.items[stop.id], 0, stop.if_none
+                place = None if items else onward
+        elif type(stop) is EntryStart:
+            count += 1
+            assert stop.number == (count if paper is form else None)
+            ticks = {number: ticked for number, ticked in ticks.items() if "." not in number}
         else:
-            points[-1][1] += text.words + " "
-
-    def is_true():
-        indent, words = points.pop(0)
-        below = []
-        while points and points[0][0] > indent:
-            below.append(is_true())
-        if below:
-            return all(below) if "all of these" in words else any(below)
-        number = re.search(r"at question ([\d.]*\d)", words)[1]
-        assert position(number) < position(question.number), "a look-back looks ahead"
-        has_tick = bool(ticks.get(number, set()) & set(re.findall("“(.)”", words.lower())))
-        return has_tick != ("did not" in words or "neither" in words)
-
-    return is_true()
-
-
-def position(number):
-    return [int(piece) for piece in number.split(".")]
-
-
-def fill_in(series, reply, ticks):
-    """Adds to `ticks`, by question number, and returns the ids of the questions answered."""
-    places = [f"question {question.number}" for question in series]
-    places.append("the end of this entry" if "." in series[0].number else "the end of the form")
-    answered, at = [], 0
-    while at < len(series):
-        question = series[at]
-        if "Look back" in question.words and not look_back_allows(question, ticks):
-            cue = "Otherwise, go to "
-        else:
-            answered.append(question.id)
-            ticks[question.number] = reply[question.id]
-            cue = f"(?:Now go to |none to add, go to | {''.join(reply[question.id]).upper()} Go to )"
-        direction = re.search(cue + PLACE, question.words)
-        target = places.index(direction[1]) if direction else at + 1
-        assert target > at, "a jump goes backward"
-        at = target
+            assert stop.if_not.endswith(f"go to {onward}")
+            direction = stop.if_more if count < len(items) else stop.if_not
+            if number := reading.find(r"^use a continuation sheet for question (\d+)$", direction):
+                assert paper is form and sheets[number][0].first_entry == count + 1
+                paper, at, left_form_at = sheets[number], 0, at
+            elif direction == "use another sheet":
+                assert paper is not form
+                at = 0
+            elif place := reading.find("^return to the form and go to (.*)", direction):
+                paper, at = form, left_form_at
+            else:
+                place = re.fullmatch("go to (.*)", direction)[1]
+        at = go_to(place, paper, at) if place else at + 1
     return answered
 
 
-def check_edition(suffix, questions, replies):
-    form = read_questions(f"form{suffix}")
-    outer = [question for question in form.values() if "." not in question.number]
-    for reply in replies:
-        assert fill_in(outer, reply, {}) == list(reply)
-
-    for question, printed in zip(questions, outer):
-        if not question.parts:
-            continue
-        onward = re.search("none to add, go to " + PLACE, printed.words)[1]
-        for paper in form, read_questions(f"continuation-sheets{suffix}"):
-            parts = [paper[f"{printed.number}.{at}"] for at in (1, 2, 3)]
-            assert re.search("If not, .*?go to " + PLACE, parts[-1].words)[1] == onward
-            for reply in question.parts[1]:
-                ticks = {}
-                fill_in(outer, next(whole for whole in replies if extends(whole, reply)), ticks)
-                assert fill_in(parts, reply, ticks) == [id for id in reply if "p" in id]
-    return [(question.number, question.id) for question in form.values()]
+def numbers_in(paper):
+    return [(stop.number, stop.id) for stop in paper if type(stop) is Asked]
 
 
-def extends(whole, reply):
-    return all(whole.get(id) == ticks for id, ticks in reply.items() if "p" not in id)
+def part_numbers(number, question):
+    parts = question.parts[0] if question.parts else []
+    return [(f"{number}.{at}", part.id) for at, part in enumerate(parts, 1)]
+
+
+def expected_numbers(questions, entries_of):
+    numbers = []
+    for number, question in enumerate(questions, 1):
+        numbers += [(str(number), question.id)] + part_numbers(number, question) * entries_of(question)
+    return numbers
+
+
+def entry_count(paper):
+    return sum(type(stop) is EntryStart for stop in paper)
+
+
+def check_edition(rng, suffix, questions, replies):
+    form = reading.read_form(f"form{suffix}")
+    assert numbers_in(form) == expected_numbers(questions, lambda question: question.room or 1)
+
+    repeated = {str(number): each for number, each in enumerate(questions, 1) if each.parts}
+    sheets = reading.read_sheets(f"continuation-sheets{suffix}") if repeated else {}
+    assert list(sheets) == list(repeated)
+    for number, sheet in sheets.items():
+        assert numbers_in(sheet) == part_numbers(number, repeated[number]) * entry_count(sheet)
+
+    # That's enough to fill the form and one sheet, and to start another.
+    most_items = max([(repeated[n].room or 1) + entry_count(sheets[n]) + 1 for n in sheets], default=0)
+    for applicant in applicants(rng, questions, replies, most_items):
+        assert fill_in(form, sheets, applicant) == asked_online(applicant), applicant
 
 
 for seed in range(150):
     print("seed", seed)
-    questions, replies = random_questions(random.Random(seed), "q", 8, [], [{}])
+    rng = random.Random(seed)
+    questions, replies = random_questions(rng, "q", 8, [], [{}])
     with open("random.form", "w") as file:
         file.write("\n".join(["title: Random"] + [source_of(each, "question") for each in questions]))
     command = [os.environ["PROGRAM"], "build", "random.form", "--out", "out"]
     subprocess.run(command, check=True, stdout=subprocess.DEVNULL)
 
-    numbers = check_edition("", questions, replies)
-    assert check_edition("-large-print", questions, replies) == numbers
-    guide = " ".join(text.words for text in read_texts("staff-guide"))
-    assert re.findall(r"Question ([\d.]+): <(.*?)>", guide) == numbers
+    for suffix in "", "-large-print":
+        check_edition(rng, suffix, questions, replies)
+    guide = reading.words_of(reading.read_texts("staff-guide"))
+    assert re.findall(r"Question ([\d.]+): <(.*?)>", guide) == expected_numbers(questions, lambda _: 1)

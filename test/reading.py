@@ -1,0 +1,115 @@
+"""Reads the built PDF files as lists of stops, using only what a person could see in them."""
+import itertools
+import re
+from collections import namedtuple
+
+Text = namedtuple("Text", "page is_white x y words")
+
+# The kinds of stop. `beside` maps each choice to its direction, and `below` is for everyone.
+Asked = namedtuple("Asked", "number id look_back beside below if_none")
+EntryStart = namedtuple("EntryStart", "number")
+EntryEnd = namedtuple("EntryEnd", "if_more if_not")
+SheetStart = namedtuple("SheetStart", "question first_entry")
+FormEnd = namedtuple("FormEnd", "")
+
+# `allows` is a function of the ticks on the paper, by question number.
+LookBack = namedtuple("LookBack", "allows otherwise")
+
+PLACE = r"(question [\d.]*\d|the end of the form|the end of this entry)"
+
+
+def read_texts(name):
+    with open(f"out/{name}.pdf") as file:
+        pages = re.findall(r"\nstream\n(.*?)\nendstream", file.read(), re.S)
+    for page, contents in enumerate(pages):
+        drawn = re.findall(r"(\S+) g BT .* Tf (\S+) (\S+) Td \((.*)\) Tj", contents)
+        for gray, x, y, escaped in drawn[:-2]:  # The last two are the footer.
+            assert 48 < int(y) < 842 - 48, f"{escaped} is in the margin"
+            words = escaped.encode().decode("unicode_escape").encode("latin-1").decode("cp1252")
+            yield Text(page, gray == "1", int(x), int(y), words)
+
+
+def words_of(texts):
+    return " ".join(text.words for text in texts)
+
+
+def find(pattern, words):
+    found = re.search(pattern, words)
+    return found and found[1]
+
+
+def split_before(texts, is_start):
+    starts = [at for at, text in enumerate(texts) if is_start(text)]
+    return [texts[start:end] for start, end in zip(starts, starts[1:] + [len(texts)])]
+
+
+def position(number):
+    return [int(piece) for piece in number.split(".")]
+
+
+def read_look_back(number, texts):
+    if "Look back" not in words_of(texts):
+        return None
+    points = [[0, ""]]  # Each point's indentation and words.
+    for text in itertools.takewhile(lambda text: "Otherwise" not in text.words, texts):
+        if text.words in "•–":
+            points.append([text.x, ""])
+        else:
+            points[-1][1] += text.words + " "
+
+    def read_point():
+        indent, words = points.pop(0)
+        below = []
+        while points and points[0][0] > indent:
+            below.append(read_point())
+        if below:
+            combine = {"all": all, "at least one": any}[find("(all|at least one) of these", words)]
+            return lambda ticks: combine(point(ticks) for point in below)
+        earlier = find(r"at question ([\d.]*\d)", words)
+        assert position(earlier) < position(number), "a look-back looks ahead"
+        assert ("in this entry" in words) == ("." in earlier), "it's unclear which entry is meant"
+        named = set(re.findall("“(.)”", words.lower()))
+        wants_blank = "did not" in words or "neither" in words
+        return lambda ticks: bool(ticks.get(earlier, set()) & named) != wants_blank
+
+    return LookBack(read_point(), find("Otherwise, go to " + PLACE, words_of(texts)))
+
+
+def read_question(texts):
+    number, words = texts[0].words, words_of(texts)
+    assert len({text.page for text in texts}) == 1, f"question {number} is split between pages"
+    choices = [text.words for text in texts if re.fullmatch("[ABC]", text.words)]
+    return Asked(
+        number,
+        find("<(.*?)>", words),
+        read_look_back(number, texts),
+        {choice.lower(): find(f" {choice} Go to {PLACE}", words) for choice in choices},
+        find("Now go to " + PLACE, words),
+        find("none to add, go to " + PLACE, words),
+    )
+
+
+def read_stop(texts):
+    words = words_of(texts)
+    if texts[0].is_white:
+        return read_question(texts)
+    if words.startswith("Item"):
+        return EntryStart(None if words == "Item number" else int(find(r"^Item (\d+)$", words)))
+    if words.startswith("End of this entry"):
+        return EntryEnd(*re.search("another to add, (.*) If not, (.*)", words).groups())
+    if words.startswith("Continuation sheet"):
+        return SheetStart(find(r"question (\d+)", words), int(find(r"starting at (\d+)", words)))
+    return FormEnd()
+
+
+def read_form(name):
+    """A question begins with its number, which is the only text that's printed in white."""
+    heading = re.compile("Item |End of |Continuation sheet ")
+    runs = split_before(list(read_texts(name)), lambda text: text.is_white or heading.match(text.words))
+    return [read_stop(run) for run in runs]
+
+
+def read_sheets(name):
+    """Returns each sheet's stops, by its question's number."""
+    sheets = split_before(read_form(name), lambda stop: isinstance(stop, SheetStart))
+    return {sheet[0].question: sheet for sheet in sheets}
