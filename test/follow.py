@@ -1,7 +1,8 @@
 #!/usr/bin/env python3
 """Builds random forms, and fills in the PDF files by obeying only the words printed in them.
 
-Every possible applicant has to answer just the questions that the online conditions ask.
+Every possible applicant has to answer just the questions that the online conditions ask, and staff
+who follow their guide have to type in just those.
 """
 import os
 import random
@@ -109,6 +110,26 @@ def fill_in(form, sheets, applicant):
     return answered
 
 
+def type_in(guide, applicant):
+    """Follows the staff guide through a reply, and returns what `asked_online` should."""
+    typed = []
+
+    def follow(series, answers, ticks, item):
+        at = 0
+        while type(question := series[at]) is Asked:
+            is_answered, place = visit(question, answers, ticks)
+            typed.extend([(question.id, item)] * is_answered)
+            if is_answered and question.if_none:
+                parts = [part for part in guide if part.number.startswith(f"{question.number}.")]
+                for number, each in enumerate(applicant.items[question.id], 1):
+                    follow(parts + [EntryEnd(None, None)], each, dict(ticks), number)
+                place = question.if_none
+            at = go_to(place, series, at) if place else at + 1
+
+    follow([each for each in guide if "." not in each.number] + [FormEnd()], applicant.reply, {}, 0)
+    return typed
+
+
 def numbers_in(paper):
     return [(stop.number, stop.id) for stop in paper if type(stop) is Asked]
 
@@ -145,6 +166,18 @@ def check_edition(rng, suffix, questions, replies):
         assert fill_in(form, sheets, applicant) == asked_online(applicant), applicant
 
 
+def check_guide(rng, questions, replies):
+    fields, guide = map(list, zip(*reading.read_guide()))
+    assert numbers_in(guide) == expected_numbers(questions, lambda _: 1)
+    for question in questions:
+        parts = question.parts[0] if question.parts else []
+        for field in [question.id] + [f"{question.id}[].{part.id}" for part in parts]:
+            assert fields.pop(0) == field
+
+    for applicant in applicants(rng, questions, replies, 2):
+        assert type_in(guide, applicant) == asked_online(applicant), applicant
+
+
 for seed in range(150):
     print("seed", seed)
     rng = random.Random(seed)
@@ -156,5 +189,4 @@ for seed in range(150):
 
     for suffix in "", "-large-print":
         check_edition(rng, suffix, questions, replies)
-    guide = reading.words_of(reading.read_texts("staff-guide"))
-    assert re.findall(r"Question ([\d.]+): <(.*?)>", guide) == expected_numbers(questions, lambda _: 1)
+    check_guide(rng, questions, replies)

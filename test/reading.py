@@ -113,3 +113,25 @@ def read_sheets(name):
     """Returns each sheet's stops, by its question's number."""
     sheets = split_before(read_form(name), lambda stop: isinstance(stop, SheetStart))
     return {sheet[0].question: sheet for sheet in sheets}
+
+
+def read_notes(texts):
+    words = words_of(texts)
+    number = find(r"Question ([\d.]+):", words)
+    assert len({text.page for text in texts}) == 1, f"question {number} is split between pages"
+    codes = re.findall(rf"“(.)” = (\w+)(?: \(Go to {PLACE}\))?", words)
+    assert all(code == label.lower() for label, code, _ in codes), "a choice has another's code"
+    return find(r"Field (\S+)", words), Asked(
+        number,
+        find("<(.*?)>", words),
+        read_look_back(number, texts),
+        {code: place or None for _, code, place in codes},
+        find("Next Now go to " + PLACE, words),
+        find("Next After the last entry, go to " + PLACE, words),
+    )
+
+
+def read_guide():
+    """Returns each question, after the name of the field that it's typed into."""
+    texts = list(read_texts("staff-guide"))
+    return [read_notes(run) for run in split_before(texts, lambda text: text.words.startswith("Question "))]
