@@ -4,6 +4,7 @@
 Every possible applicant has to answer just the questions that the online conditions ask, and staff
 who follow their guide have to type in just those.
 """
+import itertools
 import os
 import random
 import re
@@ -11,7 +12,7 @@ import subprocess
 from collections import namedtuple
 
 import reading
-from random_forms import random_questions, source_of
+from random_forms import random_questions, source_of, wordy_questions
 from reading import Asked, EntryEnd, EntryStart, FormEnd
 
 # `items` has a list of replies for each repeated question that's asked.
@@ -32,25 +33,28 @@ def asked_online(applicant):
     return asked
 
 
+def answers_before(id, reply):
+    earlier = itertools.takewhile(lambda other: other != id and not is_part(other), reply)
+    return id, tuple((other, frozenset(reply[other])) for other in earlier)
+
+
 def applicants(rng, questions, replies, most_items):
     """Every reply, every number of items up to `most_items`, and every item in each position."""
-    repeated = {question.id: question for question in questions if question.parts}
+    items_after = {}  # The possible items, by their question and the answers before it.
+    for question in filter(lambda question: question.parts, questions):
+        for item in question.parts[1]:
+            items_after.setdefault(answers_before(question.id, item), []).append(item)
 
-    def possible_items(id, whole):
-        earlier = list(whole.items())[: list(whole).index(id)]
-        items = repeated[id].parts[1]
-        return [item for item in items if [x for x in item.items() if not is_part(x[0])] == earlier]
-
-    tried = set()
+    untried = set(items_after)
     for reply in replies:
-        possible = {id: possible_items(id, reply) for id in repeated if id in reply}
-        items = {id: rng.choices(possible[id], k=rng.randrange(5)) for id in possible}
+        keys = {each.id: answers_before(each.id, reply) for each in questions if each.parts and each.id in reply}
+        items = {id: rng.choices(items_after[key], k=rng.randrange(5)) for id, key in keys.items()}
         yield Applicant(reply, items)
-        for id in possible:
-            if (id, repr(possible[id])) not in tried:
-                tried.add((id, repr(possible[id])))
-                lists = [rng.choices(possible[id], k=count) for count in range(most_items + 1)]
-                lists += [[item] * most_items for item in possible[id]]
+        for id, key in keys.items():
+            if key in untried:
+                untried.remove(key)
+                lists = [rng.choices(items_after[key], k=count) for count in range(most_items + 1)]
+                lists += [[item] * most_items for item in items_after[key]]
                 yield from (Applicant(reply, {**items, id: each}) for each in lists)
 
 
@@ -146,6 +150,17 @@ def expected_numbers(questions, entries_of):
     return numbers
 
 
+def check_wording(paper, questions, has_hints=True):
+    parts = [part for question in questions if question.parts for part in question.parts[0]]
+    by_id = {question.id: question for question in questions + parts}
+    for stop in paper:
+        if type(stop) is Asked:
+            question = by_id[stop.id]
+            texts = [question.prompt, has_hints and question.hint, *question.choices.values()]
+            assert stop.wording == [text.replace(" ", "") for text in texts if text], stop
+            assert list(stop.beside) == list(question.choices), stop
+
+
 def entry_count(paper):
     return sum(type(stop) is EntryStart for stop in paper)
 
@@ -153,12 +168,14 @@ def entry_count(paper):
 def check_edition(rng, suffix, questions, replies):
     form = reading.read_form(f"form{suffix}")
     assert numbers_in(form) == expected_numbers(questions, lambda question: question.room or 1)
+    check_wording(form, questions)
 
     repeated = {str(number): each for number, each in enumerate(questions, 1) if each.parts}
     sheets = reading.read_sheets(f"continuation-sheets{suffix}") if repeated else {}
     assert list(sheets) == list(repeated)
     for number, sheet in sheets.items():
         assert numbers_in(sheet) == part_numbers(number, repeated[number]) * entry_count(sheet)
+        check_wording(sheet, questions)
 
     # That's enough to fill the form and one sheet, and to start another.
     most_items = max([(repeated[n].room or 1) + entry_count(sheets[n]) + 1 for n in sheets], default=0)
@@ -169,6 +186,7 @@ def check_edition(rng, suffix, questions, replies):
 def check_guide(rng, questions, replies):
     fields, guide = map(list, zip(*reading.read_guide()))
     assert numbers_in(guide) == expected_numbers(questions, lambda _: 1)
+    check_wording(guide, questions, has_hints=False)
     for question in questions:
         parts = question.parts[0] if question.parts else []
         for field in [question.id] + [f"{question.id}[].{part.id}" for part in parts]:
@@ -178,15 +196,30 @@ def check_guide(rng, questions, replies):
         assert type_in(guide, applicant) == asked_online(applicant), applicant
 
 
-for seed in range(150):
-    print("seed", seed)
-    rng = random.Random(seed)
-    questions, replies = random_questions(rng, "q", 8, [], [{}])
-    with open("random.form", "w") as file:
+def check_form(rng, questions, replies, paper):
+    with open("random.form", "w", encoding="utf-8") as file:
         file.write("\n".join(["title: Random"] + [source_of(each, "question") for each in questions]))
-    command = [os.environ["PROGRAM"], "build", "random.form", "--out", "out"]
+    command = [os.environ["PROGRAM"], "build", "random.form", "--out", "out", "--paper", paper]
     subprocess.run(command, check=True, stdout=subprocess.DEVNULL)
 
     for suffix in "", "-large-print":
         check_edition(rng, suffix, questions, replies)
     check_guide(rng, questions, replies)
+
+
+for seed in range(150):
+    print("seed", seed)
+    rng = random.Random(seed)
+    check_form(rng, *random_questions(rng, "q", 8, [], [{}]), rng.choice(["a4", "letter"]))
+
+layouts = set()
+for seed in range(40):
+    print("wordy seed", seed)
+    rng = random.Random(seed)
+    check_form(rng, *wordy_questions(rng), rng.choice(["a4", "letter"]))
+    for stop in reading.read_form("form-large-print"):
+        if type(stop) is Asked:
+            layouts.add((stop.columns, any(stop.beside.values())))
+
+# The forms did need columns, with and without directions. Directions wrap in a third, so it saves no room.
+assert layouts >= {(2, True), (2, False), (3, False)}, layouts

@@ -3,13 +3,21 @@ import itertools
 from collections import namedtuple
 
 # `applies` is a function of the answers so far, which map a question's id to its set of ticks.
-Question = namedtuple("Question", "id kind choices when applies parts room")
+# `choices` maps each choice's id to its label.
+Question = namedtuple("Question", "id kind section prompt hint choices when applies parts room")
+
+WORDS = ["a", "your", "partner’s", "café", "(£5)", "in\\out", "accommodation", "W" * 12]
+
+
+def bracketed(rng, brackets, id, most_words):
+    """The brackets say what kind of text it is, and its first word says whose."""
+    return brackets[0] + " ".join([id] + rng.choices(WORDS, k=rng.randint(0, most_words))) + brackets[1]
 
 
 def random_condition(rng, earlier, depth):
     if depth == 0:
         question = rng.choice(earlier)
-        named = rng.sample(question.choices, rng.randint(1, 2))
+        named = rng.sample(list(question.choices), rng.randint(1, 2))
         verb = "includes" if question.kind == "many choices" else rng.choice(["is", "is not"])
         wanted = set(question.choices) - set(named) if verb == "is not" else set(named)
         text = f"{question.id} {verb} {', '.join(named)}"
@@ -31,7 +39,7 @@ def answer_online(replies, question):
     return skipped + [{**reply, question.id: way} for reply in asked for way in ways]
 
 
-def random_questions(rng, prefix, count, outer, replies):
+def random_questions(rng, prefix, count, outer, replies, most_words=0):
     """Returns the questions, and every reply to them. `parts` holds another such pair."""
     questions = []
     kinds = ["one choice"] * 3 + ["many choices", "text"] + ["repeated"] * (prefix == "q")
@@ -39,26 +47,48 @@ def random_questions(rng, prefix, count, outer, replies):
         earlier = [question for question in outer + questions if question.choices]
         when, applies = None, lambda answers: True
         if earlier and rng.random() < 0.8:
-            candidate = random_condition(rng, earlier, rng.choice([0, 0, 1, 2, 3]))
+            # A deep condition about long labels wouldn't fit on a page.
+            candidate = random_condition(rng, earlier, rng.choice([0, 1] if most_words else [0, 0, 1, 2, 3]))
             if any(map(candidate[1], replies)):
                 when, applies = candidate
-        kind, id, parts = rng.choice(kinds), f"{prefix}{at}", None
-        choices = {"one choice": ["a", "b", "c"][: rng.randint(2, 3)], "many choices": ["a", "b"]}
+        kind, id, parts, room = rng.choice(kinds), f"{prefix}{at}", None, None
+        ids = {"one choice": "abc"[: rng.randint(2, 3)], "many choices": "ab"}.get(kind, "")
+        choices = {each: bracketed(rng, "[]", each, most_words) for each in ids}
+        if kind == "text":
+            kind = rng.choice(["text", "long text", "number", "date"])
         if kind == "repeated":
-            parts = random_questions(rng, f"{id}p", 3, questions, list(filter(applies, replies)))
-        room = rng.choice([None, 1, 2, 3]) if parts else None
-        questions.append(Question(id, kind, choices.get(kind, []), when, applies, parts, room))
+            asked = list(filter(applies, replies))
+            parts = random_questions(rng, f"{id}p", 3, outer + questions, asked, most_words)
+            room = rng.choice([None, 1, 2, 3])
+        section = f"Section {id}" if prefix == "q" and rng.random() < 0.2 else None
+        hint = bracketed(rng, "{}", id, most_words) if rng.random() < 0.3 else None
+        prompt = bracketed(rng, "<>", id, 2 * most_words)
+        questions.append(Question(id, kind, section, prompt, hint, choices, when, applies, parts, room))
         replies = answer_online(replies, questions[-1])
     return questions, replies
 
 
+def long_list(id, count):
+    choices = {f"c{at}": f"[c{at}]" for at in range(count)}
+    return Question(id, "one choice", None, f"<{id}>", None, choices, None, lambda answers: True, None, None)
+
+
+def wordy_questions(rng):
+    """Wording that wraps, between two lists that need columns. The first list has directions."""
+    first, last = long_list("first", 13), long_list("last", rng.randint(20, 50))
+    wide = rng.choice(list(first.choices))
+    first.choices[wide] = f"[{wide} your partner’s accommodation]"
+    middle, replies = random_questions(rng, "q", 4, [first], answer_online([{}], first), most_words=4)
+
+    # Nothing depends on the last list, so one answer to it will do for each reply.
+    return [first, *middle, last], [{**reply, "last": {rng.choice(list(last.choices))}} for reply in replies]
+
+
 def source_of(question, keyword):
-    lines = [f"{keyword} {question.id}: <{question.id}>", f"answer: {question.kind}"]
-    lines += [f"choice {choice}: {choice.upper()}" for choice in question.choices]
-    if question.when:
-        lines.append(f"when: {question.when}")
-    if question.room:
-        lines.append(f"room: {question.room}")
+    lines = [f"section: {question.section}"] if question.section else []
+    lines += [f"{keyword} {question.id}: {question.prompt}", f"answer: {question.kind}"]
+    lines += [f"choice {id}: {label}" for id, label in question.choices.items()]
+    lines += [f"{key}: {getattr(question, key)}" for key in ("hint", "when", "room") if getattr(question, key)]
     if question.parts:
         lines += ["item: Item"] + [source_of(part, "part") for part in question.parts[0]]
     return "\n".join(lines)

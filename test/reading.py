@@ -3,10 +3,10 @@ import itertools
 import re
 from collections import namedtuple
 
-Text = namedtuple("Text", "page is_white x y words")
+from marks import read_marks
 
 # The kinds of stop. `beside` maps each choice to its direction, and `below` is for everyone.
-Asked = namedtuple("Asked", "number id look_back beside below if_none")
+Asked = namedtuple("Asked", "number id wording look_back beside below if_none columns", defaults=[None])
 EntryStart = namedtuple("EntryStart", "number")
 EntryEnd = namedtuple("EntryEnd", "if_more if_not")
 SheetStart = namedtuple("SheetStart", "question first_entry")
@@ -18,19 +18,14 @@ LookBack = namedtuple("LookBack", "allows otherwise")
 PLACE = r"(question [\d.]*\d|the end of the form|the end of this entry)"
 
 
-def read_texts(name):
-    with open(f"out/{name}.pdf") as file:
-        pages = re.findall(r"\nstream\n(.*?)\nendstream", file.read(), re.S)
-    for page, contents in enumerate(pages):
-        drawn = re.findall(r"(\S+) g BT .* Tf (\S+) (\S+) Td \((.*)\) Tj", contents)
-        for gray, x, y, escaped in drawn[:-2]:  # The last two are the footer.
-            assert 48 < int(y) < 842 - 48, f"{escaped} is in the margin"
-            words = escaped.encode().decode("unicode_escape").encode("latin-1").decode("cp1252")
-            yield Text(page, gray == "1", int(x), int(y), words)
-
-
 def words_of(texts):
-    return " ".join(text.words for text in texts)
+    return " ".join(text.words for text in texts if text.words)
+
+
+def wording_in(words):
+    """The prompt, hint and labels, without spaces, since a line may end inside a long word."""
+    own_words = re.sub("Look back.*Otherwise", "", words)
+    return re.findall(r"<.*?>|\{.*?\}|\[\w.*?\]", own_words.replace(" ", ""))
 
 
 def find(pattern, words):
@@ -52,8 +47,8 @@ def read_look_back(number, texts):
         return None
     points = [[0, ""]]  # Each point's indentation and words.
     for text in itertools.takewhile(lambda text: "Otherwise" not in text.words, texts):
-        if text.words in "•–":
-            points.append([text.x, ""])
+        if text.words in ("•", "–"):
+            points.append([text.left, ""])
         else:
             points[-1][1] += text.words + " "
 
@@ -68,24 +63,36 @@ def read_look_back(number, texts):
         earlier = find(r"at question ([\d.]*\d)", words)
         assert position(earlier) < position(number), "a look-back looks ahead"
         assert ("in this entry" in words) == ("." in earlier), "it's unclear which entry is meant"
-        named = set(re.findall("“(.)”", words.lower()))
+        named = set(re.findall(r"“\[(\w+)", words))
         wants_blank = "did not" in words or "neither" in words
         return lambda ticks: bool(ticks.get(earlier, set()) & named) != wants_blank
 
     return LookBack(read_point(), find("Otherwise, go to " + PLACE, words_of(texts)))
 
 
+def read_choices(marks):
+    """Words belong to the nearest tick box above them in their column, whatever order they're drawn in."""
+    beside = {mark: [] for mark in marks if mark.is_tick_box}
+    for text in sorted(marks, key=lambda mark: (mark.left, mark.top)):
+        boxes = [box for box in beside if box.right <= text.left and box.top <= text.top]
+        if boxes and text.words:
+            beside[max(boxes, key=lambda box: (box.left, box.top))].append(text)
+    said = [words_of(texts) for texts in beside.values()]
+    return {find(r"^\[(\w+)", words): find(r"\] Go to " + PLACE, words) for words in said}
+
+
 def read_question(texts):
     number, words = texts[0].words, words_of(texts)
     assert len({text.page for text in texts}) == 1, f"question {number} is split between pages"
-    choices = [text.words for text in texts if re.fullmatch("[ABC]", text.words)]
     return Asked(
         number,
-        find("<(.*?)>", words),
+        find(r"<(\w+)", words),
+        wording_in(words),
         read_look_back(number, texts),
-        {choice.lower(): find(f" {choice} Go to {PLACE}", words) for choice in choices},
+        read_choices(texts),
         find("Now go to " + PLACE, words),
         find("none to add, go to " + PLACE, words),
+        len({mark.left for mark in texts if mark.is_tick_box}),
     )
 
 
@@ -104,9 +111,9 @@ def read_stop(texts):
 
 def read_form(name):
     """A question begins with its number, which is the only text that's printed in white."""
-    heading = re.compile("Item |End of |Continuation sheet ")
-    runs = split_before(list(read_texts(name)), lambda text: text.is_white or heading.match(text.words))
-    return [read_stop(run) for run in runs]
+    heading = re.compile("Item |End of |Continuation sheet |Section ")
+    runs = split_before(read_marks(name), lambda text: text.is_white or heading.match(text.words))
+    return [read_stop(run) for run in runs if not run[0].words.startswith("Section ")]
 
 
 def read_sheets(name):
@@ -119,11 +126,12 @@ def read_notes(texts):
     words = words_of(texts)
     number = find(r"Question ([\d.]+):", words)
     assert len({text.page for text in texts}) == 1, f"question {number} is split between pages"
-    codes = re.findall(rf"“(.)” = (\w+)(?: \(Go to {PLACE}\))?", words)
-    assert all(code == label.lower() for label, code, _ in codes), "a choice has another's code"
+    codes = re.findall(rf"“\[(\w+)[^”]*” = (\w+)(?: \(Go to {PLACE}\))?", words)
+    assert all(code == label for label, code, _ in codes), "a choice has another's code"
     return find(r"Field (\S+)", words), Asked(
         number,
-        find("<(.*?)>", words),
+        find(r"<(\w+)", words),
+        wording_in(words),
         read_look_back(number, texts),
         {code: place or None for _, code, place in codes},
         find("Next Now go to " + PLACE, words),
@@ -133,5 +141,5 @@ def read_notes(texts):
 
 def read_guide():
     """Returns each question, after the name of the field that it's typed into."""
-    texts = list(read_texts("staff-guide"))
-    return [read_notes(run) for run in split_before(texts, lambda text: text.words.startswith("Question "))]
+    runs = split_before(read_marks("staff-guide"), lambda text: re.match("Question |Section ", text.words))
+    return [read_notes(run) for run in runs if not run[0].words.startswith("Section ")]

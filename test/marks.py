@@ -1,0 +1,49 @@
+"""Reads the lines of text and the boxes in a built PDF file, and checks where they are."""
+import itertools
+import re
+from collections import namedtuple
+
+# Measured from the top left of the page. A box has no words.
+Mark = namedtuple("Mark", "page left top right bottom words is_white is_tick_box")
+
+MARGIN = 48
+TEXT = re.compile(r"(\S+) g BT /(\w+) (\d+) Tf (\S+) (\S+) Td \((.*)\) Tj ET")
+BOX = re.compile(r"\S+ G (\S+) (\S+) (\S+) (\S+) re S")
+
+
+def read_page(page, contents, height, widths):
+    for line in contents.split("\n"):
+        if text := TEXT.fullmatch(line):
+            size, x, y = int(text[3]), int(text[4]), height - int(text[5])
+            codes = text[6].encode().decode("unicode_escape").encode("latin-1")
+            right = x + size * sum(widths[text[2]][code - 32] for code in codes) / 1000
+            yield Mark(page, x, y - size, right, y + size / 4, codes.decode("cp1252"), text[1] == "1", False)
+        elif box := BOX.fullmatch(line):
+            x, y, across, down = map(int, box.groups())
+            yield Mark(page, x, height - y - down, x + across, height - y, "", False, across == down)
+
+
+def check_no_overlap(marks):
+    marks = sorted(marks, key=lambda mark: mark.top)
+    for at, upper in enumerate(marks):
+        for lower in itertools.takewhile(lambda mark: mark.top < upper.bottom, marks[at + 1 :]):
+            assert upper.right <= lower.left or lower.right <= upper.left, f"{upper} overlaps {lower}"
+
+
+def read_marks(name):
+    """Returns the marks in the order that they're drawn, without the footers."""
+    with open(f"out/{name}.pdf") as file:
+        pdf = file.read()
+    width, height = map(int, re.search(r"/MediaBox \[0 0 (\d+) (\d+)\]", pdf).groups())
+    regular, bold = ([int(each) for each in row.split()] for row in re.findall(r"/Widths \[(.*?)\]", pdf))
+    body = []
+    for page, contents in enumerate(re.findall(r"\nstream\n(.*?)\nendstream", pdf, re.S)):
+        marks = list(read_page(page, contents, height, {"regular": regular, "bold": bold}))
+        check_no_overlap(marks)
+        for at, mark in enumerate(marks):
+            is_footer = at >= len(marks) - 2
+            lowest = height - (MARGIN / 2 if is_footer else MARGIN)
+            assert MARGIN <= mark.left and mark.right <= width - MARGIN, f"{mark} is in the margin"
+            assert MARGIN <= mark.top and mark.bottom <= lowest, f"{mark} is in the margin"
+        body += marks[:-2]
+    return body
