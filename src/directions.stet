@@ -21,11 +21,12 @@ pub spec data Progress { answered: List<Int>, next: Int }
 // Where an applicant ends up when no direction fits their answer.
 const lost = -1
 
-// Reads the form from front to back. Somebody who's sent backward never gets to the end.
-pub spec fn follow(form: [Directions], ticks: Set<TickBox>) -> Progress {
-  here = form.last() else return Progress { answered: [], next: 0 }
-  at = form.size - 1
-  progress = follow(form[..at], ticks)
+// Reads the directions of the questions from `first` on, from front to back. Somebody who's sent
+// backward never gets to the end.
+pub spec fn follow(form: [Directions], first: Int, ticks: Set<TickBox>) -> Progress {
+  here = form.last() else return Progress { answered: [], next: first }
+  at = first + form.size - 1
+  progress = follow(form[..form.size - 1], first, ticks)
   if progress.next != at { return progress }
   if here.look_back is some(look_back) and not holds(look_back.condition, ticks) {
     return Progress { answered: progress.answered, next: look_back.otherwise }
@@ -48,11 +49,16 @@ pub spec fn beside_tick(nexts: [Size], question: Int, ticks: Set<TickBox>) -> In
   if is_ticked { last } else { beside_tick(nexts[..choice], question, ticks) }
 }
 
-// Which of the first `count` questions the online form asks.
-pub spec fn asked_online(questions: [Question], count: Int, ticks: Set<TickBox>) -> [Int] {
-  if count <= 0 or count > questions.size { return [] }
-  earlier = asked_online(questions, count - 1, ticks)
-  if holds(questions[count - 1].when, ticks) { earlier + [count - 1] } else { earlier }
+// Which of the questions in `first..end` the online form asks.
+pub spec fn asked_online(
+  questions: [Question],
+  first: Int,
+  end: Int,
+  ticks: Set<TickBox>,
+) -> [Int] {
+  if not (0 <= first < end <= questions.size) { return [] }
+  earlier = asked_online(questions, first, end - 1, ticks)
+  if holds(questions[end - 1].when, ticks) { earlier + [end - 1] } else { earlier }
 }
 
 pub spec fn goes_forward(directions: Directions, at: Int, end: Int) -> Bool {
@@ -63,31 +69,41 @@ pub spec fn goes_forward(directions: Directions, at: Int, end: Int) -> Bool {
     }
 }
 
-pub fn plan(questions: [Question]) -> List<Directions> {
-  claim result.size == questions.size
+// Directions for the questions from `first` on, where the applicants who meet `starters` begin.
+pub fn plan(
+  questions: [Question],
+  first: Size = 0,
+  starters: Condition = :constant(true),
+) -> List<Directions> {
+  require first <= questions.size
+  claim result.size == questions.size - first
 
   // Every applicant answers just what the online form would ask them, and gets to the end.
   claim every ticks: Set<TickBox> {
-    if is_reply(questions, ticks) {
-      follow(result, ticks).answered == asked_online(questions, questions.size, ticks)
-        and follow(result, ticks).next == questions.size
+    if is_reply(questions, ticks) and holds(starters, ticks) {
+      follow(result, first, ticks).answered == asked_online(questions, first, questions.size, ticks)
+        and follow(result, first, ticks).next == questions.size
     }
   }
 
   // Even somebody who makes a mistake is never sent backward, or to a question that isn't there.
-  claim every at in 0..result.size { goes_forward(result[at], at, questions.size) }
+  claim every at in 0..result.size { goes_forward(result[at], first + at, questions.size) }
 
   // Nobody has to look back at a question that's still ahead, unless the designer's condition does.
-  claim every at in 0..result.size { only_looks_back(questions[at], result[at], at) }
+  claim every at in 0..result.size {
+    only_looks_back(questions[first + at], result[at], first + at)
+  }
 
   // For each destination, which applicants have been sent there.
   var arrivals = List.filled(questions.size + 1, Condition.constant(false))
-  arrivals[0] = :constant(true)
+  arrivals[first] = starters
   var form = List<Directions>()
-  for at in 0..questions.size {
-    invariant form.size == at and arrivals.size == questions.size + 1
+  for at in first..questions.size {
+    invariant form.size == at - first and arrivals.size == questions.size + 1
     invariant every ticks: Set<TickBox> {
-      if is_reply(questions, ticks) { is_on_track(questions, arrivals, form, ticks) }
+      if is_reply(questions, ticks) and holds(starters, ticks) {
+        is_on_track(questions, arrivals, form, first, ticks)
+      }
     }
 
     look_back = plan_look_back(questions, at, edit arrivals)
@@ -178,7 +194,7 @@ fn send_on(
   while next < questions.size {
     invariant every ticks: Set<TickBox> {
       if is_reply(questions, ticks) and holds(who, ticks) {
-        asked_online(questions, next, ticks) == asked_online(questions, from + 1, ticks)
+        skips_between(questions, from, next, ticks)
           and every box in ticks { not (from < box.question < next) }
       }
     }

@@ -28,6 +28,12 @@ test "one look-back covers a run of questions with the same condition" {
   expect form[3].look_back is none
 }
 
+test "a plan that starts partway takes for granted what its starters have in common" {
+  questions = [yes_or_no(), yes_or_no(), yes_or_no(:both(yes(0), yes(1))), yes_or_no(yes(0))]
+  expect plan(questions, 2, yes(0)).map(directions => directions.look_back)
+    == [LookBack { condition: yes(1), otherwise: 3 }, none]
+}
+
 expect plan([]).is_empty()
 
 data Walk { answered: List<Int> = [], turned_away: List<Int> = [] }

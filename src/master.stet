@@ -1,6 +1,7 @@
 // The master copy: a form with its numbers and its directions in words. Every document is set from
 // the one master, and none numbers or routes anything itself.
 import crc
+import ./conditions { Condition }
 import ./directions
 import ./forms { Form, Question }
 import ./wording { Clause, Series }
@@ -19,14 +20,16 @@ pub data Entry {
 pub type Exit = carry_on | below(Text) | beside_choices(List<Text>) | after_items(place: Text)
 
 pub fn Master.new(take form: Form) -> Master {
-  entries = entries_of(Series { questions: form.questions })
+  entries = entries_of(Series { questions: form.questions }, :constant(true))
   Master { title: form.title, introduction: form.introduction, entries, closing: form.closing }
 }
 
-fn entries_of(series: Series) -> List<Entry> {
+// The applicants who meet `starters` begin at the first entry.
+fn entries_of(series: Series, starters: Condition) -> List<Entry> {
   var entries = List<Entry>()
-  for at, planned in directions.plan(series.questions) {
-    if series.first_part is some(first) and at < first { continue }
+  first = series.first_part else 0
+  for offset, planned in directions.plan(series.questions, first, starters) {
+    at = first + offset
     entries.push(Entry {
       number: series.number(at),
       question: series.questions[at],
@@ -41,7 +44,10 @@ fn entries_of(series: Series) -> List<Entry> {
 
 fn parts_of(questions: [Question], at: Size) -> List<Entry> {
   :repeated(repeat) = questions[at].answer else return []
-  entries_of(Series { questions: questions[..at + 1] + repeat.parts, first_part: at + 1 })
+  entries_of(
+    Series { questions: questions[..at + 1] + repeat.parts, first_part: at + 1 },
+    questions[at].when,
+  )
 }
 
 fn exit_of(series: Series, at: Int, onward: directions.Onward) -> Exit {

@@ -7,12 +7,13 @@ spec fn is_on_track(
   questions: [Question],
   arrivals: [Condition],
   form: [Directions],
+  first: Int,
   ticks: Set<TickBox>,
 ) -> Bool {
-  progress = follow(form, ticks)
-  form.size <= progress.next < arrivals.size
+  progress = follow(form, first, ticks)
+  first + form.size <= progress.next < arrivals.size
     and holds(arrivals[progress.next], ticks)
-    and progress.answered == asked_online(questions, progress.next, ticks)
+    and progress.answered == asked_online(questions, first, progress.next, ticks)
 }
 
 // The jump passes nothing that the applicant is asked, and they're expected where it lands.
@@ -25,7 +26,13 @@ spec fn lands_safely(
 ) -> Bool {
   0 <= from < to < arrivals.size
     and holds(arrivals[to], ticks)
-    and asked_online(questions, to, ticks) == asked_online(questions, from + 1, ticks)
+    and skips_between(questions, from, to, ticks)
+}
+
+spec fn skips_between(questions: [Question], from: Int, to: Int, ticks: Set<TickBox>) -> Bool {
+  every first in 0..=from {
+    asked_online(questions, first, to, ticks) == asked_online(questions, first, from + 1, ticks)
+  }
 }
 
 // The applicant is let in if the question applies to them, and is otherwise sent on safely.
