@@ -4,12 +4,13 @@ import crc
 import ./conditions { Condition }
 import ./directions
 import ./forms { Form, Question }
+import ./numbering { Number, Place }
 import ./wording { Clause, Series }
 
 pub data Master { title: Text, introduction: List<Text>, entries: List<Entry>, closing: List<Text> }
 
 pub data Entry {
-  number: Text,
+  number: Number,
   question: Question,
   look_back: List<Clause>,
   exit: Exit,
@@ -17,7 +18,7 @@ pub data Entry {
 }
 
 // What an applicant is told once they've answered.
-pub type Exit = carry_on | below(Text) | beside_choices(List<Text>) | after_items(place: Text)
+pub type Exit = carry_on | below(Place) | beside_choices(List<Place>) | after_items(Place)
 
 pub fn Master.new(take form: Form) -> Master {
   entries = entries_of(Series { questions: form.questions }, :constant(true))
@@ -54,16 +55,20 @@ fn exit_of(series: Series, at: Int, onward: directions.Onward) -> Exit {
   match onward {
     :go_to(next) if series.questions[at].answer is :repeated(_) => :after_items(series.place(next))
     :go_to(next) if next == at + 1 => :carry_on
-    :go_to(next) => :below("Now go to {series.place(next)}")
-    :by_choice(nexts) => :beside_choices(nexts.map(next => "Go to {series.place(next)}"))
+    :go_to(next) => :below(series.place(next))
+    :by_choice(nexts) => :beside_choices(nexts.map(next => series.place(next)))
   }
 }
 
-pub fn Entry.direction_beside(self, choice: Int) -> Str? {
-  if @exit is :beside_choices(texts) { texts[choice] } else { none }
+pub fn Entry.direction_beside(self, choice: Int) -> Text? {
+  if @exit is :beside_choices(places) { places[choice].direction() } else { none }
 }
 
-pub fn Entry.place_after_items(self) -> Str {
+pub fn Entry.direction_below(self) -> Text? {
+  if @exit is :below(place) { "Now go to {place}" } else { none }
+}
+
+pub fn Entry.place_after_items(self) -> Place {
   :after_items(place) = @exit else panic("only a repeated question has items")
   place
 }
@@ -109,7 +114,7 @@ fn Entry.outline(self) -> Text {
     text += "    [ ] {choice.label}{direction}\n"
   }
 
-  if @exit is :below(direction) { text += "    -> {direction}\n" }
+  if @direction_below() is some(direction) { text += "    -> {direction}\n" }
   for entry in @parts { text += entry.outline() }
   if @exit is :after_items(place) { text += "\n    -> After the last entry, go to {place}\n" }
   text

@@ -19,7 +19,7 @@ pub fn block(entry: Entry, style: Style) -> Block {
 }
 
 fn block_in_columns(entry: Entry, style: Style, columns: Int) -> Block {
-  number = badge(entry.number, style)
+  number = badge("{entry.number}", style)
   indent = number.width + style.em
   var pen = style.pen(), body = pen.narrower(indent)
   draw_question(edit body, entry, columns)
@@ -58,7 +58,7 @@ fn draw_question(edit pen: Pen, entry: Entry, columns: Int) {
     }
   }
 
-  if entry.exit is :below(direction) {
+  if entry.direction_below() is some(direction) {
     pen.skip(font.size / 2)
     draw_direction(edit pen, direction)
   }
@@ -102,10 +102,10 @@ fn draw_choices(edit pen: Pen, entry: Entry, instruction: Str, column_count: Int
 
 // Where the directions line up beside the labels, or none if they have to go below them.
 fn direction_column(entry: Entry, column: Pen) -> Int? {
-  :beside_choices(directions) = entry.exit else return none
+  :beside_choices(places) = entry.exit else return none
   font = column.font
   widest_label = try entry.question.choices().map(choice => font.width(choice.label)).max()
-  widest_direction = try directions.map(direction => font.bold().width(direction)).max()
+  widest_direction = try places.map(place => font.bold().width(place.direction())).max()
   x = widest_label + 4 * font.size
   if x + font.size + widest_direction <= column.width { x } else { none }
 }

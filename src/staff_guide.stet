@@ -49,10 +49,9 @@ fn draw_notes(edit pen: Pen, entry: Entry, field: Str) {
   draw_fact(edit pen, "Field", field)
   draw_fact(edit pen, "Type in", what_to_type(entry.question.answer))
   if not entry.question.choices().is_empty() { draw_codes(edit pen, entry) }
-  match entry.exit {
-    :below(direction) => draw_fact(edit pen, "Next", direction)
-    :after_items(place) => draw_fact(edit pen, "Next", "After the last entry, go to {place}")
-    :carry_on | :beside_choices(_) => {}
+  if entry.direction_below() is some(direction) { draw_fact(edit pen, "Next", direction) }
+  if entry.exit is :after_items(place) {
+    draw_fact(edit pen, "Next", "After the last entry, go to {place}")
   }
 }
 

@@ -2,18 +2,23 @@
 import ./conditions { Condition, TickBox }
 import ./directions { LookBack }
 import ./forms { Question }
+import ./numbering { Number, Place }
 
 // Questions that are numbered and routed together: either the whole form, or the form as far as a
 // repeated question, and then that question's parts from `first_part` on.
 pub data Series { questions: [Question], first_part: Size? = none }
 
-pub fn Series.number(self, at: Int) -> Text {
-  if @first_part is some(first) and at >= first { "{first}.{at - first + 1}" } else { "{at + 1}" }
+pub fn Series.number(self, at: Int) -> Number {
+  if @first_part is some(first) and at >= first {
+    return Number { question: first, part: at - first + 1 }
+  }
+
+  Number { question: at + 1 }
 }
 
-pub fn Series.place(self, at: Int) -> Text {
-  if at < @questions.size { return "question {@number(at)}" }
-  if @first_part is none { "the end of the form" } else { "the end of this entry" }
+pub fn Series.place(self, at: Int) -> Place {
+  if at < @questions.size { return :question(@number(at)) }
+  if @first_part is none { :end_of_form } else { :end_of_entry }
 }
 
 // A sentence at depth 0, and otherwise a point in a list below the last clause that's less deep.
@@ -94,7 +99,7 @@ fn merge(edit points: List<Point>, box: TickBox, is_ticked: Bool) -> Bool {
 
 fn Series.statement(self, boxes: [TickBox], is_ticked: Bool) -> Text {
   labels = boxes.map(box => "“{@questions[box.question].choices()[box.choice].label}”")
-  var place = @place(boxes[0].question)
+  var place = "{@place(boxes[0].question)}"
 
   // Every item has a part with this number.
   if @first_part is some(first) and boxes[0].question >= first { place += " in this entry" }
