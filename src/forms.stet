@@ -43,6 +43,13 @@ pub fn Question.choices(self) -> [Choice] {
   }
 }
 
+// A look-back names a box by its label, which only works if no other box of the question has it.
+pub spec fn has_distinct_labels(choices: [Choice]) -> Bool {
+  every later in 0..choices.size {
+    every earlier in 0..later { choices[earlier].label != choices[later].label }
+  }
+}
+
 // Whether somebody could finish the online form with just these boxes ticked.
 pub spec fn is_reply(questions: [Question], ticks: Set<TickBox>) -> Bool {
   ticks_only_asked(questions, ticks)

@@ -4,18 +4,22 @@ import crc
 import ./conditions { Condition }
 import ./directions
 import ./forms { Form, Question }
-import ./numbering { Number, Place }
-import ./wording { Clause, Series }
+import ./numbering { Number, Place, Series }
+import ./points { Point }
+import ./wording { Clause }
 
 pub data Master { title: Text, introduction: List<Text>, entries: List<Entry>, closing: List<Text> }
 
 pub data Entry {
   number: Number,
   question: Question,
-  look_back: List<Clause>,
+  look_back: LookBack?,
   exit: Exit,
   parts: List<Entry>,
 }
+
+// "Answer this question only if `point`. Otherwise, go to `otherwise`."
+pub data LookBack { point: Point, otherwise: Place }
 
 // What an applicant is told once they've answered.
 pub type Exit = carry_on | below(Place) | beside_choices(List<Place>) | after_items(Place)
@@ -34,7 +38,7 @@ fn entries_of(series: Series, starters: Condition) -> List<Entry> {
     entries.push(Entry {
       number: series.number(at),
       question: series.questions[at],
-      look_back: planned.look_back.map(look_back => series.look_back(look_back)) else [],
+      look_back: planned.look_back.map(look_back => look_back_of(series, look_back)),
       exit: exit_of(series, at, planned.onward),
       parts: parts_of(series.questions, at),
     })
@@ -51,6 +55,13 @@ fn parts_of(questions: [Question], at: Size) -> List<Entry> {
   )
 }
 
+fn look_back_of(series: Series, planned: directions.LookBack) -> LookBack {
+  LookBack {
+    point: points.point_of(series, planned.condition),
+    otherwise: series.place(planned.otherwise),
+  }
+}
+
 fn exit_of(series: Series, at: Int, onward: directions.Onward) -> Exit {
   match onward {
     :go_to(next) if series.questions[at].answer is :repeated(_) => :after_items(series.place(next))
@@ -58,6 +69,11 @@ fn exit_of(series: Series, at: Int, onward: directions.Onward) -> Exit {
     :go_to(next) => :below(series.place(next))
     :by_choice(nexts) => :beside_choices(nexts.map(next => series.place(next)))
   }
+}
+
+pub fn Entry.look_back_clauses(self) -> List<Clause> {
+  look_back = @look_back else return []
+  wording.look_back(look_back.point, look_back.otherwise)
 }
 
 pub fn Entry.direction_beside(self, choice: Int) -> Text? {
@@ -74,7 +90,7 @@ pub fn Entry.place_after_items(self) -> Place {
 }
 
 pub fn Entry.has_look_back(self) -> Bool {
-  not @look_back.is_empty() or @parts.any(entry => entry.has_look_back())
+  @look_back is not none or @parts.any(entry => entry.has_look_back())
 }
 
 // A checksum of the questions and directions, by which staff can match a reply to its guide.
@@ -104,7 +120,7 @@ fn Entry.outline(self) -> Text {
   var text = ""
   if @question.section is some(heading) { text += "\n== {heading} ==\n" }
   text += "\n{@number}  {@question.prompt}\n"
-  for clause in @look_back {
+  for clause in @look_back_clauses() {
     bullet = if clause.depth > 0 { "- " } else { "" }
     text += "    {"  ".repeat(clause.depth)}{bullet}{clause.text}\n"
   }

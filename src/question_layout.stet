@@ -37,9 +37,9 @@ fn badge(number: Str, style: Style) -> Pen {
 
 fn draw_question(edit pen: Pen, entry: Entry, columns: Int) {
   font = pen.font
-  if not entry.look_back.is_empty() {
+  if entry.look_back is not none {
     pen.panel(inside => {
-      for clause in entry.look_back { draw_clause(edit inside, clause) }
+      for clause in entry.look_back_clauses() { draw_clause(edit inside, clause) }
     })
 
     pen.skip(font.size / 2)

@@ -43,7 +43,7 @@ fn draw_notes(edit pen: Pen, entry: Entry, field: Str) {
   font = pen.font
   pen.panel(inside => {
     inside.write("Question {entry.number}: {entry.question.prompt}", font.bold())
-    for clause in entry.look_back { question_layout.draw_clause(edit inside, clause) }
+    for clause in entry.look_back_clauses() { question_layout.draw_clause(edit inside, clause) }
   })
 
   draw_fact(edit pen, "Field", field)

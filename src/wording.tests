@@ -1,5 +1,6 @@
 import ./condition_syntax
-import ./forms { Choice }
+import ./forms { Choice, Question }
+import ./numbering { Series }
 
 fn worded(condition: Str) -> List<Text> {
   choices = ["a", "b", "c"].map(id => Choice { id, label: id.upper_ascii() })
@@ -7,8 +8,8 @@ fn worded(condition: Str) -> List<Text> {
     Question { id: "one", line: 1, prompt: "?", answer: :one_choice(choices) },
     Question { id: "many", line: 2, prompt: "?", answer: :many_choices(choices) },
   ]
-  clauses = Series { questions }.sentence("If", condition_syntax.parse(condition, 3, questions))
-  clauses.map(clause => "-".repeat(clause.depth) + clause.text)
+  point = points.point_of(Series { questions }, condition_syntax.parse(condition, 3, questions))
+  sentence("If", point).map(clause => "-".repeat(clause.depth) + clause.text)
 }
 
 test "boxes of one question make one sentence" {

@@ -1,0 +1,115 @@
+// Arranges a condition as the points that a look-back makes, which name boxes as the paper does.
+import ./conditions { Condition, TickBox, holds }
+import ./forms { Question, has_distinct_labels }
+import ./numbering { Number, Series, is_number_of }
+
+// `boxes` says that some of a question's boxes with these labels are ticked, or else that none is.
+// A mix of "and" and "or" is ambiguous in prose, so anything more becomes a list.
+pub type Point =
+  | boxes(number: Number, labels: List<Text>, is_ticked: Bool)
+  | list(points: List<Point>, needs_all: Bool)
+
+// What an applicant sees when they look back.
+pub spec data Paper { questions: List<Question>, first_part: Size?, ticks: Set<TickBox> }
+
+pub spec fn paper_of(series: Series, ticks: Set<TickBox>) -> Paper {
+  Paper { questions: series.questions, first_part: series.first_part, ticks }
+}
+
+pub spec fn shows_tick(paper: Paper, number: Number, label: Str) -> Bool {
+  any box in paper.ticks {
+    is_number_of(number, box.question, paper.first_part)
+      and paper.questions.get(box.question) is some(question)
+      and question.choices().get(box.choice) is some(choice)
+      and choice.label == label
+  }
+}
+
+pub spec fn is_true(point: Point, paper: Paper) -> Bool {
+  match point {
+    :boxes(number, labels, is_ticked) =>
+      is_ticked == (any label in labels { shows_tick(paper, number, label) })
+    :list(points, true) => every each in points { is_true(each, paper) }
+    :list(points, false) => any each in points { is_true(each, paper) }
+  }
+}
+
+pub spec fn labels_differ(questions: [Question]) -> Bool {
+  every question in questions { has_distinct_labels(question.choices()) }
+}
+
+pub fn point_of(series: Series, condition: Condition) -> Point {
+  // The look-back lets in just the applicants who meet the condition.
+  claim if labels_differ(series.questions) {
+    every ticks: Set<TickBox> {
+      is_true(result, paper_of(series, ticks)) == holds(condition, ticks)
+    }
+  }
+
+  needs_all = condition is :both(_, _)
+  var points = List<Point>()
+  add_points(edit points, series, condition, needs_all)
+  if points is [only] { only } else { :list(points, needs_all) }
+}
+
+// One false point settles "all of these", and one true point settles "at least one of these".
+spec fn is_settled(points: [Point], needs_all: Bool, paper: Paper) -> Bool {
+  any point in points { is_true(point, paper) != needs_all }
+}
+
+fn add_points(edit points: List<Point>, series: Series, condition: Condition, needs_all: Bool) {
+  claim if labels_differ(series.questions) {
+    every ticks: Set<TickBox> {
+      is_settled(points, needs_all, paper_of(series, ticks))
+        == (is_settled(old points, needs_all, paper_of(series, ticks))
+          or holds(condition, ticks) != needs_all)
+    }
+  }
+
+  match condition {
+    :constant(_) => panic("a constant condition is never printed")
+    :marked(box, is_ticked) => {
+      (number, label) = name_of(series, box)
+
+      // "This or that is ticked" and "this and that are blank" each fit in one statement.
+      can_merge = is_ticked != needs_all
+      if not (can_merge and merge(edit points, number, label, is_ticked)) {
+        points.push(:boxes(number, [label], is_ticked))
+      }
+    }
+    :both(left, right) | :either(left, right) => {
+      if (condition is :both(_, _)) != needs_all { return points.push(point_of(series, condition)) }
+      add_points(edit points, series, left, needs_all)
+      add_points(edit points, series, right, needs_all)
+    }
+  }
+}
+
+fn name_of(series: Series, box: TickBox) -> (Number, Text) {
+  claim if labels_differ(series.questions) {
+    every ticks: Set<TickBox> {
+      shows_tick(paper_of(series, ticks), result.0, result.1) == ticks.has(box)
+    }
+  }
+
+  (series.number(box.question), series.questions[box.question].choices()[box.choice].label)
+}
+
+// Adds the label to a point about the same question. Returns false if there's none.
+fn merge(edit points: List<Point>, number: Number, label: Str, is_ticked: Bool) -> Bool {
+  claim every paper: Paper {
+    is_settled(points, not is_ticked, paper)
+      == (is_settled(old points, not is_ticked, paper)
+        or (result and shows_tick(paper, number, label)))
+  }
+
+  for edit point in points {
+    :boxes(about, labels, are_ticked) = edit point else continue
+    if are_ticked == is_ticked and about == number {
+      labels.push_unique(label)
+      return true
+    }
+  }
+
+  false
+}
