@@ -1,14 +1,25 @@
 // The master copy: a form with its numbers and its directions in words. Every document is set from
 // the one master, and none numbers or routes anything itself.
+part proofs/master
+
 import crc
-import ./conditions { Condition }
-import ./directions
+import ./conditions { Condition, TickBox }
+import ./directions { Directions, beside_tick, destination, follow, goes_forward }
+import ./filling_in {
+  Heading, asks_as_online, end_of, fill_in, heading_beside_tick, heading_from, is_numbered,
+}
 import ./forms { Form, Question }
-import ./numbering { Number, Place, Series }
-import ./points { Point }
+import ./numbering { Number, Place, Series, is_number_of }
+import ./points { Point, labels_differ, paper_of }
 import ./wording { Clause }
 
-pub data Master { title: Text, introduction: List<Text>, entries: List<Entry>, closing: List<Text> }
+// Only `Master.new` makes one, so its claims cover every document.
+pub type Master {
+  pub readonly title: Text,
+  pub readonly introduction: List<Text>,
+  pub readonly entries: List<Entry>,
+  pub readonly closing: List<Text>,
+}
 
 pub data Entry {
   number: Number,
@@ -25,15 +36,49 @@ pub data LookBack { point: Point, otherwise: Place }
 pub type Exit = carry_on | below(Place) | beside_choices(List<Place>) | after_items(Place)
 
 pub fn Master.new(take form: Form) -> Master {
+  // The form is numbered and routed correctly, and so is an item of each repeated question.
+  claim is_faithful(result.entries, (old form).questions, none, :constant(true))
+  claim every at, entry in result.entries {
+    has_faithful_parts(entry.parts, (old form).questions, at)
+  }
+
   entries = entries_of(Series { questions: form.questions }, :constant(true))
   Master { title: form.title, introduction: form.introduction, entries, closing: form.closing }
 }
 
+pub spec fn is_faithful(
+  entries: [Entry],
+  questions: [Question],
+  first_part: Size?,
+  starters: Condition,
+) -> Bool {
+  is_numbered(entries, questions, first_part)
+    and asks_as_online(entries, questions, first_part, starters)
+}
+
+pub spec fn has_faithful_parts(parts: [Entry], questions: [Question], at: Int) -> Bool {
+  question = questions.get(at) else return false
+  :repeated(repeat) = question.answer else return parts.size == 0
+  first_part = Size.of(at + 1) else return false
+  is_faithful(parts, questions[..first_part] + repeat.parts, first_part, question.when)
+}
+
 // The applicants who meet `starters` begin at the first entry.
 fn entries_of(series: Series, starters: Condition) -> List<Entry> {
-  var entries = List<Entry>()
+  claim is_faithful(result, series.questions, series.first_part, starters)
+  claim every offset, entry in result {
+    has_faithful_parts(entry.parts, series.questions, (series.first_part else 0) + offset)
+  }
+
   first = series.first_part else 0
-  for offset, planned in directions.plan(series.questions, first, starters) {
+  plan = directions.plan(series.questions, first, starters)
+  var entries = List<Entry>()
+  for offset, planned in plan {
+    invariant entries.size == offset
+    invariant every ticks: Set<TickBox> {
+      if labels_differ(series.questions) { keeps_to_plan(entries, plan[..offset], series, ticks) }
+    }
+
     at = first + offset
     entries.push(Entry {
       number: series.number(at),
@@ -48,11 +93,11 @@ fn entries_of(series: Series, starters: Condition) -> List<Entry> {
 }
 
 fn parts_of(questions: [Question], at: Size) -> List<Entry> {
+  claim has_faithful_parts(result, questions, at)
+
   :repeated(repeat) = questions[at].answer else return []
-  entries_of(
-    Series { questions: questions[..at + 1] + repeat.parts, first_part: at + 1 },
-    questions[at].when,
-  )
+  series = questions[..at + 1] + repeat.parts
+  entries_of(Series { questions: series, first_part: at + 1 }, questions[at].when)
 }
 
 fn look_back_of(series: Series, planned: directions.LookBack) -> LookBack {
@@ -63,6 +108,17 @@ fn look_back_of(series: Series, planned: directions.LookBack) -> LookBack {
 }
 
 fn exit_of(series: Series, at: Int, onward: directions.Onward) -> Exit {
+  proved require goes_forward(Directions { look_back: none, onward }, at, series.questions.size)
+
+  // A direction is only left out where carrying on leads to the same place.
+  claim every ticks: Set<TickBox> {
+    leads_to(heading_from(result, at, ticks), destination(onward, at, ticks), at + 1, series)
+  } by {
+    if result is :beside_choices(places) and onward is :by_choice(nexts) {
+      same_tick_is_found(places, nexts, at, series, ticks)
+    }
+  }
+
   match onward {
     :go_to(next) if series.questions[at].answer is :repeated(_) => :after_items(series.place(next))
     :go_to(next) if next == at + 1 => :carry_on

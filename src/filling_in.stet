@@ -1,0 +1,75 @@
+// What it means to fill in a master copy's entries, going by their printed numbers and directions.
+import ./conditions { Condition, TickBox, holds }
+import ./directions { asked_online }
+import ./forms { Question, is_reply }
+import ./master { Entry, Exit }
+import ./numbering { Place, is_number_of }
+import ./points { Paper, is_true, labels_differ }
+
+// Where an applicant is going. With no direction, that's whatever is printed next.
+pub spec type Heading = next | to(Place) | lost
+
+pub spec data Progress { answered: List<Int>, heading: Heading }
+
+// Reads the entries from front to back, passing over them until the one that's being looked for.
+pub spec fn fill_in(entries: [Entry], paper: Paper) -> Progress {
+  entry = entries.last() else return Progress { answered: [], heading: :next }
+  progress = fill_in(entries[..entries.size - 1], paper)
+  if not stops_at(progress.heading, :question(entry.number)) { return progress }
+  if entry.look_back is some(look_back) and not is_true(look_back.point, paper) {
+    return Progress { answered: progress.answered, heading: :to(look_back.otherwise) }
+  }
+
+  at = (paper.first_part else 0) + entries.size - 1
+  Progress {
+    answered: progress.answered + [at],
+    heading: heading_from(entry.exit, at, paper.ticks),
+  }
+}
+
+pub spec fn stops_at(heading: Heading, place: Place) -> Bool {
+  heading is :next or (heading is :to(wanted) and wanted == place)
+}
+
+pub spec fn heading_from(exit: Exit, question: Int, ticks: Set<TickBox>) -> Heading {
+  match exit {
+    :carry_on => :next
+    :below(place) | :after_items(place) => :to(place)
+    :beside_choices(places) => heading_beside_tick(places, question, ticks)
+  }
+}
+
+pub spec fn heading_beside_tick(places: [Place], question: Int, ticks: Set<TickBox>) -> Heading {
+  last = places.last() else return :lost
+  choice = places.size - 1
+  is_ticked = any box in ticks { box.question == question and box.choice == choice }
+  if is_ticked { :to(last) } else { heading_beside_tick(places[..choice], question, ticks) }
+}
+
+pub spec fn end_of(first_part: Size?) -> Place {
+  if first_part is none { :end_of_form } else { :end_of_entry }
+}
+
+// There's one entry for each question from `first_part` on, in order and with its number.
+pub spec fn is_numbered(entries: [Entry], questions: [Question], first_part: Size?) -> Bool {
+  first = first_part else 0
+  first + entries.size == questions.size and every at, entry in entries {
+    entry.question == questions[first + at] and is_number_of(entry.number, first + at, first_part)
+  }
+}
+
+// Everyone who meets `starters` answers just what the online form would ask, and gets to the end.
+pub spec fn asks_as_online(
+  entries: [Entry],
+  questions: [Question],
+  first_part: Size?,
+  starters: Condition,
+) -> Bool {
+  every ticks: Set<TickBox> {
+    if labels_differ(questions) and is_reply(questions, ticks) and holds(starters, ticks) {
+      done = fill_in(entries, Paper { questions, first_part, ticks })
+      done.answered == asked_online(questions, first_part else 0, questions.size, ticks)
+        and stops_at(done.heading, end_of(first_part))
+    }
+  }
+}

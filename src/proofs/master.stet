@@ -1,0 +1,53 @@
+// Why the printed route is the planned one: each entry sends an applicant where its plan does.
+part of master
+
+// The heading leads to position `to`, for somebody who has just passed the one before `next`.
+spec fn leads_to(heading: Heading, to: Int, next: Int, series: Series) -> Bool {
+  match heading {
+    :next => to == next
+    :to(place) => is_place_of(series, place, to) and next <= to
+    :lost => to < 0
+  }
+}
+
+spec fn is_place_of(series: Series, place: Place, at: Int) -> Bool {
+  if at < series.questions.size {
+    place is :question(number) and is_number_of(number, at, series.first_part)
+  } else {
+    place == end_of(series.first_part)
+  }
+}
+
+spec fn keeps_to_plan(
+  entries: [Entry],
+  planned: [Directions],
+  series: Series,
+  ticks: Set<TickBox>,
+) -> Bool {
+  first = series.first_part else 0
+  printed = fill_in(entries, paper_of(series, ticks))
+  meant = follow(planned, first, ticks)
+  printed.answered == meant.answered
+    and leads_to(printed.heading, meant.next, first + entries.size, series)
+}
+
+proof fn same_tick_is_found(
+  places: [Place],
+  nexts: [Size],
+  at: Int,
+  series: Series,
+  ticks: Set<TickBox>,
+) {
+  require places.size == nexts.size
+  require every choice, next in nexts { at < next and is_place_of(series, places[choice], next) }
+  claim leads_to(
+    heading_beside_tick(places, at, ticks),
+    beside_tick(nexts, at, ticks),
+    at + 1,
+    series,
+  )
+
+  if nexts.size > 0 {
+    same_tick_is_found(places[..nexts.size - 1], nexts[..nexts.size - 1], at, series, ticks)
+  }
+}
