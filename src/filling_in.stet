@@ -1,10 +1,10 @@
 // What it means to fill in a master copy's entries, going by their printed numbers and directions.
-import ./conditions { Condition, TickBox, holds }
+import ./conditions { Condition, TickBox, holds, looks_before }
 import ./directions { asked_online }
 import ./forms { Question, is_reply }
 import ./master { Entry, Exit }
 import ./numbering { Place, is_number_of }
-import ./points { Paper, is_true, labels_differ }
+import ./points { Paper, is_true, labels_differ, names_before }
 
 // Where an applicant is going. With no direction, that's whatever is printed next.
 pub spec type Heading = next | to(Place) | lost
@@ -50,6 +50,26 @@ pub spec fn end_of(first_part: Size?) -> Place {
   if first_part is none { :end_of_form } else { :end_of_entry }
 }
 
+pub spec fn is_faithful(
+  entries: [Entry],
+  questions: [Question],
+  first_part: Size?,
+  starters: Condition,
+) -> Bool {
+  is_numbered(entries, questions, first_part)
+    and asks_as_online(entries, questions, first_part, starters)
+    and only_jumps_forward(entries, first_part)
+    and only_looks_behind(entries, first_part)
+}
+
+// Within an item, the parts follow the repeated question, and everyone who's asked it begins them.
+pub spec fn has_faithful_parts(parts: [Entry], questions: [Question], at: Int) -> Bool {
+  question = questions.get(at) else return false
+  :repeated(repeat) = question.answer else return parts.size == 0
+  first_part = Size.of(at + 1) else return false
+  is_faithful(parts, questions[..first_part] + repeat.parts, first_part, question.when)
+}
+
 // There's one entry for each question from `first_part` on, in order and with its number.
 pub spec fn is_numbered(entries: [Entry], questions: [Question], first_part: Size?) -> Bool {
   first = first_part else 0
@@ -70,6 +90,43 @@ pub spec fn asks_as_online(
       done = fill_in(entries, Paper { questions, first_part, ticks })
       done.answered == asked_online(questions, first_part else 0, questions.size, ticks)
         and stops_at(done.heading, end_of(first_part))
+    }
+  }
+}
+
+// Even somebody who makes a mistake is only sent to an entry further on, or to the end.
+pub spec fn only_jumps_forward(entries: [Entry], first_part: Size?) -> Bool {
+  first = first_part else 0
+  every at, entry in entries {
+    every place in places_named(entry) {
+      is_ahead(place, first + at, first + entries.size, first_part)
+    }
+  }
+}
+
+pub spec fn places_named(entry: Entry) -> [Place] {
+  (if entry.look_back is some(look_back) { [look_back.otherwise] } else { [] }) + exits(entry.exit)
+}
+
+pub spec fn exits(exit: Exit) -> [Place] {
+  match exit {
+    :carry_on => []
+    :below(place) | :after_items(place) => [place]
+    :beside_choices(places) => places
+  }
+}
+
+pub spec fn is_ahead(place: Place, at: Int, end: Int, first_part: Size?) -> Bool {
+  :question(number) = place else return place == end_of(first_part)
+  any later in at + 1..end { is_number_of(number, later, first_part) }
+}
+
+// Nobody has to look back at a question that's still ahead, unless the designer's condition does.
+pub spec fn only_looks_behind(entries: [Entry], first_part: Size?) -> Bool {
+  first = first_part else 0
+  every at, entry in entries {
+    if entry.look_back is some(look_back) and looks_before(entry.question.when, first + at) {
+      names_before(look_back.point, first + at, first_part)
     }
   }
 }

@@ -6,7 +6,7 @@ import crc
 import ./conditions { Condition, TickBox }
 import ./directions { Directions, beside_tick, destination, follow, goes_forward }
 import ./filling_in {
-  Heading, asks_as_online, end_of, fill_in, heading_beside_tick, heading_from, is_numbered,
+  Heading, end_of, fill_in, has_faithful_parts, heading_beside_tick, heading_from, is_faithful,
 }
 import ./forms { Form, Question }
 import ./numbering { Number, Place, Series, is_number_of }
@@ -44,23 +44,6 @@ pub fn Master.new(take form: Form) -> Master {
 
   entries = entries_of(Series { questions: form.questions }, :constant(true))
   Master { title: form.title, introduction: form.introduction, entries, closing: form.closing }
-}
-
-pub spec fn is_faithful(
-  entries: [Entry],
-  questions: [Question],
-  first_part: Size?,
-  starters: Condition,
-) -> Bool {
-  is_numbered(entries, questions, first_part)
-    and asks_as_online(entries, questions, first_part, starters)
-}
-
-pub spec fn has_faithful_parts(parts: [Entry], questions: [Question], at: Int) -> Bool {
-  question = questions.get(at) else return false
-  :repeated(repeat) = question.answer else return parts.size == 0
-  first_part = Size.of(at + 1) else return false
-  is_faithful(parts, questions[..first_part] + repeat.parts, first_part, question.when)
 }
 
 // The applicants who meet `starters` begin at the first entry.

@@ -1,5 +1,5 @@
 // Arranges a condition as the points that a look-back makes, which name boxes as the paper does.
-import ./conditions { Condition, TickBox, holds }
+import ./conditions { Condition, TickBox, holds, looks_before }
 import ./forms { Question, has_distinct_labels }
 import ./numbering { Number, Series, is_number_of }
 
@@ -34,6 +34,14 @@ pub spec fn is_true(point: Point, paper: Paper) -> Bool {
   }
 }
 
+// Whether the point only names questions that are printed before position `at`.
+pub spec fn names_before(point: Point, at: Int, first_part: Size?) -> Bool {
+  match point {
+    :boxes(number, _, _) => any earlier in 0..at { is_number_of(number, earlier, first_part) }
+    :list(points, _) => every each in points { names_before(each, at, first_part) }
+  }
+}
+
 pub spec fn labels_differ(questions: [Question]) -> Bool {
   every question in questions { has_distinct_labels(question.choices()) }
 }
@@ -44,6 +52,10 @@ pub fn point_of(series: Series, condition: Condition) -> Point {
     every ticks: Set<TickBox> {
       is_true(result, paper_of(series, ticks)) == holds(condition, ticks)
     }
+  }
+
+  claim every at: Int {
+    if looks_before(condition, at) { names_before(result, at, series.first_part) }
   }
 
   needs_all = condition is :both(_, _)
@@ -63,6 +75,13 @@ fn add_points(edit points: List<Point>, series: Series, condition: Condition, ne
       is_settled(points, needs_all, paper_of(series, ticks))
         == (is_settled(old points, needs_all, paper_of(series, ticks))
           or holds(condition, ticks) != needs_all)
+    }
+  }
+
+  claim every at: Int {
+    if looks_before(condition, at)
+        and (every point in old points { names_before(point, at, series.first_part) }) {
+      every point in points { names_before(point, at, series.first_part) }
     }
   }
 
