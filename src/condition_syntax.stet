@@ -1,6 +1,6 @@
 // Reads a `when` line, such as `partner is yes and not (income includes wages, pension)`.
 import scan
-import ./conditions { Condition, TickBox, both, either, negated }
+import ./conditions { Condition, TickBox, both, either, looks_before, negated }
 import ./forms { Question, mistake }
 
 const id_bytes = ascii_set_where(c => c is 'a'..='z' | 'A'..='Z' | '0'..='9' | '_' | '-' | '.')
@@ -9,6 +9,8 @@ pub fn is_id(text: Str) -> Bool { not text.is_empty() and text.bytes.all(c => id
 
 // The condition can only name the questions in `earlier`.
 pub fn parse(text: Str, line: Int, earlier: [Question]) -> Condition {
+  claim if succeeds { looks_before(result, earlier.size) }
+
   var input = scan.new(text)
   parse_whole(edit input, earlier) catch e {
     match e {
@@ -19,6 +21,8 @@ pub fn parse(text: Str, line: Int, earlier: [Question]) -> Condition {
 }
 
 fn parse_whole(edit input: scan.Scanner, earlier: [Question]) -> Condition {
+  claim if succeeds { looks_before(result, earlier.size) }
+
   condition = parse_alternatives(edit input, earlier)
   if input.skip_to_token() is not none {
     fail input.error("expected 'and', 'or' or the end of the line")
@@ -29,6 +33,7 @@ fn parse_whole(edit input: scan.Scanner, earlier: [Question]) -> Condition {
 
 fn parse_alternatives(edit input: scan.Scanner, earlier: [Question]) -> Condition {
   max_depth 200
+  claim if succeeds { looks_before(result, earlier.size) }
 
   var condition = parse_requirements(edit input, earlier)
   while input.eat_keyword("or", id_bytes) {
@@ -39,6 +44,8 @@ fn parse_alternatives(edit input: scan.Scanner, earlier: [Question]) -> Conditio
 }
 
 fn parse_requirements(edit input: scan.Scanner, earlier: [Question]) -> Condition {
+  claim if succeeds { looks_before(result, earlier.size) }
+
   var condition = parse_term(edit input, earlier)
   while input.eat_keyword("and", id_bytes) {
     condition = both(condition, parse_term(edit input, earlier))
@@ -48,6 +55,8 @@ fn parse_requirements(edit input: scan.Scanner, earlier: [Question]) -> Conditio
 }
 
 fn parse_term(edit input: scan.Scanner, earlier: [Question]) -> Condition {
+  claim if succeeds { looks_before(result, earlier.size) }
+
   is_negated = input.eat_keyword("not", id_bytes)
   if not input.eat_token("(") {
     if is_negated {
@@ -63,6 +72,8 @@ fn parse_term(edit input: scan.Scanner, earlier: [Question]) -> Condition {
 }
 
 fn parse_comparison(edit input: scan.Scanner, earlier: [Question]) -> Condition {
+  claim if succeeds { looks_before(result, earlier.size) }
+
   id = input.eat_word(id_bytes)
   if id.is_empty() { fail input.error("expected the id of an earlier question") }
   question = earlier.find_where(each => each.id == id)

@@ -30,6 +30,13 @@ pub spec fn looks_before(condition: Condition, position: Int) -> Bool {
   }
 }
 
+proof fn looks_before_any_later(condition: Condition, at: Int, later: Int) {
+  require looks_before(condition, at) and at <= later
+
+  about looks_before(condition, at), looks_before(condition, later)
+  claim looks_before(condition, later)
+}
+
 // `both` and `either` fold constants away, so that none is left inside a larger condition.
 pub fn both(take left: Condition, take right: Condition) -> Condition {
   claim every ticks: Set<TickBox> {
@@ -73,6 +80,7 @@ pub fn either(take left: Condition, take right: Condition) -> Condition {
 
 pub fn negated(condition: Condition) -> Condition {
   claim every ticks: Set<TickBox> { holds(result, ticks) == not holds(condition, ticks) }
+  claim every at: Int { looks_before(result, at) == looks_before(condition, at) }
 
   match condition {
     :constant(value) => :constant(not value)

@@ -1,10 +1,10 @@
 // What it means to fill in a master copy's entries, going by their printed numbers and directions.
-import ./conditions { Condition, TickBox, holds, looks_before }
+import ./conditions { Condition, TickBox, holds }
 import ./directions { asked_online }
 import ./forms { Question, is_reply }
 import ./master { Entry, Exit }
 import ./numbering { Place, is_number_of }
-import ./points { Paper, is_true, labels_differ, names_before }
+import ./points { Paper, is_true, names_before }
 
 // Where an applicant is going. With no direction, that's whatever is printed next.
 pub spec type Heading = next | to(Place) | lost
@@ -86,7 +86,7 @@ pub spec fn asks_as_online(
   starters: Condition,
 ) -> Bool {
   every ticks: Set<TickBox> {
-    if labels_differ(questions) and is_reply(questions, ticks) and holds(starters, ticks) {
+    if is_reply(questions, ticks) and holds(starters, ticks) {
       done = fill_in(entries, Paper { questions, first_part, ticks })
       done.answered == asked_online(questions, first_part else 0, questions.size, ticks)
         and stops_at(done.heading, end_of(first_part))
@@ -121,12 +121,10 @@ pub spec fn is_ahead(place: Place, at: Int, end: Int, first_part: Size?) -> Bool
   any later in at + 1..end { is_number_of(number, later, first_part) }
 }
 
-// Nobody has to look back at a question that's still ahead, unless the designer's condition does.
+// Nobody has to look back at a question that's still ahead.
 pub spec fn only_looks_behind(entries: [Entry], first_part: Size?) -> Bool {
   first = first_part else 0
   every at, entry in entries {
-    if entry.look_back is some(look_back) and looks_before(entry.question.when, first + at) {
-      names_before(look_back.point, first + at, first_part)
-    }
+    if entry.look_back is some(look_back) { names_before(look_back.point, first + at, first_part) }
   }
 }

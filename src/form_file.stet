@@ -1,9 +1,12 @@
 // Reads a designer's file, in which each line is `keyword: text` or `keyword id: text`.
 import unicode
 import ./condition_syntax
-import ./conditions { Condition, both }
+import ./conditions { Condition, both, looks_before }
 import ./fonts
-import ./forms { Answer, Choice, Form, Question, Repeat, Room, mistake }
+import ./forms {
+  Answer, Choice, Form, Question, Repeat, Room, has_distinct_labels, is_well_formed,
+  is_well_formed_at, mistake,
+}
 import ./search
 
 table Keyword | has_id: Bool | describes_question: Bool {
@@ -24,10 +27,14 @@ table Keyword | has_id: Bool | describes_question: Bool {
 data Entry { line: Int, keyword: Keyword, id: Text, text: Text }
 
 pub fn parse(source: Str) -> Form {
+  claim if succeeds { is_well_formed(result.questions) }
+
   var entries = read_entries(source)
   var form = Form { title: "", introduction: [], questions: [], closing: [] }
   var section: Text? = none
   while entries.pop_front() is some(entry) {
+    invariant is_well_formed(form.questions)
+
     match entry.keyword {
       :title => {
         if not form.title.is_empty() { fail mistake(entry.line, "the form already has a title") }
@@ -110,6 +117,10 @@ fn read_question(
   earlier: [Question],
   within: Condition,
 ) -> Question {
+  claim if succeeds and looks_before(within, earlier.size) {
+    is_well_formed_at(result, earlier.size)
+  }
+
   if earlier.first_where(each => each.id == head.id) is some(other) {
     fail mistake(head.line, "the id '{head.id}' is already used on line {other.line}")
   }
@@ -126,8 +137,17 @@ fn read_question(
 }
 
 fn read_parts(edit entries: Deque<Entry>, earlier: [Question], parent: Question) -> List<Question> {
+  claim if succeeds and looks_before(parent.when, earlier.size) {
+    every offset, asked in result { is_well_formed_at(asked, earlier.size + 1 + offset) }
+  }
+
   var series = earlier + [parent]
   while take_if(edit entries, keyword => keyword == :part) is some(head) {
+    invariant series.size > earlier.size
+    invariant if looks_before(parent.when, earlier.size) {
+      every at in earlier.size + 1..series.size { is_well_formed_at(series[at], at) }
+    }
+
     next = read_question(head, edit entries, series, parent.when)
     if next.answer is :repeated(_) { fail mistake(head.line, "a part can't be repeated itself") }
     series.push(next)
@@ -206,6 +226,8 @@ fn read_repeat(kind: Entry, details: [Entry]) -> Repeat {
 }
 
 fn read_choices(kind: Entry, details: [Entry]) -> List<Choice> {
+  claim if succeeds { has_distinct_labels(result) }
+
   var choices = List<Choice>()
   for entry in details {
     if entry.keyword != :choice { continue }

@@ -1,5 +1,5 @@
 // An online form as its designer describes it, and what it means to fill it in online.
-import ./conditions { Condition, TickBox, holds }
+import ./conditions { Condition, TickBox, holds, looks_before }
 
 pub data Form {
   title: Text,
@@ -41,6 +41,21 @@ pub fn Question.choices(self) -> [Choice] {
     :one_choice(choices) | :many_choices(choices) => choices
     :written(_) | :repeated(_) => []
   }
+}
+
+// What a paper form relies on. Reading a form file guarantees it.
+pub spec fn is_well_formed(questions: [Question]) -> Bool {
+  every at, question in questions { is_well_formed_at(question, at) }
+}
+
+pub spec fn is_well_formed_at(question: Question, at: Int) -> Bool {
+  looks_before(question.when, at)
+    and has_distinct_labels(question.choices())
+    and if question.answer is :repeated(repeat) {
+      every offset, asked in repeat.parts { is_well_formed_at(asked, at + 1 + offset) }
+    } else {
+      true
+    }
 }
 
 // A look-back names a box by its label, which only works if no other box of the question has it.

@@ -8,9 +8,9 @@ import ./directions { Directions, beside_tick, destination, follow, goes_forward
 import ./filling_in {
   Heading, end_of, fill_in, has_faithful_parts, heading_beside_tick, heading_from, is_faithful,
 }
-import ./forms { Form, Question }
+import ./forms { Form, Question, is_well_formed }
 import ./numbering { Number, Place, Series, is_number_of }
-import ./points { Point, labels_differ, paper_of }
+import ./points { Point, paper_of }
 import ./wording { Clause }
 
 // Only `Master.new` makes one, so its claims cover every document.
@@ -36,6 +36,8 @@ pub data LookBack { point: Point, otherwise: Place }
 pub type Exit = carry_on | below(Place) | beside_choices(List<Place>) | after_items(Place)
 
 pub fn Master.new(take form: Form) -> Master {
+  proved require is_well_formed(form.questions)
+
   // The form is numbered and routed correctly, and so is an item of each repeated question.
   claim is_faithful(result.entries, (old form).questions, none, :constant(true))
   claim every at, entry in result.entries {
@@ -48,6 +50,7 @@ pub fn Master.new(take form: Form) -> Master {
 
 // The applicants who meet `starters` begin at the first entry.
 fn entries_of(series: Series, starters: Condition) -> List<Entry> {
+  proved require is_well_formed(series.questions)
   claim is_faithful(result, series.questions, series.first_part, starters)
   claim every offset, entry in result {
     has_faithful_parts(entry.parts, series.questions, (series.first_part else 0) + offset)
@@ -58,9 +61,7 @@ fn entries_of(series: Series, starters: Condition) -> List<Entry> {
   var entries = List<Entry>()
   for offset, planned in plan {
     invariant entries.size == offset
-    invariant every ticks: Set<TickBox> {
-      if labels_differ(series.questions) { keeps_to_plan(entries, plan[..offset], series, ticks) }
-    }
+    invariant every ticks: Set<TickBox> { keeps_to_plan(entries, plan[..offset], series, ticks) }
 
     at = first + offset
     entries.push(Entry {
@@ -76,6 +77,7 @@ fn entries_of(series: Series, starters: Condition) -> List<Entry> {
 }
 
 fn parts_of(questions: [Question], at: Size) -> List<Entry> {
+  proved require is_well_formed(questions)
   claim has_faithful_parts(result, questions, at)
 
   :repeated(repeat) = questions[at].answer else return []
