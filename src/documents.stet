@@ -54,6 +54,8 @@ fn make_guide(master: Master, paper: PaperSize) -> Document {
 fn version_label(master: Master) -> Text { "Version {master.version()}" }
 
 fn document(name: Str, title: Str, paper: PaperSize, printed: [List<Mark>]) -> Document {
+  proved require every page in printed { pdf.lie_between(page, 0, paper.height) }
+
   Document { name, page_count: printed.size, pdf: pdf.render(title, paper, printed) }
 }
 

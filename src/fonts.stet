@@ -4,7 +4,7 @@ import unicode/wrapping
 pub type Weight = regular | bold
 
 // The size is in points, as every length on a page is.
-pub data Font { size: Int, weight: Weight = :regular }
+pub data Font { size: Size, weight: Weight = :regular }
 
 pub const first_code = 32
 pub const last_code = 255
@@ -37,7 +37,7 @@ pub fn Weight.widths(self) -> [Int] {
 
 pub fn Font.bold(self) -> Font { Font { ..self, weight: :bold } }
 
-pub fn Font.line_height(self) -> Int { (@size * 4).ceil_div(3) }
+pub fn Font.line_height(self) -> Size { (@size * 4).ceil_div(3) }
 
 pub fn Font.width(self, text: Str) -> Int { @thousandths(text).ceil_div(1000) }
 

@@ -1,17 +1,20 @@
 // The page design that all the documents share, and a pen to draw blocks with.
 import ./fonts { Font }
-import ./pages { Block }
-import ./pdf { Ink, Mark, PaperSize, Shape }
+import ./pages { Block, shows_all }
+import ./pdf { Ink, Mark, PaperSize, Shape, lie_between }
 
 const margin = 48
 
 // Most lengths are multiples of `em`, the size of the text. `gap` is the space between blocks.
-pub data Style { paper: PaperSize, em: Size, gap: Size }
+pub data Style { paper: PaperSize, em: TextSize, gap: Size }
+
+// A footer in larger type wouldn't fit in the margin.
+pub type TextSize = Int where 0 < it <= 38
 
 pub fn Style.font(self) -> Font { Font { size: @em } }
 pub fn Style.width(self) -> Int { @paper.width - 2 * margin }
 pub fn Style.page_height(self) -> Size { @paper.height - 2 * margin - @em }
-pub fn Style.pen(self) -> Pen { Pen { font: @font(), width: @width() } }
+pub fn Style.pen(self) -> Pen { Pen(@font(), @width()) }
 
 pub fn Style.paginate(self, blocks: [Block]) -> List<List<Block>> {
   pages.paginate(blocks, @page_height(), @gap)
@@ -19,6 +22,18 @@ pub fn Style.paginate(self, blocks: [Block]) -> List<List<Block>> {
 
 // Each page's marks, with a footer that has `label` and the page's number.
 pub fn Style.print(self, blocks: [Block], label: Str) -> List<List<Mark>> {
+  // Nothing runs off the top or the bottom of the paper.
+  claim if succeeds {
+    every page in result { lie_between(page, 0, @paper.height) }
+  }
+
+  // All of a block is on one page.
+  claim if succeeds {
+    every block in blocks {
+      any page in result { shows_all(page, block) }
+    }
+  }
+
   paged = @paginate(blocks)
   font = @font()
   y = @paper.height - margin + @em
@@ -37,7 +52,7 @@ pub fn Style.keep_together(self, take blocks: List<Block>) -> List<Block> {
 
   height = blocks.sum(block => block.height + @gap) - @gap
   if height > @page_height() { return blocks }
-  [Block { marks: pages.stack(blocks, 0, 0, @gap), height, line: blocks[0].line }]
+  [Block(pages.stack(blocks, 0, 0, @gap), height, blocks[0].line)]
 }
 
 pub fn Style.title(self, text: Str) -> List<Block> { @prose(text, Font { size: @em + 10 }.bold()) }
@@ -47,8 +62,7 @@ pub fn Style.heading(self, text: Str, line: Int) -> Block {
   pen.skip(@em / 2)
   pen.write(text, Font { size: @em + 4 }.bold())
   pen.skip(2)
-  pen.draw(0, :solid(pen.width, 2))
-  pen.skip(2)
+  pen.draw(:solid(pen.width, 2))
   pen.finish(line)
 }
 
@@ -63,22 +77,38 @@ pub fn Style.prose(self, text: Str, font: Font) -> List<Block> {
 }
 
 // Draws down a column. `height` is how far it has got.
-pub data Pen { font: Font, width: Int, marks: List<Mark> = [], height: Size = 0 }
+pub type Pen {
+  pub readonly font: Font,
+  pub readonly width: Int,
+  pub readonly marks: List<Mark> = [],
+  pub readonly height: Size = 0,
+}
+  claim lie_between(@marks, 0, @height)
+
+pub fn Pen.new(font: Font, width: Int) -> Pen { Pen { font, width } }
 
 // An empty pen for a column that's `by` narrower.
 pub fn Pen.narrower(self, by: Int) -> Pen { Pen { font: @font, width: @width - by } }
 
 pub fn Pen.skip(edit self, distance: Size) { @height += distance }
 
-// Draws a shape without moving down.
-pub fn Pen.draw(edit self, x: Int, take shape: Shape, ink: Ink = :black) {
-  @marks.push(Mark { x, y: @height, shape, ink })
+// Draws a shape at the left, and moves below it.
+pub fn Pen.draw(edit self, shape: Shape, ink: Ink = :black) {
+  @marks.push(Mark { x: 0, y: @height + shape.rise(), shape, ink })
+  @height += shape.rise() + shape.drop()
+}
+
+// A column with just this shape in it, to place beside or behind another.
+pub fn Pen.figure(self, shape: Shape, ink: Ink = :black) -> Pen {
+  var column = @narrower(0)
+  column.draw(shape, ink)
+  column
 }
 
 pub fn Pen.write(edit self, text: Str, font: Font, indent: Int = 0, ink: Ink = :black) {
   for line in take font.wrap(text, @width - indent) {
     @marks.push(Mark { x: indent, y: @height + font.size, shape: :text(line, font), ink })
-    @skip(font.line_height())
+    @height += font.line_height()
   }
 }
 
@@ -106,8 +136,7 @@ pub fn Pen.panel(edit self, fill: fn(edit Pen)) {
   inside.skip(padding)
   fill(edit inside)
   inside.skip(padding)
-  @draw(0, :solid(@width, inside.height), :pale)
-  @place([(padding, inside)])
+  @place([(0, @figure(:solid(@width, inside.height), :pale)), (padding, inside)])
 }
 
-pub fn Pen.finish(take self, line: Int) -> Block { Block { marks: @marks, height: @height, line } }
+pub fn Pen.finish(take self, line: Int) -> Block { Block(@marks, @height, line) }

@@ -1,9 +1,16 @@
 // Shares blocks out among pages, without ever splitting one.
-import ./pdf { Mark }
+import ./pdf { Mark, lie_between }
 
 // Marks that have to stay on one page, measured from the block's own top left. `line` is the line
 // of the form file to blame if they don't fit.
-pub data Block { marks: List<Mark>, height: Size, line: Int }
+pub type Block { pub readonly marks: List<Mark>, pub readonly height: Size, pub readonly line: Int }
+  claim lie_between(@marks, 0, @height)
+
+pub fn Block.new(take marks: List<Mark>, height: Size, line: Int) -> Block {
+  proved require lie_between(marks, 0, height)
+
+  Block { marks, height, line }
+}
 
 pub data TooTall { line: Int }
 
@@ -43,10 +50,38 @@ pub spec fn height_of(page: [Block], gap: Int) -> Int {
   page.sum(block => block.height + gap) - gap
 }
 
+pub spec fn shows_at(marks: [Mark], block: Block, x: Int, y: Int) -> Bool {
+  every mark in block.marks {
+    any placed in marks {
+      placed.shape == mark.shape
+        and placed.ink == mark.ink
+        and placed.x == x + mark.x
+        and placed.y == y + mark.y
+    }
+  }
+}
+
+pub spec fn shows_all(marks: [Mark], block: Block) -> Bool {
+  every mark in block.marks {
+    any placed in marks { placed.shape == mark.shape }
+  }
+}
+
 // Places one page's blocks below each other, starting at (x, y).
 pub fn stack(page: [Block], x: Int, y: Int, gap: Size) -> List<Mark> {
+  claim lie_between(result, y, y + height_of(page, gap))
+
+  // Each block is moved as one piece, to just below the blocks before it.
+  claim every at, block in page {
+    shows_at(result, block, x, y + height_of(page[..at], gap) + gap)
+  }
+
   var marks = List<Mark>(), top = y
-  for block in page {
+  for at, block in page {
+    invariant top == y + height_of(page[..at], gap) + gap
+      and top >= y
+      and lie_between(marks, y, top - gap)
+
     for mark in block.marks { marks.push(Mark { ..mark, x: x + mark.x, y: top + mark.y }) }
     top += block.height + gap
   }

@@ -1,9 +1,5 @@
 fn blocks(heights: [Size]) -> List<Block> {
-  heights.map(height => Block {
-    marks: [Mark { x: 1, y: 0, shape: :frame(5, height) }],
-    height,
-    line: height,
-  })
+  heights.map(height => Block([Mark { x: 1, y: 0, shape: :frame(5, height) }], height, height))
 }
 
 fn paged(heights: [Size]) -> List<List<Size>> {

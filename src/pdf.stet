@@ -17,11 +17,40 @@ pub data Mark { x: Int, y: Int, shape: Shape, ink: Ink = :black }
 
 pub type Shape =
   | text(Text, Font)
-  | solid(width: Int, height: Int)
-  | frame(width: Int, height: Int)
-  | arrow(size: Int)
+  | solid(width: Int, height: Size)
+  | frame(width: Int, height: Size)
+  | arrow(size: Size)
+
+// How far a shape reaches above its mark's y. For text, that allows for an accent on a capital.
+pub fn Shape.rise(self) -> Size {
+  if self is :text(_, font) { font.size } else { 0 }
+}
+
+// How far it reaches below.
+pub fn Shape.drop(self) -> Size {
+  match self {
+    :text(_, font) => font.size / 4
+    :solid(_, height) | :frame(_, height) => height
+    :arrow(size) => size
+  }
+}
+
+pub spec fn lie_between(marks: [Mark], top: Int, bottom: Int) -> Bool {
+  every mark in marks { lies_between(mark, top, bottom) }
+}
+
+pub spec fn lies_between(mark: Mark, top: Int, bottom: Int) -> Bool {
+  match mark.shape {
+    :text(_, font) => top <= mark.y - font.size and mark.y + font.size / 4 <= bottom
+    :solid(_, height) | :frame(_, height) | :arrow(height) =>
+      top <= mark.y and mark.y + height <= bottom
+  }
+}
 
 pub fn render(title: Str, paper: PaperSize, pages: [List<Mark>]) -> Text {
+  // No document has anything that runs off the top or the bottom of a page.
+  proved require every marks in pages { lie_between(marks, 0, paper.height) }
+
   // Objects are numbered from 1. After these five, each page has one, and one for its contents.
   kids = List.filled_by(pages.size, at => "{6 + 2 * at} 0 R").join(" ")
   var objects: List<Text> = [

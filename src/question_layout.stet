@@ -29,9 +29,10 @@ fn block_in_columns(entry: Entry, style: Style, columns: Int) -> Block {
 
 fn badge(number: Str, style: Style) -> Pen {
   font = style.font().bold()
-  var pen = Pen { font, width: max(2 * style.em, font.width(number) + style.em / 2) }
-  pen.draw(0, :solid(pen.width, font.line_height()))
-  pen.write(number, font, (pen.width - font.width(number)) / 2, :white)
+  var pen = Pen(font, max(2 * style.em, font.width(number) + style.em / 2))
+  var digits = pen.narrower(0)
+  digits.write(number, font, (pen.width - font.width(number)) / 2, :white)
+  pen.place([(0, pen.figure(:solid(pen.width, font.line_height()))), (0, digits)])
   pen
 }
 
@@ -79,7 +80,7 @@ pub fn draw_direction(edit pen: Pen, text: Str) {
   font = pen.font
   var arrow = pen.narrower(0), words = pen.narrower(font.size)
   arrow.skip(font.size / 3)
-  arrow.draw(0, :arrow(font.size / 3 * 2))
+  arrow.draw(:arrow(font.size / 3 * 2))
   words.write(text, font.bold())
   pen.place([(0, arrow), (font.size, words)])
 }
@@ -90,8 +91,7 @@ fn draw_choices(edit pen: Pen, entry: Entry, instruction: Str, column_count: Int
   choices = entry.question.choices()
   rows = choices.size.ceil_div(column_count)
   pitch = (pen.width + font.size) / column_count
-  var columns =
-    List.filled_by(column_count, at => (at * pitch, Pen { font, width: pitch - font.size }))
+  var columns = List.filled_by(column_count, at => (at * pitch, Pen(font, pitch - font.size)))
   direction_x = direction_column(entry, columns[0].1)
   for at, choice in choices {
     draw_choice(edit columns[at / rows].1, choice.label, entry.direction_beside(at), direction_x)
@@ -114,17 +114,17 @@ fn draw_choice(edit pen: Pen, text: Str, direction: Str?, direction_x: Int?) {
   font = pen.font
   label_x = 2 * font.size
   pen.skip(font.size / 2)
-  pen.draw(0, :frame(font.line_height(), font.line_height()))
+  box = pen.figure(:frame(font.line_height(), font.line_height()))
   var label = pen.narrower(label_x)
   label.write(text, font)
   if direction is some(words) and direction_x is some(x) {
     var beside = pen.narrower(x)
     draw_direction(edit beside, words)
-    return pen.place([(label_x, label), (x, beside)])
+    return pen.place([(0, box), (label_x, label), (x, beside)])
   }
 
   if direction is some(words) { draw_direction(edit label, words) }
-  pen.place([(label_x, label)])
+  pen.place([(0, box), (label_x, label)])
 }
 
 pub fn draw_writing_space(edit pen: Pen, writing: Writing) {
@@ -145,7 +145,7 @@ pub fn draw_writing_space(edit pen: Pen, writing: Writing) {
 }
 
 fn date_part(pen: Pen, label: Str, width: Int) -> Pen {
-  var column = Pen { font: pen.font, width }
+  var column = Pen(pen.font, width)
   column.write(label, pen.font)
   draw_frame(edit column, width, 1)
   column
@@ -153,7 +153,5 @@ fn date_part(pen: Pen, label: Str, width: Int) -> Pen {
 
 // A box with room for that many lines of handwriting.
 fn draw_frame(edit pen: Pen, width: Int, lines: Int) {
-  height = lines * (2 * pen.font.size + 2)
-  pen.draw(0, :frame(width, height))
-  pen.skip(height)
+  pen.draw(:frame(width, lines * (2 * pen.font.size + 2)))
 }

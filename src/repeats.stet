@@ -58,13 +58,15 @@ fn unnumbered_heading(entry: Entry, repeat: Repeat, style: Style) -> Block {
   text = "{repeat.item_name} number"
   var pen = style.pen()
   pen.panel(inside => {
-    var label = inside.narrower(5 * style.em), box = Pen { font, width: 4 * style.em }
+    var label = inside.narrower(5 * style.em)
     label.skip(style.em / 3)
     label.write(text, font)
-    box.draw(0, :solid(box.width, 2 * style.em), :white)
-    box.draw(0, :frame(box.width, 2 * style.em))
-    box.skip(2 * style.em)
-    inside.place([(0, label), (min(font.width(text), label.width) + style.em, box)])
+    box_x = min(font.width(text), label.width) + style.em
+    inside.place([
+      (0, label),
+      (box_x, inside.figure(:solid(4 * style.em, 2 * style.em), :white)),
+      (box_x, inside.figure(:frame(4 * style.em, 2 * style.em))),
+    ])
   })
 
   pen.finish(entry.question.line)
@@ -85,8 +87,8 @@ fn item_blocks(entry: Entry, heading: Block, ending: Block, style: Style) -> Lis
 
 fn item_ending(entry: Entry, if_more: Str, otherwise: Str, style: Style) -> Block {
   var pen = style.pen()
-  pen.draw(0, :solid(pen.width, 1))
-  pen.skip(style.em / 2)
+  pen.draw(:solid(pen.width, 1))
+  pen.skip(style.em / 2 - 1)
   pen.write("End of this entry", style.font())
   question_layout.draw_direction(edit pen, "If you have another to add, {if_more}")
   question_layout.draw_direction(edit pen, "If not, {otherwise}")

@@ -65,10 +65,8 @@ fn draw_codes(edit pen: Pen, entry: Entry) {
   choices = entry.question.choices()
   column_count = choices.size.ceil_div(codes_per_column)
   pitch = (pen.width - fact_indent) / column_count
-  var columns = List.filled_by(
-    column_count,
-    at => (fact_indent + at * pitch, Pen { font, width: pitch - font.size }),
-  )
+  var columns =
+    List.filled_by(column_count, at => (fact_indent + at * pitch, Pen(font, pitch - font.size)))
   for at, choice in choices {
     direction = entry.direction_beside(at).map(words => " ({words})") else ""
     columns[at / codes_per_column].1.write("“{choice.label}” = {choice.id}{direction}", font)
