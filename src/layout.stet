@@ -1,4 +1,6 @@
 // The page design that all the documents share, and a pen to draw blocks with.
+part proofs/layout
+
 import ./fonts { Font }
 import ./pages { Block, shows_all }
 import ./pdf { Ink, Mark, PaperSize, Shape, lie_between }
@@ -85,6 +87,31 @@ pub type Pen {
 }
   claim lie_between(@marks, 0, @height)
 
+// The marks have every line of the text, as it wraps in some font at some width.
+pub spec fn has_text(marks: [Mark], text: Str) -> Bool {
+  opaque
+  any setting: Setting { has_wrapped(marks, text, setting) }
+}
+
+pub data Setting { font: Font, width: Int }
+
+pub spec fn has_wrapped(marks: [Mark], text: Str, setting: Setting) -> Bool {
+  setting.font.wrap(text, setting.width) returns _
+    and every line in setting.font.wrap(text, setting.width) { has_line(marks, line, setting.font) }
+}
+
+pub spec fn has_line(marks: [Mark], line: Str, font: Font) -> Bool {
+  any mark in marks {
+    mark.shape is :text(words, drawn_in) and words == line and drawn_in == font
+  }
+}
+
+pub spec fn keeps_texts(before: [Mark], after: [Mark]) -> Bool {
+  every text: Text {
+    if has_text(before, text) { has_text(after, text) }
+  }
+}
+
 pub fn Pen.new(font: Font, width: Int) -> Pen { Pen { font, width } }
 
 // An empty pen for a column that's `by` narrower.
@@ -94,6 +121,8 @@ pub fn Pen.skip(edit self, distance: Size) { @height += distance }
 
 // Draws a shape at the left, and moves below it.
 pub fn Pen.draw(edit self, shape: Shape, ink: Ink = :black) {
+  claim keeps_texts(old @marks, @marks)
+
   @marks.push(Mark { x: 0, y: @height + shape.rise(), shape, ink })
   @height += shape.rise() + shape.drop()
 }
@@ -106,16 +135,33 @@ pub fn Pen.figure(self, shape: Shape, ink: Ink = :black) -> Pen {
 }
 
 pub fn Pen.write(edit self, text: Str, font: Font, indent: Int = 0, ink: Ink = :black) {
-  for line in take font.wrap(text, @width - indent) {
+  claim has_text(@marks, text)
+  claim keeps_texts(old @marks, @marks)
+
+  width = @width - indent
+  lines = font.wrap(text, width)
+  for at, line in lines {
+    invariant every done in lines[..at] { has_line(@marks, done, font) }
+    invariant (old @marks).is_prefix_of(@marks)
+
     @marks.push(Mark { x: indent, y: @height + font.size, shape: :text(line, font), ink })
     @height += font.line_height()
   }
+
+  prove has_wrapped(@marks, text, Setting { font, width })
 }
 
 // Puts columns side by side, each at its own x, and moves below the longest.
 pub fn Pen.place(edit self, columns: [(Int, Pen)]) {
+  claim keeps_texts(old @marks, @marks)
+  claim every column in columns { keeps_texts(column.1.marks, @marks) } by {
+    texts_go_with_shapes(column.1.marks, @marks)
+  }
+
   top = @height
-  for (x, column) in columns {
+  for at, (x, column) in columns {
+    invariant every done in columns[..at] { keeps_shapes(done.1.marks, @marks) }
+
     for mark in column.marks { @marks.push(Mark { ..mark, x: x + mark.x, y: top + mark.y }) }
     @height = max(@height, top + column.height)
   }
@@ -123,6 +169,8 @@ pub fn Pen.place(edit self, columns: [(Int, Pen)]) {
 
 // Writes `text` in a column `indent` from the left, with `label` hanging at `label_x` beside it.
 pub fn Pen.write_labeled(edit self, label_x: Int, label: Str, indent: Int, text: Str) {
+  claim keeps_texts(old @marks, @marks)
+
   var left = @narrower(@width - indent + label_x), right = @narrower(indent)
   left.write(label, @font)
   right.write(text, @font)

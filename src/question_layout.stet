@@ -1,15 +1,29 @@
 // Draws a question, with its look-back, choices and directions, as a single block.
 import ./forms { Writing }
-import ./layout { Pen, Style }
+import ./layout { Pen, Style, has_text, keeps_texts }
 import ./master { Entry }
 import ./pages { Block }
 import ./wording { Clause }
+import ./pdf { Mark }
 
 const max_columns = 3
+
+// The marks have the master's number for the question, its prompt and all its choices.
+pub spec fn shows_question(marks: [Mark], entry: Entry) -> Bool {
+  has_text(marks, entry.number.text())
+    and has_text(marks, entry.question.prompt)
+    and shows_choices(marks, entry)
+}
+
+pub spec fn shows_choices(marks: [Mark], entry: Entry) -> Bool {
+  every choice in entry.question.choices() { has_text(marks, choice.label) }
+}
 
 // One column of choices is the easiest to read, so there are only more if that's too long for a
 // page.
 pub fn block(entry: Entry, style: Style) -> Block {
+  claim shows_question(result.marks, entry)
+
   for columns in 1..max_columns {
     drawn = block_in_columns(entry, style, columns)
     if drawn.height <= style.page_height() { return drawn }
@@ -19,7 +33,9 @@ pub fn block(entry: Entry, style: Style) -> Block {
 }
 
 fn block_in_columns(entry: Entry, style: Style, columns: Int) -> Block {
-  number = badge("{entry.number}", style)
+  claim shows_question(result.marks, entry)
+
+  number = badge(entry.number.text(), style)
   indent = number.width + style.em
   var pen = style.pen(), body = pen.narrower(indent)
   draw_question(edit body, entry, columns)
@@ -37,6 +53,8 @@ fn badge(number: Str, style: Style) -> Pen {
 }
 
 fn draw_question(edit pen: Pen, entry: Entry, columns: Int) {
+  claim has_text(pen.marks, entry.question.prompt) and shows_choices(pen.marks, entry)
+
   font = pen.font
   if entry.look_back is not none {
     pen.panel(inside => {
@@ -67,6 +85,8 @@ fn draw_question(edit pen: Pen, entry: Entry, columns: Int) {
 
 // Indentation stops short of the right edge. Points that are deeper than that say their level.
 pub fn draw_clause(edit pen: Pen, clause: Clause) {
+  claim keeps_texts(old pen.marks, pen.marks)
+
   font = pen.font
   if clause.depth == 0 { return pen.write(clause.text, font) }
   deepest = pen.width / 2 / font.size
@@ -86,6 +106,9 @@ pub fn draw_direction(edit pen: Pen, text: Str) {
 }
 
 fn draw_choices(edit pen: Pen, entry: Entry, instruction: Str, column_count: Int) {
+  claim shows_choices(pen.marks, entry)
+  claim keeps_texts(old pen.marks, pen.marks)
+
   font = pen.font
   pen.write(instruction, font)
   choices = entry.question.choices()
@@ -94,6 +117,10 @@ fn draw_choices(edit pen: Pen, entry: Entry, instruction: Str, column_count: Int
   var columns = List.filled_by(column_count, at => (at * pitch, Pen(font, pitch - font.size)))
   direction_x = direction_column(entry, columns[0].1)
   for at, choice in choices {
+    invariant every done in choices[..at] {
+      any column in columns { has_text(column.1.marks, done.label) }
+    }
+
     draw_choice(edit columns[at / rows].1, choice.label, entry.direction_beside(at), direction_x)
   }
 
@@ -111,6 +138,9 @@ fn direction_column(entry: Entry, column: Pen) -> Int? {
 }
 
 fn draw_choice(edit pen: Pen, text: Str, direction: Str?, direction_x: Int?) {
+  claim has_text(pen.marks, text)
+  claim keeps_texts(old pen.marks, pen.marks)
+
   font = pen.font
   label_x = 2 * font.size
   pen.skip(font.size / 2)

@@ -1,6 +1,6 @@
 // Sets the guide for the staff who type paper replies into the online form.
 import ./forms { Answer }
-import ./layout { Pen, Style }
+import ./layout { Pen, Style, has_text, keeps_texts }
 import ./master { Entry, Master }
 import ./pages { Block }
 import ./pdf { PaperSize }
@@ -28,22 +28,31 @@ pub fn blocks(master: Master, style: Style) -> List<Block> {
     + master.entries.flat_map(entry => notes(entry, entry.question.id, style))
 }
 
-// As on the form, a question and its choices are one block.
 fn notes(entry: Entry, field: Str, style: Style) -> List<Block> {
   line = entry.question.line
-  var group = List<Block>(), pen = style.pen()
+  var group = List<Block>()
   if entry.question.section is some(heading) { group.push(style.heading(heading, line)) }
-  draw_notes(edit pen, entry, field)
-  group.push(pen.finish(line))
+  group.push(notes_block(entry, field, style))
   style.keep_together(group)
     + entry.parts.flat_map(asked => notes(asked, "{field}[].{asked.question.id}", style))
 }
 
-fn draw_notes(edit pen: Pen, entry: Entry, field: Str) {
-  font = pen.font
+// As on the form, a question and its choices are one block.
+pub fn notes_block(entry: Entry, field: Str, style: Style) -> Block {
+  claim has_text(result.marks, caption(entry))
+  claim every at in 0..entry.question.choices().size {
+    has_text(result.marks, code_line(entry, at))
+  }
+
+  font = style.font()
+  var pen = style.pen()
   pen.panel(inside => {
-    inside.write("Question {entry.number}: {entry.question.prompt}", font.bold())
-    for clause in entry.look_back_clauses() { question_layout.draw_clause(edit inside, clause) }
+    inside.write(caption(entry), font.bold())
+    for clause in entry.look_back_clauses() {
+      invariant has_text(inside.marks, caption(entry))
+
+      question_layout.draw_clause(edit inside, clause)
+    }
   })
 
   draw_fact(edit pen, "Field", field)
@@ -53,6 +62,16 @@ fn draw_notes(edit pen: Pen, entry: Entry, field: Str) {
   if entry.exit is :after_items(place) {
     draw_fact(edit pen, "Next", "After the last entry, go to {place}")
   }
+
+  pen.finish(entry.question.line)
+}
+
+pub fn caption(entry: Entry) -> Text { "Question {entry.number}: {entry.question.prompt}" }
+
+pub fn code_line(entry: Entry, at: Int) -> Text {
+  choice = entry.question.choices()[at]
+  direction = entry.direction_beside(at).map(words => " ({words})") else ""
+  "“{choice.label}” = {choice.id}{direction}"
 }
 
 fn draw_fact(edit pen: Pen, label: Str, text: Str) {
@@ -61,15 +80,21 @@ fn draw_fact(edit pen: Pen, label: Str, text: Str) {
 }
 
 fn draw_codes(edit pen: Pen, entry: Entry) {
+  claim every at in 0..entry.question.choices().size { has_text(pen.marks, code_line(entry, at)) }
+  claim keeps_texts(old pen.marks, pen.marks)
+
   font = pen.font
   choices = entry.question.choices()
   column_count = choices.size.ceil_div(codes_per_column)
   pitch = (pen.width - fact_indent) / column_count
   var columns =
     List.filled_by(column_count, at => (fact_indent + at * pitch, Pen(font, pitch - font.size)))
-  for at, choice in choices {
-    direction = entry.direction_beside(at).map(words => " ({words})") else ""
-    columns[at / codes_per_column].1.write("“{choice.label}” = {choice.id}{direction}", font)
+  for at in 0..choices.size {
+    invariant every done in 0..at {
+      any column in columns { has_text(column.1.marks, code_line(entry, done)) }
+    }
+
+    columns[at / codes_per_column].1.write(code_line(entry, at), font)
   }
 
   pen.place(columns)
