@@ -1,10 +1,13 @@
 // Makes the whole set of files for a form.
 import ./editions { Edition }
 import ./forms { Mistake, mistake }
+import ./layout { Style }
 import ./master { Master }
+import ./pages { Block, is_on_a_page }
 import ./pdf { Mark, PaperSize }
+import ./question_layout { is_block_of, is_block_of_part }
 import ./repeats
-import ./staff_guide
+import ./staff_guide { is_notes_on }
 
 pub data Document { name: Text, page_count: Size, pdf: Text }
 
@@ -23,19 +26,12 @@ pub fn sheets_name(edition: Edition) -> Text { "continuation-sheets{edition.file
 
 fn make_edition(master: Master, edition: Edition, paper: PaperSize) -> List<Document> {
   style = edition.style(paper)
-  footer = version_label(master)
-  form = style.print(editions.form_blocks(master, style), footer)
+  form = form_pages(master, style)
   var documents: List<Document> = [
     document("form{edition.file_suffix}.pdf", master.title, paper, form),
   ]
 
-  var sheets = List<List<Mark>>()
-  for entry in master.entries {
-    :repeated(repeat) = entry.question.answer else continue
-    blocks = repeats.continuation_sheet(master.title, entry, repeat, style)
-    sheets.append(style.print(blocks, "{footer}, question {entry.number}"))
-  }
-
+  sheets = sheet_pages(master, style)
   if not sheets.is_empty() {
     documents.push(
       document(sheets_name(edition), "{master.title}: continuation sheets", paper, sheets)
@@ -46,9 +42,58 @@ fn make_edition(master: Master, edition: Edition, paper: PaperSize) -> List<Docu
 }
 
 fn make_guide(master: Master, paper: PaperSize) -> Document {
-  style = staff_guide.page_style(paper)
-  printed = style.print(staff_guide.blocks(master, style), version_label(master))
+  printed = guide_pages(master, staff_guide.page_style(paper))
   document("staff-guide.pdf", "{master.title}: staff guide", paper, printed)
+}
+
+// The claims of these three hold in any style. They put each question's block, which has the
+// master's number for it and all its choices, on a single page of each document.
+fn form_pages(master: Master, style: Style) -> List<List<Mark>> {
+  claim every piece: Block {
+    if succeeds
+        and (any entry in master.entries {
+          is_block_of(piece, entry, style) or is_block_of_part(piece, entry, style)
+        }) {
+      is_on_a_page(piece, result)
+    }
+  }
+
+  style.print(editions.form_blocks(master, style), version_label(master))
+}
+
+fn sheet_pages(master: Master, style: Style) -> List<List<Mark>> {
+  claim every piece: Block {
+    if succeeds and (any entry in master.entries { is_block_of_part(piece, entry, style) }) {
+      is_on_a_page(piece, result)
+    }
+  }
+
+  var sheets = List<List<Mark>>()
+  footer = version_label(master)
+  for at, entry in master.entries {
+    invariant every piece: Block {
+      if (any done in master.entries[..at] { is_block_of_part(piece, done, style) }) {
+        is_on_a_page(piece, sheets)
+      }
+    }
+
+    :repeated(repeat) = entry.question.answer else continue
+    blocks = repeats.continuation_sheet(master.title, entry, repeat, style)
+    sheets.append(style.print(blocks, "{footer}, question {entry.number}"))
+  }
+
+  sheets
+}
+
+fn guide_pages(master: Master, style: Style) -> List<List<Mark>> {
+  claim every piece: Block {
+    if succeeds
+        and (any entry in master.entries { is_notes_on(piece, entry, entry.question.id, style) }) {
+      is_on_a_page(piece, result)
+    }
+  }
+
+  style.print(staff_guide.blocks(master, style), version_label(master))
 }
 
 fn version_label(master: Master) -> Text { "Version {master.version()}" }

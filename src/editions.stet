@@ -1,9 +1,9 @@
 // Sets the form that applicants fill in.
 import ./layout { Style }
 import ./master { Entry, Master }
-import ./pages { Block }
+import ./pages { Block, is_among }
 import ./pdf { PaperSize }
-import ./question_layout
+import ./question_layout { is_block_of, is_block_of_part }
 import ./repeats
 
 pub table Edition | text_size: Size | title: Str    | file_suffix: Str {
@@ -16,6 +16,14 @@ pub fn Edition.style(self, paper: PaperSize) -> Style {
 }
 
 pub fn form_blocks(master: Master, style: Style) -> List<Block> {
+  claim every piece: Block {
+    if (any entry in master.entries {
+      is_block_of(piece, entry, style) or is_block_of_part(piece, entry, style)
+    }) {
+      is_among(piece, result)
+    }
+  }
+
   var blocks = style.title(master.title) + paragraphs(master.introduction, style)
   blocks.push(instructions(master, style))
   for entry in master.entries { blocks.append(entry_blocks(entry, style)) }
@@ -48,6 +56,12 @@ fn instructions(master: Master, style: Style) -> Block {
 }
 
 fn entry_blocks(entry: Entry, style: Style) -> List<Block> {
+  claim every piece: Block {
+    if is_block_of(piece, entry, style) or is_block_of_part(piece, entry, style) {
+      is_among(piece, result)
+    }
+  }
+
   var blocks = List<Block>()
   if entry.question.section is some(heading) {
     blocks.push(style.heading(heading, entry.question.line))
@@ -56,5 +70,9 @@ fn entry_blocks(entry: Entry, style: Style) -> List<Block> {
   blocks.push(question_layout.block(entry, style))
   :repeated(repeat) = entry.question.answer else return style.keep_together(blocks)
   items = repeats.items_on_form(entry, repeat, style)
+  prove every piece: Block {
+    if is_among(piece, items) { is_among(piece, items[..1]) or is_among(piece, items[1..]) }
+  }
+
   style.keep_together(style.keep_together(blocks) + items[..1]) + items[1..]
 }

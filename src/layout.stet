@@ -2,7 +2,7 @@
 part proofs/layout
 
 import ./fonts { Font }
-import ./pages { Block, shows_all }
+import ./pages { Block, is_among, is_on_a_page, shows_all }
 import ./pdf { Ink, Mark, PaperSize, Shape, lie_between }
 
 const margin = 48
@@ -30,27 +30,42 @@ pub fn Style.print(self, blocks: [Block], label: Str) -> List<List<Mark>> {
   }
 
   // All of a block is on one page.
-  claim if succeeds {
-    every block in blocks {
-      any page in result { shows_all(page, block) }
-    }
+  claim every piece: Block {
+    if succeeds and is_among(piece, blocks) { is_on_a_page(piece, result) }
   }
 
   paged = @paginate(blocks)
+  List.filled_by(paged.size, at => @page(paged[at], label, "Page {at + 1} of {paged.size}"))
+}
+
+fn Style.page(self, blocks: [Block], label: Str, folio: Str) -> List<Mark> {
+  claim if pages.height_of(blocks, @gap) <= @page_height() { lie_between(result, 0, @paper.height) }
+  claim every piece: Block {
+    if is_among(piece, blocks) { shows_all(result, piece) }
+  }
+
   font = @font()
   y = @paper.height - margin + @em
-  List.filled_by(paged.size, at => {
-    folio = "Page {at + 1} of {paged.size}"
-    pages.stack(paged[at], margin, margin, @gap) + [
-      Mark { x: margin, y, shape: :text(label, font) },
-      Mark { x: margin + @width() - font.width(folio), y, shape: :text(folio, font) },
-    ]
-  })
+  body = pages.stack(blocks, margin, margin, @gap)
+  footer: List<Mark> = [
+    Mark { x: margin, y, shape: :text(label, font) },
+    Mark { x: margin + @width() - font.width(folio), y, shape: :text(folio, font) },
+  ]
+  prove every piece: Block {
+    if shows_all(body, piece) { shows_all(body + footer, piece) }
+  } by {
+    pages.more_marks_hide_nothing(body, footer, piece)
+  }
+
+  body + footer
 }
 
 // Joins blocks that read better on one page, unless no page has room for them all.
 pub fn Style.keep_together(self, take blocks: List<Block>) -> List<Block> {
   require not blocks.is_empty()
+  claim every piece: Block {
+    if is_among(piece, old blocks) { is_among(piece, result) }
+  }
 
   height = blocks.sum(block => block.height + @gap) - @gap
   if height > @page_height() { return blocks }

@@ -1,4 +1,6 @@
 // Shares blocks out among pages, without ever splitting one.
+part proofs/pages
+
 import ./pdf { Mark, lie_between }
 
 // Marks that have to stay on one page, measured from the block's own top left. `line` is the line
@@ -50,21 +52,32 @@ pub spec fn height_of(page: [Block], gap: Int) -> Int {
   page.sum(block => block.height + gap) - gap
 }
 
-pub spec fn shows_at(marks: [Mark], block: Block, x: Int, y: Int) -> Bool {
+pub spec data Offset { x: Int, y: Int }
+
+pub spec fn shows_at(marks: [Mark], block: Block, offset: Offset) -> Bool {
   every mark in block.marks {
     any placed in marks {
       placed.shape == mark.shape
         and placed.ink == mark.ink
-        and placed.x == x + mark.x
-        and placed.y == y + mark.y
+        and placed.x == offset.x + mark.x
+        and placed.y == offset.y + mark.y
     }
   }
 }
 
+// The marks have the whole block somewhere, in one piece.
 pub spec fn shows_all(marks: [Mark], block: Block) -> Bool {
-  every mark in block.marks {
-    any placed in marks { placed.shape == mark.shape }
-  }
+  opaque
+  any offset: Offset { shows_at(marks, block, offset) }
+}
+
+// The piece is one of the blocks, or was joined into one.
+pub spec fn is_among(piece: Block, blocks: [Block]) -> Bool {
+  any block in blocks { block == piece or shows_all(block.marks, piece) }
+}
+
+pub spec fn is_on_a_page(piece: Block, printed: [List<Mark>]) -> Bool {
+  any page in printed { shows_all(page, piece) }
 }
 
 // Places one page's blocks below each other, starting at (x, y).
@@ -73,7 +86,13 @@ pub fn stack(page: [Block], x: Int, y: Int, gap: Size) -> List<Mark> {
 
   // Each block is moved as one piece, to just below the blocks before it.
   claim every at, block in page {
-    shows_at(result, block, x, y + height_of(page[..at], gap) + gap)
+    shows_at(result, block, Offset { x, y: y + height_of(page[..at], gap) + gap })
+  }
+
+  claim every piece: Block {
+    if is_among(piece, page) { shows_all(result, piece) }
+  } by {
+    pieces_go_with_blocks(result, page, piece)
   }
 
   var marks = List<Mark>(), top = y

@@ -32,6 +32,16 @@ pub fn block(entry: Entry, style: Style) -> Block {
   block_in_columns(entry, style, max_columns)
 }
 
+pub spec fn is_block_of(piece: Block, entry: Entry, style: Style) -> Bool {
+  opaque
+  block(entry, style) returns _ and block(entry, style) == piece
+}
+
+pub spec fn is_block_of_part(piece: Block, entry: Entry, style: Style) -> Bool {
+  entry.question.answer is :repeated(_)
+    and any asked in entry.parts { is_block_of(piece, asked, style) }
+}
+
 fn block_in_columns(entry: Entry, style: Style, columns: Int) -> Block {
   claim shows_question(result.marks, entry)
 

@@ -2,10 +2,14 @@
 import ./forms { Repeat }
 import ./layout { Pen, Style }
 import ./master { Entry }
-import ./pages { Block }
-import ./question_layout
+import ./pages { Block, is_among }
+import ./question_layout { is_block_of_part }
 
 pub fn items_on_form(entry: Entry, repeat: Repeat, style: Style) -> List<Block> {
+  claim every piece: Block {
+    if is_block_of_part(piece, entry, style) { is_among(piece, result) }
+  }
+
   var blocks = List<Block>()
   for number in 1..=repeat.room {
     var pen = style.pen()
@@ -25,6 +29,10 @@ pub fn items_on_form(entry: Entry, repeat: Repeat, style: Style) -> List<Block> 
 
 // A sheet has as many items as fit on the pages that one item needs.
 pub fn continuation_sheet(title: Str, entry: Entry, repeat: Repeat, style: Style) -> List<Block> {
+  claim every piece: Block {
+    if succeeds and is_block_of_part(piece, entry, style) { is_among(piece, result) }
+  }
+
   back = "return to the form and go to {entry.place_after_items()}"
   heading = unnumbered_heading(entry, repeat, style)
   item = item_blocks(entry, heading, item_ending(entry, "go to the next entry", back, style), style)
@@ -74,6 +82,10 @@ fn unnumbered_heading(entry: Entry, repeat: Repeat, style: Style) -> Block {
 
 // An item may run over several pages, but its heading and its ending aren't left on their own.
 fn item_blocks(entry: Entry, heading: Block, ending: Block, style: Style) -> List<Block> {
+  claim every piece: Block {
+    if is_block_of_part(piece, entry, style) { is_among(piece, result) }
+  }
+
   var blocks = List<Block>()
   for at, asked in entry.parts {
     var group: List<Block> = [question_layout.block(asked, style)]

@@ -2,7 +2,7 @@
 import ./forms { Answer }
 import ./layout { Pen, Style, has_text, keeps_texts }
 import ./master { Entry, Master }
-import ./pages { Block }
+import ./pages { Block, is_among }
 import ./pdf { PaperSize }
 import ./question_layout
 
@@ -21,6 +21,12 @@ const advice: List<Text> = [
 pub fn page_style(paper: PaperSize) -> Style { Style { paper, em: 10, gap: 10 } }
 
 pub fn blocks(master: Master, style: Style) -> List<Block> {
+  claim every piece: Block {
+    if (any entry in master.entries { is_notes_on(piece, entry, entry.question.id, style) }) {
+      is_among(piece, result)
+    }
+  }
+
   var pen = style.pen()
   for point in advice { pen.write_labeled(0, "•", style.em, point) }
   style.title(master.title)
@@ -29,13 +35,36 @@ pub fn blocks(master: Master, style: Style) -> List<Block> {
 }
 
 fn notes(entry: Entry, field: Str, style: Style) -> List<Block> {
+  claim every piece: Block {
+    if is_notes_on(piece, entry, field, style) { is_among(piece, result) }
+  }
+
   line = entry.question.line
   var group = List<Block>()
   if entry.question.section is some(heading) { group.push(style.heading(heading, line)) }
   group.push(notes_block(entry, field, style))
-  style.keep_together(group)
-    + entry.parts.flat_map(asked => notes(asked, "{field}[].{asked.question.id}", style))
+  var drawn = style.keep_together(group)
+  for asked in entry.parts {
+    drawn.push(notes_block(asked, part_field(field, asked), style))
+  }
+
+  drawn
 }
+
+// The piece is the block of notes on the question, or on one of its parts.
+pub spec fn is_notes_on(piece: Block, entry: Entry, field: Str, style: Style) -> Bool {
+  is_notes_block(piece, entry, field, style) or any asked in entry.parts {
+    part_field(field, asked) returns _
+      and is_notes_block(piece, asked, part_field(field, asked), style)
+  }
+}
+
+pub spec fn is_notes_block(piece: Block, entry: Entry, field: Str, style: Style) -> Bool {
+  opaque
+  notes_block(entry, field, style) returns _ and notes_block(entry, field, style) == piece
+}
+
+pub fn part_field(field: Str, asked: Entry) -> Text { "{field}[].{asked.question.id}" }
 
 // As on the form, a question and its choices are one block.
 pub fn notes_block(entry: Entry, field: Str, style: Style) -> Block {
