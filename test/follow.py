@@ -114,7 +114,7 @@ def fill_in(form, sheets, applicant):
     return answered
 
 
-def type_in(guide, applicant):
+def type_in(guide, applicant, turned_away_at):
     """Follows the staff guide through a reply, and returns what `asked_online` should."""
     typed = []
 
@@ -122,7 +122,10 @@ def type_in(guide, applicant):
         at = 0
         while type(question := series[at]) is Asked:
             is_answered, place = visit(question, answers, ticks)
-            typed.extend([(question.id, item)] * is_answered)
+            if is_answered:
+                typed.append((question.id, item))
+            else:
+                turned_away_at.add(question.id)
             if is_answered and question.if_none:
                 parts = [part for part in guide if part.number.startswith(f"{question.number}.")]
                 for number, each in enumerate(applicant.items[question.id], 1):
@@ -192,8 +195,10 @@ def check_guide(rng, questions, replies):
         for field in [question.id] + [f"{question.id}[].{part.id}" for part in parts]:
             assert fields.pop(0) == field
 
+    turned_away_at = set()
     for applicant in applicants(rng, questions, replies, 2):
-        assert type_in(guide, applicant) == asked_online(applicant), applicant
+        assert type_in(guide, applicant, turned_away_at) == asked_online(applicant), applicant
+    assert turned_away_at == {each.id for each in guide if each.look_back}, "a look-back isn't needed"
 
 
 def check_form(rng, questions, replies, paper):
