@@ -12,6 +12,7 @@ import subprocess
 from collections import namedtuple
 
 import reading
+from marks import read_versions
 from random_forms import random_questions, source_of, wordy_questions
 from reading import Asked, EntryEnd, EntryStart, FormEnd
 
@@ -104,7 +105,7 @@ def fill_in(form, sheets, applicant):
                 assert paper is form and sheets[number][0].first_entry == count + 1
                 paper, at, left_form_at = sheets[number], 0, at
             elif direction == "use another sheet":
-                assert paper is not form
+                assert paper is not form and at == len(paper) - 1, "the sheet has room for more"
                 at = 0
             elif place := reading.find("^return to the form and go to (.*)", direction):
                 paper, at = form, left_form_at
@@ -210,6 +211,8 @@ def check_form(rng, questions, replies, paper):
     for suffix in "", "-large-print":
         check_edition(rng, suffix, questions, replies)
     check_guide(rng, questions, replies)
+    versions = {version for name in os.listdir("out") for version in read_versions(f"out/{name}")}
+    assert len(versions) == 1, versions
 
 
 for seed in range(150):

@@ -7,6 +7,7 @@ from collections import namedtuple
 Mark = namedtuple("Mark", "page left top right bottom words is_white is_tick_box")
 
 MARGIN = 48
+PAGE = re.compile(r"\nstream\n(.*?)\nendstream", re.S)
 TEXT = re.compile(r"(\S+) g BT /(\w+) (\d+) Tf (\S+) (\S+) Td \((.*)\) Tj ET")
 BOX = re.compile(r"\S+ G (\S+) (\S+) (\S+) (\S+) re S")
 
@@ -37,7 +38,7 @@ def read_marks(name):
     width, height = map(int, re.search(r"/MediaBox \[0 0 (\d+) (\d+)\]", pdf).groups())
     regular, bold = ([int(each) for each in row.split()] for row in re.findall(r"/Widths \[(.*?)\]", pdf))
     body = []
-    for page, contents in enumerate(re.findall(r"\nstream\n(.*?)\nendstream", pdf, re.S)):
+    for page, contents in enumerate(PAGE.findall(pdf)):
         marks = list(read_page(page, contents, height, {"regular": regular, "bold": bold}))
         check_no_overlap(marks)
         for at, mark in enumerate(marks):
@@ -47,3 +48,9 @@ def read_marks(name):
             assert MARGIN <= mark.top and mark.bottom <= lowest, f"{mark} is in the margin"
         body += marks[:-2]
     return body
+
+
+def read_versions(path):
+    """Returns the version code on each page."""
+    with open(path) as file:
+        return [re.search(r"\(Version ([0-9A-F]{8})", page)[1] for page in PAGE.findall(file.read())]

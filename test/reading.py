@@ -64,7 +64,9 @@ def read_look_back(number, texts):
         assert position(earlier) < position(number), "a look-back looks ahead"
         assert ("in this entry" in words) == ("." in earlier), "it's unclear which entry is meant"
         named = set(re.findall(r"“\[(\w+)", words))
-        wants_blank = "did not" in words or "neither" in words
+        statement = re.sub("“.*?”", "X", words)
+        wants_blank = not re.search("you ticked X( or X)* at", statement)
+        assert not wants_blank or re.search("you (did not tick X|ticked neither X( nor X)+) at", statement)
         return lambda ticks: bool(ticks.get(earlier, set()) & named) != wants_blank
 
     return LookBack(read_point(), find("Otherwise, go to " + PLACE, words_of(texts)))
