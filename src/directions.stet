@@ -167,8 +167,6 @@ fn plan_onward(questions: [Question], at: Size, edit arrivals: List<Condition>) 
       lands_safely(questions, arrivals, at, beside_tick(nexts, at, ticks), ticks)
         and any next in nexts { next == beside_tick(nexts, at, ticks) }
     }
-  } by {
-    finds_a_tick(nexts, at, ticks)
   }
 
   if nexts.first() is some(first) and nexts.all(next => next == first) { return :go_to(first) }

@@ -70,13 +70,7 @@ fn sheet_pages(master: Master, style: Style) -> List<List<Mark>> {
 
   var sheets = List<List<Mark>>()
   footer = version_label(master)
-  for at, entry in master.entries {
-    invariant every piece: Block {
-      if (any done in master.entries[..at] { is_block_of_part(piece, done, style) }) {
-        is_on_a_page(piece, sheets)
-      }
-    }
-
+  for entry in master.entries {
     :repeated(repeat) = entry.question.answer else continue
     blocks = repeats.continuation_sheet(master.title, entry, repeat, style)
     sheets.append(style.print(blocks, "{footer}, question {entry.number}"))

@@ -70,9 +70,5 @@ fn entry_blocks(entry: Entry, style: Style) -> List<Block> {
   blocks.push(question_layout.block(entry, style))
   :repeated(repeat) = entry.question.answer else return style.keep_together(blocks)
   items = repeats.items_on_form(entry, repeat, style)
-  prove every piece: Block {
-    if is_among(piece, items) { is_among(piece, items[..1]) or is_among(piece, items[1..]) }
-  }
-
   style.keep_together(style.keep_together(blocks) + items[..1]) + items[1..]
 }

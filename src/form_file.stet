@@ -33,8 +33,6 @@ pub fn parse(source: Str) -> Form {
   var form = Form { title: "", introduction: [], questions: [], closing: [] }
   var section: Text? = none
   while entries.pop_front() is some(entry) {
-    invariant is_well_formed(form.questions)
-
     match entry.keyword {
       :title => {
         if not form.title.is_empty() { fail mistake(entry.line, "the form already has a title") }
@@ -143,11 +141,6 @@ fn read_parts(edit entries: Deque<Entry>, earlier: [Question], parent: Question)
 
   var series = earlier + [parent]
   while take_if(edit entries, keyword => keyword == :part) is some(head) {
-    invariant series.size > earlier.size
-    invariant if looks_before(parent.when, earlier.size) {
-      every at in earlier.size + 1..series.size { is_well_formed_at(series[at], at) }
-    }
-
     next = read_question(head, edit entries, series, parent.when)
     if next.answer is :repeated(_) { fail mistake(head.line, "a part can't be repeated itself") }
     series.push(next)

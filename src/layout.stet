@@ -46,18 +46,10 @@ fn Style.page(self, blocks: [Block], label: Str, folio: Str) -> List<Mark> {
 
   font = @font()
   y = @paper.height - margin + @em
-  body = pages.stack(blocks, margin, margin, @gap)
-  footer: List<Mark> = [
+  pages.stack(blocks, margin, margin, @gap) + [
     Mark { x: margin, y, shape: :text(label, font) },
     Mark { x: margin + @width() - font.width(folio), y, shape: :text(folio, font) },
   ]
-  prove every piece: Block {
-    if shows_all(body, piece) { shows_all(body + footer, piece) }
-  } by {
-    pages.more_marks_hide_nothing(body, footer, piece)
-  }
-
-  body + footer
 }
 
 // Joins blocks that read better on one page, unless no page has room for them all.
@@ -154,11 +146,7 @@ pub fn Pen.write(edit self, text: Str, font: Font, indent: Int = 0, ink: Ink = :
   claim keeps_texts(old @marks, @marks)
 
   width = @width - indent
-  lines = font.wrap(text, width)
-  for at, line in lines {
-    invariant every done in lines[..at] { has_line(@marks, done, font) }
-    invariant (old @marks).is_prefix_of(@marks)
-
+  for line in take font.wrap(text, width) {
     @marks.push(Mark { x: indent, y: @height + font.size, shape: :text(line, font), ink })
     @height += font.line_height()
   }

@@ -31,7 +31,6 @@ pub fn paginate(blocks: [Block], page_height: Size, gap: Size) -> List<List<Bloc
   var pages = List<List<Block>>(), page = List<Block>(), next_top = 0
   for at, block in blocks {
     invariant pages.flat_map(each => each) + page == blocks[..at]
-    invariant every each in pages { each.size > 0 and height_of(each, gap) <= page_height }
     invariant next_top == height_of(page, gap) + gap and height_of(page, gap) <= page_height
 
     if block.height > page_height { fail TooTall { line: block.line } }

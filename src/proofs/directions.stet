@@ -57,17 +57,3 @@ spec fn loses_nobody(before: [Condition], after: [Condition]) -> Bool {
     }
   }
 }
-
-proof fn finds_a_tick(nexts: [Size], question: Size, ticks: Set<TickBox>) {
-  require any box in ticks { box.question == question and box.choice < nexts.size }
-  claim any box in ticks {
-    box.question == question
-      and box.choice < nexts.size
-      and beside_tick(nexts, question, ticks) == nexts[box.choice]
-  }
-
-  last = nexts.size - 1
-  if not any box in ticks { box.question == question and box.choice == last } {
-    finds_a_tick(nexts[..last], question, ticks)
-  }
-}

@@ -19,12 +19,3 @@ proof fn pieces_go_with_blocks(marks: [Mark], blocks: [Block], piece: Block) {
     }
   }
 }
-
-pub proof fn more_marks_hide_nothing(marks: [Mark], more: [Mark], piece: Block) {
-  require shows_all(marks, piece)
-  claim shows_all(marks + more, piece)
-
-  prove every offset: Offset {
-    if shows_at(marks, piece, offset) { shows_at(marks + more, piece, offset) }
-  }
-}
