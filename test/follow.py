@@ -180,6 +180,7 @@ def check_edition(rng, suffix, questions, replies):
     for number, sheet in sheets.items():
         assert numbers_in(sheet) == part_numbers(number, repeated[number]) * entry_count(sheet)
         check_wording(sheet, questions)
+        sheet_sizes.add(entry_count(sheet))
 
     # That's enough to fill the form and one sheet, and to start another.
     most_items = max([(repeated[n].room or 1) + entry_count(sheets[n]) + 1 for n in sheets], default=0)
@@ -215,10 +216,14 @@ def check_form(rng, questions, replies, paper):
     assert len(versions) == 1, versions
 
 
+sheet_sizes = set()
 for seed in range(150):
     print("seed", seed)
     rng = random.Random(seed)
     check_form(rng, *random_questions(rng, "q", 8, [], [{}]), rng.choice(["a4", "letter"]))
+
+# Some sheets did lead from one entry to another.
+assert sheet_sizes >= {1, 2, 3}, sheet_sizes
 
 layouts = set()
 for seed in range(40):

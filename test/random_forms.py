@@ -58,7 +58,7 @@ def random_questions(rng, prefix, count, outer, replies, most_words=0):
             kind = rng.choice(["text", "long text", "number", "date"])
         if kind == "repeated":
             asked = list(filter(applies, replies))
-            parts = random_questions(rng, f"{id}p", 3, outer + questions, asked, most_words)
+            parts = random_questions(rng, f"{id}p", rng.choice([1, 2, 3, 3, 4]), outer + questions, asked, most_words)
             room = rng.choice([None, 1, 2, 3])
         section = f"Section {id}" if prefix == "q" and rng.random() < 0.2 else None
         hint = bracketed(rng, "{}", id, most_words) if rng.random() < 0.3 else None
