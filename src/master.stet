@@ -1,5 +1,5 @@
-// The master copy: a form with its numbers and its directions in words. Every document is set from
-// the one master, and none numbers or routes anything itself.
+// The master copy: a form with its numbers and its directions. Every document is set from the one
+// master, and none numbers or routes anything itself.
 part proofs/master
 
 import crc
