@@ -95,9 +95,16 @@ pub fn notes_block(entry: Entry, field: Str, style: Style) -> Block {
   pen.finish(entry.question.line)
 }
 
-pub fn caption(entry: Entry) -> Text { "Question {entry.number}: {entry.question.prompt}" }
+pub fn caption(entry: Entry) -> Text {
+  claim result.starts_with("Question {entry.number.text()}:")
+    and result.ends_with(entry.question.prompt)
+
+  "Question {entry.number.text()}: {entry.question.prompt}"
+}
 
 pub fn code_line(entry: Entry, at: Int) -> Text {
+  claim result.starts_with("“{entry.question.choices()[at].label}”")
+
   choice = entry.question.choices()[at]
   direction = entry.direction_beside(at).map(words => " ({words})") else ""
   "“{choice.label}” = {choice.id}{direction}"
