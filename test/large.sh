@@ -29,3 +29,18 @@ timeout 50 "$PROGRAM" build chain --out out > summary
 } > screening
 timeout 50 "$PROGRAM" outline screening > outline
 [ "$(grep -c 'Look back' outline)" = 51 ]
+
+# Each stage is for those who gave any answer but "Never" to the one before. One more question is for
+# those who dropped out at the start.
+{
+  echo 'title: Stages'
+  for n in $(seq 30); do
+    printf 'question s%s: How often?\nanswer: one choice\n' "$n"
+    for label in Never Yearly Monthly Weekly Daily; do echo "choice $label: $label"; done
+    if [ "$n" -gt 1 ]; then echo "when: s$((n - 1)) is not Never"; fi
+  done
+  ask why 's1 is Never'
+} > stages
+timeout 50 "$PROGRAM" outline stages > outline
+[ "$(grep -c 'Never -> Go to question 31' outline)" = 1 ]
+[ "$(grep -c 'Never -> Go to the end of the form' outline)" = 28 ]
