@@ -1,5 +1,5 @@
 import random
-import ./forms { Choice }
+import ./forms { Answer, Choice }
 import ./online { meets }
 
 fn yes_or_no(when: Condition = :constant(true)) -> Question {
@@ -106,4 +106,53 @@ test "each jump goes as far as it can, to a question that someone who takes it i
 
 fn is_worth_going_to(questions: [Question], at: Int, takers: [List<TickBox>]) -> Bool {
   at == questions.size or takers.any(ticks => meets(ticks, questions[at].when))
+}
+
+// Questions that are each reached in several ways, but only by those who ticked something other
+// than the first box of one of the `reach` questions before.
+fn random_stages(edit rng: random.Rng, count: Size, reach: Size) -> List<Question> {
+  var questions = List<Question>()
+  for at in 0..count {
+    choices = List.filled_by(2 + rng.below(4), n => Choice { id: "c{n}", label: "Choice {n}" })
+    answer: Answer = if at > 0 and rng.chance(0.25) {
+      :many_choices(choices)
+    } else {
+      :one_choice(choices)
+    }
+
+    when: Condition = if at == 0 {
+      :constant(true)
+    } else {
+      random_ways_in(edit rng, questions, reach, 2)
+    }
+
+    questions.push(Question { id: "q{at}", line: 1, prompt: "?", when, answer })
+  }
+
+  questions
+}
+
+fn random_ways_in(edit rng: random.Rng, earlier: [Question], reach: Size, depth: Int) -> Condition {
+  if depth > 0 and rng.chance(0.6) {
+    left = random_ways_in(edit rng, earlier, reach, depth - 1)
+    right = random_ways_in(edit rng, earlier, reach, depth - 1)
+    return if rng.chance(0.5) { both(left, right) } else { either(left, right) }
+  }
+
+  question: Size = earlier.size - 1 - rng.below(min(reach, earlier.size))
+  var ways = Condition.constant(false)
+  for choice in 1..earlier[question].choices().size {
+    ways = either(ways, :marked(TickBox { question, choice }, true))
+  }
+
+  ways
+}
+
+test "a form is planned in good time, however many ways there are through it" (seed: u32) {
+  var rng = random.new(seed)
+  reach: Size = 1 + rng.below(6)
+
+  // The last question is for those who drop out at the start, and nobody else may be sent to it.
+  form = plan(random_stages(edit rng, 50, reach) + [yes_or_no(yes(0))])
+  expect form[0].onward is :by_choice([50, 1, ..]) and form[50].look_back is none
 }
