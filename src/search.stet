@@ -1,8 +1,8 @@
-// Decides whether any applicant can meet a condition, by trying each box ticked and blank.
-//
-// The problem is NP-complete, so the order of the guesses matters. It only affects the time, and no
-// claim depends on it.
-import ./conditions { Condition, TickBox, both, either, holds, negated }
+// Decides whether any applicant can meet a condition, by restating it and the form as clauses.
+part proofs/search
+
+import ./clauses { Clause, Literal, are_met }
+import ./conditions { Condition, TickBox, holds }
 import ./forms { Question, is_reply }
 
 // Only applicants who meet `among` count.
@@ -15,143 +15,120 @@ pub fn is_possible(
     if is_reply(questions, ticks) and holds(among, ticks) and holds(condition, ticks) { result }
   }
 
-  var dead_ends = Map<TickBox, Int>()
-  can_complete(questions, Guesses(), both(condition, among), edit dead_ends)
-}
+  // A long jump asks this about each question that it passes.
+  if condition is :constant(false) { return false }
 
-// Whether each box that the search has tried so far is ticked.
-type Guesses = Map<TickBox, Bool>
+  var problem = Problem {}
+  wanted = problem.literal_of(condition)
+  counted = problem.literal_of(among)
 
-spec fn completes(questions: [Question], guesses: Guesses, ticks: Set<TickBox>) -> Bool {
-  is_reply(questions, ticks) and (every box, is_ticked in guesses { ticks.has(box) == is_ticked })
-}
+  // A question's rules name the earlier ones that it depends on, so the list grows.
+  var done: Size = 0
+  while done < problem.named.size {
+    invariant admits_replies(problem, questions)
+    invariant means(problem, wanted, condition) and means(problem, counted, among)
 
-// `dead_ends` counts how often each box has failed both ways.
-fn can_complete(
-  questions: [Question],
-  guesses: Guesses,
-  goal: Condition,
-  edit dead_ends: Map<TickBox, Int>,
-) -> Bool {
-  claim every ticks: Set<TickBox> {
-    if completes(questions, guesses, ticks) and holds(goal, ticks) { result }
+    problem.add_rules(questions, problem.named.key_at(done))
+    done += 1
   }
 
-  rest = remainder(questions, guesses, goal)
-  if rest is :constant(value) { return value }
-  (box, wanted) = forced_mark(rest) else hardest_mark(rest, dead_ends)
-  if can_complete_with(questions, guesses, box, wanted, rest, edit dead_ends) { return true }
-  if can_complete_with(questions, guesses, box, not wanted, rest, edit dead_ends) { return true }
-  dead_ends.increment(box)
-  false
-}
+  problem.clauses.push([wanted])
+  problem.clauses.push([counted])
 
-fn can_complete_with(
-  questions: [Question],
-  guesses: Guesses,
-  box: TickBox,
-  is_ticked: Bool,
-  goal: Condition,
-  edit dead_ends: Map<TickBox, Int>,
-) -> Bool {
-  claim every ticks: Set<TickBox> {
-    if completes(questions, guesses, ticks) and ticks.has(box) == is_ticked and holds(goal, ticks) {
-      result
+  // Such an applicant's ticks give each variable a value, and those values meet the clauses.
+  prove every ticks: Set<TickBox> {
+    if is_reply(questions, ticks) and holds(among, ticks) and holds(condition, ticks) {
+      admits(problem, ticks)
+        and are_met(problem.clauses, problem.meanings.map(meaning => holds(meaning, ticks)))
     }
   }
 
-  var more = copy guesses
-  more[box] = is_ticked
-  can_complete(
-    questions,
-    more,
-    both(goal, consequence(questions, more, box, is_ticked)),
-    edit dead_ends,
-  )
+  clauses.can_be_met(problem.clauses, problem.variable_count)
 }
 
-// What a guess says about earlier answers. A tick means that the question was asked. Leaving every
-// box blank, where one has to be ticked, means that it wasn't.
-fn consequence(
-  questions: [Question],
-  guesses: Guesses,
-  box: TickBox,
-  is_ticked: Bool,
-) -> Condition {
-  claim every ticks: Set<TickBox> {
-    if completes(questions, guesses, ticks) and ticks.has(box) == is_ticked { holds(result, ticks) }
-  }
-
-  question = questions[box.question]
-  if is_ticked { return question.when }
-  :one_choice(choices) = question.answer else return :constant(true)
-  for choice in 0..choices.size {
-    invariant every done in 0..choice { guesses.get(TickBox { ..box, choice: done }) == false }
-
-    if guesses.get(TickBox { ..box, choice }) != false { return :constant(true) }
-  }
-
-  negated(question.when)
+// Each variable stands for a condition.
+type Problem {
+  clauses: List<Clause> = [],
+  variable_count: Size = 0,
+  meanings: ProofOnly<List<Condition>> = proof_only([]),
+  boxes: Map<TickBox, Size> = Map(),  // The variable that says that each box is ticked.
+  named: Set<Size> = Set(),           // The questions that those boxes belong to.
 }
+  claim @meanings.size == @variable_count
+  claim every box, variable in @boxes { @meanings.get(variable) == Condition.marked(box, true) }
 
-// The part of the goal that the guesses leave open.
-fn remainder(questions: [Question], guesses: Guesses, goal: Condition) -> Condition {
-  claim every ticks: Set<TickBox> {
-    if completes(questions, guesses, ticks) { holds(result, ticks) == holds(goal, ticks) }
-  }
+// A box is only ticked if its question is asked, and then "Tick one box" gets exactly one tick.
+fn Problem.add_rules(edit self, questions: [Question], at: Size) {
+  proved require admits_replies(self, questions)
+  claim admits_replies(self, questions) and keeps_meanings(old self, self)
 
-  match goal {
-    :constant(_) => goal
-    :marked(box, wanted) => if settled_mark(questions, guesses, box) is some(mark) {
-      :constant(mark == wanted)
-    } else {
-      goal
+  question = questions[at]
+  needs_one = question.answer is :one_choice(_)
+  var all_blank = @literal_of(:constant(true))
+  for choice in 0..question.choices().size {
+    invariant admits_replies(self, questions) and keeps_meanings(old self, self)
+    invariant all_blank.variable < @meanings.size and every ticks: Set<TickBox> {
+      says(@meanings, all_blank, ticks)
+        == (every done in 0..choice { not ticks.has(TickBox { question: at, choice: done }) })
     }
-    :both(left, right) =>
-      both(remainder(questions, guesses, left), remainder(questions, guesses, right))
+
+    blank = @ticked(TickBox { question: at, choice }).opposite()
+    if needs_one { @clauses.push([all_blank, blank]) }
+    all_blank = @both(all_blank, blank)
+  }
+
+  asked = @literal_of(question.when)
+  @clauses.push([asked, all_blank])
+  if needs_one { @clauses.push([asked.opposite(), all_blank.opposite()]) }
+}
+
+fn Problem.literal_of(edit self, condition: Condition) -> Literal {
+  claim means(self, result, condition) and only_defines(old self, self)
+
+  match condition {
+    :constant(value) => {
+      literal = @add_variable(proof_only(condition))
+      @clauses.push([Literal { ..literal, value }])
+      literal
+    }
+    :marked(box, true) => @ticked(box)
+    :marked(box, false) => @ticked(box).opposite()
+    :both(left, right) => @both(@literal_of(left), @literal_of(right))
     :either(left, right) =>
-      either(remainder(questions, guesses, left), remainder(questions, guesses, right))
+      @both(@literal_of(left).opposite(), @literal_of(right).opposite()).opposite()
   }
 }
 
-// Whether the box is ticked, if the guesses settle that.
-fn settled_mark(questions: [Question], guesses: Guesses, box: TickBox) -> Bool? {
+fn Problem.ticked(edit self, box: TickBox) -> Literal {
+  claim means(self, result, :marked(box, true)) and only_defines(old self, self)
+
+  if @boxes.get(box) is some(variable) { return Literal { variable, value: true } }
+  literal = @add_variable(proof_only(Condition.marked(box, true)))
+  @boxes[box] = literal.variable
+  @named.add(box.question)
+  literal
+}
+
+fn Problem.both(edit self, left: Literal, right: Literal) -> Literal {
+  proved require left.variable < @meanings.size and right.variable < @meanings.size
+  claim result.variable < @meanings.size and only_defines(old self, self)
   claim every ticks: Set<TickBox> {
-    if completes(questions, guesses, ticks) and result is some(mark) { ticks.has(box) == mark }
+    says(@meanings, result, ticks)
+      == (says(@meanings, left, ticks) and says(@meanings, right, ticks))
   }
 
-  if guesses.get(box) is some(is_ticked) { return is_ticked }
-  :one_choice(choices) = questions[box.question].answer else return none
-  for choice in 0..choices.size {
-    if guesses.get(TickBox { ..box, choice }) == true { return false }
-  }
-
-  none
+  joined = @add_variable(
+    proof_only(Condition.both(meaning_of(@meanings, left), meaning_of(@meanings, right)))
+  )
+  @clauses.push([joined.opposite(), left])
+  @clauses.push([joined.opposite(), right])
+  @clauses.push([joined, left.opposite(), right.opposite()])
+  joined
 }
 
-// A mark that the goal can't do without.
-fn forced_mark(goal: Condition) -> (TickBox, Bool)? {
-  match goal {
-    :marked(box, is_ticked) => (box, is_ticked)
-    :both(left, right) => forced_mark(left) else forced_mark(right)
-    :constant(_) | :either(_, _) => none
-  }
-}
-
-// Trying the boxes that keep failing first stops the search from meeting one contradiction again
-// under every combination of unrelated answers.
-fn hardest_mark(goal: Condition, dead_ends: Map<TickBox, Int>) -> (TickBox, Bool) {
-  match goal {
-    :constant(_) => panic("a remainder has no constant inside it")
-    :marked(box, is_ticked) => (box, is_ticked)
-    :both(left, right) | :either(left, right) => {
-      first = hardest_mark(left, dead_ends)
-      second = hardest_mark(right, dead_ends)
-      if (dead_ends.get(second.0) else 0) > (dead_ends.get(first.0) else 0) {
-        second
-      } else {
-        first
-      }
-    }
-  }
+fn Problem.add_variable(edit self, meaning: ProofOnly<Condition>) -> Literal {
+  literal = Literal { variable: @variable_count, value: true }
+  @variable_count += 1
+  @meanings = proof_only(@meanings + [meaning])
+  literal
 }
