@@ -84,3 +84,36 @@ test "continuation sheets are removed once the form has no repeated question" wi
     expect saved("out/other.pdf") == "not ours"
   })
 }
+
+// Two revisions of a form. Only the first has continuation sheets, and their numbers differ.
+fn with_revisions(scene: fn()) {
+  pets = "question pets: Pets?\nanswer: repeated\nitem: Pet\npart kind: Kind?\nanswer: text\n"
+  with_tool(() => {
+    write_file("pets", pets + permit)
+    scene()
+  })
+}
+
+const document_names: List<Text> = [
+  "form.pdf", "form-large-print.pdf", "staff-guide.pdf",
+  "continuation-sheets.pdf", "continuation-sheets-large-print.pdf",
+]
+
+fn documents_in(folder: Str) -> List<Text> {
+  document_names.filter_map(name => read_file("{folder}/{name}"))
+}
+
+test "a build that can't write one document leaves the others as they were" with scenarios {
+  with_revisions(() => {
+    expect run_command("build pets -o out").exit_code == 0
+    scenarios.remove_file("out/staff-guide.pdf")
+    write_file("out/staff-guide.pdf/in-the-way", "")
+    before = documents_in("out")
+    expect run_command("build permit -o out") == CommandResult {
+      exit_code: 2,
+      stderr: "paperform: \"out/staff-guide.pdf\": it's a folder\n",
+    }
+
+    expect documents_in("out") == before
+  })
+}
