@@ -117,3 +117,37 @@ test "a build that can't write one document leaves the others as they were" with
     expect documents_in("out") == before
   })
 }
+
+test "whatever goes wrong, the folder never has documents from two builds" with scenarios {
+  (first, second) = each(("pets", "permit"), ("permit", "pets"))
+  with_revisions(() => {
+    expect run_command("build {first} -o out").exit_code == 0
+    expect run_command("build {second} -o wanted").exit_code == 0
+    (before, wanted) = (documents_in("out"), documents_in("wanted"))
+
+    ending = simulate(() => run_command("build {second} -o out"))
+    left = documents_in("out")
+    expect left.all(pdf => before.has(pdf)) or left.all(pdf => wanted.has(pdf))
+    if ending.exit_code == 0 { expect left == wanted }
+
+    expect run_command("build {second} -o out").exit_code == 0
+    expect documents_in("out") == wanted
+  })
+}
+
+test "a disk that fills at any point leaves all the old documents" with scenarios {
+  tenths = each(0..10)
+  with_revisions(() => {
+    expect run_command("build pets -o wanted").exit_code == 0
+    free_bytes = documents_in("wanted").sum(pdf => pdf.size) * tenths / 10
+    expect run_command("build permit -o out").exit_code == 0
+    before = documents_in("out")
+    scenarios.main_host().edit_disk(disk => { disk.free_bytes = free_bytes })
+    expect run_command("build pets -o out").exit_code == 2
+    expect documents_in("out") == before
+  })
+}
+
+test "two builds into one folder take turns" with scenarios {
+  with_revisions(() => scenarios.check_concurrent("build pets -o out", "build permit -o out"))
+}
