@@ -11,6 +11,7 @@
 3. I'm only asked to look back when one answer isn't enough to send me to the right place.
 4. A question is always on the same page as its choices, and nothing runs off a page.
 5. A question has the same number in the standard form, the large-print form, the continuation sheets and the staff guide.
+6. The folder that I build into never has documents from two different builds.
 
 ## Other rules
 - A form is refused if no applicant can meet one of its conditions, or if two choices of a question have the same label.
@@ -20,5 +21,6 @@
 - The parts of question 7 are numbered 7.1, 7.2 and so on in every item. A part can't be repeated itself, and questions outside the item can't depend on it. `room` is at most 999.
 - Choices that are too long for a page go into two or three columns. If a question still doesn't fit in some document, the form is refused and nothing is written.
 - A continuation sheet holds as many items as fit on the pages that one item needs.
-- Every page has a version code, which changes with the title, sections, questions, choices and directions, including a hint, the kind of answer, `item` and `room`. It doesn't change with `intro`, `closing` or an id, since old replies can still be typed in from the new guide. Files are replaced one at a time, so after a build that was cut short, the codes show which have old numbers.
+- Every page has a version code, which changes with the title, sections, questions, choices and directions, including a hint, the kind of answer, `item` and `room`. It doesn't change with `intro`, `closing` or an id, since old replies can still be typed in from the new guide.
+- The old documents are only removed once all the new ones have been written under hidden names, so a full disk leaves the old set. A build that's stopped after that may leave some missing. Builds into one folder take turns.
 - Building a form with no repeated question removes any continuation sheets that an earlier build left in the folder. Other files there are left alone.

@@ -22,14 +22,20 @@ pub fn make_all(master: Master, paper: PaperSize) -> List<Document> {
   documents + [guide]
 }
 
-pub fn sheets_name(edition: Edition) -> Text { "continuation-sheets{edition.file_suffix}.pdf" }
+const guide_name = "staff-guide.pdf"
+
+fn form_name(edition: Edition) -> Text { "form{edition.file_suffix}.pdf" }
+fn sheets_name(edition: Edition) -> Text { "continuation-sheets{edition.file_suffix}.pdf" }
+
+// Every name that a document of any form can have.
+pub fn all_names() -> List<Text> {
+  Edition.all.map(form_name) + Edition.all.map(sheets_name) + [guide_name]
+}
 
 fn make_edition(master: Master, edition: Edition, paper: PaperSize) -> List<Document> {
   style = edition.style(paper)
   form = form_pages(master, style)
-  var documents: List<Document> = [
-    document("form{edition.file_suffix}.pdf", master.title, paper, form),
-  ]
+  var documents: List<Document> = [document(form_name(edition), master.title, paper, form)]
 
   sheets = sheet_pages(master, style)
   if not sheets.is_empty() {
@@ -43,7 +49,7 @@ fn make_edition(master: Master, edition: Edition, paper: PaperSize) -> List<Docu
 
 fn make_guide(master: Master, paper: PaperSize) -> Document {
   printed = guide_pages(master, staff_guide.page_style(paper))
-  document("staff-guide.pdf", "{master.title}: staff guide", paper, printed)
+  document(guide_name, "{master.title}: staff guide", paper, printed)
 }
 
 // The claims of these three hold in any style. They put each question's block, which has the

@@ -1,12 +1,12 @@
-// The command: it reads a form file, and hands it to modules that use no ports.
+// The command: it reads a form file, has it laid out, and saves or prints the result.
 import cli
 import io
 import system
 import ./documents
-import ./editions { Edition }
 import ./form_file
 import ./forms { Mistake }
 import ./master { Master }
+import ./out_folder
 import ./pdf { PaperSize }
 
 // Turns an online form's conditional questions into paper forms with go-to directions.
@@ -33,19 +33,11 @@ fn run(command: Command) {
 
 fn build(form: Path, folder: Path, paper: PaperSize) {
   // A form that's refused in one edition doesn't replace any of the others.
-  claim before io.save(_, _, _) { documents.make_all returned _ }
-  claim before io.remove(_, _) { documents.make_all returned _ }
+  claim before out_folder.replace_documents(_, _) { documents.make_all returned _ }
+  claim never uses files except [files.read, out_folder.replace_documents]
 
   made = documents.make_all(read_master(form), paper)
-  io.make_folders(folder)
-  for document in made { io.save("{folder}/{document.name}", document.pdf) }
-
-  // Sheets from an earlier build would have numbers that no longer match the form's.
-  for edition in Edition.all {
-    name = documents.sheets_name(edition)
-    if not made.any(document => document.name == name) { io.remove("{folder}/{name}") }
-  }
-
+  out_folder.replace_documents(folder, made)
   for document in made {
     Console.print("{document.name}: {document.page_count.with_noun("page", "pages")}")
   }
