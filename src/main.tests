@@ -151,3 +151,14 @@ test "a disk that fills at any point leaves all the old documents" with scenario
 test "two builds into one folder take turns" with scenarios {
   with_revisions(() => scenarios.check_concurrent("build pets -o out", "build permit -o out"))
 }
+
+test "the form file is never replaced or removed, whatever it's called" with scenarios {
+  path = "out/{each(document_names)}"
+  stderr = "paperform: the form is one of the files that --out would replace (see --help)\n"
+  with_tool(() => {
+    write_file(path, permit)
+    outcome = run_command("build {path} -o ./out")
+    expect read_file(path) == permit
+    expect outcome == CommandResult { exit_code: 2, stderr }
+  })
+}
