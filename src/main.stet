@@ -37,6 +37,10 @@ fn build(form: Path, folder: Path, paper: PaperSize) {
   claim never uses files except [files.read, out_folder.replace_documents]
 
   made = documents.make_all(read_master(form), paper)
+  if out_folder.would_replace(folder, form) {
+    fail cli.invalid("paperform", "the form is one of the files that --out would replace")
+  }
+
   out_folder.replace_documents(folder, made)
   for document in made {
     Console.print("{document.name}: {document.page_count.with_noun("page", "pages")}")
@@ -51,6 +55,7 @@ fn main() -> u8 {
     return match e {
       Mistake(found) =>
         io.report(1, "paperform: line {found.line}: {system.unquoted_line(found.message)}")
+      cli.Error(error) => cli.report(error)
       io.Error(error) => io.report(2, "paperform: {error}")
     }
   }

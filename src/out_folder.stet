@@ -4,6 +4,10 @@ import file_changes { SaveOptions }
 import io
 import ./documents { Document }
 
+pub fn would_replace(path: Path, file: Path) -> Bool {
+  documents.all_names().any(name => io.is_same_file(file, "{path}/{name}"))
+}
+
 pub fn replace_documents(path: Path, made: [Document]) {
   folder = io.Folder.open_or_create(path)
   _lock = folder.lock()
