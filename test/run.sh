@@ -27,3 +27,11 @@ expect_text err 'no such file or folder'
 
 expect_exit 0 "$PROGRAM" --help
 expect_text out usage
+
+# Output that can't be written is reported like any other file.
+into_full_disk() { "$@" > /dev/full; }
+if [ -c /dev/full ]; then
+  expect_exit 2 into_full_disk "$PROGRAM" outline permit
+  expect_exit 2 into_full_disk "$PROGRAM" build permit --out built
+  expect_text err 'the disk is full'
+fi
