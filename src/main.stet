@@ -42,9 +42,11 @@ fn build(form: Path, folder: Path, paper: PaperSize) {
   }
 
   out_folder.replace_documents(folder, made)
-  for document in made {
-    Console.print("{document.name}: {document.page_count.with_noun("page", "pages")}")
-  }
+  io.with_stdout(
+    print => for document in made {
+      print("{document.name}: {document.page_count.with_noun("page", "pages")}\n")
+    }
+  )
 }
 
 fn read_master(form: Path) -> Master { Master(form_file.parse(io.read_text(form))) }
