@@ -39,3 +39,13 @@ test "a long list of codes stays on one page with its question" {
   sheets = style.print(blocks(master, style), "").map(page => texts(page))
   expect sheets.any(page => page.has("Question 1: Where?") and page.has("“Town 59” = c59"))
 }
+
+fn codes_fit(ids: [Text], paper: PaperSize) -> Bool {
+  choices = List.filled_by(ids.size, at => "choice {ids[at]}: Allowance {at}\n").join("")
+  entry = master_of("question a: Which?\nanswer: many choices\n{choices}").entries[0]
+  style = page_style(paper)
+  drawn = notes_block(entry, "a", style)
+  drawn.height <= style.page_height() and is_tidy(drawn.marks, style.width(), drawn.height)
+}
+
+expect codes_fit(List.filled_by(31, at => "benefit_housing_allowance_{at}"), :a4)
