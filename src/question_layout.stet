@@ -6,7 +6,7 @@ import ./pages { Block }
 import ./wording { Clause }
 import ./pdf { Mark }
 
-const max_columns = 3
+pub const max_columns = 3
 
 // The marks have the master's number for the question, its prompt and all its choices.
 pub spec fn shows_question(marks: [Mark], entry: Entry) -> Bool {

@@ -4,10 +4,9 @@ import ./layout { Pen, Style, has_text, keeps_texts }
 import ./master { Entry, Master }
 import ./pages { Block, is_among }
 import ./pdf { PaperSize }
-import ./question_layout
+import ./question_layout { max_columns }
 
 const fact_indent = 55
-const codes_per_column = 30
 
 const advice: List<Text> = [
   "Check that the version at the foot of the reply is the same as this guide’s.",
@@ -66,8 +65,22 @@ pub spec fn is_notes_block(piece: Block, entry: Entry, field: Str, style: Style)
 
 pub fn part_field(field: Str, asked: Entry) -> Text { "{field}[].{asked.question.id}" }
 
-// As on the form, a question and its choices are one block.
+// As on the form, a question and its choices are one block, in as few columns as will fit.
 pub fn notes_block(entry: Entry, field: Str, style: Style) -> Block {
+  claim has_text(result.marks, caption(entry))
+  claim every at in 0..entry.question.choices().size {
+    has_text(result.marks, code_line(entry, at))
+  }
+
+  for columns in 1..max_columns {
+    drawn = notes_in_columns(entry, field, style, columns)
+    if drawn.height <= style.page_height() { return drawn }
+  }
+
+  notes_in_columns(entry, field, style, max_columns)
+}
+
+fn notes_in_columns(entry: Entry, field: Str, style: Style, columns: Int) -> Block {
   claim has_text(result.marks, caption(entry))
   claim every at in 0..entry.question.choices().size {
     has_text(result.marks, code_line(entry, at))
@@ -86,7 +99,7 @@ pub fn notes_block(entry: Entry, field: Str, style: Style) -> Block {
 
   draw_fact(edit pen, "Field", field)
   draw_fact(edit pen, "Type in", what_to_type(entry.question.answer))
-  if not entry.question.choices().is_empty() { draw_codes(edit pen, entry) }
+  if not entry.question.choices().is_empty() { draw_codes(edit pen, entry, columns) }
   if entry.direction_below() is some(direction) { draw_fact(edit pen, "Next", direction) }
   if entry.exit is :after_items(place) {
     draw_fact(edit pen, "Next", "After the last entry, go to {place}")
@@ -115,13 +128,13 @@ fn draw_fact(edit pen: Pen, label: Str, text: Str) {
   pen.write_labeled(pen.font.size / 2, label, fact_indent, text)
 }
 
-fn draw_codes(edit pen: Pen, entry: Entry) {
+fn draw_codes(edit pen: Pen, entry: Entry, column_count: Int) {
   claim every at in 0..entry.question.choices().size { has_text(pen.marks, code_line(entry, at)) }
   claim keeps_texts(old pen.marks, pen.marks)
 
   font = pen.font
   choices = entry.question.choices()
-  column_count = choices.size.ceil_div(codes_per_column)
+  rows = choices.size.ceil_div(column_count)
   pitch = (pen.width - fact_indent) / column_count
   var columns =
     List.filled_by(column_count, at => (fact_indent + at * pitch, Pen(font, pitch - font.size)))
@@ -130,7 +143,7 @@ fn draw_codes(edit pen: Pen, entry: Entry) {
       any column in columns { has_text(column.1.marks, code_line(entry, done)) }
     }
 
-    columns[at / codes_per_column].1.write(code_line(entry, at), font)
+    columns[at / rows].1.write(code_line(entry, at), font)
   }
 
   pen.place(columns)

@@ -50,13 +50,14 @@ fn codes_fit(ids: [Text], paper: PaperSize) -> Bool {
 
 expect codes_fit(List.filled_by(31, at => "benefit_housing_allowance_{at}"), :a4)
 
-// A page has room for 45 lines of codes, and a line for one long id or two short ones.
+// Below its question's other notes, each line has room for one long id or two short ones.
 test "no list of codes is refused while a page has room for it" (
   count: u8,
   length: u8,
   paper: PaperSize,
 ) {
-  (most_choices, longest_id) = each((45, 60), (90, 20))
+  lines = if paper is :a4 { 48 } else { 44 }
+  (most_choices, longest_id) = each((lines, 60), (2 * lines, 20))
   padding = "x".repeat(length % (longest_id - 1))
   expect codes_fit(List.filled_by(1 + count % most_choices, at => "{padding}{at}"), paper)
 }
