@@ -105,3 +105,6 @@ test "a mistake in a repeated question is explained" {
     == "9: 'red' isn't an earlier question"
   expect refusal("part a: A") == "1: 'part' belongs under a question with 'answer: repeated'"
 }
+
+expect refusal(pets.replace("A dog", "A\u{a0}cat"))
+  == "9: another choice has the same id or the same label"
