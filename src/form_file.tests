@@ -108,3 +108,21 @@ test "a mistake in a repeated question is explained" {
 
 expect refusal(pets.replace("A dog", "A\u{a0}cat"))
   == "9: another choice has the same id or the same label"
+
+table Gap  | text: Str {
+  closed   | ""
+  space    | " "
+  tab      | "\t"
+  no_break | "\u{a0}"
+}
+
+fn spaced(gaps: [Gap]) -> Text { "A{gaps.map(gap => gap.text).join("")}cat" }
+
+test "labels are accepted just when a reader can tell them apart" (
+  first: [Gap; 2],
+  second: [Gap; 2],
+) {
+  source = pets.replace("A cat", spaced(first)).replace("A dog", spaced(second))
+  look_different = first.all(gap => gap is :closed) != second.all(gap => gap is :closed)
+  expect (refusal(source) == "accepted") == look_different
+}
