@@ -225,8 +225,9 @@ fn read_choices(kind: Entry, details: [Entry]) -> List<Choice> {
   for entry in details {
     if entry.keyword != :choice { continue }
 
-    // A look-back names a choice by its label, so labels have to differ too.
-    if choices.any(other => other.id == entry.id or other.label == entry.text) {
+    // A look-back names a choice by its label, so labels have to differ by more than spacing.
+    words = unicode.words(entry.text)
+    if choices.any(other => other.id == entry.id or unicode.words(other.label) == words) {
       fail mistake(entry.line, "another choice has the same id or the same label")
     }
 
