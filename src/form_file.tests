@@ -126,3 +126,6 @@ test "labels are accepted just when a reader can tell them apart" (
   look_different = first.all(gap => gap is :closed) != second.all(gap => gap is :closed)
   expect (refusal(source) == "accepted") == look_different
 }
+
+expect refusal(pets.replace("when:", "# Only for dogs.\rwhen:"))
+  == "11: replace the line break U+000D with an ordinary one"
