@@ -129,3 +129,15 @@ test "labels are accepted just when a reader can tell them apart" (
 
 expect refusal(pets.replace("when:", "# Only for dogs.\rwhen:"))
   == "11: replace the line break U+000D with an ordinary one"
+
+// Text that's pasted from a word processor or an old file can end its lines with any of these.
+test "no line is ever taken for the rest of the one above" {
+  line_break = each("\r", "\u{b}", "\u{c}", "\u{85}", "\u{2028}", "\u{2029}")
+  lines = pets.lines()
+  at = each(1..lines.size)
+  source = lines[..at].join("\n") + line_break + lines[at..].join("\n")
+  expect refusal(source).starts_with("{at}: replace the line break")
+}
+
+// With nothing on one side of it, such a break hides no line.
+expect parse(pets.replace("\n", each("\r\r\n", "\n\u{c}"))) == parse(pets)
