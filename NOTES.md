@@ -15,6 +15,7 @@
 
 ## Other rules
 - A form is refused if no applicant can meet one of its conditions, or if two choices of a question have the same label, apart from its spacing.
+- Lines end with LF or CR LF. A line with any other kind of line break inside it is refused, even if it's a comment.
 - A look-back is printed at the head of the question that needs it, and leaves out whatever is already settled for everyone who gets there.
 - Only a question with one choice has directions beside its boxes. What depends on "Tick all that apply" gets a look-back.
 - "Tick all that apply" may be left blank, and a repeated question may have no items. Any other question that's asked has to be answered.

@@ -70,6 +70,7 @@ pub fn parse(source: Str) -> Form {
 fn read_entries(source: Str) -> Deque<Entry> {
   var entries = Deque<Entry>()
   for at, line in source.trim_prefix("\u{feff}").lines() {
+    check_is_one_line(line, at + 1)
     text = unicode.nfc(line.words().list().join(" "))
     if not text.is_empty() and not text.starts_with("#") {
       entries.push_back(read_entry(text, at + 1))
@@ -78,6 +79,17 @@ fn read_entries(source: Str) -> Deque<Entry> {
 
   entries
 }
+
+// Editors disagree on whether these end a line, so there's no telling what the designer saw.
+fn check_is_one_line(source: Str, line: Int) {
+  for character in unicode.trim(source).chars {
+    if character is '\r' | '\u{b}' | '\u{c}' | '\u{85}' | '\u{2028}' | '\u{2029}' {
+      fail mistake(line, "replace the line break {code_point(character)} with an ordinary one")
+    }
+  }
+}
+
+fn code_point(character: Char) -> Text { "U+{Int(character).hex(4).upper_ascii()}" }
 
 fn read_entry(source: Str, line: Int) -> Entry {
   (head, some(tail)) = source.cut(':') else fail mistake(line, "expected 'keyword: text'")
@@ -101,8 +113,7 @@ fn read_entry(source: Str, line: Int) -> Entry {
   text = unicode.trim(tail)
   if text.is_empty() { fail mistake(line, "expected some text after the colon") }
   if fonts.first_unprintable(text) is some(character) {
-    code = Int(character).hex(4).upper_ascii()
-    fail mistake(line, "the forms' typeface has no '{character}' (U+{code})")
+    fail mistake(line, "the forms' typeface has no '{character}' ({code_point(character)})")
   }
 
   Entry { line, keyword, id: named else "", text }
