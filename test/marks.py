@@ -1,4 +1,4 @@
-"""Reads the lines of text and the boxes in a built PDF file, and checks where they are."""
+"""Reads the lines of text and the boxes in a built PDF file, and checks that they can be seen."""
 import itertools
 import re
 from collections import namedtuple
@@ -10,6 +10,7 @@ MARGIN = 48
 PAGE = re.compile(r"\nstream\n(.*?)\nendstream", re.S)
 TEXT = re.compile(r"(\S+) g BT /(\w+) (\d+) Tf (\S+) (\S+) Td \((.*)\) Tj ET")
 BOX = re.compile(r"\S+ G (\S+) (\S+) (\S+) (\S+) re S")
+SOLID = re.compile(r"(\S+) g (\S+) (\S+) (\S+) (\S+) re f")
 
 
 def read_page(page, contents, height, widths):
@@ -22,6 +23,32 @@ def read_page(page, contents, height, widths):
         elif box := BOX.fullmatch(line):
             x, y, across, down = map(int, box.groups())
             yield Mark(page, x, height - y - down, x + across, height - y, "", False, across == down)
+
+
+def overlaps(mark, area):
+    left, top, right, bottom = area
+    return left < mark.right and mark.left < right and top < mark.bottom and mark.top < bottom
+
+
+def is_inside(mark, area):
+    left, top, right, bottom = area
+    return left <= mark.left and mark.right <= right and top <= mark.top and mark.bottom <= bottom
+
+
+def check_visible(contents, height, widths):
+    """Each mark stands out from what's behind it, and nothing is painted over it."""
+    drawn, backgrounds = [], []
+    for line in contents.split("\n"):
+        gray = float(line.split()[0])
+        if solid := SOLID.fullmatch(line):
+            x, y, across, down = map(int, solid.groups()[1:])
+            area = (x, height - y - down, x + across, height - y)
+            assert not any(overlaps(mark, area) for mark in drawn), f"{line} hides something"
+            backgrounds.insert(0, (area, gray))
+        for mark in read_page(0, line, height, widths):
+            behind = next((shade for area, shade in backgrounds if is_inside(mark, area)), 1)
+            assert abs(gray - behind) > 0.8, f"{mark} is too like its background"
+            drawn.append(mark)
 
 
 def check_no_overlap(marks):
@@ -37,9 +64,13 @@ def read_marks(name):
         pdf = file.read()
     width, height = map(int, re.search(r"/MediaBox \[0 0 (\d+) (\d+)\]", pdf).groups())
     regular, bold = ([int(each) for each in row.split()] for row in re.findall(r"/Widths \[(.*?)\]", pdf))
+    widths = {"regular": regular, "bold": bold}
+    smallest = 18 if name.endswith("large-print") else 10 if name == "staff-guide" else 11
+    assert min(int(text[3]) for text in TEXT.finditer(pdf)) == smallest, f"{name} has the wrong size of type"
     body = []
     for page, contents in enumerate(PAGE.findall(pdf)):
-        marks = list(read_page(page, contents, height, {"regular": regular, "bold": bold}))
+        marks = list(read_page(page, contents, height, widths))
+        check_visible(contents, height, widths)
         check_no_overlap(marks)
         for at, mark in enumerate(marks):
             is_footer = at >= len(marks) - 2
