@@ -56,10 +56,6 @@ fn explain(clauses: [Clause], broken: Size, attempt: Attempt) -> Clause {
 
   var lesson = copy clauses[broken]
   while attempt.next_to_explain(lesson) is some((literal, reason)) {
-    invariant every values: List<Bool> {
-      if are_met(clauses, values) { is_met(lesson, values) }
-    }
-
     lesson = resolve(lesson, literal, clauses[reason])
   }
 

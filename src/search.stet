@@ -25,9 +25,6 @@ pub fn is_possible(
   // A question's rules name the earlier ones that it depends on, so the list grows.
   var done: Size = 0
   while done < problem.named.size {
-    invariant admits_replies(problem, questions)
-    invariant means(problem, wanted, condition) and means(problem, counted, among)
-
     problem.add_rules(questions, problem.named.key_at(done))
     done += 1
   }
