@@ -4,6 +4,11 @@
 - What does a condition mean online when it names a question that was skipped? Here a skipped question has no answer, so both `job is employed` and `job is not employed` are false, and `not (job is employed)` is true. If the portal treats `is not` as true there, its conditions have to be written the second way.
 - Conditions can only test tick boxes, since the spec speaks of answer choices. Does the portal also compare numbers or dates, as in "older than 65"? For now that needs a question of its own.
 - Which languages must the forms be in? The directions are in English, and the typeface only has Western European letters (Windows-1252). A form with any other character is refused, so that nothing is misprinted.
+- What should happen to a long list of choices that decides where to go next? Every choice has its own direction, so a list of 24 doesn't fit in large print, and the form is refused. A look-back on the later question would let about 50 fit, but the spec keeps those for where one answer isn't enough.
+- Should a word that's wider than its column be cut, hyphenated or refused? It's cut with no hyphen and no warning, so three columns in large print have "Massachus" above "etts". A hyphen would mislead in an amount or a code, and refusing would rule out a list of the 50 states.
+- May a look-back say "any box but Texas"? For `state is not texas` it lists all the other labels, and two such lists don't fit in large print. `not (state is texas)` prints one label, and means the same if `state` is always asked.
+- Should "Tick all that apply" have a direction below it, such as "If you ticked none of these, go to question 15"? For now the next question looks back at it, even though one answer is enough.
+- Should the version code cover ids, `intro` and `closing`? It doesn't, so printed forms outlast such edits. But if two choices swap ids, the old staff guide still has the right version and gives the wrong codes.
 
 ## Rules that must always hold
 1. If I follow the printed directions, I answer exactly the questions that the online form would ask me.
@@ -24,4 +29,4 @@
 - A continuation sheet holds as many items as fit on the pages that one item needs.
 - Every page has a version code, which changes with the title, sections, questions, choices and directions, including a hint, the kind of answer, `item` and `room`. It doesn't change with `intro`, `closing` or an id, since old replies can still be typed in from the new guide.
 - The old documents are only removed once all the new ones have been written under hidden names, so a full disk leaves the old set. A build that's stopped after that may leave some missing. Builds into one folder take turns.
-- Building a form with no repeated question removes any continuation sheets that an earlier build left in the folder. Other files there are left alone.
+- Building a form with no repeated question removes any continuation sheets that an earlier build left in the folder. Other files there are left alone. A build is refused if the form file is itself one of the files that it would replace or remove.

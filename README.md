@@ -42,7 +42,7 @@ The exit code is 1 for a mistake in the form, whose line is reported, and 2 for 
 
     closing: Send this form to the Parking Office.
 
-Indentation doesn't matter, and a line that begins with `#` is a comment. Each `intro` or `closing` line is a paragraph. The ids, such as `drives` and `petrol`, are the fields and codes in the staff guide.
+Indentation doesn't matter: a `when` or a `hint` belongs to the nearest `question` or `part` above it, and never to a single choice. A line that begins with `#` is a comment. Each `intro` or `closing` line is a paragraph. The ids, such as `drives` and `petrol`, are the fields and codes in the staff guide.
 
 An `answer` is `yes or no`, `one choice`, `many choices`, `text`, `long text`, `number`, `date` or `repeated`. A repeated question names its `item`, may say how many there's `room` for on the form (1 by default), and then lists its parts.
 
@@ -61,14 +61,14 @@ A `when` can name any earlier question that has choices. A part's can also name 
 Every document is set from one *master copy*, which holds each question's number, look-back and directions.
 
 Proved, for every form that's accepted:
-- **The route.** An applicant who obeys the master's directions and look-backs, and carries on where there's no direction, answers exactly the questions that the online conditions ask, in order, and gets to the end. The same holds for the parts of one item. Directions are followed by their numbers, and look-backs by the numbers and labels that they name (src/filling_in.stet).
+- **The route.** An applicant who obeys the master's directions and look-backs, carries on where there's no direction, and ticks just one box where one is wanted, answers exactly the questions that the online conditions ask, in order, and gets to the end. The same holds for the parts of one item. Directions are followed by their numbers, and look-backs by the numbers and labels that they name (src/filling_in.stet).
 - **Forward only.** The master's directions only name a later question or the end, and its look-backs only name earlier questions.
 - **Numbers.** The master numbers questions 1, 2, 3 and parts 7.1, 7.2. Each question and part is drawn in one block with that number, its prompt and all its choices' labels.
 - **Pages.** Each such block is whole on one page of the form, in any edition, and of the staff guide. So is each part's on the continuation sheets. Page breaks never drop or reorder a block.
 - Everything in a block is within its height, and nothing runs off the top or the bottom of a page. A letter is taken to reach its type size above the line, and a quarter of that below.
 - No file is saved or removed until all the documents have been laid out.
 
-The proofs start from the conditions as they were read, and stop at the marks on each page. They don't show that a valid form is accepted, or that a build finishes without a crash.
+The proofs start from the conditions as they were read, and stop at the marks on each page. They don't show that a valid form is accepted, or that a build finishes in good time and without a crash.
 
 Only tested:
 - That a form file, and each `when` in it, is read as its designer meant.
@@ -76,8 +76,11 @@ Only tested:
 - That questions are printed in the master's order, with no extra ones, and that each part is in *every* entry. The proof finds it in at least one.
 - The directions that lead from one item of a repeated question to the next, and to and from continuation sheets.
 - That wrapping loses no words, and that text stays within the side margins and clear of other text.
+- That words and boxes can be seen against their background, and that large print is large throughout.
+- That the title, introduction, instructions, section headings and closing are printed.
 - That every look-back turns somebody away, and that each jump goes as far as it can.
 - The version code, and which pages go into which file.
+- That a failing disk, a kill, a power cut or a second build never leaves documents from two builds in the folder.
 - The PDF files' structure and the letters' widths, which only this project's own tests have read.
 
 For most of those, test/follow.py builds 190 random forms, on both sizes of paper, of which 40 have long wording and columns of choices. It fills in both editions from the printed words alone, through entries and continuation sheets, and follows the staff guide too. It tries every combination of the answers that a condition can depend on, and every possible item in each entry, but only a sample of mixed lists of items.
