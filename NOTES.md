@@ -1,24 +1,22 @@
 # Notes
 
 ## Open questions about the spec
-- What does a condition mean online when it names a question that was skipped? Here a skipped question has no answer, so both `job is employed` and `job is not employed` are false, and `not (job is employed)` is true. If the portal treats `is not` as true there, its conditions have to be written the second way.
-- Conditions can only test tick boxes, since the spec speaks of answer choices. Does the portal also compare numbers or dates, as in "older than 65"? For now that needs a question of its own.
-- Which languages must the forms be in? The directions are in English, and the typeface only has Western European letters (Windows-1252). A form with any other character is refused, so that nothing is misprinted.
 - What should happen to a long list of choices that decides where to go next? Every choice has its own direction, so a list of 24 doesn't fit in large print, and the form is refused. A look-back on the later question would let about 50 fit, but the spec keeps those for where one answer isn't enough.
 - Should a word that's wider than its column be cut, hyphenated or refused? It's cut with no hyphen and no warning, so three columns in large print have "Massachus" above "etts". A hyphen would mislead in an amount or a code, and refusing would rule out a list of the 50 states.
 - May a look-back say "any box but Texas"? For `state is not texas` it lists all the other labels, and two such lists don't fit in large print. `not (state is texas)` prints one label, and means the same if `state` is always asked.
-- Should "Tick all that apply" have a direction below it, such as "If you ticked none of these, go to question 15"? For now the next question looks back at it, even though one answer is enough.
-- Should the version code cover ids, `intro` and `closing`? It doesn't, so printed forms outlast such edits. But if two choices swap ids, the old staff guide still has the right version and gives the wrong codes.
 
 ## Rules that must always hold
 1. If I follow the printed directions, I answer exactly the questions that the online form would ask me.
 2. A direction only ever sends me forward, and I only look back at questions that I've passed.
-3. I'm only asked to look back when one answer isn't enough to send me to the right place.
+3. I'm only asked to look back when one answer isn't enough to send me to the right place, or when that answer is to a "Tick all that apply" question.
 4. A question is always on the same page as its choices, and nothing runs off a page.
 5. A question has the same number in the standard form, the large-print form, the continuation sheets and the staff guide.
 6. The folder that I build into never has documents from two different builds.
 
 ## Other rules
+- A skipped question has no answer, so both `job is employed` and `job is not employed` are false of it, and `not (job is employed)` is true.
+- Conditions test only tick boxes. To ask something of those "older than 65", a form needs a question with choices about that.
+- Forms are in English, with Windows-1252 letters. A form with any other character is refused, so that nothing is misprinted.
 - A form is refused if no applicant can meet one of its conditions, or if two choices of a question have the same label, apart from its spacing.
 - Lines end with LF or CR LF. A line with any other kind of line break inside it is refused, even if it's a comment.
 - A look-back is printed at the head of the question that needs it, and leaves out whatever is already settled for everyone who gets there.

@@ -42,7 +42,9 @@ The exit code is 1 for a mistake in the form, whose line is reported, and 2 for 
 
     closing: Send this form to the Parking Office.
 
-Indentation doesn't matter: a `when` or a `hint` belongs to the nearest `question` or `part` above it, and never to a single choice. A line that begins with `#` is a comment. Each `intro` or `closing` line is a paragraph. The ids, such as `drives` and `petrol`, are the fields and codes in the staff guide.
+Indentation doesn't matter: a `when` or a `hint` belongs to the nearest `question` or `part` above it, and never to a single choice. A line that begins with `#` is a comment. Each `intro` or `closing` line is a paragraph. The ids, such as `drives` and `petrol`, are the fields and codes in the staff guide. Forms are in English, and can only have the characters in Windows-1252.
+
+**If you change an id, replace every staff guide.** Ids aren't part of the version code at the foot of each page, and nor are `intro` and `closing`. So an old guide still looks current, but gives the wrong field or code.
 
 An `answer` is `yes or no`, `one choice`, `many choices`, `text`, `long text`, `number`, `date` or `repeated`. A repeated question names its `item`, may say how many there's `room` for on the form (1 by default), and then lists its parts.
 
