@@ -71,3 +71,30 @@ test "a look-back at a part says which item is meant" {
   outline = master_of(cars.replace("question name", "{more}\n{last}\nquestion name")).outline()
   expect outline.contains("only if you ticked “No” at question 2.1 in this entry.")
 }
+
+test "each kind of direction to a part says that it's in this entry" {
+  outline = master_of("""
+    question children: Children?
+      answer: repeated
+      item: Child
+      part at_school: At school?
+        answer: yes or no
+      part school: Which school?
+        when: at_school is yes
+        answer: text
+      part carer: Who looks after the child?
+        when: at_school is no
+        answer: text
+      part name: Name?
+        answer: text
+      part year: Which year?
+        when: at_school is yes
+        answer: number
+      part age: Age?
+        answer: number
+    """)
+    .outline()
+  expect outline.contains("[ ] No -> Go to question 1.3 in this entry\n")
+  expect outline.contains("-> Now go to question 1.4 in this entry\n")
+  expect outline.contains("Otherwise, go to question 1.6 in this entry.\n")
+}
