@@ -15,7 +15,7 @@ FormEnd = namedtuple("FormEnd", "")
 # `allows` is a function of the ticks on the paper, by question number.
 LookBack = namedtuple("LookBack", "allows otherwise")
 
-PLACE = r"(question [\d.]*\d|the end of the form|the end of this entry)"
+PLACE = r"(question [\d.]*\d|the end of the form|the end of this entry)(?: in this entry)?"
 
 
 def words_of(texts):
@@ -31,6 +31,12 @@ def wording_in(words):
 def find(pattern, words):
     found = re.search(pattern, words)
     return found and found[1]
+
+
+def check_names_entry(words):
+    """Every entry has the same numbers, so whatever names a part has to say which entry is meant."""
+    for number, which in re.findall(r"question ([\d.]*\d)( in this entry)?", words):
+        assert bool(which) == ("." in number), f"it's unclear which {number} is meant in: {words}"
 
 
 def split_before(texts, is_start):
@@ -62,7 +68,6 @@ def read_look_back(number, texts):
             return lambda ticks: combine(point(ticks) for point in below)
         earlier = find(r"at question ([\d.]*\d)", words)
         assert position(earlier) < position(number), "a look-back looks ahead"
-        assert ("in this entry" in words) == ("." in earlier), "it's unclear which entry is meant"
         named = set(re.findall(r"“\[(\w+)", words))
         statement = re.sub("“.*?”", "X", words)
         wants_blank = not re.search("you ticked X( or X)* at", statement)
@@ -100,6 +105,7 @@ def read_question(texts):
 
 def read_stop(texts):
     words = words_of(texts)
+    check_names_entry(words)
     if texts[0].is_white:
         return read_question(texts)
     if words.startswith("Item"):
@@ -126,6 +132,7 @@ def read_sheets(name):
 
 def read_notes(texts):
     words = words_of(texts)
+    check_names_entry(words)
     number = find(r"Question ([\d.]+):", words)
     assert len({text.page for text in texts}) == 1, f"question {number} is split between pages"
     codes = re.findall(rf"“\[(\w+)[^”]*” = (\w+)(?: \(Go to {PLACE}\))?", words)
