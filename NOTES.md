@@ -22,7 +22,7 @@
 - A look-back is printed at the head of the question that needs it, and leaves out whatever is already settled for everyone who gets there.
 - Only a question with one choice has directions beside its boxes. What depends on "Tick all that apply" gets a look-back.
 - "Tick all that apply" may be left blank, and a repeated question may have no items. Any other question that's asked has to be answered.
-- The parts of question 7 are numbered 7.1, 7.2 and so on in every item. A part can't be repeated itself, and questions outside the item can't depend on it. `room` is at most 999.
+- The parts of question 7 are numbered 7.1, 7.2 and so on in every item, so a direction or a look-back that names one ends "in this entry". A part can't be repeated itself, and questions outside the item can't depend on it. `room` is at most 999.
 - Choices that are too long for a page go into two or three columns. If a question still doesn't fit in some document, the form is refused and nothing is written.
 - A continuation sheet holds as many items as fit on the pages that one item needs.
 - Every page has a version code, which changes with the title, sections, questions, choices and directions, including a hint, the kind of answer, `item` and `room`. It doesn't change with `intro`, `closing` or an id, since old replies can still be typed in from the new guide.

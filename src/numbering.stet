@@ -15,7 +15,8 @@ pub type Place = question(Number) | end_of_form | end_of_entry
 pub Place is Shown {
   fn text(self) -> Text {
     match self {
-      :question(number) => "question {number}"
+      :question(number) if number.part is none => "question {number}"
+      :question(number) => "question {number} in this entry"  // Every entry has a part so numbered.
       :end_of_form => "the end of the form"
       :end_of_entry => "the end of this entry"
     }
@@ -53,4 +54,4 @@ pub fn Series.place(self, at: Int) -> Place {
   if @first_part is none { :end_of_form } else { :end_of_entry }
 }
 
-expect "{Place.question(Number { question: 1200, part: 10 })}" == "question 1200.10"
+expect "{Place.question(Number { question: 1200, part: 10 })}" == "question 1200.10 in this entry"

@@ -23,7 +23,7 @@ test "parts are numbered and routed within their item, and can look back outside
     2  List your cars.
 
     2.1  Electric?
-        [ ] Yes -> Go to question 2.2
+        [ ] Yes -> Go to question 2.2 in this entry
         [ ] No -> Go to the end of this entry
 
     2.2  Is the charger shared?

@@ -29,7 +29,9 @@ test "the guide gives each question's field, codes and directions" {
   )
   expect text.contains("Next After the last entry, go to the end of the form")
   expect text.contains("Question 3.1: Red? Field cars[].red")
-  expect text.contains("“Yes” = yes (Go to question 3.2) “No” = no (Go to the end of this entry)")
+  expect text.contains(
+    "“Yes” = yes (Go to question 3.2 in this entry) “No” = no (Go to the end of this entry)"
+  )
 }
 
 test "a long list of codes stays on one page with its question" {

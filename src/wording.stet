@@ -31,10 +31,7 @@ fn clauses_of(point: Point, depth: Int) -> List<Clause> {
 
 fn statement(number: Number, labels: [Text], is_ticked: Bool) -> Text {
   quoted = labels.map(label => "“{label}”")
-  var place = "question {number}"
-
-  // Every item has a part with this number.
-  if number.part is not none { place += " in this entry" }
+  place = Place.question(number)
   if is_ticked { return "you ticked {quoted.join(" or ")} at {place}" }
   if quoted is [label] { return "you did not tick {label} at {place}" }
   "you ticked neither {quoted.join(" nor ")} at {place}"
