@@ -1,5 +1,5 @@
 import ./form_file
-import ./printed { texts }
+import ./printed { is_tidy, master_of, texts }
 
 const housing: Str = embed "../examples/housing.form"
 
@@ -9,4 +9,46 @@ test "the housing example's pages say which child they carry on with" {
   master = Master(form_file.parse(housing))
   expect first_lines(form_pages(master, Edition.standard.style(:a4)))[2] == "Child 2, continued"
   expect first_lines(sheet_pages(master, Edition.large_print.style(:a4)))[1] == "Child, continued"
+}
+
+// A page says that it continues an entry if, and only if, that entry has begun and not ended.
+fn check_running_heads(printed: [List<Mark>], name: Str, is_numbered: Bool, paper: PaperSize) {
+  var begun = 0, ended = 0
+  for page in printed {
+    words = texts(page).join(" ")
+    head_count = words.count(", continued")
+    expect head_count == begun - ended
+    if begun > ended {
+      expect words.starts_with(if is_numbered { "{name} {begun}, " } else { "{name}, " })
+      expect page[1..].all(mark => mark.y >= page[0].y)
+    }
+
+    expect is_tidy(page, paper.width, paper.height)
+    begun += words.count(name) - head_count
+    ended += words.count("End of this entry")
+  }
+
+  expect begun == ended and begun > 0
+}
+
+type ChoiceCount = Int where 1 <= it <= 42
+
+// Lists of about 20 and 40 only just fit a large-print page, and a long name takes several lines.
+test "every page of an entry says which entry it's in" (
+  first: ChoiceCount,
+  others: List<ChoiceCount>,
+  name_length: u8,
+  edition: Edition,
+  paper: PaperSize,
+) {
+  name = "Child" + " or ward".repeat(name_length % 16)
+  var source = "question all: Who?\nanswer: repeated\nitem: {name}\nroom: 2\n"
+  for at, count in [first] + others.first_items(2) {
+    source += "part p{at}: Where?\nanswer: many choices\n"
+    for choice in 0..count { source += "choice c{choice}: Town {choice}\n" }
+  }
+
+  master = master_of(source)
+  check_running_heads(form_pages(master, edition.style(paper)), name, true, paper)
+  check_running_heads(sheet_pages(master, edition.style(paper)), name, false, paper)
 }

@@ -117,11 +117,27 @@ def read_stop(texts):
     return FormEnd()
 
 
+def without_running_heads(runs):
+    """A page is headed with its entry's name if, and only if, it starts partway through that entry."""
+    page, wanted = None, None
+    for run in runs:
+        words, starts_page, page = words_of(run), run[0].page != page, run[0].page
+        if starts_page and wanted:
+            assert words == wanted, f"page {page + 1} starts with '{words}', and not '{wanted}'"
+            continue
+        assert "continued" not in words, f"page {page + 1} has a stray '{words}'"
+        if words.startswith("Item "):
+            wanted = words.removesuffix(" number") + ", continued"
+        elif words.startswith("End of this entry"):
+            wanted = None
+        yield run
+
+
 def read_form(name):
     """A question begins with its number, which is the only text that's printed in white."""
-    heading = re.compile("Item |End of |Continuation sheet |Section ")
+    heading = re.compile("Item[ ,]|End of |Continuation sheet |Section ")
     runs = split_before(read_marks(name), lambda text: text.is_white or heading.match(text.words))
-    return [read_stop(run) for run in runs if not run[0].words.startswith("Section ")]
+    return [read_stop(run) for run in without_running_heads(runs) if not run[0].words.startswith("Section ")]
 
 
 def read_sheets(name):
