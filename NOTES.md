@@ -9,9 +9,10 @@
 1. If I follow the printed directions, I answer exactly the questions that the online form would ask me.
 2. A direction only ever sends me forward, and I only look back at questions that I've passed.
 3. I'm only asked to look back when one answer isn't enough to send me to the right place, or when that answer is to a "Tick all that apply" question.
-4. A question is always on the same page as its choices, and nothing runs off a page.
+4. A question is always on the same page as its choices and directions, and nothing overlaps or runs off a page.
 5. A question has the same number in the standard form, the large-print form, the continuation sheets and the staff guide.
-6. The folder that I build into never has documents from two different builds.
+6. Every page of an entry on the form tells me which entry it belongs to.
+7. The folder that I build into never has documents from two different builds.
 
 ## Other rules
 - A skipped question has no answer, so both `job is employed` and `job is not employed` are false of it, and `not (job is employed)` is true.
@@ -24,6 +25,7 @@
 - "Tick all that apply" may be left blank, and a repeated question may have no items. Any other question that's asked has to be answered.
 - The parts of question 7 are numbered 7.1, 7.2 and so on in every item, so a direction or a look-back that names one ends "in this entry". A part can't be repeated itself, and questions outside the item can't depend on it. `room` is at most 999.
 - Choices that are too long for a page go into two or three columns. If a question still doesn't fit in some document, the form is refused and nothing is written.
+- A page that starts partway through an entry is headed "Child 2, continued", or on a continuation sheet "Child, continued". That goes in the top margin, so it only takes room from the page if the item's name needs more than one line.
 - A continuation sheet holds as many items as fit on the pages that one item needs.
 - Every page has a version code, which changes with the title, sections, questions, choices and directions, including a hint, the kind of answer, `item` and `room`. It doesn't change with `intro`, `closing` or an id, since old replies can still be typed in from the new guide.
 - The old documents are only removed once all the new ones have been written under hidden names, so a full disk leaves the old set. A build that's stopped after that may leave some missing. Builds into one folder take turns.

@@ -5,8 +5,8 @@ import ./layout { Style }
 import ./master { Master }
 import ./pages { Block, is_on_a_page }
 import ./pdf { Mark, PaperSize }
-import ./question_layout { is_block_of, is_block_of_part }
-import ./repeats
+import ./question_layout { is_block_of }
+import ./repeats { is_block_of_part }
 import ./staff_guide { is_notes_on }
 
 pub data Document { name: Text, page_count: Size, pdf: Text }
@@ -58,7 +58,7 @@ fn form_pages(master: Master, style: Style) -> List<List<Mark>> {
   claim every piece: Block {
     if succeeds
         and (any entry in master.entries {
-          is_block_of(piece, entry, style) or is_block_of_part(piece, entry, style)
+          is_block_of(piece, entry, style, 0) or is_block_of_part(piece, entry, style)
         }) {
       is_on_a_page(piece, result)
     }

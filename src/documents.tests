@@ -52,3 +52,16 @@ test "every page of an entry says which entry it's in" (
   check_running_heads(form_pages(master, edition.style(paper)), name, true, paper)
   check_running_heads(sheet_pages(master, edition.style(paper)), name, false, paper)
 }
+
+test "a running head of one line leaves a part the whole page" {
+  choices = List.filled_by(60, at => "choice c{at}: T{at}\n").join("")
+  parts = "part name: Name?\nanswer: text\npart town: Where?\nanswer: one choice\n{choices}"
+  master = master_of("question all: Who?\nanswer: repeated\nitem: Child\n{parts}")
+  style = Edition.large_print.style(:a4)
+  tall = question_layout.block(master.entries[0].parts[1], style)
+  expect style.page_height() - tall.height < style.font().line_height()
+
+  // The second of these pages has just the entry's ending.
+  expect first_lines(form_pages(master, style)).count(line => line == "Child 1, continued") == 2
+  expect first_lines(sheet_pages(master, style)).count(line => line == "Child, continued") == 2
+}

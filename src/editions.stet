@@ -3,8 +3,8 @@ import ./layout { Style }
 import ./master { Entry, Master }
 import ./pages { Block, is_among }
 import ./pdf { PaperSize }
-import ./question_layout { is_block_of, is_block_of_part }
-import ./repeats
+import ./question_layout { is_block_of }
+import ./repeats { is_block_of_part }
 
 pub table Edition | text_size: Size | title: Str    | file_suffix: Str {
   standard        | 11              | "standard"    | ""
@@ -18,7 +18,7 @@ pub fn Edition.style(self, paper: PaperSize) -> Style {
 pub fn form_blocks(master: Master, style: Style) -> List<Block> {
   claim every piece: Block {
     if (any entry in master.entries {
-      is_block_of(piece, entry, style) or is_block_of_part(piece, entry, style)
+      is_block_of(piece, entry, style, 0) or is_block_of_part(piece, entry, style)
     }) {
       is_among(piece, result)
     }
@@ -57,7 +57,7 @@ fn instructions(master: Master, style: Style) -> Block {
 
 fn entry_blocks(entry: Entry, style: Style) -> List<Block> {
   claim every piece: Block {
-    if is_block_of(piece, entry, style) or is_block_of_part(piece, entry, style) {
+    if is_block_of(piece, entry, style, 0) or is_block_of_part(piece, entry, style) {
       is_among(piece, result)
     }
   }

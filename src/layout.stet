@@ -39,14 +39,19 @@ pub fn Style.print(self, blocks: [Block], label: Str) -> List<List<Mark>> {
 }
 
 fn Style.page(self, blocks: [Block], label: Str, folio: Str) -> List<Mark> {
-  claim if pages.height_of(blocks, @gap) <= @page_height() { lie_between(result, 0, @paper.height) }
+  require not blocks.is_empty()
+  claim if blocks[0].headroom + pages.height_of(blocks, @gap) <= @page_height() {
+    lie_between(result, 0, @paper.height)
+  }
+
   claim every piece: Block {
     if is_among(piece, blocks) { shows_all(result, piece) }
   }
 
   font = @font()
   y = @paper.height - margin + @em
-  pages.stack(blocks, margin, margin, @gap) + [
+  head = blocks[0].running_head.map(mark => Mark { ..mark, x: margin + mark.x, y: margin + mark.y })
+  head + pages.stack(blocks, margin, margin + blocks[0].headroom, @gap) + [
     Mark { x: margin, y, shape: :text(label, font) },
     Mark { x: margin + @width() - font.width(folio), y, shape: :text(folio, font) },
   ]
@@ -59,9 +64,8 @@ pub fn Style.keep_together(self, take blocks: List<Block>) -> List<Block> {
     if is_among(piece, old blocks) { is_among(piece, result) }
   }
 
-  height = blocks.sum(block => block.height + @gap) - @gap
-  if height > @page_height() { return blocks }
-  [Block(pages.stack(blocks, 0, 0, @gap), height, blocks[0].line)]
+  joined = pages.join(blocks, @gap)
+  if joined.headroom + joined.height > @page_height() { blocks } else { [joined] }
 }
 
 pub fn Style.title(self, text: Str) -> List<Block> { @prose(text, Font { size: @em + 10 }.bold()) }

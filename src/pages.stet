@@ -3,10 +3,22 @@ part proofs/pages
 
 import ./pdf { Mark, lie_between }
 
+// How far a running head reaches into the top margin. One line of large print needs no more, so it
+// takes no room from the page.
+const head_rise = 30
+
 // Marks that have to stay on one page, measured from the block's own top left. `line` is the line
-// of the form file to blame if they don't fit.
-pub type Block { pub readonly marks: List<Mark>, pub readonly height: Size, pub readonly line: Int }
+// of the form file to blame if they don't fit. A page that starts with the block has its
+// `running_head`, which moves the page's blocks down by `headroom`.
+pub type Block {
+  pub readonly marks: List<Mark>,
+  pub readonly height: Size,
+  pub readonly line: Int,
+  pub readonly running_head: List<Mark> = [],
+  pub readonly headroom: Size = 0,
+}
   claim lie_between(@marks, 0, @height)
+  claim lie_between(@running_head, -head_rise, @headroom)
 
 pub fn Block.new(take marks: List<Mark>, height: Size, line: Int) -> Block {
   proved require lie_between(marks, 0, height)
@@ -14,31 +26,60 @@ pub fn Block.new(take marks: List<Mark>, height: Size, line: Int) -> Block {
   Block { marks, height, line }
 }
 
+// How much of a page this block takes, if it's the running head.
+pub fn Block.overhang(self) -> Size { max(@height - head_rise, 0) }
+
+pub fn Block.with_running_head(self, head: Block) -> Block {
+  claim shows_all(result.marks, self)
+
+  Block {
+    marks: stack([self], 0, 0, 0),
+    height: @height,
+    line: @line,
+    running_head: stack([head], 0, -head_rise, 0),
+    headroom: head.overhang(),
+  }
+}
+
+// One block in place of several, which has the first one's running head.
+pub fn join(blocks: [Block], gap: Size) -> Block {
+  require not blocks.is_empty()
+  claim every piece: Block {
+    if is_among(piece, blocks) { shows_all(result.marks, piece) }
+  }
+
+  height = blocks.sum(block => block.height + gap) - gap
+  Block { ..blocks[0], marks: stack(blocks, 0, 0, gap), height }
+}
+
 pub data TooTall { line: Int }
 
 // Leaves `gap` between the blocks on a page.
 pub fn paginate(blocks: [Block], page_height: Size, gap: Size) -> List<List<Block>> {
-  claim fails == blocks.any(block => block.height > page_height)
+  claim fails == blocks.any(block => block.headroom + block.height > page_height)
 
   // Each block is printed whole, once, and in its turn.
   claim if succeeds { result.flat_map(page => page) == blocks }
 
   // No page is blank or overfull.
   claim if succeeds {
-    every page in result { page.size > 0 and height_of(page, gap) <= page_height }
+    every page in result {
+      page.size > 0 and page[0].headroom + height_of(page, gap) <= page_height
+    }
   }
 
   var pages = List<List<Block>>(), page = List<Block>(), next_top = 0
   for at, block in blocks {
     invariant pages.flat_map(each => each) + page == blocks[..at]
-    invariant next_top == height_of(page, gap) + gap and height_of(page, gap) <= page_height
-
-    if block.height > page_height { fail TooTall { line: block.line } }
-    if next_top + block.height > page_height {
-      pages.push(replace(edit page, []))
-      next_top = 0
+    invariant if page.size > 0 {
+      next_top == page[0].headroom + height_of(page, gap) + gap and next_top - gap <= page_height
+    } else {
+      next_top == 0
     }
 
+    if block.headroom + block.height > page_height { fail TooTall { line: block.line } }
+    if next_top + block.height > page_height { pages.push(replace(edit page, [])) }
+    if page.is_empty() { next_top = block.headroom }
     page.push(copy block)
     next_top += block.height + gap
   }

@@ -20,26 +20,21 @@ pub spec fn shows_choices(marks: [Mark], entry: Entry) -> Bool {
 }
 
 // One column of choices is the easiest to read, so there are only more if that's too long for a
-// page.
-pub fn block(entry: Entry, style: Style) -> Block {
+// page, of which a running head may take `headroom`.
+pub fn block(entry: Entry, style: Style, headroom: Size = 0) -> Block {
   claim shows_question(result.marks, entry)
 
   for columns in 1..max_columns {
     drawn = block_in_columns(entry, style, columns)
-    if drawn.height <= style.page_height() { return drawn }
+    if headroom + drawn.height <= style.page_height() { return drawn }
   }
 
   block_in_columns(entry, style, max_columns)
 }
 
-pub spec fn is_block_of(piece: Block, entry: Entry, style: Style) -> Bool {
+pub spec fn is_block_of(piece: Block, entry: Entry, style: Style, headroom: Size) -> Bool {
   opaque
-  block(entry, style) returns _ and block(entry, style) == piece
-}
-
-pub spec fn is_block_of_part(piece: Block, entry: Entry, style: Style) -> Bool {
-  entry.question.answer is :repeated(_)
-    and any asked in entry.parts { is_block_of(piece, asked, style) }
+  block(entry, style, headroom) returns _ and block(entry, style, headroom) == piece
 }
 
 fn block_in_columns(entry: Entry, style: Style, columns: Int) -> Block {

@@ -3,17 +3,25 @@ import ./forms { Repeat }
 import ./layout { Pen, Style }
 import ./master { Entry }
 import ./pages { Block, is_among }
-import ./question_layout { is_block_of_part }
+import ./question_layout { is_block_of }
+
+pub spec fn is_block_of_part(piece: Block, entry: Entry, style: Style) -> Bool {
+  :repeated(repeat) = entry.question.answer else return false
+  headroom(repeat, style) returns _
+    and any asked in entry.parts { is_block_of(piece, asked, style, headroom(repeat, style)) }
+}
 
 pub fn items_on_form(entry: Entry, repeat: Repeat, style: Style) -> List<Block> {
+  proved require entry.question.answer == :repeated(repeat)
   claim every piece: Block {
     if is_block_of_part(piece, entry, style) { is_among(piece, result) }
   }
 
   var blocks = List<Block>()
   for number in 1..=repeat.room {
+    name = numbered_name(repeat, number)
     var pen = style.pen()
-    pen.panel(inside => inside.write("{repeat.item_name} {number}", style.font().bold()))
+    pen.panel(inside => inside.write(name, style.font().bold()))
     if_more = if number < repeat.room {
       "go to the next entry"
     } else {
@@ -21,7 +29,7 @@ pub fn items_on_form(entry: Entry, repeat: Repeat, style: Style) -> List<Block> 
     }
 
     ending = item_ending(entry, if_more, "go to {entry.place_after_items()}", style)
-    blocks.append(item_blocks(entry, pen.finish(entry.question.line), ending, style))
+    blocks.append(item_blocks(entry, repeat, name, pen.finish(entry.question.line), ending, style))
   }
 
   blocks
@@ -29,14 +37,17 @@ pub fn items_on_form(entry: Entry, repeat: Repeat, style: Style) -> List<Block> 
 
 // A sheet has as many items as fit on the pages that one item needs.
 pub fn continuation_sheet(title: Str, entry: Entry, repeat: Repeat, style: Style) -> List<Block> {
+  proved require entry.question.answer == :repeated(repeat)
   claim every piece: Block {
     if succeeds and is_block_of_part(piece, entry, style) { is_among(piece, result) }
   }
 
   back = "return to the form and go to {entry.place_after_items()}"
   heading = unnumbered_heading(entry, repeat, style)
-  item = item_blocks(entry, heading, item_ending(entry, "go to the next entry", back, style), style)
-  last = item_blocks(entry, heading, item_ending(entry, "use another sheet", back, style), style)
+  to_next = item_ending(entry, "go to the next entry", back, style)
+  to_another_sheet = item_ending(entry, "use another sheet", back, style)
+  item = item_blocks(entry, repeat, repeat.item_name, heading, to_next, style)
+  last = item_blocks(entry, repeat, repeat.item_name, heading, to_another_sheet, style)
   var blocks = sheet_top(title, entry, repeat, style)
   page_count = style.paginate(blocks + last).size
   while style.paginate(copy blocks + copy item + copy last).size == page_count {
@@ -80,17 +91,44 @@ fn unnumbered_heading(entry: Entry, repeat: Repeat, style: Style) -> Block {
   pen.finish(entry.question.line)
 }
 
+fn numbered_name(repeat: Repeat, number: Int) -> Text { "{repeat.item_name} {number}" }
+
+fn running_head(name: Str, style: Style) -> Block {
+  var pen = style.pen()
+  pen.write("{name}, continued", style.font().bold())
+  pen.skip(style.em / 3)
+  pen.finish(1)
+}
+
+// The most that a running head takes from a page, on a sheet or on the form, where the last item's
+// number is the widest. It's 0 unless the item's name is too long for one line.
+pub fn headroom(repeat: Repeat, style: Style) -> Size {
+  on_form = running_head(numbered_name(repeat, repeat.room), style)
+  max(on_form.overhang(), running_head(repeat.item_name, style).overhang())
+}
+
 // An item may run over several pages, but its heading and its ending aren't left on their own.
-fn item_blocks(entry: Entry, heading: Block, ending: Block, style: Style) -> List<Block> {
+// Each page after the first is headed with its `name`.
+fn item_blocks(
+  entry: Entry,
+  repeat: Repeat,
+  name: Str,
+  heading: Block,
+  ending: Block,
+  style: Style,
+) -> List<Block> {
+  proved require entry.question.answer == :repeated(repeat)
   claim every piece: Block {
     if is_block_of_part(piece, entry, style) { is_among(piece, result) }
   }
 
+  head = running_head(name, style)
+  reserved = headroom(repeat, style)
   var blocks = List<Block>()
   for at, asked in entry.parts {
-    var group: List<Block> = [question_layout.block(asked, style)]
+    var group: List<Block> = [question_layout.block(asked, style, reserved).with_running_head(head)]
     if at == 0 { group.insert(0, copy heading) }
-    if at == entry.parts.size - 1 { group.push(copy ending) }
+    if at == entry.parts.size - 1 { group.push(ending.with_running_head(head)) }
     blocks.append(style.keep_together(group))
   }
 

@@ -7,6 +7,7 @@ from collections import namedtuple
 Mark = namedtuple("Mark", "page left top right bottom words is_white is_tick_box")
 
 MARGIN = 48
+HEAD_MARGIN = 18  # A running head is in the top margin, as the footer is in the bottom one.
 PAGE = re.compile(r"\nstream\n(.*?)\nendstream", re.S)
 TEXT = re.compile(r"(\S+) g BT /(\w+) (\d+) Tf (\S+) (\S+) Td \((.*)\) Tj ET")
 BOX = re.compile(r"\S+ G (\S+) (\S+) (\S+) (\S+) re S")
@@ -74,9 +75,10 @@ def read_marks(name):
         check_no_overlap(marks)
         for at, mark in enumerate(marks):
             is_footer = at >= len(marks) - 2
+            highest = HEAD_MARGIN if at == 0 and mark.words.endswith(", continued") else MARGIN
             lowest = height - (MARGIN / 2 if is_footer else MARGIN)
             assert MARGIN <= mark.left and mark.right <= width - MARGIN, f"{mark} is in the margin"
-            assert MARGIN <= mark.top and mark.bottom <= lowest, f"{mark} is in the margin"
+            assert highest <= mark.top and mark.bottom <= lowest, f"{mark} is in the margin"
         body += marks[:-2]
     return body
 
