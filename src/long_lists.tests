@@ -3,6 +3,7 @@ import ./documents
 import ./forms { Mistake }
 import ./pdf { PaperSize }
 import ./printed { box_lines, choice_lines, master_of, states }
+import ./staff_guide
 
 fn residence(labels: [Text]) -> Text {
   """
@@ -86,4 +87,58 @@ test "a list that's still too long is refused" {
   master = master_of(residence(states[..2] + List.filled_by(198, at => "Office {at}")))
   message = "this doesn't fit on one standard page, so shorten it or split it"
   expect documents.make_all(master, :a4) fails Mistake { line: 2, message }
+}
+
+type Branch = Int where 0 <= it <= 3
+
+// Each of the first states leads to its branch's own question, or for branch 0 past them all.
+fn branching(branches: [Branch]) -> Text {
+  var source = "question state: Where?\nanswer: one choice\n"
+  var leading_to = List.filled(4, List<Text>())
+  for at, branch in branches {
+    source += "choice c{at}: {states[at]}\n"
+    leading_to[branch].push("c{at}")
+  }
+
+  for branch in 1..=3 {
+    ids = leading_to[branch]
+    if not ids.is_empty() {
+      source += "question b{branch}: Why?\nwhen: state is {ids.join(", ")}\nanswer: text\n"
+    }
+  }
+
+  source
+}
+
+test "a list prints as few directions as it may, and every box and code still has one" (
+  pattern: List<Branch>,
+  extra: u8,
+) {
+  cycle = pattern + [1]
+  branches = List.filled_by(10 + extra % 21, at => cycle[at % cycle.size])
+  in_order = [1, 2, 3, 0].filter(branch => branches.any(each => each == branch))
+  places = branches.map(branch => {
+    number = 2 + in_order.count(each => 0 < each < branch)
+    if branch == 0 { "the end of the form" } else { "question {number}" }
+  })
+
+  most = in_order.map(branch => branches.count(each => each == branch)).max()
+  shared = in_order.first_where(branch => branches.count(each => each == branch) == most)
+  master = master_of(branching(branches))
+  printed = master.outline().lines()[3..]
+  is_routed = in_order.size > 1
+  is_shared = is_routed and branches.size > 12
+  for at, place in places {
+    has_own = is_routed and not (is_shared and shared == branches[at])
+    expect printed[at] == "    [ ] {states[at]}{if has_own { " -> Go to {place}" } else { "" }}"
+    if is_routed {
+      expect staff_guide.code_line(master.entries[0], at).ends_with("= c{at} (Go to {place})")
+    }
+
+    if is_routed and not has_own {
+      expect printed[places.size] == "    -> If your box has no direction, go to {place}"
+    }
+  }
+
+  if not is_shared { expect printed[places.size] == "" }
 }

@@ -76,7 +76,7 @@ def visit(question, answers, ticks):
         return False, question.look_back.otherwise
     assert question.id in answers, f"question {question.number} isn't asked online"
     ticks[question.number] = answers[question.id]
-    places = {question.beside[choice] for choice in answers[question.id]} | {question.below}
+    places = {question.beside[choice] or question.for_the_rest for choice in answers[question.id]} | {question.below}
     assert len(places - {None}) <= 1, f"question {question.number} points two ways"
     return True, next(filter(None, places), None)
 
@@ -203,6 +203,14 @@ def check_guide(rng, questions, replies):
     assert turned_away_at == {each.id for each in guide if each.look_back}, "a look-back isn't needed"
 
 
+def check_shared_direction(question):
+    own = [place for place in question.beside.values() if place]
+    assert bool(question.for_the_rest) == (len(question.beside) > 12 and bool(own)), question
+    if question.for_the_rest:
+        assert question.for_the_rest not in own, question
+        assert max(map(own.count, own)) <= len(question.beside) - len(own), question
+
+
 def check_form(rng, questions, replies, paper):
     with open("random.form", "w", encoding="utf-8") as file:
         file.write("\n".join(["title: Random"] + [source_of(each, "question") for each in questions]))
@@ -232,6 +240,7 @@ for seed in range(40):
     check_form(rng, *wordy_questions(rng), rng.choice(["a4", "letter"]))
     for stop in reading.read_form("form-large-print"):
         if type(stop) is Asked:
+            check_shared_direction(stop)
             layouts.add((stop.columns, any(stop.beside.values())))
 
 # The forms did need columns, with and without directions. Directions wrap in a third, so it saves no room.

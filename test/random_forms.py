@@ -75,7 +75,7 @@ def long_list(id, count):
 
 def wordy_questions(rng):
     """Wording that wraps, between two lists that need columns. The first list has directions."""
-    first, last = long_list("first", 13), long_list("last", rng.randint(20, 50))
+    first, last = long_list("first", rng.randint(12, 23)), long_list("last", rng.randint(20, 50))
     wide = rng.choice(list(first.choices))
     first.choices[wide] = f"[{wide} your partner’s accommodation]"
     middle, replies = random_questions(rng, "q", 4, [first], answer_online([{}], first), most_words=4)

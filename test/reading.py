@@ -5,8 +5,11 @@ from collections import namedtuple
 
 from marks import read_marks
 
-# The kinds of stop. `beside` maps each choice to its direction, and `below` is for everyone.
-Asked = namedtuple("Asked", "number id wording look_back beside below if_none columns", defaults=[None])
+# The kinds of stop. `beside` maps each choice to its direction, `for_the_rest` is for the choices
+# that have none, and `below` is for everyone.
+Asked = namedtuple(
+    "Asked", "number id wording look_back beside below if_none columns for_the_rest", defaults=[None, None]
+)
 EntryStart = namedtuple("EntryStart", "number")
 EntryEnd = namedtuple("EntryEnd", "if_more if_not")
 SheetStart = namedtuple("SheetStart", "question first_entry")
@@ -88,6 +91,13 @@ def read_choices(marks):
     return {find(r"^\[(\w+)", words): find(r"\] Go to " + PLACE, words) for words in said}
 
 
+def above_shared_direction(marks):
+    """The direction that's for the rest of the boxes has to be below them all."""
+    top = next((mark.top for mark in marks if mark.words.startswith("If your box")), float("inf"))
+    assert all(mark.bottom <= top for mark in marks if mark.is_tick_box), "a box is below its direction"
+    return [mark for mark in marks if mark.top < top]
+
+
 def read_question(texts):
     number, words = texts[0].words, words_of(texts)
     assert len({text.page for text in texts}) == 1, f"question {number} is split between pages"
@@ -96,10 +106,11 @@ def read_question(texts):
         find(r"<(\w+)", words),
         wording_in(words),
         read_look_back(number, texts),
-        read_choices(texts),
+        read_choices(above_shared_direction(texts)),
         find("Now go to " + PLACE, words),
         find("none to add, go to " + PLACE, words),
         len({mark.left for mark in texts if mark.is_tick_box}),
+        find("If your box has no direction, go to " + PLACE, words),
     )
 
 
