@@ -1,7 +1,6 @@
 # Notes
 
 ## Open questions about the spec
-- What should happen to a long list of choices that decides where to go next? Every choice has its own direction, so a list of 24 doesn't fit in large print, and the form is refused. A look-back on the later question would let about 50 fit, but the spec keeps those for where one answer isn't enough.
 - Should a word that's wider than its column be cut, hyphenated or refused? It's cut with no hyphen and no warning, so three columns in large print have "Massachus" above "etts". A hyphen would mislead in an amount or a code, and refusing would rule out a list of the 50 states.
 - May a look-back say "any box but Texas"? For `state is not texas` it lists all the other labels, and two such lists don't fit in large print. `not (state is texas)` prints one label, and means the same if `state` is always asked.
 
@@ -22,6 +21,7 @@
 - Lines end with LF or CR LF. A line with any other kind of line break inside it is refused, even if it's a comment.
 - A look-back is printed at the head of the question that needs it, and leaves out whatever is already settled for everyone who gets there.
 - Only a question with one choice has directions beside its boxes. What depends on "Tick all that apply" gets a look-back.
+- If more than 12 choices lead to different places, the commonest place is printed once, below the boxes: "If your box has no direction, go to question 3". In a tie, it's the place that comes first on the form. The staff guide doesn't have that line, and gives each code its direction.
 - "Tick all that apply" may be left blank, and a repeated question may have no items. Any other question that's asked has to be answered.
 - The parts of question 7 are numbered 7.1, 7.2 and so on in every item, so a direction or a look-back that names one ends "in this entry". A part can't be repeated itself, and questions outside the item can't depend on it. `room` is at most 999.
 - Choices that are too long for a page go into two or three columns. If a question still doesn't fit in some document, the form is refused and nothing is written.

@@ -35,15 +35,26 @@ pub spec fn heading_from(exit: Exit, question: Int, ticks: Set<TickBox>) -> Head
   match exit {
     :carry_on => :next
     :below(place) | :after_items(place) => :to(place)
-    :beside_choices(places) => heading_beside_tick(places, question, ticks)
+    :beside_choices(places, for_the_rest) =>
+      heading_beside_tick(places, for_the_rest, question, ticks)
   }
 }
 
-pub spec fn heading_beside_tick(places: [Place], question: Int, ticks: Set<TickBox>) -> Heading {
+// A box with no direction of its own has the one for the rest.
+pub spec fn heading_beside_tick(
+  places: [Place?],
+  for_the_rest: Place?,
+  question: Int,
+  ticks: Set<TickBox>,
+) -> Heading {
   last = places.last() else return :lost
   choice = places.size - 1
   is_ticked = any box in ticks { box.question == question and box.choice == choice }
-  if is_ticked { :to(last) } else { heading_beside_tick(places[..choice], question, ticks) }
+  if not is_ticked {
+    return heading_beside_tick(places[..choice], for_the_rest, question, ticks)
+  }
+
+  if (last else for_the_rest) is some(place) { :to(place) } else { :next }
 }
 
 pub spec fn end_of(first_part: Size?) -> Place {
@@ -112,7 +123,7 @@ pub spec fn exits(exit: Exit) -> [Place] {
   match exit {
     :carry_on => []
     :below(place) | :after_items(place) => [place]
-    :beside_choices(places) => places
+    :beside_choices(places, for_the_rest) => (places + [for_the_rest]).filter_map(place => place)
   }
 }
 

@@ -125,7 +125,7 @@ test "a list prints as few directions as it may, and every box and code still ha
   most = in_order.map(branch => branches.count(each => each == branch)).max()
   shared = in_order.first_where(branch => branches.count(each => each == branch) == most)
   master = master_of(branching(branches))
-  printed = master.outline().lines()[3..]
+  printed = "{master.outline()}\n".lines()[3..]
   is_routed = in_order.size > 1
   is_shared = is_routed and branches.size > 12
   for at, place in places {

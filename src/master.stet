@@ -32,8 +32,16 @@ pub data Entry {
 // "Answer this question only if `point`. Otherwise, go to `otherwise`."
 pub data LookBack { point: Point, otherwise: Place }
 
-// What an applicant is told once they've answered.
-pub type Exit = carry_on | below(Place) | beside_choices(List<Place>) | after_items(Place)
+// What an applicant is told once they've answered. `for_the_rest` is printed below the choices, for
+// those that have no place beside them.
+pub type Exit =
+  | carry_on
+  | below(Place)
+  | beside_choices(places: List<Place?>, for_the_rest: Place?)
+  | after_items(Place)
+
+// A longer list has its commonest direction once, to save room.
+const max_fully_directed_choices = 12
 
 pub fn Master.new(take form: Form) -> Master {
   proved require is_well_formed(form.questions)
@@ -99,8 +107,8 @@ fn exit_of(series: Series, at: Int, onward: directions.Onward) -> Exit {
   claim every ticks: Set<TickBox> {
     leads_to(heading_from(result, at, ticks), destination(onward, at, ticks), at + 1, series)
   } by {
-    if result is :beside_choices(places) and onward is :by_choice(nexts) {
-      same_tick_is_found(places, nexts, at, series, ticks)
+    if result is :beside_choices(places, for_the_rest) and onward is :by_choice(nexts) {
+      same_tick_is_found(places, for_the_rest, nexts, at, series, ticks)
     }
   }
 
@@ -108,8 +116,18 @@ fn exit_of(series: Series, at: Int, onward: directions.Onward) -> Exit {
     :go_to(next) if series.questions[at].answer is :repeated(_) => :after_items(series.place(next))
     :go_to(next) if next == at + 1 => :carry_on
     :go_to(next) => :below(series.place(next))
-    :by_choice(nexts) => :beside_choices(nexts.map(next => series.place(next)))
+    :by_choice(nexts) => {
+      common = shared_destination(nexts)
+      places = nexts.map(next => if next == common { none } else { series.place(next) })
+      :beside_choices(places, common.map(next => series.place(next)))
+    }
   }
+}
+
+// Where most of a long list's choices lead, or in a tie the earliest such place.
+fn shared_destination(nexts: [Size]) -> Size? {
+  if nexts.size <= max_fully_directed_choices { return none }
+  nexts.min_by(next => (-nexts.count(other => other == next), next))
 }
 
 pub fn Entry.look_back_clauses(self) -> List<Clause> {
@@ -118,11 +136,22 @@ pub fn Entry.look_back_clauses(self) -> List<Clause> {
 }
 
 pub fn Entry.direction_beside(self, choice: Int) -> Text? {
-  if @exit is :beside_choices(places) { places[choice].direction() } else { none }
+  :beside_choices(places, _) = @exit else return none
+  (try places[choice]).direction()
+}
+
+// The choice's direction, whether or not the form prints it beside the box.
+pub fn Entry.direction_for(self, choice: Int) -> Text? {
+  :beside_choices(places, for_the_rest) = @exit else return none
+  (try (places[choice] else for_the_rest)).direction()
 }
 
 pub fn Entry.direction_below(self) -> Text? {
-  if @exit is :below(place) { "Now go to {place}" } else { none }
+  match @exit {
+    :below(place) => "Now go to {place}"
+    :beside_choices(_, some(place)) => "If your box has no direction, go to {place}"
+    :carry_on | :beside_choices(_, none) | :after_items(_) => none
+  }
 }
 
 pub fn Entry.place_after_items(self) -> Place {

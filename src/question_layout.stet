@@ -134,10 +134,11 @@ fn draw_choices(edit pen: Pen, entry: Entry, instruction: Str, column_count: Int
 
 // Where the directions line up beside the labels, or none if they have to go below them.
 fn direction_column(entry: Entry, column: Pen) -> Int? {
-  :beside_choices(places) = entry.exit else return none
+  :beside_choices(places, _) = entry.exit else return none
   font = column.font
   widest_label = try entry.question.choices().map(choice => font.width(choice.label)).max()
-  widest_direction = try places.map(place => font.bold().width(place.direction())).max()
+  directions = places.filter_map(place => place?.direction())
+  widest_direction = try directions.map(words => font.bold().width(words)).max()
   x = widest_label + 4 * font.size
   if x + font.size + widest_direction <= column.width { x } else { none }
 }

@@ -100,7 +100,10 @@ fn notes_in_columns(entry: Entry, field: Str, style: Style, columns: Int) -> Blo
   draw_fact(edit pen, "Field", field)
   draw_fact(edit pen, "Type in", what_to_type(entry.question.answer))
   if not entry.question.choices().is_empty() { draw_codes(edit pen, entry, columns) }
-  if entry.direction_below() is some(direction) { draw_fact(edit pen, "Next", direction) }
+  if entry.exit is :below(_) and entry.direction_below() is some(direction) {
+    draw_fact(edit pen, "Next", direction)
+  }
+
   if entry.exit is :after_items(place) {
     draw_fact(edit pen, "Next", "After the last entry, go to {place}")
   }
@@ -119,7 +122,7 @@ pub fn code_line(entry: Entry, at: Int) -> Text {
   claim result.starts_with("“{entry.question.choices()[at].label}”")
 
   choice = entry.question.choices()[at]
-  direction = entry.direction_beside(at).map(words => " ({words})") else ""
+  direction = entry.direction_for(at).map(words => " ({words})") else ""
   "“{choice.label}” = {choice.id}{direction}"
 }
 

@@ -163,6 +163,7 @@ def read_notes(texts):
     number = find(r"Question ([\d.]+):", words)
     assert len({text.page for text in texts}) == 1, f"question {number} is split between pages"
     codes = re.findall(rf"“\[(\w+)[^”]*” = (\w+)(?: \(Go to {PLACE}\))?", words)
+    assert "If your box" not in words, "the guide leaves a code without its direction"
     assert all(code == label for label, code, _ in codes), "a choice has another's code"
     return find(r"Field (\S+)", words), Asked(
         number,

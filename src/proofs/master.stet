@@ -32,22 +32,35 @@ spec fn keeps_to_plan(
 }
 
 proof fn same_tick_is_found(
-  places: [Place],
+  places: [Place?],
+  for_the_rest: Place?,
   nexts: [Size],
   at: Int,
   series: Series,
   ticks: Set<TickBox>,
 ) {
   require places.size == nexts.size
-  require every choice, next in nexts { at < next and is_place_of(series, places[choice], next) }
+  require every choice, next in nexts {
+    at < next
+      and (places[choice] else for_the_rest) is some(place)
+      and is_place_of(series, place, next)
+  }
+
   claim leads_to(
-    heading_beside_tick(places, at, ticks),
+    heading_beside_tick(places, for_the_rest, at, ticks),
     beside_tick(nexts, at, ticks),
     at + 1,
     series,
   )
 
   if nexts.size > 0 {
-    same_tick_is_found(places[..nexts.size - 1], nexts[..nexts.size - 1], at, series, ticks)
+    same_tick_is_found(
+      places[..nexts.size - 1],
+      for_the_rest,
+      nexts[..nexts.size - 1],
+      at,
+      series,
+      ticks,
+    )
   }
 }
