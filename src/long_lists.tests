@@ -142,3 +142,120 @@ test "a list prints as few directions as it may, and every box and code still ha
 
   if not is_shared { expect printed[places.size] == "" }
 }
+
+fn look_backs_in(questions: Str) -> List<Text> {
+  outline = master_of(questions).outline()
+  opening = "    Look back: answer this question only if "
+  outline.lines().filter_map(line => line.strip_prefix(opening).map(rest => copy rest))
+}
+
+test "two look-backs at nearly all of 50 states name the rest, and fit" {
+  master = master_of("""
+    question state: Which state do you live in?
+    answer: one choice
+    {choice_lines(states)}
+    question born: Which state were you born in?
+    answer: one choice
+    {choice_lines(states)}
+    question name: What is your name?
+    answer: text
+    question why: Why are you applying in Texas?
+    when: state is not texas and born is not texas, ohio
+    answer: text
+    """)
+  expect documents.make_all(master, :a4).size == 3
+  expect master.outline().ends_with("""
+    4  Why are you applying in Texas?
+        Look back: answer this question only if all of these are true:
+          - you ticked a box other than “Texas” at question 1
+          - you ticked a box other than “Ohio” or “Texas” at question 2
+        Otherwise, go to the end of the form.
+
+    """)
+}
+
+const vehicles: List<Text> = ["Car", "Van", "Bus", "Lorry", "Tractor", "Moped"]
+
+// A question for everyone, and then one that has to look back.
+fn later(id: Str, condition: Str) -> Text {
+  """
+    question before_{id}: Name?
+    answer: text
+    question {id}: Why?
+    when: {condition}
+    answer: text
+    """
+}
+
+test "a look-back at most of the boxes allows for their question having been skipped" {
+  expect look_backs_in("""
+    question drives: Do you drive?
+    answer: yes or no
+    question vehicle: What do you drive?
+    when: drives is yes
+    answer: one choice
+    {choice_lines(vehicles)}
+    {later("weight", "vehicle is not car")}
+    {later("bus_pass", "not (vehicle is not car)")}
+    {later("plate", "vehicle is car, van, bus, lorry, tractor, moped")}
+    {later("travel", "not (vehicle is car, van, bus, lorry, tractor, moped)")}
+    """)
+    == [
+      "you ticked a box other than “Car” at question 2.",
+      "you ticked “Car” or nothing at question 2.",
+      "you ticked a box at question 2.",
+      "you ticked nothing at question 2.",
+    ]
+}
+
+test "a look-back still names four boxes, half of them, or any that can be ticked together" {
+  expect look_backs_in("""
+    question vehicle: What do you drive?
+    answer: one choice
+    {choice_lines(vehicles)}
+    question owned: Which have you owned?
+    answer: many choices
+    {choice_lines(vehicles)}
+    question month: When did you start?
+    answer: one choice
+    {choice_lines(months[..10])}
+    {later("four", "vehicle is car, van, bus, lorry")}
+    {later("many", "owned includes car, van, bus, lorry, tractor")}
+    {later("half", "month is january, february, march, april, may")}
+    """)
+    == [
+      "you ticked “Car” or “Van” or “Bus” or “Lorry” at question 1.",
+      "you ticked “Car” or “Van” or “Bus” or “Lorry” or “Tractor” at question 2.",
+      "you ticked “January” or “February” or “March” or “April” or “May” at question 3.",
+    ]
+}
+
+test "a long list in an entry is routed and looked back at within that entry" {
+  master = master_of("""
+    question children: Tell us about each child.
+    answer: repeated
+    item: Child
+    room: 2
+    part born: Where was the child born?
+    answer: one choice
+    {choice_lines(states[..13])}
+    part borough: Which borough?
+    when: born is alaska
+    answer: text
+    part name: What is the child’s name?
+    answer: text
+    part county: Which county?
+    when: born is not alaska
+    answer: text
+    part age: How old is the child?
+    answer: number
+    """)
+  expect master.outline().contains("""
+        [ ] Alaska -> Go to question 1.2 in this entry
+    {box_lines(states[2..13])}
+        -> If your box has no direction, go to question 1.3 in this entry
+
+    """)
+  expect master.outline()
+    .contains("only if you ticked a box other than “Alaska” at question 1.1 in this entry.\n")
+}
