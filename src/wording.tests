@@ -42,3 +42,43 @@ test "a mix of `and` and `or` is a list in a list" {
     "-you ticked “C” at question 2",
   ]
 }
+
+// Whether somebody who ticked that box, or none, would agree with the statement.
+fn agrees(text: Str, ticked: Text?) -> Bool {
+  is_named = ticked is some(label) and text.contains("“{label}”")
+  if text.contains("nothing") { return is_named or ticked is none }
+  if text.contains("a box") { return not is_named and ticked is not none }
+  is_named != (text.contains("neither") or text.contains("did not"))
+}
+
+test "a statement names few boxes, and is true of just the right applicants" (
+  wanted: [Bool; 14],
+  size: u8,
+  is_negated: Bool,
+) {
+  choices = List.filled_by(1 + size % 14, at => Choice { id: "c{at}", label: "L{at.zero_pad(2)}" })
+  questions = [Question { id: "one", line: 1, prompt: "?", answer: :one_choice(choices) }]
+
+  // The condition names them backward, and names one twice.
+  var named: List<Text> = ["c0"]
+  for at in reverse 0..choices.size {
+    if at == 0 or wanted[at] { named.push(choices[at].id) }
+  }
+
+  test_text = named.map(id => "one is {id}").join(" or ")
+  source = if is_negated { "not ({test_text})" } else { test_text }
+  point = points.point_of(Series { questions }, condition_syntax.parse(source, 2, questions))
+  text = sentence("If", point)[0].text
+  expect agrees(text, none) == is_negated
+  for choice in choices {
+    expect agrees(text, choice.label) == (named.has(choice.id) != is_negated)
+  }
+
+  count = named.size - 1
+  printed = text.split_text("“").list()[1..].map(rest => copy rest[..3])
+  if count <= 4 or 2 * count <= choices.size {
+    expect printed.size == count
+  } else {
+    expect printed.size == choices.size - count and printed.is_sorted()
+  }
+}

@@ -233,6 +233,9 @@ for seed in range(150):
 # Some sheets did lead from one entry to another.
 assert sheet_sizes >= {1, 2, 3}, sheet_sizes
 
+# The look-backs did make every kind of statement.
+assert reading.statements_read == set(reading.STATEMENTS), reading.statements_read
+
 layouts = set()
 for seed in range(40):
     print("wordy seed", seed)

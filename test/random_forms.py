@@ -17,7 +17,8 @@ def bracketed(rng, brackets, id, most_words):
 def random_condition(rng, earlier, depth):
     if depth == 0:
         question = rng.choice(earlier)
-        named = rng.sample(list(question.choices), rng.randint(1, 2))
+        count = rng.choice([1, 2, 5, 6]) if len(question.choices) == 6 else rng.randint(1, 2)
+        named = rng.sample(list(question.choices), count)
         verb = "includes" if question.kind == "many choices" else rng.choice(["is", "is not"])
         wanted = set(question.choices) - set(named) if verb == "is not" else set(named)
         text = f"{question.id} {verb} {', '.join(named)}"
@@ -52,7 +53,7 @@ def random_questions(rng, prefix, count, outer, replies, most_words=0):
             if any(map(candidate[1], replies)):
                 when, applies = candidate
         kind, id, parts, room = rng.choice(kinds), f"{prefix}{at}", None, None
-        ids = {"one choice": "abc"[: rng.randint(2, 3)], "many choices": "ab"}.get(kind, "")
+        ids = {"one choice": "abcdef"[: rng.choice([2, 3] if most_words else [2, 2, 3, 3, 6])], "many choices": "ab"}.get(kind, "")
         choices = {each: bracketed(rng, "[]", each, most_words) for each in ids}
         if kind == "text":
             kind = rng.choice(["text", "long text", "number", "date"])

@@ -20,6 +20,17 @@ LookBack = namedtuple("LookBack", "allows otherwise")
 
 PLACE = r"(question [\d.]*\d|the end of the form|the end of this entry)(?: in this entry)?"
 
+# What each statement in a look-back means, given the boxes that are ticked and those that it names.
+STATEMENTS = {
+    "ticked X( or X)*": lambda ticked, named: ticked & named,
+    "did not tick X|ticked neither X( nor X)+": lambda ticked, named: not ticked & named,
+    "ticked a box other than X( or X)*": lambda ticked, named: ticked - named,
+    "ticked a box": lambda ticked, _: ticked,
+    "ticked (X or )+nothing": lambda ticked, named: ticked & named or not ticked,
+    "ticked nothing": lambda ticked, _: not ticked,
+}
+statements_read = set()
+
 
 def words_of(texts):
     return " ".join(text.words for text in texts if text.words)
@@ -72,10 +83,10 @@ def read_look_back(number, texts):
         earlier = find(r"at question ([\d.]*\d)", words)
         assert position(earlier) < position(number), "a look-back looks ahead"
         named = set(re.findall(r"“\[(\w+)", words))
-        statement = re.sub("“.*?”", "X", words)
-        wants_blank = not re.search("you ticked X( or X)* at", statement)
-        assert not wants_blank or re.search("you (did not tick X|ticked neither X( nor X)+) at", statement)
-        return lambda ticks: bool(ticks.get(earlier, set()) & named) != wants_blank
+        statement = find("you (.*) at question", re.sub("“.*?”", "X", words))
+        [pattern] = [each for each in STATEMENTS if re.fullmatch(each, statement)]
+        statements_read.add(pattern)
+        return lambda ticks: bool(STATEMENTS[pattern](ticks.get(earlier, set()), named))
 
     return LookBack(read_point(), find("Otherwise, go to " + PLACE, words_of(texts)))
 
