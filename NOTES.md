@@ -2,7 +2,6 @@
 
 ## Open questions about the spec
 - Should a word that's wider than its column be cut, hyphenated or refused? It's cut with no hyphen and no warning, so three columns in large print have "Massachus" above "etts". A hyphen would mislead in an amount or a code, and refusing would rule out a list of the 50 states.
-- May a look-back say "any box but Texas"? For `state is not texas` it lists all the other labels, and two such lists don't fit in large print. `not (state is texas)` prints one label, and means the same if `state` is always asked.
 
 ## Rules that must always hold
 1. If I follow the printed directions, I answer exactly the questions that the online form would ask me.
@@ -20,6 +19,7 @@
 - A form is refused if no applicant can meet one of its conditions, or if two choices of a question have the same label, apart from its spacing.
 - Lines end with LF or CR LF. A line with any other kind of line break inside it is refused, even if it's a comment.
 - A look-back is printed at the head of the question that needs it, and leaves out whatever is already settled for everyone who gets there.
+- A statement in a look-back that would name more than four of a one-choice question's boxes, and more than half of them, names the rest instead, in the question's order. So it says "you ticked a box other than “Ohio” or “Texas”", or for the opposite "you ticked “Ohio” or “Texas” or nothing". With no box left, those are "you ticked a box" and "you ticked nothing".
 - Only a question with one choice has directions beside its boxes. What depends on "Tick all that apply" gets a look-back.
 - If more than 12 choices lead to different places, the commonest place is printed once, below the boxes: "If your box has no direction, go to question 3". In a tie, it's the place that comes first on the form. The staff guide doesn't have that line, and gives each code its direction.
 - "Tick all that apply" may be left blank, and a repeated question may have no items. Any other question that's asked has to be answered.

@@ -8,7 +8,7 @@ import ./directions { Directions, beside_tick, destination, follow, goes_forward
 import ./filling_in {
   Heading, end_of, fill_in, has_faithful_parts, heading_beside_tick, heading_from, is_faithful,
 }
-import ./forms { Form, Question, is_well_formed }
+import ./forms { Form, Question, is_reply, is_well_formed }
 import ./numbering { Number, Place, Series, is_number_of }
 import ./points { Point, paper_of }
 import ./wording { Clause }
@@ -69,7 +69,9 @@ fn entries_of(series: Series, starters: Condition) -> List<Entry> {
   var entries = List<Entry>()
   for offset, planned in plan {
     invariant entries.size == offset
-    invariant every ticks: Set<TickBox> { keeps_to_plan(entries, plan[..offset], series, ticks) }
+    invariant every ticks: Set<TickBox> {
+      if is_reply(series.questions, ticks) { keeps_to_plan(entries, plan[..offset], series, ticks) }
+    }
 
     at = first + offset
     entries.push(Entry {

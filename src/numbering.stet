@@ -49,6 +49,9 @@ pub fn Series.number(self, at: Int) -> Number {
   Number { question: at + 1 }
 }
 
+// Where the question with this number is in its series.
+pub fn Number.position(self) -> Int { @question - 1 + (@part else 0) }
+
 pub fn Series.place(self, at: Int) -> Place {
   if at < @questions.size { return :question(@number(at)) }
   if @first_part is none { :end_of_form } else { :end_of_entry }

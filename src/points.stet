@@ -1,13 +1,19 @@
 // Arranges a condition as the points that a look-back makes, which name boxes as the paper does.
 import ./conditions { Condition, TickBox, holds, looks_before }
-import ./forms { Question, has_distinct_labels }
+import ./forms { Question, has_distinct_labels, is_reply }
 import ./numbering { Number, Series, is_number_of }
 
 // `boxes` says that some of a question's boxes with these labels are ticked, or else that none is.
+// `other_box` and `box_or_nothing` say the same of a one-choice question, by the remaining labels.
 // A mix of "and" and "or" is ambiguous in prose, so anything more becomes a list.
 pub type Point =
   | boxes(number: Number, labels: List<Text>, is_ticked: Bool)
+  | other_box(number: Number, labels: List<Text>)
+  | box_or_nothing(number: Number, labels: List<Text>)
   | list(points: List<Point>, needs_all: Bool)
+
+// This many labels are easy to read, even if fewer remain.
+const max_short_labels = 4
 
 // What an applicant sees when they look back.
 pub spec data Paper { questions: List<Question>, first_part: Size?, ticks: Set<TickBox> }
@@ -25,10 +31,22 @@ pub spec fn shows_tick(paper: Paper, number: Number, label: Str) -> Bool {
   }
 }
 
+pub spec fn shows_other_tick(paper: Paper, number: Number, labels: [Text]) -> Bool {
+  any box in paper.ticks {
+    is_number_of(number, box.question, paper.first_part)
+      and paper.questions.get(box.question) is some(question)
+      and question.choices().get(box.choice) is some(choice)
+      and not labels.has(choice.label)
+  }
+}
+
 pub spec fn is_true(point: Point, paper: Paper) -> Bool {
   match point {
     :boxes(number, labels, is_ticked) =>
       is_ticked == (any label in labels { shows_tick(paper, number, label) })
+    :other_box(number, labels) => shows_other_tick(paper, number, labels)
+    :box_or_nothing(number, labels) => (any label in labels { shows_tick(paper, number, label) })
+      or not shows_other_tick(paper, number, [])
     :list(points, true) => every each in points { is_true(each, paper) }
     :list(points, false) => any each in points { is_true(each, paper) }
   }
@@ -37,7 +55,11 @@ pub spec fn is_true(point: Point, paper: Paper) -> Bool {
 // Whether the point only names questions that are printed before position `at`.
 pub spec fn names_before(point: Point, at: Int, first_part: Size?) -> Bool {
   match point {
-    :boxes(number, _, _) => any earlier in 0..at { is_number_of(number, earlier, first_part) }
+    :boxes(number, _, _)
+      | :other_box(number, _)
+      | :box_or_nothing(number, _) => any earlier in 0..at {
+        is_number_of(number, earlier, first_part)
+      }
     :list(points, _) => every each in points { names_before(each, at, first_part) }
   }
 }
@@ -48,6 +70,47 @@ pub spec fn labels_differ(questions: [Question]) -> Bool {
 
 pub fn point_of(series: Series, condition: Condition) -> Point {
   // The look-back lets in just the applicants who meet the condition.
+  claim if labels_differ(series.questions) {
+    every ticks: Set<TickBox> {
+      if is_reply(series.questions, ticks) {
+        is_true(result, paper_of(series, ticks)) == holds(condition, ticks)
+      }
+    }
+  }
+
+  claim every at: Int {
+    if looks_before(condition, at) { names_before(result, at, series.first_part) }
+  }
+
+  with_fewer_labels(series, arranged(series, condition))
+}
+
+// Where a statement would name most of a one-choice question's boxes, names the rest instead.
+fn with_fewer_labels(series: Series, point: Point) -> Point {
+  claim every ticks: Set<TickBox> {
+    if is_reply(series.questions, ticks) {
+      is_true(result, paper_of(series, ticks)) == is_true(point, paper_of(series, ticks))
+    }
+  }
+
+  claim every at: Int {
+    if names_before(point, at, series.first_part) { names_before(result, at, series.first_part) }
+  }
+
+  match point {
+    :boxes(number, labels, is_ticked) => {
+      :one_choice(choices) = series.questions[number.position()].answer else return point
+      if labels.size <= max_short_labels or 2 * labels.size <= choices.size { return point }
+      rest = choices.map(choice => copy choice.label).filter(label => not labels.has(label))
+      if is_ticked { :other_box(number, rest) } else { :box_or_nothing(number, rest) }
+    }
+    :other_box(_, _) | :box_or_nothing(_, _) => point
+    :list(points, needs_all) =>
+      :list(points.map(each => with_fewer_labels(series, each)), needs_all)
+  }
+}
+
+fn arranged(series: Series, condition: Condition) -> Point {
   claim if labels_differ(series.questions) {
     every ticks: Set<TickBox> {
       is_true(result, paper_of(series, ticks)) == holds(condition, ticks)
@@ -97,7 +160,7 @@ fn add_points(edit points: List<Point>, series: Series, condition: Condition, ne
       }
     }
     :both(left, right) | :either(left, right) => {
-      if (condition is :both(_, _)) != needs_all { return points.push(point_of(series, condition)) }
+      if (condition is :both(_, _)) != needs_all { return points.push(arranged(series, condition)) }
       add_points(edit points, series, left, needs_all)
       add_points(edit points, series, right, needs_all)
     }

@@ -1,5 +1,5 @@
 // Puts a look-back into words.
-import ./numbering { Number, Place }
+import ./numbering { Place }
 import ./points { Point }
 
 // A sentence at depth 0, and otherwise a point in a list below the last clause that's less deep.
@@ -18,21 +18,23 @@ fn sentence(opening: Str, point: Point) -> List<Clause> {
 }
 
 fn clauses_of(point: Point, depth: Int) -> List<Clause> {
-  match point {
-    :boxes(number, labels, is_ticked) => [
-      Clause { depth, text: statement(number, labels, is_ticked) },
-    ]
+  (number, deed) = match point {
+    :boxes(number, labels, true) => (number, "ticked {quoted(labels, "or")}")
+    :boxes(number, [label], false) => (number, "did not tick “{label}”")
+    :boxes(number, labels, false) => (number, "ticked neither {quoted(labels, "nor")}")
+    :other_box(number, []) => (number, "ticked a box")
+    :other_box(number, labels) => (number, "ticked a box other than {quoted(labels, "or")}")
+    :box_or_nothing(number, []) => (number, "ticked nothing")
+    :box_or_nothing(number, labels) => (number, "ticked {quoted(labels, "or")} or nothing")
     :list(below, needs_all) => {
       text = if needs_all { "all of these are true:" } else { "at least one of these is true:" }
-      [Clause { depth, text }] + below.flat_map(each => clauses_of(each, depth + 1))
+      return [Clause { depth, text }] + below.flat_map(each => clauses_of(each, depth + 1))
     }
   }
+
+  [Clause { depth, text: "you {deed} at {Place.question(number)}" }]
 }
 
-fn statement(number: Number, labels: [Text], is_ticked: Bool) -> Text {
-  quoted = labels.map(label => "“{label}”")
-  place = Place.question(number)
-  if is_ticked { return "you ticked {quoted.join(" or ")} at {place}" }
-  if quoted is [label] { return "you did not tick {label} at {place}" }
-  "you ticked neither {quoted.join(" nor ")} at {place}"
+fn quoted(labels: [Text], conjunction: Str) -> Text {
+  labels.map(label => "“{label}”").join(" {conjunction} ")
 }
