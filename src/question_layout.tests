@@ -1,4 +1,4 @@
-import ./printed { frame_count, is_tidy, master_of, texts }
+import ./printed { choice_lines, frame_count, is_tidy, master_of, states, texts }
 
 const large = Style { paper: :a4, em: 18, gap: 24 }
 
@@ -45,4 +45,12 @@ test "a very deep point stays on the page, and says its level" {
   var pen = large.pen()
   draw_clause(edit pen, Clause { depth: 90, text: "deep" })
   expect texts(pen.marks) == ["–", "(level 90) deep"] and is_tidy(pen.marks, pen.width, pen.height)
+}
+
+test "a state that's wider than its column has a hyphen, and more than one letter below" {
+  entry = master_of("question a: Where?\nanswer: one choice\n{choice_lines(states)}").entries[0]
+  drawn = block(entry, large)
+  words = texts(drawn.marks).join("/")
+  expect words.contains("/Pennsylvan-/ia/") and words.contains("/Massachus-/etts/")
+  expect is_tidy(drawn.marks, large.width(), large.page_height())
 }
