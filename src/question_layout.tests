@@ -1,4 +1,5 @@
 import ./printed { choice_lines, frame_count, is_tidy, master_of, states, texts }
+import ./staff_guide
 
 const large = Style { paper: :a4, em: 18, gap: 24 }
 
@@ -53,4 +54,62 @@ test "a state that's wider than its column has a hyphen, and more than one lette
   words = texts(drawn.marks).join("/")
   expect words.contains("/Pennsylvan-/ia/") and words.contains("/Massachus-/etts/")
   expect is_tidy(drawn.marks, large.width(), large.page_height())
+}
+
+table Glyph | character: Char | is_letter: Bool {
+  wide      | 'W'             | true
+  narrow    | 'i'             | true
+  accented  | 'é'             | true
+  ligature  | 'œ'             | true
+  digit     | '7'             | false
+  hyphen    | '-'             | false
+  times     | '×'             | false
+}
+
+test "a label's cut has a hyphen just where it's between two letters" (
+  pattern: List<Glyph>,
+  length: u8,
+  extra_width: u8,
+) {
+  cycle = pattern + [Glyph.wide]
+  glyphs = List.filled_by(1 + length % 60, at => cycle[at % cycle.size])
+  characters = glyphs.map(glyph => "{glyph.character}")
+  var pen = Pen(large.font(), 120 + Int(extra_width))
+  draw_choice(edit pen, characters.join(""), none, none)
+  expect is_tidy(pen.marks, pen.width, pen.height)
+
+  lines = texts(pen.marks)
+  expect (lines.size == 1) == (pen.font.width(characters.join("")) <= pen.width - 2 * large.em)
+  var start = 0
+  for at, line in lines {
+    // A hyphen is the label's own if the label has one there.
+    end = start + line.char_count()
+    if line == characters[start..min(end, characters.size)].join("") {
+      expect end == glyphs.size or not (glyphs[end - 1].is_letter and glyphs[end].is_letter)
+      start = end
+    } else {
+      expect line == characters[start..end - 1].join("") + "-"
+      expect glyphs[end - 2].is_letter and glyphs[end - 1].is_letter
+      expect lines[at + 1].char_count() >= 2
+      start = end - 1
+    }
+  }
+
+  expect start == glyphs.size
+}
+
+test "no other cut has a hyphen" {
+  word = "W".repeat(70)
+  entries = master_of("""
+    question {word}: {word}
+      hint: {word}
+      answer: many choices
+      choice {word}: {word}
+    question b: B?
+      when: {word} includes {word}
+      answer: text
+    """).entries
+  guide = staff_guide.notes_block(entries[0], word, staff_guide.page_style(:a4))
+  expect not texts(guide.marks + block(entries[1], large).marks).join("").contains("-")
+  expect texts(block(entries[0], large).marks).join("").starts_with("1{word}{word}Tick")
 }
