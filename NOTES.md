@@ -1,7 +1,7 @@
 # Notes
 
 ## Open questions about the spec
-- Should a word that's wider than its column be cut, hyphenated or refused? It's cut with no hyphen and no warning, so three columns in large print have "Massachus" above "etts". A hyphen would mislead in an amount or a code, and refusing would rule out a list of the 50 states.
+None.
 
 ## Rules that must always hold
 1. If I follow the printed directions, I answer exactly the questions that the online form would ask me.
@@ -25,6 +25,7 @@
 - "Tick all that apply" may be left blank, and a repeated question may have no items. Any other question that's asked has to be answered.
 - The parts of question 7 are numbered 7.1, 7.2 and so on in every item, so a direction or a look-back that names one ends "in this entry". A part can't be repeated itself, and questions outside the item can't depend on it. `room` is at most 999.
 - Choices that are too long for a page go into two or three columns. If a question still doesn't fit in some document, the form is refused and nothing is written.
+- A word that's wider than its column is cut. In the label beside a tick box, a cut between two letters gets a hyphen, and carries at least two characters over. No other cut gets one, even where a look-back or the staff guide quotes a label.
 - A page that starts partway through an entry is headed "Child 2, continued", or on a continuation sheet "Child, continued". That goes in the top margin, so it only takes room from the page if the item's name needs more than one line.
 - A continuation sheet holds as many items as fit on the pages that one item needs.
 - Every page has a version code, which changes with the title, sections, questions, choices and directions, including a hint, the kind of answer, `item` and `room`. It doesn't change with `intro`, `closing` or an id, since old replies can still be typed in from the new guide.

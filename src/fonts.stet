@@ -1,4 +1,5 @@
 // Measures and wraps text in Helvetica, which every PDF reader has, so no font is embedded.
+import unicode
 import unicode/wrapping
 
 pub type Weight = regular | bold
@@ -45,24 +46,51 @@ fn Font.thousandths(self, text: Str) -> Int {
   @size * encode(text).sum(code => @weight.widths()[code - first_code])
 }
 
+// How a word that's wider than a line is cut. A hyphen only ever goes between two letters, since it
+// would mislead in an amount.
+pub type Cutting = bare | hyphenated
+
 // Breaks lines at spaces, and inside a word only if it's wider than a line.
-pub fn Font.wrap(self, text: Str, width: Int) -> List<Text> {
+pub fn Font.wrap(self, text: Str, width: Int, cutting: Cutting = :bare) -> List<Text> {
   rows = wrapping.at_spaces(text, F64(width * 1000), word => F64(@thousandths(word)))
-  rows.flat_map(row => @cut_to_fit(row, width))
+  rows.flat_map(row => @cut_to_fit(row, width, cutting))
 }
 
-fn Font.cut_to_fit(self, row: Str, width: Int) -> List<Text> {
+fn Font.cut_to_fit(self, row: Str, width: Int, cutting: Cutting) -> List<Text> {
   if @width(row) <= width { return [row] }
-  var lines = List<Text>(), line = ""
-  for character in row.chars {
-    if not line.is_empty() and @width("{line}{character}") > width {
-      lines.push(replace(edit line, ""))
-    }
-
-    line.push_char(character)
+  characters = row.char_list()
+  var lines = List<Text>(), start = 0
+  while start < characters.size {
+    (line, count) = @first_line(characters[start..], width, cutting)
+    lines.push(line)
+    start += count
   }
 
-  lines + [line]
+  lines
+}
+
+// The most of a word that can go on one line, and how many of its characters that is.
+fn Font.first_line(self, word: [Char], width: Int, cutting: Cutting) -> (Text, Int) {
+  var count = 1
+  while count < word.size and @width(text_of(word[..count + 1])) <= width { count += 1 }
+  while cutting is :hyphenated and is_between_letters(word, count) {
+    line = "{text_of(word[..count])}-"
+    carries_two = word.size - count >= 2
+    if count == 1 or (carries_two and @width(line) <= width) { return (line, count) }
+    count -= 1
+  }
+
+  (text_of(word[..count]), count)
+}
+
+fn is_between_letters(word: [Char], at: Int) -> Bool {
+  at < word.size and unicode.is_letter(word[at - 1]) and unicode.is_letter(word[at])
+}
+
+fn text_of(characters: [Char]) -> Text {
+  var text = ""
+  for character in characters { text.push_char(character) }
+  text
 }
 
 const regular_widths: [Int; 224] = [

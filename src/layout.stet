@@ -1,7 +1,7 @@
 // The page design that all the documents share, and a pen to draw blocks with.
 part proofs/layout
 
-import ./fonts { Font }
+import ./fonts { Cutting, Font }
 import ./pages { Block, is_among, is_on_a_page, shows_all }
 import ./pdf { Ink, Mark, PaperSize, Shape, lie_between }
 
@@ -104,11 +104,13 @@ pub spec fn has_text(marks: [Mark], text: Str) -> Bool {
   any setting: Setting { has_wrapped(marks, text, setting) }
 }
 
-pub data Setting { font: Font, width: Int }
+pub data Setting { font: Font, width: Int, cutting: Cutting }
 
 pub spec fn has_wrapped(marks: [Mark], text: Str, setting: Setting) -> Bool {
-  setting.font.wrap(text, setting.width) returns _
-    and every line in setting.font.wrap(text, setting.width) { has_line(marks, line, setting.font) }
+  setting.font.wrap(text, setting.width, setting.cutting) returns _
+    and every line in setting.font.wrap(text, setting.width, setting.cutting) {
+      has_line(marks, line, setting.font)
+    }
 }
 
 pub spec fn has_line(marks: [Mark], line: Str, font: Font) -> Bool {
@@ -145,17 +147,24 @@ pub fn Pen.figure(self, shape: Shape, ink: Ink = :black) -> Pen {
   column
 }
 
-pub fn Pen.write(edit self, text: Str, font: Font, indent: Int = 0, ink: Ink = :black) {
+pub fn Pen.write(
+  edit self,
+  text: Str,
+  font: Font,
+  indent: Int = 0,
+  ink: Ink = :black,
+  cutting: Cutting = :bare,
+) {
   claim has_text(@marks, text)
   claim keeps_texts(old @marks, @marks)
 
   width = @width - indent
-  for line in take font.wrap(text, width) {
+  for line in take font.wrap(text, width, cutting) {
     @marks.push(Mark { x: indent, y: @height + font.size, shape: :text(line, font), ink })
     @height += font.line_height()
   }
 
-  prove has_wrapped(@marks, text, Setting { font, width })
+  prove has_wrapped(@marks, text, Setting { font, width, cutting })
 }
 
 // Puts columns side by side, each at its own x, and moves below the longest.

@@ -152,7 +152,7 @@ fn draw_choice(edit pen: Pen, text: Str, direction: Str?, direction_x: Int?) {
   pen.skip(font.size / 2)
   box = pen.figure(:frame(font.line_height(), font.line_height()))
   var label = pen.narrower(label_x)
-  label.write(text, font)
+  label.write(text, font, cutting: :hyphenated)
   if direction is some(words) and direction_x is some(x) {
     var beside = pen.narrower(x)
     draw_direction(edit beside, words)
