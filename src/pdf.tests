@@ -21,3 +21,14 @@ test "the index leads to each object, and the objects to each page" {
   expect objects[5].lines()[2].ends_with("/Contents 7 0 R >>")
   expect objects[7].lines()[2].ends_with("/Contents 9 0 R >>")
 }
+
+test "each font has its widths and a descriptor" {
+  name = each("Helvetica", "Helvetica-Bold")
+  objects = sample().split_text("endobj\n").map(object => copy object)
+  font = objects.first_where(object => object.contains("/BaseFont /{name} ")) else panic("no font")
+  expect font.contains("/Widths [") and font.contains("/FontDescriptor ")
+
+  number = font.cut_text("/FontDescriptor ").1?.cut(' ').0 else panic("no descriptor")
+  descriptor = "{number} 0 obj\n<< /Type /FontDescriptor /FontName /{name} "
+  expect objects.any(object => object.starts_with(descriptor))
+}
