@@ -13,6 +13,27 @@ TEXT = re.compile(r"(\S+) g BT /(\w+) (\d+) Tf (\S+) (\S+) Td \((.*)\) Tj ET")
 BOX = re.compile(r"\S+ G (\S+) (\S+) (\S+) (\S+) re S")
 SOLID = re.compile(r"(\S+) g (\S+) (\S+) (\S+) (\S+) re f")
 
+# The keys that the PDF standard requires of each type of object, and the type that a key leads to.
+REQUIRED_KEYS = {
+    "Catalog": "Pages",
+    "Pages": "Kids Count",
+    "Page": "Parent Resources MediaBox",
+    "Font": "Subtype BaseFont FirstChar LastChar Widths FontDescriptor",
+    "FontDescriptor": "FontName Flags FontBBox ItalicAngle Ascent Descent CapHeight StemV",
+}
+LEADS_TO = {"Pages": "Pages", "Parent": "Pages", "regular": "Font", "bold": "Font", "FontDescriptor": "FontDescriptor"}
+
+
+def check_objects(pdf):
+    objects = dict(re.findall(r"^(\d+) 0 obj\n(.*?)\n(?:stream|endobj)$", pdf, re.S | re.M))
+    for number, body in objects.items():
+        if typed := re.match(r"<< /Type /(\w+)", body):
+            for key in REQUIRED_KEYS[typed[1]].split():
+                assert f"/{key} " in body[typed.end() :], f"object {number} has no {key}"
+        for key, target in re.findall(r"/(\w+) (\d+) 0 R", body):
+            opening = "<< /Length " if key == "Contents" else f"<< /Type /{LEADS_TO[key]} "
+            assert objects[target].startswith(opening), f"object {number} has the wrong {key}"
+
 
 def read_page(page, contents, height, widths):
     for line in contents.split("\n"):
@@ -63,6 +84,7 @@ def read_marks(name):
     """Returns the marks in the order that they're drawn, without the footers."""
     with open(f"out/{name}.pdf") as file:
         pdf = file.read()
+    check_objects(pdf)
     width, height = map(int, re.search(r"/MediaBox \[0 0 (\d+) (\d+)\]", pdf).groups())
     regular, bold = ([int(each) for each in row.split()] for row in re.findall(r"/Widths \[(.*?)\]", pdf))
     widths = {"regular": regular, "bold": bold}
