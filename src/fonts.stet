@@ -2,7 +2,11 @@
 import unicode
 import unicode/wrapping
 
-pub type Weight = regular | bold
+// `bounds` is the box around all the characters. Both measures are in thousandths of the size.
+pub table Weight | font_name: Str   | bounds: Str          | stem_width: Int {
+  regular        | "Helvetica"      | "-166 -225 1000 931" | 84
+  bold           | "Helvetica-Bold" | "-170 -228 1003 962" | 140
+}
 
 // The size is in points, as every length on a page is.
 pub data Font { size: Size, weight: Weight = :regular }

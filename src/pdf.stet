@@ -51,14 +51,16 @@ pub fn render(title: Str, paper: PaperSize, pages: [List<Mark>]) -> Text {
   // No document has anything that runs off the top or the bottom of a page.
   proved require every marks in pages { lie_between(marks, 0, paper.height) }
 
-  // Objects are numbered from 1. After these five, each page has one, and one for its contents.
-  kids = List.filled_by(pages.size, at => "{6 + 2 * at} 0 R").join(" ")
+  // Objects are numbered from 1. After these seven, each page has one, and one for its contents.
+  kids = List.filled_by(pages.size, at => "{8 + 2 * at} 0 R").join(" ")
   var objects: List<Text> = [
     "<< /Type /Catalog /Pages 2 0 R /ViewerPreferences << /PrintScaling /None >> >>",
     "<< /Type /Pages /Count {pages.size} /Kids [{kids}] >>",
-    font_object(:regular),
-    font_object(:bold),
+    font_object(:regular, descriptor: 6),
+    font_object(:bold, descriptor: 7),
     "<< /Title {unicode_string(title)} >>",
+    descriptor_object(:regular),
+    descriptor_object(:bold),
   ]
   for marks in pages {
     objects.push("""
@@ -82,13 +84,22 @@ fn file_of(objects: [Text], roots: Str) -> Text {
   "{file}{index}trailer\n<< /Size {objects.size + 1} {roots} >>\nstartxref\n{file.size}\n%%EOF\n"
 }
 
-// The widths are given so that a reader that substitutes a font keeps each line's length.
-fn font_object(weight: Weight) -> Text {
-  name = if weight is :bold { "Helvetica-Bold" } else { "Helvetica" }
+// The widths are given so that a reader that substitutes a font keeps each line's length. A font
+// that has them needs a descriptor too, which has to be an object of its own.
+fn font_object(weight: Weight, descriptor: Int) -> Text {
   widths = weight.widths().map(width => "{width}").join(" ")
   """
-    << /Type /Font /Subtype /Type1 /BaseFont /{name} /Encoding /WinAnsiEncoding
-    /FirstChar {fonts.first_code} /LastChar {fonts.last_code} /Widths [{widths}] >>
+    << /Type /Font /Subtype /Type1 /BaseFont /{weight.font_name} /Encoding /WinAnsiEncoding
+    /FirstChar {fonts.first_code} /LastChar {fonts.last_code} /Widths [{widths}]
+    /FontDescriptor {descriptor} 0 R >>
+    """
+}
+
+// The flags say that the font has ordinary Latin letters, with no serifs.
+fn descriptor_object(weight: Weight) -> Text {
+  """
+    << /Type /FontDescriptor /FontName /{weight.font_name} /Flags 32 /FontBBox [{weight.bounds}]
+    /ItalicAngle 0 /Ascent 718 /Descent -207 /CapHeight 718 /StemV {weight.stem_width} >>
     """
 }
 

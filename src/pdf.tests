@@ -14,12 +14,12 @@ test "the index leads to each object, and the objects to each page" {
   lines = file.lines()
   start = lines[lines.size - 2].to_int() else panic("no startxref")
   index = file[start..].lines()
-  expect index[0] == "xref" and index[1] == "0 10"
-  objects = index[3..12].map(row => file[(row[..10].to_int() else panic("no offset"))..])
+  expect index[0] == "xref" and index[1] == "0 12"
+  objects = index[3..14].map(row => file[(row[..10].to_int() else panic("no offset"))..])
   for at, object in objects { expect object.starts_with("{at + 1} 0 obj\n") }
-  expect objects[1].lines()[1] == "<< /Type /Pages /Count 2 /Kids [6 0 R 8 0 R] >>"
-  expect objects[5].lines()[2].ends_with("/Contents 7 0 R >>")
+  expect objects[1].lines()[1] == "<< /Type /Pages /Count 2 /Kids [8 0 R 10 0 R] >>"
   expect objects[7].lines()[2].ends_with("/Contents 9 0 R >>")
+  expect objects[9].lines()[2].ends_with("/Contents 11 0 R >>")
 }
 
 test "each font has its widths and a descriptor" {
