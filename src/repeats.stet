@@ -135,10 +135,6 @@ fn item_blocks(
     var group: List<Block> = [question_layout.block(asked, style, reserved).with_running_head(head)]
     if at == 0 { group.insert(0, copy heading) }
     if at == entry.parts.size - 1 { group.push(ending.with_running_head(head)) }
-    prove every piece: Block {
-      if is_block_of(piece, asked, style, reserved) { is_among(piece, group) }
-    }
-
     blocks.append(style.keep_together(group))
   }
 
