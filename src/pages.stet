@@ -29,16 +29,12 @@ pub fn Block.new(take marks: List<Mark>, height: Size, line: Int) -> Block {
 // How much of a page this block takes, if it's the running head.
 pub fn Block.overhang(self) -> Size { max(@height - head_rise, 0) }
 
-pub fn Block.with_running_head(self, head: Block) -> Block {
-  claim shows_all(result.marks, self)
-
-  Block {
-    marks: stack([self], 0, 0, 0),
-    height: @height,
-    line: @line,
-    running_head: stack([head], 0, -head_rise, 0),
-    headroom: head.overhang(),
+pub fn Block.with_running_head(take self, head: Block) -> Block {
+  claim shows_all(result.marks, old self) by {
+    prove shows_at(result.marks, old self, Offset { x: 0, y: 0 })
   }
+
+  Block { ..self, running_head: stack([head], 0, -head_rise, 0), headroom: head.overhang() }
 }
 
 // One block in place of several, which has the first one's running head.
