@@ -58,6 +58,20 @@ A `when` can name any earlier question that has choices. A part's can also name 
 | `not (…)` | the condition in brackets is false, even if that's because its question was skipped |
 | `… and …`, `… or …`, `(…)` | as usual, and `and` binds more tightly |
 
+## How many choices fit
+
+A question has to fit on one page with its choices and directions, or the form is refused. Large print sets the limit, which is roughly:
+
+| The list | A4 | Letter |
+|-|-|-|
+| Short labels, and no directions | 60 | 55 |
+| Names like the states', and no directions | 47 to 50 | 45 |
+| One box has its own direction | 45 | 40 |
+| Half the boxes have their own | 22 to 28 | 20 to 26 |
+| The same in a part, whose directions are longer | 16 to 21 | 17 to 20 |
+
+A hint, a look-back or longer wording leaves room for fewer. In a list of more than 12, the boxes that lead to the commonest place share one direction below the list.
+
 ## What's proved, and what's tested
 
 Every document is set from one *master copy*, which holds each question's number, look-back and directions.
@@ -76,13 +90,15 @@ Only tested:
 - That a form file, and each `when` in it, is read as its designer meant.
 - Putting the master's numbers, directions and look-backs into words, and drawing each direction and tick box in its place.
 - That questions are printed in the master's order, with no extra ones, and that each part is in *every* entry. The proof finds it in at least one.
+- Which direction a long list prints below its boxes, and when a look-back names the remaining boxes instead. The route is proved either way.
+- That every page of an entry says which entry it belongs to.
 - The directions that lead from one item of a repeated question to the next, and to and from continuation sheets.
-- That wrapping loses no words, and that text stays within the side margins and clear of other text.
+- That wrapping loses no words and puts hyphens only where it should, and that text stays within the side margins and clear of other text.
 - That words and boxes can be seen against their background, and that large print is large throughout.
 - That the title, introduction, instructions, section headings and closing are printed.
 - That every look-back turns somebody away, and that each jump goes as far as it can.
 - The version code, and which pages go into which file.
 - That a failing disk, a kill, a power cut or a second build never leaves documents from two builds in the folder.
-- The PDF files' structure and the letters' widths, which only this project's own tests have read.
+- The PDF files' structure, the fonts' descriptors and the letters' widths, which only this project's own tests have read. The fonts aren't embedded.
 
 For most of those, test/follow.py builds 190 random forms, on both sizes of paper, of which 40 have long wording and columns of choices. It fills in both editions from the printed words alone, through entries and continuation sheets, and follows the staff guide too. It tries every combination of the answers that a condition can depend on, and every possible item in each entry, but only a sample of mixed lists of items.
