@@ -30,9 +30,7 @@ pub fn Block.new(take marks: List<Mark>, height: Size, line: Int) -> Block {
 pub fn Block.overhang(self) -> Size { max(@height - head_rise, 0) }
 
 pub fn Block.with_running_head(take self, head: Block) -> Block {
-  claim shows_all(result.marks, old self) by {
-    prove shows_at(result.marks, old self, Offset { x: 0, y: 0 })
-  }
+  claim shows_all(result.marks, old self)
 
   Block { ..self, running_head: stack([head], 0, -head_rise, 0), headroom: head.overhang() }
 }
