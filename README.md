@@ -46,7 +46,7 @@ Indentation doesn't matter: a `when` or a `hint` belongs to the nearest `questio
 
 **If you change an id, replace every staff guide.** Ids aren't part of the version code at the foot of each page, and nor are `intro` and `closing`. So an old guide still looks current, but gives the wrong field or code.
 
-An `answer` is `yes or no`, `one choice`, `many choices`, `text`, `long text`, `number`, `date` or `repeated`. A repeated question names its `item`, may say how many there's `room` for on the form (1 by default), and then lists its parts.
+An `answer` is `yes or no`, `one choice`, `many choices`, `text`, `long text`, `number`, `whole number`, `date` or `repeated`. A repeated question names its `item`, may say how many there's `room` for on the form (1 by default), and then lists its parts.
 
 A `when` can name any earlier question that has choices. A part's can also name earlier parts of the same item.
 

@@ -208,13 +208,15 @@ fn read_answer(head: Entry, details: [Entry]) -> Answer {
     "text" => :written(:text)
     "long text" => :written(:long_text)
     "number" => :written(:number)
+    "whole number" => :written(:whole_number)
     "date" => :written(:date)
     "repeated" => :repeated(read_repeat(kind, details))
     else => fail mistake(kind.line, "an answer is one of: {answer_kinds}")
   }
 }
 
-const answer_kinds = "yes or no, one choice, many choices, text, long text, number, date, repeated"
+const answer_kinds =
+  "yes or no, one choice, many choices, text, long text, number, whole number, date, repeated"
 
 // The parts are read later, since their conditions depend on the finished question.
 fn read_repeat(kind: Entry, details: [Entry]) -> Repeat {

@@ -24,7 +24,7 @@ pub type Answer =
   | written(Writing)
   | repeated(Repeat)
 
-pub type Writing = text | long_text | number | date
+pub type Writing = text | long_text | number | whole_number | date
 
 pub data Choice { id: Text, label: Text }
 

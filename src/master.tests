@@ -33,6 +33,7 @@ test "the version changes with anything that an applicant reads in a question" {
     ("Most of", "All of"),
     ("A flat", "A boat"),
     ("answer: date", "answer: number"),
+    ("answer: date", "answer: whole number"),
     ("home is house", "home is flat"),
     ("item: Car", "item: Van"),
     ("room: 2", "room: 4"),

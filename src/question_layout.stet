@@ -166,11 +166,12 @@ fn draw_choice(edit pen: Pen, text: Str, direction: Str?, direction_x: Int?) {
 pub fn draw_writing_space(edit pen: Pen, writing: Writing) {
   em = pen.font.size
   width = pen.width
+  if writing is :whole_number { pen.write("Write a whole number.", pen.font) }
   pen.skip(em / 2)
   match writing {
     :text => draw_frame(edit pen, width, 1)
     :long_text => draw_frame(edit pen, width, 4)
-    :number => draw_frame(edit pen, 10 * em, 1)
+    :number | :whole_number => draw_frame(edit pen, 10 * em, 1)
     :date => {
       day = date_part(pen, "Day", 4 * em)
       month = date_part(pen, "Month", 4 * em)

@@ -37,9 +37,17 @@ test "a list that's too long for a page goes into as few columns as it can" {
 }
 
 test "each written answer has its boxes" {
-  (kind, count) = each(("text", 1), ("long text", 1), ("number", 1), ("date", 3))
+  (kind, count) =
+    each(("text", 1), ("long text", 1), ("number", 1), ("whole number", 1), ("date", 3))
   drawn = block(master_of("question a: A?\nanswer: {kind}").entries[0], large)
   expect frame_count(drawn.marks) == count and is_tidy(drawn.marks, large.width(), drawn.height)
+}
+
+test "only a whole number is asked for as one" {
+  (kind, words) =
+    each(("whole number", "1 A? Hint. Write a whole number."), ("number", "1 A? Hint."))
+  drawn = block(master_of("question a: A?\nhint: Hint.\nanswer: {kind}").entries[0], large)
+  expect texts(drawn.marks).join(" ") == words
 }
 
 test "a very deep point stays on the page, and says its level" {

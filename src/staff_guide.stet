@@ -153,11 +153,12 @@ fn draw_codes(edit pen: Pen, entry: Entry, column_count: Int) {
 }
 
 table what_to_type(answer: Answer) -> Str {
-  :one_choice(_)       => "The code of the one box that is ticked:"
-  :many_choices(_)     => "The code of each box that is ticked, if any:"
-  :written(:text)      => "The text, on one line"
-  :written(:long_text) => "The text, with its line breaks"
-  :written(:number)    => "The number, without a unit or a currency sign"
-  :written(:date)      => "The date, which is written as day, month and year"
-  :repeated(_)         => "A record for each entry on the form, and then on any continuation sheets"
+  :one_choice(_)          => "The code of the one box that is ticked:"
+  :many_choices(_)        => "The code of each box that is ticked, if any:"
+  :written(:text)         => "The text, on one line"
+  :written(:long_text)    => "The text, with its line breaks"
+  :written(:number)       => "The number, without a unit or a currency sign"
+  :written(:whole_number) => "A whole number, without a unit or a currency sign"
+  :written(:date)         => "The date, which is written as day, month and year"
+  :repeated(_)            => "A record for each entry on the form, and then on any continuation sheets"
 }

@@ -34,6 +34,12 @@ test "the guide gives each question's field, codes and directions" {
   )
 }
 
+test "the guide asks for a whole number" {
+  entry = master_of("question age: Age?\nanswer: whole number").entries[0]
+  expect texts(notes_block(entry, "age", page_style(:a4)).marks).join(" ")
+    == "Question 1: Age? Field age Type in A whole number, without a unit or a currency sign"
+}
+
 test "a long list of codes stays on one page with its question" {
   choices = List.filled_by(60, at => "choice c{at}: Town {at}\n").join("")
   style = page_style(:letter)
