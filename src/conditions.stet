@@ -3,6 +3,9 @@
 // One choice of one question, by their positions from 0.
 pub data TickBox { question: Size, choice: Size }
 
+// All that an applicant has put on the form that a condition can test.
+pub data Reply { ticks: Set<TickBox> = Set() }
+
 // Every box of a skipped question is blank. There's no case for "not": `negated` pushes it down to
 // the boxes, so that a condition can always be printed without a double negative.
 pub type Condition =
@@ -11,12 +14,12 @@ pub type Condition =
   | both(Condition, Condition)
   | either(Condition, Condition)
 
-pub spec fn holds(condition: Condition, ticks: Set<TickBox>) -> Bool {
+pub spec fn holds(condition: Condition, reply: Reply) -> Bool {
   match condition {
     :constant(value) => value
-    :marked(box, is_ticked) => ticks.has(box) == is_ticked
-    :both(left, right) => holds(left, ticks) and holds(right, ticks)
-    :either(left, right) => holds(left, ticks) or holds(right, ticks)
+    :marked(box, is_ticked) => reply.ticks.has(box) == is_ticked
+    :both(left, right) => holds(left, reply) and holds(right, reply)
+    :either(left, right) => holds(left, reply) or holds(right, reply)
   }
 }
 
@@ -39,8 +42,8 @@ proof fn looks_before_any_later(condition: Condition, at: Int, later: Int) {
 
 // `both` and `either` fold constants away, so that none is left inside a larger condition.
 pub fn both(take left: Condition, take right: Condition) -> Condition {
-  claim every ticks: Set<TickBox> {
-    holds(result, ticks) == (holds(old left, ticks) and holds(old right, ticks))
+  claim every reply: Reply {
+    holds(result, reply) == (holds(old left, reply) and holds(old right, reply))
   }
 
   claim every at: Int {
@@ -59,8 +62,8 @@ pub fn both(take left: Condition, take right: Condition) -> Condition {
 }
 
 pub fn either(take left: Condition, take right: Condition) -> Condition {
-  claim every ticks: Set<TickBox> {
-    holds(result, ticks) == (holds(old left, ticks) or holds(old right, ticks))
+  claim every reply: Reply {
+    holds(result, reply) == (holds(old left, reply) or holds(old right, reply))
   }
 
   claim every at: Int {
@@ -79,7 +82,7 @@ pub fn either(take left: Condition, take right: Condition) -> Condition {
 }
 
 pub fn negated(condition: Condition) -> Condition {
-  claim every ticks: Set<TickBox> { holds(result, ticks) == not holds(condition, ticks) }
+  claim every reply: Reply { holds(result, reply) == not holds(condition, reply) }
   claim every at: Int { looks_before(result, at) == looks_before(condition, at) }
 
   match condition {
@@ -92,9 +95,9 @@ pub fn negated(condition: Condition) -> Condition {
 
 // What's left of a condition when nothing is ticked strictly between two questions.
 pub fn with_blanks(condition: Condition, after: Int, before: Int) -> Condition {
-  claim every ticks: Set<TickBox> {
-    if (every box in ticks { not (after < box.question < before) }) {
-      holds(result, ticks) == holds(condition, ticks)
+  claim every reply: Reply {
+    if (every box in reply.ticks { not (after < box.question < before) }) {
+      holds(result, reply) == holds(condition, reply)
     }
   }
 

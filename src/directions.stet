@@ -3,7 +3,7 @@
 // A destination is a question's position, or the number of questions for the end of the form.
 part proofs/directions
 
-import ./conditions { Condition, TickBox, both, either, holds, looks_before, negated }
+import ./conditions { Condition, Reply, TickBox, both, either, holds, looks_before, negated }
 import ./forms { Question, is_reply }
 import ./search { is_possible }
 
@@ -23,42 +23,37 @@ const lost = -1
 
 // Reads the directions of the questions from `first` on, from front to back. Somebody who's sent
 // backward never gets to the end.
-pub spec fn follow(form: [Directions], first: Int, ticks: Set<TickBox>) -> Progress {
+pub spec fn follow(form: [Directions], first: Int, reply: Reply) -> Progress {
   here = form.last() else return Progress { answered: [], next: first }
   at = first + form.size - 1
-  progress = follow(form[..form.size - 1], first, ticks)
+  progress = follow(form[..form.size - 1], first, reply)
   if progress.next != at { return progress }
-  if here.look_back is some(look_back) and not holds(look_back.condition, ticks) {
+  if here.look_back is some(look_back) and not holds(look_back.condition, reply) {
     return Progress { answered: progress.answered, next: look_back.otherwise }
   }
 
-  Progress { answered: progress.answered + [at], next: destination(here.onward, at, ticks) }
+  Progress { answered: progress.answered + [at], next: destination(here.onward, at, reply) }
 }
 
-pub spec fn destination(onward: Onward, question: Int, ticks: Set<TickBox>) -> Int {
+pub spec fn destination(onward: Onward, question: Int, reply: Reply) -> Int {
   match onward {
     :go_to(next) => next
-    :by_choice(nexts) => beside_tick(nexts, question, ticks)
+    :by_choice(nexts) => beside_tick(nexts, question, reply)
   }
 }
 
-pub spec fn beside_tick(nexts: [Size], question: Int, ticks: Set<TickBox>) -> Int {
+pub spec fn beside_tick(nexts: [Size], question: Int, reply: Reply) -> Int {
   last = nexts.last() else return lost
   choice = nexts.size - 1
-  is_ticked = any box in ticks { box.question == question and box.choice == choice }
-  if is_ticked { last } else { beside_tick(nexts[..choice], question, ticks) }
+  is_ticked = any box in reply.ticks { box.question == question and box.choice == choice }
+  if is_ticked { last } else { beside_tick(nexts[..choice], question, reply) }
 }
 
 // Which of the questions in `first..end` the online form asks.
-pub spec fn asked_online(
-  questions: [Question],
-  first: Int,
-  end: Int,
-  ticks: Set<TickBox>,
-) -> [Int] {
+pub spec fn asked_online(questions: [Question], first: Int, end: Int, reply: Reply) -> [Int] {
   if not (0 <= first < end <= questions.size) { return [] }
-  earlier = asked_online(questions, first, end - 1, ticks)
-  if holds(questions[end - 1].when, ticks) { earlier + [end - 1] } else { earlier }
+  earlier = asked_online(questions, first, end - 1, reply)
+  if holds(questions[end - 1].when, reply) { earlier + [end - 1] } else { earlier }
 }
 
 pub spec fn goes_forward(directions: Directions, at: Int, end: Int) -> Bool {
@@ -79,10 +74,10 @@ pub fn plan(
   claim result.size == questions.size - first
 
   // Every applicant answers just what the online form would ask them, and gets to the end.
-  claim every ticks: Set<TickBox> {
-    if is_reply(questions, ticks) and holds(starters, ticks) {
-      follow(result, first, ticks).answered == asked_online(questions, first, questions.size, ticks)
-        and follow(result, first, ticks).next == questions.size
+  claim every reply: Reply {
+    if is_reply(questions, reply) and holds(starters, reply) {
+      follow(result, first, reply).answered == asked_online(questions, first, questions.size, reply)
+        and follow(result, first, reply).next == questions.size
     }
   }
 
@@ -100,9 +95,9 @@ pub fn plan(
   var form = List<Directions>()
   for at in first..questions.size {
     invariant form.size == at - first and arrivals.size == questions.size + 1
-    invariant every ticks: Set<TickBox> {
-      if is_reply(questions, ticks) and holds(starters, ticks) {
-        is_on_track(questions, arrivals, form, first, ticks)
+    invariant every reply: Reply {
+      if is_reply(questions, reply) and holds(starters, reply) {
+        is_on_track(questions, arrivals, form, first, reply)
       }
     }
 
@@ -128,9 +123,9 @@ fn plan_look_back(questions: [Question], at: Size, edit arrivals: List<Condition
       and (looks_before(look_back.condition, at) or not looks_before(questions[at].when, at))
   }
 
-  claim every ticks: Set<TickBox> {
-    if is_reply(questions, ticks) and holds((old arrivals)[at], ticks) {
-      sorts_correctly(questions, arrivals, at, result, ticks)
+  claim every reply: Reply {
+    if is_reply(questions, reply) and holds((old arrivals)[at], reply) {
+      sorts_correctly(questions, arrivals, at, result, reply)
     }
   }
 
@@ -145,9 +140,9 @@ fn plan_onward(questions: [Question], at: Size, edit arrivals: List<Condition>) 
   require at < questions.size and arrivals.size == questions.size + 1
   claim loses_nobody(old arrivals, arrivals)
   claim goes_forward(Directions { look_back: none, onward: result }, at, questions.size)
-  claim every ticks: Set<TickBox> {
-    if is_reply(questions, ticks) and holds(questions[at].when, ticks) {
-      lands_safely(questions, arrivals, at, destination(result, at, ticks), ticks)
+  claim every reply: Reply {
+    if is_reply(questions, reply) and holds(questions[at].when, reply) {
+      lands_safely(questions, arrivals, at, destination(result, at, reply), reply)
     }
   }
 
@@ -162,10 +157,10 @@ fn plan_onward(questions: [Question], at: Size, edit arrivals: List<Condition>) 
     nexts.push(send_on(questions, at, who, edit arrivals))
   }
 
-  prove every ticks: Set<TickBox> {
-    if is_reply(questions, ticks) and holds(questions[at].when, ticks) {
-      lands_safely(questions, arrivals, at, beside_tick(nexts, at, ticks), ticks)
-        and any next in nexts { next == beside_tick(nexts, at, ticks) }
+  prove every reply: Reply {
+    if is_reply(questions, reply) and holds(questions[at].when, reply) {
+      lands_safely(questions, arrivals, at, beside_tick(nexts, at, reply), reply)
+        and any next in nexts { next == beside_tick(nexts, at, reply) }
     }
   }
 
@@ -182,18 +177,18 @@ fn send_on(
 ) -> Size {
   require from < questions.size and arrivals.size == questions.size + 1
   claim from < result <= questions.size and loses_nobody(old arrivals, arrivals)
-  claim every ticks: Set<TickBox> {
-    if is_reply(questions, ticks) and holds(who, ticks) {
-      lands_safely(questions, arrivals, from, result, ticks)
+  claim every reply: Reply {
+    if is_reply(questions, reply) and holds(who, reply) {
+      lands_safely(questions, arrivals, from, result, reply)
     }
   }
 
   var next: Size = from + 1
   while next < questions.size {
-    invariant every ticks: Set<TickBox> {
-      if is_reply(questions, ticks) and holds(who, ticks) {
-        skips_between(questions, from, next, ticks)
-          and every box in ticks { not (from < box.question < next) }
+    invariant every reply: Reply {
+      if is_reply(questions, reply) and holds(who, reply) {
+        skips_between(questions, from, next, reply)
+          and every box in reply.ticks { not (from < box.question < next) }
       }
     }
 
@@ -209,9 +204,9 @@ fn send_on(
 
 // Leaves out each part of a condition that makes no difference to the applicants who meet `known`.
 fn shortened(questions: [Question], condition: Condition, known: Condition) -> Condition {
-  claim every ticks: Set<TickBox> {
-    if is_reply(questions, ticks) and holds(known, ticks) {
-      holds(result, ticks) == holds(condition, ticks)
+  claim every reply: Reply {
+    if is_reply(questions, reply) and holds(known, reply) {
+      holds(result, reply) == holds(condition, reply)
     }
   }
 

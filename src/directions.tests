@@ -38,10 +38,10 @@ expect plan([]).is_empty()
 
 data Walk { answered: List<Int> = [], turned_away: List<Int> = [] }
 
-fn walk(form: [Directions], ticks: [TickBox]) -> Walk {
+fn walk(form: [Directions], reply: Reply) -> Walk {
   var done = Walk {}, at = 0
   while at < form.size {
-    if form[at].look_back is some(look_back) and not meets(ticks, look_back.condition) {
+    if form[at].look_back is some(look_back) and not meets(reply, look_back.condition) {
       done.turned_away.push(at)
       at = look_back.otherwise
       continue
@@ -51,7 +51,8 @@ fn walk(form: [Directions], ticks: [TickBox]) -> Walk {
     at = match form[at].onward {
       :go_to(next) => next
       :by_choice(nexts) => {
-        tick = ticks.first_where(box => box.question == at) else panic("sent to a skipped question")
+        tick = reply.ticks.keys().first_where(box => box.question == at)
+          else panic("sent to a skipped question")
         nexts[tick.choice]
       }
     }
@@ -68,9 +69,9 @@ test "every applicant answers what's asked online, and every look-back turns som
     questions = online.random_questions(edit rng)
     form = plan(questions)
     var needed = Set<Int>()
-    for ticks in online.all_replies(questions) {
-      done = walk(form, ticks)
-      for at, question in questions { expect done.answered.has(at) == meets(ticks, question.when) }
+    for reply in online.all_replies(questions) {
+      done = walk(form, reply)
+      for at, question in questions { expect done.answered.has(at) == meets(reply, question.when) }
       needed.extend(done.turned_away)
     }
 
@@ -87,25 +88,25 @@ test "each jump goes as far as it can, to a question that someone who takes it i
   form = plan(questions)
   for at, directions in form {
     if directions.look_back is some(look_back) {
-      takers = replies.filter(ticks => walk(form, ticks).turned_away.has(at))
+      takers = replies.filter(reply => walk(form, reply).turned_away.has(at))
       expect is_worth_going_to(questions, look_back.otherwise, takers)
     }
 
     match directions.onward {
       :go_to(next) => {
-        takers = replies.filter(ticks => meets(ticks, questions[at].when))
+        takers = replies.filter(reply => meets(reply, questions[at].when))
         expect is_worth_going_to(questions, next, takers)
       }
       :by_choice(nexts) => for choice, next in nexts {
-        takers = replies.filter(ticks => ticks.has(TickBox { question: at, choice }))
+        takers = replies.filter(reply => reply.ticks.has(TickBox { question: at, choice }))
         expect is_worth_going_to(questions, next, takers)
       }
     }
   }
 }
 
-fn is_worth_going_to(questions: [Question], at: Int, takers: [List<TickBox>]) -> Bool {
-  at == questions.size or takers.any(ticks => meets(ticks, questions[at].when))
+fn is_worth_going_to(questions: [Question], at: Int, takers: [Reply]) -> Bool {
+  at == questions.size or takers.any(reply => meets(reply, questions[at].when))
 }
 
 // Questions that are each reached in several ways, but only by those who ticked something other

@@ -1,5 +1,5 @@
 // What it means to fill in a master copy's entries, going by their printed numbers and directions.
-import ./conditions { Condition, TickBox, holds }
+import ./conditions { Condition, Reply, TickBox, holds }
 import ./directions { asked_online }
 import ./forms { Question, is_reply }
 import ./master { Entry, Exit }
@@ -23,7 +23,7 @@ pub spec fn fill_in(entries: [Entry], paper: Paper) -> Progress {
   at = (paper.first_part else 0) + entries.size - 1
   Progress {
     answered: progress.answered + [at],
-    heading: heading_from(entry.exit, at, paper.ticks),
+    heading: heading_from(entry.exit, at, paper.reply),
   }
 }
 
@@ -31,12 +31,12 @@ pub spec fn stops_at(heading: Heading, place: Place) -> Bool {
   heading is :next or (heading is :to(wanted) and wanted == place)
 }
 
-pub spec fn heading_from(exit: Exit, question: Int, ticks: Set<TickBox>) -> Heading {
+pub spec fn heading_from(exit: Exit, question: Int, reply: Reply) -> Heading {
   match exit {
     :carry_on => :next
     :below(place) | :after_items(place) => :to(place)
     :beside_choices(places, for_the_rest) =>
-      heading_beside_tick(places, for_the_rest, question, ticks)
+      heading_beside_tick(places, for_the_rest, question, reply)
   }
 }
 
@@ -45,13 +45,13 @@ pub spec fn heading_beside_tick(
   places: [Place?],
   for_the_rest: Place?,
   question: Int,
-  ticks: Set<TickBox>,
+  reply: Reply,
 ) -> Heading {
   last = places.last() else return :lost
   choice = places.size - 1
-  is_ticked = any box in ticks { box.question == question and box.choice == choice }
+  is_ticked = any box in reply.ticks { box.question == question and box.choice == choice }
   if not is_ticked {
-    return heading_beside_tick(places[..choice], for_the_rest, question, ticks)
+    return heading_beside_tick(places[..choice], for_the_rest, question, reply)
   }
 
   if (last else for_the_rest) is some(place) { :to(place) } else { :next }
@@ -96,10 +96,10 @@ pub spec fn asks_as_online(
   first_part: Size?,
   starters: Condition,
 ) -> Bool {
-  every ticks: Set<TickBox> {
-    if is_reply(questions, ticks) and holds(starters, ticks) {
-      done = fill_in(entries, Paper { questions, first_part, ticks })
-      done.answered == asked_online(questions, first_part else 0, questions.size, ticks)
+  every reply: Reply {
+    if is_reply(questions, reply) and holds(starters, reply) {
+      done = fill_in(entries, Paper { questions, first_part, reply })
+      done.answered == asked_online(questions, first_part else 0, questions.size, reply)
         and stops_at(done.heading, end_of(first_part))
     }
   }

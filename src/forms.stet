@@ -1,5 +1,5 @@
 // An online form as its designer describes it, and what it means to fill it in online.
-import ./conditions { Condition, TickBox, holds, looks_before }
+import ./conditions { Condition, Reply, TickBox, holds, looks_before }
 
 pub data Form {
   title: Text,
@@ -65,26 +65,26 @@ pub spec fn has_distinct_labels(choices: [Choice]) -> Bool {
   }
 }
 
-// Whether somebody could finish the online form with just these boxes ticked.
-pub spec fn is_reply(questions: [Question], ticks: Set<TickBox>) -> Bool {
-  ticks_only_asked(questions, ticks)
+// Whether somebody could finish the online form with just these answers.
+pub spec fn is_reply(questions: [Question], reply: Reply) -> Bool {
+  ticks_only_asked(questions, reply)
     and (every at in 0..questions.size {
-      if questions[at].answer is :one_choice(choices) and holds(questions[at].when, ticks) {
-        has_one_tick(at, choices.size, ticks)
+      if questions[at].answer is :one_choice(choices) and holds(questions[at].when, reply) {
+        has_one_tick(at, choices.size, reply)
       }
     })
 }
 
-pub spec fn ticks_only_asked(questions: [Question], ticks: Set<TickBox>) -> Bool {
-  every box in ticks {
-    box.question < questions.size and holds(questions[box.question].when, ticks)
+pub spec fn ticks_only_asked(questions: [Question], reply: Reply) -> Bool {
+  every box in reply.ticks {
+    box.question < questions.size and holds(questions[box.question].when, reply)
   }
 }
 
-pub spec fn has_one_tick(question: Size, choice_count: Size, ticks: Set<TickBox>) -> Bool {
-  (any choice in 0..choice_count { ticks.has(TickBox { question, choice }) })
-    and (every first in ticks {
-      every second in ticks {
+pub spec fn has_one_tick(question: Size, choice_count: Size, reply: Reply) -> Bool {
+  (any choice in 0..choice_count { reply.ticks.has(TickBox { question, choice }) })
+    and (every first in reply.ticks {
+      every second in reply.ticks {
         if first.question == question and second.question == question { first == second }
       }
     })

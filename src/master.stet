@@ -3,7 +3,7 @@
 part proofs/master
 
 import crc
-import ./conditions { Condition, TickBox }
+import ./conditions { Condition, Reply, TickBox }
 import ./directions { Directions, beside_tick, destination, follow, goes_forward }
 import ./filling_in {
   Heading, end_of, fill_in, has_faithful_parts, heading_beside_tick, heading_from, is_faithful,
@@ -69,8 +69,8 @@ fn entries_of(series: Series, starters: Condition) -> List<Entry> {
   var entries = List<Entry>()
   for offset, planned in plan {
     invariant entries.size == offset
-    invariant every ticks: Set<TickBox> {
-      if is_reply(series.questions, ticks) { keeps_to_plan(entries, plan[..offset], series, ticks) }
+    invariant every reply: Reply {
+      if is_reply(series.questions, reply) { keeps_to_plan(entries, plan[..offset], series, reply) }
     }
 
     at = first + offset
@@ -106,11 +106,11 @@ fn exit_of(series: Series, at: Int, onward: directions.Onward) -> Exit {
   proved require goes_forward(Directions { look_back: none, onward }, at, series.questions.size)
 
   // A direction is only left out where carrying on leads to the same place.
-  claim every ticks: Set<TickBox> {
-    leads_to(heading_from(result, at, ticks), destination(onward, at, ticks), at + 1, series)
+  claim every reply: Reply {
+    leads_to(heading_from(result, at, reply), destination(onward, at, reply), at + 1, series)
   } by {
     if result is :beside_choices(places, for_the_rest) and onward is :by_choice(nexts) {
-      same_tick_is_found(places, for_the_rest, nexts, at, series, ticks)
+      same_tick_is_found(places, for_the_rest, nexts, at, series, reply)
     }
   }
 

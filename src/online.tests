@@ -1,27 +1,31 @@
 // A slow, plain model of the online form, and small random forms to try it on.
 import random
-import ./conditions { Condition, TickBox }
+import ./conditions { Condition, Reply, TickBox }
 import ./forms { Answer, Choice, Question }
 
-pub fn meets(ticks: [TickBox], condition: Condition) -> Bool {
+pub fn meets(reply: Reply, condition: Condition) -> Bool {
   match condition {
     :constant(value) => value
-    :marked(box, is_ticked) => if is_ticked { ticks.has(box) } else { not ticks.has(box) }
-    :both(left, right) => meets(ticks, left) and meets(ticks, right)
-    :either(left, right) => meets(ticks, left) or meets(ticks, right)
+    :marked(box, is_ticked) => if is_ticked {
+      reply.ticks.has(box)
+    } else {
+      not reply.ticks.has(box)
+    }
+    :both(left, right) => meets(reply, left) and meets(reply, right)
+    :either(left, right) => meets(reply, left) or meets(reply, right)
   }
 }
 
 // Every way to fill in the online form.
-pub fn all_replies(questions: [Question]) -> List<List<TickBox>> {
-  var replies: List<List<TickBox>> = [[]]
+pub fn all_replies(questions: [Question]) -> List<Reply> {
+  var replies: List<Reply> = [Reply {}]
   for at, question in questions {
-    var longer = List<List<TickBox>>()
-    for ticks in replies {
-      if meets(ticks, question.when) {
-        for more in ways_to_answer(at, question.answer) { longer.push(ticks + more) }
+    var longer = List<Reply>()
+    for reply in replies {
+      if meets(reply, question.when) {
+        longer.append(ways_to_answer(reply, at, question))
       } else {
-        longer.push(ticks)
+        longer.push(reply)
       }
     }
 
@@ -31,21 +35,22 @@ pub fn all_replies(questions: [Question]) -> List<List<TickBox>> {
   replies
 }
 
-fn ways_to_answer(question: Size, answer: Answer) -> List<List<TickBox>> {
-  if answer is :one_choice(choices) {
-    var ways = List<List<TickBox>>()
-    for choice in 0..choices.size { ways.push([TickBox { question, choice }]) }
-    return ways
+fn ways_to_answer(reply: Reply, at: Size, question: Question) -> List<Reply> {
+  if question.answer is :one_choice(choices) {
+    return List.filled_by(choices.size, choice => with_tick(reply, at, choice))
   }
 
-  var ways: List<List<TickBox>> = [[]]
-  if answer is :many_choices(choices) {
-    for choice in 0..choices.size {
-      for way in copy ways { ways.push(way + [TickBox { question, choice }]) }
-    }
+  var ways: List<Reply> = [reply]
+  for choice in 0..question.choices().size {
+    for way in copy ways { ways.push(with_tick(way, at, choice)) }
   }
 
   ways
+}
+
+fn with_tick(take reply: Reply, question: Size, choice: Size) -> Reply {
+  reply.ticks.add(TickBox { question, choice })
+  reply
 }
 
 // Up to eight questions, whose conditions overlap, contradict each other and name skipped

@@ -1,5 +1,5 @@
 // Arranges a condition as the points that a look-back makes, which name boxes as the paper does.
-import ./conditions { Condition, TickBox, holds, looks_before }
+import ./conditions { Condition, Reply, TickBox, holds, looks_before }
 import ./forms { Question, has_distinct_labels, is_reply }
 import ./numbering { Number, Series, is_number_of }
 
@@ -16,14 +16,14 @@ pub type Point =
 const max_short_labels = 4
 
 // What an applicant sees when they look back.
-pub spec data Paper { questions: List<Question>, first_part: Size?, ticks: Set<TickBox> }
+pub spec data Paper { questions: List<Question>, first_part: Size?, reply: Reply }
 
-pub spec fn paper_of(series: Series, ticks: Set<TickBox>) -> Paper {
-  Paper { questions: series.questions, first_part: series.first_part, ticks }
+pub spec fn paper_of(series: Series, reply: Reply) -> Paper {
+  Paper { questions: series.questions, first_part: series.first_part, reply }
 }
 
 pub spec fn shows_tick(paper: Paper, number: Number, label: Str) -> Bool {
-  any box in paper.ticks {
+  any box in paper.reply.ticks {
     is_number_of(number, box.question, paper.first_part)
       and paper.questions.get(box.question) is some(question)
       and question.choices().get(box.choice) is some(choice)
@@ -32,7 +32,7 @@ pub spec fn shows_tick(paper: Paper, number: Number, label: Str) -> Bool {
 }
 
 pub spec fn shows_other_tick(paper: Paper, number: Number, labels: [Text]) -> Bool {
-  any box in paper.ticks {
+  any box in paper.reply.ticks {
     is_number_of(number, box.question, paper.first_part)
       and paper.questions.get(box.question) is some(question)
       and question.choices().get(box.choice) is some(choice)
@@ -71,9 +71,9 @@ pub spec fn labels_differ(questions: [Question]) -> Bool {
 pub fn point_of(series: Series, condition: Condition) -> Point {
   // The look-back lets in just the applicants who meet the condition.
   claim if labels_differ(series.questions) {
-    every ticks: Set<TickBox> {
-      if is_reply(series.questions, ticks) {
-        is_true(result, paper_of(series, ticks)) == holds(condition, ticks)
+    every reply: Reply {
+      if is_reply(series.questions, reply) {
+        is_true(result, paper_of(series, reply)) == holds(condition, reply)
       }
     }
   }
@@ -87,9 +87,9 @@ pub fn point_of(series: Series, condition: Condition) -> Point {
 
 // Where a statement would name most of a one-choice question's boxes, names the rest instead.
 fn with_fewer_labels(series: Series, point: Point) -> Point {
-  claim every ticks: Set<TickBox> {
-    if is_reply(series.questions, ticks) {
-      is_true(result, paper_of(series, ticks)) == is_true(point, paper_of(series, ticks))
+  claim every reply: Reply {
+    if is_reply(series.questions, reply) {
+      is_true(result, paper_of(series, reply)) == is_true(point, paper_of(series, reply))
     }
   }
 
@@ -112,8 +112,8 @@ fn with_fewer_labels(series: Series, point: Point) -> Point {
 
 fn arranged(series: Series, condition: Condition) -> Point {
   claim if labels_differ(series.questions) {
-    every ticks: Set<TickBox> {
-      is_true(result, paper_of(series, ticks)) == holds(condition, ticks)
+    every reply: Reply {
+      is_true(result, paper_of(series, reply)) == holds(condition, reply)
     }
   }
 
@@ -134,10 +134,10 @@ spec fn is_settled(points: [Point], needs_all: Bool, paper: Paper) -> Bool {
 
 fn add_points(edit points: List<Point>, series: Series, condition: Condition, needs_all: Bool) {
   claim if labels_differ(series.questions) {
-    every ticks: Set<TickBox> {
-      is_settled(points, needs_all, paper_of(series, ticks))
-        == (is_settled(old points, needs_all, paper_of(series, ticks))
-          or holds(condition, ticks) != needs_all)
+    every reply: Reply {
+      is_settled(points, needs_all, paper_of(series, reply))
+        == (is_settled(old points, needs_all, paper_of(series, reply))
+          or holds(condition, reply) != needs_all)
     }
   }
 
@@ -169,8 +169,8 @@ fn add_points(edit points: List<Point>, series: Series, condition: Condition, ne
 
 fn name_of(series: Series, box: TickBox) -> (Number, Text) {
   claim if labels_differ(series.questions) {
-    every ticks: Set<TickBox> {
-      shows_tick(paper_of(series, ticks), result.0, result.1) == ticks.has(box)
+    every reply: Reply {
+      shows_tick(paper_of(series, reply), result.0, result.1) == reply.ticks.has(box)
     }
   }
 

@@ -2,7 +2,7 @@
 part proofs/search
 
 import ./clauses { Clause, Literal, are_met }
-import ./conditions { Condition, TickBox, holds }
+import ./conditions { Condition, Reply, TickBox, holds }
 import ./forms { Question, is_reply }
 
 // Only applicants who meet `among` count.
@@ -11,8 +11,8 @@ pub fn is_possible(
   condition: Condition,
   among: Condition = :constant(true),
 ) -> Bool {
-  claim every ticks: Set<TickBox> {
-    if is_reply(questions, ticks) and holds(among, ticks) and holds(condition, ticks) { result }
+  claim every reply: Reply {
+    if is_reply(questions, reply) and holds(among, reply) and holds(condition, reply) { result }
   }
 
   // A long jump asks this about each question that it passes.
@@ -32,11 +32,11 @@ pub fn is_possible(
   problem.clauses.push([wanted])
   problem.clauses.push([counted])
 
-  // Such an applicant's ticks give each variable a value, and those values meet the clauses.
-  prove every ticks: Set<TickBox> {
-    if is_reply(questions, ticks) and holds(among, ticks) and holds(condition, ticks) {
-      admits(problem, ticks)
-        and are_met(problem.clauses, problem.meanings.map(meaning => holds(meaning, ticks)))
+  // Such an applicant's reply gives each variable a value, and those values meet the clauses.
+  prove every reply: Reply {
+    if is_reply(questions, reply) and holds(among, reply) and holds(condition, reply) {
+      admits(problem, reply)
+        and are_met(problem.clauses, problem.meanings.map(meaning => holds(meaning, reply)))
     }
   }
 
@@ -64,9 +64,9 @@ fn Problem.add_rules(edit self, questions: [Question], at: Size) {
   var all_blank = @literal_of(:constant(true))
   for choice in 0..question.choices().size {
     invariant admits_replies(self, questions) and keeps_meanings(old self, self)
-    invariant all_blank.variable < @meanings.size and every ticks: Set<TickBox> {
-      says(@meanings, all_blank, ticks)
-        == (every done in 0..choice { not ticks.has(TickBox { question: at, choice: done }) })
+    invariant all_blank.variable < @meanings.size and every reply: Reply {
+      says(@meanings, all_blank, reply)
+        == (every done in 0..choice { not reply.ticks.has(TickBox { question: at, choice: done }) })
     }
 
     blank = @ticked(TickBox { question: at, choice }).opposite()
@@ -109,9 +109,9 @@ fn Problem.ticked(edit self, box: TickBox) -> Literal {
 fn Problem.both(edit self, left: Literal, right: Literal) -> Literal {
   proved require left.variable < @meanings.size and right.variable < @meanings.size
   claim result.variable < @meanings.size and only_defines(old self, self)
-  claim every ticks: Set<TickBox> {
-    says(@meanings, result, ticks)
-      == (says(@meanings, left, ticks) and says(@meanings, right, ticks))
+  claim every reply: Reply {
+    says(@meanings, result, reply)
+      == (says(@meanings, left, reply) and says(@meanings, right, reply))
   }
 
   joined = @add_variable(

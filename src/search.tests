@@ -6,7 +6,7 @@ test "a condition is possible just when some reply to the online form meets it" 
   for _ in 0..20 {
     questions = online.random_questions(edit rng)
     condition = online.random_condition(edit rng, questions, 4)
-    is_met = online.all_replies(questions).any(ticks => online.meets(ticks, condition))
+    is_met = online.all_replies(questions).any(reply => online.meets(reply, condition))
     expect is_possible(questions, condition) == is_met
   }
 }

@@ -8,12 +8,12 @@ spec fn is_on_track(
   arrivals: [Condition],
   form: [Directions],
   first: Int,
-  ticks: Set<TickBox>,
+  reply: Reply,
 ) -> Bool {
-  progress = follow(form, first, ticks)
+  progress = follow(form, first, reply)
   first + form.size <= progress.next < arrivals.size
-    and holds(arrivals[progress.next], ticks)
-    and progress.answered == asked_online(questions, first, progress.next, ticks)
+    and holds(arrivals[progress.next], reply)
+    and progress.answered == asked_online(questions, first, progress.next, reply)
 }
 
 // The jump passes nothing that the applicant is asked, and they're expected where it lands.
@@ -22,16 +22,16 @@ spec fn lands_safely(
   arrivals: [Condition],
   from: Int,
   to: Int,
-  ticks: Set<TickBox>,
+  reply: Reply,
 ) -> Bool {
   0 <= from < to < arrivals.size
-    and holds(arrivals[to], ticks)
-    and skips_between(questions, from, to, ticks)
+    and holds(arrivals[to], reply)
+    and skips_between(questions, from, to, reply)
 }
 
-spec fn skips_between(questions: [Question], from: Int, to: Int, ticks: Set<TickBox>) -> Bool {
+spec fn skips_between(questions: [Question], from: Int, to: Int, reply: Reply) -> Bool {
   every first in 0..=from {
-    asked_online(questions, first, to, ticks) == asked_online(questions, first, from + 1, ticks)
+    asked_online(questions, first, to, reply) == asked_online(questions, first, from + 1, reply)
   }
 }
 
@@ -41,19 +41,19 @@ spec fn sorts_correctly(
   arrivals: [Condition],
   at: Int,
   look_back: LookBack?,
-  ticks: Set<TickBox>,
+  reply: Reply,
 ) -> Bool {
   question = questions.get(at) else return false
-  applies = holds(question.when, ticks)
+  applies = holds(question.when, reply)
   printed = look_back else return applies
-  holds(printed.condition, ticks) == applies
-    and (applies or lands_safely(questions, arrivals, at, printed.otherwise, ticks))
+  holds(printed.condition, reply) == applies
+    and (applies or lands_safely(questions, arrivals, at, printed.otherwise, reply))
 }
 
 spec fn loses_nobody(before: [Condition], after: [Condition]) -> Bool {
-  after.size == before.size and every ticks: Set<TickBox> {
+  after.size == before.size and every reply: Reply {
     every at in 0..before.size {
-      if holds(before[at], ticks) { holds(after[at], ticks) }
+      if holds(before[at], reply) { holds(after[at], reply) }
     }
   }
 }

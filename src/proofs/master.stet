@@ -22,11 +22,11 @@ spec fn keeps_to_plan(
   entries: [Entry],
   planned: [Directions],
   series: Series,
-  ticks: Set<TickBox>,
+  reply: Reply,
 ) -> Bool {
   first = series.first_part else 0
-  printed = fill_in(entries, paper_of(series, ticks))
-  meant = follow(planned, first, ticks)
+  printed = fill_in(entries, paper_of(series, reply))
+  meant = follow(planned, first, reply)
   printed.answered == meant.answered
     and leads_to(printed.heading, meant.next, first + entries.size, series)
 }
@@ -37,7 +37,7 @@ proof fn same_tick_is_found(
   nexts: [Size],
   at: Int,
   series: Series,
-  ticks: Set<TickBox>,
+  reply: Reply,
 ) {
   require places.size == nexts.size
   require every choice, next in nexts {
@@ -47,8 +47,8 @@ proof fn same_tick_is_found(
   }
 
   claim leads_to(
-    heading_beside_tick(places, for_the_rest, at, ticks),
-    beside_tick(nexts, at, ticks),
+    heading_beside_tick(places, for_the_rest, at, reply),
+    beside_tick(nexts, at, reply),
     at + 1,
     series,
   )
@@ -60,7 +60,7 @@ proof fn same_tick_is_found(
       nexts[..nexts.size - 1],
       at,
       series,
-      ticks,
+      reply,
     )
   }
 }

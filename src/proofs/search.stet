@@ -1,25 +1,25 @@
 // Why the search misses nobody: each clause is true of every reply to the online form.
 part of search
 
-spec fn says(meanings: [Condition], literal: Literal, ticks: Set<TickBox>) -> Bool {
-  literal.variable < meanings.size and holds(meanings[literal.variable], ticks) == literal.value
+spec fn says(meanings: [Condition], literal: Literal, reply: Reply) -> Bool {
+  literal.variable < meanings.size and holds(meanings[literal.variable], reply) == literal.value
 }
 
 spec fn means(problem: Problem, literal: Literal, condition: Condition) -> Bool {
-  literal.variable < problem.meanings.size and every ticks: Set<TickBox> {
-    says(problem.meanings, literal, ticks) == holds(condition, ticks)
+  literal.variable < problem.meanings.size and every reply: Reply {
+    says(problem.meanings, literal, reply) == holds(condition, reply)
   }
 }
 
-spec fn admits(problem: Problem, ticks: Set<TickBox>) -> Bool {
+spec fn admits(problem: Problem, reply: Reply) -> Bool {
   every clause in problem.clauses {
-    any literal in clause { says(problem.meanings, literal, ticks) }
+    any literal in clause { says(problem.meanings, literal, reply) }
   }
 }
 
 spec fn admits_replies(problem: Problem, questions: [Question]) -> Bool {
-  every ticks: Set<TickBox> {
-    if is_reply(questions, ticks) { admits(problem, ticks) }
+  every reply: Reply {
+    if is_reply(questions, reply) { admits(problem, reply) }
   }
 }
 
@@ -30,8 +30,8 @@ spec fn keeps_meanings(before: Problem, after: Problem) -> Bool {
 
 // The new clauses only say what the new variables mean, so they rule nobody out.
 spec fn only_defines(before: Problem, after: Problem) -> Bool {
-  keeps_meanings(before, after) and every ticks: Set<TickBox> {
-    if admits(before, ticks) { admits(after, ticks) }
+  keeps_meanings(before, after) and every reply: Reply {
+    if admits(before, reply) { admits(after, reply) }
   }
 }
 
