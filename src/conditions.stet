@@ -1,16 +1,22 @@
-// Conditions on which boxes an applicant has ticked.
+// Conditions on which boxes an applicant has ticked, and which numbers and dates they've written.
+import ./ranges { Range, covers }
 
 // One choice of one question, by their positions from 0.
 pub data TickBox { question: Size, choice: Size }
 
 // All that an applicant has put on the form that a condition can test.
-pub data Reply { ticks: Set<TickBox> = Set() }
+pub data Reply {
+  ticks: Set<TickBox> = Set(),
+  values: Map<Size, Int> = Map(),  // Each number and date, by its question's position.
+}
 
-// Every box of a skipped question is blank. There's no case for "not": `negated` pushes it down to
-// the boxes, so that a condition can always be printed without a double negative.
+// Every box of a skipped question is blank, and its answer isn't within any range. There's no case
+// for "not": `negated` pushes it down to the tests, so that a condition can always be printed
+// without a double negative.
 pub type Condition =
   | constant(Bool)
   | marked(box: TickBox, is_ticked: Bool)
+  | compared(question: Size, wanted: List<Range>, is_within: Bool)
   | both(Condition, Condition)
   | either(Condition, Condition)
 
@@ -18,9 +24,14 @@ pub spec fn holds(condition: Condition, reply: Reply) -> Bool {
   match condition {
     :constant(value) => value
     :marked(box, is_ticked) => reply.ticks.has(box) == is_ticked
+    :compared(question, wanted, is_within) => has_value_in(reply, question, wanted) == is_within
     :both(left, right) => holds(left, reply) and holds(right, reply)
     :either(left, right) => holds(left, reply) or holds(right, reply)
   }
+}
+
+pub spec fn has_value_in(reply: Reply, question: Size, wanted: [Range]) -> Bool {
+  reply.values.get(question) is some(value) and covers(wanted, value)
 }
 
 // Whether the condition only names questions that come before `position`.
@@ -28,6 +39,7 @@ pub spec fn looks_before(condition: Condition, position: Int) -> Bool {
   match condition {
     :constant(_) => true
     :marked(box, _) => box.question < position
+    :compared(question, _, _) => question < position
     :both(left, right) | :either(left, right) =>
       looks_before(left, position) and looks_before(right, position)
   }
@@ -88,22 +100,27 @@ pub fn negated(condition: Condition) -> Condition {
   match condition {
     :constant(value) => :constant(not value)
     :marked(box, is_ticked) => :marked(box, not is_ticked)
+    :compared(question, wanted, is_within) => :compared(question, wanted, not is_within)
     :both(left, right) => :either(negated(left), negated(right))
     :either(left, right) => :both(negated(left), negated(right))
   }
 }
 
-// What's left of a condition when nothing is ticked strictly between two questions.
+pub spec fn is_blank_between(reply: Reply, after: Int, before: Int) -> Bool {
+  (every box in reply.ticks { not (after < box.question < before) })
+    and (every question, _ in reply.values { not (after < question < before) })
+}
+
+// What's left of a condition when nothing is answered strictly between two questions.
 pub fn with_blanks(condition: Condition, after: Int, before: Int) -> Condition {
   claim every reply: Reply {
-    if (every box in reply.ticks { not (after < box.question < before) }) {
-      holds(result, reply) == holds(condition, reply)
-    }
+    if is_blank_between(reply, after, before) { holds(result, reply) == holds(condition, reply) }
   }
 
   match condition {
     :marked(box, is_ticked) if after < box.question < before => :constant(not is_ticked)
-    :constant(_) | :marked(_, _) => condition
+    :compared(question, _, is_within) if after < question < before => :constant(not is_within)
+    :constant(_) | :marked(_, _) | :compared(_, _, _) => condition
     :both(left, right) => both(with_blanks(left, after, before), with_blanks(right, after, before))
     :either(left, right) =>
       either(with_blanks(left, after, before), with_blanks(right, after, before))

@@ -188,7 +188,7 @@ fn send_on(
     invariant every reply: Reply {
       if is_reply(questions, reply) and holds(who, reply) {
         skips_between(questions, from, next, reply)
-          and every box in reply.ticks { not (from < box.question < next) }
+          and conditions.is_blank_between(reply, from, next)
       }
     }
 
@@ -217,7 +217,7 @@ fn shortened(questions: [Question], condition: Condition, known: Condition) -> C
   if not is_possible(questions, condition, known) { return :constant(false) }
   if not is_possible(questions, negated(condition), known) { return :constant(true) }
   match condition {
-    :constant(_) | :marked(_, _) => condition
+    :constant(_) | :marked(_, _) | :compared(_, _, _) => condition
     :both(left, right) => {
       first = shortened(questions, left, both(copy right, copy known))
       both(first, shortened(questions, right, both(first, copy known)))

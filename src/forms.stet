@@ -1,5 +1,6 @@
 // An online form as its designer describes it, and what it means to fill it in online.
 import ./conditions { Condition, Reply, TickBox, holds, looks_before }
+import ./scales { Scale }
 
 pub data Form {
   title: Text,
@@ -43,6 +44,16 @@ pub fn Question.choices(self) -> [Choice] {
   }
 }
 
+// What a condition compares the answer as, if it can.
+pub fn Question.scale(self) -> Scale? {
+  match @answer {
+    :written(:number) => :number
+    :written(:whole_number) => :whole_number
+    :written(:date) => :date
+    :written(:text | :long_text) | :one_choice(_) | :many_choices(_) | :repeated(_) => none
+  }
+}
+
 // What a paper form relies on. Reading a form file guarantees it.
 pub spec fn is_well_formed(questions: [Question]) -> Bool {
   every at, question in questions { is_well_formed_at(question, at) }
@@ -68,6 +79,7 @@ pub spec fn has_distinct_labels(choices: [Choice]) -> Bool {
 // Whether somebody could finish the online form with just these answers.
 pub spec fn is_reply(questions: [Question], reply: Reply) -> Bool {
   ticks_only_asked(questions, reply)
+    and writes_as_asked(questions, reply)
     and (every at in 0..questions.size {
       if questions[at].answer is :one_choice(choices) and holds(questions[at].when, reply) {
         has_one_tick(at, choices.size, reply)
@@ -79,6 +91,16 @@ pub spec fn ticks_only_asked(questions: [Question], reply: Reply) -> Bool {
   every box in reply.ticks {
     box.question < questions.size and holds(questions[box.question].when, reply)
   }
+}
+
+// Just the numbers and dates that are asked for have been written.
+pub spec fn writes_as_asked(questions: [Question], reply: Reply) -> Bool {
+  (every at, _ in reply.values { at < questions.size and holds(questions[at].when, reply) })
+    and (every at in 0..questions.size {
+      if questions[at].scale() is not none and holds(questions[at].when, reply) {
+        reply.values.has(at)
+      }
+    })
 }
 
 pub spec fn has_one_tick(question: Size, choice_count: Size, reply: Reply) -> Bool {

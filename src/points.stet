@@ -2,14 +2,18 @@
 import ./conditions { Condition, Reply, TickBox, holds, looks_before }
 import ./forms { Question, has_distinct_labels, is_reply }
 import ./numbering { Number, Series, is_number_of }
+import ./ranges { Range, covers }
+import ./scales { Scale }
 
 // `boxes` says that some of a question's boxes with these labels are ticked, or else that none is.
 // `other_box` and `box_or_nothing` say the same of a one-choice question, by the remaining labels.
+// `answer` says that a number or a date is in one of the ranges, or perhaps that it was skipped.
 // A mix of "and" and "or" is ambiguous in prose, so anything more becomes a list.
 pub type Point =
   | boxes(number: Number, labels: List<Text>, is_ticked: Bool)
   | other_box(number: Number, labels: List<Text>)
   | box_or_nothing(number: Number, labels: List<Text>)
+  | answer(number: Number, scale: Scale, wanted: List<Range>, or_skipped: Bool)
   | list(points: List<Point>, needs_all: Bool)
 
 // This many labels are easy to read, even if fewer remain.
@@ -40,6 +44,11 @@ pub spec fn shows_other_tick(paper: Paper, number: Number, labels: [Text]) -> Bo
   }
 }
 
+pub spec fn value_at(paper: Paper, number: Number) -> Int? {
+  at = try Size.of(number.question - 1 + (number.part else 0))
+  if is_number_of(number, at, paper.first_part) { paper.reply.values.get(at) } else { none }
+}
+
 pub spec fn is_true(point: Point, paper: Paper) -> Bool {
   match point {
     :boxes(number, labels, is_ticked) =>
@@ -47,6 +56,11 @@ pub spec fn is_true(point: Point, paper: Paper) -> Bool {
     :other_box(number, labels) => shows_other_tick(paper, number, labels)
     :box_or_nothing(number, labels) => (any label in labels { shows_tick(paper, number, label) })
       or not shows_other_tick(paper, number, [])
+    :answer(number, _, wanted, or_skipped) => if value_at(paper, number) is some(value) {
+      covers(wanted, value)
+    } else {
+      or_skipped
+    }
     :list(points, true) => every each in points { is_true(each, paper) }
     :list(points, false) => any each in points { is_true(each, paper) }
   }
@@ -57,7 +71,8 @@ pub spec fn names_before(point: Point, at: Int, first_part: Size?) -> Bool {
   match point {
     :boxes(number, _, _)
       | :other_box(number, _)
-      | :box_or_nothing(number, _) => any earlier in 0..at {
+      | :box_or_nothing(number, _)
+      | :answer(number, _, _, _) => any earlier in 0..at {
         is_number_of(number, earlier, first_part)
       }
     :list(points, _) => every each in points { names_before(each, at, first_part) }
@@ -104,7 +119,7 @@ fn with_fewer_labels(series: Series, point: Point) -> Point {
       rest = choices.map(choice => copy choice.label).filter(label => not labels.has(label))
       if is_ticked { :other_box(number, rest) } else { :box_or_nothing(number, rest) }
     }
-    :other_box(_, _) | :box_or_nothing(_, _) => point
+    :other_box(_, _) | :box_or_nothing(_, _) | :answer(_, _, _, _) => point
     :list(points, needs_all) =>
       :list(points.map(each => with_fewer_labels(series, each)), needs_all)
   }
@@ -158,6 +173,11 @@ fn add_points(edit points: List<Point>, series: Series, condition: Condition, ne
       if not (can_merge and merge(edit points, number, label, is_ticked)) {
         points.push(:boxes(number, [label], is_ticked))
       }
+    }
+    :compared(at, wanted, is_within) => {
+      scale = series.questions[at].scale() else panic("only numbers and dates are compared")
+      allowed = if is_within { copy wanted } else { ranges.complement(wanted) }
+      points.push(:answer(series.number(at), scale, allowed, not is_within))
     }
     :both(left, right) | :either(left, right) => {
       if (condition is :both(_, _)) != needs_all { return points.push(arranged(series, condition)) }

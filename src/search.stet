@@ -4,6 +4,7 @@ part proofs/search
 import ./clauses { Clause, Literal, are_met }
 import ./conditions { Condition, Reply, TickBox, holds }
 import ./forms { Question, is_reply }
+import ./ranges { Range, highest, lowest }
 
 // Only applicants who meet `among` count.
 pub fn is_possible(
@@ -29,6 +30,7 @@ pub fn is_possible(
     done += 1
   }
 
+  problem.order_floors()
   problem.clauses.push([wanted])
   problem.clauses.push([counted])
 
@@ -49,17 +51,33 @@ type Problem {
   variable_count: Size = 0,
   meanings: ProofOnly<List<Condition>> = proof_only([]),
   boxes: Map<TickBox, Size> = Map(),  // The variable that says that each box is ticked.
-  named: Set<Size> = Set(),           // The questions that those boxes belong to.
+  floors: Map<Floor, Size> = Map(),   // The variable that says that each floor is reached.
+  named: Set<Size> = Set(),           // The questions that those boxes and floors belong to.
 }
   claim @meanings.size == @variable_count
   claim every box, variable in @boxes { @meanings.get(variable) == Condition.marked(box, true) }
+  claim every floor, variable in @floors { @meanings.get(variable) == floor.condition() }
+
+// Says that the question has an answer, and that its value is at least `low`.
+data Floor { question: Size, low: Int }
+
+fn Floor.condition(self) -> Condition { :compared(@question, [Range { low: @low }], true) }
 
 // A box is only ticked if its question is asked, and then "Tick one box" gets exactly one tick.
+// A number or a date is written just if it's asked for.
 fn Problem.add_rules(edit self, questions: [Question], at: Size) {
   proved require admits_replies(self, questions)
   claim admits_replies(self, questions) and keeps_meanings(old self, self)
 
   question = questions[at]
+  if question.scale() is not none {
+    is_written = @reaches(Floor { question: at, low: lowest })
+    is_asked = @literal_of(question.when)
+    @clauses.push([is_asked, is_written.opposite()])
+    @clauses.push([is_asked.opposite(), is_written])
+    return
+  }
+
   needs_one = question.answer is :one_choice(_)
   var all_blank = @literal_of(:constant(true))
   for choice in 0..question.choices().size {
@@ -79,6 +97,22 @@ fn Problem.add_rules(edit self, questions: [Question], at: Size) {
   if needs_one { @clauses.push([asked.opposite(), all_blank.opposite()]) }
 }
 
+// An answer that reaches one of its question's floors reaches the next one down.
+fn Problem.order_floors(edit self) {
+  claim only_defines(old self, self)
+
+  floors = @floors.entry_list().sorted_by(entry => (entry.key.question, entry.key.low))
+  for at in 1..floors.size {
+    (lower, higher) = (floors[at - 1], floors[at])
+    if lower.key.question == higher.key.question {
+      @clauses.push([
+        Literal { variable: higher.value, value: false },
+        Literal { variable: lower.value, value: true },
+      ])
+    }
+  }
+}
+
 fn Problem.literal_of(edit self, condition: Condition) -> Literal {
   claim means(self, result, condition) and only_defines(old self, self)
 
@@ -90,6 +124,8 @@ fn Problem.literal_of(edit self, condition: Condition) -> Literal {
     }
     :marked(box, true) => @ticked(box)
     :marked(box, false) => @ticked(box).opposite()
+    :compared(question, wanted, true) => @misses(question, wanted).opposite()
+    :compared(question, wanted, false) => @misses(question, wanted)
     :both(left, right) => @both(@literal_of(left), @literal_of(right))
     :either(left, right) =>
       @both(@literal_of(left).opposite(), @literal_of(right).opposite()).opposite()
@@ -103,6 +139,36 @@ fn Problem.ticked(edit self, box: TickBox) -> Literal {
   literal = @add_variable(proof_only(Condition.marked(box, true)))
   @boxes[box] = literal.variable
   @named.add(box.question)
+  literal
+}
+
+fn Problem.misses(edit self, question: Size, wanted: [Range]) -> Literal {
+  claim result.variable < @meanings.size and only_defines(old self, self)
+  claim every reply: Reply {
+    says(@meanings, result, reply) == not conditions.has_value_in(reply, question, wanted)
+  }
+
+  var misses_all = @add_variable(proof_only(Condition.constant(true)))
+  @clauses.push([misses_all])
+  for range in wanted {
+    var within = @reaches(Floor { question, low: range.low })
+    if range.high < highest {
+      within = @both(within, @reaches(Floor { question, low: range.high + 1 }).opposite())
+    }
+
+    misses_all = @both(misses_all, within.opposite())
+  }
+
+  misses_all
+}
+
+fn Problem.reaches(edit self, floor: Floor) -> Literal {
+  claim means(self, result, floor.condition()) and only_defines(old self, self)
+
+  if @floors.get(floor) is some(variable) { return Literal { variable, value: true } }
+  literal = @add_variable(proof_only(floor.condition()))
+  @floors[floor] = literal.variable
+  @named.add(floor.question)
   literal
 }
 

@@ -1,6 +1,8 @@
 // Puts a look-back into words.
 import ./numbering { Place }
 import ./points { Point }
+import ./ranges { Range }
+import ./scales { Scale }
 
 // A sentence at depth 0, and otherwise a point in a list below the last clause that's less deep.
 pub data Clause { depth: Int, text: Text }
@@ -26,6 +28,8 @@ fn clauses_of(point: Point, depth: Int) -> List<Clause> {
     :other_box(number, labels) => (number, "ticked a box other than {quoted(labels, "or")}")
     :box_or_nothing(number, []) => (number, "ticked nothing")
     :box_or_nothing(number, labels) => (number, "ticked {quoted(labels, "or")} or nothing")
+    :answer(number, scale, wanted, or_skipped) =>
+      return [Clause { depth, text: about_answer(:question(number), scale, wanted, or_skipped) }]
     :list(below, needs_all) => {
       text = if needs_all { "all of these are true:" } else { "at least one of these is true:" }
       return [Clause { depth, text }] + below.flat_map(each => clauses_of(each, depth + 1))
@@ -33,6 +37,13 @@ fn clauses_of(point: Point, depth: Int) -> List<Clause> {
   }
 
   [Clause { depth, text: "you {deed} at {Place.question(number)}" }]
+}
+
+fn about_answer(question: Place, scale: Scale, wanted: [Range], or_skipped: Bool) -> Text {
+  if wanted.is_empty() { return "you skipped {question}" }
+  if wanted == [ranges.everything] { return "you answered {question}" }
+  described = wanted.map(range => scale.describe(range)).join(", or ")
+  "your answer to {question} is {described}{if or_skipped { ", or you skipped it" } else { "" }}"
 }
 
 fn quoted(labels: [Text], conjunction: Str) -> Text {

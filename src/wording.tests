@@ -82,3 +82,15 @@ test "a statement names few boxes, and is true of just the right applicants" (
     expect printed.size == choices.size - count and printed.is_sorted()
   }
 }
+
+test "a comparison names its ranges, and its opposite is true of a skipped question" {
+  questions = [Question { id: "age", line: 1, prompt: "?", answer: :written(:whole_number) }]
+  (range, is_within, words) = each(
+    (Range { low: 18 }, true, "If your answer to question 1 is at least 18."),
+    (Range { low: 18 }, false, "If your answer to question 1 is at most 17, or you skipped it."),
+    (ranges.everything, true, "If you answered question 1."),
+    (ranges.everything, false, "If you skipped question 1."),
+  )
+  point = points.point_of(Series { questions }, :compared(0, [range], is_within))
+  expect sentence("If", point).map(clause => clause.text) == [words]
+}
