@@ -141,3 +141,27 @@ test "no line is ever taken for the rest of the one above" {
 
 // With nothing on one side of it, such a break hides no line.
 expect parse(pets.replace("\n", each("\r\r\n", "\n\u{c}"))) == parse(pets)
+
+fn refusal_of_test(kind: Str, when: Str) -> Text {
+  refusal("title: A\nquestion x: X?\nanswer: {kind}\nquestion y: Y?\nwhen: {when}\nanswer: text")
+}
+
+test "a condition on a number or a date is refused just if no applicant can meet it" {
+  (kind, when, can_be_met) = each(
+    ("whole number", "x is more than 17 and x is less than 18", false),
+    ("whole number", "x is less than 0", false),
+    ("whole number", "x is not 0 and x is less than 1", false),
+    ("whole number", "not (x is at least 0)", false),
+    ("whole number", "x is more than 999999999", true),
+    ("number", "x is less than 0", true),
+    ("number", "x is more than 5 and x is less than 5.01", true),
+    ("number", "x is at least 5 and x is at most 5.00 and x is not 5", false),
+    ("date", "x is after 2027-02-28 and x is before 2027-03-01", false),
+    ("date", "x is after 2028-02-28 and x is before 2028-03-01", true),
+    ("date", "x is before 1800-01-01", true),
+  )
+  expect refusal_of_test(kind, when)
+    == if can_be_met { "accepted" } else { "5: no applicant can meet this condition" }
+}
+
+expect refusal_of_test("date", "x is after 2027-02-29").starts_with("5: '2027-02-29' can't be")
