@@ -177,13 +177,45 @@ fn add_points(edit points: List<Point>, series: Series, condition: Condition, ne
     :compared(at, wanted, is_within) => {
       scale = series.questions[at].scale() else panic("only numbers and dates are compared")
       allowed = if is_within { copy wanted } else { ranges.complement(wanted) }
-      points.push(:answer(series.number(at), scale, allowed, not is_within))
+      add_point(edit points, :answer(series.number(at), scale, allowed, not is_within), needs_all)
     }
     :both(left, right) | :either(left, right) => {
-      if (condition is :both(_, _)) != needs_all { return points.push(arranged(series, condition)) }
+      if (condition is :both(_, _)) != needs_all {
+        return add_point(edit points, arranged(series, condition), needs_all)
+      }
+
       add_points(edit points, series, left, needs_all)
       add_points(edit points, series, right, needs_all)
     }
+  }
+}
+
+// A list has just one statement about each number or date.
+fn add_point(edit points: List<Point>, take added: Point, needs_all: Bool) {
+  claim every paper: Paper {
+    is_settled(points, needs_all, paper)
+      == (is_settled(old points, needs_all, paper) or is_true(old added, paper) != needs_all)
+  }
+
+  for edit point in points {
+    if combined(point, added, needs_all) is some(statement) {
+      point = statement
+      return
+    }
+  }
+
+  points.push(added)
+}
+
+// One statement for both points, or none unless they're about the same number or date.
+fn combined(first: Point, second: Point, needs_all: Bool) -> Point? {
+  :answer(number, scale, left, left_if_skipped) = first else return none
+  :answer(about, _, right, right_if_skipped) = second else return none
+  if about != number { return none }
+  if needs_all {
+    :answer(number, scale, ranges.intersection(left, right), left_if_skipped and right_if_skipped)
+  } else {
+    :answer(number, scale, ranges.union(left, right), left_if_skipped or right_if_skipped)
   }
 }
 

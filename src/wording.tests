@@ -7,6 +7,8 @@ fn worded(condition: Str) -> List<Text> {
   questions = [
     Question { id: "one", line: 1, prompt: "?", answer: :one_choice(choices) },
     Question { id: "many", line: 2, prompt: "?", answer: :many_choices(choices) },
+    Question { id: "age", line: 3, prompt: "?", answer: :written(:whole_number) },
+    Question { id: "pay", line: 4, prompt: "?", answer: :written(:number) },
   ]
   point = points.point_of(Series { questions }, condition_syntax.parse(condition, 3, questions))
   sentence("If", point).map(clause => "-".repeat(clause.depth) + clause.text)
@@ -93,4 +95,35 @@ test "a comparison names its ranges, and its opposite is true of a skipped quest
   )
   point = points.point_of(Series { questions }, :compared(0, [range], is_within))
   expect sentence("If", point).map(clause => clause.text) == [words]
+}
+
+test "tests of one question make one statement, with its ranges lowest first" {
+  (condition, words) = each(
+    ("age is at least 65 or age is less than 18", "at most 17, or at least 65"),
+    ("age is at most 64 and age is more than 17", "at least 18 but at most 64"),
+    ("age is 3 or age is 1 or age is 2", "at least 1 but at most 3"),
+    ("age is at most 5 and age is not 4", "at most 3, or 5"),
+    ("age is at least 18 and age is at most 64 or age is 0", "0, or at least 18 but at most 64"),
+    ("not (age is 0) and age is at most 9", "at least 1 but at most 9"),
+    ("not (age is 0) and not (age is more than 9)", "at least 1 but at most 9, or you skipped it"),
+    ("age is 70 or not (age is at least 18)", "at most 17, or 70, or you skipped it"),
+  )
+  expect worded(condition) == ["If your answer to question 3 is {words}."]
+}
+
+test "tests that cover every answer between them only ask whether there is one" {
+  expect worded("pay is at most 5 or pay is more than 5") == ["If you answered question 4."]
+  expect worded("not (pay is 0 or pay is not 0)") == ["If you skipped question 4."]
+}
+
+test "a statement stays where its first test was, and only joins those in its own list" {
+  expect worded("age is at least 18 and pay is 0 and (age is 20 or one is a) and age is at most 64")
+    == [
+      "If all of these are true:",
+      "-your answer to question 3 is at least 18 but at most 64",
+      "-your answer to question 4 is 0",
+      "-at least one of these is true:",
+      "--your answer to question 3 is 20",
+      "--you ticked “A” at question 1",
+    ]
 }
