@@ -5,6 +5,7 @@ part proofs/directions
 
 import ./conditions { Condition, Reply, TickBox, both, either, holds, looks_before, negated }
 import ./forms { Question, is_reply }
+import ./ranges
 import ./search { is_possible }
 
 // What's printed before and after one question.
@@ -132,7 +133,8 @@ fn plan_look_back(questions: [Question], at: Size, edit arrivals: List<Condition
   when = questions[at].when
   skipping = both(negated(when), arrivals[at])
   if not is_possible(questions, skipping) { return none }
-  condition = shortened(questions, when, arrivals[at])
+  condition =
+    without_needless_skips(questions, shortened(questions, when, arrivals[at]), arrivals[at])
   LookBack { condition, otherwise: send_on(questions, at, skipping, edit arrivals) }
 }
 
@@ -226,5 +228,40 @@ fn shortened(questions: [Question], condition: Condition, known: Condition) -> C
       first = shortened(questions, left, both(negated(right), copy known))
       either(first, shortened(questions, right, both(negated(first), copy known)))
     }
+  }
+}
+
+// The opposite of a comparison is true of a skipped question too. That needn't be said where none
+// of the applicants who meet `known` has skipped it.
+fn without_needless_skips(
+  questions: [Question],
+  condition: Condition,
+  known: Condition,
+) -> Condition {
+  claim every reply: Reply {
+    if is_reply(questions, reply) and holds(known, reply) {
+      holds(result, reply) == holds(condition, reply)
+    }
+  }
+
+  claim every at: Int {
+    if looks_before(condition, at) { looks_before(result, at) }
+  }
+
+  match condition {
+    :constant(_) | :marked(_, _) | :compared(_, _, true) => condition
+    :compared(question, wanted, false) => {
+      is_skipped: Condition = :compared(question, [ranges.everything], false)
+      if is_possible(questions, is_skipped, known) { return condition }
+      :compared(question, ranges.complement(wanted), true)
+    }
+    :both(left, right) => :both(
+      without_needless_skips(questions, left, known),
+      without_needless_skips(questions, right, known),
+    )
+    :either(left, right) => :either(
+      without_needless_skips(questions, left, known),
+      without_needless_skips(questions, right, known),
+    )
   }
 }

@@ -50,6 +50,10 @@ fn instructions(master: Master, style: Style) -> Block {
         font,
       )
     }
+
+    if master.entries.any(entry => entry.looks_back_at_a_value()) {
+      inside.write("A skipped question has no answer to compare with a number or a date.", font)
+    }
   })
 
   pen.finish(1)

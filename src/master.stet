@@ -165,6 +165,11 @@ pub fn Entry.has_look_back(self) -> Bool {
   @look_back is not none or @parts.any(entry => entry.has_look_back())
 }
 
+pub fn Entry.looks_back_at_a_value(self) -> Bool {
+  (@look_back is some(look_back) and look_back.point.compares())
+    or @parts.any(entry => entry.looks_back_at_a_value())
+}
+
 // A checksum of the questions and directions, by which staff can match a reply to its guide.
 pub fn Master.version(self) -> Text {
   details = @entries.map(entry => entry.details()).join("")

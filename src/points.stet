@@ -19,6 +19,14 @@ pub type Point =
 // This many labels are easy to read, even if fewer remain.
 const max_short_labels = 4
 
+pub fn Point.compares(self) -> Bool {
+  match self {
+    :answer(_, _, _, _) => true
+    :boxes(_, _, _) | :other_box(_, _) | :box_or_nothing(_, _) => false
+    :list(points, _) => points.any(each => each.compares())
+  }
+}
+
 // What an applicant sees when they look back.
 pub spec data Paper { questions: List<Question>, first_part: Size?, reply: Reply }
 
