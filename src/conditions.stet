@@ -10,6 +10,8 @@ pub data Reply {
   values: Map<Size, Int> = Map(),  // Each number and date, by its question's position.
 }
 
+pub spec fn Reply.value_of(self, question: Int) -> Int? { @values.get(try Size.of(question)) }
+
 // Every box of a skipped question is blank, and its answer isn't within any range. There's no case
 // for "not": `negated` pushes it down to the tests, so that a condition can always be printed
 // without a double negative.
@@ -124,5 +126,14 @@ pub fn with_blanks(condition: Condition, after: Int, before: Int) -> Condition {
     :both(left, right) => both(with_blanks(left, after, before), with_blanks(right, after, before))
     :either(left, right) =>
       either(with_blanks(left, after, before), with_blanks(right, after, before))
+  }
+}
+
+// Every range that the condition compares that question's answer with.
+pub fn tested_ranges(condition: Condition, at: Size) -> List<Range> {
+  match condition {
+    :compared(question, wanted, _) if question == at => wanted
+    :constant(_) | :marked(_, _) | :compared(_, _, _) => []
+    :both(left, right) | :either(left, right) => tested_ranges(left, at) + tested_ranges(right, at)
   }
 }

@@ -5,7 +5,7 @@ part proofs/directions
 
 import ./conditions { Condition, Reply, TickBox, both, either, holds, looks_before, negated }
 import ./forms { Question, is_reply }
-import ./ranges
+import ./ranges { Range }
 import ./search { is_possible }
 
 // What's printed before and after one question.
@@ -14,7 +14,10 @@ pub data Directions { look_back: LookBack?, onward: Onward }
 // "Answer this question only if `condition`. Otherwise, go to `otherwise`."
 pub data LookBack { condition: Condition, otherwise: Size }
 
-pub type Onward = go_to(Size) | by_choice(List<Size>)
+pub type Onward = go_to(Size) | by_choice(List<Size>) | by_range(List<Branch>)
+
+// "If your answer is in `range`, go to `next`."
+pub data Branch { range: Range, next: Size }
 
 // An applicant's progress on paper: the questions answered so far, and where they were last sent.
 pub spec data Progress { answered: List<Int>, next: Int }
@@ -40,6 +43,10 @@ pub spec fn destination(onward: Onward, question: Int, reply: Reply) -> Int {
   match onward {
     :go_to(next) => next
     :by_choice(nexts) => beside_tick(nexts, question, reply)
+    :by_range(branches) => {
+      value = reply.value_of(question) else return lost
+      branches.first_where(branch => branch.range.has(value))?.next else lost
+    }
   }
 }
 
@@ -62,6 +69,7 @@ pub spec fn goes_forward(directions: Directions, at: Int, end: Int) -> Bool {
     and match directions.onward {
       :go_to(next) => at < next <= end
       :by_choice(nexts) => every next in nexts { at < next <= end }
+      :by_range(branches) => every branch in branches { at < branch.next <= end }
     }
 }
 
@@ -148,6 +156,14 @@ fn plan_onward(questions: [Question], at: Size, edit arrivals: List<Condition>) 
     }
   }
 
+  if questions[at].scale() is not none {
+    tested = questions[at + 1..].flat_map(later => conditions.tested_ranges(later.when, at))
+    if not tested.is_empty() {
+      branches = plan_branches(questions, at, ranges.pieces(tested), edit arrivals)
+      return if branches is [only] { :go_to(only.next) } else { :by_range(branches) }
+    }
+  }
+
   :one_choice(choices) = questions[at].answer
     else return :go_to(send_on(questions, at, questions[at].when, edit arrivals))
 
@@ -168,6 +184,28 @@ fn plan_onward(questions: [Question], at: Size, edit arrivals: List<Condition>) 
 
   if nexts.first() is some(first) and nexts.all(next => next == first) { return :go_to(first) }
   :by_choice(nexts)
+}
+
+// Neighbouring pieces that lead to the same place share a branch.
+fn plan_branches(
+  questions: [Question],
+  at: Size,
+  pieces: [Range],
+  edit arrivals: List<Condition>,
+) -> List<Branch> {
+  require at < questions.size and arrivals.size == questions.size + 1
+
+  var branches = List<Branch>()
+  for range in pieces {
+    next = send_on(questions, at, :compared(at, [range], true), edit arrivals)
+    if branches.last()?.next == next {
+      branches[branches.size - 1].range.high = range.high
+    } else {
+      branches.push(Branch { range, next })
+    }
+  }
+
+  branches
 }
 
 // Sends the applicants who meet `who` to the first question after `from` that any of them is asked.

@@ -55,6 +55,12 @@ fn walk(form: [Directions], reply: Reply) -> Walk {
           else panic("sent to a skipped question")
         nexts[tick.choice]
       }
+      :by_range(branches) => {
+        value = reply.values.get(at) else panic("sent to a skipped question")
+        [taken] = branches.filter(branch => branch.range.low <= value <= branch.range.high)
+          else panic("just one direction applies")
+        taken.next
+      }
     }
   }
 
@@ -96,10 +102,23 @@ test "each jump goes as far as it can, to a question that someone who takes it i
       :go_to(next) => {
         takers = replies.filter(reply => meets(reply, questions[at].when))
         expect is_worth_going_to(questions, next, takers)
+        expect_each_value_needs(questions, at, next, takers)
       }
       :by_choice(nexts) => for choice, next in nexts {
         takers = replies.filter(reply => reply.ticks.has(TickBox { question: at, choice }))
         expect is_worth_going_to(questions, next, takers)
+      }
+      :by_range(branches) => {
+        expect branches.size > 1
+        for n in 1..branches.size {
+          (lower, higher) = (branches[n - 1], branches[n])
+          expect lower.range.high + 1 == higher.range.low and lower.next != higher.next
+        }
+
+        for branch in branches {
+          takers = replies.filter(reply => meets(reply, :compared(at, [branch.range], true)))
+          expect_each_value_needs(questions, at, branch.next, takers)
+        }
       }
     }
   }
@@ -107,6 +126,13 @@ test "each jump goes as far as it can, to a question that someone who takes it i
 
 fn is_worth_going_to(questions: [Question], at: Int, takers: [Reply]) -> Bool {
   at == questions.size or takers.any(reply => meets(reply, questions[at].when))
+}
+
+// No number that's written at `at` would be enough to send somebody further.
+fn expect_each_value_needs(questions: [Question], at: Size, next: Int, takers: [Reply]) {
+  for value in Set.of(takers.filter_map(reply => reply.values.get(at))) {
+    expect is_worth_going_to(questions, next, takers.filter(reply => reply.values.get(at) == value))
+  }
 }
 
 // Questions that are each reached in several ways, but only by those who ticked something other

@@ -37,6 +37,11 @@ pub spec fn heading_from(exit: Exit, question: Int, reply: Reply) -> Heading {
     :below(place) | :after_items(place) => :to(place)
     :beside_choices(places, for_the_rest) =>
       heading_beside_tick(places, for_the_rest, question, reply)
+    :by_range(branches) => {
+      value = reply.value_of(question) else return :lost
+      branch = branches.first_where(each => each.range.has(value)) else return :lost
+      :to(branch.place)
+    }
   }
 }
 
@@ -124,6 +129,7 @@ pub spec fn exits(exit: Exit) -> [Place] {
     :carry_on => []
     :below(place) | :after_items(place) => [place]
     :beside_choices(places, for_the_rest) => (places + [for_the_rest]).filter_map(place => place)
+    :by_range(branches) => branches.map(branch => branch.place)
   }
 }
 

@@ -1,6 +1,11 @@
 // Whole forms whose conditions test numbers and dates.
+import ./documents
 import ./editions { Edition }
-import ./printed { master_of, texts }
+import ./forms { Mistake }
+import ./pdf { PaperSize }
+import ./printed { is_tidy, master_of, texts }
+import ./question_layout
+import ./staff_guide
 
 const pay = """
   question works: Are you in paid work?
@@ -67,4 +72,42 @@ test "only a form that looks back at a number or a date explains that a skipped 
   blocks = editions.form_blocks(master_of(pay + last), each(Edition.all).style(:a4))
   words = blocks.flat_map(block => texts(block.marks)).join(" ")
   expect words.contains("A skipped question has no answer to compare") == is_explained
+}
+
+const bus_pass = """
+  question age: How old are you?
+    answer: whole number
+  question guardian: Who looks after you?
+    when: age is less than 18
+    answer: text
+  """
+
+test "the directions are below the box in each edition, and are in the guide" {
+  entry = master_of(bus_pass).entries[0]
+  young = "If your answer is at most 17, go to question 2"
+  older = "If your answer is at least 18, go to the end of the form"
+  style = each(Edition.all).style(:a4)
+  drawn = question_layout.block(entry, style)
+  expect texts(drawn.marks).join(" ") == "1 How old are you? Write a whole number. {young} {older}"
+  expect is_tidy(drawn.marks, style.width(), drawn.height)
+
+  box = drawn.marks.find_where(mark => mark.shape is :frame(_, _)) else panic("there's no box")
+  expect texts(drawn.marks[box..].filter(mark => mark.y > drawn.marks[box].y)).join(" ")
+    == "{young} {older}"
+
+  notes = staff_guide.notes_block(entry, "age", staff_guide.page_style(:a4))
+  expect texts(notes.marks).join(" ").ends_with("Next {young} Next {older}")
+}
+
+test "the version changes with a limit, whether a direction or a look-back prints it" {
+  source = each(bus_pass, pay + asked_when("why", "rent is less than 18"))
+  expect master_of(source.replace("18", "19")).version() != master_of(source).version()
+}
+
+test "a question with more directions than a page holds is refused" {
+  years = List.filled_by(20, year => asked_when("y{year}", "age is {20 + year}")).join("")
+  expect documents.make_all(master_of("{bus_pass}\n{years}"), each(PaperSize.all)) fails Mistake {
+    line: 2,
+    ..,
+  }
 }

@@ -11,6 +11,7 @@ import ./filling_in {
 import ./forms { Form, Question, is_reply, is_well_formed }
 import ./numbering { Number, Place, Series, is_number_of }
 import ./points { Point, paper_of }
+import ./ranges { Range }
 import ./wording { Clause }
 
 // Only `Master.new` makes one, so its claims cover every document.
@@ -38,7 +39,11 @@ pub type Exit =
   | carry_on
   | below(Place)
   | beside_choices(places: List<Place?>, for_the_rest: Place?)
+  | by_range(List<Branch>)
   | after_items(Place)
+
+// "If your answer is in `range`, go to `place`."
+pub data Branch { range: Range, place: Place }
 
 // A longer list has its commonest direction once, to save room.
 const max_fully_directed_choices = 12
@@ -123,6 +128,10 @@ fn exit_of(series: Series, at: Int, onward: directions.Onward) -> Exit {
       places = nexts.map(next => if next == common { none } else { series.place(next) })
       :beside_choices(places, common.map(next => series.place(next)))
     }
+    :by_range(branches) => :by_range(branches.map(branch => Branch {
+      range: branch.range,
+      place: series.place(branch.next),
+    }))
   }
 }
 
@@ -148,11 +157,17 @@ pub fn Entry.direction_for(self, choice: Int) -> Text? {
   (try (places[choice] else for_the_rest)).direction()
 }
 
-pub fn Entry.direction_below(self) -> Text? {
+pub fn Entry.directions_below(self) -> List<Text> {
   match @exit {
-    :below(place) => "Now go to {place}"
-    :beside_choices(_, some(place)) => "If your box has no direction, go to {place}"
-    :carry_on | :beside_choices(_, none) | :after_items(_) => none
+    :below(place) => ["Now go to {place}"]
+    :beside_choices(_, some(place)) => ["If your box has no direction, go to {place}"]
+    :by_range(branches) => {
+      scale = @question.scale() else panic("only numbers and dates have ranges")
+      branches.map(
+        branch => "If your answer is {scale.describe(branch.range)}, go to {branch.place}"
+      )
+    }
+    :carry_on | :beside_choices(_, none) | :after_items(_) => []
   }
 }
 
@@ -207,7 +222,7 @@ fn Entry.outline(self) -> Text {
     text += "    [ ] {choice.label}{direction}\n"
   }
 
-  if @direction_below() is some(direction) { text += "    -> {direction}\n" }
+  for direction in @directions_below() { text += "    -> {direction}\n" }
   for entry in @parts { text += entry.outline() }
   if @exit is :after_items(place) { text += "\n    -> After the last entry, go to {place}\n" }
   text

@@ -82,7 +82,7 @@ fn draw_question(edit pen: Pen, entry: Entry, columns: Int) {
     }
   }
 
-  if entry.direction_below() is some(direction) {
+  for direction in entry.directions_below() {
     pen.skip(font.size / 2)
     draw_direction(edit pen, direction)
   }

@@ -11,8 +11,10 @@ pub data Range { low: Int = lowest, high: Int = highest }
 
 pub const everything = Range {}
 
+pub fn Range.has(self, value: Int) -> Bool { @low <= value <= @high }
+
 pub spec fn covers(ranges: [Range], value: Int) -> Bool {
-  any range in ranges { range.low <= value <= range.high }
+  any range in ranges { range.has(value) }
 }
 
 pub fn intersection(left: [Range], right: [Range]) -> List<Range> {
@@ -45,6 +47,19 @@ pub fn union(left: [Range], right: [Range]) -> List<Range> {
   }
 
   complement(intersection(complement(left), complement(right)))
+}
+
+// Divides all the values into ranges, lowest first, none of which is partly in one of `tested`.
+pub fn pieces(tested: [Range]) -> List<Range> {
+  var found = List<Range>(), low = lowest
+  for start in tested.flat_map(range => [range] + outside(range)).map(range => range.low).sorted() {
+    if start > low {
+      found.push(Range { low, high: start - 1 })
+      low = start
+    }
+  }
+
+  found + [Range { low }]
 }
 
 fn outside(range: Range) -> List<Range> {

@@ -26,3 +26,8 @@ test "each result has the right values, in as few ranges as it can and lowest fi
 
 expect complement([]) == [everything] and complement([everything]).is_empty()
 expect union([Range { high: 17 }], [Range { low: 18 }]) == [everything]
+
+expect pieces([]) == [everything] and pieces([everything]) == [everything]
+
+expect pieces([Range { low: 9 }, Range { low: 5, high: 5 }, Range { high: 8 }])
+  == [Range { high: 4 }, Range { low: 5, high: 5 }, Range { low: 6, high: 8 }, Range { low: 9 }]

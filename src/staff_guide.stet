@@ -100,8 +100,8 @@ fn notes_in_columns(entry: Entry, field: Str, style: Style, columns: Int) -> Blo
   draw_fact(edit pen, "Field", field)
   draw_fact(edit pen, "Type in", what_to_type(entry.question.answer))
   if not entry.question.choices().is_empty() { draw_codes(edit pen, entry, columns) }
-  if entry.exit is :below(_) and entry.direction_below() is some(direction) {
-    draw_fact(edit pen, "Next", direction)
+  if entry.exit is :below(_) | :by_range(_) {
+    for direction in entry.directions_below() { draw_fact(edit pen, "Next", direction) }
   }
 
   if entry.exit is :after_items(place) {
