@@ -76,7 +76,13 @@ def visit(question, answers, ticks):
         return False, question.look_back.otherwise
     assert question.id in answers, f"question {question.number} isn't asked online"
     ticks[question.number] = answers[question.id]
-    places = {question.beside[choice] or question.for_the_rest for choice in answers[question.id]} | {question.below}
+    if question.by_range:
+        [value] = answers[question.id]
+        places = [place for has, place in question.by_range if has(value)]
+        assert len(places) == 1 and not question.below, f"{value} has no single direction at {question.number}"
+        return True, places[0]
+    ticked = answers[question.id] if question.beside else []
+    places = {question.beside[choice] or question.for_the_rest for choice in ticked} | {question.below}
     assert len(places - {None}) <= 1, f"question {question.number} points two ways"
     return True, next(filter(None, places), None)
 
@@ -163,6 +169,15 @@ def check_wording(paper, questions, has_hints=True):
             texts = [question.prompt, has_hints and question.hint, *question.choices.values()]
             assert stop.wording == [text.replace(" ", "") for text in texts if text], stop
             assert list(stop.beside) == list(question.choices), stop
+            check_ranges(stop, question.values)
+
+
+def check_ranges(stop, values):
+    """The ranges are lowest first, each is somebody's, and no two neighbours lead to one place."""
+    if stop.by_range:
+        taken = [at for value in values for at, (has, _) in enumerate(stop.by_range) if has(value)]
+        assert taken == sorted(taken) and set(taken) == set(range(len(stop.by_range))) != {0}, stop
+        assert all(lower[1] != higher[1] for lower, higher in zip(stop.by_range, stop.by_range[1:])), stop
 
 
 def entry_count(paper):
@@ -225,26 +240,28 @@ def check_form(rng, questions, replies, paper):
 
 
 sheet_sizes = set()
-for seed in range(150):
-    print("seed", seed)
-    rng = random.Random(seed)
-    check_form(rng, *random_questions(rng, "q", 8, [], [{}]), rng.choice(["a4", "letter"]))
 
-# Some sheets did lead from one entry to another.
-assert sheet_sizes >= {1, 2, 3}, sheet_sizes
+if __name__ == "__main__":
+    for seed in range(150):
+        print("seed", seed)
+        rng = random.Random(seed)
+        check_form(rng, *random_questions(rng, "q", 8, [], [{}]), rng.choice(["a4", "letter"]))
 
-# The look-backs did make every kind of statement.
-assert reading.statements_read == set(reading.STATEMENTS), reading.statements_read
+    # Some sheets did lead from one entry to another.
+    assert sheet_sizes >= {1, 2, 3}, sheet_sizes
 
-layouts = set()
-for seed in range(40):
-    print("wordy seed", seed)
-    rng = random.Random(seed)
-    check_form(rng, *wordy_questions(rng), rng.choice(["a4", "letter"]))
-    for stop in reading.read_form("form-large-print"):
-        if type(stop) is Asked:
-            check_shared_direction(stop)
-            layouts.add((stop.columns, any(stop.beside.values())))
+    # The look-backs did make every kind of statement.
+    assert reading.statements_read == set(reading.STATEMENTS), reading.statements_read
 
-# The forms did need columns, with and without directions. Directions wrap in a third, so it saves no room.
-assert layouts >= {(2, True), (2, False), (3, False)}, layouts
+    layouts = set()
+    for seed in range(40):
+        print("wordy seed", seed)
+        rng = random.Random(seed)
+        check_form(rng, *wordy_questions(rng), rng.choice(["a4", "letter"]))
+        for stop in reading.read_form("form-large-print"):
+            if type(stop) is Asked:
+                check_shared_direction(stop)
+                layouts.add((stop.columns, any(stop.beside.values())))
+
+    # The forms did need columns, with and without directions. Directions wrap in a third, so it saves no room.
+    assert layouts >= {(2, True), (2, False), (3, False)}, layouts

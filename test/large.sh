@@ -44,3 +44,21 @@ timeout 50 "$PROGRAM" outline screening > outline
 timeout 50 "$PROGRAM" outline stages > outline
 [ "$(grep -c 'Never -> Go to question 31' outline)" = 1 ]
 [ "$(grep -c 'Never -> Go to the end of the form' outline)" = 28 ]
+
+# Each amount is only asked for if the one before is over a limit.
+{
+  printf 'title: Amounts\nquestion n1: How much?\nanswer: number\n'
+  for n in $(seq 2 1000); do
+    printf 'question n%s: How much?\nanswer: number\nwhen: n%s is more than %s\n' "$n" "$((n - 1))" "$n"
+  done
+} > amounts
+timeout 50 "$PROGRAM" build amounts --out out > summary
+[ "$(grep -c 'If your answer is at most [0-9]*, go to the end of the form' out/form.pdf)" = 999 ]
+
+# One number has 300 limits, and each leads to a question of its own.
+{
+  printf 'title: Codes\nquestion code: Which code?\nanswer: number\n'
+  for n in $(seq 300); do ask "q$n" "code is $n"; done
+} > codes
+timeout 50 "$PROGRAM" outline codes > outline
+[ "$(grep -c 'If your answer is' outline)" = 601 ]

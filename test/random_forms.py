@@ -1,10 +1,25 @@
 """Random forms, and every way to fill them in online."""
 import itertools
+import operator
 from collections import namedtuple
+from datetime import date, timedelta
+from fractions import Fraction
 
 # `applies` is a function of the answers so far, which map a question's id to its set of ticks.
-# `choices` maps each choice's id to its label.
-Question = namedtuple("Question", "id kind section prompt hint choices when applies parts room")
+# `choices` maps each choice's id to its label. If conditions can test a question's number or date,
+# `values` has those to try, and its answer is a set of one of them.
+Question = namedtuple("Question", "id kind section prompt hint choices when applies parts room values", defaults=[()])
+
+NUMBER_TESTS = {"less than": operator.lt, "at most": operator.le, "more than": operator.gt, "at least": operator.ge}
+DATE_TESTS = {"before": operator.lt, "on or before": operator.le, "after": operator.gt, "on or after": operator.ge}
+
+# The values have each limit, and something on each side of it.
+LIMITS = {"number": ["-0.5", "0", "0.01"], "whole number": ["0", "1", "3"], "date": ["2000-02-28", "2000-03-01"]}
+VALUES = {
+    "number": [Fraction(each) for each in "-0.501 -0.5 -1/3 0 0.001 0.01 0.011".split()],
+    "whole number": list(range(5)),
+    "date": [date(2000, 2, 27) + timedelta(days) for days in range(5)],
+}
 
 WORDS = ["a", "your", "partner’s", "café", "(£5)", "in\\out", "accommodation", "W" * 12]
 
@@ -14,9 +29,22 @@ def bracketed(rng, brackets, id, most_words):
     return brackets[0] + " ".join([id] + rng.choices(WORDS, k=rng.randint(0, most_words))) + brackets[1]
 
 
+def random_comparison(rng, question):
+    tests, read = (DATE_TESTS, date.fromisoformat) if question.kind == "date" else (NUMBER_TESTS, Fraction)
+    words, compare = rng.choice([("", operator.eq), ("not", operator.ne), *tests.items()])
+    limit = rng.choice(LIMITS[question.kind])
+    if rng.random() < 0.1:
+        text = f"not ({question.id} is {limit} or {question.id} is not {limit})"
+        return text, lambda answers: question.id not in answers
+    wanted = {value for value in question.values if compare(value, read(limit))}
+    return f"{question.id} is {words} {limit}", lambda answers: bool(answers.get(question.id, set()) & wanted)
+
+
 def random_condition(rng, earlier, depth):
     if depth == 0:
         question = rng.choice(earlier)
+        if question.values:
+            return random_comparison(rng, question)
         count = rng.choice([1, 2, 5, 6]) if len(question.choices) == 6 else rng.randint(1, 2)
         named = rng.sample(list(question.choices), count)
         verb = "includes" if question.kind == "many choices" else rng.choice(["is", "is not"])
@@ -35,17 +63,18 @@ def random_condition(rng, earlier, depth):
 def answer_online(replies, question):
     sizes = range(3) if question.kind == "many choices" else [min(1, len(question.choices))]
     ways = [set(ticks) for size in sizes for ticks in itertools.combinations(question.choices, size)]
+    ways = [{value} for value in question.values] or ways
     skipped = [reply for reply in replies if not question.applies(reply)]
     asked = [reply for reply in replies if question.applies(reply)]
     return skipped + [{**reply, question.id: way} for reply in asked for way in ways]
 
 
-def random_questions(rng, prefix, count, outer, replies, most_words=0):
+def random_questions(rng, prefix, count, outer, replies, most_words=0, has_limits=False):
     """Returns the questions, and every reply to them. `parts` holds another such pair."""
     questions = []
     kinds = ["one choice"] * 3 + ["many choices", "text"] + ["repeated"] * (prefix == "q")
     for at in range(count):
-        earlier = [question for question in outer + questions if question.choices]
+        earlier = [question for question in outer + questions if question.choices or question.values]
         when, applies = None, lambda answers: True
         if earlier and rng.random() < 0.8:
             # A deep condition about long labels wouldn't fit on a page.
@@ -53,18 +82,21 @@ def random_questions(rng, prefix, count, outer, replies, most_words=0):
             if any(map(candidate[1], replies)):
                 when, applies = candidate
         kind, id, parts, room = rng.choice(kinds), f"{prefix}{at}", None, None
+        values = ()
+        if has_limits and len(replies) < 100 and rng.random() < 0.5:
+            kind, values = rng.choice(list(VALUES.items()))
         ids = {"one choice": "abcdef"[: rng.choice([2, 3] if most_words else [2, 2, 3, 3, 6])], "many choices": "ab"}.get(kind, "")
         choices = {each: bracketed(rng, "[]", each, most_words) for each in ids}
         if kind == "text":
             kind = rng.choice(["text", "long text", "number", "date"])
         if kind == "repeated":
             asked = list(filter(applies, replies))
-            parts = random_questions(rng, f"{id}p", rng.choice([1, 2, 3, 3, 4]), outer + questions, asked, most_words)
+            parts = random_questions(rng, f"{id}p", rng.choice([1, 2, 3, 3, 4]), outer + questions, asked, most_words, has_limits)
             room = rng.choice([None, 1, 2, 3])
         section = f"Section {id}" if prefix == "q" and rng.random() < 0.2 else None
         hint = bracketed(rng, "{}", id, most_words) if rng.random() < 0.3 else None
         prompt = bracketed(rng, "<>", id, 2 * most_words)
-        questions.append(Question(id, kind, section, prompt, hint, choices, when, applies, parts, room))
+        questions.append(Question(id, kind, section, prompt, hint, choices, when, applies, parts, room, values))
         replies = answer_online(replies, questions[-1])
     return questions, replies
 

@@ -1,14 +1,17 @@
 """Reads the built PDF files as lists of stops, using only what a person could see in them."""
 import itertools
+import operator
 import re
 from collections import namedtuple
+from datetime import datetime
+from fractions import Fraction
 
 from marks import read_marks
 
 # The kinds of stop. `beside` maps each choice to its direction, `for_the_rest` is for the choices
-# that have none, and `below` is for everyone.
+# that have none, and `below` is for everyone. `by_range` pairs a test of a value with its place.
 Asked = namedtuple(
-    "Asked", "number id wording look_back beside below if_none columns for_the_rest", defaults=[None, None]
+    "Asked", "number id wording look_back beside below if_none by_range columns for_the_rest", defaults=[None, None]
 )
 EntryStart = namedtuple("EntryStart", "number")
 EntryEnd = namedtuple("EntryEnd", "if_more if_not")
@@ -30,6 +33,16 @@ STATEMENTS = {
     "ticked nothing": lambda ticked, _: not ticked,
 }
 statements_read = set()
+
+# The same for a number or a date, given whether there is one and whether it's in a range that's named.
+COMPARISONS = {
+    "your answer to Q is (?!.*skipped)(.*)": lambda _, is_within: is_within,
+    "your answer to Q is (.*), or you skipped it": lambda is_answered, is_within: is_within or not is_answered,
+    "you answered Q()": lambda is_answered, _: is_answered,
+    "you skipped Q()": lambda is_answered, _: not is_answered,
+}
+LOWER_ENDS = {"more than ": operator.gt, "at least ": operator.ge, "on or after ": operator.ge}
+UPPER_ENDS = {"less than ": operator.lt, "at most ": operator.le, "before ": operator.lt}
 
 
 def words_of(texts):
@@ -62,6 +75,34 @@ def position(number):
     return [int(piece) for piece in number.split(".")]
 
 
+def read_end(words, ends):
+    opening = next(each for each in ends if words.startswith(each))
+    limit = words.removeprefix(opening)
+    is_number = re.fullmatch(r"-?\d+(\.(?!00)\d\d)?", limit)
+    return ends[opening], Fraction(limit) if is_number else datetime.strptime(limit, "%d %B %Y").date()
+
+
+def read_range(words):
+    """Returns a test of whether a value is in the range."""
+    kinds = [LOWER_ENDS, UPPER_ENDS] if " but " in words else [{**LOWER_ENDS, **UPPER_ENDS, "": operator.eq}]
+    ends = [read_end(end, kind) for end, kind in zip(words.split(" but "), kinds)]
+    return lambda value: all(compare(value, limit) for compare, limit in ends)
+
+
+def read_ranges(words):
+    return [(read_range(each), place) for each, place in re.findall("If your answer is (.*?), go to " + PLACE, words)]
+
+
+def read_comparison(words, earlier):
+    statement = re.sub(PLACE, "Q", find(r"((your answer|you answered|you skipped q).*?)\.? $", words))
+    [pattern] = [each for each in COMPARISONS if re.fullmatch(each, statement)]
+    statements_read.add(pattern)
+    ranges = [read_range(each) for each in find(pattern, statement).split(", or ") if each]
+    return lambda ticks: COMPARISONS[pattern](
+        earlier in ticks, any(has(value) for has in ranges for value in ticks.get(earlier, ()))
+    )
+
+
 def read_look_back(number, texts):
     if "Look back" not in words_of(texts):
         return None
@@ -80,8 +121,10 @@ def read_look_back(number, texts):
         if below:
             combine = {"all": all, "at least one": any}[find("(all|at least one) of these", words)]
             return lambda ticks: combine(point(ticks) for point in below)
-        earlier = find(r"at question ([\d.]*\d)", words)
+        earlier = find(r"question ([\d.]*\d)", words)
         assert position(earlier) < position(number), "a look-back looks ahead"
+        if "at question" not in words:
+            return read_comparison(words, earlier)
         named = set(re.findall(r"“\[(\w+)", words))
         statement = find("you (.*) at question", re.sub("“.*?”", "X", words))
         [pattern] = [each for each in STATEMENTS if re.fullmatch(each, statement)]
@@ -120,6 +163,7 @@ def read_question(texts):
         read_choices(above_shared_direction(texts)),
         find("Now go to " + PLACE, words),
         find("none to add, go to " + PLACE, words),
+        read_ranges(words),
         len({mark.left for mark in texts if mark.is_tick_box}),
         find("If your box has no direction, go to " + PLACE, words),
     )
@@ -184,6 +228,7 @@ def read_notes(texts):
         {code: place or None for _, code, place in codes},
         find("Next Now go to " + PLACE, words),
         find("Next After the last entry, go to " + PLACE, words),
+        read_ranges(words),
     )
 
 
