@@ -73,6 +73,12 @@ pub spec fn goes_forward(directions: Directions, at: Int, end: Int) -> Bool {
     }
 }
 
+// If there are directions by range, just one of them applies to any value.
+pub spec fn is_unambiguous(onward: Onward) -> Bool {
+  :by_range(branches) = onward else return true
+  every value: Int { branches.count(branch => branch.range.has(value)) == 1 }
+}
+
 // Directions for the questions from `first` on, where the applicants who meet `starters` begin.
 pub fn plan(
   questions: [Question],
@@ -92,6 +98,8 @@ pub fn plan(
 
   // Even somebody who makes a mistake is never sent backward, or to a question that isn't there.
   claim every at in 0..result.size { goes_forward(result[at], first + at, questions.size) }
+
+  claim every directions in result { is_unambiguous(directions.onward) }
 
   // Nobody has to look back at a question that's still ahead, unless the designer's condition does.
   claim every at in 0..result.size {
@@ -150,6 +158,7 @@ fn plan_onward(questions: [Question], at: Size, edit arrivals: List<Condition>) 
   require at < questions.size and arrivals.size == questions.size + 1
   claim loses_nobody(old arrivals, arrivals)
   claim goes_forward(Directions { look_back: none, onward: result }, at, questions.size)
+  claim is_unambiguous(result)
   claim every reply: Reply {
     if is_reply(questions, reply) and holds(questions[at].when, reply) {
       lands_safely(questions, arrivals, at, destination(result, at, reply), reply)
@@ -160,6 +169,12 @@ fn plan_onward(questions: [Question], at: Size, edit arrivals: List<Condition>) 
     tested = questions[at + 1..].flat_map(later => conditions.tested_ranges(later.when, at))
     if not tested.is_empty() {
       branches = plan_branches(questions, at, ranges.pieces(tested), edit arrivals)
+      prove every reply: Reply {
+        if reply.values.has(at) { takes_a_branch(branches, at, reply) }
+      } by {
+        some_branch_is_taken(branches, at, reply)
+      }
+
       return if branches is [only] { :go_to(only.next) } else { :by_range(branches) }
     }
   }
@@ -194,9 +209,26 @@ fn plan_branches(
   edit arrivals: List<Condition>,
 ) -> List<Branch> {
   require at < questions.size and arrivals.size == questions.size + 1
+  proved require ranges.is_division(pieces)
+  claim loses_nobody(old arrivals, arrivals)
+  claim every value: Int { result.count(branch => branch.range.has(value)) == 1 }
+  claim every branch in result { is_safe_branch(questions, arrivals, at, branch) }
 
   var branches = List<Branch>()
-  for range in pieces {
+  for done, range in pieces {
+    invariant loses_nobody(old arrivals, arrivals)
+    invariant (done == 0) == branches.is_empty()
+    invariant if branches.last() is some(last) {
+      last.range.low <= last.range.high == pieces[done - 1].high
+    }
+
+    invariant every value: Int {
+      branches.count(branch => branch.range.has(value))
+        == if done > 0 and value <= pieces[done - 1].high { 1 } else { 0 }
+    }
+
+    invariant every branch in branches { is_safe_branch(questions, arrivals, at, branch) }
+
     next = send_on(questions, at, :compared(at, [range], true), edit arrivals)
     if branches.last()?.next == next {
       branches[branches.size - 1].range.high = range.high

@@ -76,6 +76,7 @@ pub spec fn is_faithful(
     and asks_as_online(entries, questions, first_part, starters)
     and only_jumps_forward(entries, first_part)
     and only_looks_behind(entries, first_part)
+    and (every entry in entries { has_one_direction(entry.exit) })
 }
 
 // Within an item, the parts follow the repeated question, and everyone who's asked it begins them.
@@ -144,4 +145,10 @@ pub spec fn only_looks_behind(entries: [Entry], first_part: Size?) -> Bool {
   every at, entry in entries {
     if entry.look_back is some(look_back) { names_before(look_back.point, first + at, first_part) }
   }
+}
+
+// Whatever number or date is written, exactly one of the directions below it applies.
+pub spec fn has_one_direction(exit: Exit) -> Bool {
+  :by_range(branches) = exit else return true
+  every value: Int { branches.count(branch => branch.range.has(value)) == 1 }
 }

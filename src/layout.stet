@@ -185,6 +185,7 @@ pub fn Pen.place(edit self, columns: [(Int, Pen)]) {
 
 // Writes `text` in a column `indent` from the left, with `label` hanging at `label_x` beside it.
 pub fn Pen.write_labeled(edit self, label_x: Int, label: Str, indent: Int, text: Str) {
+  claim has_text(@marks, text)
   claim keeps_texts(old @marks, @marks)
 
   var left = @narrower(@width - indent + label_x), right = @narrower(indent)

@@ -8,11 +8,18 @@ import ./pdf { Mark }
 
 pub const max_columns = 3
 
-// The marks have the master's number for the question, its prompt and all its choices.
+// The marks have the master's number for the question, its prompt, all its choices and the
+// directions below them.
 pub spec fn shows_question(marks: [Mark], entry: Entry) -> Bool {
   has_text(marks, entry.number.text())
     and has_text(marks, entry.question.prompt)
     and shows_choices(marks, entry)
+    and shows_directions_below(marks, entry)
+}
+
+pub spec fn shows_directions_below(marks: [Mark], entry: Entry) -> Bool {
+  entry.directions_below() returns _
+    and every direction in entry.directions_below() { has_text(marks, direction) }
 }
 
 pub spec fn shows_choices(marks: [Mark], entry: Entry) -> Bool {
@@ -59,6 +66,7 @@ fn badge(number: Str, style: Style) -> Pen {
 
 fn draw_question(edit pen: Pen, entry: Entry, columns: Int) {
   claim has_text(pen.marks, entry.question.prompt) and shows_choices(pen.marks, entry)
+  claim shows_directions_below(pen.marks, entry)
 
   font = pen.font
   if entry.look_back is not none {
@@ -102,6 +110,9 @@ pub fn draw_clause(edit pen: Pen, clause: Clause) {
 }
 
 pub fn draw_direction(edit pen: Pen, text: Str) {
+  claim has_text(pen.marks, text)
+  claim keeps_texts(old pen.marks, pen.marks)
+
   font = pen.font
   var arrow = pen.narrower(0), words = pen.narrower(font.size)
   arrow.skip(font.size / 3)

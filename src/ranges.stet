@@ -49,10 +49,23 @@ pub fn union(left: [Range], right: [Range]) -> List<Range> {
   complement(intersection(complement(left), complement(right)))
 }
 
+// Each range begins where the one before it ends, and together they have every value.
+pub spec fn is_division(pieces: [Range]) -> Bool {
+  pieces.size > 0
+    and pieces[0].low == lowest
+    and pieces[pieces.size - 1].high == highest
+    and (every piece in pieces { piece.low <= piece.high })
+    and (every at in 1..pieces.size { pieces[at - 1].high + 1 == pieces[at].low })
+}
+
 // Divides all the values into ranges, lowest first, none of which is partly in one of `tested`.
 pub fn pieces(tested: [Range]) -> List<Range> {
+  claim is_division(result)
+
   var found = List<Range>(), low = lowest
   for start in tested.flat_map(range => [range] + outside(range)).map(range => range.low).sorted() {
+    invariant is_division(found + [Range { low }])
+
     if start > low {
       found.push(Range { low, high: start - 1 })
       low = start

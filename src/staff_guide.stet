@@ -4,7 +4,7 @@ import ./layout { Pen, Style, has_text, keeps_texts }
 import ./master { Entry, Master }
 import ./pages { Block, is_among }
 import ./pdf { PaperSize }
-import ./question_layout { max_columns }
+import ./question_layout { max_columns, shows_directions_below }
 
 const fact_indent = 55
 
@@ -68,6 +68,7 @@ pub fn part_field(field: Str, asked: Entry) -> Text { "{field}[].{asked.question
 // As on the form, a question and its choices are one block, in as few columns as will fit.
 pub fn notes_block(entry: Entry, field: Str, style: Style) -> Block {
   claim has_text(result.marks, caption(entry))
+  claim if entry.exit is :by_range(_) { shows_directions_below(result.marks, entry) }
   claim every at in 0..entry.question.choices().size {
     has_text(result.marks, code_line(entry, at))
   }
@@ -82,6 +83,7 @@ pub fn notes_block(entry: Entry, field: Str, style: Style) -> Block {
 
 fn notes_in_columns(entry: Entry, field: Str, style: Style, columns: Int) -> Block {
   claim has_text(result.marks, caption(entry))
+  claim if entry.exit is :by_range(_) { shows_directions_below(result.marks, entry) }
   claim every at in 0..entry.question.choices().size {
     has_text(result.marks, code_line(entry, at))
   }

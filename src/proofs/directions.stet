@@ -29,6 +29,37 @@ spec fn lands_safely(
     and skips_between(questions, from, to, reply)
 }
 
+spec fn is_safe_branch(
+  questions: [Question],
+  arrivals: [Condition],
+  at: Size,
+  branch: Branch,
+) -> Bool {
+  at < branch.next <= questions.size and every reply: Reply {
+    if is_reply(questions, reply)
+        and reply.values.get(at) is some(value)
+        and branch.range.has(value) {
+      lands_safely(questions, arrivals, at, branch.next, reply)
+    }
+  }
+}
+
+spec fn takes_a_branch(branches: List<Branch>, at: Size, reply: Reply) -> Bool {
+  reply.values.get(at) is some(value) and any branch in branches {
+    branch.range.has(value) and branch.next == destination(:by_range(branches), at, reply)
+  }
+}
+
+proof fn some_branch_is_taken(branches: List<Branch>, at: Size, reply: Reply) {
+  require reply.values.has(at) and is_unambiguous(:by_range(branches))
+  claim takes_a_branch(branches, at, reply)
+
+  if reply.values.get(at) is some(value) {
+    prove branches.count(branch => branch.range.has(value)) == 1
+    prove branches.any(branch => branch.range.has(value))
+  }
+}
+
 spec fn skips_between(questions: [Question], from: Int, to: Int, reply: Reply) -> Bool {
   every first in 0..=from {
     asked_online(questions, first, to, reply) == asked_online(questions, first, from + 1, reply)
