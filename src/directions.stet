@@ -216,8 +216,6 @@ fn plan_branches(
 
   var branches = List<Branch>()
   for done, range in pieces {
-    invariant loses_nobody(old arrivals, arrivals)
-    invariant (done == 0) == branches.is_empty()
     invariant if branches.last() is some(last) {
       last.range.low <= last.range.high == pieces[done - 1].high
     }

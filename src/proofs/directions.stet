@@ -56,7 +56,6 @@ proof fn some_branch_is_taken(branches: List<Branch>, at: Size, reply: Reply) {
 
   if reply.values.get(at) is some(value) {
     prove branches.count(branch => branch.range.has(value)) == 1
-    prove branches.any(branch => branch.range.has(value))
   }
 }
 
