@@ -48,15 +48,22 @@ Indentation doesn't matter: a `when` or a `hint` belongs to the nearest `questio
 
 An `answer` is `yes or no`, `one choice`, `many choices`, `text`, `long text`, `number`, `whole number`, `date` or `repeated`. A repeated question names its `item`, may say how many there's `room` for on the form (1 by default), and then lists its parts.
 
-A `when` can name any earlier question that has choices. A part's can also name earlier parts of the same item.
+A `when` can name any earlier question that has choices, or asks for a number or a date. A part's can also name earlier parts of the same item.
 
 | Condition | True when |
 |-|-|
 | `fuel is petrol, electric` | one of those was chosen |
 | `fuel is not petrol` | the question was asked, and something else was chosen |
 | `income includes wages, pension` | at least one of those was ticked, for `many choices` |
+| `savings is 0`, `born is not 1960-04-06` | the number or date is, or isn't, exactly that |
+| `savings is less than 6000`, `is at most`, `is more than`, `is at least` | a `number` or a `whole number` compares that way |
+| `born is before 1960-04-06`, `is on or before`, `is after`, `is on or after` | a `date` compares that way |
 | `not (…)` | the condition in brackets is false, even if that's because its question was skipped |
 | `… and …`, `… or …`, `(…)` | as usual, and `and` binds more tightly |
+
+Every test is false of a skipped question. A limit on a `number` has up to nine digits, and may also have a minus sign and one or two decimals. One on a `whole number` has just the digits. One on a `date` is a real day in the years 1800 to 2999.
+
+Where a number or a date decides what comes next, each range gets a direction below the box, such as "If your answer is at most 17, go to question 5".
 
 ## How many choices fit
 
@@ -72,22 +79,28 @@ A question has to fit on one page with its choices and directions, or the form i
 
 A hint, a look-back or longer wording leaves room for fewer. In a list of more than 12, the boxes that lead to the commonest place share one direction below the list.
 
+A number or a date has room for about 11 directions on A4 and 10 on letter. A date in a part has room for about 8 and 7.
+
 ## What's proved, and what's tested
 
 Every document is set from one *master copy*, which holds each question's number, look-back and directions.
 
 Proved, for every form that's accepted:
-- **The route.** An applicant who obeys the master's directions and look-backs, carries on where there's no direction, and ticks just one box where one is wanted, answers exactly the questions that the online conditions ask, in order, and gets to the end. The same holds for the parts of one item. Directions are followed by their numbers, and look-backs by the numbers and labels that they name (src/filling_in.stet).
+- **The route.** An applicant who obeys the master's directions and look-backs, carries on where there's no direction, ticks just one box where one is wanted, and writes each number or date that's asked for, answers exactly the questions that the online conditions ask, in order, and gets to the end. The same holds for the parts of one item. Directions are followed by their numbers and ranges, and look-backs by the numbers, labels and ranges that they name (src/filling_in.stet).
+- **One direction.** Where the master has directions by range, every value is in exactly one of the ranges.
 - **Forward only.** The master's directions only name a later question or the end, and its look-backs only name earlier questions.
-- **Numbers.** The master numbers questions 1, 2, 3 and parts 7.1, 7.2. Each question and part is drawn in one block with that number, its prompt and all its choices' labels.
-- **Pages.** Each such block is whole on one page of the form, in any edition, and of the staff guide. So is each part's on the continuation sheets. Page breaks never drop or reorder a block.
+- **Numbers.** The master numbers questions 1, 2, 3 and parts 7.1, 7.2. Each question and part is drawn in one block with that number, its prompt, all its choices' labels and the directions that go below its answer, including each range's.
+- **Pages.** Each such block is whole on one page of the form, in any edition. So is each part's on the continuation sheets. In the staff guide, a question's number, prompt, labels and directions by range are on one page. Page breaks never drop or reorder a block.
 - Everything in a block is within its height, and nothing runs off the top or the bottom of a page. A letter is taken to reach its type size above the line, and a quarter of that below.
 - No file is saved or removed until all the documents have been laid out.
 
-The proofs start from the conditions as they were read, and stop at the marks on each page. They don't show that a valid form is accepted, or that a build finishes in good time and without a crash.
+The proofs start from the conditions as they were read, in which numbers and dates are points on a scale (src/scales.stet), and stop at the marks on each page. They don't show that a valid form is accepted, or that a build finishes in good time and without a crash.
 
 Only tested:
 - That a form file, and each `when` in it, is read as its designer meant.
+- That each limit goes to the right point on its scale, and that a range's words, such as "more than 5 but at most 9.50", cover just its values.
+- That ranges are lowest first, that neighbours are joined, and that a list has one statement about each number or date.
+- That a look-back leaves out settled tests, and only says "or you skipped it" where somebody could have.
 - Putting the master's numbers, directions and look-backs into words, and drawing each direction and tick box in its place.
 - That questions are printed in the master's order, with no extra ones, and that each part is in *every* entry. The proof finds it in at least one.
 - Which direction a long list prints below its boxes, and when a look-back names the remaining boxes instead. The route is proved either way.
@@ -102,3 +115,5 @@ Only tested:
 - The PDF files' structure, the fonts' descriptors and the letters' widths, which only this project's own tests have read. The fonts aren't embedded.
 
 For most of those, test/follow.py builds 190 random forms, on both sizes of paper, of which 40 have long wording and columns of choices. It fills in both editions from the printed words alone, through entries and continuation sheets, and follows the staff guide too. It tries every combination of the answers that a condition can depend on, and every possible item in each entry, but only a sample of mixed lists of items.
+
+test/follow_limits.py does the same for 60 forms whose conditions test numbers and dates. It writes each limit, and a value on each side of it, including fractions of a hundredth.
