@@ -158,6 +158,8 @@ pub fn Entry.direction_for(self, choice: Int) -> Text? {
 }
 
 pub fn Entry.directions_below(self) -> List<Text> {
+  claim if @exit is :by_range(branches) { result.size == branches.size }
+
   match @exit {
     :below(place) => ["Now go to {place}"]
     :beside_choices(_, some(place)) => ["If your box has no direction, go to {place}"]
