@@ -1,11 +1,11 @@
 # Notes
 
 ## Open questions about the spec
-- Do a limit's "nine digits" include its decimals? For now they don't, so 999999999.99 is accepted.
-- Can a `whole number`'s limit have more than nine digits? For now it can't, like a `number`'s.
+- What should the form say to somebody who leaves an optional question blank, when its answer decides what comes next? Rules 1 and 3 need a direction, so for now it's "If you leave this question blank, go to question 5".
+- Is "or you skipped it" clear enough in a look-back at an optional number or date that was left blank? For now those words stay, and the form's instructions explain them. The staff guide doesn't.
 
 ## Rules that must always hold
-1. If I follow the printed directions, I answer exactly the questions that the online form would ask me.
+1. If I follow the printed directions, I answer exactly the questions that the online form would ask me, even if I leave optional ones blank.
 2. A direction only ever sends me forward, and I only look back at questions that I've passed.
 3. I'm only asked to look back when one answer isn't enough to send me to the right place, or when that answer is to a "Tick all that apply" question.
 4. A question is always on the same page as its choices and directions, and nothing overlaps or runs off a page.
@@ -13,10 +13,13 @@
 6. Every page of an entry on the form tells me which entry it belongs to.
 7. The folder that I build into never has documents from two different builds.
 8. Whatever number or date I write, even a limit itself, exactly one of the directions below it applies, if it has any.
+9. A question that's optional online is marked "(optional)" in every document that has it.
+10. Nothing that's added for optional questions changes the documents of a form that has none, or their version code.
 
 ## Other rules
-- A skipped question has no answer, so every test is false of it, even `job is not employed` or `pay is not 0`, and `not (job is employed)` is true.
+- A skipped question has no answer, and nor has an optional one that's left blank. So every test is false of it, even `job is not employed` or `pay is not 0`, and `not (job is employed)` is true.
 - Conditions test tick boxes, numbers, whole numbers and dates. An applicant's `number` can be negative or have any fraction, so somebody can be more than 5 but less than 5.01. Their date can be outside the years that a limit can have.
+- A limit has at most nine digits, not counting its decimals, so 999999999.99 is accepted. A whole number's has at most nine too.
 - A limit that isn't allowed is refused, and quoted with its line. So is `5.0` for a whole number. The wrong kind of test is refused too.
 - The form says "Write a whole number." above the box for one, and the staff guide asks for one.
 - A range of numbers is "less than 5", "at most 5", "more than 5 but at most 9.50", "at least 9" and so on. Whole numbers only use "at least" and "at most", and dates only "on or after" and "before", as in "before 6 April 1960". A range with one value is just that value. Numbers have no commas, and have two decimals unless they're whole.
@@ -26,17 +29,21 @@
 - Lines end with LF or CR LF. A line with any other kind of line break inside it is refused, even if it's a comment.
 - A look-back is printed at the head of the question that needs it, and leaves out whatever is already settled for everyone who gets there.
 - A look-back at a number or a date says "your answer to question 2 is more than 6000", and only names limits from its own question's condition. A test is kept or left out whole, so `is not 5` is "less than 5, or more than 5" even if nobody who gets there wrote less.
-- Tests of one question in the same list become one statement, where the first of them was, with its ranges lowest first. It ends ", or you skipped it" if it's true of a skipped question, and somebody who gets there could have skipped it. One that covers every answer is "you answered question 2", and its opposite is "you skipped question 2".
-- The instructions of a form with any look-back at a number or a date add that a skipped question has no answer to compare.
+- Tests of one question in the same list become one statement, where the first of them was, with its ranges lowest first. It ends ", or you skipped it" if it's true of a skipped question, and somebody who gets there could have skipped it or left it blank. One that covers every answer is "you answered question 2", and its opposite is "you skipped question 2".
+- The instructions of a form with any look-back at a number or a date add that a skipped question has no answer to compare. If the form also has an optional number or date, they end "An optional question that you left blank counts as skipped."
 - A statement in a look-back that would name more than four of a one-choice question's boxes, and more than half of them, names the rest instead, in the question's order. So it says "you ticked a box other than “Ohio” or “Texas”", or for the opposite "you ticked “Ohio” or “Texas” or nothing". With no box left, those are "you ticked a box" and "you ticked nothing".
 - Only a question with one choice has directions beside its boxes. What depends on "Tick all that apply" gets a look-back.
 - If more than 12 choices lead to different places, the commonest place is printed once, below the boxes: "If your box has no direction, go to question 3". In a tie, it's the place that comes first on the form. The staff guide doesn't have that line, and gives each code its direction.
-- "Tick all that apply" may be left blank, and a repeated question may have no items. Any other question that's asked has to be answered.
+- "Tick all that apply" may be left blank, and a repeated question may have no items. Any other question that's asked has to be answered, unless it's optional.
+- Any question or part can have one `optional` line, with `yes` or `no`, and `no` is the same as no line. Any other value is refused, and quoted with its line. A second line is refused too, as is one that's under no question.
+- Just the questions with `optional: yes` have " (optional)" after their prompt, whatever the prompt already says. A repeated question's line doesn't make its parts optional.
+- If a form has an optional question or part, its staff guide's advice ends "If a question marked “(optional)” is blank, leave its field empty, and do not ask the applicant."
+- Unless every answer and a blank all lead to one place, an optional question with one choice, a number or a date ends with "If you leave this question blank, go to question 5". If only a blank leads elsewhere, the answers share "If you answer this question, go to question 4". The staff guide has the same directions.
 - The parts of question 7 are numbered 7.1, 7.2 and so on in every item, so a direction or a look-back that names one ends "in this entry". A part can't be repeated itself, and questions outside the item can't depend on it. `room` is at most 999.
 - Choices that are too long for a page go into two or three columns. If a question still doesn't fit in some document, the form is refused and nothing is written.
 - A word that's wider than its column is cut. In the label beside a tick box, a cut between two letters gets a hyphen, and carries at least two characters over. No other cut gets one, even where a look-back or the staff guide quotes a label.
 - A page that starts partway through an entry is headed "Child 2, continued", or on a continuation sheet "Child, continued". That goes in the top margin, so it only takes room from the page if the item's name needs more than one line.
 - A continuation sheet holds as many items as fit on the pages that one item needs.
-- Every page has a version code, which changes with the title, sections, questions, choices and directions, including any printed limit, a hint, the kind of answer, `item` and `room`. It doesn't change with `intro`, `closing` or an id, since old replies can still be typed in from the new guide.
+- Every page has a version code, which changes with the title, sections, questions, choices and directions, including any printed limit, a hint, the kind of answer, whether it's optional, `item` and `room`. It doesn't change with `intro`, `closing` or an id, since old replies can still be typed in from the new guide.
 - The old documents are only removed once all the new ones have been written under hidden names, so a full disk leaves the old set. A build that's stopped after that may leave some missing. Builds into one folder take turns.
 - Building a form with no repeated question removes any continuation sheets that an earlier build left in the folder. Other files there are left alone. A build is refused if the form file is itself one of the files that it would replace or remove.
