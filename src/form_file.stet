@@ -17,6 +17,7 @@ table Keyword | has_id: Bool | describes_question: Bool {
   question    | true         | false
   hint        | false        | true
   when        | false        | true
+  optional    | false        | true
   answer      | false        | true
   choice      | true         | true
   item        | false        | true
@@ -57,7 +58,7 @@ pub fn parse(source: Str) -> Form {
         form.questions.push(Question { ..question, section: section.take() })
       }
       :part => fail mistake(entry.line, "'part' belongs under a question with 'answer: repeated'")
-      :hint | :when | :answer | :choice | :item | :room =>
+      :hint | :when | :optional | :answer | :choice | :item | :room =>
         fail mistake(entry.line, "'{entry.keyword.name}' belongs under a question")
     }
   }
@@ -112,7 +113,9 @@ fn read_entry(source: Str, line: Int) -> Entry {
 
   text = unicode.trim(tail)
   if text.is_empty() { fail mistake(line, "expected some text after the colon") }
-  if fonts.first_unprintable(text) is some(character) {
+
+  // A wrong value for `optional` is refused later, and quoted whole.
+  if keyword is not :optional and fonts.first_unprintable(text) is some(character) {
     fail mistake(line, "the forms' typeface has no '{character}' ({code_point(character)})")
   }
 
@@ -141,8 +144,9 @@ fn read_question(
 
   when = read_condition(details, earlier, within)
   hint = at_most_one(details, :hint).map(entry => copy entry.text)
+  is_optional = read_optional(details)
   answer = read_answer(head, details)
-  Question { id: head.id, line: head.line, prompt: head.text, hint, when, answer }
+  Question { id: head.id, line: head.line, prompt: head.text, hint, when, is_optional, answer }
 }
 
 fn read_parts(edit entries: Deque<Entry>, earlier: [Question], parent: Question) -> List<Question> {
@@ -186,6 +190,15 @@ fn read_condition(details: [Entry], earlier: [Question], within: Condition) -> C
   }
 
   when
+}
+
+fn read_optional(details: [Entry]) -> Bool {
+  entry = at_most_one(details, :optional) else return false
+  match entry.text {
+    "yes" => true
+    "no" => false
+    else => fail mistake(entry.line, "'optional' is 'yes' or 'no', and can't be '{entry.text}'")
+  }
 }
 
 fn read_answer(head: Entry, details: [Entry]) -> Answer {

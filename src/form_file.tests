@@ -165,3 +165,22 @@ test "a condition on a number or a date is refused just if no applicant can meet
 }
 
 expect refusal_of_test("date", "x is after 2027-02-29").starts_with("5: '2027-02-29' can't be")
+
+expect parse(pets.replace("closing:", "optional: no\nclosing:")) == parse(pets)
+
+const phone = "question phone: What is your phone number?\n  answer: text\n"
+
+test "any other value for 'optional' is quoted with its line" {
+  value = each("maybe", "Yes", "yes please", "true", "да")
+  expect refusal("title: Library card\n{phone}  optional: {value}\n")
+    == "4: 'optional' is 'yes' or 'no', and can't be '{value}'"
+}
+
+test "an 'optional' line needs a question of its own" {
+  expect refusal("title: Library card\n{phone}  optional: yes\n  optional: {each("no", "yes")}\n")
+    == "5: a question can only have one 'optional'"
+  expect refusal("title: Library card\noptional: yes\n{phone}")
+    == "2: 'optional' belongs under a question"
+  expect refusal("title: Library card\n{phone}closing: Thank you.\noptional: no")
+    == "5: 'optional' belongs under a question"
+}

@@ -16,6 +16,7 @@ pub data Question {
   prompt: Text,
   hint: Text? = none,
   when: Condition = :constant(true),
+  is_optional: Bool = false,  // Somebody who's asked it may leave it blank.
   answer: Answer,
 }
 
@@ -36,6 +37,14 @@ pub data Repeat { item_name: Text, room: Room, parts: List<Question> }
 
 // How many items fit on the form itself.
 pub type Room = Int where 1 <= it <= 999
+
+// The prompt as every document has it.
+pub fn Question.printed_prompt(self) -> Text {
+  claim result.starts_with(@prompt)
+  claim if @is_optional { result.ends_with(" (optional)") } else { result == @prompt }
+
+  if @is_optional { "{@prompt} (optional)" } else { @prompt }
+}
 
 pub fn Question.choices(self) -> [Choice] {
   match @answer {

@@ -193,7 +193,8 @@ pub fn Master.version(self) -> Text {
   crc.crc32(0, @outline() + details).hex(8).upper_ascii()
 }
 
-// What's printed about a question on the form, but left out of the outline.
+// What's printed about a question, but can't be told from the outline. That includes whether it's
+// optional, since a designer can also type the mark into a prompt.
 fn Entry.details(self) -> Text {
   answer = match @question.answer {
     :one_choice(_) => "one choice"
@@ -202,7 +203,8 @@ fn Entry.details(self) -> Text {
     :repeated(repeat) => "room for {repeat.room} of {repeat.item_name}"
   }
 
-  "{answer}\n{@question.hint else ""}\n" + @parts.map(entry => entry.details()).join("")
+  optional = if @question.is_optional { "optional " } else { "" }
+  "{optional}{answer}\n{@question.hint else ""}\n" + @parts.map(entry => entry.details()).join("")
 }
 
 // The questions and directions as plain text, for proofreading.
@@ -213,7 +215,7 @@ pub fn Master.outline(self) -> Text {
 fn Entry.outline(self) -> Text {
   var text = ""
   if @question.section is some(heading) { text += "\n== {heading} ==\n" }
-  text += "\n{@number}  {@question.prompt}\n"
+  text += "\n{@number}  {@question.printed_prompt()}\n"
   for clause in @look_back_clauses() {
     bullet = if clause.depth > 0 { "- " } else { "" }
     text += "    {"  ".repeat(clause.depth)}{bullet}{clause.text}\n"

@@ -40,8 +40,16 @@ test "the version changes with anything that an applicant reads in a question" {
     ("run on", "burn"),
     ("its papers", "its cap"),
     ("many choices", "one choice"),
+    ("answer: date", "answer: date\noptional: yes"),
+    ("room: 2", "room: 2\noptional: yes"),
+    ("many choices", "many choices\noptional: yes"),
   )
   expect version_of(permit.replace(before, after)) != version_of(permit)
+}
+
+test "making a question optional changes the version, even if its prompt had the mark before" {
+  expect version_of(permit.replace("born?", "born?\noptional: yes"))
+    != version_of(permit.replace("born?", "born? (optional)"))
 }
 
 test "the version stays the same while old replies still match the guide" {

@@ -12,7 +12,7 @@ pub const max_columns = 3
 // directions below them.
 pub spec fn shows_question(marks: [Mark], entry: Entry) -> Bool {
   has_text(marks, entry.number.text())
-    and has_text(marks, entry.question.prompt)
+    and has_text(marks, entry.question.printed_prompt())
     and shows_choices(marks, entry)
     and shows_directions_below(marks, entry)
 }
@@ -65,7 +65,7 @@ fn badge(number: Str, style: Style) -> Pen {
 }
 
 fn draw_question(edit pen: Pen, entry: Entry, columns: Int) {
-  claim has_text(pen.marks, entry.question.prompt) and shows_choices(pen.marks, entry)
+  claim has_text(pen.marks, entry.question.printed_prompt()) and shows_choices(pen.marks, entry)
   claim shows_directions_below(pen.marks, entry)
 
   font = pen.font
@@ -77,7 +77,7 @@ fn draw_question(edit pen: Pen, entry: Entry, columns: Int) {
     pen.skip(font.size / 2)
   }
 
-  pen.write(entry.question.prompt, font.bold())
+  pen.write(entry.question.printed_prompt(), font.bold())
   if entry.question.hint is some(hint) { pen.write(hint, font) }
   match entry.question.answer {
     :one_choice(_) => draw_choices(edit pen, entry, "Tick one box.", columns)

@@ -61,7 +61,7 @@ fn sheet_top(title: Str, entry: Entry, repeat: Repeat, style: Style) -> List<Blo
   font = style.font()
   line = entry.question.line
   var pen = style.pen()
-  pen.write(entry.question.prompt, font.bold())
+  pen.write(entry.question.printed_prompt(), font.bold())
   if entry.question.hint is some(hint) { pen.write(hint, font) }
   pen.write("Send this sheet with your form “{title}”.", font)
   pen.write("Number your extra entries in order, starting at {repeat.room + 1}.", font)

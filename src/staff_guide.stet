@@ -115,9 +115,9 @@ fn notes_in_columns(entry: Entry, field: Str, style: Style, columns: Int) -> Blo
 
 pub fn caption(entry: Entry) -> Text {
   claim result.starts_with("Question {entry.number.text()}:")
-    and result.ends_with(entry.question.prompt)
+    and result.ends_with(entry.question.printed_prompt())
 
-  "Question {entry.number.text()}: {entry.question.prompt}"
+  "Question {entry.number.text()}: {entry.question.printed_prompt()}"
 }
 
 pub fn code_line(entry: Entry, at: Int) -> Text {
