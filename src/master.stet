@@ -178,6 +178,13 @@ pub fn Entry.place_after_items(self) -> Place {
   place
 }
 
+// Whether any question or part is one that's wanted.
+pub fn Master.has_question(self, is_wanted: fn(Question) -> Bool) -> Bool {
+  @entries.any(
+    entry => is_wanted(entry.question) or entry.parts.any(asked => is_wanted(asked.question))
+  )
+}
+
 pub fn Entry.has_look_back(self) -> Bool {
   @look_back is not none or @parts.any(entry => entry.has_look_back())
 }

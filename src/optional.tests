@@ -171,3 +171,24 @@ test "each document marks just the optional questions" {
     expect not words.contains("Name? (optional)")
   }
 }
+
+test "the guide's advice has one more point just if a question or a part is optional" {
+  (of_question, of_part) = (each("yes", "no"), each("yes", "no"))
+  master = master_of("""
+    question cars: Cars? (optional)
+      optional: {of_question}
+      answer: repeated
+      item: Car
+      part make: Make?
+        optional: {of_part}
+        answer: text
+    """)
+  point = if of_question == "yes" or of_part == "yes" {
+    "• If a question marked “(optional)” is blank, leave its field empty, "
+      + "and do not ask the applicant. "
+  } else {
+    ""
+  }
+
+  expect guide_words(master).contains("may be left empty. {point}Question 1:")
+}

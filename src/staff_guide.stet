@@ -17,6 +17,9 @@ const advice: List<Text> = [
   "A list of entries, or a question that says “Tick all that apply”, may be left empty.",
 ]
 
+const optional_advice =
+  "If a question marked “(optional)” is blank, leave its field empty, and do not ask the applicant."
+
 pub fn page_style(paper: PaperSize) -> Style { Style { paper, em: 10, gap: 10 } }
 
 pub fn blocks(master: Master, style: Style) -> List<Block> {
@@ -28,6 +31,10 @@ pub fn blocks(master: Master, style: Style) -> List<Block> {
 
   var pen = style.pen()
   for point in advice { pen.write_labeled(0, "•", style.em, point) }
+  if master.has_question(question => question.is_optional) {
+    pen.write_labeled(0, "•", style.em, optional_advice)
+  }
+
   style.title(master.title)
     + [style.heading("Guide for typing in replies", 1), pen.finish(1)]
     + master.entries.flat_map(entry => notes(entry, entry.question.id, style))
