@@ -12,9 +12,13 @@ pub data Reply {
 
 pub spec fn Reply.value_of(self, question: Int) -> Int? { @values.get(try Size.of(question)) }
 
-// Every box of a skipped question is blank, and its answer isn't within any range. There's no case
-// for "not": `negated` pushes it down to the tests, so that a condition can always be printed
-// without a double negative.
+pub spec fn Reply.is_blank_at(self, question: Int) -> Bool {
+  @value_of(question) is none and every box in @ticks { box.question != question }
+}
+
+// A question that's skipped or left blank has no box ticked, and its answer isn't within any range.
+// There's no case for "not": `negated` pushes it down to the tests, so that a condition can always
+// be printed without a double negative.
 pub type Condition =
   | constant(Bool)
   | marked(box: TickBox, is_ticked: Bool)

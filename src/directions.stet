@@ -8,8 +8,9 @@ import ./forms { Question, is_reply }
 import ./ranges { Range }
 import ./search { is_possible }
 
-// What's printed before and after one question.
-pub data Directions { look_back: LookBack?, onward: Onward }
+// What's printed before and after one question. If there's an `if_blank`, those who leave the
+// question blank go there, and `onward` is for the others.
+pub data Directions { look_back: LookBack?, onward: Onward, if_blank: Size? = none }
 
 // "Answer this question only if `condition`. Otherwise, go to `otherwise`."
 pub data LookBack { condition: Condition, otherwise: Size }
@@ -36,7 +37,12 @@ pub spec fn follow(form: [Directions], first: Int, reply: Reply) -> Progress {
     return Progress { answered: progress.answered, next: look_back.otherwise }
   }
 
-  Progress { answered: progress.answered + [at], next: destination(here.onward, at, reply) }
+  Progress { answered: progress.answered + [at], next: next_after(here, at, reply) }
+}
+
+pub spec fn next_after(directions: Directions, question: Int, reply: Reply) -> Int {
+  if directions.if_blank is some(next) and reply.is_blank_at(question) { return next }
+  destination(directions.onward, question, reply)
 }
 
 pub spec fn destination(onward: Onward, question: Int, reply: Reply) -> Int {
@@ -66,6 +72,7 @@ pub spec fn asked_online(questions: [Question], first: Int, end: Int, reply: Rep
 
 pub spec fn goes_forward(directions: Directions, at: Int, end: Int) -> Bool {
   (if directions.look_back is some(look_back) { at < look_back.otherwise <= end } else { true })
+    and (if directions.if_blank is some(next) { at < next <= end } else { true })
     and match directions.onward {
       :go_to(next) => at < next <= end
       :by_choice(nexts) => every next in nexts { at < next <= end }
@@ -120,7 +127,8 @@ pub fn plan(
 
     look_back = plan_look_back(questions, at, edit arrivals)
     onward = plan_onward(questions, at, edit arrivals)
-    form.push(Directions { look_back, onward })
+    if_blank = plan_if_blank(questions, at, onward, edit arrivals)
+    form.push(Directions { look_back, onward, if_blank })
   }
 
   form
@@ -160,7 +168,9 @@ fn plan_onward(questions: [Question], at: Size, edit arrivals: List<Condition>) 
   claim goes_forward(Directions { look_back: none, onward: result }, at, questions.size)
   claim is_unambiguous(result)
   claim every reply: Reply {
-    if is_reply(questions, reply) and holds(questions[at].when, reply) {
+    if is_reply(questions, reply)
+        and holds(questions[at].when, reply)
+        and not branches_on_blank(questions[at], at, reply) {
       lands_safely(questions, arrivals, at, destination(result, at, reply), reply)
     }
   }
@@ -191,7 +201,9 @@ fn plan_onward(questions: [Question], at: Size, edit arrivals: List<Condition>) 
   }
 
   prove every reply: Reply {
-    if is_reply(questions, reply) and holds(questions[at].when, reply) {
+    if is_reply(questions, reply)
+        and holds(questions[at].when, reply)
+        and not branches_on_blank(questions[at], at, reply) {
       lands_safely(questions, arrivals, at, beside_tick(nexts, at, reply), reply)
         and any next in nexts { next == beside_tick(nexts, at, reply) }
     }
@@ -199,6 +211,52 @@ fn plan_onward(questions: [Question], at: Size, edit arrivals: List<Condition>) 
 
   if nexts.first() is some(first) and nexts.all(next => next == first) { return :go_to(first) }
   :by_choice(nexts)
+}
+
+// No box or range fits a blank, so it gets a direction unless everybody goes to the same place.
+fn plan_if_blank(
+  questions: [Question],
+  at: Size,
+  onward: Onward,
+  edit arrivals: List<Condition>,
+) -> Size? {
+  require at < questions.size and arrivals.size == questions.size + 1
+  claim loses_nobody(old arrivals, arrivals)
+  claim if result is some(next) {
+    at < next <= questions.size and questions[at].can_branch_on_blank()
+  }
+
+  claim every reply: Reply {
+    if is_reply(questions, reply)
+        and holds(questions[at].when, reply)
+        and branches_on_blank(questions[at], at, reply) {
+      if result is some(next) {
+        lands_safely(questions, arrivals, at, next, reply)
+      } else {
+        lands_safely(questions, arrivals, at, destination(onward, at, reply), reply)
+      }
+    }
+  }
+
+  question = questions[at]
+  if not question.can_branch_on_blank() { return none }
+  next = send_on(questions, at, both(question.when, unanswered(question, at)), edit arrivals)
+  if onward == :go_to(next) { none } else { next }
+}
+
+// The condition that the question, which is at position `at`, has no answer.
+fn unanswered(question: Question, at: Size) -> Condition {
+  claim every reply: Reply {
+    if reply.is_blank_at(at) { holds(result, reply) }
+  }
+
+  if question.scale() is not none { return :compared(at, [ranges.everything], false) }
+  var all_blank = Condition.constant(true)
+  for choice in 0..question.choices().size {
+    all_blank = both(all_blank, :marked(TickBox { question: at, choice }, false))
+  }
+
+  all_blank
 }
 
 // Neighbouring pieces that lead to the same place share a branch.
@@ -300,7 +358,7 @@ fn shortened(questions: [Question], condition: Condition, known: Condition) -> C
 }
 
 // The opposite of a comparison is true of a skipped question too. That needn't be said where none
-// of the applicants who meet `known` has skipped it.
+// of the applicants who meet `known` has skipped it or left it blank.
 fn without_needless_skips(
   questions: [Question],
   condition: Condition,

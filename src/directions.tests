@@ -34,7 +34,18 @@ test "a plan that starts partway takes for granted what its starters have in com
     == [LookBack { condition: yes(1), otherwise: 3 }, none]
 }
 
+test "a blank has its own direction, unless everybody goes to the same place" {
+  optional = Question { ..yes_or_no(), is_optional: true }
+  form = plan([optional, yes_or_no(yes(0)), optional, yes_or_no()])
+  expect form.all(directions => directions.look_back is none)
+  expect form.map(directions => directions.if_blank) == [2, none, none, none]
+}
+
 expect plan([]).is_empty()
+
+fn has_answer(reply: Reply, at: Int) -> Bool {
+  reply.values.has(at) or reply.ticks.any(box => box.question == at)
+}
 
 data Walk { answered: List<Int> = [], turned_away: List<Int> = [] }
 
@@ -48,6 +59,11 @@ fn walk(form: [Directions], reply: Reply) -> Walk {
     }
 
     done.answered.push(at)
+    if form[at].if_blank is some(next) and not has_answer(reply, at) {
+      at = next
+      continue
+    }
+
     at = match form[at].onward {
       :go_to(next) => next
       :by_choice(nexts) => {
@@ -98,9 +114,15 @@ test "each jump goes as far as it can, to a question that someone who takes it i
       expect is_worth_going_to(questions, look_back.otherwise, takers)
     }
 
+    asked = replies.filter(reply => meets(reply, questions[at].when))
+    if directions.if_blank is some(next) {
+      expect is_worth_going_to(questions, next, asked.filter(reply => not has_answer(reply, at)))
+      expect questions[at].is_optional and directions.onward != :go_to(next)
+    }
+
     match directions.onward {
       :go_to(next) => {
-        takers = replies.filter(reply => meets(reply, questions[at].when))
+        takers = asked.filter(reply => directions.if_blank is none or has_answer(reply, at))
         expect is_worth_going_to(questions, next, takers)
         expect_each_value_needs(questions, at, next, takers)
       }

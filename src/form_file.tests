@@ -184,3 +184,14 @@ test "an 'optional' line needs a question of its own" {
   expect refusal("title: Library card\n{phone}closing: Thank you.\noptional: no")
     == "5: 'optional' belongs under a question"
 }
+
+test "a condition that only a blank can meet is accepted just if the question is optional" {
+  (kind, when) = each(
+    ("yes or no", "not (x is yes, no)"),
+    ("number", "not (x is 0 or x is not 0)"),
+    ("whole number", "not (x is at least 0)"),
+    ("date", "not (x is 2027-01-01 or x is not 2027-01-01)"),
+  )
+  expect refusal_of_test("{kind}\noptional: yes", when) == "accepted"
+  expect refusal_of_test("{kind}\noptional: no", when) == "6: no applicant can meet this condition"
+}

@@ -63,6 +63,12 @@ pub fn Question.scale(self) -> Scale? {
   }
 }
 
+// Whether being optional gives it one more outcome that a condition can tell from the others.
+// "Tick all that apply" can always be left blank, and no condition tests the other kinds.
+pub fn Question.can_branch_on_blank(self) -> Bool {
+  @is_optional and (@answer is :one_choice(_) or @scale() is not none)
+}
+
 // What a paper form relies on. Reading a form file guarantees it.
 pub spec fn is_well_formed(questions: [Question]) -> Bool {
   every at, question in questions { is_well_formed_at(question, at) }
@@ -91,9 +97,13 @@ pub spec fn is_reply(questions: [Question], reply: Reply) -> Bool {
     and writes_as_asked(questions, reply)
     and (every at in 0..questions.size {
       if questions[at].answer is :one_choice(choices) and holds(questions[at].when, reply) {
-        has_one_tick(at, choices.size, reply)
+        has_one_tick(at, choices.size, reply) or declines(questions[at], at, reply)
       }
     })
+}
+
+pub spec fn declines(question: Question, at: Int, reply: Reply) -> Bool {
+  question.is_optional and reply.is_blank_at(at)
 }
 
 pub spec fn ticks_only_asked(questions: [Question], reply: Reply) -> Bool {
@@ -102,12 +112,12 @@ pub spec fn ticks_only_asked(questions: [Question], reply: Reply) -> Bool {
   }
 }
 
-// Just the numbers and dates that are asked for have been written.
+// Just the numbers and dates that are asked for have been written, apart from any optional ones.
 pub spec fn writes_as_asked(questions: [Question], reply: Reply) -> Bool {
   (every at, _ in reply.values { at < questions.size and holds(questions[at].when, reply) })
     and (every at in 0..questions.size {
       if questions[at].scale() is not none and holds(questions[at].when, reply) {
-        reply.values.has(at)
+        reply.values.has(at) or declines(questions[at], at, reply)
       }
     })
 }

@@ -29,6 +29,7 @@ pub fn all_replies(questions: [Question]) -> List<Reply> {
     for reply in replies {
       if meets(reply, question.when) {
         longer.append(ways_to_answer(reply, at, question))
+        if question.is_optional { longer.push(reply) }
       } else {
         longer.push(reply)
       }
@@ -70,8 +71,8 @@ fn with_value(take reply: Reply, question: Size, value: Int) -> Reply {
 // Random ranges treat all lower values like 0, and all higher ones like the last of these.
 const value_count = 4
 
-// Up to eight questions, whose conditions overlap, contradict each other and name skipped
-// questions.
+// Up to eight questions, whose conditions overlap, contradict each other and name skipped or
+// optional questions.
 pub fn random_questions(edit rng: random.Rng) -> List<Question> {
   var questions = List<Question>()
   for at in 0..rng.below(9) {
@@ -85,7 +86,15 @@ pub fn random_questions(edit rng: random.Rng) -> List<Question> {
 
     depth = rng.below(4)
     when = random_condition(edit rng, questions, depth)
-    questions.push(Question { id: "q{at}", line: at + 1, prompt: "Question {at}?", when, answer })
+    is_optional = rng.chance(0.3)
+    questions.push(Question {
+      id: "q{at}",
+      line: at + 1,
+      prompt: "Question {at}?",
+      when,
+      is_optional,
+      answer,
+    })
   }
 
   questions

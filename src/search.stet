@@ -64,7 +64,7 @@ data Floor { question: Size, low: Int }
 fn Floor.condition(self) -> Condition { :compared(@question, [Range { low: @low }], true) }
 
 // A box is only ticked if its question is asked, and then "Tick one box" gets exactly one tick.
-// A number or a date is written just if it's asked for.
+// A number or a date is written just if it's asked for. But an optional question may stay blank.
 fn Problem.add_rules(edit self, questions: [Question], at: Size) {
   proved require admits_replies(self, questions)
   claim admits_replies(self, questions) and keeps_meanings(old self, self)
@@ -74,11 +74,11 @@ fn Problem.add_rules(edit self, questions: [Question], at: Size) {
     is_written = @reaches(Floor { question: at, low: lowest })
     is_asked = @literal_of(question.when)
     @clauses.push([is_asked, is_written.opposite()])
-    @clauses.push([is_asked.opposite(), is_written])
+    if not question.is_optional { @clauses.push([is_asked.opposite(), is_written]) }
     return
   }
 
-  needs_one = question.answer is :one_choice(_)
+  allows_one = question.answer is :one_choice(_)
   var all_blank = @literal_of(:constant(true))
   for choice in 0..question.choices().size {
     invariant admits_replies(self, questions) and keeps_meanings(old self, self)
@@ -88,13 +88,15 @@ fn Problem.add_rules(edit self, questions: [Question], at: Size) {
     }
 
     blank = @ticked(TickBox { question: at, choice }).opposite()
-    if needs_one { @clauses.push([all_blank, blank]) }
+    if allows_one { @clauses.push([all_blank, blank]) }
     all_blank = @both(all_blank, blank)
   }
 
   asked = @literal_of(question.when)
   @clauses.push([asked, all_blank])
-  if needs_one { @clauses.push([asked.opposite(), all_blank.opposite()]) }
+  if allows_one and not question.is_optional {
+    @clauses.push([asked.opposite(), all_blank.opposite()])
+  }
 }
 
 // An answer that reaches one of its question's floors reaches the next one down.

@@ -29,6 +29,11 @@ spec fn lands_safely(
     and skips_between(questions, from, to, reply)
 }
 
+// The applicant is sent on by `plan_if_blank`, and not by `plan_onward`.
+spec fn branches_on_blank(question: Question, at: Int, reply: Reply) -> Bool {
+  question.can_branch_on_blank() and reply.is_blank_at(at)
+}
+
 spec fn is_safe_branch(
   questions: [Question],
   arrivals: [Condition],
