@@ -38,7 +38,7 @@
 - Any question or part can have one `optional` line, with `yes` or `no`, and `no` is the same as no line. Any other value is refused, and quoted with its line. A second line is refused too, as is one that's under no question.
 - Just the questions with `optional: yes` have " (optional)" after their prompt, whatever the prompt already says. A repeated question's line doesn't make its parts optional.
 - If a form has an optional question or part, its staff guide's advice ends "If a question marked “(optional)” is blank, leave its field empty, and do not ask the applicant."
-- Unless every answer and a blank all lead to one place, an optional question with one choice, a number or a date ends with "If you leave this question blank, go to question 5". If only a blank leads elsewhere, the answers share "If you answer this question, go to question 4". The staff guide has the same directions.
+- Unless every answer and a blank all lead to one place, an optional question with one choice, a number or a date ends with "If you leave this question blank, go to question 5". If only a blank leads elsewhere, those who answer carry on, or get "If you answer this question, go to question 7" in place of "Now go to question 7". The staff guide has the same directions.
 - The parts of question 7 are numbered 7.1, 7.2 and so on in every item, so a direction or a look-back that names one ends "in this entry". A part can't be repeated itself, and questions outside the item can't depend on it. `room` is at most 999.
 - Choices that are too long for a page go into two or three columns. If a question still doesn't fit in some document, the form is refused and nothing is written.
 - A word that's wider than its column is cut. In the label beside a tick box, a cut between two letters gets a hyphen, and carries at least two characters over. No other cut gets one, even where a look-back or the staff guide quotes a label.

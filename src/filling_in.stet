@@ -21,10 +21,12 @@ pub spec fn fill_in(entries: [Entry], paper: Paper) -> Progress {
   }
 
   at = (paper.first_part else 0) + entries.size - 1
-  Progress {
-    answered: progress.answered + [at],
-    heading: heading_from(entry.exit, at, paper.reply),
-  }
+  Progress { answered: progress.answered + [at], heading: heading_after(entry, at, paper.reply) }
+}
+
+pub spec fn heading_after(entry: Entry, question: Int, reply: Reply) -> Heading {
+  if entry.if_blank is some(place) and reply.is_blank_at(question) { return :to(place) }
+  heading_from(entry.exit, question, reply)
 }
 
 pub spec fn stops_at(heading: Heading, place: Place) -> Bool {
@@ -122,7 +124,9 @@ pub spec fn only_jumps_forward(entries: [Entry], first_part: Size?) -> Bool {
 }
 
 pub spec fn places_named(entry: Entry) -> [Place] {
-  (if entry.look_back is some(look_back) { [look_back.otherwise] } else { [] }) + exits(entry.exit)
+  (if entry.look_back is some(look_back) { [look_back.otherwise] } else { [] })
+    + exits(entry.exit)
+    + (if entry.if_blank is some(place) { [place] } else { [] })
 }
 
 pub spec fn exits(exit: Exit) -> [Place] {

@@ -27,6 +27,7 @@ pub data Entry {
   question: Question,
   look_back: LookBack?,
   exit: Exit,
+  if_blank: Place?,  // Those who leave the question blank go here, and ignore `exit`.
   parts: List<Entry>,
 }
 
@@ -84,6 +85,7 @@ fn entries_of(series: Series, starters: Condition) -> List<Entry> {
       question: series.questions[at],
       look_back: planned.look_back.map(look_back => look_back_of(series, look_back)),
       exit: exit_of(series, at, planned.onward),
+      if_blank: planned.if_blank.map(next => series.place(next)),
       parts: parts_of(series.questions, at),
     })
   }
@@ -158,9 +160,14 @@ pub fn Entry.direction_for(self, choice: Int) -> Text? {
 }
 
 pub fn Entry.directions_below(self) -> List<Text> {
-  claim if @exit is :by_range(branches) { result.size == branches.size }
+  claim if @exit is :by_range(branches) {
+    result.size == branches.size + (if @if_blank is none { 0 } else { 1 })
+  }
 
-  match @exit {
+  claim if @if_blank is some(place) { result.has(direction_if_blank(place)) }
+
+  var below: List<Text> = match @exit {
+    :below(place) if @if_blank is not none => ["If you answer this question, go to {place}"]
     :below(place) => ["Now go to {place}"]
     :beside_choices(_, some(place)) => ["If your box has no direction, go to {place}"]
     :by_range(branches) => {
@@ -171,6 +178,13 @@ pub fn Entry.directions_below(self) -> List<Text> {
     }
     :carry_on | :beside_choices(_, none) | :after_items(_) => []
   }
+
+  if @if_blank is some(place) { below.push(direction_if_blank(place)) }
+  below
+}
+
+pub fn direction_if_blank(place: Place) -> Text {
+  "If you leave this question blank, go to {place}"
 }
 
 pub fn Entry.place_after_items(self) -> Place {

@@ -3,7 +3,7 @@ import ./editions { Edition }
 import ./form_file
 import ./master { Master }
 import ./pages { Block }
-import ./printed { master_of, texts }
+import ./printed { choice_lines, master_of, states, texts }
 import ./repeats
 import ./staff_guide
 
@@ -191,4 +191,57 @@ test "the guide's advice has one more point just if a question or a part is opti
   }
 
   expect guide_words(master).contains("may be left empty. {point}Question 1:")
+}
+
+// An optional question, a follow-up that has this condition, and a question for everybody.
+fn with_follow_up(answer: Str, when: Str) -> Master {
+  master_of("""
+    question x: X?
+    optional: yes
+    answer: {answer}
+    question why: Why?
+    when: {when}
+    answer: text
+    question sign: Sign here.
+    answer: text
+    """)
+}
+
+test "a blank has a direction after the others, in every document" {
+  (answer, when, others) = each(
+    ("yes or no", "x is yes", "[ ] Yes -> Go to question 2\n    [ ] No -> Go to question 3"),
+    ("yes or no", "x is yes, no", "[ ] Yes\n    [ ] No"),
+    ("number", "x is more than 5", "-> If your answer is more than 5, go to question 2"),
+    ("whole number", "x is at least 0", "X? (optional)"),
+    ("date", "x is before 1960-04-06", "on or after 6 April 1960, go to question 3"),
+  )
+  master = with_follow_up(answer, when)
+  direction = "If you leave this question blank, go to question 3"
+  expect master.outline().ends_with("{others}\n    -> {direction}\n\n2  Why?\n\n3  Sign here.\n")
+  form = editions.form_blocks(master, each(Edition.all).style(:a4))
+  expect words_of(form).contains("{direction} 2 Why?")
+  expect guide_words(master).contains("Next {direction} Question 2:")
+}
+
+test "a blank doesn't go where a long list's boxes with no direction do" {
+  master = with_follow_up("one choice\n{choice_lines(states[..13])}", "not (x is not alaska)")
+  expect master.entries[0].directions_below() == [
+    "If your box has no direction, go to question 3",
+    "If you leave this question blank, go to question 2",
+  ]
+  expect guide_words(master).contains("(Go to question 3) Next If you leave this question blank")
+}
+
+test "a jump that's only for those who answer says so" {
+  (answer, when) =
+    each(("yes or no", "not (x is yes, no)"), ("number", "not (x is 0 or x is not 0)"))
+  expect with_follow_up(answer, when).entries[0].directions_below() == [
+    "If you answer this question, go to question 3",
+    "If you leave this question blank, go to question 2",
+  ]
+}
+
+test "what depends on an optional “Tick all that apply” still gets a look-back" {
+  master = with_follow_up("many choices\nchoice a: A", "x includes a")
+  expect master.entries[0].directions_below().is_empty() and master.entries[1].has_look_back()
 }

@@ -1,7 +1,7 @@
 // Sets the guide for the staff who type paper replies into the online form.
 import ./forms { Answer }
 import ./layout { Pen, Style, has_text, keeps_texts }
-import ./master { Entry, Master }
+import ./master { Entry, Master, direction_if_blank }
 import ./pages { Block, is_among }
 import ./pdf { PaperSize }
 import ./question_layout { max_columns, shows_directions_below }
@@ -76,6 +76,7 @@ pub fn part_field(field: Str, asked: Entry) -> Text { "{field}[].{asked.question
 pub fn notes_block(entry: Entry, field: Str, style: Style) -> Block {
   claim has_text(result.marks, caption(entry))
   claim if entry.exit is :by_range(_) { shows_directions_below(result.marks, entry) }
+  claim if entry.if_blank is some(place) { has_text(result.marks, direction_if_blank(place)) }
   claim every at in 0..entry.question.choices().size {
     has_text(result.marks, code_line(entry, at))
   }
@@ -91,6 +92,7 @@ pub fn notes_block(entry: Entry, field: Str, style: Style) -> Block {
 fn notes_in_columns(entry: Entry, field: Str, style: Style, columns: Int) -> Block {
   claim has_text(result.marks, caption(entry))
   claim if entry.exit is :by_range(_) { shows_directions_below(result.marks, entry) }
+  claim if entry.if_blank is some(place) { has_text(result.marks, direction_if_blank(place)) }
   claim every at in 0..entry.question.choices().size {
     has_text(result.marks, code_line(entry, at))
   }
@@ -109,7 +111,10 @@ fn notes_in_columns(entry: Entry, field: Str, style: Style, columns: Int) -> Blo
   draw_fact(edit pen, "Field", field)
   draw_fact(edit pen, "Type in", what_to_type(entry.question.answer))
   if not entry.question.choices().is_empty() { draw_codes(edit pen, entry, columns) }
-  if entry.exit is :below(_) | :by_range(_) {
+  if entry.exit is :beside_choices(_, _) {
+    // Each code already has its direction.
+    if entry.if_blank is some(place) { draw_fact(edit pen, "Next", direction_if_blank(place)) }
+  } else {
     for direction in entry.directions_below() { draw_fact(edit pen, "Next", direction) }
   }
 
