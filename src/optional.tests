@@ -245,3 +245,33 @@ test "what depends on an optional “Tick all that apply” still gets a look-ba
   master = with_follow_up("many choices\nchoice a: A", "x includes a")
   expect master.entries[0].directions_below().is_empty() and master.entries[1].has_look_back()
 }
+
+const rent = """
+  question rent: Rent?
+    optional: yes
+    answer: number
+  question phone: Phone?
+    answer: text
+    optional: yes
+  question why: Why?
+    when: not (rent is more than 40)
+    answer: text
+  """
+
+test "a look-back allows for a blank, though everybody was asked" {
+  expect master_of(rent).outline().contains("question 1 is at most 40, or you skipped it.")
+  ticks =
+    rent.replace("number", "yes or no").replace("not (rent is more than 40)", "rent is yes, no")
+  expect master_of(ticks).outline().contains("only if you ticked “Yes” or “No” at question 1.")
+}
+
+test "a form says that a blank counts as skipped, where a look-back may turn on that" {
+  (source, is_explained) = each(
+    (copy rent, true),
+    (rent.replace("Rent?\n  optional: yes", "Rent?"), false),
+    (rent.replace("when:", "hint:"), false),
+  )
+  words = words_of(editions.form_blocks(master_of(source), each(Edition.all).style(:a4)))
+  expect words.contains("An optional question that you left blank counts as skipped.")
+    == is_explained
+}
