@@ -76,13 +76,18 @@ def visit(question, answers, ticks):
         return False, question.look_back.otherwise
     assert question.id in answers, f"question {question.number} isn't asked online"
     ticks[question.number] = answers[question.id]
+    if question.if_blank and not answers[question.id]:
+        assert not question.below, f"question {question.number} points two ways"
+        return True, question.if_blank
+    needs_answer = question.by_range or question.if_answered or any(question.beside.values())
+    assert answers[question.id] or not needs_answer, f"a blank has no direction at {question.number}"
     if question.by_range:
         [value] = answers[question.id]
         places = [place for has, place in question.by_range if has(value)]
         assert len(places) == 1 and not question.below, f"{value} has no single direction at {question.number}"
         return True, places[0]
     ticked = answers[question.id] if question.beside else []
-    places = {question.beside[choice] or question.for_the_rest for choice in ticked} | {question.below}
+    places = {question.beside[choice] or question.for_the_rest for choice in ticked} | {question.below, question.if_answered}
     assert len(places - {None}) <= 1, f"question {question.number} points two ways"
     return True, next(filter(None, places), None)
 
@@ -169,6 +174,8 @@ def check_wording(paper, questions, has_hints=True):
             texts = [question.prompt, has_hints and question.hint, *question.choices.values()]
             assert stop.wording == [text.replace(" ", "") for text in texts if text], stop
             assert list(stop.beside) == list(question.choices), stop
+            assert stop.is_optional == (question.optional == "yes"), stop
+            assert stop.is_optional or not (stop.if_blank or stop.if_answered), stop
             check_ranges(stop, question.values)
 
 
@@ -195,6 +202,7 @@ def check_edition(rng, suffix, questions, replies):
     for number, sheet in sheets.items():
         assert numbers_in(sheet) == part_numbers(number, repeated[number]) * entry_count(sheet)
         check_wording(sheet, questions)
+        assert sheet[0].is_optional == (repeated[number].optional == "yes")
         sheet_sizes.add(entry_count(sheet))
 
     # That's enough to fill the form and one sheet, and to start another.

@@ -55,6 +55,13 @@ timeout 50 "$PROGRAM" outline stages > outline
 timeout 50 "$PROGRAM" build amounts --out out > summary
 [ "$(grep -c 'If your answer is at most [0-9]*, go to the end of the form' out/form.pdf)" = 999 ]
 
+# With every question of those two chains optional, each blank leads to the end too.
+for form in chain amounts; do
+  awk '{ print } /^answer:/ { print "optional: yes" }' "$form" > optional
+  timeout 50 "$PROGRAM" build optional --out out > summary
+  [ "$(grep -c 'question blank, go to the end of the form' out/form.pdf)" = 999 ]
+done
+
 # One number has 300 limits, and each leads to a question of its own.
 {
   printf 'title: Codes\nquestion code: Which code?\nanswer: number\n'

@@ -7,8 +7,11 @@ from fractions import Fraction
 
 # `applies` is a function of the answers so far, which map a question's id to its set of ticks.
 # `choices` maps each choice's id to its label. If conditions can test a question's number or date,
-# `values` has those to try, and its answer is a set of one of them.
-Question = namedtuple("Question", "id kind section prompt hint choices when applies parts room values", defaults=[()])
+# `values` has those to try, and its answer is a set of one of them. A blank is an empty set.
+# `optional` is the value on that line, if there is one.
+Question = namedtuple(
+    "Question", "id kind section prompt hint choices when applies parts room values optional", defaults=[(), None]
+)
 
 NUMBER_TESTS = {"less than": operator.lt, "at most": operator.le, "more than": operator.gt, "at least": operator.ge}
 DATE_TESTS = {"before": operator.lt, "on or before": operator.le, "after": operator.gt, "on or after": operator.ge}
@@ -35,7 +38,7 @@ def random_comparison(rng, question):
     limit = rng.choice(LIMITS[question.kind])
     if rng.random() < 0.1:
         text = f"not ({question.id} is {limit} or {question.id} is not {limit})"
-        return text, lambda answers: question.id not in answers
+        return text, lambda answers: not answers.get(question.id)
     wanted = {value for value in question.values if compare(value, read(limit))}
     return f"{question.id} is {words} {limit}", lambda answers: bool(answers.get(question.id, set()) & wanted)
 
@@ -64,12 +67,14 @@ def answer_online(replies, question):
     sizes = range(3) if question.kind == "many choices" else [min(1, len(question.choices))]
     ways = [set(ticks) for size in sizes for ticks in itertools.combinations(question.choices, size)]
     ways = [{value} for value in question.values] or ways
+    if question.optional == "yes" and set() not in ways:
+        ways.append(set())
     skipped = [reply for reply in replies if not question.applies(reply)]
     asked = [reply for reply in replies if question.applies(reply)]
     return skipped + [{**reply, question.id: way} for reply in asked for way in ways]
 
 
-def random_questions(rng, prefix, count, outer, replies, most_words=0, has_limits=False):
+def random_questions(rng, prefix, count, outer, replies, most_words=0, has_limits=False, has_optional=False):
     """Returns the questions, and every reply to them. `parts` holds another such pair."""
     questions = []
     kinds = ["one choice"] * 3 + ["many choices", "text"] + ["repeated"] * (prefix == "q")
@@ -91,12 +96,14 @@ def random_questions(rng, prefix, count, outer, replies, most_words=0, has_limit
             kind = rng.choice(["text", "long text", "number", "date"])
         if kind == "repeated":
             asked = list(filter(applies, replies))
-            parts = random_questions(rng, f"{id}p", rng.choice([1, 2, 3, 3, 4]), outer + questions, asked, most_words, has_limits)
+            size = rng.choice([1, 2, 3, 3, 4])
+            parts = random_questions(rng, f"{id}p", size, outer + questions, asked, most_words, has_limits, has_optional)
             room = rng.choice([None, 1, 2, 3])
         section = f"Section {id}" if prefix == "q" and rng.random() < 0.2 else None
         hint = bracketed(rng, "{}", id, most_words) if rng.random() < 0.3 else None
         prompt = bracketed(rng, "<>", id, 2 * most_words)
-        questions.append(Question(id, kind, section, prompt, hint, choices, when, applies, parts, room, values))
+        optional = rng.choice(["yes", "yes", "no", None]) if has_optional else None
+        questions.append(Question(id, kind, section, prompt, hint, choices, when, applies, parts, room, values, optional))
         replies = answer_online(replies, questions[-1])
     return questions, replies
 
@@ -121,7 +128,7 @@ def source_of(question, keyword):
     lines = [f"section: {question.section}"] if question.section else []
     lines += [f"{keyword} {question.id}: {question.prompt}", f"answer: {question.kind}"]
     lines += [f"choice {id}: {label}" for id, label in question.choices.items()]
-    lines += [f"{key}: {getattr(question, key)}" for key in ("hint", "when", "room") if getattr(question, key)]
+    lines += [f"{key}: {getattr(question, key)}" for key in ("hint", "when", "room", "optional") if getattr(question, key)]
     if question.parts:
         lines += ["item: Item"] + [source_of(part, "part") for part in question.parts[0]]
     return "\n".join(lines)

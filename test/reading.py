@@ -11,11 +11,13 @@ from marks import read_marks
 # The kinds of stop. `beside` maps each choice to its direction, `for_the_rest` is for the choices
 # that have none, and `below` is for everyone. `by_range` pairs a test of a value with its place.
 Asked = namedtuple(
-    "Asked", "number id wording look_back beside below if_none by_range columns for_the_rest", defaults=[None, None]
+    "Asked",
+    "number id wording look_back beside below if_none by_range is_optional if_answered if_blank columns for_the_rest",
+    defaults=[None, None],
 )
 EntryStart = namedtuple("EntryStart", "number")
 EntryEnd = namedtuple("EntryEnd", "if_more if_not")
-SheetStart = namedtuple("SheetStart", "question first_entry")
+SheetStart = namedtuple("SheetStart", "question first_entry is_optional")
 FormEnd = namedtuple("FormEnd", "")
 
 # `allows` is a function of the ticks on the paper, by question number.
@@ -93,13 +95,23 @@ def read_ranges(words):
     return [(read_range(each), place) for each, place in re.findall("If your answer is (.*?), go to " + PLACE, words)]
 
 
+def is_marked_optional(words):
+    return "> (optional)" in words
+
+
+def read_optional(words):
+    """Whether the prompt has the mark, and the places for those who answer and those who don't."""
+    if_answered = find("If you answer this question, go to " + PLACE, words)
+    return is_marked_optional(words), if_answered, find("If you leave this question blank, go to " + PLACE, words)
+
+
 def read_comparison(words, earlier):
     statement = re.sub(PLACE, "Q", find(r"((your answer|you answered|you skipped q).*?)\.? $", words))
     [pattern] = [each for each in COMPARISONS if re.fullmatch(each, statement)]
     statements_read.add(pattern)
     ranges = [read_range(each) for each in find(pattern, statement).split(", or ") if each]
     return lambda ticks: COMPARISONS[pattern](
-        earlier in ticks, any(has(value) for has in ranges for value in ticks.get(earlier, ()))
+        bool(ticks.get(earlier)), any(has(value) for has in ranges for value in ticks.get(earlier, ()))
     )
 
 
@@ -164,6 +176,7 @@ def read_question(texts):
         find("Now go to " + PLACE, words),
         find("none to add, go to " + PLACE, words),
         read_ranges(words),
+        *read_optional(words),
         len({mark.left for mark in texts if mark.is_tick_box}),
         find("If your box has no direction, go to " + PLACE, words),
     )
@@ -179,7 +192,8 @@ def read_stop(texts):
     if words.startswith("End of this entry"):
         return EntryEnd(*re.search("another to add, (.*) If not, (.*)", words).groups())
     if words.startswith("Continuation sheet"):
-        return SheetStart(find(r"question (\d+)", words), int(find(r"starting at (\d+)", words)))
+        first_entry = int(find(r"starting at (\d+)", words))
+        return SheetStart(find(r"question (\d+)", words), first_entry, is_marked_optional(words))
     return FormEnd()
 
 
@@ -229,6 +243,7 @@ def read_notes(texts):
         find("Next Now go to " + PLACE, words),
         find("Next After the last entry, go to " + PLACE, words),
         read_ranges(words),
+        *read_optional(words),
     )
 
 
