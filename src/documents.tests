@@ -11,6 +11,9 @@ test "the housing example's pages say which child they carry on with" {
   expect first_lines(sheet_pages(master, Edition.large_print.style(:a4)))[1] == "Child, continued"
 }
 
+// It has no optional question, and replies that were printed before those existed have this code.
+expect Master(form_file.parse(housing)).version() == "B50637DB"
+
 // A page says that it continues an entry if, and only if, that entry has begun and not ended.
 fn check_running_heads(printed: [List<Mark>], name: Str, is_numbered: Bool, paper: PaperSize) {
   var begun = 0, ended = 0
