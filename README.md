@@ -42,11 +42,13 @@ The exit code is 1 for a mistake in the form, whose line is reported, and 2 for 
 
     closing: Send this form to the Parking Office.
 
-Indentation doesn't matter: a `when` or a `hint` belongs to the nearest `question` or `part` above it, and never to a single choice. A line that begins with `#` is a comment. Each `intro` or `closing` line is a paragraph. The ids, such as `drives` and `petrol`, are the fields and codes in the staff guide. Forms are in English, and can only have the characters in Windows-1252.
+Indentation doesn't matter: a `when`, a `hint` or an `optional` belongs to the nearest `question` or `part` above it, and never to a single choice. A line that begins with `#` is a comment. Each `intro` or `closing` line is a paragraph. The ids, such as `drives` and `petrol`, are the fields and codes in the staff guide. Forms are in English, and can only have the characters in Windows-1252.
 
 **If you change an id, replace every staff guide.** Ids aren't part of the version code at the foot of each page, and nor are `intro` and `closing`. So an old guide still looks current, but gives the wrong field or code.
 
 An `answer` is `yes or no`, `one choice`, `many choices`, `text`, `long text`, `number`, `whole number`, `date` or `repeated`. A repeated question names its `item`, may say how many there's `room` for on the form (1 by default), and then lists its parts.
+
+`optional: yes` lets an applicant leave a question or a part blank, whatever its kind of answer. Its prompt then ends "(optional)" in every document, and the staff guide says not to chase it. Marking a repeated question doesn't make its parts optional. `optional: no` is the same as no such line.
 
 A `when` can name any earlier question that has choices, or asks for a number or a date. A part's can also name earlier parts of the same item.
 
@@ -61,9 +63,9 @@ A `when` can name any earlier question that has choices, or asks for a number or
 | `not (…)` | the condition in brackets is false, even if that's because its question was skipped |
 | `… and …`, `… or …`, `(…)` | as usual, and `and` binds more tightly |
 
-Every test is false of a skipped question. A limit on a `number` has up to nine digits, and may also have a minus sign and one or two decimals. One on a `whole number` has just the digits. One on a `date` is a real day in the years 1800 to 2999.
+Every test is false of a question that was skipped or left blank. A limit on a `number` has up to nine digits, and may also have a minus sign and one or two decimals. One on a `whole number` has just the digits. One on a `date` is a real day in the years 1800 to 2999.
 
-Where a number or a date decides what comes next, each range gets a direction below the box, such as "If your answer is at most 17, go to question 5".
+Where a number or a date decides what comes next, each range gets a direction below the box, such as "If your answer is at most 17, go to question 5". Where an optional question decides it, a blank gets one too: "If you leave this question blank, go to question 6".
 
 ## How many choices fit
 
@@ -77,7 +79,7 @@ A question has to fit on one page with its choices and directions, or the form i
 | Half the boxes have their own | 22 to 28 | 20 to 26 |
 | The same in a part, whose directions are longer | 16 to 21 | 17 to 20 |
 
-A hint, a look-back or longer wording leaves room for fewer. In a list of more than 12, the boxes that lead to the commonest place share one direction below the list.
+A hint, a look-back, a direction for a blank or longer wording leaves room for fewer. In a list of more than 12, the boxes that lead to the commonest place share one direction below the list.
 
 A number or a date has room for about 11 directions on A4 and 10 on letter. A date in a part has room for about 8 and 7.
 
@@ -86,18 +88,20 @@ A number or a date has room for about 11 directions on A4 and 10 on letter. A da
 Every document is set from one *master copy*, which holds each question's number, look-back and directions.
 
 Proved, for every form that's accepted:
-- **The route.** An applicant who obeys the master's directions and look-backs, carries on where there's no direction, ticks just one box where one is wanted, and writes each number or date that's asked for, answers exactly the questions that the online conditions ask, in order, and gets to the end. The same holds for the parts of one item. Directions are followed by their numbers and ranges, and look-backs by the numbers, labels and ranges that they name (src/filling_in.stet).
+- **The route.** An applicant who obeys the master's directions and look-backs, carries on where there's no direction, ticks just one box where one is wanted, and writes each number or date that's asked for, answers exactly the questions that the online conditions ask, in order, and gets to the end. That's still so if they leave any optional questions blank. The same holds for the parts of one item. Directions are followed by their numbers and ranges, and look-backs by the numbers, labels and ranges that they name (src/filling_in.stet).
 - **One direction.** Where the master has directions by range, every value is in exactly one of the ranges.
 - **Forward only.** The master's directions only name a later question or the end, and its look-backs only name earlier questions.
-- **Numbers.** The master numbers questions 1, 2, 3 and parts 7.1, 7.2. Each question and part is drawn in one block with that number, its prompt, all its choices' labels and the directions that go below its answer, including each range's.
-- **Pages.** Each such block is whole on one page of the form, in any edition. So is each part's on the continuation sheets. In the staff guide, a question's number, prompt, labels and directions by range are on one page. Page breaks never drop or reorder a block.
+- **Numbers.** The master numbers questions 1, 2, 3 and parts 7.1, 7.2. Each question and part is drawn in one block with that number, its prompt, the mark "(optional)" if it's optional, all its choices' labels and the directions that go below its answer, including each range's and a blank's.
+- **Pages.** Each such block is whole on one page of the form, in any edition. So is each part's on the continuation sheets. In the staff guide, a question's number, prompt, any such mark, labels and directions by range or for a blank are on one page. Page breaks never drop or reorder a block.
 - Everything in a block is within its height, and nothing runs off the top or the bottom of a page. A letter is taken to reach its type size above the line, and a quarter of that below.
 - No file is saved or removed until all the documents have been laid out.
 
 The proofs start from the conditions as they were read, in which numbers and dates are points on a scale (src/scales.stet), and stop at the marks on each page. They don't show that a valid form is accepted, or that a build finishes in good time and without a crash.
 
 Only tested:
-- That a form file, and each `when` in it, is read as its designer meant.
+- That a form file, and each `when` and `optional` in it, is read as its designer meant.
+- That "(optional)" is in the outline and at the top of a continuation sheet, and that the staff guide's advice and the form's instructions mention optional questions just when they should.
+- That a blank only has a direction where one is needed.
 - That each limit goes to the right point on its scale, and that a range's words, such as "more than 5 but at most 9.50", cover just its values.
 - That ranges are lowest first, that neighbours are joined, and that a list has one statement about each number or date.
 - That a look-back leaves out settled tests, and only says "or you skipped it" where somebody could have.
@@ -116,4 +120,4 @@ Only tested:
 
 For most of those, test/follow.py builds 190 random forms, on both sizes of paper, of which 40 have long wording and columns of choices. It fills in both editions from the printed words alone, through entries and continuation sheets, and follows the staff guide too. It tries every combination of the answers that a condition can depend on, and every possible item in each entry, but only a sample of mixed lists of items.
 
-test/follow_limits.py does the same for 60 forms whose conditions test numbers and dates. It writes each limit, and a value on each side of it, including fractions of a hundredth.
+test/follow_limits.py does the same for 60 forms whose conditions test numbers and dates. It writes each limit, and a value on each side of it, including fractions of a hundredth. test/follow_optional.py does it for 60 forms with optional questions, which it both answers and leaves blank.
