@@ -283,6 +283,7 @@ fn plan_branches(
         == if done > 0 and value <= pieces[done - 1].high { 1 } else { 0 }
     }
 
+    // A branch stays safe as it grows, since each piece that it takes in goes to the same place.
     invariant every branch in branches { is_safe_branch(questions, arrivals, at, branch) }
 
     next = send_on(questions, at, :compared(at, [range], true), edit arrivals)
