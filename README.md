@@ -87,16 +87,21 @@ A number or a date has room for about 11 directions on A4 and 10 on letter. A da
 
 Every document is set from one *master copy*, which holds each question's number, look-back and directions.
 
-Proved, for every form that's accepted:
-- **The route.** An applicant who obeys the master's directions and look-backs, carries on where there's no direction, ticks just one box where one is wanted, and writes each number or date that's asked for, answers exactly the questions that the online conditions ask, in order, and gets to the end. That's still so if they leave any optional questions blank. The same holds for the parts of one item. Directions are followed by their numbers and ranges, and look-backs by the numbers, labels and ranges that they name (src/filling_in.stet).
-- **One direction.** Where the master has directions by range, every value is in exactly one of the ranges.
-- **Forward only.** The master's directions only name a later question or the end, and its look-backs only name earlier questions.
-- **Numbers.** The master numbers questions 1, 2, 3 and parts 7.1, 7.2. Each question and part is drawn in one block with that number, its prompt, the mark "(optional)" if it's optional, all its choices' labels and the directions that go below its answer, including each range's and a blank's.
-- **Pages.** Each such block is whole on one page of the form, in any edition. So is each part's on the continuation sheets. In the staff guide, a question's number, prompt, any such mark, labels and directions by range or for a blank are on one page. Page breaks never drop or reorder a block.
-- Everything in a block is within its height, and nothing runs off the top or the bottom of a page. A letter is taken to reach its type size above the line, and a quarter of that below.
+Proved of the master, for every form that's accepted:
+- **The route.** An applicant who obeys its directions and look-backs answers exactly the questions that the online form asks, in order, and gets to the end. They have to carry on where there's no direction, tick just one box where one is wanted, and write each number or date that's asked for, but they may leave any optional question blank. The same holds for the parts of one item. src/filling_in.stet defines what it means to obey.
+- **One direction.** Where a number or a date has directions by range, every value is in exactly one of the ranges.
+- **Forward only.** Directions only name a later question or the end, and look-backs only name earlier questions.
+- **Numbers.** Questions are numbered 1, 2, 3, and parts 7.1, 7.2.
+
+Proved of the documents:
+- **One page.** In both editions of the form, each question and part has these together on one page: the master's number for it, its prompt, "(optional)" if it's optional, all its choices' labels, and any directions by range or for a blank. So does each question and part in the staff guide, and each part on the continuation sheets.
+- **Page breaks** never split, drop or reorder what's been drawn for a question.
+- **Nothing runs off** the top or the bottom of a page, or out of the height that's set aside for its question. A letter is taken to reach its type size above the line, and a quarter of that below.
 - No file is saved or removed until all the documents have been laid out.
 
-The proofs start from the conditions as they were read, in which numbers and dates are points on a scale (src/scales.stet), and stop at the marks on each page. They don't show that a valid form is accepted, or that a build finishes in good time and without a crash.
+**So the route is proved of the master, and only tested on paper.** No proof shows that look-backs are printed at all, or any direction but those by range or for a blank. Nor does one show that any direction has the right words.
+
+The proofs start once the form file has been read, and its limits have been turned into points on a scale (src/scales.stet). They stop before the pages are written as PDF files. They don't show that a valid form is accepted, or that a build finishes in good time and without a crash.
 
 Only tested:
 - That a form file, and each `when` and `optional` in it, is read as its designer meant.
@@ -105,7 +110,7 @@ Only tested:
 - That each limit goes to the right point on its scale, and that a range's words, such as "more than 5 but at most 9.50", cover just its values.
 - That ranges are lowest first, that neighbours are joined, and that a list has one statement about each number or date.
 - That a look-back leaves out settled tests, and only says "or you skipped it" where somebody could have.
-- Putting the master's numbers, directions and look-backs into words, and drawing each direction and tick box in its place.
+- That the master's numbers, directions and look-backs are put into the right words, and that each look-back, direction and tick box is printed in its place. That includes "Go to…" beside a box and "Now go to…" below an answer.
 - That questions are printed in the master's order, with no extra ones, and that each part is in *every* entry. The proof finds it in at least one.
 - Which direction a long list prints below its boxes, and when a look-back names the remaining boxes instead. The route is proved either way.
 - That every page of an entry says which entry it belongs to.
