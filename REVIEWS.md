@@ -1,5 +1,46 @@
 # Reviews
 
+## 2027-01-08, at 0a524f6 (a second look)
+
+**One bug: some forms take minutes to build.** I found no wrong direction and no lost data.
+
+### Bug: many `is not` conditions on a long list take minutes
+This form has two lists of 50 states, and then 100 questions that each leave out one state:
+
+    { echo 'title: T'
+      for id in home work; do
+        printf 'question %s: Which state?\nanswer: one choice\n' $id
+        for n in $(seq 50); do echo "choice s$n: State $n"; done
+      done
+      for n in $(seq 100); do
+        s=s$((n % 50 + 1))
+        printf 'question q%s: Is it so?\nanswer: yes or no\n' $n
+        echo "when: home is not $s and work is not $s"
+      done
+    } > states.form
+    tmp/main build states.form --out tmp/pdf
+
+- **What it should do:** build the 27-page form in a second or so. With each condition written as `not (home is s2) and not (work is s2)`, which means the same here, it takes 0.7 s and gives the same jumps.
+- **What it did:** it printed nothing for **139 s**, and then wrote the documents. `outline` takes 141 s.
+- **Other sizes:** 25 such questions take 8 s, and 50 take 37 s. With just one list, 100 questions take 37 s and 200 take 150 s. Two lists of 200 countries and only 20 such questions take 104 s, and are then refused because the first list doesn't fit on a page.
+- **What stays quick:** 200 questions that all leave out the same state (0.2 s), or that each follow a question for everybody (1.7 s).
+
+### What else I tried
+- Looking at the pages. I drew 19 of them, from both editions, a continuation sheet and the staff guide, with a small renderer of my own that also checked the files' offsets and lengths. All looked right. It used a stand-in typeface, so the pages have still never been opened in a real PDF reader.
+- 1,200 random forms with page-long wording, tall parts and long item names, on both sizes of paper. 24 were refused as too tall. In the rest, no prompt or label lost a word, nothing overlapped or crossed a side margin, and every page of an entry on the form was headed with its item.
+- 182 one-line edits to examples/housing.form. Each was refused or changed the version code, except those to `intro` and `closing`.
+- 18 odd conditions, such as trailing comments, `1,000` and 5,000 brackets. None was misread, and none caused a panic.
+- Odd paths, a full or closed standard output, a strict umask, and a write that fails partway, which left the old set. After 100 builds that I tried to kill near their end, the next build left no hidden files.
+- Long "Tick all that apply" lists, means tests, rankings and "any 4 of 12" conditions, for speed. A form with 100 different means tests of 8 household sizes took 15 s, and I stopped one with 300 after 120 s.
+
+### For the owner to decide
+The five points in the review below still stand. These are new.
+
+1. **The later pages of a continuation sheet don't say whose they are.** Page 2 of the example's large-print sheet only says "Child, continued", with no space for the child's number or the applicant's name. If loose pages get out of order, staff could type in one child's answers for another. Should each page have those spaces?
+2. **A long look-back gets the whole form refused, and README.md doesn't say how long.** A means test such as `(size is 1 and income is at most 14000) or …` fits on letter paper for 7 household sizes, but not for 8. "Yes to any of these" stops fitting at 21 questions on letter and 23 on A4. The message says "shorten it or split it", and names the question's line without mentioning its condition.
+3. **An amount can be cut in the middle.** In a list of 45 choices, large print sets the label "£10,000–£19,999" as "£10,000–£1", with "9,999" on the next line. Should the cut come after the dash?
+4. **Nothing says that a form file has to be UTF-8.** README.md only mentions Windows-1252, but the example saved in that encoding is refused with "it isn't UTF-8 text", exit code 2 and no line number.
+
 ## 2027-01-08, at 6c29c7a (optional questions)
 
 **No bug found.**
