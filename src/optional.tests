@@ -275,3 +275,27 @@ test "a form says that a blank counts as skipped, where a look-back may turn on 
   expect words.contains("An optional question that you left blank counts as skipped.")
     == is_explained
 }
+
+test "the guide says that a blank counts as skipped, just before its last point" {
+  master = master_of("""
+    question savings: How much have you saved?
+      optional: yes
+      answer: number
+    question name: What is your name?
+      answer: text
+    question bank: Which bank do you use?
+      when: not (savings is more than 6000)
+      answer: text
+    """)
+  expect master.outline().ends_with("""
+    3  Which bank do you use?
+        Look back: answer this question only if your answer to question 1 is at most 6000, or you skipped it.
+        Otherwise, go to the end of the form.
+
+    """)
+  expect guide_words(master).contains(
+    "may be left empty. "
+      + "• When you look back, an optional question that was left blank counts as skipped. "
+      + "• If a question marked “(optional)” is blank"
+  )
+}
