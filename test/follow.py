@@ -12,7 +12,7 @@ import subprocess
 from collections import namedtuple
 
 import reading
-from marks import read_versions
+from marks import read_marks, read_versions
 from random_forms import random_questions, source_of, wordy_questions
 from reading import Asked, EntryEnd, EntryStart, FormEnd
 
@@ -226,6 +226,17 @@ def check_guide(rng, questions, replies):
     assert turned_away_at == {each.id for each in guide if each.look_back}, "a look-back isn't needed"
 
 
+def check_blanks_are_explained():
+    """Staff read a look-back as applicants do, and are told how wherever "skipped" covers a blank."""
+    form, guide = (reading.words_of(read_marks(name)) for name in ("form", "staff-guide"))
+    is_explained = "an optional question that was left blank counts as skipped." in guide
+    assert is_explained == ("An optional question that you left blank counts as skipped." in form)
+    optional = {stop.number for _, stop in reading.read_guide() if stop.is_optional}
+    skipped = re.findall(r"you skipped question ([\d.]*\d)", guide)
+    skipped += re.findall(r"your answer to question ([\d.]*\d)(?:(?!question).)*or you skipped it", guide)
+    assert is_explained or not optional.intersection(skipped)
+
+
 def check_shared_direction(question):
     own = [place for place in question.beside.values() if place]
     assert bool(question.for_the_rest) == (len(question.beside) > 12 and bool(own)), question
@@ -243,6 +254,7 @@ def check_form(rng, questions, replies, paper):
     for suffix in "", "-large-print":
         check_edition(rng, suffix, questions, replies)
     check_guide(rng, questions, replies)
+    check_blanks_are_explained()
     versions = {version for name in os.listdir("out") for version in read_versions(f"out/{name}")}
     assert len(versions) == 1, versions
 
