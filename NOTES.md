@@ -1,8 +1,7 @@
 # Notes
 
 ## Open questions about the spec
-- What should the form say to somebody who leaves an optional question blank, when its answer decides what comes next? Rules 1 and 3 need a direction, so for now it's "If you leave this question blank, go to question 5".
-- Is "or you skipped it" clear enough in a look-back at an optional number or date that was left blank? For now those words stay, and the form's instructions explain them. The staff guide doesn't.
+None.
 
 ## Rules that must always hold
 1. If I follow the printed directions, I answer exactly the questions that the online form would ask me, even if I leave optional ones blank.
@@ -30,7 +29,7 @@
 - A look-back is printed at the head of the question that needs it, and leaves out whatever is already settled for everyone who gets there.
 - A look-back at a number or a date says "your answer to question 2 is more than 6000", and only names limits from its own question's condition. A test is kept or left out whole, so `is not 5` is "less than 5, or more than 5" even if nobody who gets there wrote less.
 - Tests of one question in the same list become one statement, where the first of them was, with its ranges lowest first. It ends ", or you skipped it" if it's true of a skipped question, and somebody who gets there could have skipped it or left it blank. One that covers every answer is "you answered question 2", and its opposite is "you skipped question 2".
-- The instructions of a form with any look-back at a number or a date add that a skipped question has no answer to compare. If the form also has an optional number or date, they end "An optional question that you left blank counts as skipped."
+- The instructions of a form with any look-back at a number or a date add that a skipped question has no answer to compare. If the form also has an optional number or date, they end "An optional question that you left blank counts as skipped." Just then, the staff guide's advice has "When you look back, an optional question that was left blank counts as skipped." before its last point.
 - A statement in a look-back that would name more than four of a one-choice question's boxes, and more than half of them, names the rest instead, in the question's order. So it says "you ticked a box other than “Ohio” or “Texas”", or for the opposite "you ticked “Ohio” or “Texas” or nothing". With no box left, those are "you ticked a box" and "you ticked nothing".
 - Only a question with one choice has directions beside its boxes. What depends on "Tick all that apply" gets a look-back.
 - If more than 12 choices lead to different places, the commonest place is printed once, below the boxes: "If your box has no direction, go to question 3". In a tie, it's the place that comes first on the form. The staff guide doesn't have that line, and gives each code its direction.

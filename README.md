@@ -105,7 +105,7 @@ The proofs start once the form file has been read, and its limits have been turn
 
 Only tested:
 - That a form file, and each `when` and `optional` in it, is read as its designer meant.
-- That "(optional)" is in the outline and at the top of a continuation sheet, and that the staff guide's advice and the form's instructions mention optional questions just when they should.
+- That "(optional)" is in the outline and at the top of a continuation sheet, and that the staff guide's advice and the form's instructions mention optional questions, and that a blank counts as skipped, just when they should.
 - That a blank only has a direction where one is needed.
 - That each limit goes to the right point on its scale, and that a range's words, such as "more than 5 but at most 9.50", cover just its values.
 - That ranges are lowest first, that neighbours are joined, and that a list has one statement about each number or date.

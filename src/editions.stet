@@ -53,9 +53,10 @@ fn instructions(master: Master, style: Style) -> Block {
 
     if master.entries.any(entry => entry.looks_back_at_a_value()) {
       inside.write("A skipped question has no answer to compare with a number or a date.", font)
-      if master.has_question(question => question.is_optional and question.scale() is not none) {
-        inside.write("An optional question that you left blank counts as skipped.", font)
-      }
+    }
+
+    if master.counts_blanks_as_skipped() {
+      inside.write("An optional question that you left blank counts as skipped.", font)
     }
   })
 

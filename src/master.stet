@@ -208,6 +208,12 @@ pub fn Entry.looks_back_at_a_value(self) -> Bool {
     or @parts.any(entry => entry.looks_back_at_a_value())
 }
 
+// Whether "skipped" in a look-back may cover a blank, which applicants and staff then have to know.
+pub fn Master.counts_blanks_as_skipped(self) -> Bool {
+  @entries.any(entry => entry.looks_back_at_a_value())
+    and @has_question(question => question.is_optional and question.scale() is not none)
+}
+
 // A checksum of the questions and directions, by which staff can match a reply to its guide.
 pub fn Master.version(self) -> Text {
   details = @entries.map(entry => entry.details()).join("")

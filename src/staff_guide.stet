@@ -17,6 +17,9 @@ const advice: List<Text> = [
   "A list of entries, or a question that says “Tick all that apply”, may be left empty.",
 ]
 
+const blank_advice =
+  "When you look back, an optional question that was left blank counts as skipped."
+
 const optional_advice =
   "If a question marked “(optional)” is blank, leave its field empty, and do not ask the applicant."
 
@@ -31,6 +34,7 @@ pub fn blocks(master: Master, style: Style) -> List<Block> {
 
   var pen = style.pen()
   for point in advice { pen.write_labeled(0, "•", style.em, point) }
+  if master.counts_blanks_as_skipped() { pen.write_labeled(0, "•", style.em, blank_advice) }
   if master.has_question(question => question.is_optional) {
     pen.write_labeled(0, "•", style.em, optional_advice)
   }
