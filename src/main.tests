@@ -162,3 +162,32 @@ test "the form file is never replaced or removed, whatever it's called" with sce
     expect outcome == CommandResult { exit_code: 2, stderr }
   })
 }
+
+test "both commands refuse a prompt that ends “(optional)”" with scenarios {
+  library_card = """
+    title: Library card
+    question phone: Do you have a phone? (optional)
+      answer: yes or no
+    question number: What is its number?
+      when: phone is yes
+      answer: text
+    """
+  holiday_club = """
+    title: Holiday club
+    question children: Which children will come?
+      answer: repeated
+      item: Child
+      part nickname: What do they like to be called? (Optional)
+        optional: yes
+        answer: text
+    """
+  (source, line) = each((library_card, 2), (holiday_club, 5))
+  command = each("outline marked", "build marked -o out")
+  stderr =
+    "paperform: line {line}: a prompt can't end with '(optional)', so use 'optional: yes' instead\n"
+  with_tool(() => {
+    write_file("marked", source)
+    expect run_command(command) == CommandResult { exit_code: 1, stderr }
+    expect read_file("out/form.pdf") is none
+  })
+}

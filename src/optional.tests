@@ -299,3 +299,28 @@ test "the guide says that a blank counts as skipped, just before its last point"
       + "• If a question marked “(optional)” is blank"
   )
 }
+
+test "“(optional)” is allowed anywhere but at the end of a prompt" {
+  expect outline("""
+    title: Library card (optional)
+    section: You (optional)
+    question name: Write your first name, middle name (optional) and surname.
+      hint: Add a title (optional)
+      answer: text
+    question phone: What is your phone number?
+      optional: yes
+      answer: many choices
+      choice home: At home (optional)
+    """)
+    == """
+      Library card (optional)
+
+      == You (optional) ==
+
+      1  Write your first name, middle name (optional) and surname.
+
+      2  What is your phone number? (optional)
+          [ ] At home (optional)
+
+      """
+}
