@@ -13,12 +13,17 @@ pub data Question {
   id: Text,
   line: Int,              // Where the designer's file declares it.
   section: Text? = none,  // The heading of the section that it opens.
-  prompt: Text,
+  prompt: Prompt,
   hint: Text? = none,
   when: Condition = :constant(true),
   is_optional: Bool = false,  // Somebody who's asked it may leave it blank.
   answer: Answer,
 }
+
+// Only `printed_prompt` marks a question as optional, so the mark can be trusted.
+pub type Prompt = Text where not looks_optional(it)
+
+pub fn looks_optional(prompt: Str) -> Bool { prompt.lower_ascii().ends_with("(optional)") }
 
 pub type Answer =
   | one_choice(List<Choice>)
@@ -42,6 +47,7 @@ pub type Room = Int where 1 <= it <= 999
 pub fn Question.printed_prompt(self) -> Text {
   claim result.starts_with(@prompt)
   claim if @is_optional { result.ends_with(" (optional)") } else { result == @prompt }
+  claim looks_optional(result) == @is_optional
 
   if @is_optional { "{@prompt} (optional)" } else { @prompt }
 }
