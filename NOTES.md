@@ -12,8 +12,8 @@ None.
 6. Every page of an entry on the form tells me which entry it belongs to.
 7. The folder that I build into never has documents from two different builds.
 8. Whatever number or date I write, even a limit itself, exactly one of the directions below it applies, if it has any.
-9. A question that's optional online is marked "(optional)" in every document that has it.
-10. Nothing that's added for optional questions changes the documents of a form that has none, or their version code.
+9. In every document, a prompt ends "(optional)" just when its question is optional online.
+10. Nothing that's added for optional questions changes the documents of a form that has none, or their version code. But such a form is refused if it has a prompt that ends "(optional)".
 
 ## Other rules
 - A skipped question has no answer, and nor has an optional one that's left blank. So every test is false of it, even `job is not employed` or `pay is not 0`, and `not (job is employed)` is true.
@@ -35,7 +35,6 @@ None.
 - If more than 12 choices lead to different places, the commonest place is printed once, below the boxes: "If your box has no direction, go to question 3". In a tie, it's the place that comes first on the form. The staff guide doesn't have that line, and gives each code its direction.
 - "Tick all that apply" may be left blank, and a repeated question may have no items. Any other question that's asked has to be answered, unless it's optional.
 - Any question or part can have one `optional` line, with `yes` or `no`, and `no` is the same as no line. Any other value is refused, and quoted with its line. A second line is refused too, as is one that's under no question.
-- Just the questions with `optional: yes` have " (optional)" after their prompt, whatever the prompt already says. A repeated question's line doesn't make its parts optional.
 - If a form has an optional question or part, its staff guide's advice ends "If a question marked “(optional)” is blank, leave its field empty, and do not ask the applicant."
 - Unless every answer and a blank all lead to one place, an optional question with one choice, a number or a date ends with "If you leave this question blank, go to question 5". If only a blank leads elsewhere, those who answer carry on, or get "If you answer this question, go to question 7" in place of "Now go to question 7". The staff guide has the same directions.
 - The parts of question 7 are numbered 7.1, 7.2 and so on in every item, so a direction or a look-back that names one ends "in this entry". A part can't be repeated itself, and questions outside the item can't depend on it. `room` is at most 999.

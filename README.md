@@ -48,7 +48,7 @@ Indentation doesn't matter: a `when`, a `hint` or an `optional` belongs to the n
 
 An `answer` is `yes or no`, `one choice`, `many choices`, `text`, `long text`, `number`, `whole number`, `date` or `repeated`. A repeated question names its `item`, may say how many there's `room` for on the form (1 by default), and then lists its parts.
 
-`optional: yes` lets an applicant leave a question or a part blank, whatever its kind of answer. Its prompt then ends "(optional)" in every document, and the staff guide says not to chase it. Marking a repeated question doesn't make its parts optional. `optional: no` is the same as no such line.
+`optional: yes` lets an applicant leave a question or a part blank, whatever its kind of answer. Its prompt then ends "(optional)" in every document, and the staff guide says not to chase it. Marking a repeated question doesn't make its parts optional. `optional: no` is the same as no such line. A prompt that you end with "(optional)" yourself, in any capitals, is refused. The word is allowed anywhere else.
 
 A `when` can name any earlier question that has choices, or asks for a number or a date. A part's can also name earlier parts of the same item.
 
@@ -91,6 +91,7 @@ Proved of the master, for every form that's accepted:
 - **The route.** An applicant who obeys its directions and look-backs answers exactly the questions that the online form asks, in order, and gets to the end. They have to carry on where there's no direction, tick just one box where one is wanted, and write each number or date that's asked for, but they may leave any optional question blank. The same holds for the parts of one item. src/filling_in.stet defines what it means to obey.
 - **One direction.** Where a number or a date has directions by range, every value is in exactly one of the ranges.
 - **Forward only.** Directions only name a later question or the end, and look-backs only name earlier questions.
+- **The optional mark.** A prompt, as it's given to the documents, ends "(optional)" just when its question is optional.
 - **Numbers.** Questions are numbered 1, 2, 3, and parts 7.1, 7.2.
 
 Proved of the documents:

@@ -4,7 +4,7 @@ import ./condition_syntax
 import ./conditions { Condition, both, looks_before }
 import ./fonts
 import ./forms {
-  Answer, Choice, Form, Question, Repeat, Room, has_distinct_labels, is_well_formed,
+  Answer, Choice, Form, Prompt, Question, Repeat, Room, has_distinct_labels, is_well_formed,
   is_well_formed_at, mistake,
 }
 import ./search
@@ -137,6 +137,11 @@ fn read_question(
     fail mistake(head.line, "the id '{head.id}' is already used on line {other.line}")
   }
 
+  prompt = Prompt.of(head.text) else fail mistake(
+    head.line,
+    "a prompt can't end with '(optional)', so use 'optional: yes' instead",
+  )
+
   var details = List<Entry>()
   while take_if(edit entries, keyword => keyword.describes_question) is some(entry) {
     details.push(entry)
@@ -146,7 +151,7 @@ fn read_question(
   hint = at_most_one(details, :hint).map(entry => copy entry.text)
   is_optional = read_optional(details)
   answer = read_answer(head, details)
-  Question { id: head.id, line: head.line, prompt: head.text, hint, when, is_optional, answer }
+  Question { id: head.id, line: head.line, prompt, hint, when, is_optional, answer }
 }
 
 fn read_parts(edit entries: Deque<Entry>, earlier: [Question], parent: Question) -> List<Question> {

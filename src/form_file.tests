@@ -195,3 +195,10 @@ test "a condition that only a blank can meet is accepted just if the question is
   expect refusal_of_test("{kind}\noptional: yes", when) == "accepted"
   expect refusal_of_test("{kind}\noptional: no", when) == "6: no applicant can meet this condition"
 }
+
+test "a prompt can't end with the mark, however it's typed and whatever its 'optional' line says" {
+  prompt = each("Phone? (optional)", "Phone?(OPTIONAL)", "(oPtional)", "Phone? (optional) \u{a0}")
+  line = each("", "optional: yes", "optional: no")
+  expect refusal("title: Library card\nquestion phone: {prompt}\nanswer: text\n{line}")
+    == "2: a prompt can't end with '(optional)', so use 'optional: yes' instead"
+}

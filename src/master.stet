@@ -220,8 +220,8 @@ pub fn Master.version(self) -> Text {
   crc.crc32(0, @outline() + details).hex(8).upper_ascii()
 }
 
-// What's printed about a question, but can't be told from the outline. That includes whether it's
-// optional, since a designer can also type the mark into a prompt.
+// What's printed about a question, but can't be told from the outline. The outline does show
+// whether it's optional, but leaving that out here would change the codes on forms that are in use.
 fn Entry.details(self) -> Text {
   answer = match @question.answer {
     :one_choice(_) => "one choice"

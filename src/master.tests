@@ -47,10 +47,8 @@ test "the version changes with anything that an applicant reads in a question" {
   expect version_of(permit.replace(before, after)) != version_of(permit)
 }
 
-test "making a question optional changes the version, even if its prompt had the mark before" {
-  expect version_of(permit.replace("born?", "born?\noptional: yes"))
-    != version_of(permit.replace("born?", "born? (optional)"))
-}
+// Replies that have already been printed have this code.
+expect version_of(permit.replace("born?", "born?\noptional: yes")) == "A23DEFB3"
 
 test "the version stays the same while old replies still match the guide" {
   (before, after) = each(

@@ -175,7 +175,7 @@ test "each document marks just the optional questions" {
 test "the guide's advice has one more point just if a question or a part is optional" {
   (of_question, of_part) = (each("yes", "no"), each("yes", "no"))
   master = master_of("""
-    question cars: Cars? (optional)
+    question cars: Cars?
       optional: {of_question}
       answer: repeated
       item: Car
