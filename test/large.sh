@@ -69,3 +69,17 @@ done
 } > codes
 timeout 50 "$PROGRAM" outline codes > outline
 [ "$(grep -c 'If your answer is' outline)" = 601 ]
+
+# Each question leaves out one of 50 states, from each of two lists.
+{
+  echo 'title: State rules'
+  for id in home work; do
+    printf 'question %s: Which state?\nanswer: one choice\n' "$id"
+    for n in $(seq 50); do echo "choice s$n: State $n"; done
+  done
+  for n in $(seq 100); do ask "q$n" "home is not s$((n % 50 + 1)) and work is not s$((n % 50 + 1))"; done
+} > states
+timeout 20 "$PROGRAM" outline states > outline
+[ "$(grep -c 'Look back: answer this question only if all of these are true:' outline)" = 100 ]
+[ "$(grep -c 'you ticked a box other than “State [0-9]*” at question [12]$' outline)" = 200 ]
+timeout 20 "$PROGRAM" build states --out out > summary
