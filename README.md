@@ -110,7 +110,8 @@ Only tested:
 - That a blank only has a direction where one is needed.
 - That each limit goes to the right point on its scale, and that a range's words, such as "more than 5 but at most 9.50", cover just its values.
 - That ranges are lowest first, that neighbours are joined, and that a list has one statement about each number or date.
-- That a look-back leaves out settled tests, and only says "or you skipped it" where somebody could have.
+- That a test of many of a list's boxes, such as `is not`, takes about as long to plan as a test of one.
+- That a look-back leaves out settled tests and boxes, and only says "or you skipped it" where somebody could have.
 - That the master's numbers, directions and look-backs are put into the right words, and that each look-back, direction and tick box is printed in its place. That includes "Go to…" beside a box and "Now go to…" below an answer.
 - That questions are printed in the master's order, with no extra ones, and that each part is in *every* entry. The proof finds it in at least one.
 - Which direction a long list prints below its boxes, and when a look-back names the remaining boxes instead. The route is proved either way.

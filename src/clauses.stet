@@ -23,9 +23,10 @@ pub spec fn are_met(clauses: [Clause], values: [Bool]) -> Bool {
   every clause in clauses { is_met(clause, values) }
 }
 
-pub fn can_be_met(take clauses: List<Clause>, variable_count: Size) -> Bool {
+// Values that meet the clauses, or none if there aren't any.
+pub fn solve(take clauses: List<Clause>, variable_count: Size) -> List<Bool>? {
   claim every values: List<Bool> {
-    if are_met(old clauses, values) { result }
+    if are_met(old clauses, values) { result is not none }
   }
 
   var attempt = Attempt(variable_count)
@@ -37,12 +38,12 @@ pub fn can_be_met(take clauses: List<Clause>, variable_count: Size) -> Bool {
 
     if attempt.propagate(clauses) is some(broken) {
       lesson = explain(clauses, broken, attempt)
-      if lesson.is_empty() { return false }
+      if lesson.is_empty() { return none }
       attempt.back_up(lesson)
       attempt.watch(clauses.size, lesson)
       clauses.push(lesson)
     } else if not attempt.guess() {
-      return true
+      return attempt.assignments.map(found => found?.value == true)
     }
   }
 }
@@ -95,11 +96,13 @@ fn Literal.index(self) -> Int {
   2 * @variable + (if @value { 1 } else { 0 })
 }
 
+// The first variables are guessed first. The search numbers its inputs before what follows from
+// them, and guessing in the other order leads to many more contradictions.
 fn Attempt.new(variable_count: Size) -> Attempt {
   Attempt {
     assignments: List.filled(variable_count, none),
     clauses_with: List.filled(2 * variable_count, []),
-    to_guess: List.filled_by(variable_count, variable => variable),
+    to_guess: List.filled_by(variable_count, variable => variable_count - 1 - variable),
   }
 }
 

@@ -1,7 +1,7 @@
 import random
 
-expect can_be_met([], 0)
-expect not can_be_met([[]], 0)
+expect solve([], 0) is some([])
+expect solve([[]], 0) is none
 
 // Bit n of `values` is the value of variable n.
 fn meets_all(clauses: [Clause], values: Int) -> Bool {
@@ -14,7 +14,8 @@ test "clauses can be met just when trying every value finds a way" (seed: u32) {
   variable_count: Size = 1 + rng.below(10)
   var clauses = List<Clause>(), ways = List.filled_by(1 << variable_count, values => values)
   while not ways.is_empty() {
-    expect can_be_met(clauses, variable_count)
+    found = solve(clauses, variable_count) else panic("there's a way")
+    expect clauses.all(clause => clause.any(each => found[each.variable] == each.value))
     size = if rng.chance(0.1) { 1 + rng.below(2) } else { 3 + rng.below(2) }
     clauses.push(List.filled_by(size, _ => Literal {
       variable: rng.below(variable_count),
@@ -24,5 +25,5 @@ test "clauses can be met just when trying every value finds a way" (seed: u32) {
     ways.retain(values => meets_all(clauses, values))
   }
 
-  expect not can_be_met(clauses, variable_count)
+  expect solve(clauses, variable_count) is none
 }

@@ -1,6 +1,6 @@
 // Reads a `when` line, such as `partner is yes and not (income includes wages, pension)`.
 import scan
-import ./conditions { Condition, TickBox, both, either, looks_before, negated }
+import ./conditions { Choices, Condition, any_ticked, both, either, looks_before, negated }
 import ./forms { Question, mistake }
 import ./ranges { Range }
 import ./scales { Scale }
@@ -113,18 +113,15 @@ fn parse_comparison(edit input: scan.Scanner, earlier: [Question]) -> Condition 
   // "is not" means that another box is ticked, so it's false of a question that was skipped.
   wants_others = verb == "is" and input.eat_keyword("not", id_bytes)
   named = parse_choices(edit input, earlier[question])
-  var condition = Condition.constant(false)
-  for choice in 0..earlier[question].choices().size {
-    if named.has(choice) != wants_others {
-      condition = either(condition, :marked(TickBox { question, choice }, true))
-    }
-  }
+  choices = Choices { question, count: earlier[question].choices().size, named, wants_others }
+  boxes = choices.list()
 
-  condition
+  // Testing a long list's boxes one by one would make planning slow.
+  if verb == "is" and boxes.size > 1 { :chosen(choices, true) } else { any_ticked(question, boxes) }
 }
 
-fn parse_choices(edit input: scan.Scanner, question: Question) -> List<Int> {
-  var named = List<Int>()
+fn parse_choices(edit input: scan.Scanner, question: Question) -> List<Size> {
+  var named = List<Size>()
   loop {
     id = input.eat_word(id_bytes)
     choice = question.choices().find_where(each => each.id == id) else {

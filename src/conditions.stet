@@ -4,6 +4,27 @@ import ./ranges { Range, covers }
 // One choice of one question, by their positions from 0.
 pub data TickBox { question: Size, choice: Size }
 
+// Several of the `count` choices of a "Tick one box" question: those that are named, or the others.
+pub data Choices { question: Size, count: Size, named: List<Size>, wants_others: Bool }
+  where every choice in named { choice < count }
+
+pub fn Choices.has(self, choice: Size) -> Bool { @named.has(choice) != @wants_others }
+
+// All of them, in the question's order.
+pub fn Choices.list(self) -> List<Size> {
+  List.filled_by(@count, choice => Size(choice)).filter(choice => @has(choice))
+}
+
+pub fn Choices.without(self, dropped: [Size]) -> Choices {
+  named = if @wants_others {
+    @named + dropped
+  } else {
+    @named.filter(each => not dropped.has(each))
+  }
+
+  Choices { ..self, named }
+}
+
 // All that an applicant has put on the form that a condition can test.
 pub data Reply {
   ticks: Set<TickBox> = Set(),
@@ -22,6 +43,7 @@ pub spec fn Reply.is_blank_at(self, question: Int) -> Bool {
 pub type Condition =
   | constant(Bool)
   | marked(box: TickBox, is_ticked: Bool)
+  | chosen(choices: Choices, is_chosen: Bool)
   | compared(question: Size, wanted: List<Range>, is_within: Bool)
   | both(Condition, Condition)
   | either(Condition, Condition)
@@ -30,10 +52,18 @@ pub spec fn holds(condition: Condition, reply: Reply) -> Bool {
   match condition {
     :constant(value) => value
     :marked(box, is_ticked) => reply.ticks.has(box) == is_ticked
+    :chosen(choices, is_chosen) => has_chosen(reply, choices) == is_chosen
     :compared(question, wanted, is_within) => has_value_in(reply, question, wanted) == is_within
     :both(left, right) => holds(left, reply) and holds(right, reply)
     :either(left, right) => holds(left, reply) or holds(right, reply)
   }
+}
+
+pub spec fn has_chosen(reply: Reply, choices: Choices) -> Bool {
+  question = choices.question
+  is_named = any choice in choices.named { reply.ticks.has(TickBox { question, choice }) }
+  if not choices.wants_others { return is_named }
+  not is_named and any choice in 0..choices.count { reply.ticks.has(TickBox { question, choice }) }
 }
 
 pub spec fn has_value_in(reply: Reply, question: Size, wanted: [Range]) -> Bool {
@@ -45,6 +75,7 @@ pub spec fn looks_before(condition: Condition, position: Int) -> Bool {
   match condition {
     :constant(_) => true
     :marked(box, _) => box.question < position
+    :chosen(choices, _) => choices.question < position
     :compared(question, _, _) => question < position
     :both(left, right) | :either(left, right) =>
       looks_before(left, position) and looks_before(right, position)
@@ -99,6 +130,25 @@ pub fn either(take left: Condition, take right: Condition) -> Condition {
   :either(left, right)
 }
 
+// The condition that one of these boxes of the question is ticked, with a test for each.
+pub fn any_ticked(question: Size, choices: [Size]) -> Condition {
+  claim every reply: Reply {
+    holds(result, reply)
+      == (any choice in choices { reply.ticks.has(TickBox { question, choice }) })
+  }
+
+  claim every at: Int {
+    if question < at { looks_before(result, at) }
+  }
+
+  var condition = Condition.constant(false)
+  for choice in choices {
+    condition = either(condition, :marked(TickBox { question, choice }, true))
+  }
+
+  condition
+}
+
 pub fn negated(condition: Condition) -> Condition {
   claim every reply: Reply { holds(result, reply) == not holds(condition, reply) }
   claim every at: Int { looks_before(result, at) == looks_before(condition, at) }
@@ -106,6 +156,7 @@ pub fn negated(condition: Condition) -> Condition {
   match condition {
     :constant(value) => :constant(not value)
     :marked(box, is_ticked) => :marked(box, not is_ticked)
+    :chosen(choices, is_chosen) => :chosen(choices, not is_chosen)
     :compared(question, wanted, is_within) => :compared(question, wanted, not is_within)
     :both(left, right) => :either(negated(left), negated(right))
     :either(left, right) => :both(negated(left), negated(right))
@@ -125,8 +176,9 @@ pub fn with_blanks(condition: Condition, after: Int, before: Int) -> Condition {
 
   match condition {
     :marked(box, is_ticked) if after < box.question < before => :constant(not is_ticked)
+    :chosen(choices, is_chosen) if after < choices.question < before => :constant(not is_chosen)
     :compared(question, _, is_within) if after < question < before => :constant(not is_within)
-    :constant(_) | :marked(_, _) | :compared(_, _, _) => condition
+    :constant(_) | :marked(_, _) | :chosen(_, _) | :compared(_, _, _) => condition
     :both(left, right) => both(with_blanks(left, after, before), with_blanks(right, after, before))
     :either(left, right) =>
       either(with_blanks(left, after, before), with_blanks(right, after, before))
@@ -137,7 +189,7 @@ pub fn with_blanks(condition: Condition, after: Int, before: Int) -> Condition {
 pub fn tested_ranges(condition: Condition, at: Size) -> List<Range> {
   match condition {
     :compared(question, wanted, _) if question == at => wanted
-    :constant(_) | :marked(_, _) | :compared(_, _, _) => []
+    :constant(_) | :marked(_, _) | :chosen(_, _) | :compared(_, _, _) => []
     :both(left, right) | :either(left, right) => tested_ranges(left, at) + tested_ranges(right, at)
   }
 }

@@ -347,6 +347,7 @@ fn shortened(questions: [Question], condition: Condition, known: Condition) -> C
   if not is_possible(questions, negated(condition), known) { return :constant(true) }
   match condition {
     :constant(_) | :marked(_, _) | :compared(_, _, _) => condition
+    :chosen(choices, is_chosen) => :chosen(search.narrowed(questions, choices, known), is_chosen)
     :both(left, right) => {
       first = shortened(questions, left, both(copy right, copy known))
       both(first, shortened(questions, right, both(first, copy known)))
@@ -376,7 +377,7 @@ fn without_needless_skips(
   }
 
   match condition {
-    :constant(_) | :marked(_, _) | :compared(_, _, true) => condition
+    :constant(_) | :marked(_, _) | :chosen(_, _) | :compared(_, _, true) => condition
     :compared(question, wanted, false) => {
       is_skipped: Condition = :compared(question, [ranges.everything], false)
       if is_possible(questions, is_skipped, known) { return condition }

@@ -160,7 +160,7 @@ fn expect_each_value_needs(questions: [Question], at: Size, next: Int, takers: [
 fn comparisons_in(condition: Condition) -> List<Condition> {
   match condition {
     :compared(_, _, _) => [condition]
-    :constant(_) | :marked(_, _) => []
+    :constant(_) | :marked(_, _) | :chosen(_, _) => []
     :both(left, right) | :either(left, right) => comparisons_in(left) + comparisons_in(right)
   }
 }
@@ -169,19 +169,21 @@ test "a look-back has no settled comparison, and allows for a skip only if someb
   seed: u32,
 ) {
   var rng = random.new(seed)
-  questions = online.random_questions(edit rng)
-  form = plan(questions)
-  for at, directions in form {
-    look_back = directions.look_back else continue
-    there = online.all_replies(questions).filter(reply => {
-      done = walk(form, reply)
-      done.answered.has(at) or done.turned_away.has(at)
-    })
+  for _ in 0..5 {
+    questions = online.random_questions(edit rng)
+    form = plan(questions)
+    for at, directions in form {
+      look_back = directions.look_back else continue
+      there = online.all_replies(questions).filter(reply => {
+        done = walk(form, reply)
+        done.answered.has(at) or done.turned_away.has(at)
+      })
 
-    for comparison in comparisons_in(look_back.condition) {
-      expect 0 < there.count(reply => meets(reply, comparison)) < there.size
-      if comparison is :compared(question, _, false) {
-        expect there.any(reply => not reply.values.has(question))
+      for comparison in comparisons_in(look_back.condition) {
+        expect 0 < there.count(reply => meets(reply, comparison)) < there.size
+        if comparison is :compared(question, _, false) {
+          expect there.any(reply => not reply.values.has(question))
+        }
       }
     }
   }

@@ -259,3 +259,26 @@ test "a long list in an entry is routed and looked back at within that entry" {
   expect master.outline()
     .contains("only if you ticked a box other than “Alaska” at question 1.1 in this entry.\n")
 }
+
+test "a look-back leaves out the boxes that nobody who gets there has ticked" {
+  expect look_backs_in("""
+    question vehicle: What do you drive?
+    answer: one choice
+    {choice_lines(vehicles)}
+    question age: How old are you?
+    answer: whole number
+    question licence: Which licence?
+    when: vehicle is not car, van or age is less than 0
+    answer: yes or no
+    question since: Since when?
+    when: licence is yes
+    answer: date
+    question weight: How heavy is it?
+    when: licence is yes and vehicle is not bus
+    answer: number
+    """)
+    == [
+      "you ticked “Bus” or “Lorry” or “Tractor” or “Moped” at question 1.",
+      "you ticked “Lorry” or “Tractor” or “Moped” at question 1.",
+    ]
+}

@@ -1,6 +1,6 @@
 // A slow, plain model of the online form, and small random forms to try it on.
 import random
-import ./conditions { Condition, Reply, TickBox }
+import ./conditions { Choices, Condition, Reply, TickBox }
 import ./forms { Answer, Choice, Question }
 import ./ranges { Range }
 
@@ -11,6 +11,11 @@ pub fn meets(reply: Reply, condition: Condition) -> Bool {
       reply.ticks.has(box)
     } else {
       not reply.ticks.has(box)
+    }
+    :chosen(choices, is_chosen) => {
+      tick = reply.ticks.keys().first_where(box => box.question == choices.question)
+        else return not is_chosen
+      (choices.named.has(tick.choice) != choices.wants_others) == is_chosen
     }
     :compared(question, wanted, is_within) => {
       value = reply.values.get(question) else return not is_within
@@ -107,6 +112,10 @@ pub fn random_condition(edit rng: random.Rng, earlier: [Question], depth: Int) -
       simple.push(:marked(TickBox { question, choice }, true))
     }
 
+    if asked.answer is :one_choice(choices) {
+      simple.push(:chosen(random_choices(edit rng, question, choices.size), true))
+    }
+
     if asked.scale() is not none {
       for _ in 0..2 {
         simple.push(:compared(question, random_ranges(edit rng), true))
@@ -123,6 +132,11 @@ pub fn random_condition(edit rng: random.Rng, earlier: [Question], depth: Int) -
   left = random_condition(edit rng, earlier, depth - 1)
   right = random_condition(edit rng, earlier, depth - 1)
   if rng.chance(0.5) { :both(left, right) } else { :either(left, right) }
+}
+
+pub fn random_choices(edit rng: random.Rng, question: Size, count: Size) -> Choices {
+  named = List.filled_by(1 + rng.below(2), _ => Size(rng.below(count)))
+  Choices { question, count, named, wants_others: rng.chance(0.5) }
 }
 
 fn random_ranges(edit rng: random.Rng) -> List<Range> {

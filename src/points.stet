@@ -1,5 +1,5 @@
 // Arranges a condition as the points that a look-back makes, which name boxes as the paper does.
-import ./conditions { Condition, Reply, TickBox, holds, looks_before }
+import ./conditions { Choices, Condition, Reply, TickBox, holds, looks_before }
 import ./forms { Question, has_distinct_labels, is_reply }
 import ./numbering { Number, Series, is_number_of }
 import ./ranges { Range, covers }
@@ -136,7 +136,9 @@ fn with_fewer_labels(series: Series, point: Point) -> Point {
 fn arranged(series: Series, condition: Condition) -> Point {
   claim if labels_differ(series.questions) {
     every reply: Reply {
-      is_true(result, paper_of(series, reply)) == holds(condition, reply)
+      if is_reply(series.questions, reply) {
+        is_true(result, paper_of(series, reply)) == holds(condition, reply)
+      }
     }
   }
 
@@ -158,9 +160,11 @@ spec fn is_settled(points: [Point], needs_all: Bool, paper: Paper) -> Bool {
 fn add_points(edit points: List<Point>, series: Series, condition: Condition, needs_all: Bool) {
   claim if labels_differ(series.questions) {
     every reply: Reply {
-      is_settled(points, needs_all, paper_of(series, reply))
-        == (is_settled(old points, needs_all, paper_of(series, reply))
-          or holds(condition, reply) != needs_all)
+      if is_reply(series.questions, reply) {
+        is_settled(points, needs_all, paper_of(series, reply))
+          == (is_settled(old points, needs_all, paper_of(series, reply))
+            or holds(condition, reply) != needs_all)
+      }
     }
   }
 
@@ -182,6 +186,8 @@ fn add_points(edit points: List<Point>, series: Series, condition: Condition, ne
         points.push(:boxes(number, [label], is_ticked))
       }
     }
+    :chosen(choices, is_chosen) =>
+      add_points(edit points, series, spelled_out(series.questions, choices, is_chosen), needs_all)
     :compared(at, wanted, is_within) => {
       scale = series.questions[at].scale() else panic("only numbers and dates are compared")
       allowed = if is_within { copy wanted } else { ranges.complement(wanted) }
@@ -196,6 +202,26 @@ fn add_points(edit points: List<Point>, series: Series, condition: Condition, ne
       add_points(edit points, series, right, needs_all)
     }
   }
+}
+
+// The same condition, with a test for each box.
+fn spelled_out(questions: [Question], choices: Choices, is_chosen: Bool) -> Condition {
+  claim every reply: Reply {
+    if is_reply(questions, reply) {
+      holds(result, reply) == holds(:chosen(choices, is_chosen), reply)
+    }
+  }
+
+  claim every at: Int {
+    if choices.question < at { looks_before(result, at) }
+  }
+
+  if questions[choices.question].answer is not :one_choice(_) {
+    panic("the question takes one box")
+  }
+
+  boxes = conditions.any_ticked(choices.question, choices.list())
+  if is_chosen { boxes } else { conditions.negated(boxes) }
 }
 
 // A list has just one statement about each number or date.

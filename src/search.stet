@@ -2,7 +2,8 @@
 part proofs/search
 
 import ./clauses { Clause, Literal, are_met }
-import ./conditions { Condition, Reply, TickBox, holds }
+import ./conditions { Choices, Condition, Reply, TickBox, holds }
+import ./examples { Example }
 import ./forms { Question, is_reply }
 import ./ranges { Range, highest, lowest }
 
@@ -17,7 +18,60 @@ pub fn is_possible(
   }
 
   // A long jump asks this about each question that it passes.
-  if condition is :constant(false) { return false }
+  condition is not :constant(false) and solve(questions, condition, among) is not none
+}
+
+// Leaves out each of the choices that no applicant who meets `among` can have made.
+pub fn narrowed(questions: [Question], choices: Choices, among: Condition) -> Choices {
+  claim result.question == choices.question
+  claim every reply: Reply {
+    if is_reply(questions, reply) and holds(among, reply) {
+      conditions.has_chosen(reply, result) == conditions.has_chosen(reply, choices)
+    }
+  }
+
+  // One applicant usually shows that most of the choices are possible, so few searches are needed.
+  var unseen = choices.list(), round: Size = 0
+  while not unseen.is_empty() {
+    wanted = conditions.any_ticked(choices.question, unseen)
+    solution = solve(questions, wanted, among) else return choices.without(unseen)
+    can_be_made = solution.example().alternatives(questions, choices.question, among, round)
+    unseen.retain(choice => not can_be_made[choice])
+    round += 1
+  }
+
+  choices
+}
+
+// Values for a problem's variables that meet its clauses.
+data Solution {
+  values: List<Bool>,
+  boxes: Map<TickBox, Size>,
+  floors: Map<Floor, Size>,
+  named: Set<Size>,
+}
+
+fn Solution.example(self) -> Example {
+  var reply = Reply {}
+  for box, variable in @boxes {
+    if @values[variable] { reply.ticks.add(box) }
+  }
+
+  for floor, variable in @floors {
+    if not @values[variable] { continue }
+    edit value = reply.values.get_or_insert(floor.question, lowest)
+    value = max(value, floor.low)
+  }
+
+  Example { reply, questions: @named.keys().sorted() }
+}
+
+fn solve(questions: [Question], condition: Condition, among: Condition) -> Solution? {
+  claim every reply: Reply {
+    if is_reply(questions, reply) and holds(among, reply) and holds(condition, reply) {
+      result is not none
+    }
+  }
 
   var problem = Problem {}
   wanted = problem.literal_of(condition)
@@ -42,7 +96,8 @@ pub fn is_possible(
     }
   }
 
-  clauses.can_be_met(problem.clauses, problem.variable_count)
+  values = try clauses.solve(problem.clauses, problem.variable_count)
+  Solution { values, boxes: problem.boxes, floors: problem.floors, named: problem.named }
 }
 
 // Each variable stands for a condition.
@@ -52,16 +107,25 @@ type Problem {
   meanings: ProofOnly<List<Condition>> = proof_only([]),
   boxes: Map<TickBox, Size> = Map(),  // The variable that says that each box is ticked.
   floors: Map<Floor, Size> = Map(),   // The variable that says that each floor is reached.
+  lists: Map<Boxes, Size> = Map(),    // The variable that says that each list has a tick.
   named: Set<Size> = Set(),           // The questions that those boxes and floors belong to.
 }
   claim @meanings.size == @variable_count
   claim every box, variable in @boxes { @meanings.get(variable) == Condition.marked(box, true) }
   claim every floor, variable in @floors { @meanings.get(variable) == floor.condition() }
+  claim every list, variable in @lists { @meanings.get(variable) == list.condition() }
 
 // Says that the question has an answer, and that its value is at least `low`.
 data Floor { question: Size, low: Int }
 
 fn Floor.condition(self) -> Condition { :compared(@question, [Range { low: @low }], true) }
+
+// Says that one of the question's `count` boxes is ticked.
+data Boxes { question: Size, count: Size }
+
+fn Boxes.condition(self) -> Condition {
+  :chosen(Choices { question: @question, count: @count, named: [], wants_others: true }, true)
+}
 
 // A box is only ticked if its question is asked, and then "Tick one box" gets exactly one tick.
 // A number or a date is written just if it's asked for. But an optional question may stay blank.
@@ -90,6 +154,12 @@ fn Problem.add_rules(edit self, questions: [Question], at: Size) {
     blank = @ticked(TickBox { question: at, choice }).opposite()
     if allows_one { @clauses.push([all_blank, blank]) }
     all_blank = @both(all_blank, blank)
+  }
+
+  if allows_one {
+    has_tick = @has_tick(Boxes { question: at, count: question.choices().size })
+    @clauses.push([has_tick, all_blank])
+    @clauses.push([has_tick.opposite(), all_blank.opposite()])
   }
 
   asked = @literal_of(question.when)
@@ -126,6 +196,8 @@ fn Problem.literal_of(edit self, condition: Condition) -> Literal {
     }
     :marked(box, true) => @ticked(box)
     :marked(box, false) => @ticked(box).opposite()
+    :chosen(choices, true) => @chosen(choices)
+    :chosen(choices, false) => @chosen(choices).opposite()
     :compared(question, wanted, true) => @misses(question, wanted).opposite()
     :compared(question, wanted, false) => @misses(question, wanted)
     :both(left, right) => @both(@literal_of(left), @literal_of(right))
@@ -141,6 +213,34 @@ fn Problem.ticked(edit self, box: TickBox) -> Literal {
   literal = @add_variable(proof_only(Condition.marked(box, true)))
   @boxes[box] = literal.variable
   @named.add(box.question)
+  literal
+}
+
+// This only adds clauses for the choices that are named, however many others there are.
+fn Problem.chosen(edit self, choices: Choices) -> Literal {
+  claim means(self, result, :chosen(choices, true)) and only_defines(old self, self)
+
+  question = choices.question
+  var avoids_named = if choices.wants_others {
+    @has_tick(Boxes { question, count: choices.count })
+  } else {
+    @literal_of(:constant(true))
+  }
+
+  for choice in choices.named {
+    avoids_named = @both(avoids_named, @ticked(TickBox { question, choice }).opposite())
+  }
+
+  if choices.wants_others { avoids_named } else { avoids_named.opposite() }
+}
+
+fn Problem.has_tick(edit self, boxes: Boxes) -> Literal {
+  claim means(self, result, boxes.condition()) and only_defines(old self, self)
+
+  if @lists.get(boxes) is some(variable) { return Literal { variable, value: true } }
+  literal = @add_variable(proof_only(boxes.condition()))
+  @lists[boxes] = literal.variable
+  @named.add(boxes.question)
   literal
 }
 

@@ -10,3 +10,21 @@ test "a condition is possible just when some reply to the online form meets it" 
     expect is_possible(questions, condition) == is_met
   }
 }
+
+test "narrowing keeps just the choices that somebody makes" (seed: u32) {
+  var rng = random.new(seed)
+  for _ in 0..10 {
+    questions = online.random_questions(edit rng)
+    among = online.random_condition(edit rng, questions, 4)
+    replies = online.all_replies(questions).filter(reply => online.meets(reply, among))
+    for question, asked in questions {
+      :one_choice(all) = asked.answer else continue
+      choices = online.random_choices(edit rng, question, all.size)
+      made = choices.list().filter(choice => {
+        replies.any(reply => reply.ticks.has(TickBox { question, choice }))
+      })
+
+      expect narrowed(questions, choices, among).list() == made
+    }
+  }
+}

@@ -80,6 +80,7 @@ timeout 50 "$PROGRAM" outline codes > outline
   for n in $(seq 100); do ask "q$n" "home is not s$((n % 50 + 1)) and work is not s$((n % 50 + 1))"; done
 } > states
 timeout 20 "$PROGRAM" outline states > outline
-[ "$(grep -c 'Look back: answer this question only if all of these are true:' outline)" = 100 ]
-[ "$(grep -c 'you ticked a box other than “State [0-9]*” at question [12]$' outline)" = 200 ]
+[ "$(grep -c 'Look back: answer this question only if all of these are true:' outline)" = 99 ]
+[ "$(grep -c 'you ticked a box other than “State [0-9]*” at question [12]' outline)" = 199 ]
+[ "$(grep -c 'State 2 -> Go to question 4' outline)" = 1 ]
 timeout 20 "$PROGRAM" build states --out out > summary
