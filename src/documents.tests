@@ -11,6 +11,14 @@ test "the housing example's pages say which child they carry on with" {
   expect first_lines(sheet_pages(master, Edition.large_print.style(:a4)))[1] == "Child, continued"
 }
 
+test "page 2 of the housing example's large-print sheet has boxes for the name and the child" {
+  page = sheet_pages(Master(form_file.parse(housing)), Edition.large_print.style(:a4))[1]
+  expect texts(page)[..3] == ["Child, continued", "Your name", "Child number"]
+  expect page
+    .filter(mark => mark.shape is not :text(_, _))[..2]
+    .all(mark => mark.shape is :frame(_, _))
+}
+
 // It has no optional question, and replies that were printed before those existed have this code.
 expect Master(form_file.parse(housing)).version() == "B50637DB"
 
