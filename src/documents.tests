@@ -44,6 +44,17 @@ fn check_running_heads(printed: [List<Mark>], name: Str, is_numbered: Bool, pape
 
 type ChoiceCount = Int where 1 <= it <= 42
 
+// A repeated question whose parts have these numbers of choices.
+fn list_of(name: Str, counts: [ChoiceCount], hint: Str = "") -> Text {
+  var source = "question all: Who?\n{hint}answer: repeated\nitem: {name}\nroom: 2\n"
+  for at, count in counts {
+    source += "part p{at}: Where?\nanswer: many choices\n"
+    for choice in 0..count { source += "choice c{choice}: Town {choice}\n" }
+  }
+
+  source
+}
+
 // Lists of about 20 and 40 only just fit a large-print page, and a long name takes several lines.
 test "every page of an entry says which entry it's in" (
   first: ChoiceCount,
@@ -53,15 +64,61 @@ test "every page of an entry says which entry it's in" (
   paper: PaperSize,
 ) {
   name = "Child" + " or ward".repeat(name_length % 16)
-  var source = "question all: Who?\nanswer: repeated\nitem: {name}\nroom: 2\n"
-  for at, count in [first] + others.first_items(2) {
-    source += "part p{at}: Where?\nanswer: many choices\n"
-    for choice in 0..count { source += "choice c{choice}: Town {choice}\n" }
-  }
-
-  master = master_of(source)
+  master = master_of(list_of(name, [first] + others.first_items(2)))
   check_running_heads(form_pages(master, edition.style(paper)), name, true, paper)
   check_running_heads(sheet_pages(master, edition.style(paper)), name, false, paper)
+}
+
+// How many boxes to write in come straight after this label.
+fn count_boxes(marks: [Mark], label: Str) -> Int {
+  var count = 0, words = ""
+  for mark in marks {
+    if mark.shape is :text(text, _) { words += " {text}" }
+    if mark.shape is :frame(_, _) {
+      if words.ends_with(label) { count += 1 }
+      words = ""
+    }
+  }
+
+  count
+}
+
+fn check_owners(sheet: [List<Mark>], name: Str, paper: PaperSize) {
+  for page in sheet {
+    expect count_boxes(page, "Your name") == 1
+    expect is_tidy(page, paper.width, paper.height)
+
+    // Each of these is all that the page has of one entry. The last may have none.
+    entries = page.split_where(mark => mark.shape is :text("End of this entry", _))
+    for at, marks in entries {
+      if at < entries.size - 1 or texts(marks).has("Where?") {
+        expect count_boxes(marks, "{name} number") == 1
+      }
+    }
+  }
+}
+
+type HintLines = Int where 0 <= it <= 21
+
+// A long hint pushes the first entry off the first page, and then the instructions too.
+test "every page of a sheet has a box for whose it is, and one for each entry that's on it" (
+  first: ChoiceCount,
+  others: List<ChoiceCount>,
+  name_length: u8,
+  hint_lines: HintLines,
+  edition: Edition,
+  paper: PaperSize,
+) {
+  name = "Child" + " or ward".repeat(name_length % 16)
+  hint = "hint: Say.{" {"W".repeat(20)}".repeat(hint_lines)}\n"
+  master = master_of(list_of(name, [first] + others.first_items(2), hint))
+  check_owners(sheet_pages(master, edition.style(paper)), name, paper)
+}
+
+test "a sheet whose instructions need a page of their own has a name on each page" {
+  hint = "hint:{" {"W".repeat(20)}".repeat(each(18..=22))}\n"
+  master = master_of(list_of("Child", [2], hint))
+  check_owners(sheet_pages(master, Edition.large_print.style(:letter)), "Child", :letter)
 }
 
 test "a running head of one line leaves a part the whole page" {
