@@ -1,7 +1,7 @@
 # Notes
 
 ## Open questions about the spec
-None.
+- Should the first page of a sheet have a box for the entry's number when its first entry only begins on page 2? For now it doesn't, since that page has no answers.
 
 ## Rules that must always hold
 1. If I follow the printed directions, I answer exactly the questions that the online form would ask me, even if I leave optional ones blank.
@@ -9,7 +9,7 @@ None.
 3. I'm only asked to look back when one answer isn't enough to send me to the right place, or when that answer is to a "Tick all that apply" question.
 4. A question is always on the same page as its choices and directions, and nothing overlaps or runs off a page.
 5. A question has the same number in the standard form, the large-print form, the continuation sheets and the staff guide.
-6. Every page of an entry on the form tells me which entry it belongs to.
+6. Every page of an entry on the form tells me which entry it belongs to. Every page of a continuation sheet has a place to say whose it is, and which entry.
 7. The folder that I build into never has documents from two different builds.
 8. Whatever number or date I write, even a limit itself, exactly one of the directions below it applies, if it has any.
 9. In every document, a prompt ends "(optional)" just when its question is optional online.
@@ -41,6 +41,7 @@ None.
 - Choices that are too long for a page go into two or three columns. If a question still doesn't fit in some document, the form is refused and nothing is written.
 - A word that's wider than its column is cut. In the label beside a tick box, a cut between two letters gets a hyphen, and carries at least two characters over. No other cut gets one, even where a look-back or the staff guide quotes a label.
 - A page that starts partway through an entry is headed "Child 2, continued", or on a continuation sheet "Child, continued". That goes in the top margin, so it only takes room from the page if the item's name needs more than one line.
+- Each page of a sheet after its first begins with a box for "Your name". One that's headed "Child, continued" has it below that, and then a box for "Child number". The boxes take room from the sheet's page, so a part that fits on the form may need more columns there, or be refused.
 - A continuation sheet holds as many items as fit on the pages that one item needs.
 - Every page has a version code, which changes with the title, sections, questions, choices and directions, including any printed limit, a hint, the kind of answer, whether it's optional, `item` and `room`. It doesn't change with `intro`, `closing` or an id, since old replies can still be typed in from the new guide.
 - The old documents are only removed once all the new ones have been written under hidden names, so a full disk leaves the old set. A build that's stopped after that may leave some missing. Builds into one folder take turns.

@@ -115,7 +115,7 @@ Only tested:
 - That the master's numbers, directions and look-backs are put into the right words, and that each look-back, direction and tick box is printed in its place. That includes "Go to…" beside a box and "Now go to…" below an answer.
 - That questions are printed in the master's order, with no extra ones, and that each part is in *every* entry. The proof finds it in at least one.
 - Which direction a long list prints below its boxes, and when a look-back names the remaining boxes instead. The route is proved either way.
-- That every page of an entry says which entry it belongs to.
+- That every page of an entry says which entry it belongs to, and that every page of a continuation sheet has a box for the applicant's name and for the number of each entry on it.
 - The directions that lead from one item of a repeated question to the next, and to and from continuation sheets.
 - That wrapping loses no words and puts hyphens only where it should, and that text stays within the side margins and clear of other text.
 - That words and boxes can be seen against their background, and that large print is large throughout.

@@ -58,7 +58,7 @@ fn form_pages(master: Master, style: Style) -> List<List<Mark>> {
   claim every piece: Block {
     if succeeds
         and (any entry in master.entries {
-          is_block_of(piece, entry, style, 0) or is_block_of_part(piece, entry, style)
+          is_block_of(piece, entry, style, 0) or is_block_of_part(piece, entry, style, :form)
         }) {
       is_on_a_page(piece, result)
     }
@@ -69,7 +69,8 @@ fn form_pages(master: Master, style: Style) -> List<List<Mark>> {
 
 fn sheet_pages(master: Master, style: Style) -> List<List<Mark>> {
   claim every piece: Block {
-    if succeeds and (any entry in master.entries { is_block_of_part(piece, entry, style) }) {
+    if succeeds
+        and (any entry in master.entries { is_block_of_part(piece, entry, style, :sheet) }) {
       is_on_a_page(piece, result)
     }
   }

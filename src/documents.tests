@@ -14,9 +14,7 @@ test "the housing example's pages say which child they carry on with" {
 test "page 2 of the housing example's large-print sheet has boxes for the name and the child" {
   page = sheet_pages(Master(form_file.parse(housing)), Edition.large_print.style(:a4))[1]
   expect texts(page)[..3] == ["Child, continued", "Your name", "Child number"]
-  expect page
-    .filter(mark => mark.shape is not :text(_, _))[..2]
-    .all(mark => mark.shape is :frame(_, _))
+  expect count_boxes(page, "Your name") == 1 and count_boxes(page, "Child number") == 1
 }
 
 // It has no optional question, and replies that were printed before those existed have this code.
@@ -35,7 +33,9 @@ fn check_running_heads(printed: [List<Mark>], name: Str, is_numbered: Bool, pape
     }
 
     expect is_tidy(page, paper.width, paper.height)
-    begun += words.count(name) - head_count
+
+    // A sheet's running head names the item twice, since it also asks for its number.
+    begun += words.count(name) - head_count * (if is_numbered { 1 } else { 2 })
     ended += words.count("End of this entry")
   }
 
@@ -121,15 +121,25 @@ test "a sheet whose instructions need a page of their own has a name on each pag
   check_owners(sheet_pages(master, Edition.large_print.style(:letter)), "Child", :letter)
 }
 
-test "a running head of one line leaves a part the whole page" {
-  choices = List.filled_by(60, at => "choice c{at}: T{at}\n").join("")
+fn with_towns(count: Size) -> Master {
+  choices = List.filled_by(count, at => "choice c{at}: T{at}\n").join("")
   parts = "part name: Name?\nanswer: text\npart town: Where?\nanswer: one choice\n{choices}"
-  master = master_of("question all: Who?\nanswer: repeated\nitem: Child\n{parts}")
+  master_of("question all: Who?\nanswer: repeated\nitem: Child\n{parts}")
+}
+
+test "a running head of one line leaves a part the whole page of the form" {
+  master = with_towns(60)
   style = Edition.large_print.style(:a4)
   tall = question_layout.block(master.entries[0].parts[1], style)
   expect style.page_height() - tall.height < style.font().line_height()
 
   // The second of these pages has just the entry's ending.
   expect first_lines(form_pages(master, style)).count(line => line == "Child 1, continued") == 2
-  expect first_lines(sheet_pages(master, style)).count(line => line == "Child, continued") == 2
+}
+
+test "a part on a sheet has all of the page that the boxes leave" {
+  style = Edition.large_print.style(:a4)
+  expect first_lines(sheet_pages(with_towns(54), style)).count(line => line == "Child, continued")
+    == 2
+  expect sheet_pages(with_towns(55), style) fails pages.TooTall { line: 7 }
 }

@@ -18,7 +18,7 @@ pub fn Edition.style(self, paper: PaperSize) -> Style {
 pub fn form_blocks(master: Master, style: Style) -> List<Block> {
   claim every piece: Block {
     if (any entry in master.entries {
-      is_block_of(piece, entry, style, 0) or is_block_of_part(piece, entry, style)
+      is_block_of(piece, entry, style, 0) or is_block_of_part(piece, entry, style, :form)
     }) {
       is_among(piece, result)
     }
@@ -65,7 +65,7 @@ fn instructions(master: Master, style: Style) -> Block {
 
 fn entry_blocks(entry: Entry, style: Style) -> List<Block> {
   claim every piece: Block {
-    if is_block_of(piece, entry, style, 0) or is_block_of_part(piece, entry, style) {
+    if is_block_of(piece, entry, style, 0) or is_block_of_part(piece, entry, style, :form) {
       is_among(piece, result)
     }
   }

@@ -5,7 +5,7 @@ import ./pdf { Mark, lie_between }
 
 // How far a running head reaches into the top margin. One line of large print needs no more, so it
 // takes no room from the page.
-const head_rise = 30
+pub const head_rise = 30
 
 // Marks that have to stay on one page, measured from the block's own top left. `line` is the line
 // of the form file to blame if they don't fit. A page that starts with the block has its

@@ -213,16 +213,29 @@ def without_running_heads(runs):
         yield run
 
 
-def read_form(name):
+def without_owner_boxes(marks):
+    """A sheet's later pages begin with a box for the name, and one for the entry if it's continued."""
+    for _, page in itertools.groupby(marks, lambda mark: mark.page):
+        page = list(page)
+        if page[0].words == "Item, continued":
+            assert [mark.words for mark in page[1:5]] == ["Your name", "", "Item number", ""], page
+            del page[1:5]
+        elif not page[0].words.startswith("Continuation sheet"):
+            assert [mark.words for mark in page[:3]] == ["Your name", "", "Item number"], page
+            del page[:2]
+        yield from page
+
+
+def read_form(name, body_of=list):
     """A question begins with its number, which is the only text that's printed in white."""
     heading = re.compile("Item[ ,]|End of |Continuation sheet |Section ")
-    runs = split_before(read_marks(name), lambda text: text.is_white or heading.match(text.words))
+    runs = split_before(list(body_of(read_marks(name))), lambda text: text.is_white or heading.match(text.words))
     return [read_stop(run) for run in without_running_heads(runs) if not run[0].words.startswith("Section ")]
 
 
 def read_sheets(name):
     """Returns each sheet's stops, by its question's number."""
-    sheets = split_before(read_form(name), lambda stop: isinstance(stop, SheetStart))
+    sheets = split_before(read_form(name, without_owner_boxes), lambda stop: isinstance(stop, SheetStart))
     return {sheet[0].question: sheet for sheet in sheets}
 
 
