@@ -64,6 +64,12 @@ test "a state that's wider than its column has a hyphen, and more than one lette
   expect is_tidy(drawn.marks, large.width(), large.page_height())
 }
 
+test "a range of amounts that's wider than its column is cut after its dash" {
+  bands = choice_lines(List.filled_by(44, at => "Band {at + 2}"))
+  master = master_of("question a: Which?\nanswer: one choice\nchoice low: £10,000–£19,999\n{bands}")
+  expect texts(block(master.entries[0], large).marks)[3..6] == ["£10,000–", "£19,999", "Band 2"]
+}
+
 table Glyph | character: Char | is_letter: Bool {
   wide      | 'W'             | true
   narrow    | 'i'             | true
