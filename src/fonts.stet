@@ -50,8 +50,8 @@ fn Font.thousandths(self, text: Str) -> Int {
   @size * encode(text).sum(code => @weight.widths()[code - first_code])
 }
 
-// How a word that's wider than a line is cut. A hyphen only ever goes between two letters, since it
-// would mislead in an amount.
+// How a word that's wider than a line is cut, where it has no dash to cut after. A hyphen only ever
+// goes between two letters, since it would mislead in an amount.
 pub type Cutting = bare | hyphenated
 
 // Breaks lines at spaces, and inside a word only if it's wider than a line.
@@ -65,7 +65,7 @@ fn Font.cut_to_fit(self, row: Str, width: Int, cutting: Cutting) -> List<Text> {
   characters = row.char_list()
   var lines = List<Text>(), start = 0
   while start < characters.size {
-    (line, count) = @first_line(characters[start..], width, cutting)
+    (line, count) = @first_line(characters[start..], width, cutting, start == 0)
     lines.push(line)
     start += count
   }
@@ -73,10 +73,23 @@ fn Font.cut_to_fit(self, row: Str, width: Int, cutting: Cutting) -> List<Text> {
   lines
 }
 
-// The most of a word that can go on one line, and how many of its characters that is.
-fn Font.first_line(self, word: [Char], width: Int, cutting: Cutting) -> (Text, Int) {
+// The most of a word that can go on one line, and how many of its characters that is. Unless
+// `is_whole`, it's what is left of a word after earlier cuts.
+fn Font.first_line(
+  self,
+  word: [Char],
+  width: Int,
+  cutting: Cutting,
+  is_whole: Bool,
+) -> (Text, Int) {
   var count = 1
   while count < word.size and @width(text_of(word[..count + 1])) <= width { count += 1 }
+  if count < word.size
+      and word[..count].find_last_where(each => each is '-' | '–' | '—') is some(dash) {
+    // A dash that begins a word may be a minus sign.
+    if dash > 0 or not is_whole { return (text_of(word[..dash + 1]), dash + 1) }
+  }
+
   while cutting is :hyphenated and is_between_letters(word, count) {
     line = "{text_of(word[..count])}-"
     carries_two = word.size - count >= 2

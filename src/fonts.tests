@@ -8,6 +8,9 @@ expect Font { size: 1000 }.bold().width("Wi ") == 944 + 278 + 278
 
 expect Font { size: 10 }.wrap("one two three", 40) == ["one two", "three"]
 
+expect Font { size: 10 }.wrap("-1234567", 30) == ["-1234", "567"]
+expect Font { size: 10 }.wrap("to a-b 1-2-345678", 30) == ["to a-b", "1-2-", "34567", "8"]
+
 test "wrapping loses nothing, and every line fits" (lengths: List<u8>, extra_width: u8) {
   font = Font { size: 12 }
   width = 12 + Int(extra_width)
