@@ -23,6 +23,19 @@ test "a long list with one follow-up question fits" {
   expect documents.make_all(master, each(PaperSize.all)).size == 3
 }
 
+test "a list fits if a longer one does" {
+  (count, paper) = each((48, PaperSize.a4), (45, PaperSize.letter))
+  master = master_of("""
+    question state: Which state do you live in?
+    answer: one choice
+    {choice_lines(states[..count])}
+    question address: What is your address?
+    answer: long text
+    """)
+  expect documents.make_all(master, paper).map(document => document.page_count)
+    == [2, 3, if paper is :a4 { 3 } else { 1 }]
+}
+
 test "a long list has its commonest direction once, below the boxes" {
   expect master_of(residence(states[..30])).outline() == """
     Test
