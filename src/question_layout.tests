@@ -1,4 +1,6 @@
-import ./printed { choice_lines, frame_count, is_tidy, master_of, states, texts }
+import ./printed {
+  can_divide, choice_lines, even_height, frame_count, is_tidy, master_of, states, texts,
+}
 import ./staff_guide
 
 const large = Style { paper: :a4, em: 18, gap: 24 }
@@ -34,6 +36,39 @@ test "a list that's too long for a page goes into as few columns as it can" {
   boxes = drawn.marks.filter(mark => mark.shape is :frame(_, _))
   expect boxes.size == count and Set.of(boxes.map(box => box.x)).size == columns
   expect is_tidy(drawn.marks, large.width(), large.page_height())
+}
+
+// How tall each label's choice is, when there are that many columns.
+fn choice_heights(labels: [Text], columns: Int) -> List<Size> {
+  labels.map(label => {
+    var pen = Pen(large.font(), (large.width() - 2 * large.em) / columns - large.em)
+    draw_choice(edit pen, label, none, none)
+    pen.height
+  })
+}
+
+test "a list fits if any division does, and is divided evenly if that fits" (
+  lengths: List<u8>,
+  room: u8,
+) {
+  sizes = lengths.first_items(14) + [0]
+  labels = List.filled_by(sizes.size, at => "Wide ".repeat(sizes[at] % 7) + "c{at}")
+  entry = master_of("question a: A?\nanswer: one choice\n{choice_lines(labels)}").entries[0]
+  above = 2 * large.font().line_height()
+  drawn = block(entry, large, large.page_height() - above - room)
+  expect is_tidy(drawn.marks, large.width(), drawn.height)
+  expect texts(drawn.marks).join(" ") == "1 A? Tick one box. {labels.join(" ")}"
+  expect (drawn.height <= above + room)
+    == [1, 2, 3].any(columns => can_divide(choice_heights(labels, columns), columns, room))
+
+  boxes = drawn.marks.filter(mark => mark.shape is :frame(_, _)).map(box => (box.x, box.y))
+  expect boxes.is_sorted()
+  even =
+    [1, 2, 3].find_where(columns => even_height(choice_heights(labels, columns), columns) <= room)
+  if even is some(at) {
+    expect boxes.chunks_by(box => box.0).map(column => column.size)
+      == boxes.chunks(boxes.size.ceil_div(at + 1)).map(column => column.size)
+  }
 }
 
 test "each written answer has its boxes" {

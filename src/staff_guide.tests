@@ -1,4 +1,4 @@
-import ./printed { is_tidy, master_of, texts }
+import ./printed { can_divide, is_tidy, master_of, texts }
 
 const cars = """
   question drives: Do you drive?
@@ -68,4 +68,29 @@ test "no list of codes is refused while a page has room for it" (
   (most_choices, longest_id) = each((lines, 60), (2 * lines, 20))
   padding = "x".repeat(length % (longest_id - 1))
   expect codes_fit(List.filled_by(1 + count % most_choices, at => "{padding}{at}"), paper)
+}
+
+test "a list of codes fits if any division does" (lengths: List<u8>) {
+  // Type this large leaves room for about ten lines.
+  style = Style { paper: :letter, em: 24, gap: 10 }
+  font = style.font()
+  one_choice = "question a: A?\nanswer: many choices\nchoice a: A\n"
+  with_one = notes_block(master_of(one_choice).entries[0], "a", style)
+  room = style.page_height() - with_one.height + font.line_height()
+
+  var source: Text = one_choice
+  for at, length in lengths.first_items(24) {
+    source += "choice c{at}: {"Wide ".repeat(length % 5)}{at}\n"
+  }
+
+  entry = master_of(source).entries[0]
+  drawn = notes_block(entry, "a", style)
+  expect (drawn.height <= style.page_height()) == [1, 2, 3].any(columns => {
+    width = (style.width() - fact_indent) / columns - style.em
+    heights = List.filled_by(entry.question.choices().size, at => {
+      Size(font.wrap(code_line(entry, at), width).size * font.line_height())
+    })
+
+    can_divide(heights, columns, room)
+  })
 }
