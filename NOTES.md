@@ -38,7 +38,7 @@
 - If a form has an optional question or part, its staff guide's advice ends "If a question marked “(optional)” is blank, leave its field empty, and do not ask the applicant."
 - Unless every answer and a blank all lead to one place, an optional question with one choice, a number or a date ends with "If you leave this question blank, go to question 5". If only a blank leads elsewhere, those who answer carry on, or get "If you answer this question, go to question 7" in place of "Now go to question 7". The staff guide has the same directions.
 - The parts of question 7 are numbered 7.1, 7.2 and so on in every item, so a direction or a look-back that names one ends "in this entry". A part can't be repeated itself, and questions outside the item can't depend on it. `room` is at most 999.
-- Choices that are too long for a page go into two or three columns. If a question still doesn't fit in some document, the form is refused and nothing is written.
+- Choices that are too long for a page go into two or three columns, each but the last with the same number. If neither fits, they're divided so that the tallest column is as short as can be, in two columns or else three. The staff guide's codes are set the same way. If a question still doesn't fit in some document, the form is refused and nothing is written.
 - A word that's wider than its column is cut after its last hyphen or dash that fits, unless that's the word's first character, and nothing is added. With no such place, it's cut where the line is full. Then, in the label beside a tick box, a cut between two letters gets a hyphen, and carries at least two characters over. No other cut gets one, even where a look-back or the staff guide quotes a label.
 - A page that starts partway through an entry is headed "Child 2, continued", or on a continuation sheet "Child, continued". That goes in the top margin, so it only takes room from the page if the item's name needs more than one line.
 - Each page of a sheet after its first begins with a box for "Your name". One that's headed "Child, continued" has it below that, and then a box for "Child number". The boxes take room from the sheet's page, so a part that fits on the form may need more columns there, or be refused.

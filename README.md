@@ -114,6 +114,7 @@ Only tested:
 - That a look-back leaves out settled tests and boxes, and only says "or you skipped it" where somebody could have.
 - That the master's numbers, directions and look-backs are put into the right words, and that each look-back, direction and tick box is printed in its place. That includes "Go to…" beside a box and "Now go to…" below an answer.
 - That questions are printed in the master's order, with no extra ones, and that each part is in *every* entry. The proof finds it in at least one.
+- That a list is only refused if no division among up to three columns fits.
 - Which direction a long list prints below its boxes, and when a look-back names the remaining boxes instead. The route is proved either way.
 - That every page of an entry says which entry it belongs to, and that every page of a continuation sheet has a box for the applicant's name and for the number of each entry on it.
 - The directions that lead from one item of a repeated question to the next, and to and from continuation sheets.

@@ -1,12 +1,11 @@
 // Draws a question, with its look-back, choices and directions, as a single block.
+import ./columns { Arrangement }
 import ./forms { Writing }
 import ./layout { Pen, Style, has_text, keeps_texts }
 import ./master { Entry }
 import ./pages { Block }
 import ./wording { Clause }
 import ./pdf { Mark }
-
-pub const max_columns = 3
 
 // The marks have the master's number for the question, its prompt, all its choices and the
 // directions below them.
@@ -31,12 +30,12 @@ pub spec fn shows_choices(marks: [Mark], entry: Entry) -> Bool {
 pub fn block(entry: Entry, style: Style, headroom: Size = 0) -> Block {
   claim shows_question(result.marks, entry)
 
-  for columns in 1..max_columns {
-    drawn = block_in_columns(entry, style, columns)
+  for arrangement in columns.preferred {
+    drawn = block_in_columns(entry, style, arrangement)
     if headroom + drawn.height <= style.page_height() { return drawn }
   }
 
-  block_in_columns(entry, style, max_columns)
+  block_in_columns(entry, style, columns.last_resort)
 }
 
 pub spec fn is_block_of(piece: Block, entry: Entry, style: Style, headroom: Size) -> Bool {
@@ -44,13 +43,13 @@ pub spec fn is_block_of(piece: Block, entry: Entry, style: Style, headroom: Size
   block(entry, style, headroom) returns _ and block(entry, style, headroom) == piece
 }
 
-fn block_in_columns(entry: Entry, style: Style, columns: Int) -> Block {
+fn block_in_columns(entry: Entry, style: Style, arrangement: Arrangement) -> Block {
   claim shows_question(result.marks, entry)
 
   number = badge(entry.number.text(), style)
   indent = number.width + style.em
   var pen = style.pen(), body = pen.narrower(indent)
-  draw_question(edit body, entry, columns)
+  draw_question(edit body, entry, arrangement)
   pen.place([(0, number), (indent, body)])
   pen.finish(entry.question.line)
 }
@@ -64,7 +63,7 @@ fn badge(number: Str, style: Style) -> Pen {
   pen
 }
 
-fn draw_question(edit pen: Pen, entry: Entry, columns: Int) {
+fn draw_question(edit pen: Pen, entry: Entry, arrangement: Arrangement) {
   claim has_text(pen.marks, entry.question.printed_prompt()) and shows_choices(pen.marks, entry)
   claim shows_directions_below(pen.marks, entry)
 
@@ -80,8 +79,8 @@ fn draw_question(edit pen: Pen, entry: Entry, columns: Int) {
   pen.write(entry.question.printed_prompt(), font.bold())
   if entry.question.hint is some(hint) { pen.write(hint, font) }
   match entry.question.answer {
-    :one_choice(_) => draw_choices(edit pen, entry, "Tick one box.", columns)
-    :many_choices(_) => draw_choices(edit pen, entry, "Tick all that apply.", columns)
+    :one_choice(_) => draw_choices(edit pen, entry, "Tick one box.", arrangement)
+    :many_choices(_) => draw_choices(edit pen, entry, "Tick all that apply.", arrangement)
     :written(writing) => draw_writing_space(edit pen, writing)
     :repeated(repeat) => {
       pen.write("Fill in one entry for each. There is room for {repeat.room} on this form.", font)
@@ -121,26 +120,28 @@ pub fn draw_direction(edit pen: Pen, text: Str) {
   pen.place([(0, arrow), (font.size, words)])
 }
 
-fn draw_choices(edit pen: Pen, entry: Entry, instruction: Str, column_count: Int) {
+fn draw_choices(edit pen: Pen, entry: Entry, instruction: Str, arrangement: Arrangement) {
   claim shows_choices(pen.marks, entry)
   claim keeps_texts(old pen.marks, pen.marks)
 
   font = pen.font
   pen.write(instruction, font)
-  choices = entry.question.choices()
-  rows = choices.size.ceil_div(column_count)
-  pitch = (pen.width + font.size) / column_count
-  var columns = List.filled_by(column_count, at => (at * pitch, Pen(font, pitch - font.size)))
-  direction_x = direction_column(entry, columns[0].1)
-  for at, choice in choices {
-    invariant every done in choices[..at] {
-      any column in columns { has_text(column.1.marks, done.label) }
+  pitch = (pen.width + font.size) / arrangement.count
+  column = Pen(font, pitch - font.size)
+  direction_x = direction_column(entry, column)
+  var items = List<Pen>()
+  for at, choice in entry.question.choices() {
+    invariant items.size == at
+    invariant every done in 0..at {
+      has_text(items[done].marks, entry.question.choices()[done].label)
     }
 
-    draw_choice(edit columns[at / rows].1, choice.label, entry.direction_beside(at), direction_x)
+    var item = column.narrower(0)
+    draw_choice(edit item, choice.label, entry.direction_beside(at), direction_x)
+    items.push(item)
   }
 
-  pen.place(columns)
+  arrangement.draw(edit pen, items, 0, pitch)
 }
 
 // Where the directions line up beside the labels, or none if they have to go below them.

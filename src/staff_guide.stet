@@ -1,10 +1,11 @@
 // Sets the guide for the staff who type paper replies into the online form.
+import ./columns { Arrangement }
 import ./forms { Answer }
 import ./layout { Pen, Style, has_text, keeps_texts }
 import ./master { Entry, Master, direction_if_blank }
 import ./pages { Block, is_among }
 import ./pdf { PaperSize }
-import ./question_layout { max_columns, shows_directions_below }
+import ./question_layout { shows_directions_below }
 
 const fact_indent = 55
 
@@ -85,15 +86,15 @@ pub fn notes_block(entry: Entry, field: Str, style: Style) -> Block {
     has_text(result.marks, code_line(entry, at))
   }
 
-  for columns in 1..max_columns {
-    drawn = notes_in_columns(entry, field, style, columns)
+  for arrangement in columns.preferred {
+    drawn = notes_in_columns(entry, field, style, arrangement)
     if drawn.height <= style.page_height() { return drawn }
   }
 
-  notes_in_columns(entry, field, style, max_columns)
+  notes_in_columns(entry, field, style, columns.last_resort)
 }
 
-fn notes_in_columns(entry: Entry, field: Str, style: Style, columns: Int) -> Block {
+fn notes_in_columns(entry: Entry, field: Str, style: Style, arrangement: Arrangement) -> Block {
   claim has_text(result.marks, caption(entry))
   claim if entry.exit is :by_range(_) { shows_directions_below(result.marks, entry) }
   claim if entry.if_blank is some(place) { has_text(result.marks, direction_if_blank(place)) }
@@ -114,7 +115,7 @@ fn notes_in_columns(entry: Entry, field: Str, style: Style, columns: Int) -> Blo
 
   draw_fact(edit pen, "Field", field)
   draw_fact(edit pen, "Type in", what_to_type(entry.question.answer))
-  if not entry.question.choices().is_empty() { draw_codes(edit pen, entry, columns) }
+  if not entry.question.choices().is_empty() { draw_codes(edit pen, entry, arrangement) }
   if entry.exit is :beside_choices(_, _) {
     // Each code already has its direction.
     if entry.if_blank is some(place) { draw_fact(edit pen, "Next", direction_if_blank(place)) }
@@ -149,25 +150,23 @@ fn draw_fact(edit pen: Pen, label: Str, text: Str) {
   pen.write_labeled(pen.font.size / 2, label, fact_indent, text)
 }
 
-fn draw_codes(edit pen: Pen, entry: Entry, column_count: Int) {
+fn draw_codes(edit pen: Pen, entry: Entry, arrangement: Arrangement) {
   claim every at in 0..entry.question.choices().size { has_text(pen.marks, code_line(entry, at)) }
   claim keeps_texts(old pen.marks, pen.marks)
 
   font = pen.font
-  choices = entry.question.choices()
-  rows = choices.size.ceil_div(column_count)
-  pitch = (pen.width - fact_indent) / column_count
-  var columns =
-    List.filled_by(column_count, at => (fact_indent + at * pitch, Pen(font, pitch - font.size)))
-  for at in 0..choices.size {
-    invariant every done in 0..at {
-      any column in columns { has_text(column.1.marks, code_line(entry, done)) }
-    }
+  pitch = (pen.width - fact_indent) / arrangement.count
+  var items = List<Pen>()
+  for at in 0..entry.question.choices().size {
+    invariant items.size == at
+    invariant every done in 0..at { has_text(items[done].marks, code_line(entry, done)) }
 
-    columns[at / rows].1.write(code_line(entry, at), font)
+    var item = Pen(font, pitch - font.size)
+    item.write(code_line(entry, at), font)
+    items.push(item)
   }
 
-  pen.place(columns)
+  arrangement.draw(edit pen, items, fact_indent, pitch)
 }
 
 table what_to_type(answer: Answer) -> Str {
