@@ -111,3 +111,25 @@ test "a question with more directions than a page holds is refused" {
     ..,
   }
 }
+
+test "a direction that wraps takes “question” along with its number" {
+  between = "born is on or after 1960-10-06 and born is before 2002-01-09"
+  entry = master_of("""
+    question born: When were you born?
+      answer: date
+    question pension: Which pension?
+      when: born is before 1960-10-06
+      answer: text
+    question school: Which school?
+      when: born is on or after 2002-01-09
+      answer: text
+    question job: Which job?
+      when: {between}
+      answer: text
+    """).entries[0]
+  expect texts(question_layout.block(entry, Edition.standard.style(:a4)).marks)
+    .join("/")
+    .contains(
+      "/If your answer is on or after 6 October 1960 but before 9 January 2002, go to/question 4/"
+    )
+}
