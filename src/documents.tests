@@ -143,3 +143,51 @@ test "a part on a sheet has all of the page that the boxes leave" {
     == 2
   expect sheet_pages(with_towns(55), style) fails pages.TooTall { line: 7 }
 }
+
+// A form with every kind of direction, and look-backs at a box and at a date.
+fn with_every_direction(label: Str) -> Master {
+  master_of("""
+    question home: Home?
+      optional: yes
+      answer: one choice
+      choice flat: {label}
+      choice boat: Boat
+    question born: Born?
+      when: home is flat
+      answer: date
+    question cars: Cars?
+      when: born is after 1960-10-06 and born is before 2002-01-09
+      answer: repeated
+      item: Car
+      part red: Red?
+        answer: yes or no
+      part make: Make?
+        answer: text
+      part why: Why?
+        when: red is yes or born is 1999-09-09
+        answer: text
+      part age: Age?
+        answer: text
+    question rent: Rent?
+      when: home is boat
+      answer: text
+    question floor: Floor?
+      when: home is flat and not (born is 1970-01-01)
+      answer: text
+    question sign: Sign.
+      answer: text
+    """)
+}
+
+// Between them, the sizes of type end a line at each place in a sentence.
+test "no document parts “question” from its number" (label_length: u8, paper: PaperSize) {
+  master = with_every_direction("Flat" + " i".repeat(label_length % 64))
+  for em in 8..=32 {
+    style = Style { paper, em, gap: 10 }
+    blocks = editions.form_blocks(master, style) + staff_guide.blocks(master, style)
+    lines = blocks.flat_map(block => texts(block.marks))
+    for at in 1..lines.size {
+      expect not (lines[at - 1].ends_with("question") and lines[at][0].is_digit())
+    }
+  }
+}

@@ -162,3 +162,21 @@ test "no other cut has a hyphen" {
   expect not texts(guide.marks + block(entries[1], large).marks).join("").contains("-")
   expect texts(block(entries[0], large).marks).join("").starts_with("1{word}{word}Tick")
 }
+
+test "“question” and its number share a line just if they fit on one" (extra_width: u8, at: u16) {
+  reference = "question {at}{each("", ".12", ".")}"
+  is_direction = each(true, false)
+  font = if is_direction { large.font().bold() } else { large.font() }
+  width = 90 + Int(extra_width)
+  text = "If you leave this question blank, go to {reference} in this entry"
+  var pen = Pen(large.font(), width + large.em * (if is_direction { 1 } else { 0 }))
+  if is_direction {
+    draw_direction(edit pen, text)
+  } else {
+    draw_clause(edit pen, Clause { depth: 0, text })
+  }
+
+  lines = texts(pen.marks)
+  expect lines.any(line => line.contains(reference)) == (font.width(reference) <= width)
+  expect lines.join(" ") == text and is_tidy(pen.marks, pen.width, pen.height)
+}
