@@ -40,6 +40,7 @@
 - The parts of question 7 are numbered 7.1, 7.2 and so on in every item, so a direction or a look-back that names one ends "in this entry". A part can't be repeated itself, and questions outside the item can't depend on it. `room` is at most 999.
 - Choices that are too long for a page go into two or three columns, each but the last with the same number. If neither fits, they're divided so that the tallest column is as short as can be, in two columns or else three. The staff guide's codes are set the same way. If a question still doesn't fit in some document, the form is refused and nothing is written.
 - A word that's wider than its column is cut after its last hyphen or dash that fits, unless that's the word's first character, and nothing is added. With no such place, it's cut where the line is full. Then, in the label beside a tick box, a cut between two letters gets a hyphen, and carries at least two characters over. No other cut gets one, even where a look-back or the staff guide quotes a label.
+- In every direction and look-back, "question" and its number are on one line, unless the two together are wider than their column.
 - A page that starts partway through an entry is headed "Child 2, continued", or on a continuation sheet "Child, continued". That goes in the top margin, so it only takes room from the page if the item's name needs more than one line.
 - Each page of a sheet after its first begins with a box for "Your name". One that's headed "Child, continued" has it below that, and then a box for "Child number". The boxes take room from the sheet's page, so a part that fits on the form may need more columns there, or be refused.
 - A continuation sheet holds as many items as fit on the pages that one item needs.

@@ -118,7 +118,7 @@ Only tested:
 - Which direction a long list prints below its boxes, and when a look-back names the remaining boxes instead. The route is proved either way.
 - That every page of an entry says which entry it belongs to, and that every page of a continuation sheet has a box for the applicant's name and for the number of each entry on it.
 - The directions that lead from one item of a repeated question to the next, and to and from continuation sheets.
-- That wrapping loses no words, and cuts them and puts hyphens only where it should, and that text stays within the side margins and clear of other text.
+- That wrapping loses no words, and cuts them and puts hyphens only where it should, that it keeps "question" with its number, and that text stays within the side margins and clear of other text.
 - That words and boxes can be seen against their background, and that large print is large throughout.
 - That the title, introduction, instructions, section headings and closing are printed.
 - That every look-back turns somebody away, and that each jump goes as far as it can.

@@ -187,7 +187,8 @@ test "no document parts “question” from its number" (label_length: u8, paper
     blocks = editions.form_blocks(master, style) + staff_guide.blocks(master, style)
     lines = blocks.flat_map(block => texts(block.marks))
     for at in 1..lines.size {
-      expect not (lines[at - 1].ends_with("question") and lines[at][0].is_digit())
+      // With a line to itself, "question" is in a column that's too narrow for its number too.
+      expect not (lines[at - 1].ends_with(" question") and lines[at][0].is_digit())
     }
   }
 }

@@ -50,22 +50,44 @@ fn Font.thousandths(self, text: Str) -> Int {
   @size * encode(text).sum(code => @weight.widths()[code - first_code])
 }
 
-// How a word that's wider than a line is cut, where it has no dash to cut after. A hyphen only ever
-// goes between two letters, since it would mislead in an amount.
-pub type Cutting = bare | hyphenated
+// How a text is broken into lines. A label's word gets a hyphen where it's cut, but only between
+// two letters, since one would mislead in an amount. A direction keeps "question" with its number.
+pub type Breaking = plain | label | direction
+
+// Stands for a space where no line may end. The font doesn't have it, so no form does either.
+const tie = "\u{2060}"
 
 // Breaks lines at spaces, and inside a word only if it's wider than a line.
-pub fn Font.wrap(self, text: Str, width: Int, cutting: Cutting = :bare) -> List<Text> {
-  rows = wrapping.at_spaces(text, F64(width * 1000), word => F64(@thousandths(word)))
-  rows.flat_map(row => @cut_to_fit(row, width, cutting))
+pub fn Font.wrap(self, text: Str, width: Int, breaking: Breaking = :plain) -> List<Text> {
+  tied = if breaking is :direction { @tie_numbers(text, width) } else { copy text }
+  rows = wrapping.at_spaces(tied, F64(width * 1000), word => F64(@thousandths(untied(word))))
+  rows.flat_map(row => @cut_to_fit(untied(row), width, breaking))
 }
 
-fn Font.cut_to_fit(self, row: Str, width: Int, cutting: Cutting) -> List<Text> {
+// Ties each "question" to a number that follows it, unless the two are wider than a line.
+fn Font.tie_numbers(self, text: Str, width: Int) -> Text {
+  words = text.words().list()
+  var tied = ""
+  for at, word in words {
+    if at > 0 {
+      is_number = words[at - 1] == "question" and word[0].is_digit()
+      tied.add(if is_number and @width("question {word}") <= width { tie } else { " " })
+    }
+
+    tied.add(word)
+  }
+
+  tied
+}
+
+fn untied(text: Str) -> Text { text.replace(tie, " ") }
+
+fn Font.cut_to_fit(self, row: Str, width: Int, breaking: Breaking) -> List<Text> {
   if @width(row) <= width { return [row] }
   characters = row.char_list()
   var lines = List<Text>(), start = 0
   while start < characters.size {
-    (line, count) = @first_line(characters[start..], width, cutting, start == 0)
+    (line, count) = @first_line(characters[start..], width, breaking, start == 0)
     lines.push(line)
     start += count
   }
@@ -79,7 +101,7 @@ fn Font.first_line(
   self,
   word: [Char],
   width: Int,
-  cutting: Cutting,
+  breaking: Breaking,
   is_whole: Bool,
 ) -> (Text, Int) {
   var count = 1
@@ -90,7 +112,7 @@ fn Font.first_line(
     if dash > 0 or not is_whole { return (text_of(word[..dash + 1]), dash + 1) }
   }
 
-  while cutting is :hyphenated and is_between_letters(word, count) {
+  while breaking is :label and is_between_letters(word, count) {
     line = "{text_of(word[..count])}-"
     carries_two = word.size - count >= 2
     if count == 1 or (carries_two and @width(line) <= width) { return (line, count) }

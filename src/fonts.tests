@@ -32,14 +32,14 @@ table Sign | text: Str | is_dash: Bool {
 test "a word that's too wide is cut after its last dash that fits, wherever it has one" (
   runs: List<(Sign, u8, Sign)>,
   extra_width: u8,
-  cutting: Cutting,
+  breaking: Breaking,
 ) {
   font = Font { size: 12 }
   width = 24 + Int(extra_width) / 2
   signs = runs.flat_map(((sign, count, last)) => List.filled(count % 12, sign) + [last])
   pieces = signs.map(sign => sign.text)
   var start = 0
-  for line in font.wrap(pieces.join(""), width, cutting).filter(line => not line.is_empty()) {
+  for line in font.wrap(pieces.join(""), width, breaking).filter(line => not line.is_empty()) {
     var fitting = start
     while fitting < signs.size and font.width(pieces[start..fitting + 1].join("")) <= width {
       fitting += 1
@@ -49,11 +49,11 @@ test "a word that's too wide is cut after its last dash that fits, wherever it h
     if fitting < signs.size and dash is some(at) and at >= start and at > 0 {
       expect line == pieces[start..at + 1].join("")
       start = at + 1
-    } else if cutting is :hyphenated and fitting < signs.size and line.ends_with("m-") {
+    } else if breaking is :label and fitting < signs.size and line.ends_with("m-") {
       start += line.char_count() - 1
     } else {
       expect line == pieces[start..start + line.char_count()].join("")
-      expect cutting is :hyphenated or start + line.char_count() == fitting
+      expect breaking is :label or start + line.char_count() == fitting
       start += line.char_count()
     }
   }

@@ -1,7 +1,7 @@
 // The page design that all the documents share, and a pen to draw blocks with.
 part proofs/layout
 
-import ./fonts { Cutting, Font }
+import ./fonts { Breaking, Font }
 import ./pages { Block, is_among, is_on_a_page, shows_all }
 import ./pdf { Ink, Mark, PaperSize, Shape, lie_between }
 
@@ -104,11 +104,11 @@ pub spec fn has_text(marks: [Mark], text: Str) -> Bool {
   any setting: Setting { has_wrapped(marks, text, setting) }
 }
 
-pub data Setting { font: Font, width: Int, cutting: Cutting }
+pub data Setting { font: Font, width: Int, breaking: Breaking }
 
 pub spec fn has_wrapped(marks: [Mark], text: Str, setting: Setting) -> Bool {
-  setting.font.wrap(text, setting.width, setting.cutting) returns _
-    and every line in setting.font.wrap(text, setting.width, setting.cutting) {
+  setting.font.wrap(text, setting.width, setting.breaking) returns _
+    and every line in setting.font.wrap(text, setting.width, setting.breaking) {
       has_line(marks, line, setting.font)
     }
 }
@@ -153,18 +153,18 @@ pub fn Pen.write(
   font: Font,
   indent: Int = 0,
   ink: Ink = :black,
-  cutting: Cutting = :bare,
+  breaking: Breaking = :plain,
 ) {
   claim has_text(@marks, text)
   claim keeps_texts(old @marks, @marks)
 
   width = @width - indent
-  for line in take font.wrap(text, width, cutting) {
+  for line in take font.wrap(text, width, breaking) {
     @marks.push(Mark { x: indent, y: @height + font.size, shape: :text(line, font), ink })
     @height += font.line_height()
   }
 
-  prove has_wrapped(@marks, text, Setting { font, width, cutting })
+  prove has_wrapped(@marks, text, Setting { font, width, breaking })
 }
 
 // Puts columns side by side, each at its own x, and moves below the longest.
@@ -184,13 +184,20 @@ pub fn Pen.place(edit self, columns: [(Int, Pen)]) {
 }
 
 // Writes `text` in a column `indent` from the left, with `label` hanging at `label_x` beside it.
-pub fn Pen.write_labeled(edit self, label_x: Int, label: Str, indent: Int, text: Str) {
+pub fn Pen.write_labeled(
+  edit self,
+  label_x: Int,
+  label: Str,
+  indent: Int,
+  text: Str,
+  breaking: Breaking = :plain,
+) {
   claim has_text(@marks, text)
   claim keeps_texts(old @marks, @marks)
 
   var left = @narrower(@width - indent + label_x), right = @narrower(indent)
   left.write(label, @font)
-  right.write(text, @font)
+  right.write(text, @font, breaking: breaking)
   @place([(label_x, left), (indent, right)])
 }
 

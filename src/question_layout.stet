@@ -100,12 +100,12 @@ pub fn draw_clause(edit pen: Pen, clause: Clause) {
   claim keeps_texts(old pen.marks, pen.marks)
 
   font = pen.font
-  if clause.depth == 0 { return pen.write(clause.text, font) }
+  if clause.depth == 0 { return pen.write(clause.text, font, breaking: :direction) }
   deepest = pen.width / 2 / font.size
   indent = min(clause.depth, deepest) * font.size
   level = if clause.depth > deepest { "(level {clause.depth}) " } else { "" }
   bullet = if clause.depth % 2 == 1 { "•" } else { "–" }
-  pen.write_labeled(indent, bullet, indent + font.size, level + clause.text)
+  pen.write_labeled(indent, bullet, indent + font.size, level + clause.text, :direction)
 }
 
 pub fn draw_direction(edit pen: Pen, text: Str) {
@@ -116,7 +116,7 @@ pub fn draw_direction(edit pen: Pen, text: Str) {
   var arrow = pen.narrower(0), words = pen.narrower(font.size)
   arrow.skip(font.size / 3)
   arrow.draw(:arrow(font.size / 3 * 2))
-  words.write(text, font.bold())
+  words.write(text, font.bold(), breaking: :direction)
   pen.place([(0, arrow), (font.size, words)])
 }
 
@@ -164,7 +164,7 @@ fn draw_choice(edit pen: Pen, text: Str, direction: Str?, direction_x: Int?) {
   pen.skip(font.size / 2)
   box = pen.figure(:frame(font.line_height(), font.line_height()))
   var label = pen.narrower(label_x)
-  label.write(text, font, cutting: :hyphenated)
+  label.write(text, font, breaking: :label)
   if direction is some(words) and direction_x is some(x) {
     var beside = pen.narrower(x)
     draw_direction(edit beside, words)

@@ -147,7 +147,7 @@ pub fn code_line(entry: Entry, at: Int) -> Text {
 
 fn draw_fact(edit pen: Pen, label: Str, text: Str) {
   pen.skip(3)
-  pen.write_labeled(pen.font.size / 2, label, fact_indent, text)
+  pen.write_labeled(pen.font.size / 2, label, fact_indent, text, :direction)
 }
 
 fn draw_codes(edit pen: Pen, entry: Entry, arrangement: Arrangement) {
@@ -162,7 +162,7 @@ fn draw_codes(edit pen: Pen, entry: Entry, arrangement: Arrangement) {
     invariant every done in 0..at { has_text(items[done].marks, code_line(entry, done)) }
 
     var item = Pen(font, pitch - font.size)
-    item.write(code_line(entry, at), font)
+    item.write(code_line(entry, at), font, breaking: :direction)
     items.push(item)
   }
 
