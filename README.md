@@ -71,17 +71,18 @@ Where a number or a date decides what comes next, each range gets a direction be
 
 A question has to fit on one page with its choices and directions, or the form is refused. Large print sets the limit, which is roughly:
 
-| The list | A4 | Letter |
-|-|-|-|
-| Short labels, and no directions | 60 | 55 |
-| Names like the states', and no directions | 47 to 50 | 45 |
-| One box has its own direction | 45 | 40 |
-| Half the boxes have their own | 22 to 28 | 20 to 26 |
-| The same in a part, whose directions are longer | 16 to 21 | 17 to 20 |
+| The list | A4 | Letter | A part, on A4 | A part, on letter |
+|-|-|-|-|-|
+| Short labels, and no directions | 60 | 57 | 54 | 48 |
+| Names like the states', and no directions | 53 | 50 | 47 | 43 |
+| One box has its own direction | 48 to 55 | 44 to 51 | 39 to 45 | 37 to 39 |
+| Half the boxes have their own | 28 | 25 | 19 | 17 |
+
+A part has less room, because its directions are longer and it has to fit on a continuation sheet, below the boxes for the applicant's name and the entry's number. An `item` name of more than one line takes more.
 
 A hint, a look-back, a direction for a blank or longer wording leaves room for fewer. In a list of more than 12, the boxes that lead to the commonest place share one direction below the list.
 
-A number or a date has room for about 11 directions on A4 and 10 on letter. A date in a part has room for about 8 and 7.
+A number or a date has room for about 11 directions on A4 and 10 on letter. In a part, a number has room for about 10 and 9, and a date for about 7 and 6.
 
 ## What's proved, and what's tested
 
