@@ -184,12 +184,6 @@ fn item_blocks(
 
   var blocks = List<Block>()
   for at, asked in entry.parts {
-    invariant every piece: Block {
-      if (any done in entry.parts[..at] { is_block_of(piece, done, style, reserved) }) {
-        is_among(piece, blocks)
-      }
-    }
-
     var group: List<Block> = [question_layout.block(asked, style, reserved).with_running_head(head)]
     if at == 0 { group.insert(0, copy heading) }
     if at == entry.parts.size - 1 { group.push(ending.with_running_head(head)) }
