@@ -134,9 +134,10 @@ pub fn random_condition(edit rng: random.Rng, earlier: [Question], depth: Int) -
   if rng.chance(0.5) { :both(left, right) } else { :either(left, right) }
 }
 
+// As in a form file, only a list of three or more has several other choices to want.
 pub fn random_choices(edit rng: random.Rng, question: Size, count: Size) -> Choices {
   named = List.filled_by(1 + rng.below(2), _ => Size(rng.below(count)))
-  Choices { question, count, named, wants_others: rng.chance(0.5) }
+  Choices { question, count, named, wants_others: count > 2 and rng.chance(0.7) }
 }
 
 fn random_ranges(edit rng: random.Rng) -> List<Range> {

@@ -156,7 +156,8 @@ fn Problem.add_rules(edit self, questions: [Question], at: Size) {
     all_blank = @both(all_blank, blank)
   }
 
-  if allows_one {
+  // "is not" leaves at most one box of a shorter list, so it's read as a test of that box.
+  if allows_one and question.choices().size > 2 {
     has_tick = @has_tick(Boxes { question: at, count: question.choices().size })
     @clauses.push([has_tick, all_blank])
     @clauses.push([has_tick.opposite(), all_blank.opposite()])
