@@ -146,6 +146,9 @@ pub fn code_line(entry: Entry, at: Int) -> Text {
 }
 
 fn draw_fact(edit pen: Pen, label: Str, text: Str) {
+  claim has_text(pen.marks, text)
+  claim keeps_texts(old pen.marks, pen.marks)
+
   pen.skip(3)
   pen.write_labeled(pen.font.size / 2, label, fact_indent, text, :direction)
 }
