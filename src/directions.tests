@@ -1,6 +1,6 @@
 import random
 import ./forms { Answer, Choice }
-import ./online { meets }
+import ./testing/online { meets }
 
 fn yes_or_no(when: Condition = :constant(true)) -> Question {
   choices: List<Choice> = [Choice { id: "yes", label: "Yes" }, Choice { id: "no", label: "No" }]

@@ -1,5 +1,6 @@
 import ./form_file
-import ./printed { is_tidy, master_of, texts }
+import ./testing/printed { is_tidy, texts }
+import ./testing/samples { master_of }
 
 const housing: Str = embed "../examples/housing.form"
 

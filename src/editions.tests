@@ -1,4 +1,5 @@
-import ./printed { master_of, texts }
+import ./testing/printed { form_words }
+import ./testing/samples { master_of }
 
 const permit = """
   intro: Use ink.
@@ -18,7 +19,6 @@ const permit = """
   """
 
 test "each edition has all the designer's words and all the instructions, in order" {
-  blocks = form_blocks(master_of(permit), each(Edition.all).style(:a4))
   expected = """
     Test Use ink. Write clearly.
     How to fill in this form
@@ -32,5 +32,5 @@ test "each edition has all the designer's words and all the instructions, in ord
     Otherwise, go to the end of the form. Its plate?
     End of the form Post it. Thank you.
     """
-  expect blocks.flat_map(block => texts(block.marks)).join(" ") == expected.replace("\n", " ")
+  expect form_words(master_of(permit), each(Edition.all)) == expected.replace("\n", " ")
 }

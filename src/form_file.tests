@@ -1,5 +1,6 @@
 import ./conditions { TickBox }
 import ./forms { Mistake }
+import ./testing/samples { refusal }
 
 const pets = """
   # A comment.
@@ -16,11 +17,6 @@ const pets = """
     answer: date
   closing: Thank you.
   """
-
-fn refusal(source: Str) -> Text {
-  _ = parse(source) catch Mistake(found) { return "{found.line}: {found.message}" }
-  "accepted"
-}
 
 test "every line ends up in the form" {
   form = parse(pets)

@@ -1,14 +1,5 @@
 // The owner's examples of conditions on numbers and dates.
-import ./form_file
-import ./forms { Mistake }
-import ./master { Master }
-
-fn outline(source: Str) -> Text { Master(form_file.parse(source)).outline() }
-
-fn refusal(source: Str) -> Mistake? {
-  _ = form_file.parse(source) catch Mistake(found) { return found }
-  none
-}
+import ./testing/samples { outline_of, refusal }
 
 test "a number has a direction for each range, and for a limit on its own" {
   source = """
@@ -32,7 +23,7 @@ test "a number has a direction for each range, and for a limit on its own" {
     question sign: Sign here.
       answer: text
     """
-  expect outline(source) == """
+  expect outline_of(source) == """
     Help with rent
 
     1  How much do you have in savings, in pounds?
@@ -83,7 +74,7 @@ test "whole numbers are only at least or at most something" {
       when: age is at least 65 or age is less than 18
       answer: text
     """
-  expect outline(source) == """
+  expect outline_of(source) == """
     Bus pass
 
     1  How old are you?
@@ -126,7 +117,7 @@ test "dates are only before, or on or after, some day" {
       when: born is on or after 1975-07-01 and born is before 1990-05-01
       answer: text
     """
-  expect outline(source) == """
+  expect outline_of(source) == """
     Library card
 
     1  What is your date of birth?
@@ -174,7 +165,7 @@ test "a look-back says when a question may have been skipped" {
       when: not (rent is more than 40)
       answer: yes or no
     """
-  expect outline(source) == """
+  expect outline_of(source) == """
     Low income
 
     1  Are you in paid work?
@@ -222,7 +213,7 @@ test "a look-back leaves out the limit that a jump has dealt with" {
     question sign: Sign here.
       answer: text
     """
-  expect outline(source) == """
+  expect outline_of(source) == """
     Savings
 
     1  How much do you have in savings, in pounds?
@@ -264,7 +255,7 @@ test "a part can test an earlier part, and a question outside its entry" {
     question sign: Sign here.
       answer: text
     """
-  expect outline(source) == """
+  expect outline_of(source) == """
     School meals
 
     1  What is your yearly income, in pounds?
@@ -307,8 +298,7 @@ test "no whole number is between 17 and 18" {
       when: age is more than 17 and age is less than 18
       answer: text
     """
-  message = "no applicant can meet this condition"
-  expect refusal(source) == Mistake { line: 5, message }
+  expect refusal(source) == "5: no applicant can meet this condition"
 }
 
 test "a day that doesn't exist is refused" {
@@ -323,5 +313,5 @@ test "a day that doesn't exist is refused" {
   message =
     "'2027-02-29' can't be a limit on 'moved', which needs a real day in the years 1800 to 2999, "
       + "written like 1960-04-06"
-  expect refusal(source) == Mistake { line: 5, message }
+  expect refusal(source) == "5: {message}"
 }

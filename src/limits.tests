@@ -3,9 +3,10 @@ import ./documents
 import ./editions { Edition }
 import ./forms { Mistake }
 import ./pdf { PaperSize }
-import ./printed { is_tidy, master_of, texts }
 import ./question_layout
 import ./staff_guide
+import ./testing/printed { form_words, is_tidy, texts }
+import ./testing/samples { master_of }
 
 const pay = """
   question works: Are you in paid work?
@@ -69,8 +70,7 @@ test "only a form that looks back at a number or a date explains that a skipped 
     (asked_when("why", "works is no"), false),
     (asked_when("why", "works is no and not (pay is 0 or works is yes)"), false),
   )
-  blocks = editions.form_blocks(master_of(pay + last), each(Edition.all).style(:a4))
-  words = blocks.flat_map(block => texts(block.marks)).join(" ")
+  words = form_words(master_of(pay + last), each(Edition.all))
   expect words.contains("A skipped question has no answer to compare") == is_explained
 }
 

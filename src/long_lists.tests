@@ -2,8 +2,8 @@
 import ./documents
 import ./forms { Mistake }
 import ./pdf { PaperSize }
-import ./printed { box_lines, choice_lines, master_of, states }
 import ./staff_guide
+import ./testing/samples { box_lines, choice_lines, master_of, states }
 
 fn residence(labels: [Text]) -> Text {
   """

@@ -1,13 +1,9 @@
 // Whole forms with optional questions. The first four are the owner's examples.
 import ./editions { Edition }
-import ./form_file
 import ./master { Master }
-import ./pages { Block }
-import ./printed { choice_lines, master_of, states, texts }
 import ./repeats
-import ./staff_guide
-
-fn outline(source: Str) -> Text { Master(form_file.parse(source)).outline() }
+import ./testing/printed { form_words, guide_words, words_of }
+import ./testing/samples { choice_lines, master_of, outline_of, states }
 
 test "a written answer can be optional" {
   source = """
@@ -25,7 +21,7 @@ test "a written answer can be optional" {
       optional: yes
       answer: whole number
     """
-  expect outline(source) == """
+  expect outline_of(source) == """
     Library card
 
     1  What is your name?
@@ -57,7 +53,7 @@ test "a list of choices only has the mark if it's optional" {
       choice talks: Talks
       choice classes: Classes
     """
-  expect outline(source) == """
+  expect outline_of(source) == """
     Feedback
 
     1  How did you hear of us? (optional)
@@ -91,7 +87,7 @@ test "an optional question can have a condition" {
       optional: yes
       answer: long text
     """
-  expect outline(source) == """
+  expect outline_of(source) == """
     Help with rent
 
     1  Do you live with a partner?
@@ -125,7 +121,7 @@ test "a repeated question and its parts are each optional or not" {
     question sign: Sign here.
       answer: text
     """
-  expect outline(source) == """
+  expect outline_of(source) == """
     Holiday club
 
     1  Which children will come? (optional)
@@ -139,12 +135,6 @@ test "a repeated question and its parts are each optional or not" {
     2  Sign here.
 
     """
-}
-
-fn words_of(blocks: [Block]) -> Text { blocks.flat_map(block => texts(block.marks)).join(" ") }
-
-fn guide_words(master: Master) -> Text {
-  words_of(staff_guide.blocks(master, staff_guide.page_style(:a4)))
 }
 
 test "each document marks just the optional questions" {
@@ -218,8 +208,7 @@ test "a blank has a direction after the others, in every document" {
   master = with_follow_up(answer, when)
   direction = "If you leave this question blank, go to question 3"
   expect master.outline().ends_with("{others}\n    -> {direction}\n\n2  Why?\n\n3  Sign here.\n")
-  form = editions.form_blocks(master, each(Edition.all).style(:a4))
-  expect words_of(form).contains("{direction} 2 Why?")
+  expect form_words(master, each(Edition.all)).contains("{direction} 2 Why?")
   expect guide_words(master).contains("Next {direction} Question 2:")
 }
 
@@ -271,7 +260,7 @@ test "a form says that a blank counts as skipped, where a look-back may turn on 
     (rent.replace("Rent?\n  optional: yes", "Rent?"), false),
     (rent.replace("when:", "hint:"), false),
   )
-  words = words_of(editions.form_blocks(master_of(source), each(Edition.all).style(:a4)))
+  words = form_words(master_of(source), each(Edition.all))
   expect words.contains("An optional question that you left blank counts as skipped.")
     == is_explained
 }
@@ -301,7 +290,7 @@ test "the guide says that a blank counts as skipped, just before its last point"
 }
 
 test "“(optional)” is allowed anywhere but at the end of a prompt" {
-  expect outline("""
+  expect outline_of("""
     title: Library card (optional)
     section: You (optional)
     question name: Write your first name, middle name (optional) and surname.

@@ -1,7 +1,7 @@
-import ./printed {
-  can_divide, choice_lines, even_height, frame_count, is_tidy, master_of, states, texts,
-}
 import ./staff_guide
+import ./testing/column_model { can_divide, even_height }
+import ./testing/printed { frame_count, is_tidy, texts }
+import ./testing/samples { choice_lines, master_of, states }
 
 const large = Style { paper: :a4, em: 18, gap: 24 }
 

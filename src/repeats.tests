@@ -1,4 +1,5 @@
-import ./printed { is_tidy, master_of, texts }
+import ./testing/printed { is_tidy, words_of }
+import ./testing/samples { master_of }
 
 const large = Style { paper: :a4, em: 18, gap: 24 }
 
@@ -41,7 +42,7 @@ test "each item leads to the next, and the last to a continuation sheet" {
   entry = master_of(cars).entries[1]
   :repeated(repeat) = entry.question.answer else panic("not repeated")
   blocks = items_on_form(entry, repeat, large)
-  words = blocks.flat_map(block => texts(block.marks)).join(" ")
+  words = words_of(blocks)
   expect words.starts_with("Car 1 2.1 Electric?")
   expect words.contains("go to the next entry If not, go to question 3 Car 2 2.1 Electric?")
   expect words.ends_with("use a continuation sheet for question 2 If not, go to question 3")
@@ -57,7 +58,7 @@ test "a continuation sheet fills its pages, and leads back to the form" {
   entry = master_of(cars).entries[1]
   :repeated(repeat) = entry.question.answer else panic("not repeated")
   blocks = continuation_sheet("Permit", entry, repeat, style)
-  words = blocks.flat_map(block => texts(block.marks)).join(" ")
+  words = words_of(blocks)
   expect words.starts_with("Continuation sheet for question 2") and words.contains("starting at 3.")
   expect words.count("Car number 2.1 Electric?") == items
   expect style.paginate(blocks).size == page_count

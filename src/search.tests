@@ -1,5 +1,5 @@
 import random
-import ./online
+import ./testing/online
 
 test "a condition is possible just when some reply to the online form meets it" (seed: u32) {
   var rng = random.new(seed)

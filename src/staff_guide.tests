@@ -1,4 +1,6 @@
-import ./printed { can_divide, is_tidy, master_of, texts }
+import ./testing/column_model { can_divide }
+import ./testing/printed { is_tidy, texts, words_of }
+import ./testing/samples { master_of }
 
 const cars = """
   question drives: Do you drive?
@@ -21,7 +23,7 @@ test "the guide gives each question's field, codes and directions" {
   guide = blocks(master_of(cars), style)
   expect guide.all(block => is_tidy(block.marks, style.width(), block.height))
 
-  text = guide.flat_map(block => texts(block.marks)).join(" ")
+  text = words_of(guide)
   expect text.contains("Question 1: Do you drive? Field drives Type in The code of the one box")
   expect text.contains("“Yes” = yes “No” = no Question 2: Born? Field born Type in The date")
   expect text.contains(

@@ -1,8 +1,8 @@
 // A slow, plain model of the online form, and small random forms to try it on.
 import random
-import ./conditions { Choices, Condition, Reply, TickBox }
-import ./forms { Answer, Choice, Question }
-import ./ranges { Range }
+import ../conditions { Choices, Condition, Reply, TickBox }
+import ../forms { Answer, Choice, Question }
+import ../ranges { Range }
 
 pub fn meets(reply: Reply, condition: Condition) -> Bool {
   match condition {
