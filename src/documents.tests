@@ -1,6 +1,6 @@
 import ./form_file
-import ./testing/printed { is_tidy, texts }
-import ./testing/samples { master_of }
+import ./testing/printed { guide_words, is_tidy, texts, words_of }
+import ./testing/samples { asked_when, bus_pass, choice_lines, master_of, residence, states }
 
 const housing: Str = embed "../examples/housing.form"
 
@@ -191,5 +191,79 @@ test "no document parts “question” from its number" (label_length: u8, paper
       // With a line to itself, "question" is in a column that's too narrow for its number too.
       expect not (lines[at - 1].ends_with(" question") and lines[at][0].is_digit())
     }
+  }
+}
+
+test "the directions are below the box in each edition, and are in the guide" {
+  entry = master_of(bus_pass).entries[0]
+  young = "If your answer is at most 17, go to question 2"
+  older = "If your answer is at least 18, go to the end of the form"
+  style = each(Edition.all).style(:a4)
+  drawn = question_layout.block(entry, style)
+  expect texts(drawn.marks).join(" ") == "1 How old are you? Write a whole number. {young} {older}"
+  expect is_tidy(drawn.marks, style.width(), drawn.height)
+
+  box = drawn.marks.find_where(mark => mark.shape is :frame(_, _)) else panic("there's no box")
+  expect texts(drawn.marks[box..].filter(mark => mark.y > drawn.marks[box].y)).join(" ")
+    == "{young} {older}"
+
+  notes = staff_guide.notes_block(entry, "age", staff_guide.page_style(:a4))
+  expect texts(notes.marks).join(" ").ends_with("Next {young} Next {older}")
+}
+
+test "each document marks just the optional questions" {
+  master = master_of("""
+    question children: Who will come?
+      optional: yes
+      answer: repeated
+      item: Child
+      room: 2
+      part name: Name?
+        answer: text
+      part nickname: Nickname?
+        optional: yes
+        answer: text
+    """)
+  entry = master.entries[0]
+  :repeated(repeat) = entry.question.answer else panic("it's repeated")
+  style = each(Edition.all).style(:a4)
+  form = words_of(editions.form_blocks(master, style))
+  sheet = words_of(repeats.continuation_sheet(master.title, entry, repeat, style))
+  for words in [form, sheet, guide_words(master)] {
+    expect words.contains("Who will come? (optional)")
+    expect words.count("Nickname? (optional)") == words.count("Nickname?") > 0
+    expect not words.contains("Name? (optional)")
+  }
+}
+
+test "a long list with one follow-up question fits" {
+  master = master_of(residence(states[..each(23, 30)]))
+  expect make_all(master, each(PaperSize.all)).size == 3
+}
+
+test "a list fits if a longer one does" {
+  (count, paper) = each((48, PaperSize.a4), (45, PaperSize.letter))
+  master = master_of("""
+    question state: Which state do you live in?
+    answer: one choice
+    {choice_lines(states[..count])}
+    question address: What is your address?
+    answer: long text
+    """)
+  expect make_all(master, paper).map(document => document.page_count)
+    == [2, 3, if paper is :a4 { 3 } else { 1 }]
+}
+
+test "a list that's still too long is refused" {
+  master = master_of(residence(states[..2] + List.filled_by(198, at => "Office {at}")))
+  message = "this doesn't fit on one standard page, so shorten it or split it"
+  expect make_all(master, :a4) fails Mistake { line: 2, message }
+}
+
+test "a question with more directions than a page holds is refused" {
+  years = List.filled_by(20, year => asked_when("y{year}", "age is {20 + year}")).join("")
+  expect make_all(master_of("{bus_pass}\n{years}"), each(PaperSize.all)) fails Mistake {
+    line: 2,
+    ..,
   }
 }

@@ -1,6 +1,6 @@
 import ./conditions { TickBox }
 import ./forms { Mistake }
-import ./testing/samples { refusal }
+import ./testing/samples { outline_of, refusal }
 
 const pets = """
   # A comment.
@@ -162,6 +162,33 @@ test "a condition on a number or a date is refused just if no applicant can meet
 
 expect refusal_of_test("date", "x is after 2027-02-29").starts_with("5: '2027-02-29' can't be")
 
+test "no whole number is between 17 and 18" {
+  source = """
+    title: Bus pass
+    question age: How old are you?
+      answer: whole number
+    question school: Which school do you go to?
+      when: age is more than 17 and age is less than 18
+      answer: text
+    """
+  expect refusal(source) == "5: no applicant can meet this condition"
+}
+
+test "a day that doesn't exist is refused" {
+  source = """
+    title: Moving home
+    question moved: When did you move in?
+      answer: date
+    question before: Where did you live before?
+      when: moved is after 2027-02-29
+      answer: text
+    """
+  message =
+    "'2027-02-29' can't be a limit on 'moved', which needs a real day in the years 1800 to 2999, "
+      + "written like 1960-04-06"
+  expect refusal(source) == "5: {message}"
+}
+
 expect parse(pets.replace("closing:", "optional: no\nclosing:")) == parse(pets)
 
 const phone = "question phone: What is your phone number?\n  answer: text\n"
@@ -197,4 +224,29 @@ test "a prompt can't end with the mark, however it's typed and whatever its 'opt
   line = each("", "optional: yes", "optional: no")
   expect refusal("title: Library card\nquestion phone: {prompt}\nanswer: text\n{line}")
     == "2: a prompt can't end with '(optional)', so use 'optional: yes' instead"
+}
+
+test "“(optional)” is allowed anywhere but at the end of a prompt" {
+  expect outline_of("""
+    title: Library card (optional)
+    section: You (optional)
+    question name: Write your first name, middle name (optional) and surname.
+      hint: Add a title (optional)
+      answer: text
+    question phone: What is your phone number?
+      optional: yes
+      answer: many choices
+      choice home: At home (optional)
+    """)
+    == """
+      Library card (optional)
+
+      == You (optional) ==
+
+      1  Write your first name, middle name (optional) and surname.
+
+      2  What is your phone number? (optional)
+          [ ] At home (optional)
+
+      """
 }

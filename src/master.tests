@@ -1,4 +1,5 @@
 import ./form_file
+import ./testing/samples { asked_when, bus_pass, master_of, weekly_pay }
 
 const permit = """
   title: Permit
@@ -45,6 +46,11 @@ test "the version changes with anything that an applicant reads in a question" {
     ("many choices", "many choices\noptional: yes"),
   )
   expect version_of(permit.replace(before, after)) != version_of(permit)
+}
+
+test "the version changes with a limit, whether a direction or a look-back prints it" {
+  source = each(bus_pass, weekly_pay + asked_when("why", "rent is less than 18"))
+  expect master_of(source.replace("18", "19")).version() != master_of(source).version()
 }
 
 // Replies that have already been printed have this code.

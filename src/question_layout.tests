@@ -1,3 +1,4 @@
+import ./editions { Edition }
 import ./staff_guide
 import ./testing/column_model { can_divide, even_height }
 import ./testing/printed { frame_count, is_tidy, texts }
@@ -179,4 +180,26 @@ test "“question” and its number share a line just if they fit on one" (extra
   lines = texts(pen.marks)
   expect lines.any(line => line.contains(reference)) == (font.width(reference) <= width)
   expect lines.join(" ") == text and is_tidy(pen.marks, pen.width, pen.height)
+}
+
+test "a direction that wraps takes “question” along with its number" {
+  between = "born is on or after 1960-10-06 and born is before 2002-01-09"
+  entry = master_of("""
+    question born: When were you born?
+      answer: date
+    question pension: Which pension?
+      when: born is before 1960-10-06
+      answer: text
+    question school: Which school?
+      when: born is on or after 2002-01-09
+      answer: text
+    question job: Which job?
+      when: {between}
+      answer: text
+    """).entries[0]
+  expect texts(block(entry, Edition.standard.style(:a4)).marks)
+    .join("/")
+    .contains(
+      "/If your answer is on or after 6 October 1960 but before 9 January 2002, go to/question 4/"
+    )
 }

@@ -1,5 +1,5 @@
 import ./testing/column_model { can_divide }
-import ./testing/printed { is_tidy, texts, words_of }
+import ./testing/printed { guide_words, is_tidy, texts, words_of }
 import ./testing/samples { master_of }
 
 const cars = """
@@ -95,4 +95,49 @@ test "a list of codes fits if any division does" (lengths: List<u8>) {
 
     can_divide(heights, columns, room)
   })
+}
+
+test "the guide's advice has one more point just if a question or a part is optional" {
+  (of_question, of_part) = (each("yes", "no"), each("yes", "no"))
+  master = master_of("""
+    question cars: Cars?
+      optional: {of_question}
+      answer: repeated
+      item: Car
+      part make: Make?
+        optional: {of_part}
+        answer: text
+    """)
+  point = if of_question == "yes" or of_part == "yes" {
+    "• If a question marked “(optional)” is blank, leave its field empty, "
+      + "and do not ask the applicant. "
+  } else {
+    ""
+  }
+
+  expect guide_words(master).contains("may be left empty. {point}Question 1:")
+}
+
+test "the guide says that a blank counts as skipped, just before its last point" {
+  master = master_of("""
+    question savings: How much have you saved?
+      optional: yes
+      answer: number
+    question name: What is your name?
+      answer: text
+    question bank: Which bank do you use?
+      when: not (savings is more than 6000)
+      answer: text
+    """)
+  expect master.outline().ends_with("""
+    3  Which bank do you use?
+        Look back: answer this question only if your answer to question 1 is at most 6000, or you skipped it.
+        Otherwise, go to the end of the form.
+
+    """)
+  expect guide_words(master).contains(
+    "may be left empty. "
+      + "• When you look back, an optional question that was left blank counts as skipped. "
+      + "• If a question marked “(optional)” is blank"
+  )
 }

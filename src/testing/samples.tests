@@ -32,3 +32,74 @@ pub fn choice_lines(labels: [Text]) -> Text {
 pub fn box_lines(labels: [Text], direction: Str = "") -> Text {
   labels.map(label => "    [ ] {label}{direction}").join("\n")
 }
+
+pub const months: List<Text> = [
+  "January", "February", "March", "April", "May", "June", "July", "August", "September", "October",
+  "November", "December",
+]
+
+pub fn asked_when(id: Str, condition: Str) -> Text {
+  "question {id}: ?\nwhen: {condition}\nanswer: text\n"
+}
+
+pub const weekly_pay = """
+  question works: Are you in paid work?
+    answer: yes or no
+  question pay: What is your weekly pay, in pounds?
+    when: works is yes
+    answer: number
+  question rent: What is your weekly rent, in pounds?
+    answer: number
+  question name: What is your name?
+    answer: text
+
+  """
+
+pub const optional_rent = """
+  question rent: Rent?
+    optional: yes
+    answer: number
+  question phone: Phone?
+    answer: text
+    optional: yes
+  question why: Why?
+    when: not (rent is more than 40)
+    answer: text
+  """
+
+pub const cars_and_chargers = """
+  question shared: Do you share a home?
+    answer: yes or no
+  question cars: List your cars.
+    answer: repeated
+    item: Car
+    room: 2
+    part electric: Electric?
+      answer: yes or no
+    part charger: Is the charger shared?
+      when: electric is yes and shared is yes
+      answer: text
+  question name: Name?
+    answer: text
+  """
+
+pub fn residence(labels: [Text]) -> Text {
+  """
+    question state: Which state do you live in?
+    answer: one choice
+    {choice_lines(labels)}
+    question borough: Which borough?
+    when: state is alaska
+    answer: text
+    question sign: Sign here.
+    answer: text
+    """
+}
+
+pub const bus_pass = """
+  question age: How old are you?
+    answer: whole number
+  question guardian: Who looks after you?
+    when: age is less than 18
+    answer: text
+  """
