@@ -254,6 +254,47 @@ test "dates are only before, or on or after, some day" {
     """
 }
 
+test "a blank has a direction below the boxes, or below the one for those who answer" {
+  source = """
+    title: Library card
+    question phone: Do you have a phone?
+      optional: yes
+      answer: yes or no
+    question number: What is its number?
+      when: phone is yes
+      answer: text
+    question age: How old are you?
+      optional: yes
+      answer: whole number
+    question adult: Are you over 18?
+      when: not (age is at least 0)
+      answer: yes or no
+    question sign: Sign here.
+      answer: text
+    """
+  expect outline_of(source) == """
+    Library card
+
+    1  Do you have a phone? (optional)
+        [ ] Yes -> Go to question 2
+        [ ] No -> Go to question 3
+        -> If you leave this question blank, go to question 3
+
+    2  What is its number?
+
+    3  How old are you? (optional)
+        -> If you answer this question, go to question 5
+        -> If you leave this question blank, go to question 4
+
+    4  Are you over 18?
+        [ ] Yes
+        [ ] No
+
+    5  Sign here.
+
+    """
+}
+
 // An optional question, a follow-up that has this condition, and a question for everybody.
 fn with_follow_up(answer: Str, when: Str) -> Master {
   master_of("""

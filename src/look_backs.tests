@@ -115,6 +115,84 @@ test "a look-back leaves out the boxes that nobody who gets there has ticked" {
     ]
 }
 
+test "a look-back says which boxes have to be blank" {
+  source = """
+    title: Income
+    question income: Which of these do you get?
+      answer: many choices
+      choice wages: Wages
+      choice pension: A pension
+      choice rent: Rent from a lodger
+    question live: What do you live on?
+      when: not (income includes wages, pension)
+      answer: text
+    question name: What is your name?
+      answer: text
+    question stopped: When did you stop work?
+      when: income includes pension and not (income includes wages)
+      answer: date
+    """
+  expect outline_of(source) == """
+    Income
+
+    1  Which of these do you get?
+        [ ] Wages
+        [ ] A pension
+        [ ] Rent from a lodger
+
+    2  What do you live on?
+        Look back: answer this question only if you ticked neither “Wages” nor “A pension” at question 1.
+        Otherwise, go to question 3.
+
+    3  What is your name?
+
+    4  When did you stop work?
+        Look back: answer this question only if all of these are true:
+          - you ticked “A pension” at question 1
+          - you did not tick “Wages” at question 1
+        Otherwise, go to the end of the form.
+
+    """
+}
+
+test "two `is not` tests of one list leave just the boxes that pass both" {
+  source = """
+    title: Vehicles
+    question vehicle: What do you drive?
+      answer: one choice
+      choice car: Car
+      choice van: Van
+      choice bus: Bus
+      choice lorry: Lorry
+    question licence: What is your licence number?
+      when: vehicle is not car
+      answer: text
+    question weight: What does it weigh?
+      when: vehicle is not car and vehicle is not bus
+      answer: number
+    question sign: Sign here.
+      answer: text
+    """
+  expect outline_of(source) == """
+    Vehicles
+
+    1  What do you drive?
+        [ ] Car -> Go to question 4
+        [ ] Van -> Go to question 2
+        [ ] Bus -> Go to question 2
+        [ ] Lorry -> Go to question 2
+
+    2  What is your licence number?
+
+    3  What does it weigh?
+        Look back: answer this question only if you ticked “Van” or “Lorry” at question 1.
+        Otherwise, go to question 4.
+
+    4  Sign here.
+
+    """
+}
+
 test "a look-back says when a question may have been skipped" {
   source = """
     title: Low income
@@ -251,6 +329,43 @@ test "a look-back allows for a blank, though everybody was asked" {
     .replace("number", "yes or no")
     .replace("not (rent is more than 40)", "rent is yes, no")
   expect master_of(ticks).outline().contains("only if you ticked “Yes” or “No” at question 1.")
+}
+
+test "a test that every answer passes only asks whether there is one" {
+  source = """
+    title: Travel costs
+    question miles: How many miles did you drive?
+      optional: yes
+      answer: whole number
+    question name: What is your name?
+      answer: text
+    question plate: What is your car’s registration?
+      when: miles is at least 0
+      answer: text
+    question address: What is your address?
+      answer: long text
+    question fare: What was your fare?
+      when: not (miles is at least 0)
+      answer: number
+    """
+  expect outline_of(source) == """
+    Travel costs
+
+    1  How many miles did you drive? (optional)
+
+    2  What is your name?
+
+    3  What is your car’s registration?
+        Look back: answer this question only if you answered question 1.
+        Otherwise, go to question 4.
+
+    4  What is your address?
+
+    5  What was your fare?
+        Look back: answer this question only if you skipped question 1.
+        Otherwise, go to the end of the form.
+
+    """
 }
 
 test "a part can test an earlier part, and a question outside its entry" {

@@ -31,6 +31,47 @@ test "outline prints the numbered form" with scenarios {
   })
 }
 
+test "outline reads a file that was saved on Windows" with scenarios {
+  source = """
+    # Saved on Windows.
+    title: Parking permit
+    intro: Please write in black ink.
+
+    section: About you
+    question name: What is your name?
+      hint: As on your licence.
+      answer: text
+
+    section: Your car
+    question car: Do you have a car?
+      answer: yes or no
+    question plate: What is its registration?
+      when: car is yes
+      answer: text
+    closing: Send this form to the Parking Office.
+    """
+  stdout = """
+    Parking permit
+
+    == About you ==
+
+    1  What is your name?
+
+    == Your car ==
+
+    2  Do you have a car?
+        [ ] Yes -> Go to question 3
+        [ ] No -> Go to the end of the form
+
+    3  What is its registration?
+
+    """
+  with_tool(() => {
+    write_file("windows", "{source}\n".replace("\n", "\r\n"))
+    expect run_command("outline windows") == CommandResult { stdout }
+  })
+}
+
 test "a mistake in the form exits with 1, and any other trouble with 2" with scenarios {
   with_tool(() => {
     expect run_command("outline untitled") == CommandResult {
@@ -44,6 +85,22 @@ test "a mistake in the form exits with 1, and any other trouble with 2" with sce
   })
 }
 
+test "labels that differ only in their spacing are a mistake" with scenarios {
+  source = """
+    title: Housing
+    question home: Where do you live?
+      answer: one choice
+      choice flat: A flat
+      choice house: A house
+      choice maisonette: A  flat
+    """
+  stderr = "paperform: line 6: another choice has the same id or the same label\n"
+  with_tool(() => {
+    write_file("housing", source)
+    expect run_command("outline housing") == CommandResult { exit_code: 1, stderr }
+  })
+}
+
 fn saved(path: Str) -> Text { read_file(path) else panic("{path} wasn't written") }
 
 test "build writes both editions, on the chosen paper" with scenarios {
@@ -54,6 +111,30 @@ test "build writes both editions, on the chosen paper" with scenarios {
     expect saved("out/form.pdf").contains("/MediaBox [0 0 {size}]")
     expect saved("out/form.pdf").contains("/bold 11 Tf")
     expect saved("out/form-large-print.pdf").contains("/bold 18 Tf")
+  })
+}
+
+const pets_only = """
+  title: Pets
+  question pets: Tell us about each pet.
+    answer: repeated
+    item: Pet
+    part name: What is its name?
+      answer: text
+  """
+
+test "build lists each edition's continuation sheets after its form" with scenarios {
+  stdout = """
+    form.pdf: 1 page
+    continuation-sheets.pdf: 1 page
+    form-large-print.pdf: 1 page
+    continuation-sheets-large-print.pdf: 1 page
+    staff-guide.pdf: 1 page
+
+    """
+  with_tool(() => {
+    write_file("pets", pets_only)
+    expect run_command("build pets --out pdf") == CommandResult { stdout }
   })
 }
 
@@ -154,11 +235,12 @@ test "two builds into one folder take turns" with scenarios {
 
 test "the form file is never replaced or removed, whatever it's called" with scenarios {
   path = "out/{each(document_names)}"
+  source = each(permit, pets_only)
   stderr = "paperform: the form is one of the files that --out would replace (see --help)\n"
   with_tool(() => {
-    write_file(path, permit)
+    write_file(path, source)
     outcome = run_command("build {path} -o ./out")
-    expect read_file(path) == permit
+    expect read_file(path) == source
     expect outcome == CommandResult { exit_code: 2, stderr }
   })
 }
