@@ -2,7 +2,7 @@
 part proofs/layout
 
 import ./fonts { Breaking, Font }
-import ./pages { Block, is_among, is_on_a_page, shows_all }
+import ./pages { Block, RunningHead, is_among, is_on_a_page, shows_all }
 import ./pdf { Ink, Mark, PaperSize, Shape, lie_between }
 
 const margin = 48
@@ -40,7 +40,7 @@ pub fn Style.print(self, blocks: [Block], label: Str) -> List<List<Mark>> {
 
 fn Style.page(self, blocks: [Block], label: Str, folio: Str) -> List<Mark> {
   require not blocks.is_empty()
-  claim if blocks[0].headroom + pages.height_of(blocks, @gap) <= @page_height() {
+  claim if blocks[0].head.headroom + pages.height_of(blocks, @gap) <= @page_height() {
     lie_between(result, 0, @paper.height)
   }
 
@@ -50,8 +50,8 @@ fn Style.page(self, blocks: [Block], label: Str, folio: Str) -> List<Mark> {
 
   font = @font()
   y = @paper.height - margin + @em
-  head = blocks[0].running_head.map(mark => Mark { ..mark, x: margin + mark.x, y: margin + mark.y })
-  head + pages.stack(blocks, margin, margin + blocks[0].headroom, @gap) + [
+  head = blocks[0].head.marks.map(mark => Mark { ..mark, x: margin + mark.x, y: margin + mark.y })
+  head + pages.stack(blocks, margin, margin + blocks[0].head.headroom, @gap) + [
     Mark { x: margin, y, shape: :text(label, font) },
     Mark { x: margin + @width() - font.width(folio), y, shape: :text(folio, font) },
   ]
@@ -65,7 +65,7 @@ pub fn Style.keep_together(self, take blocks: List<Block>) -> List<Block> {
   }
 
   joined = pages.join(blocks, @gap)
-  if joined.headroom + joined.height > @page_height() { blocks } else { [joined] }
+  if joined.head.headroom + joined.height > @page_height() { blocks } else { [joined] }
 }
 
 pub fn Style.title(self, text: Str) -> List<Block> { @prose(text, Font { size: @em + 10 }.bold()) }
@@ -212,3 +212,5 @@ pub fn Pen.panel(edit self, fill: fn(edit Pen)) {
 }
 
 pub fn Pen.finish(take self, line: Int) -> Block { Block(@marks, @height, line) }
+
+pub fn Pen.finish_head(self) -> RunningHead { RunningHead(@marks, @height) }

@@ -7,18 +7,27 @@ import ./pdf { Mark, lie_between }
 // takes no room from the page.
 pub const head_rise = 30
 
+// What's printed above a page's blocks, measured from the foot of the top margin. Its `headroom` is
+// how much of the page it takes, and so how far it moves those blocks down.
+pub type RunningHead { pub readonly marks: List<Mark> = [], pub readonly headroom: Size = 0 }
+  claim lie_between(@marks, -head_rise, @headroom)
+
+pub fn RunningHead.new(marks: [Mark], height: Size) -> RunningHead {
+  proved require lie_between(marks, 0, height)
+
+  raised = marks.map(mark => Mark { ..mark, y: mark.y - head_rise })
+  RunningHead { marks: raised, headroom: max(height - head_rise, 0) }
+}
+
 // Marks that have to stay on one page, measured from the block's own top left. `line` is the line
-// of the form file to blame if they don't fit. A page that starts with the block has its
-// `running_head`, which moves the page's blocks down by `headroom`.
+// of the form file to blame if they don't fit. A page that starts with the block has its `head`.
 pub type Block {
   pub readonly marks: List<Mark>,
   pub readonly height: Size,
   pub readonly line: Int,
-  pub readonly running_head: List<Mark> = [],
-  pub readonly headroom: Size = 0,
+  pub readonly head: RunningHead = RunningHead {},
 }
   claim lie_between(@marks, 0, @height)
-  claim lie_between(@running_head, -head_rise, @headroom)
 
 pub fn Block.new(take marks: List<Mark>, height: Size, line: Int) -> Block {
   proved require lie_between(marks, 0, height)
@@ -26,13 +35,10 @@ pub fn Block.new(take marks: List<Mark>, height: Size, line: Int) -> Block {
   Block { marks, height, line }
 }
 
-// How much of a page this block takes, if it's the running head.
-pub fn Block.overhang(self) -> Size { max(@height - head_rise, 0) }
-
-pub fn Block.with_running_head(take self, head: Block) -> Block {
+pub fn Block.with_head(take self, take head: RunningHead) -> Block {
   claim shows_all(result.marks, old self)
 
-  Block { ..self, running_head: stack([head], 0, -head_rise, 0), headroom: head.overhang() }
+  Block { ..self, head }
 }
 
 // One block in place of several, which has the first one's running head.
@@ -50,7 +56,7 @@ pub data TooTall { line: Int }
 
 // Leaves `gap` between the blocks on a page.
 pub fn paginate(blocks: [Block], page_height: Size, gap: Size) -> List<List<Block>> {
-  claim fails == blocks.any(block => block.headroom + block.height > page_height)
+  claim fails == blocks.any(block => block.head.headroom + block.height > page_height)
 
   // Each block is printed whole, once, and in its turn.
   claim if succeeds { result.flat_map(page => page) == blocks }
@@ -58,7 +64,7 @@ pub fn paginate(blocks: [Block], page_height: Size, gap: Size) -> List<List<Bloc
   // No page is blank or overfull.
   claim if succeeds {
     every page in result {
-      page.size > 0 and page[0].headroom + height_of(page, gap) <= page_height
+      page.size > 0 and page[0].head.headroom + height_of(page, gap) <= page_height
     }
   }
 
@@ -66,14 +72,15 @@ pub fn paginate(blocks: [Block], page_height: Size, gap: Size) -> List<List<Bloc
   for at, block in blocks {
     invariant pages.flat_map(each => each) + page == blocks[..at]
     invariant if page.size > 0 {
-      next_top == page[0].headroom + height_of(page, gap) + gap and next_top - gap <= page_height
+      next_top == page[0].head.headroom + height_of(page, gap) + gap
+        and next_top - gap <= page_height
     } else {
       next_top == 0
     }
 
-    if block.headroom + block.height > page_height { fail TooTall { line: block.line } }
+    if block.head.headroom + block.height > page_height { fail TooTall { line: block.line } }
     if next_top + block.height > page_height { pages.push(replace(edit page, [])) }
-    if page.is_empty() { next_top = block.headroom }
+    if page.is_empty() { next_top = block.head.headroom }
     page.push(copy block)
     next_top += block.height + gap
   }

@@ -2,16 +2,14 @@
 import ./forms { Repeat }
 import ./layout { Pen, Style }
 import ./master { Entry }
-import ./pages { Block, is_among }
+import ./page_heads { NameBox, PageKind, most_headroom }
+import ./pages { Block, RunningHead, is_among }
 import ./question_layout { is_block_of }
-
-// Whether an item is on the form itself, or on a continuation sheet.
-pub type PageKind = form | sheet
 
 pub spec fn is_block_of_part(piece: Block, entry: Entry, style: Style, kind: PageKind) -> Bool {
   :repeated(repeat) = entry.question.answer else return false
-  headroom(repeat, style, kind) returns _ and any asked in entry.parts {
-    is_block_of(piece, asked, style, headroom(repeat, style, kind))
+  most_headroom(repeat, kind, style) returns _ and any asked in entry.parts {
+    is_block_of(piece, asked, style, most_headroom(repeat, kind, style))
   }
 }
 
@@ -21,11 +19,11 @@ pub fn items_on_form(entry: Entry, repeat: Repeat, style: Style) -> List<Block> 
     if is_block_of_part(piece, entry, style, :form) { is_among(piece, result) }
   }
 
-  reserved = headroom(repeat, style, :form)
+  parts = part_blocks(entry, most_headroom(repeat, :form, style), style)
   var blocks = List<Block>()
   for number in 1..=repeat.room {
     var pen = style.pen()
-    pen.panel(inside => inside.write(numbered_name(repeat, number), style.font().bold()))
+    pen.panel(inside => inside.write(page_heads.numbered_name(repeat, number), style.font().bold()))
     if_more = if number < repeat.room {
       "go to the next entry"
     } else {
@@ -34,8 +32,8 @@ pub fn items_on_form(entry: Entry, repeat: Repeat, style: Style) -> List<Block> 
 
     ending = item_ending(entry, if_more, "go to {entry.place_after_items()}", style)
     heading = pen.finish(entry.question.line)
-    head = form_head(repeat, number, style)
-    blocks.append(item_blocks(entry, heading, ending, head, reserved, style))
+    head = page_heads.on_form(repeat, number, style)
+    blocks.append(item_blocks(heading, parts, ending, head, style))
   }
 
   blocks
@@ -52,10 +50,10 @@ pub fn continuation_sheet(title: Str, entry: Entry, repeat: Repeat, style: Style
   heading = unnumbered_heading(entry, repeat, style)
   to_next = item_ending(entry, "go to the next entry", back, style)
   to_another_sheet = item_ending(entry, "use another sheet", back, style)
-  head = sheet_head(repeat, style)
-  reserved = headroom(repeat, style, :sheet)
-  item = item_blocks(entry, heading, to_next, head, reserved, style)
-  last = item_blocks(entry, heading, to_another_sheet, head, reserved, style)
+  head = page_heads.on_sheet(repeat.item_name, style)
+  parts = part_blocks(entry, most_headroom(repeat, :sheet, style), style)
+  item = item_blocks(heading, parts, to_next, head, style)
+  last = item_blocks(heading, parts, to_another_sheet, head, style)
   var blocks = sheet_top(title, entry, repeat, style)
   page_count = style.paginate(blocks + last).size
   while style.paginate(copy blocks + copy item + copy last).size == page_count {
@@ -65,128 +63,72 @@ pub fn continuation_sheet(title: Str, entry: Entry, repeat: Repeat, style: Style
   blocks + last
 }
 
+// The name box has to be on the first page. It follows the instructions if there's room, and
+// otherwise it comes before them, and they may go on the next page.
 fn sheet_top(title: Str, entry: Entry, repeat: Repeat, style: Style) -> List<Block> {
+  heading = style.heading("Continuation sheet for question {entry.number}", entry.question.line)
+  instructions = sheet_instructions(title, entry, repeat, style)
+  together = pages.join([instructions, name_block(entry, :below_label, style)], style.em / 2)
+  if heading.height + style.gap + together.height <= style.page_height() {
+    [heading, together]
+  } else {
+    head = page_heads.on_sheet(none, style)
+    [heading, name_block(entry, :beside_label, style), instructions.with_head(head)]
+  }
+}
+
+fn sheet_instructions(title: Str, entry: Entry, repeat: Repeat, style: Style) -> Block {
   font = style.font()
-  line = entry.question.line
-  heading = style.heading("Continuation sheet for question {entry.number}", line)
   var pen = style.pen()
   pen.write(entry.question.printed_prompt(), font.bold())
   if entry.question.hint is some(hint) { pen.write(hint, font) }
   pen.write("Send this sheet with your form “{title}”.", font)
   pen.write("Number your extra entries in order, starting at {repeat.room + 1}.", font)
-  instructions = (copy pen).finish(line)
-  pen.skip(style.em / 2)
-  pen.write("Your name", font.bold())
-  question_layout.draw_writing_space(edit pen, :text)
-  if heading.height + style.gap + pen.height <= style.page_height() {
-    return [heading, pen.finish(line)]
-  }
-
-  // The first page needs its name box, even if the instructions have to go on the next.
-  var name = style.pen()
-  draw_name_box(edit name)
-  [heading, name.finish(line), instructions.with_running_head(name_head(style))]
+  pen.finish(entry.question.line)
 }
 
-// Sheets may be photocopied, so the applicant writes in each item's number.
+fn name_block(entry: Entry, name_box: NameBox, style: Style) -> Block {
+  var pen = style.pen()
+  page_heads.draw_name_box(edit pen, name_box)
+  pen.finish(entry.question.line)
+}
+
 fn unnumbered_heading(entry: Entry, repeat: Repeat, style: Style) -> Block {
   var pen = style.pen()
-  pen.panel(inside => draw_number_box(edit inside, repeat))
-  pen.finish(entry.question.line).with_running_head(name_head(style))
+  pen.panel(inside => page_heads.draw_number_box(edit inside, repeat.item_name))
+  pen.finish(entry.question.line).with_head(page_heads.on_sheet(none, style))
 }
 
-fn draw_number_box(edit pen: Pen, repeat: Repeat) {
-  draw_box(edit pen, "{repeat.item_name} number", 4 * pen.font.size)
-}
-
-fn draw_name_box(edit pen: Pen) {
-  label = "Your name"
-  draw_box(edit pen, label, pen.width - pen.font.bold().width(label) - pen.font.size)
-}
-
-// A box for one line of handwriting, with its label on the left.
-fn draw_box(edit pen: Pen, text: Str, width: Int) {
-  font = pen.font.bold()
-  em = font.size
-  var label = pen.narrower(width + em)
-  if font.width(text) <= label.width { label.skip(em / 3) }
-  label.write(text, font)
-  box_x = min(font.width(text), label.width) + em
-  pen.place([
-    (0, label),
-    (box_x, pen.figure(:solid(width, 2 * em), :white)),
-    (box_x, pen.figure(:frame(width, 2 * em))),
-  ])
-}
-
-fn numbered_name(repeat: Repeat, number: Int) -> Text { "{repeat.item_name} {number}" }
-
-// Heads a page of the form that starts partway through the item with this number.
-fn form_head(repeat: Repeat, number: Int, style: Style) -> Block {
-  continued(numbered_name(repeat, number), style).finish(1)
-}
-
-// Heads a page of a sheet that starts partway through an item. The pages may come apart, so each
-// has to say whose it is.
-fn sheet_head(repeat: Repeat, style: Style) -> Block {
-  var pen = continued(repeat.item_name, style)
-  draw_head_name(edit pen)
-  draw_number_box(edit pen, repeat)
-  pen.skip(style.em / 3)
-  pen.finish(1)
-}
-
-// Heads any other page of a sheet but the first.
-fn name_head(style: Style) -> Block {
-  var pen = style.pen()
-  draw_head_name(edit pen)
-  pen.finish(1)
-}
-
-fn continued(name: Str, style: Style) -> Pen {
-  var pen = style.pen()
-  pen.write("{name}, continued", style.font().bold())
-  pen.skip(style.em / 3)
-  pen
-}
-
-// Nobody is asked to write in the top margin.
-fn draw_head_name(edit pen: Pen) {
-  pen.skip(max(pages.head_rise - pen.height, 0))
-  draw_name_box(edit pen)
-  pen.skip(pen.font.size / 3)
-}
-
-// The most that a running head takes from a page. On the form, the last item's number is the
-// widest, and it's 0 unless the item's name is too long for one line.
-pub fn headroom(repeat: Repeat, style: Style, kind: PageKind) -> Size {
-  match kind {
-    :form => form_head(repeat, repeat.room, style).overhang()
-    :sheet => sheet_head(repeat, style).overhang()
-  }
-}
-
-// An item may run over several pages, but its heading and its ending aren't left on their own.
-// Each page after the first has `head`, and each part leaves `reserved` for that.
-fn item_blocks(
-  entry: Entry,
-  heading: Block,
-  ending: Block,
-  head: Block,
-  reserved: Size,
-  style: Style,
-) -> List<Block> {
+// The parts look the same in every item, so they're drawn once. Any of them may start a page, so
+// `headroom` has to be enough for any item's head.
+fn part_blocks(entry: Entry, headroom: Size, style: Style) -> List<Block> {
   claim every piece: Block {
-    if (any asked in entry.parts { is_block_of(piece, asked, style, reserved) }) {
-      is_among(piece, result)
+    if (any asked in entry.parts { is_block_of(piece, asked, style, headroom) }) {
+      result.has(piece)
     }
   }
 
+  entry.parts.map(asked => question_layout.block(asked, style, headroom))
+}
+
+// An item may run over several pages, but its heading and its ending aren't left on their own.
+// Each page after the first has `head`.
+fn item_blocks(
+  heading: Block,
+  parts: [Block],
+  ending: Block,
+  head: RunningHead,
+  style: Style,
+) -> List<Block> {
+  claim every piece: Block {
+    if parts.has(piece) { is_among(piece, result) }
+  }
+
   var blocks = List<Block>()
-  for at, asked in entry.parts {
-    var group: List<Block> = [question_layout.block(asked, style, reserved).with_running_head(head)]
+  for at, drawn in parts {
+    var group: List<Block> = [drawn.with_head(head)]
     if at == 0 { group.insert(0, copy heading) }
-    if at == entry.parts.size - 1 { group.push(ending.with_running_head(head)) }
+    if at == parts.size - 1 { group.push(ending.with_head(head)) }
     blocks.append(style.keep_together(group))
   }
 
