@@ -1,4 +1,5 @@
 // Sets the form that applicants fill in.
+import ./forms { whole_form }
 import ./layout { Style }
 import ./master { Entry, Master }
 import ./pages { Block, is_among }
@@ -27,8 +28,8 @@ pub fn form_blocks(master: Master, style: Style) -> List<Block> {
   var blocks = style.title(master.title) + paragraphs(master.introduction, style)
   blocks.push(instructions(master, style))
   for entry in master.entries { blocks.append(entry_blocks(entry, style)) }
-  blocks
-    + style.keep_together([style.heading("End of the form", 1)] + paragraphs(master.closing, style))
+  end = style.heading("End of the form", whole_form)
+  blocks + style.keep_together([end] + paragraphs(master.closing, style))
 }
 
 fn paragraphs(texts: [Text], style: Style) -> List<Block> {
@@ -60,7 +61,7 @@ fn instructions(master: Master, style: Style) -> Block {
     }
   })
 
-  pen.finish(1)
+  pen.finish(whole_form)
 }
 
 fn entry_blocks(entry: Entry, style: Style) -> List<Block> {

@@ -5,7 +5,7 @@ import ./conditions { Condition, both, looks_before }
 import ./fonts
 import ./forms {
   Answer, Choice, Form, Prompt, Question, Repeat, Room, has_distinct_labels, is_well_formed,
-  is_well_formed_at, mistake,
+  is_well_formed_at, mistake, whole_form,
 }
 import ./search
 
@@ -63,8 +63,8 @@ pub fn parse(source: Str) -> Form {
     }
   }
 
-  if form.title.is_empty() { fail mistake(1, "the form needs a 'title' line") }
-  if form.questions.is_empty() { fail mistake(1, "the form has no questions") }
+  if form.title.is_empty() { fail mistake(whole_form, "the form needs a 'title' line") }
+  if form.questions.is_empty() { fail mistake(whole_form, "the form has no questions") }
   form
 }
 

@@ -140,4 +140,7 @@ pub spec fn has_one_tick(question: Size, choice_count: Size, reply: Reply) -> Bo
 // Something that the designer has to put right.
 pub data Mistake { line: Int, message: Text }
 
+// A mistake needs a line, so the file's first is blamed for whatever belongs to no one question.
+pub const whole_form = 1
+
 pub fn mistake(line: Int, message: Str) -> Mistake { Mistake { line, message } }

@@ -2,6 +2,7 @@
 part proofs/layout
 
 import ./fonts { Breaking, Font }
+import ./forms { whole_form }
 import ./pages { Block, RunningHead, is_among, is_on_a_page, shows_all }
 import ./pdf { Ink, Mark, PaperSize, Shape, lie_between }
 
@@ -85,7 +86,7 @@ pub fn Style.prose(self, text: Str, font: Font) -> List<Block> {
   lines.chunks(@page_height() / font.line_height()).map(chunk => {
     var pen = @pen()
     for line in chunk { pen.write(line, font) }
-    pen.finish(1)
+    pen.finish(whole_form)
   })
 }
 
@@ -211,6 +212,7 @@ pub fn Pen.panel(edit self, fill: fn(edit Pen)) {
   @place([(0, @figure(:solid(@width, inside.height), :pale)), (padding, inside)])
 }
 
+// `line` is the line of the form file to blame if the block doesn't fit on a page.
 pub fn Pen.finish(take self, line: Int) -> Block { Block(@marks, @height, line) }
 
 pub fn Pen.finish_head(self) -> RunningHead { RunningHead(@marks, @height) }

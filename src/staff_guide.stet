@@ -1,6 +1,6 @@
 // Sets the guide for the staff who type paper replies into the online form.
 import ./columns { Arrangement }
-import ./forms { Answer }
+import ./forms { Answer, whole_form }
 import ./layout { Pen, Style, has_text, keeps_texts }
 import ./master { Entry, Master, direction_if_blank }
 import ./pages { Block, is_among }
@@ -41,7 +41,7 @@ pub fn blocks(master: Master, style: Style) -> List<Block> {
   }
 
   style.title(master.title)
-    + [style.heading("Guide for typing in replies", 1), pen.finish(1)]
+    + [style.heading("Guide for typing in replies", whole_form), pen.finish(whole_form)]
     + master.entries.flat_map(entry => notes(entry, entry.question.id, style))
 }
 
