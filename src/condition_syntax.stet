@@ -1,6 +1,6 @@
 // Reads a `when` line, such as `partner is yes and not (income includes wages, pension)`.
 import scan
-import ./conditions { Choices, Condition, any_ticked, both, either, looks_before, negated }
+import ./conditions { BoxGroup, Condition, any_ticked, both, either, looks_before, negated }
 import ./forms { Question, mistake }
 import ./ranges { Range }
 import ./scales { Scale }
@@ -113,11 +113,11 @@ fn parse_comparison(edit input: scan.Scanner, earlier: [Question]) -> Condition 
   // "is not" means that another box is ticked, so it's false of a question that was skipped.
   wants_others = verb == "is" and input.eat_keyword("not", id_bytes)
   named = parse_choices(edit input, earlier[question])
-  choices = Choices { question, count: earlier[question].choices().size, named, wants_others }
-  boxes = choices.list()
+  group = BoxGroup { question, count: earlier[question].choices().size, named, wants_others }
+  boxes = group.list()
 
   // Testing a long list's boxes one by one would make planning slow.
-  if verb == "is" and boxes.size > 1 { :chosen(choices, true) } else { any_ticked(question, boxes) }
+  if verb == "is" and boxes.size > 1 { :chosen(group, true) } else { any_ticked(question, boxes) }
 }
 
 fn parse_choices(edit input: scan.Scanner, question: Question) -> List<Size> {

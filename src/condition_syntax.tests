@@ -30,7 +30,7 @@ test "a comparison names any of several choices" {
 
 test "`is not` needs another answer, and `not (…)` needs none" {
   expect parsed("one is not b")
-    == :chosen(Choices { question: 0, count: 3, named: [1], wants_others: true }, true)
+    == :chosen(BoxGroup { question: 0, count: 3, named: [1], wants_others: true }, true)
   expect parsed("one is not b, a") == box(0, 2)
   expect parsed("not (one is b)") == box(0, 1, false)
 }

@@ -4,25 +4,26 @@ import ./ranges { Range, covers }
 // One choice of one question, by their positions from 0.
 pub data TickBox { question: Size, choice: Size }
 
-// Several of the `count` choices of a "Tick one box" question: those that are named, or the others.
-pub data Choices { question: Size, count: Size, named: List<Size>, wants_others: Bool }
+// Several of the `count` boxes of a "Tick one box" question, which are tested as one: those that
+// are named, or the others.
+pub data BoxGroup { question: Size, count: Size, named: List<Size>, wants_others: Bool }
   where every choice in named { choice < count }
 
-pub fn Choices.has(self, choice: Size) -> Bool { @named.has(choice) != @wants_others }
+pub fn BoxGroup.has(self, choice: Size) -> Bool { @named.has(choice) != @wants_others }
 
 // All of them, in the question's order.
-pub fn Choices.list(self) -> List<Size> {
+pub fn BoxGroup.list(self) -> List<Size> {
   List.filled_by(@count, choice => Size(choice)).filter(choice => @has(choice))
 }
 
-pub fn Choices.without(self, dropped: [Size]) -> Choices {
+pub fn BoxGroup.without(self, dropped: [Size]) -> BoxGroup {
   named = if @wants_others {
     @named + dropped
   } else {
     @named.filter(each => not dropped.has(each))
   }
 
-  Choices { ..self, named }
+  BoxGroup { ..self, named }
 }
 
 // All that an applicant has put on the form that a condition can test.
@@ -43,7 +44,7 @@ pub spec fn Reply.is_blank_at(self, question: Int) -> Bool {
 pub type Condition =
   | constant(Bool)
   | marked(box: TickBox, is_ticked: Bool)
-  | chosen(choices: Choices, is_chosen: Bool)
+  | chosen(group: BoxGroup, is_chosen: Bool)
   | compared(question: Size, wanted: List<Range>, is_within: Bool)
   | both(Condition, Condition)
   | either(Condition, Condition)
@@ -52,18 +53,18 @@ pub spec fn holds(condition: Condition, reply: Reply) -> Bool {
   match condition {
     :constant(value) => value
     :marked(box, is_ticked) => reply.ticks.has(box) == is_ticked
-    :chosen(choices, is_chosen) => has_chosen(reply, choices) == is_chosen
+    :chosen(group, is_chosen) => has_chosen(reply, group) == is_chosen
     :compared(question, wanted, is_within) => has_value_in(reply, question, wanted) == is_within
     :both(left, right) => holds(left, reply) and holds(right, reply)
     :either(left, right) => holds(left, reply) or holds(right, reply)
   }
 }
 
-pub spec fn has_chosen(reply: Reply, choices: Choices) -> Bool {
-  question = choices.question
-  is_named = any choice in choices.named { reply.ticks.has(TickBox { question, choice }) }
-  if not choices.wants_others { return is_named }
-  not is_named and any choice in 0..choices.count { reply.ticks.has(TickBox { question, choice }) }
+pub spec fn has_chosen(reply: Reply, group: BoxGroup) -> Bool {
+  question = group.question
+  is_named = any choice in group.named { reply.ticks.has(TickBox { question, choice }) }
+  if not group.wants_others { return is_named }
+  not is_named and any choice in 0..group.count { reply.ticks.has(TickBox { question, choice }) }
 }
 
 pub spec fn has_value_in(reply: Reply, question: Size, wanted: [Range]) -> Bool {
@@ -75,7 +76,7 @@ pub spec fn looks_before(condition: Condition, position: Int) -> Bool {
   match condition {
     :constant(_) => true
     :marked(box, _) => box.question < position
-    :chosen(choices, _) => choices.question < position
+    :chosen(group, _) => group.question < position
     :compared(question, _, _) => question < position
     :both(left, right) | :either(left, right) =>
       looks_before(left, position) and looks_before(right, position)
@@ -156,7 +157,7 @@ pub fn negated(condition: Condition) -> Condition {
   match condition {
     :constant(value) => :constant(not value)
     :marked(box, is_ticked) => :marked(box, not is_ticked)
-    :chosen(choices, is_chosen) => :chosen(choices, not is_chosen)
+    :chosen(group, is_chosen) => :chosen(group, not is_chosen)
     :compared(question, wanted, is_within) => :compared(question, wanted, not is_within)
     :both(left, right) => :either(negated(left), negated(right))
     :either(left, right) => :both(negated(left), negated(right))
@@ -176,7 +177,7 @@ pub fn with_blanks(condition: Condition, after: Int, before: Int) -> Condition {
 
   match condition {
     :marked(box, is_ticked) if after < box.question < before => :constant(not is_ticked)
-    :chosen(choices, is_chosen) if after < choices.question < before => :constant(not is_chosen)
+    :chosen(group, is_chosen) if after < group.question < before => :constant(not is_chosen)
     :compared(question, _, is_within) if after < question < before => :constant(not is_within)
     :constant(_) | :marked(_, _) | :chosen(_, _) | :compared(_, _, _) => condition
     :both(left, right) => both(with_blanks(left, after, before), with_blanks(right, after, before))

@@ -347,7 +347,7 @@ fn shortened(questions: [Question], condition: Condition, known: Condition) -> C
   if not is_possible(questions, negated(condition), known) { return :constant(true) }
   match condition {
     :constant(_) | :marked(_, _) | :compared(_, _, _) => condition
-    :chosen(choices, is_chosen) => :chosen(search.narrowed(questions, choices, known), is_chosen)
+    :chosen(group, is_chosen) => :chosen(search.narrowed(questions, group, known), is_chosen)
     :both(left, right) => {
       first = shortened(questions, left, both(copy right, copy known))
       both(first, shortened(questions, right, both(first, copy known)))

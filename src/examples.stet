@@ -57,12 +57,12 @@ fn Variants.meeting(self, condition: Condition) -> List<Bool> {
     :constant(value) => List.filled(@count, value)
     :marked(box, is_ticked) if box.question == @varied =>
       List.filled_by(@count, choice => (choice == box.choice) == is_ticked)
-    :chosen(choices, is_chosen) if choices.question == @varied =>
-      List.filled_by(@count, choice => choices.has(choice) == is_chosen)
+    :chosen(group, is_chosen) if group.question == @varied =>
+      List.filled_by(@count, choice => group.has(choice) == is_chosen)
     :marked(box, is_ticked) => @testing(box.question, @reply.ticks.has(box), is_ticked)
-    :chosen(choices, is_chosen) => {
-      tick = ticked_choice(@reply, choices.question, choices.count)
-      @testing(choices.question, tick is some(choice) and choices.has(choice), is_chosen)
+    :chosen(group, is_chosen) => {
+      tick = ticked_choice(@reply, group.question, group.count)
+      @testing(group.question, tick is some(choice) and group.has(choice), is_chosen)
     }
     :compared(question, wanted, is_within) => {
       passes = @reply.values.get(question) is some(value) and wanted.any(each => each.has(value))

@@ -1,5 +1,5 @@
 // Arranges a condition as the points that a look-back makes, which name boxes as the paper does.
-import ./conditions { Choices, Condition, Reply, TickBox, holds, looks_before }
+import ./conditions { BoxGroup, Condition, Reply, TickBox, holds, looks_before }
 import ./forms { Question, has_distinct_labels, is_reply }
 import ./numbering { Number, Series, is_number_of }
 import ./ranges { Range, covers }
@@ -186,8 +186,8 @@ fn add_points(edit points: List<Point>, series: Series, condition: Condition, ne
         points.push(:boxes(number, [label], is_ticked))
       }
     }
-    :chosen(choices, is_chosen) =>
-      add_points(edit points, series, spelled_out(series.questions, choices, is_chosen), needs_all)
+    :chosen(group, is_chosen) =>
+      add_points(edit points, series, spelled_out(series.questions, group, is_chosen), needs_all)
     :compared(at, wanted, is_within) => {
       scale = series.questions[at].scale() else panic("only numbers and dates are compared")
       allowed = if is_within { copy wanted } else { ranges.complement(wanted) }
@@ -205,22 +205,20 @@ fn add_points(edit points: List<Point>, series: Series, condition: Condition, ne
 }
 
 // The same condition, with a test for each box.
-fn spelled_out(questions: [Question], choices: Choices, is_chosen: Bool) -> Condition {
+fn spelled_out(questions: [Question], group: BoxGroup, is_chosen: Bool) -> Condition {
   claim every reply: Reply {
     if is_reply(questions, reply) {
-      holds(result, reply) == holds(:chosen(choices, is_chosen), reply)
+      holds(result, reply) == holds(:chosen(group, is_chosen), reply)
     }
   }
 
   claim every at: Int {
-    if choices.question < at { looks_before(result, at) }
+    if group.question < at { looks_before(result, at) }
   }
 
-  if questions[choices.question].answer is not :one_choice(_) {
-    panic("the question takes one box")
-  }
+  if questions[group.question].answer is not :one_choice(_) { panic("the question takes one box") }
 
-  boxes = conditions.any_ticked(choices.question, choices.list())
+  boxes = conditions.any_ticked(group.question, group.list())
   if is_chosen { boxes } else { conditions.negated(boxes) }
 }
 

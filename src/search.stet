@@ -2,7 +2,7 @@
 part proofs/search
 
 import ./clauses { Clause, Literal, are_met }
-import ./conditions { Choices, Condition, Reply, TickBox, holds }
+import ./conditions { BoxGroup, Condition, Reply, TickBox, holds }
 import ./examples { Example }
 import ./forms { Question, is_reply }
 import ./ranges { Range, highest, lowest }
@@ -22,38 +22,38 @@ pub fn is_possible(
 }
 
 // Leaves out each of the choices that no applicant who meets `among` can have made.
-pub fn narrowed(questions: [Question], choices: Choices, among: Condition) -> Choices {
-  claim result.question == choices.question
+pub fn narrowed(questions: [Question], group: BoxGroup, among: Condition) -> BoxGroup {
+  claim result.question == group.question
   claim every reply: Reply {
     if is_reply(questions, reply) and holds(among, reply) {
-      conditions.has_chosen(reply, result) == conditions.has_chosen(reply, choices)
+      conditions.has_chosen(reply, result) == conditions.has_chosen(reply, group)
     }
   }
 
   // One applicant usually shows that most of the choices are possible, so few searches are needed.
-  var unseen = choices.list(), round: Size = 0
+  var unseen = group.list(), round: Size = 0
   while not unseen.is_empty() {
-    wanted = conditions.any_ticked(choices.question, unseen)
-    solution = solve(questions, wanted, among) else return choices.without(unseen)
-    can_be_made = solution.example().alternatives(questions, choices.question, among, round)
+    wanted = conditions.any_ticked(group.question, unseen)
+    solution = solve(questions, wanted, among) else return group.without(unseen)
+    can_be_made = solution.example().alternatives(questions, group.question, among, round)
     unseen.retain(choice => not can_be_made[choice])
     round += 1
   }
 
-  choices
+  group
 }
 
 // Values for a problem's variables that meet its clauses.
 data Solution {
   values: List<Bool>,
-  boxes: Map<TickBox, Size>,
+  ticks: Map<TickBox, Size>,
   floors: Map<Floor, Size>,
   named: Set<Size>,
 }
 
 fn Solution.example(self) -> Example {
   var reply = Reply {}
-  for box, variable in @boxes {
+  for box, variable in @ticks {
     if @values[variable] { reply.ticks.add(box) }
   }
 
@@ -97,7 +97,7 @@ fn solve(questions: [Question], condition: Condition, among: Condition) -> Solut
   }
 
   values = try clauses.solve(problem.clauses, problem.variable_count)
-  Solution { values, boxes: problem.boxes, floors: problem.floors, named: problem.named }
+  Solution { values, ticks: problem.ticks, floors: problem.floors, named: problem.named }
 }
 
 // Each variable stands for a condition.
@@ -105,15 +105,15 @@ type Problem {
   clauses: List<Clause> = [],
   variable_count: Size = 0,
   meanings: ProofOnly<List<Condition>> = proof_only([]),
-  boxes: Map<TickBox, Size> = Map(),  // The variable that says that each box is ticked.
-  floors: Map<Floor, Size> = Map(),   // The variable that says that each floor is reached.
-  lists: Map<Boxes, Size> = Map(),    // The variable that says that each list has a tick.
-  named: Set<Size> = Set(),           // The questions that those boxes and floors belong to.
+  ticks: Map<TickBox, Size> = Map(),      // The variable that says that each box is ticked.
+  any_ticks: Map<AnyTick, Size> = Map(),  // The variable that says that each question has a tick.
+  floors: Map<Floor, Size> = Map(),       // The variable that says that each floor is reached.
+  named: Set<Size> = Set(),               // The questions that those variables are about.
 }
   claim @meanings.size == @variable_count
-  claim every box, variable in @boxes { @meanings.get(variable) == Condition.marked(box, true) }
+  claim every box, variable in @ticks { @meanings.get(variable) == Condition.marked(box, true) }
   claim every floor, variable in @floors { @meanings.get(variable) == floor.condition() }
-  claim every list, variable in @lists { @meanings.get(variable) == list.condition() }
+  claim every tick, variable in @any_ticks { @meanings.get(variable) == tick.condition() }
 
 // Says that the question has an answer, and that its value is at least `low`.
 data Floor { question: Size, low: Int }
@@ -121,10 +121,10 @@ data Floor { question: Size, low: Int }
 fn Floor.condition(self) -> Condition { :compared(@question, [Range { low: @low }], true) }
 
 // Says that one of the question's `count` boxes is ticked.
-data Boxes { question: Size, count: Size }
+data AnyTick { question: Size, count: Size }
 
-fn Boxes.condition(self) -> Condition {
-  :chosen(Choices { question: @question, count: @count, named: [], wants_others: true }, true)
+fn AnyTick.condition(self) -> Condition {
+  :chosen(BoxGroup { question: @question, count: @count, named: [], wants_others: true }, true)
 }
 
 // A box is only ticked if its question is asked, and then "Tick one box" gets exactly one tick.
@@ -158,7 +158,7 @@ fn Problem.add_rules(edit self, questions: [Question], at: Size) {
 
   // "is not" leaves at most one box of a shorter list, so it's read as a test of that box.
   if allows_one and question.choices().size > 2 {
-    has_tick = @has_tick(Boxes { question: at, count: question.choices().size })
+    has_tick = @has_tick(AnyTick { question: at, count: question.choices().size })
     @clauses.push([has_tick, all_blank])
     @clauses.push([has_tick.opposite(), all_blank.opposite()])
   }
@@ -197,8 +197,8 @@ fn Problem.literal_of(edit self, condition: Condition) -> Literal {
     }
     :marked(box, true) => @ticked(box)
     :marked(box, false) => @ticked(box).opposite()
-    :chosen(choices, true) => @chosen(choices)
-    :chosen(choices, false) => @chosen(choices).opposite()
+    :chosen(group, true) => @chosen(group)
+    :chosen(group, false) => @chosen(group).opposite()
     :compared(question, wanted, true) => @misses(question, wanted).opposite()
     :compared(question, wanted, false) => @misses(question, wanted)
     :both(left, right) => @both(@literal_of(left), @literal_of(right))
@@ -210,38 +210,38 @@ fn Problem.literal_of(edit self, condition: Condition) -> Literal {
 fn Problem.ticked(edit self, box: TickBox) -> Literal {
   claim means(self, result, :marked(box, true)) and only_defines(old self, self)
 
-  if @boxes.get(box) is some(variable) { return Literal { variable, value: true } }
+  if @ticks.get(box) is some(variable) { return Literal { variable, value: true } }
   literal = @add_variable(proof_only(Condition.marked(box, true)))
-  @boxes[box] = literal.variable
+  @ticks[box] = literal.variable
   @named.add(box.question)
   literal
 }
 
 // This only adds clauses for the choices that are named, however many others there are.
-fn Problem.chosen(edit self, choices: Choices) -> Literal {
-  claim means(self, result, :chosen(choices, true)) and only_defines(old self, self)
+fn Problem.chosen(edit self, group: BoxGroup) -> Literal {
+  claim means(self, result, :chosen(group, true)) and only_defines(old self, self)
 
-  question = choices.question
-  var avoids_named = if choices.wants_others {
-    @has_tick(Boxes { question, count: choices.count })
+  question = group.question
+  var avoids_named = if group.wants_others {
+    @has_tick(AnyTick { question, count: group.count })
   } else {
     @literal_of(:constant(true))
   }
 
-  for choice in choices.named {
+  for choice in group.named {
     avoids_named = @both(avoids_named, @ticked(TickBox { question, choice }).opposite())
   }
 
-  if choices.wants_others { avoids_named } else { avoids_named.opposite() }
+  if group.wants_others { avoids_named } else { avoids_named.opposite() }
 }
 
-fn Problem.has_tick(edit self, boxes: Boxes) -> Literal {
-  claim means(self, result, boxes.condition()) and only_defines(old self, self)
+fn Problem.has_tick(edit self, tick: AnyTick) -> Literal {
+  claim means(self, result, tick.condition()) and only_defines(old self, self)
 
-  if @lists.get(boxes) is some(variable) { return Literal { variable, value: true } }
-  literal = @add_variable(proof_only(boxes.condition()))
-  @lists[boxes] = literal.variable
-  @named.add(boxes.question)
+  if @any_ticks.get(tick) is some(variable) { return Literal { variable, value: true } }
+  literal = @add_variable(proof_only(tick.condition()))
+  @any_ticks[tick] = literal.variable
+  @named.add(tick.question)
   literal
 }
 

@@ -19,12 +19,12 @@ test "narrowing keeps just the choices that somebody makes" (seed: u32) {
     replies = online.all_replies(questions).filter(reply => online.meets(reply, among))
     for question, asked in questions {
       :one_choice(all) = asked.answer else continue
-      choices = online.random_choices(edit rng, question, all.size)
-      made = choices.list().filter(choice => {
+      group = online.random_group(edit rng, question, all.size)
+      made = group.list().filter(choice => {
         replies.any(reply => reply.ticks.has(TickBox { question, choice }))
       })
 
-      expect narrowed(questions, choices, among).list() == made
+      expect narrowed(questions, group, among).list() == made
     }
   }
 }

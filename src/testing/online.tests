@@ -1,6 +1,6 @@
 // A slow, plain model of the online form, and small random forms to try it on.
 import random
-import ../conditions { Choices, Condition, Reply, TickBox }
+import ../conditions { BoxGroup, Condition, Reply, TickBox }
 import ../forms { Answer, Choice, Question }
 import ../ranges { Range }
 
@@ -12,10 +12,10 @@ pub fn meets(reply: Reply, condition: Condition) -> Bool {
     } else {
       not reply.ticks.has(box)
     }
-    :chosen(choices, is_chosen) => {
-      tick = reply.ticks.keys().first_where(box => box.question == choices.question)
+    :chosen(group, is_chosen) => {
+      tick = reply.ticks.keys().first_where(box => box.question == group.question)
         else return not is_chosen
-      (choices.named.has(tick.choice) != choices.wants_others) == is_chosen
+      (group.named.has(tick.choice) != group.wants_others) == is_chosen
     }
     :compared(question, wanted, is_within) => {
       value = reply.values.get(question) else return not is_within
@@ -113,7 +113,7 @@ pub fn random_condition(edit rng: random.Rng, earlier: [Question], depth: Int) -
     }
 
     if asked.answer is :one_choice(choices) {
-      simple.push(:chosen(random_choices(edit rng, question, choices.size), true))
+      simple.push(:chosen(random_group(edit rng, question, choices.size), true))
     }
 
     if asked.scale() is not none {
@@ -135,9 +135,9 @@ pub fn random_condition(edit rng: random.Rng, earlier: [Question], depth: Int) -
 }
 
 // As in a form file, only a list of three or more has several other choices to want.
-pub fn random_choices(edit rng: random.Rng, question: Size, count: Size) -> Choices {
+pub fn random_group(edit rng: random.Rng, question: Size, count: Size) -> BoxGroup {
   named = List.filled_by(1 + rng.below(2), _ => Size(rng.below(count)))
-  Choices { question, count, named, wants_others: count > 2 and rng.chance(0.7) }
+  BoxGroup { question, count, named, wants_others: count > 2 and rng.chance(0.7) }
 }
 
 fn random_ranges(edit rng: random.Rng) -> List<Range> {
