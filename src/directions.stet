@@ -5,6 +5,7 @@ part proofs/directions
 
 import ./conditions { Condition, Reply, TickBox, both, either, holds, looks_before, negated }
 import ./forms { Question, is_reply }
+import ./narrowing
 import ./ranges { Range }
 import ./search { is_possible }
 
@@ -347,7 +348,7 @@ fn shortened(questions: [Question], condition: Condition, known: Condition) -> C
   if not is_possible(questions, negated(condition), known) { return :constant(true) }
   match condition {
     :constant(_) | :marked(_, _) | :compared(_, _, _) => condition
-    :chosen(group, is_chosen) => :chosen(search.narrowed(questions, group, known), is_chosen)
+    :chosen(group, is_chosen) => :chosen(narrowing.narrowed(questions, group, known), is_chosen)
     :both(left, right) => {
       first = shortened(questions, left, both(copy right, copy known))
       both(first, shortened(questions, right, both(first, copy known)))

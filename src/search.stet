@@ -3,7 +3,6 @@ part proofs/search
 
 import ./clauses { Clause, Literal, are_met }
 import ./conditions { BoxGroup, Condition, Reply, TickBox, holds }
-import ./examples { Example }
 import ./forms { Question, is_reply }
 import ./ranges { Range, highest, lowest }
 
@@ -21,26 +20,18 @@ pub fn is_possible(
   condition is not :constant(false) and solve(questions, condition, among) is not none
 }
 
-// Leaves out each of the choices that no applicant who meets `among` can have made.
-pub fn narrowed(questions: [Question], group: BoxGroup, among: Condition) -> BoxGroup {
-  claim result.question == group.question
+// One applicant's reply to some of a form's questions, in order. Their conditions name no others.
+pub data Witness { reply: Reply, questions: List<Size> }
+
+// An applicant who meets both `condition` and `among`, if there is one.
+pub fn find_witness(questions: [Question], condition: Condition, among: Condition) -> Witness? {
   claim every reply: Reply {
-    if is_reply(questions, reply) and holds(among, reply) {
-      conditions.has_chosen(reply, result) == conditions.has_chosen(reply, group)
+    if is_reply(questions, reply) and holds(among, reply) and holds(condition, reply) {
+      result is not none
     }
   }
 
-  // One applicant usually shows that most of the choices are possible, so few searches are needed.
-  var unseen = group.list(), round: Size = 0
-  while not unseen.is_empty() {
-    wanted = conditions.any_ticked(group.question, unseen)
-    solution = solve(questions, wanted, among) else return group.without(unseen)
-    can_be_made = solution.example().alternatives(questions, group.question, among, round)
-    unseen.retain(choice => not can_be_made[choice])
-    round += 1
-  }
-
-  group
+  (try solve(questions, condition, among)).witness()
 }
 
 // Values for a problem's variables that meet its clauses.
@@ -51,7 +42,7 @@ data Solution {
   named: Set<Size>,
 }
 
-fn Solution.example(self) -> Example {
+fn Solution.witness(self) -> Witness {
   var reply = Reply {}
   for box, variable in @ticks {
     if @values[variable] { reply.ticks.add(box) }
@@ -63,7 +54,7 @@ fn Solution.example(self) -> Example {
     value = max(value, floor.low)
   }
 
-  Example { reply, questions: @named.keys().sorted() }
+  Witness { reply, questions: @named.keys().sorted() }
 }
 
 fn solve(questions: [Question], condition: Condition, among: Condition) -> Solution? {

@@ -1,24 +1,45 @@
-// Works out from one applicant's reply which other replies are possible, without a search.
-//
-// No claim depends on it, since it can only keep a box in a look-back, and never leave one out.
-import ./conditions { Condition, Reply, TickBox }
-import ./forms { Question }
+// Finds which of a group's boxes somebody can have ticked, so that a look-back names no others.
+import ./conditions { BoxGroup, Condition, Reply, TickBox, holds }
+import ./forms { Question, is_reply }
+import ./search { Witness }
 
-// A reply to some of a form's questions, in order. Their conditions name no others.
-pub data Example { reply: Reply, questions: List<Size> }
+// Leaves out each of the choices that no applicant who meets `among` can have made.
+pub fn narrowed(questions: [Question], group: BoxGroup, among: Condition) -> BoxGroup {
+  claim result.question == group.question
+  claim every reply: Reply {
+    if is_reply(questions, reply) and holds(among, reply) {
+      conditions.has_chosen(reply, result) == conditions.has_chosen(reply, group)
+    }
+  }
 
-// For each choice of the "Tick one box" question at `at`, whether the applicant would still meet
+  // A search for each box would be slow, and one witness usually shows that most are possible.
+  // Each shows that at least its own box is, so there's never a need for more rounds than boxes.
+  var unseen = group.list()
+  for round in 0..group.count {
+    if unseen.is_empty() { break }
+    wanted = conditions.any_ticked(group.question, unseen)
+    witness = search.find_witness(questions, wanted, among) else return group.without(unseen)
+    can_be_made = alternatives(witness, questions, group.question, among, round)
+    unseen.retain(choice => not can_be_made[choice])
+  }
+
+  group
+}
+
+// For each choice of the "Tick one box" question at `at`, whether the witness would still meet
 // the condition if they'd made that choice instead. They keep their other answers where they're
 // still asked. At a list that's new to them, each `round` tries the next box.
-pub fn Example.alternatives(
-  self,
+//
+// No claim depends on it, since it can only keep a box in a look-back, and never leave one out.
+fn alternatives(
+  witness: Witness,
   questions: [Question],
   at: Size,
   condition: Condition,
   round: Size,
 ) -> List<Bool> {
-  var variants = Variants { reply: @reply, varied: at, count: questions[at].choices().size }
-  for position in @questions {
+  var variants = Variants { reply: witness.reply, varied: at, count: questions[at].choices().size }
+  for position in witness.questions {
     question = questions[position]
     variants.asked[position] = variants.meeting(question.when)
     if not question.is_optional {
@@ -82,6 +103,6 @@ fn Variants.meeting(self, condition: Condition) -> List<Bool> {
 // Those for whom a test comes out as `wanted`. It's false for anybody who skips its question.
 fn Variants.testing(self, question: Size, answer_passes: Bool, wanted: Bool) -> List<Bool> {
   if not answer_passes { return List.filled(@count, not wanted) }
-  asked = @asked.get(question) else panic("an example only answers its own questions")
+  asked = @asked.get(question) else panic("a witness only answers its own questions")
   asked.map(is_asked => is_asked == wanted)
 }
