@@ -116,11 +116,17 @@ fn parse_comparison(edit input: scan.Scanner, earlier: [Question]) -> Condition 
   group = BoxGroup { question, count: earlier[question].choices().size, named, wants_others }
   boxes = group.list()
 
-  // Testing a long list's boxes one by one would make planning slow.
-  if verb == "is" and boxes.size > 1 { :chosen(group, true) } else { any_ticked(question, boxes) }
+  // Testing a long list's boxes one by one would make planning slow. The search counts on there
+  // being no smaller group, since it only allows for "is not" where a list `has_room_for_others`.
+  is_group = verb == "is" and boxes.size >= conditions.min_group_size
+  if is_group { :chosen(group, true) } else { any_ticked(question, boxes) }
 }
 
 fn parse_choices(edit input: scan.Scanner, question: Question) -> List<Size> {
+  claim if succeeds {
+    every choice in result { choice < question.choices().size }
+  }
+
   var named = List<Size>()
   loop {
     id = input.eat_word(id_bytes)

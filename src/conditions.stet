@@ -9,6 +9,12 @@ pub data TickBox { question: Size, choice: Size }
 pub data BoxGroup { question: Size, count: Size, named: List<Size>, wants_others: Bool }
   where every choice in named { choice < count }
 
+// A form file's test of fewer boxes than this is read as a test of each, and not as a group.
+pub const min_group_size = 2
+
+// Whether "is not" can leave a group of a question's `count` boxes. It names at least one of them.
+pub fn has_room_for_others(count: Size) -> Bool { count - 1 >= min_group_size }
+
 pub fn BoxGroup.has(self, choice: Size) -> Bool { @named.has(choice) != @wants_others }
 
 // All of them, in the question's order.

@@ -252,12 +252,9 @@ fn unanswered(question: Question, at: Size) -> Condition {
   }
 
   if question.scale() is not none { return :compared(at, [ranges.everything], false) }
-  var all_blank = Condition.constant(true)
-  for choice in 0..question.choices().size {
-    all_blank = both(all_blank, :marked(TickBox { question: at, choice }, false))
-  }
-
-  all_blank
+  negated(
+    conditions.any_ticked(at, List.filled_by(question.choices().size, choice => Size(choice)))
+  )
 }
 
 // Neighbouring pieces that lead to the same place share a branch.

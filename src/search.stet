@@ -147,8 +147,8 @@ fn Problem.add_rules(edit self, questions: [Question], at: Size) {
     all_blank = @both(all_blank, blank)
   }
 
-  // "is not" leaves at most one box of a shorter list, so it's read as a test of that box.
-  if allows_one and question.choices().size > 2 {
+  // Only a group of the other boxes needs this variable, which would slow down every other search.
+  if allows_one and conditions.has_room_for_others(question.choices().size) {
     has_tick = @has_tick(AnyTick { question: at, count: question.choices().size })
     @clauses.push([has_tick, all_blank])
     @clauses.push([has_tick.opposite(), all_blank.opposite()])
