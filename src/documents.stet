@@ -8,6 +8,7 @@ import ./pdf { Mark, PaperSize }
 import ./question_layout { is_block_of }
 import ./repeats { is_block_of_part }
 import ./staff_guide { is_notes_on }
+import ./version
 
 pub data Document { name: Text, page_count: Size, pdf: Text }
 
@@ -97,7 +98,7 @@ fn guide_pages(master: Master, style: Style) -> List<List<Mark>> {
   style.print(staff_guide.blocks(master, style), version_label(master))
 }
 
-fn version_label(master: Master) -> Text { "Version {master.version()}" }
+fn version_label(master: Master) -> Text { "Version {version.code(master)}" }
 
 fn document(name: Str, title: Str, paper: PaperSize, printed: [List<Mark>]) -> Document {
   proved require every page in printed { pdf.lie_between(page, 0, paper.height) }

@@ -1,8 +1,8 @@
 import ./form_file
 import ./testing/printed { guide_words, is_tidy, texts, words_of }
-import ./testing/samples { asked_when, bus_pass, choice_lines, master_of, residence, states }
-
-const housing: Str = embed "../examples/housing.form"
+import ./testing/samples {
+  asked_when, bus_pass, choice_lines, housing, master_of, residence, states,
+}
 
 fn first_lines(printed: [List<Mark>]) -> List<Text> { printed.map(page => copy texts(page)[0]) }
 
@@ -17,9 +17,6 @@ test "page 2 of the housing example's large-print sheet has boxes for the name a
   expect texts(page)[..3] == ["Child, continued", "Your name", "Child number"]
   expect count_boxes(page, "Your name") == 1 and count_boxes(page, "Child number") == 1
 }
-
-// It has no optional question, and replies that were printed before those existed have this code.
-expect Master(form_file.parse(housing)).version() == "B50637DB"
 
 // A page says that it continues an entry if, and only if, that entry has begun and not ended.
 fn check_running_heads(printed: [List<Mark>], name: Str, is_numbered: Bool, paper: PaperSize) {

@@ -1,6 +1,7 @@
 // Which "go to" directions a whole form gets, and what they say.
 import ./editions { Edition }
 import ./master { Master }
+import ./outline
 import ./staff_guide
 import ./testing/printed { form_words, guide_words }
 import ./testing/samples {
@@ -8,7 +9,7 @@ import ./testing/samples {
 }
 
 test "a long list has its commonest direction once, below the boxes" {
-  expect master_of(residence(states[..30])).outline() == """
+  expect outline.render(master_of(residence(states[..30]))) == """
     Test
 
     1  Which state do you live in?
@@ -41,7 +42,7 @@ test "twelve choices keep their directions, and a tie goes to the earliest place
     question sign: Sign here.
     answer: text
     """)
-  expect master.outline() == """
+  expect outline.render(master) == """
     Test
 
     1  When did you start?
@@ -98,7 +99,7 @@ test "a list prints as few directions as it may, and every box and code still ha
   most = in_order.map(branch => branches.count(each => each == branch)).max()
   shared = in_order.first_where(branch => branches.count(each => each == branch) == most)
   master = master_of(branching(branches))
-  printed = "{master.outline()}\n".lines()[3..]
+  printed = "{outline.render(master)}\n".lines()[3..]
   is_routed = in_order.size > 1
   is_shared = is_routed and branches.size > 12
   for at, place in places {
@@ -319,7 +320,8 @@ test "a blank has a direction after the others, in every document" {
   )
   master = with_follow_up(answer, when)
   direction = "If you leave this question blank, go to question 3"
-  expect master.outline().ends_with("{others}\n    -> {direction}\n\n2  Why?\n\n3  Sign here.\n")
+  expect outline.render(master)
+    .ends_with("{others}\n    -> {direction}\n\n2  Why?\n\n3  Sign here.\n")
   expect form_words(master, each(Edition.all)).contains("{direction} 2 Why?")
   expect guide_words(master).contains("Next {direction} Question 2:")
 }
@@ -348,7 +350,7 @@ test "what depends on an optional “Tick all that apply” still gets a look-ba
 }
 
 test "parts are numbered and routed within their item, and can look back outside it" {
-  expect master_of(cars_and_chargers).outline().ends_with("""
+  expect outline.render(master_of(cars_and_chargers)).ends_with("""
     2  List your cars.
 
     2.1  Electric?
@@ -367,7 +369,7 @@ test "parts are numbered and routed within their item, and can look back outside
 }
 
 test "each kind of direction to a part says that it's in this entry" {
-  outline = master_of("""
+  printed = outline.render(master_of("""
     question children: Children?
       answer: repeated
       item: Child
@@ -386,11 +388,10 @@ test "each kind of direction to a part says that it's in this entry" {
         answer: number
       part age: Age?
         answer: number
-    """)
-    .outline()
-  expect outline.contains("[ ] No -> Go to question 1.3 in this entry\n")
-  expect outline.contains("-> Now go to question 1.4 in this entry\n")
-  expect outline.contains("Otherwise, go to question 1.6 in this entry.\n")
+    """))
+  expect printed.contains("[ ] No -> Go to question 1.3 in this entry\n")
+  expect printed.contains("-> Now go to question 1.4 in this entry\n")
+  expect printed.contains("Otherwise, go to question 1.6 in this entry.\n")
 }
 
 test "a long list in an entry is routed and looked back at within that entry" {
@@ -413,12 +414,12 @@ test "a long list in an entry is routed and looked back at within that entry" {
     part age: How old is the child?
     answer: number
     """)
-  expect master.outline().contains("""
+  expect outline.render(master).contains("""
         [ ] Alaska -> Go to question 1.2 in this entry
     {box_lines(states[2..13])}
         -> If your box has no direction, go to question 1.3 in this entry
 
     """)
-  expect master.outline()
+  expect outline.render(master)
     .contains("only if you ticked a box other than “Alaska” at question 1.1 in this entry.\n")
 }

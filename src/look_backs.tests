@@ -1,5 +1,6 @@
 // Which look-backs a whole form gets, and what they say.
 import ./documents
+import ./outline
 import ./testing/samples {
   asked_when, cars_and_chargers, choice_lines, master_of, months, optional_rent, outline_of, states,
   weekly_pay,
@@ -8,9 +9,9 @@ import ./testing/samples {
 const vehicles: List<Text> = ["Car", "Van", "Bus", "Lorry", "Tractor", "Moped"]
 
 fn look_backs_in(questions: Str) -> List<Text> {
-  outline = master_of(questions).outline()
+  printed = outline.render(master_of(questions))
   opening = "    Look back: answer this question only if "
-  outline.lines().filter_map(line => line.strip_prefix(opening).map(rest => copy rest))
+  printed.lines().filter_map(line => line.strip_prefix(opening).map(rest => copy rest))
 }
 
 // A question for everyone, and then one that has to look back.
@@ -39,7 +40,7 @@ test "two look-backs at nearly all of 50 states name the rest, and fit" {
     answer: text
     """)
   expect documents.make_all(master, :a4).size == 3
-  expect master.outline().ends_with("""
+  expect outline.render(master).ends_with("""
     4  Why are you applying in Texas?
         Look back: answer this question only if all of these are true:
           - you ticked a box other than “Texas” at question 1
@@ -324,11 +325,13 @@ test "a test is left out if it's settled, and otherwise kept whole" {
 }
 
 test "a look-back allows for a blank, though everybody was asked" {
-  expect master_of(optional_rent).outline().contains("question 1 is at most 40, or you skipped it.")
+  expect outline.render(master_of(optional_rent))
+    .contains("question 1 is at most 40, or you skipped it.")
   ticks = optional_rent
     .replace("number", "yes or no")
     .replace("not (rent is more than 40)", "rent is yes, no")
-  expect master_of(ticks).outline().contains("only if you ticked “Yes” or “No” at question 1.")
+  expect outline.render(master_of(ticks))
+    .contains("only if you ticked “Yes” or “No” at question 1.")
 }
 
 test "a test that every answer passes only asks whether there is one" {
@@ -429,7 +432,8 @@ test "a part can test an earlier part, and a question outside its entry" {
 test "a look-back at a part says which item is meant" {
   more = "part range: Range?\nwhen: electric is yes\nanswer: number\npart fuel: Fuel?\nanswer: text"
   last = "part tank: Tank?\nwhen: electric is no\nanswer: number"
-  outline =
-    master_of(cars_and_chargers.replace("question name", "{more}\n{last}\nquestion name")).outline()
-  expect outline.contains("only if you ticked “No” at question 2.1 in this entry.")
+  printed = outline.render(
+    master_of(cars_and_chargers.replace("question name", "{more}\n{last}\nquestion name"))
+  )
+  expect printed.contains("only if you ticked “No” at question 2.1 in this entry.")
 }

@@ -7,6 +7,7 @@ import ./form_file
 import ./forms { Mistake }
 import ./master { Master }
 import ./out_folder
+import ./outline
 import ./pdf { PaperSize }
 
 // Turns an online form's conditional questions into paper forms with go-to directions.
@@ -27,7 +28,7 @@ Build is cli.Cli { out as "-o --out FOLDER", paper as "--paper" }
 fn run(command: Command) {
   match command {
     :build(form, options) => build(form.path(), options.out.path(), options.paper)
-    :outline(form) => io.with_stdout(print => print(read_master(form.path()).outline()))
+    :outline(form) => io.with_stdout(print => print(outline.render(read_master(form.path()))))
   }
 }
 

@@ -2,7 +2,6 @@
 // master, and none numbers or routes anything itself.
 part proofs/master
 
-import crc
 import ./conditions { Condition, Reply, TickBox }
 import ./directions { Directions, beside_tick, destination, follow, goes_forward }
 import ./filling_in {
@@ -212,49 +211,4 @@ pub fn Entry.looks_back_at_a_value(self) -> Bool {
 pub fn Master.counts_blanks_as_skipped(self) -> Bool {
   @entries.any(entry => entry.looks_back_at_a_value())
     and @has_question(question => question.is_optional and question.scale() is not none)
-}
-
-// A checksum of the questions and directions, by which staff can match a reply to its guide.
-pub fn Master.version(self) -> Text {
-  details = @entries.map(entry => entry.details()).join("")
-  crc.crc32(0, @outline() + details).hex(8).upper_ascii()
-}
-
-// What's printed about a question, but can't be told from the outline. The outline does show
-// whether it's optional, but leaving that out here would change the codes on forms that are in use.
-fn Entry.details(self) -> Text {
-  answer = match @question.answer {
-    :one_choice(_) => "one choice"
-    :many_choices(_) => "many choices"
-    :written(writing) => "{writing.name}"
-    :repeated(repeat) => "room for {repeat.room} of {repeat.item_name}"
-  }
-
-  optional = if @question.is_optional { "optional " } else { "" }
-  "{optional}{answer}\n{@question.hint else ""}\n" + @parts.map(entry => entry.details()).join("")
-}
-
-// The questions and directions as plain text, for proofreading.
-pub fn Master.outline(self) -> Text {
-  "{@title}\n" + @entries.map(entry => entry.outline()).join("")
-}
-
-fn Entry.outline(self) -> Text {
-  var text = ""
-  if @question.section is some(heading) { text += "\n== {heading} ==\n" }
-  text += "\n{@number}  {@question.printed_prompt()}\n"
-  for clause in @look_back_clauses() {
-    bullet = if clause.depth > 0 { "- " } else { "" }
-    text += "    {"  ".repeat(clause.depth)}{bullet}{clause.text}\n"
-  }
-
-  for at, choice in @question.choices() {
-    direction = @direction_beside(at).map(words => " -> {words}") else ""
-    text += "    [ ] {choice.label}{direction}\n"
-  }
-
-  for direction in @directions_below() { text += "    -> {direction}\n" }
-  for entry in @parts { text += entry.outline() }
-  if @exit is :after_items(place) { text += "\n    -> After the last entry, go to {place}\n" }
-  text
 }

@@ -1,3 +1,4 @@
+import ./outline
 import ./testing/column_model { can_divide }
 import ./testing/printed { guide_words, is_tidy, texts, words_of }
 import ./testing/samples { master_of }
@@ -129,7 +130,7 @@ test "the guide says that a blank counts as skipped, just before its last point"
       when: not (savings is more than 6000)
       answer: text
     """)
-  expect master.outline().ends_with("""
+  expect outline.render(master).ends_with("""
     3  Which bank do you use?
         Look back: answer this question only if your answer to question 1 is at most 6000, or you skipped it.
         Otherwise, go to the end of the form.

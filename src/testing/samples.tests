@@ -2,11 +2,12 @@
 import ../form_file
 import ../forms { Mistake }
 import ../master { Master }
+import ../outline
 
 pub fn master_of(questions: Str) -> Master { Master(form_file.parse("title: Test\n{questions}")) }
 
 // These two take a whole file, with its title.
-pub fn outline_of(source: Str) -> Text { Master(form_file.parse(source)).outline() }
+pub fn outline_of(source: Str) -> Text { outline.render(Master(form_file.parse(source))) }
 
 pub fn refusal(source: Str) -> Text {
   _ = form_file.parse(source) catch Mistake(found) { return "{found.line}: {found.message}" }
@@ -103,3 +104,5 @@ pub const bus_pass = """
     when: age is less than 18
     answer: text
   """
+
+pub const housing: Str = embed "../../examples/housing.form"

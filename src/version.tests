@@ -1,5 +1,5 @@
 import ./form_file
-import ./testing/samples { asked_when, bus_pass, master_of, weekly_pay }
+import ./testing/samples { asked_when, bus_pass, housing, master_of, weekly_pay }
 
 const permit = """
   title: Permit
@@ -24,7 +24,7 @@ const permit = """
   closing: Post it.
   """
 
-fn version_of(source: Str) -> Text { Master(form_file.parse(source)).version() }
+fn version_of(source: Str) -> Text { code(Master(form_file.parse(source))) }
 
 test "the version changes with anything that an applicant reads in a question" {
   (before, after) = each(
@@ -50,8 +50,11 @@ test "the version changes with anything that an applicant reads in a question" {
 
 test "the version changes with a limit, whether a direction or a look-back prints it" {
   source = each(bus_pass, weekly_pay + asked_when("why", "rent is less than 18"))
-  expect master_of(source.replace("18", "19")).version() != master_of(source).version()
+  expect code(master_of(source.replace("18", "19"))) != code(master_of(source))
 }
+
+// It has no optional question, and replies that were printed before those existed have this code.
+expect version_of(housing) == "B50637DB"
 
 // Replies that have already been printed have this code.
 expect version_of(permit.replace("born?", "born?\noptional: yes")) == "A23DEFB3"
