@@ -7,6 +7,7 @@ import ./testing/printed { form_words, guide_words }
 import ./testing/samples {
   box_lines, cars_and_chargers, choice_lines, master_of, months, outline_of, residence, states,
 }
+import ./wording
 
 test "a long list has its commonest direction once, below the boxes" {
   expect outline.render(master_of(residence(states[..30]))) == """
@@ -328,7 +329,7 @@ test "a blank has a direction after the others, in every document" {
 
 test "a blank doesn't go where a long list's boxes with no direction do" {
   master = with_follow_up("one choice\n{choice_lines(states[..13])}", "not (x is not alaska)")
-  expect master.entries[0].directions_below() == [
+  expect wording.directions_below(master.entries[0]) == [
     "If your box has no direction, go to question 3",
     "If you leave this question blank, go to question 2",
   ]
@@ -338,7 +339,7 @@ test "a blank doesn't go where a long list's boxes with no direction do" {
 test "a jump that's only for those who answer says so" {
   (answer, when) =
     each(("yes or no", "not (x is yes, no)"), ("number", "not (x is 0 or x is not 0)"))
-  expect with_follow_up(answer, when).entries[0].directions_below() == [
+  expect wording.directions_below(with_follow_up(answer, when).entries[0]) == [
     "If you answer this question, go to question 3",
     "If you leave this question blank, go to question 2",
   ]
@@ -346,7 +347,8 @@ test "a jump that's only for those who answer says so" {
 
 test "what depends on an optional “Tick all that apply” still gets a look-back" {
   master = with_follow_up("many choices\nchoice a: A", "x includes a")
-  expect master.entries[0].directions_below().is_empty() and master.entries[1].has_look_back()
+  expect wording.directions_below(master.entries[0]).is_empty()
+    and master.entries[1].has_look_back()
 }
 
 test "parts are numbered and routed within their item, and can look back outside it" {

@@ -5,6 +5,7 @@ import ./testing/samples {
   asked_when, cars_and_chargers, choice_lines, master_of, months, optional_rent, outline_of, states,
   weekly_pay,
 }
+import ./wording
 
 const vehicles: List<Text> = ["Car", "Van", "Bus", "Lorry", "Tractor", "Moped"]
 
@@ -289,7 +290,7 @@ test "a look-back leaves out the limit that a jump has dealt with" {
 // The last question's look-back, without its first and last words.
 fn last_look_back(source: Str) -> Text {
   entries = master_of(source).entries
-  clauses = entries[entries.size - 1].look_back_clauses()
+  clauses = wording.look_back(entries[entries.size - 1])
   clauses[..clauses.size - 1]
     .map(clause => clause.text)
     .join(" ")

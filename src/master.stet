@@ -11,7 +11,6 @@ import ./forms { Form, Question, is_reply, is_well_formed }
 import ./numbering { Number, Place, Series, is_number_of }
 import ./points { Point, paper_of }
 import ./ranges { Range }
-import ./wording { Clause }
 
 // Only `Master.new` makes one, so its claims cover every document.
 pub type Master {
@@ -140,50 +139,6 @@ fn exit_of(series: Series, at: Int, onward: directions.Onward) -> Exit {
 fn shared_destination(nexts: [Size]) -> Size? {
   if nexts.size <= max_fully_directed_choices { return none }
   nexts.min_by(next => (-nexts.count(other => other == next), next))
-}
-
-pub fn Entry.look_back_clauses(self) -> List<Clause> {
-  look_back = @look_back else return []
-  wording.look_back(look_back.point, look_back.otherwise)
-}
-
-pub fn Entry.direction_beside(self, choice: Int) -> Text? {
-  :beside_choices(places, _) = @exit else return none
-  (try places[choice]).direction()
-}
-
-// The choice's direction, whether or not the form prints it beside the box.
-pub fn Entry.direction_for(self, choice: Int) -> Text? {
-  :beside_choices(places, for_the_rest) = @exit else return none
-  (try (places[choice] else for_the_rest)).direction()
-}
-
-pub fn Entry.directions_below(self) -> List<Text> {
-  claim if @exit is :by_range(branches) {
-    result.size == branches.size + (if @if_blank is none { 0 } else { 1 })
-  }
-
-  claim if @if_blank is some(place) { result.has(direction_if_blank(place)) }
-
-  var below: List<Text> = match @exit {
-    :below(place) if @if_blank is not none => ["If you answer this question, go to {place}"]
-    :below(place) => ["Now go to {place}"]
-    :beside_choices(_, some(place)) => ["If your box has no direction, go to {place}"]
-    :by_range(branches) => {
-      scale = @question.scale() else panic("only numbers and dates have ranges")
-      branches.map(
-        branch => "If your answer is {scale.describe(branch.range)}, go to {branch.place}"
-      )
-    }
-    :carry_on | :beside_choices(_, none) | :after_items(_) => []
-  }
-
-  if @if_blank is some(place) { below.push(direction_if_blank(place)) }
-  below
-}
-
-pub fn direction_if_blank(place: Place) -> Text {
-  "If you leave this question blank, go to {place}"
 }
 
 pub fn Entry.place_after_items(self) -> Place {

@@ -23,9 +23,6 @@ pub Place is Shown {
   }
 }
 
-// What's printed beside a choice that leads there.
-pub fn Place.direction(self) -> Text { "Go to {self}" }
-
 // Questions that are numbered and routed together: either the whole form, or the form as far as a
 // repeated question, and then that question's parts from `first_part` on.
 pub data Series { questions: [Question], first_part: Size? = none }

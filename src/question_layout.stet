@@ -4,8 +4,8 @@ import ./forms { Writing }
 import ./layout { Pen, Style, has_text, keeps_texts }
 import ./master { Entry }
 import ./pages { Block }
-import ./wording { Clause }
 import ./pdf { Mark }
+import ./wording { Clause }
 
 // The marks have the master's number for the question, its prompt, all its choices and the
 // directions below them.
@@ -17,8 +17,8 @@ pub spec fn shows_question(marks: [Mark], entry: Entry) -> Bool {
 }
 
 pub spec fn shows_directions_below(marks: [Mark], entry: Entry) -> Bool {
-  entry.directions_below() returns _
-    and every direction in entry.directions_below() { has_text(marks, direction) }
+  wording.directions_below(entry) returns _
+    and every direction in wording.directions_below(entry) { has_text(marks, direction) }
 }
 
 pub spec fn shows_choices(marks: [Mark], entry: Entry) -> Bool {
@@ -70,7 +70,7 @@ fn draw_question(edit pen: Pen, entry: Entry, arrangement: Arrangement) {
   font = pen.font
   if entry.look_back is not none {
     pen.panel(inside => {
-      for clause in entry.look_back_clauses() { draw_clause(edit inside, clause) }
+      for clause in wording.look_back(entry) { draw_clause(edit inside, clause) }
     })
 
     pen.skip(font.size / 2)
@@ -85,11 +85,11 @@ fn draw_question(edit pen: Pen, entry: Entry, arrangement: Arrangement) {
     :repeated(repeat) => {
       pen.write("Fill in one entry for each. There is room for {repeat.room} on this form.", font)
       pen.skip(font.size / 2)
-      draw_direction(edit pen, "If you have none to add, go to {entry.place_after_items()}")
+      draw_direction(edit pen, wording.direction_if_no_items(entry))
     }
   }
 
-  for direction in entry.directions_below() {
+  for direction in wording.directions_below(entry) {
     pen.skip(font.size / 2)
     draw_direction(edit pen, direction)
   }
@@ -137,7 +137,7 @@ fn draw_choices(edit pen: Pen, entry: Entry, instruction: Str, arrangement: Arra
     }
 
     var item = column.narrower(0)
-    draw_choice(edit item, choice.label, entry.direction_beside(at), direction_x)
+    draw_choice(edit item, choice.label, wording.direction_beside(entry, at), direction_x)
     items.push(item)
   }
 
@@ -149,7 +149,7 @@ fn direction_column(entry: Entry, column: Pen) -> Int? {
   :beside_choices(places, _) = entry.exit else return none
   font = column.font
   widest_label = try entry.question.choices().map(choice => font.width(choice.label)).max()
-  directions = places.filter_map(place => place?.direction())
+  directions = places.filter_map(place => wording.go_to(try place))
   widest_direction = try directions.map(words => font.bold().width(words)).max()
   x = widest_label + 4 * font.size
   if x + font.size + widest_direction <= column.width { x } else { none }

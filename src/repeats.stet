@@ -5,6 +5,7 @@ import ./master { Entry }
 import ./page_heads { NameBox, PageKind, most_headroom }
 import ./pages { Block, RunningHead, is_among }
 import ./question_layout { is_block_of }
+import ./wording { directions_after_item_on_form, directions_after_item_on_sheet }
 
 pub spec fn is_block_of_part(piece: Block, entry: Entry, style: Style, kind: PageKind) -> Bool {
   :repeated(repeat) = entry.question.answer else return false
@@ -24,13 +25,8 @@ pub fn items_on_form(entry: Entry, repeat: Repeat, style: Style) -> List<Block> 
   for number in 1..=repeat.room {
     var pen = style.pen()
     pen.panel(inside => inside.write(page_heads.numbered_name(repeat, number), style.font().bold()))
-    if_more = if number < repeat.room {
-      "go to the next entry"
-    } else {
-      "use a continuation sheet for question {entry.number}"
-    }
-
-    ending = item_ending(entry, if_more, "go to {entry.place_after_items()}", style)
+    onward = directions_after_item_on_form(entry, is_last: number == repeat.room)
+    ending = item_ending(entry, onward, style)
     heading = pen.finish(entry.question.line)
     head = page_heads.on_form(repeat, number, style)
     blocks.append(item_blocks(heading, parts, ending, head, style))
@@ -46,14 +42,13 @@ pub fn continuation_sheet(title: Str, entry: Entry, repeat: Repeat, style: Style
     if succeeds and is_block_of_part(piece, entry, style, :sheet) { is_among(piece, result) }
   }
 
-  back = "return to the form and go to {entry.place_after_items()}"
   heading = unnumbered_heading(entry, repeat, style)
-  to_next = item_ending(entry, "go to the next entry", back, style)
-  to_another_sheet = item_ending(entry, "use another sheet", back, style)
+  to_next = item_ending(entry, directions_after_item_on_sheet(entry, is_last: false), style)
+  to_another = item_ending(entry, directions_after_item_on_sheet(entry, is_last: true), style)
   head = page_heads.on_sheet(repeat.item_name, style)
   parts = part_blocks(entry, most_headroom(repeat, :sheet, style), style)
   item = item_blocks(heading, parts, to_next, head, style)
-  last = item_blocks(heading, parts, to_another_sheet, head, style)
+  last = item_blocks(heading, parts, to_another, head, style)
   var blocks = sheet_top(title, entry, repeat, style)
   page_count = style.paginate(blocks + last).size
   while style.paginate(copy blocks + copy item + copy last).size == page_count {
@@ -135,12 +130,11 @@ fn item_blocks(
   blocks
 }
 
-fn item_ending(entry: Entry, if_more: Str, otherwise: Str, style: Style) -> Block {
+fn item_ending(entry: Entry, directions: [Text], style: Style) -> Block {
   var pen = style.pen()
   pen.draw(:solid(pen.width, 1))
   pen.skip(style.em / 2 - 1)
   pen.write("End of this entry", style.font())
-  question_layout.draw_direction(edit pen, "If you have another to add, {if_more}")
-  question_layout.draw_direction(edit pen, "If not, {otherwise}")
+  for direction in directions { question_layout.draw_direction(edit pen, direction) }
   pen.finish(entry.question.line)
 }

@@ -2,10 +2,11 @@
 import ./columns { Arrangement }
 import ./forms { Answer, whole_form }
 import ./layout { Pen, Style, has_text, keeps_texts }
-import ./master { Entry, Master, direction_if_blank }
+import ./master { Entry, Master }
 import ./pages { Block, is_among }
 import ./pdf { PaperSize }
 import ./question_layout { shows_directions_below }
+import ./wording { direction_if_blank }
 
 const fact_indent = 55
 
@@ -106,7 +107,7 @@ fn notes_in_columns(entry: Entry, field: Str, style: Style, arrangement: Arrange
   var pen = style.pen()
   pen.panel(inside => {
     inside.write(caption(entry), font.bold())
-    for clause in entry.look_back_clauses() {
+    for clause in wording.look_back(entry) {
       invariant has_text(inside.marks, caption(entry))
 
       question_layout.draw_clause(edit inside, clause)
@@ -120,11 +121,11 @@ fn notes_in_columns(entry: Entry, field: Str, style: Style, arrangement: Arrange
     // Each code already has its direction.
     if entry.if_blank is some(place) { draw_fact(edit pen, "Next", direction_if_blank(place)) }
   } else {
-    for direction in entry.directions_below() { draw_fact(edit pen, "Next", direction) }
+    for direction in wording.directions_below(entry) { draw_fact(edit pen, "Next", direction) }
   }
 
   if entry.exit is :after_items(place) {
-    draw_fact(edit pen, "Next", "After the last entry, go to {place}")
+    draw_fact(edit pen, "Next", wording.direction_after_all_items(place))
   }
 
   pen.finish(entry.question.line)
@@ -141,7 +142,7 @@ pub fn code_line(entry: Entry, at: Int) -> Text {
   claim result.starts_with("“{entry.question.choices()[at].label}”")
 
   choice = entry.question.choices()[at]
-  direction = entry.direction_for(at).map(words => " ({words})") else ""
+  direction = wording.direction_for(entry, at).map(words => " ({words})") else ""
   "“{choice.label}” = {choice.id}{direction}"
 }
 

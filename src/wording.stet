@@ -1,15 +1,83 @@
-// Puts a look-back into words.
+// Puts every direction and look-back into words, for all the documents and the outline.
+import ./master { Entry }
 import ./numbering { Place }
 import ./points { Point }
 import ./ranges { Range }
 import ./scales { Scale }
 
+// What's printed beside a choice that leads there.
+pub fn go_to(place: Place) -> Text { "Go to {place}" }
+
+pub fn direction_beside(entry: Entry, choice: Int) -> Text? {
+  :beside_choices(places, _) = entry.exit else return none
+  go_to(try places[choice])
+}
+
+// The choice's direction, whether or not the form prints it beside the box.
+pub fn direction_for(entry: Entry, choice: Int) -> Text? {
+  :beside_choices(places, for_the_rest) = entry.exit else return none
+  go_to(try (places[choice] else for_the_rest))
+}
+
+pub fn directions_below(entry: Entry) -> List<Text> {
+  claim if entry.exit is :by_range(branches) {
+    result.size == branches.size + (if entry.if_blank is none { 0 } else { 1 })
+  }
+
+  claim if entry.if_blank is some(place) { result.has(direction_if_blank(place)) }
+
+  var below: List<Text> = match entry.exit {
+    :below(place) if entry.if_blank is not none => ["If you answer this question, go to {place}"]
+    :below(place) => ["Now go to {place}"]
+    :beside_choices(_, some(place)) => ["If your box has no direction, go to {place}"]
+    :by_range(branches) => {
+      scale = entry.question.scale() else panic("only numbers and dates have ranges")
+      branches.map(
+        branch => "If your answer is {scale.describe(branch.range)}, go to {branch.place}"
+      )
+    }
+    :carry_on | :beside_choices(_, none) | :after_items(_) => []
+  }
+
+  if entry.if_blank is some(place) { below.push(direction_if_blank(place)) }
+  below
+}
+
+pub fn direction_if_blank(place: Place) -> Text {
+  "If you leave this question blank, go to {place}"
+}
+
+// These lead into, between and out of the items of a repeated question.
+pub fn direction_if_no_items(entry: Entry) -> Text {
+  "If you have none to add, go to {entry.place_after_items()}"
+}
+
+pub fn directions_after_item_on_form(entry: Entry, is_last: Bool) -> List<Text> {
+  if_last = "use a continuation sheet for question {entry.number}"
+  directions_after_item(is_last, if_last, "go to {entry.place_after_items()}")
+}
+
+pub fn directions_after_item_on_sheet(entry: Entry, is_last: Bool) -> List<Text> {
+  back = "return to the form and go to {entry.place_after_items()}"
+  directions_after_item(is_last, "use another sheet", back)
+}
+
+fn directions_after_item(is_last: Bool, if_last: Str, if_no_more: Str) -> List<Text> {
+  if_more = if is_last { if_last } else { "go to the next entry" }
+  ["If you have another to add, {if_more}", "If not, {if_no_more}"]
+}
+
+// The outline and the staff guide list the parts just once, and have this in place of those.
+pub fn direction_after_all_items(place: Place) -> Text { "After the last entry, go to {place}" }
+
 // A sentence at depth 0, and otherwise a point in a list below the last clause that's less deep.
 pub data Clause { depth: Int, text: Text }
 
-pub fn look_back(point: Point, otherwise: Place) -> List<Clause> {
-  sentence("Look back: answer this question only if", point)
-    + [Clause { depth: 0, text: "Otherwise, go to {otherwise}." }]
+// This is empty if the question has no look-back.
+pub fn look_back(entry: Entry) -> List<Clause> {
+  printed = entry.look_back else return []
+  sentence("Look back: answer this question only if", printed.point)
+    + [Clause { depth: 0, text: "Otherwise, go to {printed.otherwise}." }]
 }
 
 fn sentence(opening: Str, point: Point) -> List<Clause> {
