@@ -58,8 +58,8 @@ fn make_guide(master: Master, paper: PaperSize) -> Document {
 fn form_pages(master: Master, style: Style) -> List<List<Mark>> {
   claim every piece: Block {
     if succeeds
-        and (any entry in master.entries {
-          is_block_of(piece, entry, style, 0) or is_block_of_part(piece, entry, style, :form)
+        and (any step in master.steps {
+          is_block_of(piece, step, style, 0) or is_block_of_part(piece, step, style, :form)
         }) {
       is_on_a_page(piece, result)
     }
@@ -70,18 +70,17 @@ fn form_pages(master: Master, style: Style) -> List<List<Mark>> {
 
 fn sheet_pages(master: Master, style: Style) -> List<List<Mark>> {
   claim every piece: Block {
-    if succeeds
-        and (any entry in master.entries { is_block_of_part(piece, entry, style, :sheet) }) {
+    if succeeds and (any step in master.steps { is_block_of_part(piece, step, style, :sheet) }) {
       is_on_a_page(piece, result)
     }
   }
 
   var sheets = List<List<Mark>>()
   footer = version_label(master)
-  for entry in master.entries {
-    :repeated(repeat) = entry.question.answer else continue
-    blocks = repeats.continuation_sheet(master.title, entry, repeat, style)
-    sheets.append(style.print(blocks, "{footer}, question {entry.number}"))
+  for step in master.steps {
+    :repeated(repeat) = step.question.answer else continue
+    blocks = repeats.continuation_sheet(master.title, step, repeat, style)
+    sheets.append(style.print(blocks, "{footer}, question {step.number}"))
   }
 
   sheets
@@ -90,7 +89,7 @@ fn sheet_pages(master: Master, style: Style) -> List<List<Mark>> {
 fn guide_pages(master: Master, style: Style) -> List<List<Mark>> {
   claim every piece: Block {
     if succeeds
-        and (any entry in master.entries { is_notes_on(piece, entry, entry.question.id, style) }) {
+        and (any step in master.steps { is_notes_on(piece, step, step.question.id, style) }) {
       is_on_a_page(piece, result)
     }
   }

@@ -128,7 +128,7 @@ fn with_towns(count: Size) -> Master {
 test "a running head of one line leaves a part the whole page of the form" {
   master = with_towns(60)
   style = Edition.large_print.style(:a4)
-  tall = question_layout.block(master.entries[0].parts[1], style)
+  tall = question_layout.block(master.steps[0].parts[1], style)
   expect style.page_height() - tall.height < style.font().line_height()
 
   // The second of these pages has just the entry's ending.
@@ -192,11 +192,11 @@ test "no document parts “question” from its number" (label_length: u8, paper
 }
 
 test "the directions are below the box in each edition, and are in the guide" {
-  entry = master_of(bus_pass).entries[0]
+  step = master_of(bus_pass).steps[0]
   young = "If your answer is at most 17, go to question 2"
   older = "If your answer is at least 18, go to the end of the form"
   style = each(Edition.all).style(:a4)
-  drawn = question_layout.block(entry, style)
+  drawn = question_layout.block(step, style)
   expect texts(drawn.marks).join(" ") == "1 How old are you? Write a whole number. {young} {older}"
   expect is_tidy(drawn.marks, style.width(), drawn.height)
 
@@ -204,7 +204,7 @@ test "the directions are below the box in each edition, and are in the guide" {
   expect texts(drawn.marks[box..].filter(mark => mark.y > drawn.marks[box].y)).join(" ")
     == "{young} {older}"
 
-  notes = staff_guide.notes_block(entry, "age", staff_guide.page_style(:a4))
+  notes = staff_guide.notes_block(step, "age", staff_guide.page_style(:a4))
   expect texts(notes.marks).join(" ").ends_with("Next {young} Next {older}")
 }
 
@@ -221,11 +221,11 @@ test "each document marks just the optional questions" {
         optional: yes
         answer: text
     """)
-  entry = master.entries[0]
-  :repeated(repeat) = entry.question.answer else panic("it's repeated")
+  step = master.steps[0]
+  :repeated(repeat) = step.question.answer else panic("it's repeated")
   style = each(Edition.all).style(:a4)
   form = words_of(editions.form_blocks(master, style))
-  sheet = words_of(repeats.continuation_sheet(master.title, entry, repeat, style))
+  sheet = words_of(repeats.continuation_sheet(master.title, step, repeat, style))
   for words in [form, sheet, guide_words(master)] {
     expect words.contains("Who will come? (optional)")
     expect words.count("Nickname? (optional)") == words.count("Nickname?") > 0

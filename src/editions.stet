@@ -1,7 +1,7 @@
 // Sets the form that applicants fill in.
 import ./forms { whole_form }
 import ./layout { Style }
-import ./master { Entry, Master }
+import ./master { Master, Step }
 import ./pages { Block, is_among }
 import ./pdf { PaperSize }
 import ./question_layout { is_block_of }
@@ -18,8 +18,8 @@ pub fn Edition.style(self, paper: PaperSize) -> Style {
 
 pub fn form_blocks(master: Master, style: Style) -> List<Block> {
   claim every piece: Block {
-    if (any entry in master.entries {
-      is_block_of(piece, entry, style, 0) or is_block_of_part(piece, entry, style, :form)
+    if (any step in master.steps {
+      is_block_of(piece, step, style, 0) or is_block_of_part(piece, step, style, :form)
     }) {
       is_among(piece, result)
     }
@@ -27,7 +27,7 @@ pub fn form_blocks(master: Master, style: Style) -> List<Block> {
 
   var blocks = style.title(master.title) + paragraphs(master.introduction, style)
   blocks.push(instructions(master, style))
-  for entry in master.entries { blocks.append(entry_blocks(entry, style)) }
+  for step in master.steps { blocks.append(step_blocks(step, style)) }
   end = style.heading("End of the form", whole_form)
   blocks + style.keep_together([end] + paragraphs(master.closing, style))
 }
@@ -45,14 +45,14 @@ fn instructions(master: Master, style: Style) -> Block {
       "Start at question 1. Go on to the next question unless you are told to go elsewhere.",
       font,
     )
-    if master.entries.any(entry => entry.has_look_back()) {
+    if master.steps.any(step => step.has_look_back()) {
       inside.write(
         "If you are asked to look back at a question that you skipped, you ticked nothing there.",
         font,
       )
     }
 
-    if master.entries.any(entry => entry.looks_back_at_a_value()) {
+    if master.steps.any(step => step.looks_back_at_a_value()) {
       inside.write("A skipped question has no answer to compare with a number or a date.", font)
     }
 
@@ -64,20 +64,20 @@ fn instructions(master: Master, style: Style) -> Block {
   pen.finish(whole_form)
 }
 
-fn entry_blocks(entry: Entry, style: Style) -> List<Block> {
+fn step_blocks(step: Step, style: Style) -> List<Block> {
   claim every piece: Block {
-    if is_block_of(piece, entry, style, 0) or is_block_of_part(piece, entry, style, :form) {
+    if is_block_of(piece, step, style, 0) or is_block_of_part(piece, step, style, :form) {
       is_among(piece, result)
     }
   }
 
   var blocks = List<Block>()
-  if entry.question.section is some(heading) {
-    blocks.push(style.heading(heading, entry.question.line))
+  if step.question.section is some(heading) {
+    blocks.push(style.heading(heading, step.question.line))
   }
 
-  blocks.push(question_layout.block(entry, style))
-  :repeated(repeat) = entry.question.answer else return style.keep_together(blocks)
-  items = repeats.items_on_form(entry, repeat, style)
+  blocks.push(question_layout.block(step, style))
+  :repeated(repeat) = step.question.answer else return style.keep_together(blocks)
+  items = repeats.items_on_form(step, repeat, style)
   style.keep_together(style.keep_together(blocks) + items[..1]) + items[1..]
 }

@@ -1,8 +1,8 @@
-// What it means to fill in a master copy's entries, going by their printed numbers and directions.
+// What it means to fill in a master copy's steps, going by their printed numbers and directions.
 import ./conditions { Condition, Reply, TickBox, holds }
 import ./directions { asked_online }
 import ./forms { Question, is_reply }
-import ./master { Entry, Exit }
+import ./master { Exit, Step }
 import ./numbering { Place, is_number_of }
 import ./points { Paper, is_true, names_before }
 
@@ -11,22 +11,22 @@ pub spec type Heading = next | to(Place) | lost
 
 pub spec data Progress { answered: List<Int>, heading: Heading }
 
-// Reads the entries from front to back, passing over them until the one that's being looked for.
-pub spec fn fill_in(entries: [Entry], paper: Paper) -> Progress {
-  entry = entries.last() else return Progress { answered: [], heading: :next }
-  progress = fill_in(entries[..entries.size - 1], paper)
-  if not stops_at(progress.heading, :question(entry.number)) { return progress }
-  if entry.look_back is some(look_back) and not is_true(look_back.point, paper) {
+// Reads the steps from front to back, passing over them until the one that's being looked for.
+pub spec fn fill_in(steps: [Step], paper: Paper) -> Progress {
+  step = steps.last() else return Progress { answered: [], heading: :next }
+  progress = fill_in(steps[..steps.size - 1], paper)
+  if not stops_at(progress.heading, :question(step.number)) { return progress }
+  if step.look_back is some(look_back) and not is_true(look_back.point, paper) {
     return Progress { answered: progress.answered, heading: :to(look_back.otherwise) }
   }
 
-  at = (paper.first_part else 0) + entries.size - 1
-  Progress { answered: progress.answered + [at], heading: heading_after(entry, at, paper.reply) }
+  at = (paper.first_part else 0) + steps.size - 1
+  Progress { answered: progress.answered + [at], heading: heading_after(step, at, paper.reply) }
 }
 
-pub spec fn heading_after(entry: Entry, question: Int, reply: Reply) -> Heading {
-  if entry.if_blank is some(place) and reply.is_blank_at(question) { return :to(place) }
-  heading_from(entry.exit, question, reply)
+pub spec fn heading_after(step: Step, question: Int, reply: Reply) -> Heading {
+  if step.if_blank is some(place) and reply.is_blank_at(question) { return :to(place) }
+  heading_from(step.exit, question, reply)
 }
 
 pub spec fn stops_at(heading: Heading, place: Place) -> Bool {
@@ -69,64 +69,64 @@ pub spec fn end_of(first_part: Size?) -> Place {
 }
 
 pub spec fn is_faithful(
-  entries: [Entry],
+  steps: [Step],
   questions: [Question],
   first_part: Size?,
   starters: Condition,
 ) -> Bool {
-  is_numbered(entries, questions, first_part)
-    and asks_as_online(entries, questions, first_part, starters)
-    and only_jumps_forward(entries, first_part)
-    and only_looks_behind(entries, first_part)
-    and (every entry in entries { has_one_direction(entry.exit) })
+  is_numbered(steps, questions, first_part)
+    and asks_as_online(steps, questions, first_part, starters)
+    and only_jumps_forward(steps, first_part)
+    and only_looks_behind(steps, first_part)
+    and (every step in steps { has_one_direction(step.exit) })
 }
 
 // Within an item, the parts follow the repeated question, and everyone who's asked it begins them.
-pub spec fn has_faithful_parts(parts: [Entry], questions: [Question], at: Int) -> Bool {
+pub spec fn has_faithful_parts(parts: [Step], questions: [Question], at: Int) -> Bool {
   question = questions.get(at) else return false
   :repeated(repeat) = question.answer else return parts.size == 0
   first_part = Size.of(at + 1) else return false
   is_faithful(parts, questions[..first_part] + repeat.parts, first_part, question.when)
 }
 
-// There's one entry for each question from `first_part` on, in order and with its number.
-pub spec fn is_numbered(entries: [Entry], questions: [Question], first_part: Size?) -> Bool {
+// There's one step for each question from `first_part` on, in order and with its number.
+pub spec fn is_numbered(steps: [Step], questions: [Question], first_part: Size?) -> Bool {
   first = first_part else 0
-  first + entries.size == questions.size and every at, entry in entries {
-    entry.question == questions[first + at] and is_number_of(entry.number, first + at, first_part)
+  first + steps.size == questions.size and every at, step in steps {
+    step.question == questions[first + at] and is_number_of(step.number, first + at, first_part)
   }
 }
 
 // Everyone who meets `starters` answers just what the online form would ask, and gets to the end.
 pub spec fn asks_as_online(
-  entries: [Entry],
+  steps: [Step],
   questions: [Question],
   first_part: Size?,
   starters: Condition,
 ) -> Bool {
   every reply: Reply {
     if is_reply(questions, reply) and holds(starters, reply) {
-      done = fill_in(entries, Paper { questions, first_part, reply })
+      done = fill_in(steps, Paper { questions, first_part, reply })
       done.answered == asked_online(questions, first_part else 0, questions.size, reply)
         and stops_at(done.heading, end_of(first_part))
     }
   }
 }
 
-// Even somebody who makes a mistake is only sent to an entry further on, or to the end.
-pub spec fn only_jumps_forward(entries: [Entry], first_part: Size?) -> Bool {
+// Even somebody who makes a mistake is only sent to a step further on, or to the end.
+pub spec fn only_jumps_forward(steps: [Step], first_part: Size?) -> Bool {
   first = first_part else 0
-  every at, entry in entries {
-    every place in places_named(entry) {
-      is_ahead(place, first + at, first + entries.size, first_part)
+  every at, step in steps {
+    every place in places_named(step) {
+      is_ahead(place, first + at, first + steps.size, first_part)
     }
   }
 }
 
-pub spec fn places_named(entry: Entry) -> [Place] {
-  (if entry.look_back is some(look_back) { [look_back.otherwise] } else { [] })
-    + exits(entry.exit)
-    + (if entry.if_blank is some(place) { [place] } else { [] })
+pub spec fn places_named(step: Step) -> [Place] {
+  (if step.look_back is some(look_back) { [look_back.otherwise] } else { [] })
+    + exits(step.exit)
+    + (if step.if_blank is some(place) { [place] } else { [] })
 }
 
 pub spec fn exits(exit: Exit) -> [Place] {
@@ -144,10 +144,10 @@ pub spec fn is_ahead(place: Place, at: Int, end: Int, first_part: Size?) -> Bool
 }
 
 // Nobody has to look back at a question that's still ahead.
-pub spec fn only_looks_behind(entries: [Entry], first_part: Size?) -> Bool {
+pub spec fn only_looks_behind(steps: [Step], first_part: Size?) -> Bool {
   first = first_part else 0
-  every at, entry in entries {
-    if entry.look_back is some(look_back) { names_before(look_back.point, first + at, first_part) }
+  every at, step in steps {
+    if step.look_back is some(look_back) { names_before(look_back.point, first + at, first_part) }
   }
 }
 

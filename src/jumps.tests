@@ -107,7 +107,7 @@ test "a list prints as few directions as it may, and every box and code still ha
     has_own = is_routed and not (is_shared and shared == branches[at])
     expect printed[at] == "    [ ] {states[at]}{if has_own { " -> Go to {place}" } else { "" }}"
     if is_routed {
-      expect staff_guide.code_line(master.entries[0], at).ends_with("= c{at} (Go to {place})")
+      expect staff_guide.code_line(master.steps[0], at).ends_with("= c{at} (Go to {place})")
     }
 
     if is_routed and not has_own {
@@ -329,7 +329,7 @@ test "a blank has a direction after the others, in every document" {
 
 test "a blank doesn't go where a long list's boxes with no direction do" {
   master = with_follow_up("one choice\n{choice_lines(states[..13])}", "not (x is not alaska)")
-  expect wording.directions_below(master.entries[0]) == [
+  expect wording.directions_below(master.steps[0]) == [
     "If your box has no direction, go to question 3",
     "If you leave this question blank, go to question 2",
   ]
@@ -339,7 +339,7 @@ test "a blank doesn't go where a long list's boxes with no direction do" {
 test "a jump that's only for those who answer says so" {
   (answer, when) =
     each(("yes or no", "not (x is yes, no)"), ("number", "not (x is 0 or x is not 0)"))
-  expect wording.directions_below(with_follow_up(answer, when).entries[0]) == [
+  expect wording.directions_below(with_follow_up(answer, when).steps[0]) == [
     "If you answer this question, go to question 3",
     "If you leave this question blank, go to question 2",
   ]
@@ -347,8 +347,7 @@ test "a jump that's only for those who answer says so" {
 
 test "what depends on an optional “Tick all that apply” still gets a look-back" {
   master = with_follow_up("many choices\nchoice a: A", "x includes a")
-  expect wording.directions_below(master.entries[0]).is_empty()
-    and master.entries[1].has_look_back()
+  expect wording.directions_below(master.steps[0]).is_empty() and master.steps[1].has_look_back()
 }
 
 test "parts are numbered and routed within their item, and can look back outside it" {

@@ -289,8 +289,8 @@ test "a look-back leaves out the limit that a jump has dealt with" {
 
 // The last question's look-back, without its first and last words.
 fn last_look_back(source: Str) -> Text {
-  entries = master_of(source).entries
-  clauses = wording.look_back(entries[entries.size - 1])
+  steps = master_of(source).steps
+  clauses = wording.look_back(steps[steps.size - 1])
   clauses[..clauses.size - 1]
     .map(clause => clause.text)
     .join(" ")

@@ -16,17 +16,18 @@ import ./ranges { Range }
 pub type Master {
   pub readonly title: Text,
   pub readonly introduction: List<Text>,
-  pub readonly entries: List<Entry>,
+  pub readonly steps: List<Step>,
   pub readonly closing: List<Text>,
 }
 
-pub data Entry {
+// A question or a part as it is on paper, with its number and its directions.
+pub data Step {
   number: Number,
   question: Question,
   look_back: LookBack?,
   exit: Exit,
   if_blank: Place?,  // Those who leave the question blank go here, and ignore `exit`.
-  parts: List<Entry>,
+  parts: List<Step>,
 }
 
 // "Answer this question only if `point`. Otherwise, go to `otherwise`."
@@ -51,34 +52,32 @@ pub fn Master.new(take form: Form) -> Master {
   proved require is_well_formed(form.questions)
 
   // The form is numbered and routed correctly, and so is an item of each repeated question.
-  claim is_faithful(result.entries, (old form).questions, none, :constant(true))
-  claim every at, entry in result.entries {
-    has_faithful_parts(entry.parts, (old form).questions, at)
-  }
+  claim is_faithful(result.steps, (old form).questions, none, :constant(true))
+  claim every at, step in result.steps { has_faithful_parts(step.parts, (old form).questions, at) }
 
-  entries = entries_of(Series { questions: form.questions }, :constant(true))
-  Master { title: form.title, introduction: form.introduction, entries, closing: form.closing }
+  steps = steps_of(Series { questions: form.questions }, :constant(true))
+  Master { title: form.title, introduction: form.introduction, steps, closing: form.closing }
 }
 
-// The applicants who meet `starters` begin at the first entry.
-fn entries_of(series: Series, starters: Condition) -> List<Entry> {
+// The applicants who meet `starters` begin at the first step.
+fn steps_of(series: Series, starters: Condition) -> List<Step> {
   proved require is_well_formed(series.questions)
   claim is_faithful(result, series.questions, series.first_part, starters)
-  claim every offset, entry in result {
-    has_faithful_parts(entry.parts, series.questions, (series.first_part else 0) + offset)
+  claim every offset, step in result {
+    has_faithful_parts(step.parts, series.questions, (series.first_part else 0) + offset)
   }
 
   first = series.first_part else 0
   plan = directions.plan(series.questions, first, starters)
-  var entries = List<Entry>()
+  var steps = List<Step>()
   for offset, planned in plan {
-    invariant entries.size == offset
+    invariant steps.size == offset
     invariant every reply: Reply {
-      if is_reply(series.questions, reply) { keeps_to_plan(entries, plan[..offset], series, reply) }
+      if is_reply(series.questions, reply) { keeps_to_plan(steps, plan[..offset], series, reply) }
     }
 
     at = first + offset
-    entries.push(Entry {
+    steps.push(Step {
       number: series.number(at),
       question: series.questions[at],
       look_back: planned.look_back.map(look_back => look_back_of(series, look_back)),
@@ -88,16 +87,16 @@ fn entries_of(series: Series, starters: Condition) -> List<Entry> {
     })
   }
 
-  entries
+  steps
 }
 
-fn parts_of(questions: [Question], at: Size) -> List<Entry> {
+fn parts_of(questions: [Question], at: Size) -> List<Step> {
   proved require is_well_formed(questions)
   claim has_faithful_parts(result, questions, at)
 
   :repeated(repeat) = questions[at].answer else return []
   series = questions[..at + 1] + repeat.parts
-  entries_of(Series { questions: series, first_part: at + 1 }, questions[at].when)
+  steps_of(Series { questions: series, first_part: at + 1 }, questions[at].when)
 }
 
 fn look_back_of(series: Series, planned: directions.LookBack) -> LookBack {
@@ -141,29 +140,27 @@ fn shared_destination(nexts: [Size]) -> Size? {
   nexts.min_by(next => (-nexts.count(other => other == next), next))
 }
 
-pub fn Entry.place_after_items(self) -> Place {
+pub fn Step.place_after_items(self) -> Place {
   :after_items(place) = @exit else panic("only a repeated question has items")
   place
 }
 
 // Whether any question or part is one that's wanted.
 pub fn Master.has_question(self, is_wanted: fn(Question) -> Bool) -> Bool {
-  @entries.any(
-    entry => is_wanted(entry.question) or entry.parts.any(asked => is_wanted(asked.question))
-  )
+  @steps.any(step => is_wanted(step.question) or step.parts.any(asked => is_wanted(asked.question)))
 }
 
-pub fn Entry.has_look_back(self) -> Bool {
-  @look_back is not none or @parts.any(entry => entry.has_look_back())
+pub fn Step.has_look_back(self) -> Bool {
+  @look_back is not none or @parts.any(step => step.has_look_back())
 }
 
-pub fn Entry.looks_back_at_a_value(self) -> Bool {
+pub fn Step.looks_back_at_a_value(self) -> Bool {
   (@look_back is some(look_back) and look_back.point.compares())
-    or @parts.any(entry => entry.looks_back_at_a_value())
+    or @parts.any(step => step.looks_back_at_a_value())
 }
 
 // Whether "skipped" in a look-back may cover a blank, which applicants and staff then have to know.
 pub fn Master.counts_blanks_as_skipped(self) -> Bool {
-  @entries.any(entry => entry.looks_back_at_a_value())
+  @steps.any(step => step.looks_back_at_a_value())
     and @has_question(question => question.is_optional and question.scale() is not none)
 }

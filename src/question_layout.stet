@@ -2,56 +2,56 @@
 import ./columns { Arrangement }
 import ./forms { Writing }
 import ./layout { Pen, Style, has_text, keeps_texts }
-import ./master { Entry }
+import ./master { Step }
 import ./pages { Block }
 import ./pdf { Mark }
 import ./wording { Clause }
 
 // The marks have the master's number for the question, its prompt, all its choices and the
 // directions below them.
-pub spec fn shows_question(marks: [Mark], entry: Entry) -> Bool {
-  has_text(marks, entry.number.text())
-    and has_text(marks, entry.question.printed_prompt())
-    and shows_choices(marks, entry)
-    and shows_directions_below(marks, entry)
+pub spec fn shows_question(marks: [Mark], step: Step) -> Bool {
+  has_text(marks, step.number.text())
+    and has_text(marks, step.question.printed_prompt())
+    and shows_choices(marks, step)
+    and shows_directions_below(marks, step)
 }
 
-pub spec fn shows_directions_below(marks: [Mark], entry: Entry) -> Bool {
-  wording.directions_below(entry) returns _
-    and every direction in wording.directions_below(entry) { has_text(marks, direction) }
+pub spec fn shows_directions_below(marks: [Mark], step: Step) -> Bool {
+  wording.directions_below(step) returns _
+    and every direction in wording.directions_below(step) { has_text(marks, direction) }
 }
 
-pub spec fn shows_choices(marks: [Mark], entry: Entry) -> Bool {
-  every choice in entry.question.choices() { has_text(marks, choice.label) }
+pub spec fn shows_choices(marks: [Mark], step: Step) -> Bool {
+  every choice in step.question.choices() { has_text(marks, choice.label) }
 }
 
 // One column of choices is the easiest to read, so there are only more if that's too long for a
 // page, of which a running head may take `headroom`.
-pub fn block(entry: Entry, style: Style, headroom: Size = 0) -> Block {
-  claim shows_question(result.marks, entry)
+pub fn block(step: Step, style: Style, headroom: Size = 0) -> Block {
+  claim shows_question(result.marks, step)
 
   for arrangement in columns.preferred {
-    drawn = block_in_columns(entry, style, arrangement)
+    drawn = block_in_columns(step, style, arrangement)
     if headroom + drawn.height <= style.page_height() { return drawn }
   }
 
-  block_in_columns(entry, style, columns.last_resort)
+  block_in_columns(step, style, columns.last_resort)
 }
 
-pub spec fn is_block_of(piece: Block, entry: Entry, style: Style, headroom: Size) -> Bool {
+pub spec fn is_block_of(piece: Block, step: Step, style: Style, headroom: Size) -> Bool {
   opaque
-  block(entry, style, headroom) returns _ and block(entry, style, headroom) == piece
+  block(step, style, headroom) returns _ and block(step, style, headroom) == piece
 }
 
-fn block_in_columns(entry: Entry, style: Style, arrangement: Arrangement) -> Block {
-  claim shows_question(result.marks, entry)
+fn block_in_columns(step: Step, style: Style, arrangement: Arrangement) -> Block {
+  claim shows_question(result.marks, step)
 
-  number = badge(entry.number.text(), style)
+  number = badge(step.number.text(), style)
   indent = number.width + style.em
   var pen = style.pen(), body = pen.narrower(indent)
-  draw_question(edit body, entry, arrangement)
+  draw_question(edit body, step, arrangement)
   pen.place([(0, number), (indent, body)])
-  pen.finish(entry.question.line)
+  pen.finish(step.question.line)
 }
 
 fn badge(number: Str, style: Style) -> Pen {
@@ -63,33 +63,33 @@ fn badge(number: Str, style: Style) -> Pen {
   pen
 }
 
-fn draw_question(edit pen: Pen, entry: Entry, arrangement: Arrangement) {
-  claim has_text(pen.marks, entry.question.printed_prompt()) and shows_choices(pen.marks, entry)
-  claim shows_directions_below(pen.marks, entry)
+fn draw_question(edit pen: Pen, step: Step, arrangement: Arrangement) {
+  claim has_text(pen.marks, step.question.printed_prompt()) and shows_choices(pen.marks, step)
+  claim shows_directions_below(pen.marks, step)
 
   font = pen.font
-  if entry.look_back is not none {
+  if step.look_back is not none {
     pen.panel(inside => {
-      for clause in wording.look_back(entry) { draw_clause(edit inside, clause) }
+      for clause in wording.look_back(step) { draw_clause(edit inside, clause) }
     })
 
     pen.skip(font.size / 2)
   }
 
-  pen.write(entry.question.printed_prompt(), font.bold())
-  if entry.question.hint is some(hint) { pen.write(hint, font) }
-  match entry.question.answer {
-    :one_choice(_) => draw_choices(edit pen, entry, "Tick one box.", arrangement)
-    :many_choices(_) => draw_choices(edit pen, entry, "Tick all that apply.", arrangement)
+  pen.write(step.question.printed_prompt(), font.bold())
+  if step.question.hint is some(hint) { pen.write(hint, font) }
+  match step.question.answer {
+    :one_choice(_) => draw_choices(edit pen, step, "Tick one box.", arrangement)
+    :many_choices(_) => draw_choices(edit pen, step, "Tick all that apply.", arrangement)
     :written(writing) => draw_writing_space(edit pen, writing)
     :repeated(repeat) => {
       pen.write("Fill in one entry for each. There is room for {repeat.room} on this form.", font)
       pen.skip(font.size / 2)
-      draw_direction(edit pen, wording.direction_if_no_items(entry))
+      draw_direction(edit pen, wording.direction_if_no_items(step))
     }
   }
 
-  for direction in wording.directions_below(entry) {
+  for direction in wording.directions_below(step) {
     pen.skip(font.size / 2)
     draw_direction(edit pen, direction)
   }
@@ -120,24 +120,24 @@ pub fn draw_direction(edit pen: Pen, text: Str) {
   pen.place([(0, arrow), (font.size, words)])
 }
 
-fn draw_choices(edit pen: Pen, entry: Entry, instruction: Str, arrangement: Arrangement) {
-  claim shows_choices(pen.marks, entry)
+fn draw_choices(edit pen: Pen, step: Step, instruction: Str, arrangement: Arrangement) {
+  claim shows_choices(pen.marks, step)
   claim keeps_texts(old pen.marks, pen.marks)
 
   font = pen.font
   pen.write(instruction, font)
   pitch = (pen.width + font.size) / arrangement.count
   column = Pen(font, pitch - font.size)
-  direction_x = direction_column(entry, column)
+  direction_x = direction_column(step, column)
   var items = List<Pen>()
-  for at, choice in entry.question.choices() {
+  for at, choice in step.question.choices() {
     invariant items.size == at
     invariant every done in 0..at {
-      has_text(items[done].marks, entry.question.choices()[done].label)
+      has_text(items[done].marks, step.question.choices()[done].label)
     }
 
     var item = column.narrower(0)
-    draw_choice(edit item, choice.label, wording.direction_beside(entry, at), direction_x)
+    draw_choice(edit item, choice.label, wording.direction_beside(step, at), direction_x)
     items.push(item)
   }
 
@@ -145,10 +145,10 @@ fn draw_choices(edit pen: Pen, entry: Entry, instruction: Str, arrangement: Arra
 }
 
 // Where the directions line up beside the labels, or none if they have to go below them.
-fn direction_column(entry: Entry, column: Pen) -> Int? {
-  :beside_choices(places, _) = entry.exit else return none
+fn direction_column(step: Step, column: Pen) -> Int? {
+  :beside_choices(places, _) = step.exit else return none
   font = column.font
-  widest_label = try entry.question.choices().map(choice => font.width(choice.label)).max()
+  widest_label = try step.question.choices().map(choice => font.width(choice.label)).max()
   directions = places.filter_map(place => wording.go_to(try place))
   widest_direction = try directions.map(words => font.bold().width(words)).max()
   x = widest_label + 4 * font.size

@@ -7,15 +7,15 @@ import ./testing/samples { choice_lines, master_of, states }
 const large = Style { paper: :a4, em: 18, gap: 24 }
 
 // A question that has a look-back, and a direction for each of its choices.
-fn routed_entry(labels: [Text]) -> Entry {
+fn routed_step(labels: [Text]) -> Step {
   var source = "question a: A?\nanswer: yes or no\nquestion b: B?\nanswer: text\n"
   source += "question c: C?\nhint: A hint.\nwhen: a is yes\nanswer: one choice\n"
   for at, label in labels { source += "choice c{at}: {label} {at}\n" }
-  master_of(source + "question d: D?\nwhen: c is c0\nanswer: text").entries[2]
+  master_of(source + "question d: D?\nwhen: c is c0\nanswer: text").steps[2]
 }
 
 test "the block has everything about its question, in reading order" {
-  expect texts(block(routed_entry(["Red", "Blue"]), large).marks).join(" ")
+  expect texts(block(routed_step(["Red", "Blue"]), large).marks).join(" ")
     == "3 Look back: answer this question only if you ticked “Yes” at question 1. "
       + "Otherwise, go to the end of the form. C? A hint. Tick one box. "
       + "Red 0 Go to question 4 Blue 1 Go to the end of the form"
@@ -25,7 +25,7 @@ test "every choice is inside the block, and nothing overlaps" (lengths: List<u8>
   style = if is_large { large } else { Style { paper: :letter, em: 11, gap: 15 } }
   labels =
     lengths.first_items(40).map(length => "Wide ".repeat(length % 16) + "M".repeat(length / 8))
-  drawn = block(routed_entry(labels + ["Last"]), style)
+  drawn = block(routed_step(labels + ["Last"]), style)
   expect frame_count(drawn.marks) == labels.size + 1
   expect is_tidy(drawn.marks, style.width(), drawn.height)
 }
@@ -33,7 +33,7 @@ test "every choice is inside the block, and nothing overlaps" (lengths: List<u8>
 test "a list that's too long for a page goes into as few columns as it can" {
   (count, columns) = each((20, 1), (21, 2), (50, 3))
   choices = List.filled_by(count, at => "choice c{at}: State {at}\n").join("")
-  drawn = block(master_of("question a: Where?\nanswer: many choices\n{choices}").entries[0], large)
+  drawn = block(master_of("question a: Where?\nanswer: many choices\n{choices}").steps[0], large)
   boxes = drawn.marks.filter(mark => mark.shape is :frame(_, _))
   expect boxes.size == count and Set.of(boxes.map(box => box.x)).size == columns
   expect is_tidy(drawn.marks, large.width(), large.page_height())
@@ -54,9 +54,9 @@ test "a list fits if any division does, and is divided evenly if that fits" (
 ) {
   sizes = lengths.first_items(14) + [0]
   labels = List.filled_by(sizes.size, at => "Wide ".repeat(sizes[at] % 7) + "c{at}")
-  entry = master_of("question a: A?\nanswer: one choice\n{choice_lines(labels)}").entries[0]
+  step = master_of("question a: A?\nanswer: one choice\n{choice_lines(labels)}").steps[0]
   above = 2 * large.font().line_height()
-  drawn = block(entry, large, large.page_height() - above - room)
+  drawn = block(step, large, large.page_height() - above - room)
   expect is_tidy(drawn.marks, large.width(), drawn.height)
   expect texts(drawn.marks).join(" ") == "1 A? Tick one box. {labels.join(" ")}"
   expect (drawn.height <= above + room)
@@ -75,14 +75,14 @@ test "a list fits if any division does, and is divided evenly if that fits" (
 test "each written answer has its boxes" {
   (kind, count) =
     each(("text", 1), ("long text", 1), ("number", 1), ("whole number", 1), ("date", 3))
-  drawn = block(master_of("question a: A?\nanswer: {kind}").entries[0], large)
+  drawn = block(master_of("question a: A?\nanswer: {kind}").steps[0], large)
   expect frame_count(drawn.marks) == count and is_tidy(drawn.marks, large.width(), drawn.height)
 }
 
 test "only a whole number is asked for as one" {
   (kind, words) =
     each(("whole number", "1 A? Hint. Write a whole number."), ("number", "1 A? Hint."))
-  drawn = block(master_of("question a: A?\nhint: Hint.\nanswer: {kind}").entries[0], large)
+  drawn = block(master_of("question a: A?\nhint: Hint.\nanswer: {kind}").steps[0], large)
   expect texts(drawn.marks).join(" ") == words
 }
 
@@ -93,8 +93,8 @@ test "a very deep point stays on the page, and says its level" {
 }
 
 test "a state that's wider than its column has a hyphen, and more than one letter below" {
-  entry = master_of("question a: Where?\nanswer: one choice\n{choice_lines(states)}").entries[0]
-  drawn = block(entry, large)
+  step = master_of("question a: Where?\nanswer: one choice\n{choice_lines(states)}").steps[0]
+  drawn = block(step, large)
   words = texts(drawn.marks).join("/")
   expect words.contains("/Pennsylvan-/ia/") and words.contains("/Massachus-/etts/")
   expect is_tidy(drawn.marks, large.width(), large.page_height())
@@ -103,7 +103,7 @@ test "a state that's wider than its column has a hyphen, and more than one lette
 test "a range of amounts that's wider than its column is cut after its dash" {
   bands = choice_lines(List.filled_by(44, at => "Band {at + 2}"))
   master = master_of("question a: Which?\nanswer: one choice\nchoice low: £10,000–£19,999\n{bands}")
-  expect texts(block(master.entries[0], large).marks)[3..6] == ["£10,000–", "£19,999", "Band 2"]
+  expect texts(block(master.steps[0], large).marks)[3..6] == ["£10,000–", "£19,999", "Band 2"]
 }
 
 table Glyph | character: Char | is_letter: Bool {
@@ -150,7 +150,7 @@ test "a label's cut has a hyphen just where it's between two letters" (
 
 test "no other cut has a hyphen" {
   word = "W".repeat(70)
-  entries = master_of("""
+  steps = master_of("""
     question {word}: {word}
       hint: {word}
       answer: many choices
@@ -158,10 +158,10 @@ test "no other cut has a hyphen" {
     question b: B?
       when: {word} includes {word}
       answer: text
-    """).entries
-  guide = staff_guide.notes_block(entries[0], word, staff_guide.page_style(:a4))
-  expect not texts(guide.marks + block(entries[1], large).marks).join("").contains("-")
-  expect texts(block(entries[0], large).marks).join("").starts_with("1{word}{word}Tick")
+    """).steps
+  guide = staff_guide.notes_block(steps[0], word, staff_guide.page_style(:a4))
+  expect not texts(guide.marks + block(steps[1], large).marks).join("").contains("-")
+  expect texts(block(steps[0], large).marks).join("").starts_with("1{word}{word}Tick")
 }
 
 test "“question” and its number share a line just if they fit on one" (extra_width: u8, at: u16) {
@@ -184,7 +184,7 @@ test "“question” and its number share a line just if they fit on one" (extra
 
 test "a direction that wraps takes “question” along with its number" {
   between = "born is on or after 1960-10-06 and born is before 2002-01-09"
-  entry = master_of("""
+  step = master_of("""
     question born: When were you born?
       answer: date
     question pension: Which pension?
@@ -196,8 +196,8 @@ test "a direction that wraps takes “question” along with its number" {
     question job: Which job?
       when: {between}
       answer: text
-    """).entries[0]
-  expect texts(block(entry, Edition.standard.style(:a4)).marks)
+    """).steps[0]
+  expect texts(block(step, Edition.standard.style(:a4)).marks)
     .join("/")
     .contains(
       "/If your answer is on or after 6 October 1960 but before 9 January 2002, go to/question 4/"

@@ -4,9 +4,9 @@ import ./testing/samples { cars_and_chargers, master_of }
 const large = Style { paper: :a4, em: 18, gap: 24 }
 
 test "each item leads to the next, and the last to a continuation sheet" {
-  entry = master_of(cars_and_chargers).entries[1]
-  :repeated(repeat) = entry.question.answer else panic("not repeated")
-  blocks = items_on_form(entry, repeat, large)
+  step = master_of(cars_and_chargers).steps[1]
+  :repeated(repeat) = step.question.answer else panic("not repeated")
+  blocks = items_on_form(step, repeat, large)
   words = words_of(blocks)
   expect words.starts_with("Car 1 2.1 Electric?")
   expect words.contains("go to the next entry If not, go to question 3 Car 2 2.1 Electric?")
@@ -20,9 +20,9 @@ test "a continuation sheet fills its pages, and leads back to the form" {
     (Style { paper: :a4, em: 11, gap: 17 }, 1, 1),
     (large, 1, 2),
   )
-  entry = master_of(cars_and_chargers).entries[1]
-  :repeated(repeat) = entry.question.answer else panic("not repeated")
-  blocks = continuation_sheet("Permit", entry, repeat, style)
+  step = master_of(cars_and_chargers).steps[1]
+  :repeated(repeat) = step.question.answer else panic("not repeated")
+  blocks = continuation_sheet("Permit", step, repeat, style)
   words = words_of(blocks)
   expect words.starts_with("Continuation sheet for question 2") and words.contains("starting at 3.")
   expect words.count("Car number 2.1 Electric?") == items

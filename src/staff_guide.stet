@@ -2,7 +2,7 @@
 import ./columns { Arrangement }
 import ./forms { Answer, whole_form }
 import ./layout { Pen, Style, has_text, keeps_texts }
-import ./master { Entry, Master }
+import ./master { Master, Step }
 import ./pages { Block, is_among }
 import ./pdf { PaperSize }
 import ./question_layout { shows_directions_below }
@@ -29,7 +29,7 @@ pub fn page_style(paper: PaperSize) -> Style { Style { paper, em: 10, gap: 10 } 
 
 pub fn blocks(master: Master, style: Style) -> List<Block> {
   claim every piece: Block {
-    if (any entry in master.entries { is_notes_on(piece, entry, entry.question.id, style) }) {
+    if (any step in master.steps { is_notes_on(piece, step, step.question.id, style) }) {
       is_among(piece, result)
     }
   }
@@ -43,20 +43,20 @@ pub fn blocks(master: Master, style: Style) -> List<Block> {
 
   style.title(master.title)
     + [style.heading("Guide for typing in replies", whole_form), pen.finish(whole_form)]
-    + master.entries.flat_map(entry => notes(entry, entry.question.id, style))
+    + master.steps.flat_map(step => notes(step, step.question.id, style))
 }
 
-fn notes(entry: Entry, field: Str, style: Style) -> List<Block> {
+fn notes(step: Step, field: Str, style: Style) -> List<Block> {
   claim every piece: Block {
-    if is_notes_on(piece, entry, field, style) { is_among(piece, result) }
+    if is_notes_on(piece, step, field, style) { is_among(piece, result) }
   }
 
-  line = entry.question.line
+  line = step.question.line
   var group = List<Block>()
-  if entry.question.section is some(heading) { group.push(style.heading(heading, line)) }
-  group.push(notes_block(entry, field, style))
+  if step.question.section is some(heading) { group.push(style.heading(heading, line)) }
+  group.push(notes_block(step, field, style))
   var drawn = style.keep_together(group)
-  for asked in entry.parts {
+  for asked in step.parts {
     drawn.push(notes_block(asked, part_field(field, asked), style))
   }
 
@@ -64,85 +64,81 @@ fn notes(entry: Entry, field: Str, style: Style) -> List<Block> {
 }
 
 // The piece is the block of notes on the question, or on one of its parts.
-pub spec fn is_notes_on(piece: Block, entry: Entry, field: Str, style: Style) -> Bool {
-  is_notes_block(piece, entry, field, style) or any asked in entry.parts {
+pub spec fn is_notes_on(piece: Block, step: Step, field: Str, style: Style) -> Bool {
+  is_notes_block(piece, step, field, style) or any asked in step.parts {
     part_field(field, asked) returns _
       and is_notes_block(piece, asked, part_field(field, asked), style)
   }
 }
 
-pub spec fn is_notes_block(piece: Block, entry: Entry, field: Str, style: Style) -> Bool {
+pub spec fn is_notes_block(piece: Block, step: Step, field: Str, style: Style) -> Bool {
   opaque
-  notes_block(entry, field, style) returns _ and notes_block(entry, field, style) == piece
+  notes_block(step, field, style) returns _ and notes_block(step, field, style) == piece
 }
 
-pub fn part_field(field: Str, asked: Entry) -> Text { "{field}[].{asked.question.id}" }
+pub fn part_field(field: Str, asked: Step) -> Text { "{field}[].{asked.question.id}" }
 
 // As on the form, a question and its choices are one block, in as few columns as will fit.
-pub fn notes_block(entry: Entry, field: Str, style: Style) -> Block {
-  claim has_text(result.marks, caption(entry))
-  claim if entry.exit is :by_range(_) { shows_directions_below(result.marks, entry) }
-  claim if entry.if_blank is some(place) { has_text(result.marks, direction_if_blank(place)) }
-  claim every at in 0..entry.question.choices().size {
-    has_text(result.marks, code_line(entry, at))
-  }
+pub fn notes_block(step: Step, field: Str, style: Style) -> Block {
+  claim has_text(result.marks, caption(step))
+  claim if step.exit is :by_range(_) { shows_directions_below(result.marks, step) }
+  claim if step.if_blank is some(place) { has_text(result.marks, direction_if_blank(place)) }
+  claim every at in 0..step.question.choices().size { has_text(result.marks, code_line(step, at)) }
 
   for arrangement in columns.preferred {
-    drawn = notes_in_columns(entry, field, style, arrangement)
+    drawn = notes_in_columns(step, field, style, arrangement)
     if drawn.height <= style.page_height() { return drawn }
   }
 
-  notes_in_columns(entry, field, style, columns.last_resort)
+  notes_in_columns(step, field, style, columns.last_resort)
 }
 
-fn notes_in_columns(entry: Entry, field: Str, style: Style, arrangement: Arrangement) -> Block {
-  claim has_text(result.marks, caption(entry))
-  claim if entry.exit is :by_range(_) { shows_directions_below(result.marks, entry) }
-  claim if entry.if_blank is some(place) { has_text(result.marks, direction_if_blank(place)) }
-  claim every at in 0..entry.question.choices().size {
-    has_text(result.marks, code_line(entry, at))
-  }
+fn notes_in_columns(step: Step, field: Str, style: Style, arrangement: Arrangement) -> Block {
+  claim has_text(result.marks, caption(step))
+  claim if step.exit is :by_range(_) { shows_directions_below(result.marks, step) }
+  claim if step.if_blank is some(place) { has_text(result.marks, direction_if_blank(place)) }
+  claim every at in 0..step.question.choices().size { has_text(result.marks, code_line(step, at)) }
 
   font = style.font()
   var pen = style.pen()
   pen.panel(inside => {
-    inside.write(caption(entry), font.bold())
-    for clause in wording.look_back(entry) {
-      invariant has_text(inside.marks, caption(entry))
+    inside.write(caption(step), font.bold())
+    for clause in wording.look_back(step) {
+      invariant has_text(inside.marks, caption(step))
 
       question_layout.draw_clause(edit inside, clause)
     }
   })
 
   draw_fact(edit pen, "Field", field)
-  draw_fact(edit pen, "Type in", what_to_type(entry.question.answer))
-  if not entry.question.choices().is_empty() { draw_codes(edit pen, entry, arrangement) }
-  if entry.exit is :beside_choices(_, _) {
+  draw_fact(edit pen, "Type in", what_to_type(step.question.answer))
+  if not step.question.choices().is_empty() { draw_codes(edit pen, step, arrangement) }
+  if step.exit is :beside_choices(_, _) {
     // Each code already has its direction.
-    if entry.if_blank is some(place) { draw_fact(edit pen, "Next", direction_if_blank(place)) }
+    if step.if_blank is some(place) { draw_fact(edit pen, "Next", direction_if_blank(place)) }
   } else {
-    for direction in wording.directions_below(entry) { draw_fact(edit pen, "Next", direction) }
+    for direction in wording.directions_below(step) { draw_fact(edit pen, "Next", direction) }
   }
 
-  if entry.exit is :after_items(place) {
+  if step.exit is :after_items(place) {
     draw_fact(edit pen, "Next", wording.direction_after_all_items(place))
   }
 
-  pen.finish(entry.question.line)
+  pen.finish(step.question.line)
 }
 
-pub fn caption(entry: Entry) -> Text {
-  claim result.starts_with("Question {entry.number.text()}:")
-    and result.ends_with(entry.question.printed_prompt())
+pub fn caption(step: Step) -> Text {
+  claim result.starts_with("Question {step.number.text()}:")
+    and result.ends_with(step.question.printed_prompt())
 
-  "Question {entry.number.text()}: {entry.question.printed_prompt()}"
+  "Question {step.number.text()}: {step.question.printed_prompt()}"
 }
 
-pub fn code_line(entry: Entry, at: Int) -> Text {
-  claim result.starts_with("“{entry.question.choices()[at].label}”")
+pub fn code_line(step: Step, at: Int) -> Text {
+  claim result.starts_with("“{step.question.choices()[at].label}”")
 
-  choice = entry.question.choices()[at]
-  direction = wording.direction_for(entry, at).map(words => " ({words})") else ""
+  choice = step.question.choices()[at]
+  direction = wording.direction_for(step, at).map(words => " ({words})") else ""
   "“{choice.label}” = {choice.id}{direction}"
 }
 
@@ -154,19 +150,19 @@ fn draw_fact(edit pen: Pen, label: Str, text: Str) {
   pen.write_labeled(pen.font.size / 2, label, fact_indent, text, :direction)
 }
 
-fn draw_codes(edit pen: Pen, entry: Entry, arrangement: Arrangement) {
-  claim every at in 0..entry.question.choices().size { has_text(pen.marks, code_line(entry, at)) }
+fn draw_codes(edit pen: Pen, step: Step, arrangement: Arrangement) {
+  claim every at in 0..step.question.choices().size { has_text(pen.marks, code_line(step, at)) }
   claim keeps_texts(old pen.marks, pen.marks)
 
   font = pen.font
   pitch = (pen.width - fact_indent) / arrangement.count
   var items = List<Pen>()
-  for at in 0..entry.question.choices().size {
+  for at in 0..step.question.choices().size {
     invariant items.size == at
-    invariant every done in 0..at { has_text(items[done].marks, code_line(entry, done)) }
+    invariant every done in 0..at { has_text(items[done].marks, code_line(step, done)) }
 
     var item = Pen(font, pitch - font.size)
-    item.write(code_line(entry, at), font, breaking: :direction)
+    item.write(code_line(step, at), font, breaking: :direction)
     items.push(item)
   }
 

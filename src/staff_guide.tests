@@ -38,8 +38,8 @@ test "the guide gives each question's field, codes and directions" {
 }
 
 test "the guide asks for a whole number" {
-  entry = master_of("question age: Age?\nanswer: whole number").entries[0]
-  expect texts(notes_block(entry, "age", page_style(:a4)).marks).join(" ")
+  step = master_of("question age: Age?\nanswer: whole number").steps[0]
+  expect texts(notes_block(step, "age", page_style(:a4)).marks).join(" ")
     == "Question 1: Age? Field age Type in A whole number, without a unit or a currency sign"
 }
 
@@ -53,9 +53,9 @@ test "a long list of codes stays on one page with its question" {
 
 fn codes_fit(ids: [Text], paper: PaperSize) -> Bool {
   choices = List.filled_by(ids.size, at => "choice {ids[at]}: Allowance {at}\n").join("")
-  entry = master_of("question a: Which?\nanswer: many choices\n{choices}").entries[0]
+  step = master_of("question a: Which?\nanswer: many choices\n{choices}").steps[0]
   style = page_style(paper)
-  drawn = notes_block(entry, "a", style)
+  drawn = notes_block(step, "a", style)
   drawn.height <= style.page_height() and is_tidy(drawn.marks, style.width(), drawn.height)
 }
 
@@ -78,7 +78,7 @@ test "a list of codes fits if any division does" (lengths: List<u8>) {
   style = Style { paper: :letter, em: 24, gap: 10 }
   font = style.font()
   one_choice = "question a: A?\nanswer: many choices\nchoice a: A\n"
-  with_one = notes_block(master_of(one_choice).entries[0], "a", style)
+  with_one = notes_block(master_of(one_choice).steps[0], "a", style)
   room = style.page_height() - with_one.height + font.line_height()
 
   var source: Text = one_choice
@@ -86,12 +86,12 @@ test "a list of codes fits if any division does" (lengths: List<u8>) {
     source += "choice c{at}: {"Wide ".repeat(length % 5)}{at}\n"
   }
 
-  entry = master_of(source).entries[0]
-  drawn = notes_block(entry, "a", style)
+  step = master_of(source).steps[0]
+  drawn = notes_block(step, "a", style)
   expect (drawn.height <= style.page_height()) == [1, 2, 3].any(columns => {
     width = (style.width() - fact_indent) / columns - style.em
-    heights = List.filled_by(entry.question.choices().size, at => {
-      Size(font.wrap(code_line(entry, at), width).size * font.line_height())
+    heights = List.filled_by(step.question.choices().size, at => {
+      Size(font.wrap(code_line(step, at), width).size * font.line_height())
     })
 
     can_divide(heights, columns, room)

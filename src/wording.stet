@@ -1,5 +1,5 @@
 // Puts every direction and look-back into words, for all the documents and the outline.
-import ./master { Entry }
+import ./master { Step }
 import ./numbering { Place }
 import ./points { Point }
 import ./ranges { Range }
@@ -8,30 +8,30 @@ import ./scales { Scale }
 // What's printed beside a choice that leads there.
 pub fn go_to(place: Place) -> Text { "Go to {place}" }
 
-pub fn direction_beside(entry: Entry, choice: Int) -> Text? {
-  :beside_choices(places, _) = entry.exit else return none
+pub fn direction_beside(step: Step, choice: Int) -> Text? {
+  :beside_choices(places, _) = step.exit else return none
   go_to(try places[choice])
 }
 
 // The choice's direction, whether or not the form prints it beside the box.
-pub fn direction_for(entry: Entry, choice: Int) -> Text? {
-  :beside_choices(places, for_the_rest) = entry.exit else return none
+pub fn direction_for(step: Step, choice: Int) -> Text? {
+  :beside_choices(places, for_the_rest) = step.exit else return none
   go_to(try (places[choice] else for_the_rest))
 }
 
-pub fn directions_below(entry: Entry) -> List<Text> {
-  claim if entry.exit is :by_range(branches) {
-    result.size == branches.size + (if entry.if_blank is none { 0 } else { 1 })
+pub fn directions_below(step: Step) -> List<Text> {
+  claim if step.exit is :by_range(branches) {
+    result.size == branches.size + (if step.if_blank is none { 0 } else { 1 })
   }
 
-  claim if entry.if_blank is some(place) { result.has(direction_if_blank(place)) }
+  claim if step.if_blank is some(place) { result.has(direction_if_blank(place)) }
 
-  var below: List<Text> = match entry.exit {
-    :below(place) if entry.if_blank is not none => ["If you answer this question, go to {place}"]
+  var below: List<Text> = match step.exit {
+    :below(place) if step.if_blank is not none => ["If you answer this question, go to {place}"]
     :below(place) => ["Now go to {place}"]
     :beside_choices(_, some(place)) => ["If your box has no direction, go to {place}"]
     :by_range(branches) => {
-      scale = entry.question.scale() else panic("only numbers and dates have ranges")
+      scale = step.question.scale() else panic("only numbers and dates have ranges")
       branches.map(
         branch => "If your answer is {scale.describe(branch.range)}, go to {branch.place}"
       )
@@ -39,7 +39,7 @@ pub fn directions_below(entry: Entry) -> List<Text> {
     :carry_on | :beside_choices(_, none) | :after_items(_) => []
   }
 
-  if entry.if_blank is some(place) { below.push(direction_if_blank(place)) }
+  if step.if_blank is some(place) { below.push(direction_if_blank(place)) }
   below
 }
 
@@ -48,17 +48,17 @@ pub fn direction_if_blank(place: Place) -> Text {
 }
 
 // These lead into, between and out of the items of a repeated question.
-pub fn direction_if_no_items(entry: Entry) -> Text {
-  "If you have none to add, go to {entry.place_after_items()}"
+pub fn direction_if_no_items(step: Step) -> Text {
+  "If you have none to add, go to {step.place_after_items()}"
 }
 
-pub fn directions_after_item_on_form(entry: Entry, is_last: Bool) -> List<Text> {
-  if_last = "use a continuation sheet for question {entry.number}"
-  directions_after_item(is_last, if_last, "go to {entry.place_after_items()}")
+pub fn directions_after_item_on_form(step: Step, is_last: Bool) -> List<Text> {
+  if_last = "use a continuation sheet for question {step.number}"
+  directions_after_item(is_last, if_last, "go to {step.place_after_items()}")
 }
 
-pub fn directions_after_item_on_sheet(entry: Entry, is_last: Bool) -> List<Text> {
-  back = "return to the form and go to {entry.place_after_items()}"
+pub fn directions_after_item_on_sheet(step: Step, is_last: Bool) -> List<Text> {
+  back = "return to the form and go to {step.place_after_items()}"
   directions_after_item(is_last, "use another sheet", back)
 }
 
@@ -74,8 +74,8 @@ pub fn direction_after_all_items(place: Place) -> Text { "After the last entry, 
 pub data Clause { depth: Int, text: Text }
 
 // This is empty if the question has no look-back.
-pub fn look_back(entry: Entry) -> List<Clause> {
-  printed = entry.look_back else return []
+pub fn look_back(step: Step) -> List<Clause> {
+  printed = step.look_back else return []
   sentence("Look back: answer this question only if", printed.point)
     + [Clause { depth: 0, text: "Otherwise, go to {printed.otherwise}." }]
 }

@@ -1,4 +1,4 @@
-// Why the printed route is the planned one: each entry sends an applicant where its plan does.
+// Why the printed route is the planned one: each step sends an applicant where its plan does.
 part of master
 
 // The heading leads to position `to`, for somebody who has just passed the one before `next`.
@@ -18,17 +18,12 @@ spec fn is_place_of(series: Series, place: Place, at: Int) -> Bool {
   }
 }
 
-spec fn keeps_to_plan(
-  entries: [Entry],
-  planned: [Directions],
-  series: Series,
-  reply: Reply,
-) -> Bool {
+spec fn keeps_to_plan(steps: [Step], planned: [Directions], series: Series, reply: Reply) -> Bool {
   first = series.first_part else 0
-  printed = fill_in(entries, paper_of(series, reply))
+  printed = fill_in(steps, paper_of(series, reply))
   meant = follow(planned, first, reply)
   printed.answered == meant.answered
-    and leads_to(printed.heading, meant.next, first + entries.size, series)
+    and leads_to(printed.heading, meant.next, first + steps.size, series)
 }
 
 proof fn same_tick_is_found(
