@@ -290,9 +290,9 @@ test "a look-back leaves out the limit that a jump has dealt with" {
 // The last question's look-back, without its first and last words.
 fn last_look_back(source: Str) -> Text {
   steps = master_of(source).steps
-  clauses = wording.look_back(steps[steps.size - 1])
-  clauses[..clauses.size - 1]
-    .map(clause => clause.text)
+  passages = wording.look_back(steps[steps.size - 1])
+  passages[..passages.size - 1]
+    .map(passage => passage.text)
     .join(" ")
     .trim_prefix("Look back: answer this question only if ")
 }

@@ -10,9 +10,9 @@ fn lines_of(step: Step) -> Text {
   var text = ""
   if step.question.section is some(heading) { text += "\n== {heading} ==\n" }
   text += "\n{step.number}  {step.question.printed_prompt()}\n"
-  for clause in wording.look_back(step) {
-    bullet = if clause.depth > 0 { "- " } else { "" }
-    text += "    {"  ".repeat(clause.depth)}{bullet}{clause.text}\n"
+  for passage in wording.look_back(step) {
+    bullet = if passage.depth > 0 { "- " } else { "" }
+    text += "    {"  ".repeat(passage.depth)}{bullet}{passage.text}\n"
   }
 
   for at, choice in step.question.choices() {

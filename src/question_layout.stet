@@ -5,7 +5,7 @@ import ./layout { Pen, Style, has_text, keeps_texts }
 import ./master { Step }
 import ./pages { Block }
 import ./pdf { Mark }
-import ./wording { Clause }
+import ./wording { Passage }
 
 // The marks have the master's number for the question, its prompt, all its choices and the
 // directions below them.
@@ -70,7 +70,7 @@ fn draw_question(edit pen: Pen, step: Step, arrangement: Arrangement) {
   font = pen.font
   if step.look_back is not none {
     pen.panel(inside => {
-      for clause in wording.look_back(step) { draw_clause(edit inside, clause) }
+      for passage in wording.look_back(step) { draw_passage(edit inside, passage) }
     })
 
     pen.skip(font.size / 2)
@@ -96,16 +96,16 @@ fn draw_question(edit pen: Pen, step: Step, arrangement: Arrangement) {
 }
 
 // Indentation stops short of the right edge. Points that are deeper than that say their level.
-pub fn draw_clause(edit pen: Pen, clause: Clause) {
+pub fn draw_passage(edit pen: Pen, passage: Passage) {
   claim keeps_texts(old pen.marks, pen.marks)
 
   font = pen.font
-  if clause.depth == 0 { return pen.write(clause.text, font, breaking: :direction) }
+  if passage.depth == 0 { return pen.write(passage.text, font, breaking: :direction) }
   deepest = pen.width / 2 / font.size
-  indent = min(clause.depth, deepest) * font.size
-  level = if clause.depth > deepest { "(level {clause.depth}) " } else { "" }
-  bullet = if clause.depth % 2 == 1 { "•" } else { "–" }
-  pen.write_labeled(indent, bullet, indent + font.size, level + clause.text, :direction)
+  indent = min(passage.depth, deepest) * font.size
+  level = if passage.depth > deepest { "(level {passage.depth}) " } else { "" }
+  bullet = if passage.depth % 2 == 1 { "•" } else { "–" }
+  pen.write_labeled(indent, bullet, indent + font.size, level + passage.text, :direction)
 }
 
 pub fn draw_direction(edit pen: Pen, text: Str) {

@@ -88,7 +88,7 @@ test "only a whole number is asked for as one" {
 
 test "a very deep point stays on the page, and says its level" {
   var pen = large.pen()
-  draw_clause(edit pen, Clause { depth: 90, text: "deep" })
+  draw_passage(edit pen, Passage { depth: 90, text: "deep" })
   expect texts(pen.marks) == ["–", "(level 90) deep"] and is_tidy(pen.marks, pen.width, pen.height)
 }
 
@@ -174,7 +174,7 @@ test "“question” and its number share a line just if they fit on one" (extra
   if is_direction {
     draw_direction(edit pen, text)
   } else {
-    draw_clause(edit pen, Clause { depth: 0, text })
+    draw_passage(edit pen, Passage { depth: 0, text })
   }
 
   lines = texts(pen.marks)

@@ -165,7 +165,7 @@ fn Problem.add_rules(edit self, questions: [Question], at: Size) {
 fn Problem.order_floors(edit self) {
   claim only_defines(old self, self)
 
-  floors = @floors.entry_list().sorted_by(entry => (entry.key.question, entry.key.low))
+  floors = @floors.entry_list().sorted_by(each => (each.key.question, each.key.low))
   for at in 1..floors.size {
     (lower, higher) = (floors[at - 1], floors[at])
     if lower.key.question == higher.key.question {

@@ -103,10 +103,10 @@ fn notes_in_columns(step: Step, field: Str, style: Style, arrangement: Arrangeme
   var pen = style.pen()
   pen.panel(inside => {
     inside.write(caption(step), font.bold())
-    for clause in wording.look_back(step) {
+    for passage in wording.look_back(step) {
       invariant has_text(inside.marks, caption(step))
 
-      question_layout.draw_clause(edit inside, clause)
+      question_layout.draw_passage(edit inside, passage)
     }
   })
 

@@ -70,24 +70,25 @@ fn directions_after_item(is_last: Bool, if_last: Str, if_no_more: Str) -> List<T
 // The outline and the staff guide list the parts just once, and have this in place of those.
 pub fn direction_after_all_items(place: Place) -> Text { "After the last entry, go to {place}" }
 
-// A sentence at depth 0, and otherwise a point in a list below the last clause that's less deep.
-pub data Clause { depth: Int, text: Text }
+// One piece of a look-back. At depth 0 it's a sentence, and otherwise it's a point in a list below
+// the last passage that's less deep.
+pub data Passage { depth: Int, text: Text }
 
 // This is empty if the question has no look-back.
-pub fn look_back(step: Step) -> List<Clause> {
+pub fn look_back(step: Step) -> List<Passage> {
   printed = step.look_back else return []
   sentence("Look back: answer this question only if", printed.point)
-    + [Clause { depth: 0, text: "Otherwise, go to {printed.otherwise}." }]
+    + [Passage { depth: 0, text: "Otherwise, go to {printed.otherwise}." }]
 }
 
-fn sentence(opening: Str, point: Point) -> List<Clause> {
-  var clauses = clauses_of(point, 0)
-  stop = if clauses.size == 1 { "." } else { "" }
-  clauses[0].text = "{opening} {clauses[0].text}{stop}"
-  clauses
+fn sentence(opening: Str, point: Point) -> List<Passage> {
+  var passages = passages_of(point, 0)
+  stop = if passages.size == 1 { "." } else { "" }
+  passages[0].text = "{opening} {passages[0].text}{stop}"
+  passages
 }
 
-fn clauses_of(point: Point, depth: Int) -> List<Clause> {
+fn passages_of(point: Point, depth: Int) -> List<Passage> {
   (number, deed) = match point {
     :boxes(number, labels, true) => (number, "ticked {quoted(labels, "or")}")
     :boxes(number, [label], false) => (number, "did not tick “{label}”")
@@ -97,14 +98,14 @@ fn clauses_of(point: Point, depth: Int) -> List<Clause> {
     :box_or_nothing(number, []) => (number, "ticked nothing")
     :box_or_nothing(number, labels) => (number, "ticked {quoted(labels, "or")} or nothing")
     :answer(number, scale, wanted, or_skipped) =>
-      return [Clause { depth, text: about_answer(:question(number), scale, wanted, or_skipped) }]
+      return [Passage { depth, text: about_answer(:question(number), scale, wanted, or_skipped) }]
     :list(below, needs_all) => {
       text = if needs_all { "all of these are true:" } else { "at least one of these is true:" }
-      return [Clause { depth, text }] + below.flat_map(each => clauses_of(each, depth + 1))
+      return [Passage { depth, text }] + below.flat_map(each => passages_of(each, depth + 1))
     }
   }
 
-  [Clause { depth, text: "you {deed} at {Place.question(number)}" }]
+  [Passage { depth, text: "you {deed} at {Place.question(number)}" }]
 }
 
 fn about_answer(question: Place, scale: Scale, wanted: [Range], or_skipped: Bool) -> Text {

@@ -11,7 +11,7 @@ fn worded(condition: Str) -> List<Text> {
     Question { id: "pay", line: 4, prompt: "?", answer: :written(:number) },
   ]
   point = points.point_of(Series { questions }, condition_syntax.parse(condition, 3, questions))
-  sentence("If", point).map(clause => "-".repeat(clause.depth) + clause.text)
+  sentence("If", point).map(passage => "-".repeat(passage.depth) + passage.text)
 }
 
 test "boxes of one question make one sentence" {
@@ -94,7 +94,7 @@ test "a comparison names its ranges, and its opposite is true of a skipped quest
     (ranges.everything, false, "If you skipped question 1."),
   )
   point = points.point_of(Series { questions }, :compared(0, [range], is_within))
-  expect sentence("If", point).map(clause => clause.text) == [words]
+  expect sentence("If", point).map(passage => passage.text) == [words]
 }
 
 test "tests of one question make one statement, with its ranges lowest first" {
