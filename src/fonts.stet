@@ -1,6 +1,4 @@
-// Measures and wraps text in Helvetica, which every PDF reader has, so no font is embedded.
-import unicode
-import unicode/wrapping
+// Measures text in Helvetica, which every PDF reader has, so no font is embedded.
 
 // `bounds` is the box around all the characters. Both measures are in thousandths of the size.
 pub table Weight | font_name: Str   | bounds: Str          | stem_width: Int {
@@ -46,90 +44,9 @@ pub fn Font.line_height(self) -> Size { (@size * 4).ceil_div(3) }
 
 pub fn Font.width(self, text: Str) -> Int { @thousandths(text).ceil_div(1000) }
 
-fn Font.thousandths(self, text: Str) -> Int {
+// The exact width, in thousandths of a point.
+pub fn Font.thousandths(self, text: Str) -> Int {
   @size * encode(text).sum(code => @weight.widths()[code - first_code])
-}
-
-// How a text is broken into lines. A label's word gets a hyphen where it's cut, but only between
-// two letters, since one would mislead in an amount. A direction keeps "question" with its number.
-pub type Breaking = plain | label | direction
-
-// Stands for a space where no line may end. The font doesn't have it, so no form does either.
-const tie = "\u{2060}"
-
-// Breaks lines at spaces, and inside a word only if it's wider than a line.
-pub fn Font.wrap(self, text: Str, width: Int, breaking: Breaking = :plain) -> List<Text> {
-  tied = if breaking is :direction { @tie_numbers(text, width) } else { copy text }
-  rows = wrapping.at_spaces(tied, F64(width * 1000), word => F64(@thousandths(untied(word))))
-  rows.flat_map(row => @cut_to_fit(untied(row), width, breaking))
-}
-
-// Ties each "question" to a number that follows it, unless the two are wider than a line.
-fn Font.tie_numbers(self, text: Str, width: Int) -> Text {
-  words = text.words().list()
-  var tied = ""
-  for at, word in words {
-    if at > 0 {
-      is_number = words[at - 1] == "question" and word[0].is_digit()
-      tied.add(if is_number and @width("question {word}") <= width { tie } else { " " })
-    }
-
-    tied.add(word)
-  }
-
-  tied
-}
-
-fn untied(text: Str) -> Text { text.replace(tie, " ") }
-
-fn Font.cut_to_fit(self, row: Str, width: Int, breaking: Breaking) -> List<Text> {
-  if @width(row) <= width { return [row] }
-  characters = row.char_list()
-  var lines = List<Text>(), start = 0
-  while start < characters.size {
-    (line, count) = @first_line(characters[start..], width, breaking, start == 0)
-    lines.push(line)
-    start += count
-  }
-
-  lines
-}
-
-// The most of a word that can go on one line, and how many of its characters that is. Unless
-// `is_whole`, it's what is left of a word after earlier cuts.
-fn Font.first_line(
-  self,
-  word: [Char],
-  width: Int,
-  breaking: Breaking,
-  is_whole: Bool,
-) -> (Text, Int) {
-  var count = 1
-  while count < word.size and @width(text_of(word[..count + 1])) <= width { count += 1 }
-  if count < word.size
-      and word[..count].find_last_where(each => each is '-' | '–' | '—') is some(dash) {
-    // A dash that begins a word may be a minus sign.
-    if dash > 0 or not is_whole { return (text_of(word[..dash + 1]), dash + 1) }
-  }
-
-  while breaking is :label and is_between_letters(word, count) {
-    line = "{text_of(word[..count])}-"
-    carries_two = word.size - count >= 2
-    if count == 1 or (carries_two and @width(line) <= width) { return (line, count) }
-    count -= 1
-  }
-
-  (text_of(word[..count]), count)
-}
-
-fn is_between_letters(word: [Char], at: Int) -> Bool {
-  at < word.size and unicode.is_letter(word[at - 1]) and unicode.is_letter(word[at])
-}
-
-fn text_of(characters: [Char]) -> Text {
-  var text = ""
-  for character in characters { text.push_char(character) }
-  text
 }
 
 const regular_widths: [Int; 224] = [

@@ -1,8 +1,9 @@
 // The page design that all the documents share, and a pen to draw blocks with.
 part proofs/layout
 
-import ./fonts { Breaking, Font }
+import ./fonts { Font }
 import ./forms { whole_form }
+import ./line_breaks { Breaking, wrap }
 import ./pages { Block, RunningHead, is_among, is_on_a_page, shows_all }
 import ./pdf { Ink, Mark, PaperSize, Shape, lie_between }
 
@@ -82,7 +83,7 @@ pub fn Style.heading(self, text: Str, line: Int) -> Block {
 
 // A paragraph, which is only split if it's longer than a page.
 pub fn Style.prose(self, text: Str, font: Font) -> List<Block> {
-  lines = font.wrap(text, @width())
+  lines = wrap(text, font, @width())
   lines.chunks(@page_height() / font.line_height()).map(chunk => {
     var pen = @pen()
     for line in chunk { pen.write(line, font) }
@@ -108,8 +109,8 @@ pub spec fn has_text(marks: [Mark], text: Str) -> Bool {
 pub data Setting { font: Font, width: Int, breaking: Breaking }
 
 pub spec fn has_wrapped(marks: [Mark], text: Str, setting: Setting) -> Bool {
-  setting.font.wrap(text, setting.width, setting.breaking) returns _
-    and every line in setting.font.wrap(text, setting.width, setting.breaking) {
+  wrap(text, setting.font, setting.width, setting.breaking) returns _
+    and every line in wrap(text, setting.font, setting.width, setting.breaking) {
       has_line(marks, line, setting.font)
     }
 }
@@ -160,7 +161,7 @@ pub fn Pen.write(
   claim keeps_texts(old @marks, @marks)
 
   width = @width - indent
-  for line in take font.wrap(text, width, breaking) {
+  for line in take wrap(text, font, width, breaking) {
     @marks.push(Mark { x: indent, y: @height + font.size, shape: :text(line, font), ink })
     @height += font.line_height()
   }

@@ -100,12 +100,15 @@ pub fn draw_passage(edit pen: Pen, passage: Passage) {
   claim keeps_texts(old pen.marks, pen.marks)
 
   font = pen.font
-  if passage.depth == 0 { return pen.write(passage.text, font, breaking: :direction) }
+  if passage.depth == 0 {
+    return pen.write(passage.text, font, breaking: :keeping_numbers)
+  }
+
   deepest = pen.width / 2 / font.size
   indent = min(passage.depth, deepest) * font.size
   level = if passage.depth > deepest { "(level {passage.depth}) " } else { "" }
   bullet = if passage.depth % 2 == 1 { "•" } else { "–" }
-  pen.write_labeled(indent, bullet, indent + font.size, level + passage.text, :direction)
+  pen.write_labeled(indent, bullet, indent + font.size, level + passage.text, :keeping_numbers)
 }
 
 pub fn draw_direction(edit pen: Pen, text: Str) {
@@ -116,7 +119,7 @@ pub fn draw_direction(edit pen: Pen, text: Str) {
   var arrow = pen.narrower(0), words = pen.narrower(font.size)
   arrow.skip(font.size / 3)
   arrow.draw(:arrow(font.size / 3 * 2))
-  words.write(text, font.bold(), breaking: :direction)
+  words.write(text, font.bold(), breaking: :keeping_numbers)
   pen.place([(0, arrow), (font.size, words)])
 }
 
@@ -164,7 +167,7 @@ fn draw_choice(edit pen: Pen, text: Str, direction: Str?, direction_x: Int?) {
   pen.skip(font.size / 2)
   box = pen.figure(:frame(font.line_height(), font.line_height()))
   var label = pen.narrower(label_x)
-  label.write(text, font, breaking: :label)
+  label.write(text, font, breaking: :hyphenated)
   if direction is some(words) and direction_x is some(x) {
     var beside = pen.narrower(x)
     draw_direction(edit beside, words)

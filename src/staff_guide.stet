@@ -147,7 +147,7 @@ fn draw_fact(edit pen: Pen, label: Str, text: Str) {
   claim keeps_texts(old pen.marks, pen.marks)
 
   pen.skip(3)
-  pen.write_labeled(pen.font.size / 2, label, fact_indent, text, :direction)
+  pen.write_labeled(pen.font.size / 2, label, fact_indent, text, :keeping_numbers)
 }
 
 fn draw_codes(edit pen: Pen, step: Step, arrangement: Arrangement) {
@@ -162,7 +162,7 @@ fn draw_codes(edit pen: Pen, step: Step, arrangement: Arrangement) {
     invariant every done in 0..at { has_text(items[done].marks, code_line(step, done)) }
 
     var item = Pen(font, pitch - font.size)
-    item.write(code_line(step, at), font, breaking: :direction)
+    item.write(code_line(step, at), font, breaking: :keeping_numbers)
     items.push(item)
   }
 

@@ -1,3 +1,4 @@
+import ./line_breaks
 import ./outline
 import ./testing/column_model { can_divide }
 import ./testing/printed { guide_words, is_tidy, texts, words_of }
@@ -91,7 +92,7 @@ test "a list of codes fits if any division does" (lengths: List<u8>) {
   expect (drawn.height <= style.page_height()) == [1, 2, 3].any(columns => {
     width = (style.width() - fact_indent) / columns - style.em
     heights = List.filled_by(step.question.choices().size, at => {
-      Size(font.wrap(code_line(step, at), width).size * font.line_height())
+      Size(line_breaks.wrap(code_line(step, at), font, width).size * font.line_height())
     })
 
     can_divide(heights, columns, room)
