@@ -1,5 +1,6 @@
 // Shares a list's items out among columns, in order.
 import ./layout { Pen, keeps_texts }
+import ./pages { Block }
 
 pub type Count = Int where 1 <= it <= 3
 
@@ -8,14 +9,24 @@ pub data Arrangement { count: Count, is_even: Bool }
 
 // A list has the first of these that fits its page, since fewer columns and even ones are easier to
 // read. If none does, it has the last resort.
-pub const preferred: List<Arrangement> = [
+const preferred: List<Arrangement> = [
   Arrangement { count: 1, is_even: true },
   Arrangement { count: 2, is_even: true },
   Arrangement { count: 3, is_even: true },
   Arrangement { count: 2, is_even: false },
 ]
 
-pub const last_resort = Arrangement { count: 3, is_even: false }
+const last_resort = Arrangement { count: 3, is_even: false }
+
+// Has `draw` set a list in one arrangement after another, until it's no taller than `room`.
+pub fn first_that_fits(room: Int, draw: fn(Arrangement) -> Block) -> Block {
+  for arrangement in preferred {
+    drawn = draw(arrangement)
+    if drawn.height <= room { return drawn }
+  }
+
+  draw(last_resort)
+}
 
 // Draws the items in columns that are `pitch` apart, the first of them at `x`.
 pub fn Arrangement.draw(self, edit pen: Pen, items: [Pen], x: Int, pitch: Int) {

@@ -5,10 +5,9 @@ import ./fonts { Font }
 
 // What a text asks for, on top of the rules that `wrap` has for them all.
 pub type Breaking =
-  | plain
-  // A cut between two letters gets a hyphen. One elsewhere would mislead in an amount.
-  | hyphenated
-  | keeping_numbers  // "question" stays on one line with its number.
+  | plain            // Nothing more.
+  | hyphenated       // A hyphen for a cut between two letters. One would mislead in an amount.
+  | keeping_numbers  // "question" on one line with the number that follows it.
 
 // Stands for a space where no line may end. The font doesn't have it, so no form does either.
 const tie = "\u{2060}"

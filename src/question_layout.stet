@@ -30,12 +30,8 @@ pub spec fn shows_choices(marks: [Mark], step: Step) -> Bool {
 pub fn block(step: Step, style: Style, headroom: Size = 0) -> Block {
   claim shows_question(result.marks, step)
 
-  for arrangement in columns.preferred {
-    drawn = block_in_columns(step, style, arrangement)
-    if headroom + drawn.height <= style.page_height() { return drawn }
-  }
-
-  block_in_columns(step, style, columns.last_resort)
+  room = style.page_height() - headroom
+  columns.first_that_fits(room, arrangement => block_in_columns(step, style, arrangement))
 }
 
 pub spec fn is_block_of(piece: Block, step: Step, style: Style, headroom: Size) -> Bool {

@@ -85,12 +85,8 @@ pub fn notes_block(step: Step, field: Str, style: Style) -> Block {
   claim if step.if_blank is some(place) { has_text(result.marks, direction_if_blank(place)) }
   claim every at in 0..step.question.choices().size { has_text(result.marks, code_line(step, at)) }
 
-  for arrangement in columns.preferred {
-    drawn = notes_in_columns(step, field, style, arrangement)
-    if drawn.height <= style.page_height() { return drawn }
-  }
-
-  notes_in_columns(step, field, style, columns.last_resort)
+  room = style.page_height()
+  columns.first_that_fits(room, arrangement => notes_in_columns(step, field, style, arrangement))
 }
 
 fn notes_in_columns(step: Step, field: Str, style: Style, arrangement: Arrangement) -> Block {
