@@ -75,21 +75,26 @@ def visit(question, answers, ticks):
     if question.look_back and not question.look_back.allows(ticks):
         return False, question.look_back.otherwise
     assert question.id in answers, f"question {question.number} isn't asked online"
-    ticks[question.number] = answers[question.id]
-    if question.if_blank and not answers[question.id]:
-        assert not question.below, f"question {question.number} points two ways"
-        return True, question.if_blank
-    needs_answer = question.by_range or question.if_answered or any(question.beside.values())
-    assert answers[question.id] or not needs_answer, f"a blank has no direction at {question.number}"
-    if question.by_range:
-        [value] = answers[question.id]
-        places = [place for has, place in question.by_range if has(value)]
-        assert len(places) == 1 and not question.below, f"{value} has no single direction at {question.number}"
-        return True, places[0]
-    ticked = answers[question.id] if question.beside else []
-    places = {question.beside[choice] or question.for_the_rest for choice in ticked} | {question.below, question.if_answered}
-    assert len(places - {None}) <= 1, f"question {question.number} points two ways"
-    return True, next(filter(None, places), None)
+    answer = ticks[question.number] = answers[question.id]
+    return True, place_after(question.number, question.directions, answer)
+
+
+def place_after(number, directions, answer):
+    if directions.if_blank and not answer:
+        assert not directions.below, f"question {number} points two ways"
+        return directions.if_blank
+    needs_answer = directions.by_range or directions.if_answered or any(directions.beside.values())
+    assert answer or not needs_answer, f"a blank has no direction at {number}"
+    if directions.by_range:
+        [value] = answer
+        places = [place for has, place in directions.by_range if has(value)]
+        assert len(places) == 1 and not directions.below, f"{value} has no single direction at {number}"
+        return places[0]
+    ticked = answer if directions.beside else []
+    places = {directions.beside[choice] or directions.for_the_rest for choice in ticked}
+    places |= {directions.below, directions.if_answered}
+    assert len(places - {None}) <= 1, f"question {number} points two ways"
+    return next(filter(None, places), None)
 
 
 def fill_in(form, sheets, applicant):
@@ -102,8 +107,8 @@ def fill_in(form, sheets, applicant):
             item = count if "." in stop.number else 0
             is_answered, place = visit(stop, items[item - 1] if item else applicant.reply, ticks)
             answered += [(stop.id, item)] * is_answered
-            if is_answered and stop.if_none:
-                items, count, onward = applicant.items[stop.id], 0, stop.if_none
+            if is_answered and stop.directions.after_items:
+                items, count, onward = applicant.items[stop.id], 0, stop.directions.after_items
                 place = None if items else onward
         elif type(stop) is EntryStart:
             count += 1
@@ -138,11 +143,11 @@ def type_in(guide, applicant, turned_away_at):
                 typed.append((question.id, item))
             else:
                 turned_away_at.add(question.id)
-            if is_answered and question.if_none:
+            if is_answered and question.directions.after_items:
                 parts = [part for part in guide if part.number.startswith(f"{question.number}.")]
                 for number, each in enumerate(applicant.items[question.id], 1):
                     follow(parts + [EntryEnd(None, None)], each, dict(ticks), number)
-                place = question.if_none
+                place = question.directions.after_items
             at = go_to(place, series, at) if place else at + 1
 
     follow([each for each in guide if "." not in each.number] + [FormEnd()], applicant.reply, {}, 0)
@@ -173,18 +178,18 @@ def check_wording(paper, questions, has_hints=True):
             question = by_id[stop.id]
             texts = [question.prompt, has_hints and question.hint, *question.choices.values()]
             assert stop.wording == [text.replace(" ", "") for text in texts if text], stop
-            assert list(stop.beside) == list(question.choices), stop
+            assert list(stop.directions.beside) == list(question.choices), stop
             assert stop.is_optional == (question.optional == "yes"), stop
-            assert stop.is_optional or not (stop.if_blank or stop.if_answered), stop
-            check_ranges(stop, question.values)
+            assert stop.is_optional or not (stop.directions.if_blank or stop.directions.if_answered), stop
+            check_ranges(stop.directions.by_range, question.values)
 
 
-def check_ranges(stop, values):
+def check_ranges(branches, values):
     """The ranges are lowest first, each is somebody's, and no two neighbours lead to one place."""
-    if stop.by_range:
-        taken = [at for value in values for at, (has, _) in enumerate(stop.by_range) if has(value)]
-        assert taken == sorted(taken) and set(taken) == set(range(len(stop.by_range))) != {0}, stop
-        assert all(lower[1] != higher[1] for lower, higher in zip(stop.by_range, stop.by_range[1:])), stop
+    if branches:
+        taken = [at for value in values for at, (has, _) in enumerate(branches) if has(value)]
+        assert taken == sorted(taken) and set(taken) == set(range(len(branches))) != {0}, branches
+        assert all(lower[1] != higher[1] for lower, higher in zip(branches, branches[1:])), branches
 
 
 def entry_count(paper):
@@ -237,12 +242,12 @@ def check_blanks_are_explained():
     assert is_explained or not optional.intersection(skipped)
 
 
-def check_shared_direction(question):
-    own = [place for place in question.beside.values() if place]
-    assert bool(question.for_the_rest) == (len(question.beside) > 12 and bool(own)), question
-    if question.for_the_rest:
-        assert question.for_the_rest not in own, question
-        assert max(map(own.count, own)) <= len(question.beside) - len(own), question
+def check_shared_direction(directions):
+    own = [place for place in directions.beside.values() if place]
+    assert bool(directions.for_the_rest) == (len(directions.beside) > 12 and bool(own)), directions
+    if directions.for_the_rest:
+        assert directions.for_the_rest not in own, directions
+        assert max(map(own.count, own)) <= len(directions.beside) - len(own), directions
 
 
 def check_form(rng, questions, replies, paper):
@@ -280,8 +285,8 @@ if __name__ == "__main__":
         check_form(rng, *wordy_questions(rng), rng.choice(["a4", "letter"]))
         for stop in reading.read_form("form-large-print"):
             if type(stop) is Asked:
-                check_shared_direction(stop)
-                layouts.add((stop.columns, any(stop.beside.values())))
+                check_shared_direction(stop.directions)
+                layouts.add((stop.columns, any(stop.directions.beside.values())))
 
     # The forms did need columns, with and without directions. Directions wrap in a third, so it saves no room.
     assert layouts >= {(2, True), (2, False), (3, False)}, layouts

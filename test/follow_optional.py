@@ -12,10 +12,10 @@ for seed in range(60):
     rng = random.Random(seed)
     questions, replies = random_questions(rng, "q", 6, [], [{}], has_limits=seed % 2 == 0, has_optional=True)
     check_form(rng, questions, replies, rng.choice(["a4", "letter"]))
-    branching += [stop for _, stop in reading.read_guide() if stop.if_blank]
+    branching += [stop for _, stop in reading.read_guide() if stop.directions.if_blank]
 
 # A blank did have its direction after each other kind, and in a part.
-assert any(stop.by_range for stop in branching)
-assert any(any(stop.beside.values()) for stop in branching)
-assert any(stop.if_answered for stop in branching)
+assert any(stop.directions.by_range for stop in branching)
+assert any(any(stop.directions.beside.values()) for stop in branching)
+assert any(stop.directions.if_answered for stop in branching)
 assert any("." in stop.number for stop in branching)

@@ -3,18 +3,38 @@ import itertools
 import operator
 import re
 from collections import namedtuple
+from dataclasses import dataclass
 from datetime import datetime
 from fractions import Fraction
 
 from marks import read_marks
 
-# The kinds of stop. `beside` maps each choice to its direction, `for_the_rest` is for the choices
-# that have none, and `below` is for everyone. `by_range` pairs a test of a value with its place.
-Asked = namedtuple(
-    "Asked",
-    "number id wording look_back beside below if_none by_range is_optional if_answered if_blank columns for_the_rest",
-    defaults=[None, None],
-)
+
+@dataclass(kw_only=True)
+class Directions:
+    """The places that a question names once it has been answered."""
+
+    beside: dict  # Each choice's place, or None.
+    for_the_rest: str | None  # For the choices that have none.
+    by_range: list  # Pairs of a test of a value and its place.
+    below: str | None  # For everyone.
+    if_answered: str | None
+    if_blank: str | None
+    after_items: str | None  # Only a repeated question has this.
+
+
+@dataclass(kw_only=True)
+class Asked:
+    number: str
+    id: str
+    wording: list
+    is_optional: bool
+    look_back: "LookBack | None"
+    directions: Directions
+    columns: int  # How many columns its tick boxes are in.
+
+
+# The other kinds of stop.
 EntryStart = namedtuple("EntryStart", "number")
 EntryEnd = namedtuple("EntryEnd", "if_more if_not")
 SheetStart = namedtuple("SheetStart", "question first_entry is_optional")
@@ -99,10 +119,15 @@ def is_marked_optional(words):
     return "> (optional)" in words
 
 
-def read_optional(words):
-    """Whether the prompt has the mark, and the places for those who answer and those who don't."""
-    if_answered = find("If you answer this question, go to " + PLACE, words)
-    return is_marked_optional(words), if_answered, find("If you leave this question blank, go to " + PLACE, words)
+def read_directions(words, **printed_its_own_way):
+    """Reads those that the form and the staff guide print alike."""
+    return Directions(
+        for_the_rest=find("If your box has no direction, go to " + PLACE, words),
+        by_range=read_ranges(words),
+        if_answered=find("If you answer this question, go to " + PLACE, words),
+        if_blank=find("If you leave this question blank, go to " + PLACE, words),
+        **printed_its_own_way,
+    )
 
 
 def read_comparison(words, earlier):
@@ -164,22 +189,29 @@ def above_shared_direction(marks):
     return [mark for mark in marks if mark.top < top]
 
 
-def read_question(texts):
-    number, words = texts[0].words, words_of(texts)
+def read_asked(number, texts, directions):
+    words = words_of(texts)
     assert len({text.page for text in texts}) == 1, f"question {number} is split between pages"
     return Asked(
-        number,
-        find(r"<(\w+)", words),
-        wording_in(words),
-        read_look_back(number, texts),
-        read_choices(above_shared_direction(texts)),
-        find("Now go to " + PLACE, words),
-        find("none to add, go to " + PLACE, words),
-        read_ranges(words),
-        *read_optional(words),
-        len({mark.left for mark in texts if mark.is_tick_box}),
-        find("If your box has no direction, go to " + PLACE, words),
+        number=number,
+        id=find(r"<(\w+)", words),
+        wording=wording_in(words),
+        is_optional=is_marked_optional(words),
+        look_back=read_look_back(number, texts),
+        directions=directions,
+        columns=len({mark.left for mark in texts if mark.is_tick_box}),
     )
+
+
+def read_question(texts):
+    words = words_of(texts)
+    directions = read_directions(
+        words,
+        beside=read_choices(above_shared_direction(texts)),
+        below=find("Now go to " + PLACE, words),
+        after_items=find("none to add, go to " + PLACE, words),
+    )
+    return read_asked(texts[0].words, texts, directions)
 
 
 def read_stop(texts):
@@ -242,22 +274,16 @@ def read_sheets(name):
 def read_notes(texts):
     words = words_of(texts)
     check_names_entry(words)
-    number = find(r"Question ([\d.]+):", words)
-    assert len({text.page for text in texts}) == 1, f"question {number} is split between pages"
     codes = re.findall(rf"“\[(\w+)[^”]*” = (\w+)(?: \(Go to {PLACE}\))?", words)
     assert "If your box" not in words, "the guide leaves a code without its direction"
     assert all(code == label for label, code, _ in codes), "a choice has another's code"
-    return find(r"Field (\S+)", words), Asked(
-        number,
-        find(r"<(\w+)", words),
-        wording_in(words),
-        read_look_back(number, texts),
-        {code: place or None for _, code, place in codes},
-        find("Next Now go to " + PLACE, words),
-        find("Next After the last entry, go to " + PLACE, words),
-        read_ranges(words),
-        *read_optional(words),
+    directions = read_directions(
+        words,
+        beside={code: place or None for _, code, place in codes},
+        below=find("Next Now go to " + PLACE, words),
+        after_items=find("Next After the last entry, go to " + PLACE, words),
     )
+    return find(r"Field (\S+)", words), read_asked(find(r"Question ([\d.]+):", words), texts, directions)
 
 
 def read_guide():
