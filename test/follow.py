@@ -13,15 +13,11 @@ from collections import namedtuple
 
 import reading
 from marks import read_marks, read_versions
-from random_forms import random_questions, source_of, wordy_questions
+from random_forms import is_part, random_form, source_of, wordy_form
 from reading import Asked, EntryEnd, EntryStart, FormEnd
 
 # `items` has a list of replies for each repeated question that's asked.
 Applicant = namedtuple("Applicant", "reply items")
-
-
-def is_part(id):
-    return "p" in id
 
 
 def asked_online(applicant):
@@ -43,7 +39,7 @@ def applicants(rng, questions, replies, most_items):
     """Every reply, every number of items up to `most_items`, and every item in each position."""
     items_after = {}  # The possible items, by their question and the answers before it.
     for question in filter(lambda question: question.parts, questions):
-        for item in question.parts[1]:
+        for item in question.parts.replies:
             items_after.setdefault(answers_before(question.id, item), []).append(item)
 
     untried = set(items_after)
@@ -159,7 +155,7 @@ def numbers_in(paper):
 
 
 def part_numbers(number, question):
-    parts = question.parts[0] if question.parts else []
+    parts = question.parts.questions if question.parts else []
     return [(f"{number}.{at}", part.id) for at, part in enumerate(parts, 1)]
 
 
@@ -171,7 +167,7 @@ def expected_numbers(questions, entries_of):
 
 
 def check_wording(paper, questions, has_hints=True):
-    parts = [part for question in questions if question.parts for part in question.parts[0]]
+    parts = [part for question in questions if question.parts for part in question.parts.questions]
     by_id = {question.id: question for question in questions + parts}
     for stop in paper:
         if type(stop) is Asked:
@@ -221,7 +217,7 @@ def check_guide(rng, questions, replies):
     assert numbers_in(guide) == expected_numbers(questions, lambda _: 1)
     check_wording(guide, questions, has_hints=False)
     for question in questions:
-        parts = question.parts[0] if question.parts else []
+        parts = question.parts.questions if question.parts else []
         for field in [question.id] + [f"{question.id}[].{part.id}" for part in parts]:
             assert fields.pop(0) == field
 
@@ -270,7 +266,7 @@ if __name__ == "__main__":
     for seed in range(150):
         print("seed", seed)
         rng = random.Random(seed)
-        check_form(rng, *random_questions(rng, "q", 8, [], [{}]), rng.choice(["a4", "letter"]))
+        check_form(rng, *random_form(rng, 8), rng.choice(["a4", "letter"]))
 
     # Some sheets did lead from one entry to another.
     assert sheet_sizes >= {1, 2, 3}, sheet_sizes
@@ -282,7 +278,7 @@ if __name__ == "__main__":
     for seed in range(40):
         print("wordy seed", seed)
         rng = random.Random(seed)
-        check_form(rng, *wordy_questions(rng), rng.choice(["a4", "letter"]))
+        check_form(rng, *wordy_form(rng), rng.choice(["a4", "letter"]))
         for stop in reading.read_form("form-large-print"):
             if type(stop) is Asked:
                 check_shared_direction(stop.directions)

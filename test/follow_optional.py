@@ -4,13 +4,13 @@ import random
 
 import reading
 from follow import check_form
-from random_forms import random_questions
+from random_forms import Recipe, random_form
 
 branching = []
 for seed in range(60):
     print("seed", seed)
     rng = random.Random(seed)
-    questions, replies = random_questions(rng, "q", 6, [], [{}], has_limits=seed % 2 == 0, has_optional=True)
+    questions, replies = random_form(rng, 6, Recipe(has_limits=seed % 2 == 0, has_optional=True))
     check_form(rng, questions, replies, rng.choice(["a4", "letter"]))
     branching += [stop for _, stop in reading.read_guide() if stop.directions.if_blank]
 

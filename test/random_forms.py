@@ -2,16 +2,44 @@
 import itertools
 import operator
 from collections import namedtuple
+from collections.abc import Callable, Sequence
+from dataclasses import dataclass
 from datetime import date, timedelta
 from fractions import Fraction
 
-# `applies` is a function of the answers so far, which map a question's id to its set of ticks.
-# `choices` maps each choice's id to its label. If conditions can test a question's number or date,
-# `values` has those to try, and its answer is a set of one of them. A blank is an empty set.
-# `optional` is the value on that line, if there is one.
-Question = namedtuple(
-    "Question", "id kind section prompt hint choices when applies parts room values optional", defaults=[(), None]
-)
+# Some questions, and every reply to them. A reply maps the id of each question that's asked to its
+# answer, which is a set of ticks or of one value. A blank is an empty set.
+Series = namedtuple("Series", "questions replies")
+
+
+def always(_answers):
+    return True
+
+
+@dataclass(kw_only=True)
+class Question:
+    id: str
+    kind: str
+    prompt: str
+    section: str | None = None
+    hint: str | None = None
+    optional: str | None = None  # The value on that line, if there is one.
+    when: str | None = None
+    applies: Callable = always  # What `when` means, as a function of the reply so far.
+    choices: dict  # Each choice's label, by its id.
+    values: Sequence = ()  # Those to try, if conditions can test its number or date.
+    parts: Series | None = None
+    room: int | None = None
+
+
+@dataclass(kw_only=True)
+class Recipe:
+    """What a form may have, besides tick boxes, written answers and repeated questions."""
+
+    most_words: int = 0  # How many words a label or a hint may have after its id. A prompt has twice that.
+    has_limits: bool = False
+    has_optional: bool = False
+
 
 NUMBER_TESTS = {"less than": operator.lt, "at most": operator.le, "more than": operator.gt, "at least": operator.ge}
 DATE_TESTS = {"before": operator.lt, "on or before": operator.le, "after": operator.gt, "on or after": operator.ge}
@@ -25,6 +53,10 @@ VALUES = {
 }
 
 WORDS = ["a", "your", "partner’s", "café", "(£5)", "in\\out", "accommodation", "W" * 12]
+
+
+def is_part(id):
+    return "p" in id
 
 
 def bracketed(rng, brackets, id, most_words):
@@ -74,54 +106,80 @@ def answer_online(replies, question):
     return skipped + [{**reply, question.id: way} for reply in asked for way in ways]
 
 
-def random_questions(rng, prefix, count, outer, replies, most_words=0, has_limits=False, has_optional=False):
-    """Returns the questions, and every reply to them. `parts` holds another such pair."""
-    questions = []
-    kinds = ["one choice"] * 3 + ["many choices", "text"] + ["repeated"] * (prefix == "q")
-    for at in range(count):
-        earlier = [question for question in outer + questions if question.choices or question.values]
-        when, applies = None, lambda answers: True
-        if earlier and rng.random() < 0.8:
-            # A deep condition about long labels wouldn't fit on a page.
-            candidate = random_condition(rng, earlier, rng.choice([0, 1] if most_words else [0, 0, 1, 2, 3]))
-            if any(map(candidate[1], replies)):
-                when, applies = candidate
-        kind, id, parts, room = rng.choice(kinds), f"{prefix}{at}", None, None
-        values = ()
-        if has_limits and len(replies) < 100 and rng.random() < 0.5:
-            kind, values = rng.choice(list(VALUES.items()))
-        ids = {"one choice": "abcdef"[: rng.choice([2, 3] if most_words else [2, 2, 3, 3, 6])], "many choices": "ab"}.get(kind, "")
-        choices = {each: bracketed(rng, "[]", each, most_words) for each in ids}
-        if kind == "text":
-            kind = rng.choice(["text", "long text", "number", "date"])
-        if kind == "repeated":
-            asked = list(filter(applies, replies))
-            size = rng.choice([1, 2, 3, 3, 4])
-            parts = random_questions(rng, f"{id}p", size, outer + questions, asked, most_words, has_limits, has_optional)
-            room = rng.choice([None, 1, 2, 3])
-        section = f"Section {id}" if prefix == "q" and rng.random() < 0.2 else None
-        hint = bracketed(rng, "{}", id, most_words) if rng.random() < 0.3 else None
-        prompt = bracketed(rng, "<>", id, 2 * most_words)
-        optional = rng.choice(["yes", "yes", "no", None]) if has_optional else None
-        questions.append(Question(id, kind, section, prompt, hint, choices, when, applies, parts, room, values, optional))
+def random_when(rng, recipe, earlier):
+    """Returns a condition's text and its function. Some reply to the earlier questions meets it."""
+    testable = [question for question in earlier.questions if question.choices or question.values]
+    if testable and rng.random() < 0.8:
+        # A deep condition about long labels wouldn't fit on a page.
+        depth = rng.choice([0, 1] if recipe.most_words else [0, 0, 1, 2, 3])
+        when, applies = random_condition(rng, testable, depth)
+        if any(map(applies, earlier.replies)):
+            return when, applies
+    return None, always
+
+
+def random_choices(rng, recipe, kind):
+    counts = [2, 3] if recipe.most_words else [2, 2, 3, 3, 6]
+    ids = {"one choice": "abcdef"[: rng.choice(counts)], "many choices": "ab"}.get(kind, "")
+    return {id: bracketed(rng, "[]", id, recipe.most_words) for id in ids}
+
+
+def random_question(rng, recipe, id, earlier):
+    when, applies = random_when(rng, recipe, earlier)
+    kind = rng.choice(["one choice"] * 3 + ["many choices", "text"] + ([] if is_part(id) else ["repeated"]))
+    values, parts, room = (), None, None
+    if recipe.has_limits and len(earlier.replies) < 100 and rng.random() < 0.5:
+        kind, values = rng.choice(list(VALUES.items()))
+    choices = random_choices(rng, recipe, kind)
+    if kind == "text":
+        kind = rng.choice(["text", "long text", "number", "date"])
+    if kind == "repeated":
+        asked = Series(earlier.questions, list(filter(applies, earlier.replies)))
+        parts = random_series(rng, recipe, [f"{id}p{at}" for at in range(rng.choice([1, 2, 3, 3, 4]))], asked)
+        room = rng.choice([None, 1, 2, 3])
+    return Question(
+        id=id,
+        kind=kind,
+        section=f"Section {id}" if not is_part(id) and rng.random() < 0.2 else None,
+        hint=bracketed(rng, "{}", id, recipe.most_words) if rng.random() < 0.3 else None,
+        prompt=bracketed(rng, "<>", id, 2 * recipe.most_words),
+        optional=rng.choice(["yes", "yes", "no", None]) if recipe.has_optional else None,
+        when=when,
+        applies=applies,
+        choices=choices,
+        values=values,
+        parts=parts,
+        room=room,
+    )
+
+
+def random_series(rng, recipe, ids, earlier):
+    """Returns just the new questions, but their replies have the answers to the earlier ones too."""
+    questions, replies = [], earlier.replies
+    for id in ids:
+        questions.append(random_question(rng, recipe, id, Series(earlier.questions + questions, replies)))
         replies = answer_online(replies, questions[-1])
-    return questions, replies
+    return Series(questions, replies)
+
+
+def random_form(rng, count, recipe=Recipe(), earlier=Series([], [{}])):
+    return random_series(rng, recipe, [f"q{at}" for at in range(count)], earlier)
 
 
 def long_list(id, count):
-    choices = {f"c{at}": f"[c{at}]" for at in range(count)}
-    return Question(id, "one choice", None, f"<{id}>", None, choices, None, lambda answers: True, None, None)
+    return Question(id=id, kind="one choice", prompt=f"<{id}>", choices={f"c{at}": f"[c{at}]" for at in range(count)})
 
 
-def wordy_questions(rng):
+def wordy_form(rng):
     """Wording that wraps, between two lists that need columns. The first list has directions."""
     first, last = long_list("first", rng.randint(12, 23)), long_list("last", rng.randint(20, 50))
     wide = rng.choice(list(first.choices))
     first.choices[wide] = f"[{wide} your partner’s accommodation]"
-    middle, replies = random_questions(rng, "q", 4, [first], answer_online([{}], first), most_words=4)
+    middle = random_form(rng, 4, Recipe(most_words=4), earlier=Series([first], answer_online([{}], first)))
 
     # Nothing depends on the last list, so one answer to it will do for each reply.
-    return [first, *middle, last], [{**reply, "last": {rng.choice(list(last.choices))}} for reply in replies]
+    replies = [{**reply, "last": {rng.choice(list(last.choices))}} for reply in middle.replies]
+    return Series([first, *middle.questions, last], replies)
 
 
 def source_of(question, keyword):
@@ -130,5 +188,5 @@ def source_of(question, keyword):
     lines += [f"choice {id}: {label}" for id, label in question.choices.items()]
     lines += [f"{key}: {getattr(question, key)}" for key in ("hint", "when", "room", "optional") if getattr(question, key)]
     if question.parts:
-        lines += ["item: Item"] + [source_of(part, "part") for part in question.parts[0]]
+        lines += ["item: Item"] + [source_of(part, "part") for part in question.parts.questions]
     return "\n".join(lines)
