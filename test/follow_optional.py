@@ -1,18 +1,10 @@
 #!/usr/bin/env python3
-"""Does what follow.py does, for random forms with optional questions, which applicants also leave blank."""
-import random
-
-import reading
-from follow import check_form
+"""Follows random forms with optional questions, which applicants both answer and leave blank."""
+from checking import check_forms
 from random_forms import Recipe, random_form
 
-branching = []
-for seed in range(60):
-    print("seed", seed)
-    rng = random.Random(seed)
-    questions, replies = random_form(rng, 6, Recipe(has_limits=seed % 2 == 0, has_optional=True))
-    check_form(rng, questions, replies, rng.choice(["a4", "letter"]))
-    branching += [stop for _, stop in reading.read_guide() if stop.directions.if_blank]
+checked = check_forms(60, lambda rng, seed: random_form(rng, 6, Recipe(has_limits=seed % 2 == 0, has_optional=True)))
+branching = [stop for documents in checked for stop in documents.guide if stop.directions.if_blank]
 
 # A blank did have its direction after each other kind, and in a part.
 assert any(stop.directions.by_range for stop in branching)

@@ -40,8 +40,9 @@ EntryEnd = namedtuple("EntryEnd", "if_more if_not")
 SheetStart = namedtuple("SheetStart", "question first_entry is_optional")
 FormEnd = namedtuple("FormEnd", "")
 
-# `allows` is a function of the ticks on the paper, by question number.
-LookBack = namedtuple("LookBack", "allows otherwise")
+# `allows` is a function of the ticks on the paper, by question number. `statements` has the keys of
+# STATEMENTS and COMPARISONS that it uses.
+LookBack = namedtuple("LookBack", "allows otherwise statements")
 
 PLACE = r"(question [\d.]*\d|the end of the form|the end of this entry)(?: in this entry)?"
 
@@ -54,7 +55,6 @@ STATEMENTS = {
     "ticked (X or )+nothing": lambda ticked, named: ticked & named or not ticked,
     "ticked nothing": lambda ticked, _: not ticked,
 }
-statements_read = set()
 
 # The same for a number or a date, given whether there is one and whether it's in a range that's named.
 COMPARISONS = {
@@ -131,13 +131,21 @@ def read_directions(words, **printed_its_own_way):
 
 
 def read_comparison(words, earlier):
+    """Returns the kind of statement, and its test of the ticks."""
     statement = re.sub(PLACE, "Q", find(r"((your answer|you answered|you skipped q).*?)\.? $", words))
     [pattern] = [each for each in COMPARISONS if re.fullmatch(each, statement)]
-    statements_read.add(pattern)
     ranges = [read_range(each) for each in find(pattern, statement).split(", or ") if each]
-    return lambda ticks: COMPARISONS[pattern](
+    return pattern, lambda ticks: COMPARISONS[pattern](
         bool(ticks.get(earlier)), any(has(value) for has in ranges for value in ticks.get(earlier, ()))
     )
+
+
+def read_ticks(words, earlier):
+    """Does the same for a statement about boxes."""
+    named = set(re.findall(r"“\[(\w+)", words))
+    statement = find("you (.*) at question", re.sub("“.*?”", "X", words))
+    [pattern] = [each for each in STATEMENTS if re.fullmatch(each, statement)]
+    return pattern, lambda ticks: bool(STATEMENTS[pattern](ticks.get(earlier, set()), named))
 
 
 def read_look_back(number, texts):
@@ -150,6 +158,8 @@ def read_look_back(number, texts):
         else:
             points[-1][1] += text.words + " "
 
+    statements = set()
+
     def read_point():
         indent, words = points.pop(0)
         below = []
@@ -160,15 +170,11 @@ def read_look_back(number, texts):
             return lambda ticks: combine(point(ticks) for point in below)
         earlier = find(r"question ([\d.]*\d)", words)
         assert position(earlier) < position(number), "a look-back looks ahead"
-        if "at question" not in words:
-            return read_comparison(words, earlier)
-        named = set(re.findall(r"“\[(\w+)", words))
-        statement = find("you (.*) at question", re.sub("“.*?”", "X", words))
-        [pattern] = [each for each in STATEMENTS if re.fullmatch(each, statement)]
-        statements_read.add(pattern)
-        return lambda ticks: bool(STATEMENTS[pattern](ticks.get(earlier, set()), named))
+        pattern, allows = (read_ticks if "at question" in words else read_comparison)(words, earlier)
+        statements.add(pattern)
+        return allows
 
-    return LookBack(read_point(), find("Otherwise, go to " + PLACE, words_of(texts)))
+    return LookBack(read_point(), find("Otherwise, go to " + PLACE, words_of(texts)), statements)
 
 
 def read_choices(marks):
