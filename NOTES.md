@@ -25,14 +25,14 @@
 - The form says "Write a whole number." above the box for one, and the staff guide asks for one.
 
 ### Directions
-- Only a question with one choice has directions beside its boxes. A long list's shared direction is "If your box has no direction, go to question 3", and in a tie it names the place that comes first on the form. The staff guide gives each code its own direction instead, and otherwise has the same directions as the form.
+- Only a question with one choice has directions beside its boxes, so what depends on "Tick all that apply" gets a look-back. A long list's shared direction is "If your box has no direction, go to question 3", and in a tie it names the place that comes first on the form. The staff guide gives each code its own direction instead, and otherwise has the same directions as the form.
 - Ranges are lowest first, and neighbours that lead to the same place become one. A range of numbers is "less than 5", "at most 5", "more than 5 but at most 9.50", "at least 9" and so on. Whole numbers only use "at least" and "at most", and dates only "on or after" and "before", as in "before 6 April 1960". A range with one value is just that value. Numbers have no commas, and have two decimals unless they're whole.
 - An optional question with one choice, a number or a date has its direction for a blank last, and has none if every answer and a blank all lead to one place. If only a blank leads elsewhere, those who answer carry on, or get "If you answer this question, go to question 7" in place of "Now go to question 7".
 - Parts have the same numbers in every item, so a direction or a look-back that names one ends "in this entry".
 
 ### Look-backs
 - A look-back is printed at the head of the question that needs it, and leaves out whatever is already settled for everyone who gets there. A test of a number or a date is kept or left out whole, so `is not 5` is "less than 5, or more than 5" even if nobody who gets there wrote less.
-- Tests of one number or date in the same list become one statement, where the first of them was, such as "your answer to question 2 is more than 6000". It only names limits from its own question's condition. It ends ", or you skipped it" if it's true of a skipped question, and somebody who gets there could have skipped it or left it blank. One that covers every answer is "you answered question 2", and its opposite is "you skipped question 2".
+- Tests of one number or date in the same list become one statement, where the first of them was, such as "your answer to question 2 is more than 6000". Its ranges are lowest first, and it only names limits from its own question's condition. It ends ", or you skipped it" if it's true of a skipped question, and somebody who gets there could have skipped it or left it blank. One that covers every answer is "you answered question 2", and its opposite is "you skipped question 2".
 - A statement that would name more than four of a one-choice question's boxes, and more than half of them, names the rest instead, in the question's order. So it says "you ticked a box other than “Ohio” or “Texas”", or for the opposite "you ticked “Ohio” or “Texas” or nothing". With no box left, those are "you ticked a box" and "you ticked nothing".
 
 ### Instructions and advice

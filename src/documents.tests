@@ -264,3 +264,37 @@ test "a question with more directions than a page holds is refused" {
     ..,
   }
 }
+
+// The questions that a look-back tests, one for everybody, and then the one that looks back.
+fn looking_back(tested: Str, alternatives: [Text]) -> Master {
+  master_of("""
+    {tested}
+    question name: What is your name?
+    answer: text
+    question help: Do you want help?
+    when: {alternatives.join(" or ")}
+    answer: yes or no
+    """)
+}
+
+fn means_test(sizes: Size) -> Master {
+  looking_back(
+    "question size: Size?\nanswer: whole number\nquestion income: Income?\nanswer: number",
+    List.filled_by(sizes, at => "(size is {at + 1} and income is at most {14000 + 5000 * at})"),
+  )
+}
+
+fn yes_to_any(count: Size) -> Master {
+  looking_back(
+    List.filled_by(count, at => "question q{at}: Is it so?\nanswer: yes or no").join("\n"),
+    List.filled_by(count, at => "q{at} is yes"),
+  )
+}
+
+test "a look-back can be just as long as README.md says" {
+  (paper, sizes, count) = each((PaperSize.a4, 7, 22), (PaperSize.letter, 6, 20))
+  expect make_all(means_test(sizes), paper) succeeds
+  expect make_all(means_test(sizes + 1), paper) fails Mistake { .. }
+  expect make_all(yes_to_any(count), paper) succeeds
+  expect make_all(yes_to_any(count + 1), paper) fails Mistake { .. }
+}

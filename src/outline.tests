@@ -132,3 +132,10 @@ test "a repeated question and its parts are each optional or not" {
 
     """
 }
+
+const readme: Str = embed "../README.md"
+const parking: Str = embed "../examples/parking.form"
+
+test "README.md shows its example, and the outline that's printed for it" {
+  expect readme.contains("```\n{parking}```") and readme.contains("```\n{outline_of(parking)}```")
+}
