@@ -66,12 +66,13 @@ fn cut_to_fit(row: Str, font: Font, width: Int, breaking: Breaking) -> List<Text
 
 // Takes as many characters as fit, but at least one.
 fn cut_when_full(rest: [Char], font: Font, width: Int) -> Cut {
-  var count = 1
-  while count < rest.size and font.width(Cut { count: count + 1 }.line(rest)) <= width {
-    count += 1
+  var line = ""
+  for count, character in rest {
+    line.push_char(character)
+    if count > 0 and font.width(line) > width { return Cut { count } }
   }
 
-  Cut { count }
+  Cut { count: rest.size }
 }
 
 // This is none if all the rest fits, or if the full line has no dash to cut after.
